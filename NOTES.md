@@ -1,0 +1,28 @@
+# Notes
+
+## Open questions
+SPEC.md leaves these open. Each has the answer that the program gives today.
+
+1. **Which sharing rules?** Liability is joint and several, several, or joint only from a threshold
+   of fault. A settlement is credited dollar for dollar, or as the settler's fault share.
+2. **What if the claimant is partly at fault?** That isn't modeled. The damages are what the
+   companies owe together, and their percentages have to total 100.
+3. **Does an indemnity cover a share that the covered company can't pay?** Yes. A share is only
+   uncollectible once its company's indemnitors have paid what they can. A promise that only repays
+   what was really paid can't be entered.
+4. **Who comes first when money is short?** The claimant, then defense counsel, then companies that
+   want to be repaid. So a low-priority indemnity that pays the claimant can use up means that a
+   high-priority one would have repaid a company with.
+5. **What does a circle of indemnities do?** Its promises are set off against each other, up to the
+   smallest cap. What's left of the larger caps still applies.
+6. **Does a company that settled share the defense costs?** Not unless the case says that it does.
+
+## Rules that must always hold
+1. Payments, settlement credits and the uncollected remainder equal the total, to the cent.
+2. Nobody pays beyond their means.
+3. No indemnity pays beyond its cap.
+4. Indemnities never create money: nobody gets back more than they paid.
+5. Circular indemnities are reported, and the calculation always ends.
+6. A company that settled pays the claimant nothing more, and one that's only severally liable pays
+   no more than its fault share.
+7. Nothing is called uncollected while a company that's liable for it could still pay.
