@@ -1,0 +1,48 @@
+// A case as a lawyer enters it, and the reasons for which one is refused.
+import json { Json }
+import unicode
+import ./money { Amount }
+
+pub type Percentage = Decimal(4)
+pub type Fault = Percentage where 0 <= it <= 100
+
+pub type Name = Text where is_name(it), "can't be blank or have control characters"
+
+fn is_name(text: Str) -> Bool {
+  not unicode.trim(text).is_empty() and not text.chars.any(char => char.is_unsafe_to_print())
+}
+
+pub data Company { name: Name, fault: Fault }
+
+pub data Case { damages: Amount, companies: List<Company> }
+
+Case is Json
+
+pub type Refusal = repeated_name(Text) | faults_total(Percentage)
+
+pub Refusal is Shown {
+  fn text(self) -> Text {
+    match self {
+      :repeated_name(name) => "two companies are named \"{name}\""
+      :faults_total(total) => "the fault percentages total {percent_text(total)}, not 100%"
+    }
+  }
+}
+
+pub fn percent_text(percentage: Percentage) -> Text {
+  "{percentage.text().without_trailing_zeros()}%"
+}
+
+// An unknown field is refused, since a misspelled one would silently change who pays.
+pub fn from_json(source: [u8]) -> Case { json.decode_strict<Case>(source) }
+
+// Fails with a Refusal if the parts of the case don't fit together.
+pub fn Case.validate(self) {
+  var names = Set<Text>()
+  for company in @companies {
+    if not names.add(unicode.name_key(company.name)) { fail Refusal.repeated_name(company.name) }
+  }
+
+  total_fault = @companies.sum(company => Percentage(company.fault))
+  if total_fault != 100 { fail Refusal.faults_total(total_fault) }
+}

@@ -1,0 +1,38 @@
+fn with_companies(companies: Str) -> Case {
+  from_json("\{\"damages\": 100, \"companies\": [{companies}]}")
+}
+
+test "a case is read with exact amounts" {
+  case = from_json(`{"damages": 0.10, "companies": [{"name": "Acme", "fault": 100}]}`)
+  expect case == Case { damages: 0.10, companies: [Company { name: "Acme", fault: 100 }] }
+  case.validate()
+}
+
+test "an amount is refused if it's negative, too large or finer than a cent" {
+  damages = each("-1", "1000000000000000.01", "1e30", "0.001")
+  expect from_json("\{\"damages\": {damages}, \"companies\": []}") fails json.Error {
+    path: "damages",
+    ..,
+  }
+}
+
+test "a company is refused for a bad name, a bad percentage or a misspelled field" {
+  company = each(
+    `{"name": " ", "fault": 100}`,
+    `{"name": "A\nB", "fault": 100}`,
+    `{"name": "A", "fault": 100.0001}`,
+    `{"name": "A", "fault": -1}`,
+    `{"name": "A", "fault": 100, "meens": 5}`,
+  )
+  expect with_companies(company) fails json.Error { .. }
+}
+
+test "fault has to total 100%" {
+  expect with_companies(`{"name": "A", "fault": 99.9999}`).validate() fails :faults_total(99.9999)
+  expect with_companies("").validate() fails :faults_total(0)
+}
+
+test "names that differ only in case are the same name" {
+  case = with_companies(`{"name": "Acme", "fault": 50}, {"name": "ACME", "fault": 50}`)
+  expect case.validate() fails :repeated_name("ACME")
+}

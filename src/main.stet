@@ -1,0 +1,42 @@
+// joint-bill CASE
+//
+// Reads a case, and prints how its bill is shared.
+import cli
+import io
+import system
+import ./cases
+import ./money
+
+// Divides a judgment and defense costs among the liable companies.
+data Options {
+  case: cli.FileOrDash,  // the case in JSON, or - for standard input
+}
+
+Options is cli.Cli { case as "CASE" }
+
+fn report_for(source: [u8]) -> Text {
+  case = cases.from_json(source)
+  case.validate()
+  shares = money.split(case.damages, case.companies.map(company => company.fault.units))
+  var report = ""
+  for i, company in case.companies { report.add("{company.name} {shares[i]}\n") }
+  report
+}
+
+fn report_error(exit_code: u8, message: Str) -> u8 {
+  io.report(exit_code, "joint-bill: {system.unquoted_line(message)}")
+}
+
+fn main() -> u8 {
+  options = cli.read<Options>("joint-bill") catch e { return cli.report(e) }
+  source = io.reader_or_stdin(options.case.path()).read_all() catch e {
+    return report_error(2, "{e}")
+  }
+
+  output = report_for(source) catch e { return report_error(1, "{e}") }
+  io.with_stdout(add => add(output)) catch e {
+    return report_error(3, "the output is incomplete: {e}")
+  }
+
+  0
+}

@@ -1,0 +1,23 @@
+// Exact amounts of money, and ways to divide them without losing a cent.
+
+pub type Money = Decimal(2)
+
+// A round number that leaves room to add amounts together in a 64-bit count of cents.
+pub const max_amount: Money = 1_000_000_000_000_000
+
+pub type Amount = Money where 0 <= it <= max_amount
+
+// Divides an amount in proportion to the weights. Odd cents go to the parts that rounding cut the
+// most, and then to the earliest.
+pub fn split(amount: Amount, weights: [Int]) -> List<Money> {
+  claim result.size == weights.size and result.sum() == amount
+  claim every i, part in result { 0 <= part and (weights[i] > 0 or part == 0) }
+
+  if amount == 0 { return List.filled(weights.size, Money(0)) }
+  amount.split_by_weights(weights) else panic("an amount is split only if someone has a weight")
+}
+
+expect split(1, [1, 1, 1]) == [0.34, 0.33, 0.33]
+expect split(0.05, [0, 1, 3]) == [0, 0.01, 0.04]
+expect split(0, [0, 0]) == [0, 0]
+expect split(max_amount, [999_999, 1]) == [999_999_000_000_000, 1_000_000_000]
