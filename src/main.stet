@@ -1,26 +1,24 @@
-// joint-bill CASE
+// joint-bill [--json] CASE
 //
 // Reads a case, and prints how its bill is shared.
 import cli
 import io
 import system
 import ./cases
-import ./money
+import ./division
+import ./report
 
 // Divides a judgment and defense costs among the liable companies.
 data Options {
   case: cli.FileOrDash,  // the case in JSON, or - for standard input
+  json: Bool,            // print the outcome as JSON
 }
 
 Options is cli.Cli { case as "CASE" }
 
-fn report_for(source: [u8]) -> Text {
-  case = cases.from_json(source)
-  case.validate()
-  shares = money.split(case.damages, case.companies.map(company => company.fault.units))
-  var report = ""
-  for i, company in case.companies { report.add("{company.name} {shares[i]}\n") }
-  report
+fn report_for(source: [u8], is_json: Bool) -> Text {
+  outcome = division.divide(cases.from_json(source))
+  if is_json { report.as_json(outcome) } else { report.as_text(outcome) }
 }
 
 fn report_error(exit_code: u8, message: Str) -> u8 {
@@ -33,7 +31,7 @@ fn main() -> u8 {
     return report_error(2, "{e}")
   }
 
-  output = report_for(source) catch e { return report_error(1, "{e}") }
+  output = report_for(source, options.json) catch e { return report_error(1, "{e}") }
   io.with_stdout(add => add(output)) catch e {
     return report_error(3, "the output is incomplete: {e}")
   }

@@ -1,32 +1,40 @@
 // These tests run the real main on a simulated machine.
+import json
 import server/scenarios { CommandResult, run_command }
 
-const two_companies = """
-  \{"damages": 100, "companies": [\{"name": "Acme", "fault": 75}, \{"name": "Bolt", "fault": 25}]}
-  """
+const example: Str = embed "../examples/warehouse-fire.json"
+const report_text: Str = embed "../examples/warehouse-fire.txt"
 
 fn with_tool(scene: fn()) {
-  scenarios.run(main, autostart: false, files: [("case.json", two_companies)], scene)
+  scenarios.run(main, autostart: false, files: [("case.json", example)], scene)
 }
 
 test "a case is read from a file or from standard input" with scenarios {
   with_tool(() => {
-    expect run_command("case.json") == CommandResult { stdout: "Acme 75.00\nBolt 25.00\n" }
-    expect run_command("-", input: two_companies) == run_command("case.json")
+    expect run_command("case.json") == CommandResult { stdout: report_text }
+    expect run_command("-", input: example) == run_command("case.json")
+  })
+}
+
+test "--json prints the library's outcome" with scenarios {
+  with_tool(() => {
+    printed = run_command("--json case.json").stdout
+    expect json.decode<division.Outcome>(printed) == division.divide(cases.from_json(example))
   })
 }
 
 test "a mistake in the case exits with 1, and says what it is" with scenarios {
   with_tool(() => {
-    expect run_command("-", input: two_companies.replace("75", "70")) == CommandResult {
+    expect run_command("-", input: example.replace(`"fault": 35`, `"fault": 30`)) == CommandResult {
       exit_code: 1,
       stderr: "joint-bill: the fault percentages total 95%, not 100%\n",
     }
 
-    expect run_command("-", input: two_companies.replace("75", "175")) == CommandResult {
-      exit_code: 1,
-      stderr: "joint-bill: \"companies[0].fault\": must be 0 to 100\n",
-    }
+    expect run_command("-", input: example.replace(`"fault": 35`, `"fault": 135`))
+      == CommandResult {
+        exit_code: 1,
+        stderr: "joint-bill: \"companies[0].fault\": must be 0 to 100\n",
+      }
   })
 }
 

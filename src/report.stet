@@ -1,0 +1,59 @@
+// Writes an outcome for people to read, or as JSON.
+import json
+import unicode { Align }
+import ./cases
+import ./division { Outcome, Payee }
+import ./money { Money }
+
+pub fn as_json(outcome: Outcome) -> Text { "{json.pretty(json.encode(outcome))}\n" }
+
+pub fn as_text(outcome: Outcome) -> Text {
+  [payments(outcome), costs(outcome), totals(outcome)].join("\n")
+}
+
+fn payments(outcome: Outcome) -> Text {
+  if outcome.payments.is_empty() {
+    return section("Who pays whom", [["Nobody pays anything."]], 1)
+  }
+
+  var rows: List<List<Text>> = [["From", "To", "Amount"]]
+  for payment in outcome.payments {
+    rows.push([payment.from, payee_text(payment.to), figure(payment.amount)])
+  }
+
+  section("Who pays whom", rows, 2)
+}
+
+fn payee_text(payee: Payee) -> Text {
+  match payee {
+    :claimant => "the claimant"
+  }
+}
+
+fn costs(outcome: Outcome) -> Text {
+  var rows: List<List<Text>> = [["Company", "Fault", "Pays in all"]]
+  for account in outcome.accounts {
+    rows.push([account.name, cases.percent_text(account.fault), figure(account.to_claimant)])
+  }
+
+  section("What each company really pays", rows, 1)
+}
+
+fn totals(outcome: Outcome) -> Text {
+  rows: List<List<Text>> = [
+    ["Paid to the claimant", figure(outcome.accounts.sum(account => account.to_claimant))],
+    ["Total", figure(outcome.total)],
+  ]
+
+  section("Where the total goes", rows, 1)
+}
+
+// The first `word_columns` are aligned left, and the rest hold figures.
+fn section(title: Str, rows: [List<Text>], word_columns: Size) -> Text {
+  alignments = List.filled_by(rows[0].size, i => if i < word_columns { Align.left } else { :right })
+  var text = "{title}\n"
+  for line in unicode.format_table(rows, alignments).lines() { text.add("  {line}\n") }
+  text
+}
+
+fn figure(amount: Money) -> Text { amount.text().with_commas() }
