@@ -12,9 +12,21 @@ fn is_name(text: Str) -> Bool {
   not unicode.trim(text).is_empty() and not text.chars.any(char => char.is_unsafe_to_print())
 }
 
-pub data Company { name: Name, fault: Fault }
+pub data Company {
+  name: Name,
+  fault: Fault,
+  means: Amount? = none,  // the most that it can still pay, or none if it can pay anything
+}
 
-pub data Case { damages: Amount, companies: List<Company> }
+// Says who has to make up what others don't pay.
+pub type Liability =
+  | joint_and_several        // everyone
+  | several                  // nobody
+  | joint_from_fault(Fault)  // those with at least this much of the fault
+
+pub data Rules { liability: Liability }
+
+pub data Case { damages: Amount, rules: Rules, companies: List<Company> }
 
 Case is Json
 

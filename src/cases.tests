@@ -1,10 +1,13 @@
+const rules_json = `{"liability": {"joint_from_fault": 50}}`
+
 fn with_companies(companies: Str) -> Case {
-  from_json("\{\"damages\": 100, \"companies\": [{companies}]}")
+  from_json("\{\"damages\": 100, \"rules\": {rules_json}, \"companies\": [{companies}]}")
 }
 
 test "a case is read with exact amounts" {
-  case = from_json(`{"damages": 0.10, "companies": [{"name": "Acme", "fault": 100}]}`)
-  expect case == Case { damages: 0.10, companies: [Company { name: "Acme", fault: 100 }] }
+  case = with_companies(`{"name": "Acme", "fault": 100, "means": 0.10}`)
+  expect case.damages == 100 and case.rules.liability == :joint_from_fault(50)
+  expect case.companies == [Company { name: "Acme", fault: 100, means: 0.10 }]
   case.validate()
 }
 

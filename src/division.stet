@@ -1,10 +1,17 @@
 // The library's entry point: `divide` takes a case, and works out who pays whom.
 import json { Json }
 import ./cases { Case, Fault, Name }
+import ./ledger { Ledger, Purse }
 import ./money { Money }
+import ./shares
 
 // What the case means for one company.
-pub data Account { name: Name, fault: Fault, to_claimant: Money }
+pub data Account {
+  name: Name,
+  fault: Fault,
+  damages_share: Money,  // its own share, before any shortfall
+  to_claimant: Money,
+}
 
 pub type Payee = claimant
 
@@ -14,6 +21,7 @@ pub data Outcome {
   total: Money,
   accounts: List<Account>,  // in the order of the case's companies
   payments: List<Payment>,
+  uncollected_damages: Money,
 }
 
 Outcome is Json
@@ -21,13 +29,28 @@ Outcome is Json
 // Fails with a cases.Refusal if the parts of the case don't fit together.
 pub fn divide(case: Case) -> Outcome {
   case.validate()
-  shares = money.split(case.damages, case.companies.map(company => company.fault.units))
+  var ledger = Ledger(case.companies.map(company => {
+    Purse { limit: company.means else money.unlimited, cost: 0 }
+  }))
+
+  judgment = shares.judgment(case)
+  damages = judgment.collect(edit ledger)
   accounts = List.filled_by(case.companies.size, i => {
     company = case.companies[i]
-    Account { name: company.name, fault: company.fault, to_claimant: shares[i] }
+    Account {
+      name: company.name,
+      fault: company.fault,
+      damages_share: judgment.shares[i],
+      to_claimant: damages.paid[i],
+    }
   })
 
-  Outcome { total: case.damages, payments: payments(accounts), accounts }
+  Outcome {
+    total: case.damages,
+    payments: payments(accounts),
+    accounts,
+    uncollected_damages: damages.uncollected,
+  }
 }
 
 fn payments(accounts: [Account]) -> List<Payment> {

@@ -7,6 +7,9 @@ pub const max_amount: Money = 1_000_000_000_000_000
 
 pub type Amount = Money where 0 <= it <= max_amount
 
+// Stands for no limit at all. It's more than any case can ask anyone to pay.
+pub const unlimited: Money = 2 * max_amount
+
 // Divides an amount in proportion to the weights. Odd cents go to the parts that rounding cut the
 // most, and then to the earliest.
 pub fn split(amount: Amount, weights: [Int]) -> List<Money> {

@@ -31,9 +31,10 @@ fn payee_text(payee: Payee) -> Text {
 }
 
 fn costs(outcome: Outcome) -> Text {
-  var rows: List<List<Text>> = [["Company", "Fault", "Pays in all"]]
+  var rows: List<List<Text>> = [["Company", "Fault", "Own share", "Pays in all"]]
   for account in outcome.accounts {
-    rows.push([account.name, cases.percent_text(account.fault), figure(account.to_claimant)])
+    figures = [account.damages_share, account.to_claimant].map(figure)
+    rows.push([account.name, cases.percent_text(account.fault)] + figures)
   }
 
   section("What each company really pays", rows, 1)
@@ -42,6 +43,7 @@ fn costs(outcome: Outcome) -> Text {
 fn totals(outcome: Outcome) -> Text {
   rows: List<List<Text>> = [
     ["Paid to the claimant", figure(outcome.accounts.sum(account => account.to_claimant))],
+    ["The claimant can't recover", figure(outcome.uncollected_damages)],
     ["Total", figure(outcome.total)],
   ]
 
