@@ -1,11 +1,11 @@
 {
   "damages": 10000000,
-  "rules": {"liability": "joint_and_several"},
+  "rules": {"liability": "joint_and_several", "settlement_credit": "dollar_for_dollar"},
   "companies": [
     {"name": "Acme", "fault": 35},
     {"name": "Bolt", "fault": 25, "means": 400000},
     {"name": "Crane", "fault": 15, "means": 1800000},
-    {"name": "Delta", "fault": 10},
+    {"name": "Delta", "fault": 10, "settlement": 700000},
     {"name": "Ember", "fault": 10},
     {"name": "Forge", "fault": 5}
   ]

@@ -5,7 +5,7 @@ import ./money { Amount, Money }
 // The lists have an entry for each company.
 pub data Bill {
   amount: Amount,
-  shares: List<Money>,
+  shares: List<Money>,  // any part of the amount that these leave out is a shortfall
   // How any shortfall is divided. A company with no weight answers only for its own share.
   shortfall_weights: List<Int>,
 }

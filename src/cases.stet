@@ -1,7 +1,7 @@
 // A case as a lawyer enters it, and the reasons for which one is refused.
 import json { Json }
 import unicode
-import ./money { Amount }
+import ./money { Amount, Money }
 
 pub type Percentage = Decimal(4)
 pub type Fault = Percentage where 0 <= it <= 100
@@ -15,8 +15,13 @@ fn is_name(text: Str) -> Bool {
 pub data Company {
   name: Name,
   fault: Fault,
-  means: Amount? = none,  // the most that it can still pay, or none if it can pay anything
+  means: Amount? = none,       // the most that it can still pay, or none if it can pay anything
+  settlement: Amount? = none,  // what it has already paid the claimant for a release
 }
+
+pub fn Company.has_settled(self) -> Bool { @settlement is not none }
+
+pub fn Company.paid_to_settle(self) -> Money { @settlement else 0 }
 
 // Says who has to make up what others don't pay.
 pub type Liability =
@@ -24,19 +29,25 @@ pub type Liability =
   | several                  // nobody
   | joint_from_fault(Fault)  // those with at least this much of the fault
 
-pub data Rules { liability: Liability }
+// Says how much a settlement takes off the damages.
+pub type SettlementCredit =
+  | dollar_for_dollar  // what the settler paid
+  | fault_share        // the settler's share, whatever it paid
+
+pub data Rules { liability: Liability, settlement_credit: SettlementCredit }
 
 pub data Case { damages: Amount, rules: Rules, companies: List<Company> }
 
 Case is Json
 
-pub type Refusal = repeated_name(Text) | faults_total(Percentage)
+pub type Refusal = repeated_name(Text) | faults_total(Percentage) | too_large
 
 pub Refusal is Shown {
   fn text(self) -> Text {
     match self {
       :repeated_name(name) => "two companies are named \"{name}\""
       :faults_total(total) => "the fault percentages total {percent_text(total)}, not 100%"
+      :too_large => "the damages and settlements total more than {money.figure(money.max_amount)}"
     }
   }
 }
@@ -57,4 +68,10 @@ pub fn Case.validate(self) {
 
   total_fault = @companies.sum(company => Percentage(company.fault))
   if total_fault != 100 { fail Refusal.faults_total(total_fault) }
+
+  var at_stake = Money(@damages)
+  for company in @companies {
+    at_stake += company.paid_to_settle()
+    if at_stake > money.max_amount { fail Refusal.too_large }
+  }
 }

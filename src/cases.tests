@@ -1,4 +1,4 @@
-const rules_json = `{"liability": {"joint_from_fault": 50}}`
+const rules_json = `{"liability": {"joint_from_fault": 50}, "settlement_credit": "fault_share"}`
 
 fn with_companies(companies: Str) -> Case {
   from_json("\{\"damages\": 100, \"rules\": {rules_json}, \"companies\": [{companies}]}")
@@ -38,4 +38,9 @@ test "fault has to total 100%" {
 test "names that differ only in case are the same name" {
   case = with_companies(`{"name": "Acme", "fault": 50}, {"name": "ACME", "fault": 50}`)
   expect case.validate() fails :repeated_name("ACME")
+}
+
+test "amounts that are too large together are refused" {
+  case = with_companies(`{"name": "A", "fault": 100, "settlement": 999999999999900.01}`)
+  expect case.validate() fails :too_large
 }

@@ -9,8 +9,11 @@ import ./shares
 pub data Account {
   name: Name,
   fault: Fault,
-  damages_share: Money,  // its own share, before any shortfall
+  damages_share: Money,  // its own share, before settlements and shortfalls
+  settlement: Money?,
+  settlement_credit: Money,
   to_claimant: Money,
+  total_cost: Money,  // what it really pays, including its settlement
 }
 
 pub type Payee = claimant
@@ -30,18 +33,22 @@ Outcome is Json
 pub fn divide(case: Case) -> Outcome {
   case.validate()
   var ledger = Ledger(case.companies.map(company => {
-    Purse { limit: company.means else money.unlimited, cost: 0 }
+    settlement = company.paid_to_settle()
+    Purse { limit: settlement + (company.means else money.unlimited), cost: settlement }
   }))
 
   judgment = shares.judgment(case)
-  damages = judgment.collect(edit ledger)
+  damages = judgment.bill.collect(edit ledger)
   accounts = List.filled_by(case.companies.size, i => {
     company = case.companies[i]
     Account {
       name: company.name,
       fault: company.fault,
-      damages_share: judgment.shares[i],
+      damages_share: judgment.fault_shares[i],
+      settlement: company.settlement,
+      settlement_credit: judgment.credits[i],
       to_claimant: damages.paid[i],
+      total_cost: ledger.purses[i].cost,
     }
   })
 

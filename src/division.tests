@@ -1,16 +1,27 @@
-import ./cases { Company, Liability, Rules }
+import ./cases { Company, Liability, Rules, SettlementCredit }
 import ./money { Amount }
 
 fn company(name: Name, fault: Fault, means: Amount? = none) -> Company {
   Company { name, fault, means }
 }
 
+fn settler(name: Name, fault: Fault, settlement: Amount) -> Company {
+  Company { name, fault, settlement }
+}
+
 // A case with damages of 100, so that each company's share is its percentage.
-fn case_of(companies: List<Company>, liability: Liability = :joint_and_several) -> Case {
-  Case { damages: 100, rules: Rules { liability }, companies }
+fn case_of(
+  companies: List<Company>,
+  liability: Liability = :joint_and_several,
+  credit: SettlementCredit = :dollar_for_dollar,
+) -> Case {
+  Case { damages: 100, rules: Rules { liability, settlement_credit: credit }, companies }
 }
 
 fn Outcome.to_claimant(self) -> List<Money> { @accounts.map(account => account.to_claimant) }
+
+fn Outcome.credits(self) -> List<Money> { @accounts.map(account => account.settlement_credit) }
+fn Outcome.costs(self) -> List<Money> { @accounts.map(account => account.total_cost) }
 
 test "damages follow fault, and the odd cent isn't lost" {
   case = case_of([company("A", 33.3333), company("B", 33.3334), company("C", 33.3333)])
@@ -50,4 +61,32 @@ test "a company that's exactly at the threshold is jointly liable" {
   companies: List<Company> = [company("A", 30, means: 0), company("B", 50), company("C", 20)]
   expect divide(case_of(companies, :joint_from_fault(50))).to_claimant() == [0, 80, 20]
   expect divide(case_of(companies, :joint_from_fault(50.0001))).to_claimant() == [0, 50, 20]
+}
+
+test "dollar for dollar, the others make up a low settlement and gain from a high one" {
+  low = divide(case_of([settler("A", 60, 20), company("B", 30), company("C", 10)]))
+  expect low.credits() == [20, 0, 0] and low.to_claimant() == [0, 60, 20]
+
+  high = divide(case_of([settler("A", 60, 80), company("B", 30), company("C", 10)]))
+  expect high.to_claimant() == [0, 15, 5] and high.costs() == [80, 15, 5]
+}
+
+test "by fault share, a settlement's size doesn't matter to the others" {
+  case = case_of([settler("A", 60, each(0, 20, 500)), company("B", 40)], credit: :fault_share)
+  expect divide(case).credits() == [60, 0] and divide(case).to_claimant() == [0, 40]
+}
+
+test "a severally liable company doesn't make up a low settlement" {
+  outcome = divide(case_of([settler("A", 60, 20), company("B", 40)], :several))
+  expect outcome.to_claimant() == [0, 40] and outcome.uncollected_damages == 40
+}
+
+test "credits stop at the damages" {
+  outcome = divide(case_of([settler("A", 50, 150), settler("B", 30, 50), company("C", 20)]))
+  expect outcome.credits() == [75, 25, 0] and outcome.payments.is_empty()
+}
+
+test "a settler takes no part of a shortfall" {
+  outcome = divide(case_of([settler("A", 60, 10), company("B", 40, means: 5)]))
+  expect outcome.to_claimant() == [0, 5] and outcome.uncollected_damages == 85
 }

@@ -10,6 +10,8 @@ pub type Amount = Money where 0 <= it <= max_amount
 // Stands for no limit at all. It's more than any case can ask anyone to pay.
 pub const unlimited: Money = 2 * max_amount
 
+pub fn figure(amount: Money) -> Text { amount.text().with_commas() }
+
 // Divides an amount in proportion to the weights. Odd cents go to the parts that rounding cut the
 // most, and then to the earliest.
 pub fn split(amount: Amount, weights: [Int]) -> List<Money> {
@@ -20,7 +22,14 @@ pub fn split(amount: Amount, weights: [Int]) -> List<Money> {
   amount.split_by_weights(weights) else panic("an amount is split only if someone has a weight")
 }
 
+// Shrinks the amounts in proportion, if that's needed to keep their total within the limit.
+pub fn scale_down(amounts: [Money], limit: Amount) -> List<Money> {
+  split(min(amounts.sum(), limit), amounts.map(amount => amount.units))
+}
+
 expect split(1, [1, 1, 1]) == [0.34, 0.33, 0.33]
 expect split(0.05, [0, 1, 3]) == [0, 0.01, 0.04]
 expect split(0, [0, 0]) == [0, 0]
 expect split(max_amount, [999_999, 1]) == [999_999_000_000_000, 1_000_000_000]
+expect scale_down([30, 10], 100) == [30, 10]
+expect scale_down([30, 10], 20) == [15, 5]

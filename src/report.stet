@@ -3,12 +3,13 @@ import json
 import unicode { Align }
 import ./cases
 import ./division { Outcome, Payee }
-import ./money { Money }
+import ./money { figure }
 
 pub fn as_json(outcome: Outcome) -> Text { "{json.pretty(json.encode(outcome))}\n" }
 
 pub fn as_text(outcome: Outcome) -> Text {
-  [payments(outcome), costs(outcome), totals(outcome)].join("\n")
+  sections = [payments(outcome), costs(outcome), settlements(outcome), totals(outcome)]
+  sections.filter(section => not section.is_empty()).join("\n")
 }
 
 fn payments(outcome: Outcome) -> Text {
@@ -31,18 +32,36 @@ fn payee_text(payee: Payee) -> Text {
 }
 
 fn costs(outcome: Outcome) -> Text {
-  var rows: List<List<Text>> = [["Company", "Fault", "Own share", "Pays in all"]]
+  var rows: List<List<Text>> = [
+    ["Company", "Fault", "Own share", "Settlement", "Judgment", "Pays in all"],
+  ]
   for account in outcome.accounts {
-    figures = [account.damages_share, account.to_claimant].map(figure)
+    figures = [
+      account.damages_share,
+      account.settlement else 0,
+      account.to_claimant,
+      account.total_cost,
+    ].map(figure)
     rows.push([account.name, cases.percent_text(account.fault)] + figures)
   }
 
   section("What each company really pays", rows, 1)
 }
 
+fn settlements(outcome: Outcome) -> Text {
+  var rows: List<List<Text>> = [["Company", "Already paid", "Credit"]]
+  for account in outcome.accounts {
+    settlement = account.settlement else continue
+    rows.push([account.name, figure(settlement), figure(account.settlement_credit)])
+  }
+
+  if rows.size == 1 { "" } else { section("Settlements", rows, 1) }
+}
+
 fn totals(outcome: Outcome) -> Text {
   rows: List<List<Text>> = [
     ["Paid to the claimant", figure(outcome.accounts.sum(account => account.to_claimant))],
+    ["Settlement credits", figure(outcome.accounts.sum(account => account.settlement_credit))],
     ["The claimant can't recover", figure(outcome.uncollected_damages)],
     ["Total", figure(outcome.total)],
   ]
@@ -57,5 +76,3 @@ fn section(title: Str, rows: [List<Text>], word_columns: Size) -> Text {
   for line in unicode.format_table(rows, alignments).lines() { text.add("  {line}\n") }
   text
 }
-
-fn figure(amount: Money) -> Text { amount.text().with_commas() }

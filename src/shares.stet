@@ -1,7 +1,7 @@
 // Applies a case's sharing rules, to say what each company is asked for.
 import ./bills { Bill }
 import ./cases { Case, Company, Liability }
-import ./money
+import ./money { Money }
 
 // Whether a company has to make up what others don't pay.
 fn is_jointly_liable(company: Company, liability: Liability) -> Bool {
@@ -12,12 +12,42 @@ fn is_jointly_liable(company: Company, liability: Liability) -> Bool {
   }
 }
 
-pub fn judgment(case: Case) -> Bill {
-  Bill {
-    amount: case.damages,
-    shares: money.split(case.damages, case.companies.map(company => company.fault.units)),
-    shortfall_weights: case.companies.map(company => {
-      if is_jointly_liable(company, case.rules.liability) { company.fault.units } else { 0 }
+pub data Judgment {
+  fault_shares: List<Money>,
+  credits: List<Money>,
+  bill: Bill,  // the damages that are left after the credits
+}
+
+pub fn judgment(case: Case) -> Judgment {
+  companies = case.companies
+  fault_shares = money.split(case.damages, companies.map(company => company.fault.units))
+  credits = settlement_credits(case, fault_shares)
+  owed = case.damages - credits.sum()
+  unreleased = List.filled_by(companies.size, i => {
+    if companies[i].has_settled() { Money(0) } else { fault_shares[i] }
+  })
+
+  // Credits above the settlers' shares lower everyone else's. Credits below them leave a shortfall,
+  // which only reaches those that are jointly liable.
+  bill = Bill {
+    amount: owed,
+    shares: money.scale_down(unreleased, owed),
+    shortfall_weights: companies.map(company => {
+      is_liable = is_jointly_liable(company, case.rules.liability) and not company.has_settled()
+      if is_liable { company.fault.units } else { 0 }
     }),
+  }
+
+  Judgment { fault_shares, credits, bill }
+}
+
+fn settlement_credits(case: Case, fault_shares: [Money]) -> List<Money> {
+  match case.rules.settlement_credit {
+    :dollar_for_dollar => {
+      money.scale_down(case.companies.map(company => company.paid_to_settle()), case.damages)
+    }
+    :fault_share => List.filled_by(case.companies.size, i => {
+      if case.companies[i].has_settled() { fault_shares[i] } else { Money(0) }
+    })
   }
 }
