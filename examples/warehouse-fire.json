@@ -1,5 +1,6 @@
 {
   "damages": 10000000,
+  "defense_costs": 900000,
   "rules": {"liability": "joint_and_several", "settlement_credit": "dollar_for_dollar"},
   "companies": [
     {"name": "Acme", "fault": 35},

@@ -15,8 +15,9 @@ fn is_name(text: Str) -> Bool {
 pub data Company {
   name: Name,
   fault: Fault,
-  means: Amount? = none,       // the most that it can still pay, or none if it can pay anything
+  means: Amount? = none,  // the most that it can still pay, or none if it can pay anything
   settlement: Amount? = none,  // what it has already paid the claimant for a release
+  shares_defense_costs: Bool? = none,  // by default, it does if it's at fault and hasn't settled
 }
 
 pub fn Company.has_settled(self) -> Bool { @settlement is not none }
@@ -34,20 +35,47 @@ pub type SettlementCredit =
   | dollar_for_dollar  // what the settler paid
   | fault_share        // the settler's share, whatever it paid
 
-pub data Rules { liability: Liability, settlement_credit: SettlementCredit }
+pub type DefenseSplit = by_fault | equally
 
-pub data Case { damages: Amount, rules: Rules, companies: List<Company> }
+pub data Rules {
+  liability: Liability,
+  settlement_credit: SettlementCredit,
+  defense_split: DefenseSplit = :by_fault,
+}
+
+pub data Case { damages: Amount, defense_costs: Amount = 0, rules: Rules, companies: List<Company> }
 
 Case is Json
 
-pub type Refusal = repeated_name(Text) | faults_total(Percentage) | too_large
+// The proportions in which the companies share the defense costs.
+pub fn Case.defense_weights(self) -> List<Int> {
+  @companies.map(company => {
+    is_sharing = company.shares_defense_costs else (company.fault > 0 and not company.has_settled())
+    if not is_sharing { return 0 }
+    match @rules.defense_split {
+      :by_fault => company.fault.units
+      :equally => 1
+    }
+  })
+}
+
+pub type Refusal =
+  | repeated_name(Text)
+  | faults_total(Percentage)
+  | too_large
+  | nobody_shares_defense_costs
 
 pub Refusal is Shown {
   fn text(self) -> Text {
     match self {
       :repeated_name(name) => "two companies are named \"{name}\""
       :faults_total(total) => "the fault percentages total {percent_text(total)}, not 100%"
-      :too_large => "the damages and settlements total more than {money.figure(money.max_amount)}"
+      :too_large => {
+        "the damages, defense costs and settlements total more than {money.figure(money.max_amount)}"
+      }
+      :nobody_shares_defense_costs => {
+        "nobody shares the defense costs: set shares_defense_costs on a company that's at fault"
+      }
     }
   }
 }
@@ -69,7 +97,11 @@ pub fn Case.validate(self) {
   total_fault = @companies.sum(company => Percentage(company.fault))
   if total_fault != 100 { fail Refusal.faults_total(total_fault) }
 
-  var at_stake = Money(@damages)
+  if @defense_costs > 0 and @defense_weights().all(weight => weight == 0) {
+    fail Refusal.nobody_shares_defense_costs
+  }
+
+  var at_stake = @damages + @defense_costs
   for company in @companies {
     at_stake += company.paid_to_settle()
     if at_stake > money.max_amount { fail Refusal.too_large }

@@ -44,3 +44,12 @@ test "amounts that are too large together are refused" {
   case = with_companies(`{"name": "A", "fault": 100, "settlement": 999999999999900.01}`)
   expect case.validate() fails :too_large
 }
+
+test "defense costs need someone to share them" {
+  var case = with_companies(`{"name": "A", "fault": 100, "settlement": 5}`)
+  case.defense_costs = 10
+  expect case.validate() fails :nobody_shares_defense_costs
+
+  case.companies[0].shares_defense_costs = true
+  case.validate()
+}

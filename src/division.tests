@@ -20,6 +20,7 @@ fn case_of(
 
 fn Outcome.to_claimant(self) -> List<Money> { @accounts.map(account => account.to_claimant) }
 
+fn Outcome.to_counsel(self) -> List<Money> { @accounts.map(account => account.to_counsel) }
 fn Outcome.credits(self) -> List<Money> { @accounts.map(account => account.settlement_credit) }
 fn Outcome.costs(self) -> List<Money> { @accounts.map(account => account.total_cost) }
 
@@ -89,4 +90,27 @@ test "credits stop at the damages" {
 test "a settler takes no part of a shortfall" {
   outcome = divide(case_of([settler("A", 60, 10), company("B", 40, means: 5)]))
   expect outcome.to_claimant() == [0, 5] and outcome.uncollected_damages == 85
+}
+
+test "defense costs are shared by those at fault who haven't settled, unless the case says" {
+  var case = case_of([settler("A", 60, 60), company("B", 30), company("C", 10), company("D", 0)])
+  case.defense_costs = 12
+  expect divide(case).to_counsel() == [0, 9, 3, 0] and divide(case).total == 112
+
+  case.rules.defense_split = :equally
+  expect divide(case).to_counsel() == [0, 6, 6, 0]
+
+  case.companies[0].shares_defense_costs = true
+  case.companies[1].shares_defense_costs = false
+  case.companies[3].shares_defense_costs = true
+  expect divide(case).to_counsel() == [4, 0, 4, 4]
+}
+
+test "the claimant is paid before counsel, whose shortfall follows the same rule" {
+  var case = case_of([company("A", 50, means: 52), company("B", 50)])
+  case.defense_costs = 20
+  expect divide(case).to_claimant() == [50, 50] and divide(case).to_counsel() == [2, 18]
+
+  case.rules.liability = :several
+  expect divide(case).to_counsel() == [2, 10] and divide(case).uncollected_defense_costs == 8
 }

@@ -28,18 +28,20 @@ fn payments(outcome: Outcome) -> Text {
 fn payee_text(payee: Payee) -> Text {
   match payee {
     :claimant => "the claimant"
+    :defense_counsel => "defense counsel"
   }
 }
 
 fn costs(outcome: Outcome) -> Text {
   var rows: List<List<Text>> = [
-    ["Company", "Fault", "Own share", "Settlement", "Judgment", "Pays in all"],
+    ["Company", "Fault", "Own share", "Settlement", "Judgment", "Defense", "Pays in all"],
   ]
   for account in outcome.accounts {
     figures = [
-      account.damages_share,
+      account.damages_share + account.defense_share,
       account.settlement else 0,
       account.to_claimant,
+      account.to_counsel,
       account.total_cost,
     ].map(figure)
     rows.push([account.name, cases.percent_text(account.fault)] + figures)
@@ -61,8 +63,10 @@ fn settlements(outcome: Outcome) -> Text {
 fn totals(outcome: Outcome) -> Text {
   rows: List<List<Text>> = [
     ["Paid to the claimant", figure(outcome.accounts.sum(account => account.to_claimant))],
+    ["Paid to defense counsel", figure(outcome.accounts.sum(account => account.to_counsel))],
     ["Settlement credits", figure(outcome.accounts.sum(account => account.settlement_credit))],
     ["The claimant can't recover", figure(outcome.uncollected_damages)],
+    ["Defense costs left unpaid", figure(outcome.uncollected_defense_costs)],
     ["Total", figure(outcome.total)],
   ]
 

@@ -51,3 +51,14 @@ fn settlement_credits(case: Case, fault_shares: [Money]) -> List<Money> {
     })
   }
 }
+
+pub fn defense(case: Case) -> Bill {
+  weights = case.defense_weights()
+  Bill {
+    amount: case.defense_costs,
+    shares: money.split(case.defense_costs, weights),
+    shortfall_weights: List.filled_by(weights.size, i => {
+      if is_jointly_liable(case.companies[i], case.rules.liability) { weights[i] } else { 0 }
+    }),
+  }
+}
