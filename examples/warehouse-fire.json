@@ -9,5 +9,11 @@
     {"name": "Delta", "fault": 10, "settlement": 700000},
     {"name": "Ember", "fault": 10},
     {"name": "Forge", "fault": 5}
+  ],
+  "indemnities": [
+    {"indemnitor": "Acme", "covers": "Forge", "priority": 1, "cap": 500000},
+    {"indemnitor": "Ember", "covers": "Forge", "priority": 2},
+    {"indemnitor": "Acme", "covers": "Ember", "priority": 3, "cap": 750000},
+    {"indemnitor": "Ember", "covers": "Acme", "priority": 4, "cap": 250000}
   ]
 }

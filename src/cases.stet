@@ -43,9 +43,29 @@ pub data Rules {
   defense_split: DefenseSplit = :by_fault,
 }
 
-pub data Case { damages: Amount, defense_costs: Amount = 0, rules: Rules, companies: List<Company> }
+// A contractual promise by one company to cover another's bill.
+pub data Indemnity {
+  indemnitor: Name,
+  covers: Name,
+  priority: Int,  // a lower number goes first, and ties go in the order that they're listed
+  cap: Amount? = none,
+}
+
+pub data Case {
+  damages: Amount,
+  defense_costs: Amount = 0,
+  rules: Rules,
+  companies: List<Company>,
+  indemnities: List<Indemnity> = [],
+}
 
 Case is Json
+Indemnity is Json
+
+// Fails with a Refusal if no company has this name.
+pub fn Case.position_of(self, name: Str) -> Size {
+  @companies.find_where(company => company.name == name) else fail Refusal.unknown_company(name)
+}
 
 // The proportions in which the companies share the defense costs.
 pub fn Case.defense_weights(self) -> List<Int> {
@@ -62,6 +82,7 @@ pub fn Case.defense_weights(self) -> List<Int> {
 pub type Refusal =
   | repeated_name(Text)
   | faults_total(Percentage)
+  | unknown_company(Text)
   | too_large
   | nobody_shares_defense_costs
 
@@ -70,6 +91,7 @@ pub Refusal is Shown {
     match self {
       :repeated_name(name) => "two companies are named \"{name}\""
       :faults_total(total) => "the fault percentages total {percent_text(total)}, not 100%"
+      :unknown_company(name) => "an indemnity names \"{name}\", which isn't one of the companies"
       :too_large => {
         "the damages, defense costs and settlements total more than {money.figure(money.max_amount)}"
       }
@@ -87,7 +109,7 @@ pub fn percent_text(percentage: Percentage) -> Text {
 // An unknown field is refused, since a misspelled one would silently change who pays.
 pub fn from_json(source: [u8]) -> Case { json.decode_strict<Case>(source) }
 
-// Fails with a Refusal if the parts of the case don't fit together.
+// Fails with a Refusal if the companies and the amounts don't fit together.
 pub fn Case.validate(self) {
   var names = Set<Text>()
   for company in @companies {

@@ -1,4 +1,4 @@
-import ./cases { Company, Liability, Rules, SettlementCredit }
+import ./cases { Liability, Rules, SettlementCredit }
 import ./money { Amount }
 
 fn company(name: Name, fault: Fault, means: Amount? = none) -> Company {
@@ -18,6 +18,12 @@ fn case_of(
   Case { damages: 100, rules: Rules { liability, settlement_credit: credit }, companies }
 }
 
+// Adds an indemnity whose priority is below those that the case already has.
+fn Case.promise(edit self, indemnitor: Name, covers: Name, cap: Amount? = none) {
+  @indemnities.push(Indemnity { indemnitor, covers, priority: @indemnities.size + 1, cap })
+}
+
+fn Outcome.indemnities_paid(self) -> List<Money> { @indemnities.map(indemnity => indemnity.paid) }
 fn Outcome.to_claimant(self) -> List<Money> { @accounts.map(account => account.to_claimant) }
 
 fn Outcome.to_counsel(self) -> List<Money> { @accounts.map(account => account.to_counsel) }
@@ -113,4 +119,67 @@ test "the claimant is paid before counsel, whose shortfall follows the same rule
 
   case.rules.liability = :several
   expect divide(case).to_counsel() == [2, 10] and divide(case).uncollected_defense_costs == 8
+}
+
+test "an indemnity repays a settlement and defense costs, up to its cap" {
+  var case =
+    case_of([Company { ..settler("A", 40, 40), shares_defense_costs: true }, company("B", 60)])
+  case.defense_costs = 10
+  case.promise("B", covers: "A")
+  expect divide(case).costs() == [0, 110]
+  expect divide(case).payments.last() == Payment { from: "B", to: :company("A"), amount: 44 }
+
+  case.indemnities[0].cap = 15
+  expect divide(case).costs() == [29, 81]
+}
+
+test "an indemnity has to name the case's companies" {
+  var case = case_of([company("A", 100)])
+  case.promise("A", covers: "Z")
+  expect divide(case) fails :unknown_company("Z")
+}
+
+test "a second indemnity takes over where the first one's cap or means end" {
+  var case =
+    case_of([company("A", 100), company("X", 0), company("Y", 0, means: 20), company("Z", 0)])
+  case.promise("X", covers: "A", cap: 30)
+  case.promise("Y", covers: "A")
+  case.promise("Z", covers: "A")
+  expect divide(case).costs() == [0, 30, 20, 50]
+}
+
+test "an indemnitor's means go to the lowest priority number, and then to the first listed" {
+  var case = case_of([company("A", 50), company("B", 50), company("X", 0, means: 60)])
+  case.promise("X", covers: "A")
+  case.promise("X", covers: "B")
+  case.indemnities[0].priority = 3
+  expect divide(case).costs() == [40, 0, 60]
+
+  case.indemnities[0].priority = 2
+  expect divide(case).costs() == [0, 40, 60]
+}
+
+test "a bill passes along a chain, whatever its order and the means of those in between" {
+  var case =
+    case_of([company("A", 100), company("X", 0, each<Amount?>(none, 0, 0.01)), company("Y", 0)])
+  case.damages = 1_000_000_000_000
+  case.promise("X", covers: "A")
+  case.promise("Y", covers: "X")
+  case.indemnities[0].priority = each(1, 3)
+  expect divide(case).costs() == [0, 0, case.damages]
+}
+
+test "a bill that's passed on keeps its place ahead of a lower priority" {
+  var case =
+    case_of([company("A", 50), company("B", 50), company("X", 0), company("Y", 0, means: 60)])
+  case.promise("X", covers: "A")
+  case.promise("Y", covers: "X")
+  case.promise("Y", covers: "B")
+  expect divide(case).indemnities_paid() == [50, 50, 10]
+}
+
+test "nobody is repaid with money that the claimant is owed" {
+  var case = case_of([settler("A", 50, 20), company("B", 50, means: 70)])
+  case.promise("B", covers: "A")
+  expect divide(case).to_claimant() == [0, 70] and divide(case).indemnities_paid() == [0]
 }

@@ -1,4 +1,6 @@
-// Tracks what each company has paid. Companies are known by their position in the case.
+// Tracks what each company and each indemnity has paid. Companies are known by their position in
+// the case.
+import ./chains { Link }
 import ./money { Money }
 
 pub data Purse {
@@ -8,13 +10,16 @@ pub data Purse {
 
 fn Purse.spare(self) -> Money { @limit - @cost }
 
-pub type Ledger { pub readonly purses: List<Purse> }
+pub type Ledger {
+  pub readonly purses: List<Purse>,
+  pub readonly links: List<Link>,  // in priority order
+}
   claim every purse in @purses { 0 <= purse.cost <= purse.limit }
 
-pub fn Ledger.new(take purses: List<Purse>) -> Ledger {
+pub fn Ledger.new(take purses: List<Purse>, take links: List<Link>) -> Ledger {
   proved require every purse in purses { 0 <= purse.cost <= purse.limit }
 
-  Ledger { purses }
+  Ledger { purses, links }
 }
 
 // Has each company pay as much as it can of what's due from it, and returns what's left unpaid.
@@ -33,8 +38,36 @@ pub fn Ledger.pay(edit self, due: [Money]) -> List<Money> {
   unpaid
 }
 
+// Has indemnitors repay the companies that they cover. Each indemnity does all that it can, with
+// the help of those above it, before the next one is used.
+pub fn Ledger.repay(edit self) {
+  for open in 1..=@links.size {
+    // What an indemnitor pays in one pass is its own cost in the next, and may be repaid in turn.
+    loop {
+      costs = @purses.map(purse => purse.cost)
+      if @call_on_indemnitors(open, costs) == costs { break }
+    }
+  }
+}
+
+// Gets what each company wants from its indemnitors, through the first `open` links, and returns
+// what it couldn't get. An indemnitor that has nothing to spare calls on its own indemnitors.
+fn Ledger.call_on_indemnitors(edit self, open: Size, wanted: [Money]) -> List<Money> {
+  var left = copy wanted
+  loop {
+    is_wanting = left.map(amount => amount > 0)
+    can_pay = @purses.map(purse => purse.spare() > 0)
+    chain = chains.find(@links[..open], is_wanting, can_pay) else return left
+    amount = min(min(left[chain.start], @purses[chain.end].spare()), chain.room(@links))
+    for step in chain.steps { @links[step].paid += amount }
+    @purses[chain.end].cost += amount
+    @purses[chain.start].cost -= amount
+    left[chain.start] -= amount
+  }
+}
+
 test "a company pays until its means run out" {
-  var ledger = Ledger([Purse { limit: 50, cost: 0 }, Purse { limit: 50, cost: 0 }])
+  var ledger = Ledger([Purse { limit: 50, cost: 0 }, Purse { limit: 50, cost: 0 }], [])
   expect ledger.pay([30, 10]) == [0, 0]
   expect ledger.pay([30, 10]) == [10, 0]
   expect ledger.purses.map(purse => purse.cost) == [50, 20]

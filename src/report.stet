@@ -8,7 +8,13 @@ import ./money { figure }
 pub fn as_json(outcome: Outcome) -> Text { "{json.pretty(json.encode(outcome))}\n" }
 
 pub fn as_text(outcome: Outcome) -> Text {
-  sections = [payments(outcome), costs(outcome), settlements(outcome), totals(outcome)]
+  sections = [
+    payments(outcome),
+    costs(outcome),
+    settlements(outcome),
+    indemnities(outcome),
+    totals(outcome),
+  ]
   sections.filter(section => not section.is_empty()).join("\n")
 }
 
@@ -29,12 +35,16 @@ fn payee_text(payee: Payee) -> Text {
   match payee {
     :claimant => "the claimant"
     :defense_counsel => "defense counsel"
+    :company(name) => name
   }
 }
 
 fn costs(outcome: Outcome) -> Text {
   var rows: List<List<Text>> = [
-    ["Company", "Fault", "Own share", "Settlement", "Judgment", "Defense", "Pays in all"],
+    [
+      "Company", "Fault", "Own share", "Settlement", "Judgment", "Defense", "Indemnities",
+      "Pays in all",
+    ],
   ]
   for account in outcome.accounts {
     figures = [
@@ -42,6 +52,7 @@ fn costs(outcome: Outcome) -> Text {
       account.settlement else 0,
       account.to_claimant,
       account.to_counsel,
+      account.indemnity_paid - account.indemnity_received,
       account.total_cost,
     ].map(figure)
     rows.push([account.name, cases.percent_text(account.fault)] + figures)
@@ -58,6 +69,18 @@ fn settlements(outcome: Outcome) -> Text {
   }
 
   if rows.size == 1 { "" } else { section("Settlements", rows, 1) }
+}
+
+fn indemnities(outcome: Outcome) -> Text {
+  if outcome.indemnities.is_empty() { return "" }
+  var rows: List<List<Text>> = [["Indemnitor", "Covers", "Priority", "Cap", "Pays"]]
+  for indemnity in outcome.indemnities {
+    terms = indemnity.terms
+    cap = if terms.cap is some(amount) { figure(amount) } else { "none" }
+    rows.push([terms.indemnitor, terms.covers, "{terms.priority}", cap, figure(indemnity.paid)])
+  }
+
+  section("Indemnities", rows, 2)
 }
 
 fn totals(outcome: Outcome) -> Text {
