@@ -26,11 +26,14 @@ Settlements
   Delta      700,000.00  700,000.00
 
 Indemnities
-  Indemnitor  Covers  Priority         Cap        Pays
-  Acme        Forge          1  500,000.00  500,000.00
-  Ember       Forge          2        none  300,000.00
-  Acme        Ember          3  750,000.00  500,000.00
-  Ember       Acme           4  250,000.00        0.00
+  Indemnitor  Covers  Circular  Priority         Cap        Pays
+  Acme        Forge   no               1  500,000.00  500,000.00
+  Ember       Forge   no               2        none  300,000.00
+  Acme        Ember   yes              3  750,000.00  500,000.00
+  Ember       Acme    yes              4  250,000.00        0.00
+
+Circular indemnities
+  Acme covers Ember, which covers Acme: 250,000.00 of each promise cancels out.
 
 Where the total goes
   Paid to the claimant         9,300,000.00

@@ -2,7 +2,7 @@
 import json { Json }
 import ./cases { Case, Company, Fault, Indemnity, Name }
 import ./chains { Link }
-import ./circles
+import ./circles { SetOff }
 import ./ledger { Ledger, Purse }
 import ./money { Money }
 import ./shares
@@ -26,13 +26,20 @@ pub type Payee = claimant | defense_counsel | company(Name)
 
 pub data Payment { from: Name, to: Payee, amount: Money }
 
-pub data IndemnityResult { terms: Indemnity, paid: Money }
+pub data IndemnityResult { terms: Indemnity, is_circular: Bool, paid: Money }
+
+// Indemnities that were set off against each other.
+pub data Circle {
+  companies: List<Name>,  // each covers the next, and the last covers the first
+  set_off: Money?,  // what came off each cap, or none if they had no caps and canceled out entirely
+}
 
 pub data Outcome {
   total: Money,             // the damages and the defense costs
   accounts: List<Account>,  // in the order of the case's companies
   payments: List<Payment>,
   indemnities: List<IndemnityResult>,  // in priority order
+  circles: List<Circle>,
   uncollected_damages: Money,
   uncollected_defense_costs: Money,
 }
@@ -44,7 +51,8 @@ pub fn divide(case: Case) -> Outcome {
   case.validate()
   indemnities = case.indemnities.sorted_by(indemnity => indemnity.priority)
   var links = indemnities.map(indemnity => link_for(case, indemnity))
-  _ = circles.set_off(edit links, case.companies.size)
+  is_circular = circles.on_circle(links, case.companies.size)
+  set_offs = circles.set_off(edit links, case.companies.size)
 
   var ledger = Ledger(case.companies.map(purse_for), links)
   judgment = shares.judgment(case)
@@ -81,7 +89,11 @@ pub fn divide(case: Case) -> Outcome {
   })
 
   results = List.filled_by(indemnities.size, i => {
-    IndemnityResult { terms: indemnities[i], paid: ledger.links[i].paid }
+    IndemnityResult {
+      terms: indemnities[i],
+      is_circular: is_circular[i],
+      paid: ledger.links[i].paid,
+    }
   })
 
   Outcome {
@@ -89,6 +101,7 @@ pub fn divide(case: Case) -> Outcome {
     payments: payments(accounts, results),
     accounts,
     indemnities: results,
+    circles: set_offs.map(set_off => circle_for(set_off, indemnities)),
     uncollected_damages: damages.uncollected,
     uncollected_defense_costs: defense_costs.uncollected,
   }
@@ -104,6 +117,13 @@ fn link_for(case: Case, indemnity: Indemnity) -> Link {
     covered: case.position_of(indemnity.covers),
     indemnitor: case.position_of(indemnity.indemnitor),
     cap: indemnity.cap else money.unlimited,
+  }
+}
+
+fn circle_for(set_off: SetOff, indemnities: [Indemnity]) -> Circle {
+  Circle {
+    companies: set_off.steps.reversed().map(step => indemnities[step].indemnitor),
+    set_off: if set_off.amount == money.unlimited { none } else { set_off.amount },
   }
 }
 

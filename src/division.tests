@@ -183,3 +183,21 @@ test "nobody is repaid with money that the claimant is owed" {
   case.promise("B", covers: "A")
   expect divide(case).to_claimant() == [0, 70] and divide(case).indemnities_paid() == [0]
 }
+
+test "a circle with no caps is reported, and leaves everyone with their own bill" {
+  var case = case_of([company("A", 50), company("B", 30), company("C", 20)])
+  case.promise("A", covers: "B")
+  case.promise("B", covers: "C")
+  case.promise("C", covers: "A")
+  outcome = divide(case)
+  expect outcome.circles == [Circle { companies: ["A", "B", "C"], set_off: none }]
+  expect outcome.costs() == [50, 30, 20] and outcome.indemnities.all(each => each.is_circular)
+}
+
+test "what's left of a circle's larger cap still applies" {
+  var case = case_of([company("A", 50), company("B", 50)])
+  case.promise("A", covers: "B", cap: 10)
+  case.promise("B", covers: "A", cap: 35)
+  expect divide(case).circles == [Circle { companies: ["A", "B"], set_off: 10 }]
+  expect divide(case).costs() == [25, 75]
+}

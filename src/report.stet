@@ -13,6 +13,7 @@ pub fn as_text(outcome: Outcome) -> Text {
     costs(outcome),
     settlements(outcome),
     indemnities(outcome),
+    circles(outcome),
     totals(outcome),
   ]
   sections.filter(section => not section.is_empty()).join("\n")
@@ -73,14 +74,41 @@ fn settlements(outcome: Outcome) -> Text {
 
 fn indemnities(outcome: Outcome) -> Text {
   if outcome.indemnities.is_empty() { return "" }
-  var rows: List<List<Text>> = [["Indemnitor", "Covers", "Priority", "Cap", "Pays"]]
+  var rows: List<List<Text>> = [["Indemnitor", "Covers", "Circular", "Priority", "Cap", "Pays"]]
   for indemnity in outcome.indemnities {
     terms = indemnity.terms
     cap = if terms.cap is some(amount) { figure(amount) } else { "none" }
-    rows.push([terms.indemnitor, terms.covers, "{terms.priority}", cap, figure(indemnity.paid)])
+    circular: Text = if indemnity.is_circular { "yes" } else { "no" }
+    rows.push([
+      terms.indemnitor,
+      terms.covers,
+      circular,
+      "{terms.priority}",
+      cap,
+      figure(indemnity.paid),
+    ])
   }
 
-  section("Indemnities", rows, 2)
+  section("Indemnities", rows, 3)
+}
+
+fn circles(outcome: Outcome) -> Text {
+  if outcome.circles.is_empty() { return "" }
+  var text = "Circular indemnities\n"
+  for circle in outcome.circles {
+    first = circle.companies[0]
+    covered =
+      (circle.companies[1..].map(name => Text(name)) + [Text(first)]).join(", which covers ")
+    effect: Text = if circle.set_off is some(amount) {
+      "{figure(amount)} of each promise cancels out"
+    } else {
+      "the promises have no caps, and cancel out entirely"
+    }
+
+    text.add("  {first} covers {covered}: {effect}.\n")
+  }
+
+  text
 }
 
 fn totals(outcome: Outcome) -> Text {
