@@ -201,3 +201,38 @@ test "what's left of a circle's larger cap still applies" {
   expect divide(case).circles == [Circle { companies: ["A", "B"], set_off: 10 }]
   expect divide(case).costs() == [25, 75]
 }
+
+test "a share that an indemnitor covers doesn't fall on the others" {
+  var case = case_of([company("A", 60, means: 10), company("B", 40), company("Parent", 0)])
+  case.promise("Parent", covers: "A", cap: 35)
+  expect divide(case).to_claimant() == [45, 55, 0] and divide(case).costs() == [10, 55, 35]
+
+  case.indemnities[0].cap = none
+  expect divide(case).to_claimant() == [60, 40, 0] and divide(case).costs() == [0, 40, 60]
+}
+
+test "an indemnity covers a company's part of a shortfall too" {
+  var case = case_of([company("A", 60, means: 0), company("B", 40, means: 0), company("X", 0)])
+  case.promise("X", covers: "B", cap: 90)
+  expect divide(case).to_claimant() == [0, 90, 0] and divide(case).uncollected_damages == 10
+}
+
+test "an indemnitor pays its own share before anyone else's" {
+  var case = case_of([company("A", 50, means: 0), company("B", 50, means: 60)], :several)
+  case.promise("B", covers: "A")
+  expect divide(case).to_claimant() == [10, 50]
+}
+
+test "an indemnity that pays the claimant goes ahead of one that only repays a company" {
+  var case = case_of([company("A", 50), company("B", 50, means: 0), company("X", 0, means: 60)])
+  case.promise("X", covers: "A")
+  case.promise("X", covers: "B")
+  expect divide(case).indemnities_paid() == [10, 50]
+}
+
+test "companies that can't pay don't raise money by covering each other" {
+  var case = case_of([company("A", 50, means: 0), company("B", 50, means: 5)])
+  case.promise("A", covers: "B")
+  case.promise("B", covers: "A")
+  expect divide(case).to_claimant() == [0, 5] and divide(case).uncollected_damages == 95
+}

@@ -22,7 +22,8 @@ pub fn Ledger.new(take purses: List<Purse>, take links: List<Link>) -> Ledger {
   Ledger { purses, links }
 }
 
-// Has each company pay as much as it can of what's due from it, and returns what's left unpaid.
+// Has each company pay as much as it can of what's due from it, first from its own means and then
+// from its indemnitors'. Returns what's left unpaid.
 pub fn Ledger.pay(edit self, due: [Money]) -> List<Money> {
   proved require due.size == @purses.size and due.all(amount => amount >= 0)
   claim result.size == due.size == @purses.size
@@ -35,7 +36,7 @@ pub fn Ledger.pay(edit self, due: [Money]) -> List<Money> {
     unpaid[i] -= amount
   }
 
-  unpaid
+  @call_on_indemnitors(@links.size, unpaid, :to_pay_a_bill)
 }
 
 // Has indemnitors repay the companies that they cover. Each indemnity does all that it can, with
@@ -45,14 +46,22 @@ pub fn Ledger.repay(edit self) {
     // What an indemnitor pays in one pass is its own cost in the next, and may be repaid in turn.
     loop {
       costs = @purses.map(purse => purse.cost)
-      if @call_on_indemnitors(open, costs) == costs { break }
+      if @call_on_indemnitors(open, costs, :to_be_repaid) == costs { break }
     }
   }
 }
 
+// Money to pay a bill goes straight on to the creditor, so it leaves the company no better off.
+type Purpose = to_pay_a_bill | to_be_repaid
+
 // Gets what each company wants from its indemnitors, through the first `open` links, and returns
 // what it couldn't get. An indemnitor that has nothing to spare calls on its own indemnitors.
-fn Ledger.call_on_indemnitors(edit self, open: Size, wanted: [Money]) -> List<Money> {
+fn Ledger.call_on_indemnitors(
+  edit self,
+  open: Size,
+  wanted: [Money],
+  purpose: Purpose,
+) -> List<Money> {
   var left = copy wanted
   loop {
     is_wanting = left.map(amount => amount > 0)
@@ -61,7 +70,7 @@ fn Ledger.call_on_indemnitors(edit self, open: Size, wanted: [Money]) -> List<Mo
     amount = min(min(left[chain.start], @purses[chain.end].spare()), chain.room(@links))
     for step in chain.steps { @links[step].paid += amount }
     @purses[chain.end].cost += amount
-    @purses[chain.start].cost -= amount
+    if purpose == :to_be_repaid { @purses[chain.start].cost -= amount }
     left[chain.start] -= amount
   }
 }
