@@ -178,6 +178,16 @@ test "a bill that's passed on keeps its place ahead of a lower priority" {
   expect divide(case).indemnities_paid() == [50, 50, 10]
 }
 
+test "a bill that's passed on twice keeps its place too" {
+  var case =
+    case_of([company("A", 100), company("X", 0), company("Y", 0), company("Z", 0, means: 30)])
+  case.promise("Z", covers: "Y")
+  case.promise("Y", covers: "X", cap: 20)
+  case.promise("Z", covers: "X")
+  case.promise("X", covers: "A")
+  expect divide(case).indemnities_paid() == [20, 20, 10, 100]
+}
+
 test "nobody is repaid with money that the claimant is owed" {
   var case = case_of([settler("A", 50, 20), company("B", 50, means: 70)])
   case.promise("B", covers: "A")

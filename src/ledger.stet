@@ -43,11 +43,7 @@ pub fn Ledger.pay(edit self, due: [Money]) -> List<Money> {
 // the help of those above it, before the next one is used.
 pub fn Ledger.repay(edit self) {
   for open in 1..=@links.size {
-    // What an indemnitor pays in one pass is its own cost in the next, and may be repaid in turn.
-    loop {
-      costs = @purses.map(purse => purse.cost)
-      if @call_on_indemnitors(open, costs, :to_be_repaid) == costs { break }
-    }
+    _ = @call_on_indemnitors(open, @purses.map(purse => purse.cost), :to_be_repaid)
   }
 }
 
@@ -66,7 +62,12 @@ fn Ledger.call_on_indemnitors(
   loop {
     is_wanting = left.map(amount => amount > 0)
     can_pay = @purses.map(purse => purse.spare() > 0)
-    chain = chains.find(@links[..open], is_wanting, can_pay) else return left
+    var chain = chains.find(@links[..open], is_wanting, can_pay) else return left
+
+    // An indemnitor that would be repaid in turn is passed over, so that the cost moves in one
+    // step. While a bill is open, its own indemnitors' means are kept for that.
+    if purpose == :to_be_repaid { chain = chain.extended(@links[..open], can_pay) }
+
     amount = min(min(left[chain.start], @purses[chain.end].spare()), chain.room(@links))
     for step in chain.steps { @links[step].paid += amount }
     @purses[chain.end].cost += amount
