@@ -41,22 +41,3 @@ pub fn find(links: [Link], is_start: [Bool], is_end: [Bool]) -> Chain? {
     reached[link.indemnitor] = chain
   }
 }
-
-// Carries a chain on to a further end for as long as there is one.
-pub fn Chain.extended(take self, links: [Link], is_end: [Bool]) -> Chain {
-  var chain = self
-  loop {
-    // Closing the links that it has used means that even a circle couldn't keep this going.
-    unused = List.filled_by(links.size, step => {
-      if chain.steps.has(step) {
-        Link { ..links[step], cap: links[step].paid }
-      } else {
-        links[step]
-      }
-    })
-
-    is_start = List.filled_by(is_end.size, company => company == chain.end)
-    further = find(unused, is_start, is_end) else return chain
-    chain = Chain { start: chain.start, end: further.end, steps: chain.steps + further.steps }
-  }
-}

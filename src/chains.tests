@@ -30,11 +30,3 @@ test "a circle is only a chain if it ends where it starts" {
   expect steps(links, [0], [3]) is none
   expect steps(links, [0], [0]) == some([0, 1])
 }
-
-test "a chain is extended to its last end, and uses each link once" {
-  first = Chain { start: 0, end: 1, steps: [0] }
-  links = [link(0, 1), link(1, 2), link(2, 3)]
-  expect first.extended(links, [false, true, true, false])
-    == Chain { start: 0, end: 2, steps: [0, 1] }
-  expect first.extended([link(0, 1), link(1, 0)], [true, true]).steps == [0, 1]
-}

@@ -188,6 +188,22 @@ test "a bill that's passed on twice keeps its place too" {
   expect divide(case).indemnities_paid() == [20, 20, 10, 100]
 }
 
+test "a bill that's passed on doesn't jump ahead of a higher priority" {
+  var case = case_of([
+    company("A", 40),
+    company("B", 10, means: 10),
+    company("X", 50, means: 50),
+    company("Y", 0, means: 30),
+  ])
+
+  case.promise("X", covers: "B", cap: 10)
+  case.promise("B", covers: "A")
+  case.promise("X", covers: "A")
+  case.promise("X", covers: "B")
+  case.promise("Y", covers: "X")
+  expect divide(case).indemnities_paid() == [10, 10, 20, 0, 30]
+}
+
 test "nobody is repaid with money that the claimant is owed" {
   var case = case_of([settler("A", 50, 20), company("B", 50, means: 70)])
   case.promise("B", covers: "A")

@@ -1,6 +1,6 @@
 // Tracks what each company and each indemnity has paid. Companies are known by their position in
 // the case.
-import ./chains { Link }
+import ./chains { Chain, Link }
 import ./money { Money }
 
 pub data Purse {
@@ -36,44 +36,47 @@ pub fn Ledger.pay(edit self, due: [Money]) -> List<Money> {
     unpaid[i] -= amount
   }
 
-  @call_on_indemnitors(@links.size, unpaid, :to_pay_a_bill)
+  while @take_turn(edit unpaid, :to_pay_a_bill) {}
+  unpaid
 }
 
-// Has indemnitors repay the companies that they cover. Each indemnity does all that it can, with
-// the help of those above it, before the next one is used.
+// Has indemnitors repay the companies that they cover. What an indemnitor pays in one turn is its
+// own cost in the next, so it may be repaid too.
 pub fn Ledger.repay(edit self) {
-  for open in 1..=@links.size {
-    _ = @call_on_indemnitors(open, @purses.map(purse => purse.cost), :to_be_repaid)
+  loop {
+    var costs = @purses.map(purse => purse.cost)
+    if not @take_turn(edit costs, :to_be_repaid) { return }
   }
 }
 
 // Money to pay a bill goes straight on to the creditor, so it leaves the company no better off.
 type Purpose = to_pay_a_bill | to_be_repaid
 
-// Gets what each company wants from its indemnitors, through the first `open` links, and returns
-// what it couldn't get. An indemnitor that has nothing to spare calls on its own indemnitors.
-fn Ledger.call_on_indemnitors(
-  edit self,
-  open: Size,
-  wanted: [Money],
-  purpose: Purpose,
-) -> List<Money> {
-  var left = copy wanted
+// Has the highest-priority indemnity that can pay any of what's wanted pay all that it can, in
+// chains with those above it. Takes that off `wanted`, and returns whether anything was paid.
+fn Ledger.take_turn(edit self, edit wanted: List<Money>, purpose: Purpose) -> Bool {
+  // Money that's repaid isn't spent again until the next turn. If it were, a company with one cent
+  // to spare would pass a large bill along a cent at a time.
+  var spare = @purses.map(purse => purse.spare())
+  var open = @links.size, has_paid = false
   loop {
-    is_wanting = left.map(amount => amount > 0)
-    can_pay = @purses.map(purse => purse.spare() > 0)
-    var chain = chains.find(@links[..open], is_wanting, can_pay) else return left
-
-    // An indemnitor that would be repaid in turn is passed over, so that the cost moves in one
-    // step. While a bill is open, its own indemnitors' means are kept for that.
-    if purpose == :to_be_repaid { chain = chain.extended(@links[..open], can_pay) }
-
-    amount = min(min(left[chain.start], @purses[chain.end].spare()), chain.room(@links))
-    for step in chain.steps { @links[step].paid += amount }
-    @purses[chain.end].cost += amount
-    if purpose == :to_be_repaid { @purses[chain.start].cost -= amount }
-    left[chain.start] -= amount
+    is_wanting = wanted.map(amount => amount > 0)
+    can_pay = spare.map(amount => amount > 0)
+    chain = chains.find(@links[..open], is_wanting, can_pay) else return has_paid
+    open = 1 + (chain.steps.max() else panic("a chain has a link"))
+    amount = min(min(wanted[chain.start], spare[chain.end]), chain.room(@links))
+    wanted[chain.start] -= amount
+    spare[chain.end] -= amount
+    @transfer(chain, amount, purpose)
+    has_paid = true
   }
+}
+
+// The companies in the middle of the chain pass on just what they receive.
+fn Ledger.transfer(edit self, chain: Chain, amount: Money, purpose: Purpose) {
+  for step in chain.steps { @links[step].paid += amount }
+  @purses[chain.end].cost += amount
+  if purpose == :to_be_repaid { @purses[chain.start].cost -= amount }
 }
 
 test "a company pays until its means run out" {
