@@ -262,3 +262,8 @@ test "companies that can't pay don't raise money by covering each other" {
   case.promise("B", covers: "A")
   expect divide(case).to_claimant() == [0, 5] and divide(case).uncollected_damages == 95
 }
+
+test "a severally liable company keeps its gain from a high settlement when another can't pay" {
+  case = case_of([settler("A", 60, 80), company("B", 20), company("C", 20, means: 0)], :several)
+  expect divide(case).to_claimant() == [0, 10, 0] and divide(case).uncollected_damages == 10
+}
