@@ -12,22 +12,66 @@ pub data Chain {
   steps: List<Size>,  // the positions of its links
 }
 
+// Each of the chain's links has room, takes over from the one before it, and is used only once.
+pub spec fn Chain.runs_along(self, links: [Link]) -> Bool {
+  (every step in @steps { step < links.size and links[step].paid < links[step].cap })
+    and (every i in 0..@steps.size { links[@steps[i]].covered == @company_at(links, i) })
+    and @end == @company_at(links, @steps.size)
+    and every j in 0..@steps.size {
+      every i in 0..j { @steps[i] != @steps[j] }
+    }
+}
+
+// The company that the chain has come to after some of its steps.
+pub spec fn Chain.company_at(self, links: [Link], steps_taken: Int) -> Int {
+  step = @steps.get(steps_taken - 1) else return @start
+  link = links.get(step) else return @start
+  link.indemnitor
+}
+
 // The most that can pass along the whole chain.
 pub fn Chain.room(self, links: [Link]) -> Money {
-  var least = money.unlimited
-  for step in @steps { least = min(least, links[step].room()) }
-  least
+  claim every step in @steps { result <= links[step].cap - links[step].paid }
+  claim any step in @steps { result == links[step].cap - links[step].paid }
+
+  @steps.map(step => links[step].room()).min() else panic("a chain has a link")
 }
 
 // Finds a chain of one or more links with room, from any start to any end. The links are in
 // priority order, and the search always takes the first one that leads somewhere new. So no other
 // chain's lowest priority is higher than this one's.
 pub fn find(links: [Link], is_start: [Bool], is_end: [Bool]) -> Chain? {
+  claim terminates
+  claim if result is some(chain) {
+    chain.runs_along(links)
+      and chain.steps.size > 0
+      and is_start.get(chain.start) == true
+      and is_end.get(chain.end) == true
+  }
+
   var reached: List<Chain?> = List.filled_by(is_start.size, company => {
     if is_start[company] { Chain { start: company, end: company, steps: [] } } else { none }
   })
 
   loop {
+    decreases reached.count(chain => chain is none)
+    invariant reached.size == is_start.size
+    invariant every company, entry in reached {
+      if entry is some(chain) {
+        chain.runs_along(links) and chain.end == company and is_start.get(chain.start) == true
+      }
+    }
+
+    // So the next link, which leads to an end or somewhere new, isn't in any chain yet.
+    invariant every entry in reached {
+      if entry is some(chain) {
+        every step in chain.steps {
+          is_end.get(links[step].indemnitor) == false
+            and reached.get(links[step].indemnitor) is some(some(_))
+        }
+      }
+    }
+
     step = try links.find_where(link => {
       reached[link.covered] is not none
         and link.room() > 0

@@ -12,18 +12,56 @@ pub data SetOff {
 // Lowers the caps on each circle until one of them is zero, so that no circle is left. Where
 // circles share a link, the one among the higher priorities is set off first.
 pub fn set_off(edit links: List<Link>, company_count: Size) -> List<SetOff> {
+  proved require every link in links { link.paid == 0 and 0 <= link.cap <= money.unlimited }
+  claim terminates
+  claim only_lowers_caps(old links, links)
+
   var set_offs = List<SetOff>()
   for newest in 0..links.size {
+    invariant only_lowers_caps(old links, links)
+
     // The earlier links have no circle left, so any circle passes through this company.
     is_covered = List.filled_by(company_count, company => company == links[newest].covered)
     while chains.find(links[..newest + 1], is_covered, is_covered) is some(circle) {
+      decreases links.sum(link => link.cap.units)
+      invariant only_lowers_caps(old links, links)
+
       amount = circle.room(links)
-      for step in circle.steps { links[step].cap = cap_after(links[step].cap, amount) }
+      lower_caps(edit links, circle.steps, amount)
       set_offs.push(SetOff { steps: circle.steps, amount })
     }
   }
 
   set_offs
+}
+
+spec fn only_lowers_caps(before: [Link], after: [Link]) -> Bool {
+  before.size == after.size and every i, link in after {
+    link == Link { ..before[i], cap: link.cap } and 0 <= link.cap <= before[i].cap
+  }
+}
+
+fn lower_caps(edit links: List<Link>, steps: [Size], amount: Money) {
+  proved require amount > 0 and every link in links { link.cap >= 0 }
+  proved require every step in steps { step < links.size and amount <= links[step].cap }
+  proved require any step in steps { amount == links[step].cap }
+  proved require every j in 0..steps.size {
+    every i in 0..j { steps[i] != steps[j] }
+  }
+
+  claim only_lowers_caps(old links, links)
+  claim links.sum(link => link.cap.units) < (old links).sum(link => link.cap.units)
+
+  for at, step in steps {
+    invariant only_lowers_caps(old links, links)
+    invariant every j in at..steps.size { links[steps[j]] == (old links)[steps[j]] }
+    invariant links.sum(link => link.cap.units) <= (old links).sum(link => link.cap.units)
+    invariant if any j in 0..at { amount == (old links)[steps[j]].cap } {
+      links.sum(link => link.cap.units) < (old links).sum(link => link.cap.units)
+    }
+
+    links[step].cap = cap_after(links[step].cap, amount)
+  }
 }
 
 // Only another unlimited promise can cancel one.

@@ -15,9 +15,45 @@ pub type Ledger {
   pub readonly links: List<Link>,  // in priority order
 }
   claim every purse in @purses { 0 <= purse.cost <= purse.limit }
+  claim every link in @links { 0 <= link.paid <= link.cap }
+
+// The cents that a company has paid under indemnities, less those that it has received.
+pub spec fn net_indemnity(links: [Link], company: Int) -> Int {
+  links.sum(link => {
+    (if link.indemnitor == company { link.paid.units } else { 0 })
+      - (if link.covered == company { link.paid.units } else { 0 })
+  })
+}
+
+// The cents that a company has paid to anyone but the other companies.
+pub spec fn Ledger.paid_out(self, company: Int) -> Int {
+  require 0 <= company < @purses.size
+
+  @purses[company].cost.units - net_indemnity(@links, company)
+}
+
+pub spec fn Ledger.has_terms_of(self, other: Ledger) -> Bool {
+  @purses.size == other.purses.size
+    and (every i, purse in @purses { purse.limit == other.purses[i].limit })
+    and have_same_terms(@links, other.links)
+}
+
+spec fn have_same_terms(links: [Link], others: [Link]) -> Bool {
+  links.size == others.size and every i, link in links {
+    link.covered == others[i].covered
+      and link.indemnitor == others[i].indemnitor
+      and link.cap == others[i].cap
+  }
+}
+
+// Every transfer lowers this, which is why the loops below end.
+spec fn cents_of_room(links: [Link]) -> Int { links.sum(link => link.cap.units - link.paid.units) }
 
 pub fn Ledger.new(take purses: List<Purse>, take links: List<Link>) -> Ledger {
   proved require every purse in purses { 0 <= purse.cost <= purse.limit }
+  proved require every link in links { 0 == link.paid <= link.cap }
+  claim result.purses == old purses and result.links == old links
+  claim every i, purse in result.purses { result.paid_out(i) == purse.cost.units }
 
   Ledger { purses, links }
 }
@@ -25,25 +61,51 @@ pub fn Ledger.new(take purses: List<Purse>, take links: List<Link>) -> Ledger {
 // Has each company pay as much as it can of what's due from it, first from its own means and then
 // from its indemnitors'. Returns what's left unpaid.
 pub fn Ledger.pay(edit self, due: [Money]) -> List<Money> {
-  proved require due.size == @purses.size and due.all(amount => amount >= 0)
-  claim result.size == due.size == @purses.size
-  claim every i, unpaid in result { 0 <= unpaid <= due[i] }
+  require due.size == @purses.size and due.all(amount => amount >= 0)
+  claim terminates
+  claim @has_terms_of(old self) and result.size == due.size
+  claim every i, unpaid in result {
+    0 <= unpaid <= due[i] and @paid_out(i) == (old self).paid_out(i) + due[i].units - unpaid.units
+  }
 
   var unpaid = copy due
   for i in 0..due.size {
+    invariant @has_terms_of(old self) and @links == old @links and unpaid.size == due.size
+    invariant every j, purse in @purses {
+      0 <= purse.cost <= purse.limit
+        and 0 <= unpaid[j] <= due[j]
+        and purse.cost == (old @purses)[j].cost + due[j] - unpaid[j]
+        and (j < i or unpaid[j] == due[j])
+    }
+
     amount = min(due[i], @purses[i].spare())
     @purses[i].cost += amount
     unpaid[i] -= amount
   }
 
-  while @take_turn(edit unpaid, :to_pay_a_bill) {}
+  while @take_turn(edit unpaid, :to_pay_a_bill) {
+    decreases cents_of_room(@links)
+    invariant @has_terms_of(old self) and unpaid.size == due.size
+    invariant every i, left in unpaid {
+      0 <= left <= due[i] and @paid_out(i) == (old self).paid_out(i) + due[i].units - left.units
+    }
+  }
+
   unpaid
 }
 
 // Has indemnitors repay the companies that they cover. What an indemnitor pays in one turn is its
 // own cost in the next, so it may be repaid too.
 pub fn Ledger.repay(edit self) {
+  claim terminates
+  claim @has_terms_of(old self)
+  claim every i in 0..@purses.size { @paid_out(i) == (old self).paid_out(i) }
+
   loop {
+    decreases cents_of_room(@links)
+    invariant @has_terms_of(old self)
+    invariant every i in 0..@purses.size { @paid_out(i) == (old self).paid_out(i) }
+
     var costs = @purses.map(purse => purse.cost)
     if not @take_turn(edit costs, :to_be_repaid) { return }
   }
@@ -55,11 +117,30 @@ type Purpose = to_pay_a_bill | to_be_repaid
 // Has the highest-priority indemnity that can pay any of what's wanted pay all that it can, in
 // chains with those above it. Takes that off `wanted`, and returns whether anything was paid.
 fn Ledger.take_turn(edit self, edit wanted: List<Money>, purpose: Purpose) -> Bool {
+  proved require wanted.size == @purses.size
+  proved require every i, amount in wanted {
+    0 <= amount and (purpose == :to_pay_a_bill or amount <= @purses[i].cost)
+  }
+
+  claim terminates
+  claim @follows(old self, wanted, old wanted, purpose)
+  claim if result { cents_of_room(@links) < cents_of_room(old @links) }
+
   // Money that's repaid isn't spent again until the next turn. If it were, a company with one cent
   // to spare would pass a large bill along a cent at a time.
   var spare = @purses.map(purse => purse.spare())
   var open = @links.size, has_paid = false
   loop {
+    decreases cents_of_room(@links)
+    invariant @follows(old self, wanted, old wanted, purpose)
+    invariant open <= @links.size and spare.size == @purses.size
+    invariant every i, purse in @purses {
+      spare[i] <= purse.limit - purse.cost
+        and (purpose == :to_pay_a_bill or wanted[i] <= purse.cost)
+    }
+
+    invariant cents_of_room(@links) <= cents_of_room(old @links) - if has_paid { 1 } else { 0 }
+
     is_wanting = wanted.map(amount => amount > 0)
     can_pay = spare.map(amount => amount > 0)
     chain = chains.find(@links[..open], is_wanting, can_pay) else return has_paid
@@ -72,11 +153,70 @@ fn Ledger.take_turn(edit self, edit wanted: List<Money>, purpose: Purpose) -> Bo
   }
 }
 
+// What's no longer wanted went to a creditor if it was for a bill, and nothing else left the
+// companies.
+spec fn Ledger.follows(
+  self,
+  before: Ledger,
+  wanted: [Money],
+  wanted_before: [Money],
+  purpose: Purpose,
+) -> Bool {
+  @has_terms_of(before)
+    and wanted.size == wanted_before.size == @purses.size
+    and every i, amount in wanted {
+      0 <= amount <= wanted_before[i]
+        and @paid_out(i) - before.paid_out(i)
+          == if purpose == :to_pay_a_bill { wanted_before[i].units - amount.units } else { 0 }
+    }
+}
+
 // The companies in the middle of the chain pass on just what they receive.
 fn Ledger.transfer(edit self, chain: Chain, amount: Money, purpose: Purpose) {
-  for step in chain.steps { @links[step].paid += amount }
+  proved require chain.runs_along(@links) and chain.steps.size > 0 and amount > 0
+  proved require chain.start < @purses.size and chain.end < @purses.size
+  proved require every step in chain.steps { amount <= @links[step].cap - @links[step].paid }
+  proved require amount <= @purses[chain.end].limit - @purses[chain.end].cost
+  proved require purpose == :to_pay_a_bill or amount <= @purses[chain.start].cost
+  claim @has_terms_of(old self) and cents_of_room(@links) < cents_of_room(old @links)
+  claim every i, purse in @purses {
+    purse.cost.units
+      == (old @purses)[i].cost.units
+        + only_for(chain.end, i, amount)
+        - if purpose == :to_be_repaid { only_for(chain.start, i, amount) } else { 0 }
+  }
+
+  claim every i in 0..@purses.size {
+    net_indemnity(@links, i)
+      == net_indemnity(old @links, i)
+        + only_for(chain.end, i, amount)
+        - only_for(chain.start, i, amount)
+  }
+
+  for at, step in chain.steps {
+    invariant @purses == old @purses and have_same_terms(@links, old @links)
+    invariant every link in @links { 0 <= link.paid <= link.cap }
+    invariant every j in at..chain.steps.size {
+      @links[chain.steps[j]] == (old @links)[chain.steps[j]]
+    }
+
+    invariant cents_of_room(@links) <= cents_of_room(old @links) - at
+    invariant every i in 0..@purses.size {
+      net_indemnity(@links, i)
+        == net_indemnity(old @links, i)
+          + only_for(chain.company_at(old @links, at), i, amount)
+          - only_for(chain.start, i, amount)
+    }
+
+    @links[step].paid += amount
+  }
+
   @purses[chain.end].cost += amount
   if purpose == :to_be_repaid { @purses[chain.start].cost -= amount }
+}
+
+spec fn only_for(chosen: Int, company: Int, amount: Money) -> Int {
+  if company == chosen { amount.units } else { 0 }
 }
 
 test "a company pays until its means run out" {
