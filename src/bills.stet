@@ -13,22 +13,57 @@ pub data Bill {
 pub data Collection { paid: List<Money>, uncollected: Money }
 
 pub fn Bill.collect(self, edit ledger: Ledger) -> Collection {
-  var paid = List.filled(@shares.size, Money(0))
-  var due = @shares, weights = @shortfall_weights, shortfall = Money(@amount)
+  require @shares.size == @shortfall_weights.size == ledger.purses.size
+  require @shares.all(share => share >= 0) and @shares.sum() <= @amount
+  claim terminates
+  claim result.paid.sum() + result.uncollected == @amount and result.uncollected >= 0
+  claim is_recorded(result.paid, old ledger, ledger)
+  claim every i, paid in result.paid { @shortfall_weights[i] > 0 or paid <= @shares[i] }
 
-  // After the first round, a round either collects the whole shortfall or exhausts a company.
-  loop {
+  unpaid_shares = ledger.pay(@shares)
+  var paid = money.minus(@shares, unpaid_shares)
+  var weights = without_defaulters(@shortfall_weights, unpaid_shares)
+
+  // Each round either collects the whole shortfall or finds a company that has no more to give.
+  while paid.sum() < @amount and weights.any(weight => weight > 0) {
+    decreases weights.count(weight => weight > 0) + if paid.sum() < @amount { 1 } else { 0 }
+    invariant is_recorded(paid, old ledger, ledger) and paid.sum() <= @amount
+    invariant weights.size == paid.size
+    invariant every i in 0..paid.size {
+      @shortfall_weights[i] > 0 or (weights[i] <= 0 and paid[i] <= @shares[i])
+    }
+
+    due = money.split(@amount - paid.sum(), weights)
     unpaid = ledger.pay(due)
-    for i in 0..due.size {
-      paid[i] += due[i] - unpaid[i]
-      shortfall -= due[i] - unpaid[i]
-      if unpaid[i] > 0 { weights[i] = 0 }
-    }
+    prove if unpaid.all(amount => amount == 0) { unpaid.sum() == 0 }
+    prove every i, amount in unpaid { amount == 0 or (amount > 0 and weights[i] > 0) }
+    paid = money.plus(paid, money.minus(due, unpaid))
+    weights = without_defaulters(weights, unpaid)
+  }
 
-    if shortfall == 0 or weights.all(weight => weight == 0) {
-      return Collection { paid, uncollected: shortfall }
-    }
+  Collection { uncollected: @amount - paid.sum(), paid }
+}
 
-    due = money.split(shortfall, weights)
+fn without_defaulters(weights: [Int], unpaid: [Money]) -> List<Int> {
+  require weights.size == unpaid.size
+  claim result.size == weights.size
+    and every i, weight in result { weight == 0 or weight == weights[i] }
+  claim result.count(weight => weight > 0) <= weights.count(weight => weight > 0)
+  claim if any i in 0..weights.size { unpaid[i] > 0 and weights[i] > 0 } {
+    result.count(weight => weight > 0) < weights.count(weight => weight > 0)
+  }
+
+  var left = copy weights
+  for i, amount in unpaid {
+    if amount > 0 { left[i] = 0 }
+  }
+
+  left
+}
+
+// The ledger shows these payments and no others.
+pub spec fn is_recorded(paid: [Money], before: Ledger, after: Ledger) -> Bool {
+  after.has_terms_of(before) and paid.size == after.purses.size and every i, amount in paid {
+    amount >= 0 and after.paid_out(i) == before.paid_out(i) + amount.units
   }
 }

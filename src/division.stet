@@ -48,6 +48,48 @@ Outcome is Json
 
 // Fails with a cases.Refusal if the parts of the case don't fit together.
 pub fn divide(case: Case) -> Outcome {
+  claim terminates
+
+  // Payments, settlement credits and the uncollected remainder equal the total.
+  claim if succeeds {
+    result.total == case.damages + case.defense_costs
+      and result.uncollected_damages >= 0
+      and result.uncollected_defense_costs >= 0
+      and result.total
+        == paid_to_creditors(result.payments)
+          + result.accounts.sum(account => account.settlement_credit)
+          + result.uncollected_damages
+          + result.uncollected_defense_costs
+  }
+
+  // Nobody pays beyond their means, and nobody gets back more than they paid.
+  claim if succeeds {
+    result.accounts.size == case.companies.size and every i, company in case.companies {
+      net = result.accounts[i].net_payment()
+      (if company.means is some(means) { net <= means })
+        and 0 <= net + (company.settlement else 0) == result.accounts[i].total_cost
+    }
+  }
+
+  // No indemnity pays beyond its cap.
+  claim if succeeds {
+    is_permutation(result.indemnities.map(each => each.terms), case.indemnities)
+      and every each in result.indemnities {
+        each.paid >= 0 and if each.terms.cap is some(cap) { each.paid <= cap }
+      }
+  }
+
+  // A settler pays the claimant nothing more, and several liability stops at a company's own share.
+  claim if succeeds {
+    every i, company in case.companies {
+      account = result.accounts[i]
+      (if company.settlement is not none { account.to_claimant == 0 })
+        and if shares.is_severally_liable(company, case.rules.liability) {
+          account.to_claimant <= account.damages_share
+        }
+    }
+  }
+
   case.validate()
   indemnities = case.indemnities.sorted_by(indemnity => indemnity.priority)
   var links = indemnities.map(indemnity => link_for(case, indemnity))
@@ -74,16 +116,8 @@ pub fn divide(case: Case) -> Outcome {
       settlement_credit: judgment.credits[i],
       to_claimant: damages.paid[i],
       to_counsel: defense_costs.paid[i],
-      indemnity_paid: ledger.links.sum(link => if link.indemnitor == i {
-        link.paid
-      } else {
-        Money(0)
-      }),
-      indemnity_received: ledger.links.sum(link => if link.covered == i {
-        link.paid
-      } else {
-        Money(0)
-      }),
+      indemnity_paid: ledger.indemnity_paid_by(i),
+      indemnity_received: ledger.indemnity_received_by(i),
       total_cost: ledger.purses[i].cost,
     }
   })
@@ -96,6 +130,11 @@ pub fn divide(case: Case) -> Outcome {
     }
   })
 
+  prove accounts.map(account => account.to_claimant) == damages.paid
+  prove accounts.map(account => account.to_counsel) == defense_costs.paid
+  prove accounts.map(account => account.settlement_credit) == judgment.credits
+  prove results.map(each => each.terms) == indemnities
+
   Outcome {
     total: case.damages + case.defense_costs,
     payments: payments(accounts, results),
@@ -105,6 +144,14 @@ pub fn divide(case: Case) -> Outcome {
     uncollected_damages: damages.uncollected,
     uncollected_defense_costs: defense_costs.uncollected,
   }
+}
+
+spec fn paid_to_creditors(payments: [Payment]) -> Money {
+  payments.sum(payment => if payment.to is :company(_) { Money(0) } else { payment.amount })
+}
+
+spec fn Account.net_payment(self) -> Money {
+  @to_claimant + @to_counsel + @indemnity_paid - @indemnity_received
 }
 
 fn purse_for(company: Company) -> Purse {
@@ -128,6 +175,9 @@ fn circle_for(set_off: SetOff, indemnities: [Indemnity]) -> Circle {
 }
 
 fn payments(accounts: [Account], indemnities: [IndemnityResult]) -> List<Payment> {
+  claim paid_to_creditors(result)
+    == accounts.sum(account => account.to_claimant) + accounts.sum(account => account.to_counsel)
+
   to_claimant = accounts.map(account => {
     Payment { from: account.name, to: :claimant, amount: account.to_claimant }
   })
@@ -140,5 +190,11 @@ fn payments(accounts: [Account], indemnities: [IndemnityResult]) -> List<Payment
     Payment { from: each.terms.indemnitor, to: :company(each.terms.covers), amount: each.paid }
   })
 
-  (to_claimant + to_counsel + to_companies).filter(payment => payment.amount > 0)
+  prove paid_to_creditors(to_claimant) == accounts.sum(account => account.to_claimant)
+  prove paid_to_creditors(to_counsel) == accounts.sum(account => account.to_counsel)
+  prove paid_to_creditors(to_companies) == 0
+  listed = to_claimant + to_counsel + to_companies
+  prove paid_to_creditors(listed.filter(payment => payment.amount != 0))
+    == paid_to_creditors(listed)
+  listed.filter(payment => payment.amount != 0)
 }

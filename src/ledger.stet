@@ -58,6 +58,14 @@ pub fn Ledger.new(take purses: List<Purse>, take links: List<Link>) -> Ledger {
   Ledger { purses, links }
 }
 
+pub fn Ledger.indemnity_paid_by(self, company: Int) -> Money {
+  @links.sum(link => if link.indemnitor == company { link.paid } else { Money(0) })
+}
+
+pub fn Ledger.indemnity_received_by(self, company: Int) -> Money {
+  @links.sum(link => if link.covered == company { link.paid } else { Money(0) })
+}
+
 // Has each company pay as much as it can of what's due from it, first from its own means and then
 // from its indemnitors'. Returns what's left unpaid.
 pub fn Ledger.pay(edit self, due: [Money]) -> List<Money> {

@@ -12,6 +12,22 @@ pub const unlimited: Money = 2 * max_amount
 
 pub fn figure(amount: Money) -> Text { amount.text().with_commas() }
 
+pub fn plus(amounts: [Money], others: [Money]) -> List<Money> {
+  require amounts.size == others.size
+  claim result.size == amounts.size and result.sum() == amounts.sum() + others.sum()
+  claim every i, amount in result { amount == amounts[i] + others[i] }
+
+  List.filled_by(amounts.size, i => amounts[i] + others[i])
+}
+
+pub fn minus(amounts: [Money], others: [Money]) -> List<Money> {
+  require amounts.size == others.size
+  claim result.size == amounts.size and result.sum() == amounts.sum() - others.sum()
+  claim every i, amount in result { amount == amounts[i] - others[i] }
+
+  List.filled_by(amounts.size, i => amounts[i] - others[i])
+}
+
 // Divides an amount in proportion to the weights. Odd cents go to the parts that rounding cut the
 // most, and then to the earliest.
 pub fn split(amount: Amount, weights: [Int]) -> List<Money> {
@@ -24,6 +40,11 @@ pub fn split(amount: Amount, weights: [Int]) -> List<Money> {
 
 // Shrinks the amounts in proportion, if that's needed to keep their total within the limit.
 pub fn scale_down(amounts: [Money], limit: Amount) -> List<Money> {
+  claim result.size == amounts.size and result.sum() == min(amounts.sum(), limit)
+  claim if amounts.all(amount => amount >= 0) {
+    every i, part in result { 0 <= part <= amounts[i] }
+  }
+
   split(min(amounts.sum(), limit), amounts.map(amount => amount.units))
 }
 

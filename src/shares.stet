@@ -12,6 +12,10 @@ fn is_jointly_liable(company: Company, liability: Liability) -> Bool {
   }
 }
 
+pub spec fn is_severally_liable(company: Company, liability: Liability) -> Bool {
+  liability is :several or (liability is :joint_from_fault(threshold) and company.fault < threshold)
+}
+
 pub data Judgment {
   fault_shares: List<Money>,
   credits: List<Money>,
@@ -19,6 +23,19 @@ pub data Judgment {
 }
 
 pub fn judgment(case: Case) -> Judgment {
+  claim result.credits.size == case.companies.size
+  claim result.credits.sum() + result.bill.amount == case.damages
+
+  // A company that isn't liable for a shortfall is asked for nothing more than these.
+  claim every i, company in case.companies {
+    share = result.bill.shares[i]
+    is_spared = result.bill.shortfall_weights[i] == 0
+    (if company.settlement is not none { share == 0 and is_spared })
+      and (if is_severally_liable(company, case.rules.liability) {
+        share <= result.fault_shares[i] and is_spared
+      })
+  }
+
   companies = case.companies
   fault_shares = money.split(case.damages, companies.map(company => company.fault.units))
   credits = settlement_credits(case, fault_shares)
