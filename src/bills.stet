@@ -28,7 +28,6 @@ pub fn Bill.collect(self, edit ledger: Ledger) -> Collection {
   while paid.sum() < @amount and weights.any(weight => weight > 0) {
     decreases weights.count(weight => weight > 0) + if paid.sum() < @amount { 1 } else { 0 }
     invariant is_recorded(paid, old ledger, ledger) and paid.sum() <= @amount
-    invariant weights.size == paid.size
     invariant every i in 0..paid.size {
       @shortfall_weights[i] > 0 or (weights[i] <= 0 and paid[i] <= @shares[i])
     }

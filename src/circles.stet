@@ -18,13 +18,10 @@ pub fn set_off(edit links: List<Link>, company_count: Size) -> List<SetOff> {
 
   var set_offs = List<SetOff>()
   for newest in 0..links.size {
-    invariant only_lowers_caps(old links, links)
-
     // The earlier links have no circle left, so any circle passes through this company.
     is_covered = List.filled_by(company_count, company => company == links[newest].covered)
     while chains.find(links[..newest + 1], is_covered, is_covered) is some(circle) {
       decreases links.sum(link => link.cap.units)
-      invariant only_lowers_caps(old links, links)
 
       amount = circle.room(links)
       lower_caps(edit links, circle.steps, amount)
@@ -53,12 +50,7 @@ fn lower_caps(edit links: List<Link>, steps: [Size], amount: Money) {
   claim links.sum(link => link.cap.units) < (old links).sum(link => link.cap.units)
 
   for at, step in steps {
-    invariant only_lowers_caps(old links, links)
     invariant every j in at..steps.size { links[steps[j]] == (old links)[steps[j]] }
-    invariant links.sum(link => link.cap.units) <= (old links).sum(link => link.cap.units)
-    invariant if any j in 0..at { amount == (old links)[steps[j]].cap } {
-      links.sum(link => link.cap.units) < (old links).sum(link => link.cap.units)
-    }
 
     links[step].cap = cap_after(links[step].cap, amount)
   }

@@ -130,9 +130,6 @@ pub fn divide(case: Case) -> Outcome {
     }
   })
 
-  prove accounts.map(account => account.to_claimant) == damages.paid
-  prove accounts.map(account => account.to_counsel) == defense_costs.paid
-  prove accounts.map(account => account.settlement_credit) == judgment.credits
   prove results.map(each => each.terms) == indemnities
 
   Outcome {

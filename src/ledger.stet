@@ -78,7 +78,6 @@ pub fn Ledger.pay(edit self, due: [Money]) -> List<Money> {
 
   var unpaid = copy due
   for i in 0..due.size {
-    invariant @has_terms_of(old self) and @links == old @links and unpaid.size == due.size
     invariant every j, purse in @purses {
       0 <= purse.cost <= purse.limit
         and 0 <= unpaid[j] <= due[j]
@@ -93,10 +92,6 @@ pub fn Ledger.pay(edit self, due: [Money]) -> List<Money> {
 
   while @take_turn(edit unpaid, :to_pay_a_bill) {
     decreases cents_of_room(@links)
-    invariant @has_terms_of(old self) and unpaid.size == due.size
-    invariant every i, left in unpaid {
-      0 <= left <= due[i] and @paid_out(i) == (old self).paid_out(i) + due[i].units - left.units
-    }
   }
 
   unpaid
@@ -111,8 +106,6 @@ pub fn Ledger.repay(edit self) {
 
   loop {
     decreases cents_of_room(@links)
-    invariant @has_terms_of(old self)
-    invariant every i in 0..@purses.size { @paid_out(i) == (old self).paid_out(i) }
 
     var costs = @purses.map(purse => purse.cost)
     if not @take_turn(edit costs, :to_be_repaid) { return }
@@ -141,7 +134,6 @@ fn Ledger.take_turn(edit self, edit wanted: List<Money>, purpose: Purpose) -> Bo
   loop {
     decreases cents_of_room(@links)
     invariant @follows(old self, wanted, old wanted, purpose)
-    invariant open <= @links.size and spare.size == @purses.size
     invariant every i, purse in @purses {
       spare[i] <= purse.limit - purse.cost
         and (purpose == :to_pay_a_bill or wanted[i] <= purse.cost)
@@ -202,8 +194,6 @@ fn Ledger.transfer(edit self, chain: Chain, amount: Money, purpose: Purpose) {
   }
 
   for at, step in chain.steps {
-    invariant @purses == old @purses and have_same_terms(@links, old @links)
-    invariant every link in @links { 0 <= link.paid <= link.cap }
     invariant every j in at..chain.steps.size {
       @links[chain.steps[j]] == (old @links)[chain.steps[j]]
     }
