@@ -44,3 +44,12 @@ test "a missing file exits with 2" with scenarios {
       == CommandResult { exit_code: 2, stderr: "joint-bill: \"x\": no such file or folder\n" }
   })
 }
+
+// Changes one byte of the example, or cuts it off there.
+test "a damaged case is refused or divided, and never crashes" (position: u16, new_byte: u8?) {
+  var source = copy example.bytes
+  at = Int(position) % source.size
+  if new_byte is some(byte) { source[at] = byte } else { source.truncate(at) }
+  report = report_for(source, is_json: false) catch _ { return }
+  expect report.contains("Where the total goes")
+}

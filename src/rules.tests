@@ -78,6 +78,20 @@ test "the claimant goes short only when those who are liable have nothing left" 
   })
 }
 
+test "counsel goes short only when those who are liable have nothing left" (seed: u64) {
+  for_many_cases(seed, (case, outcome) => {
+    for i, company in case.companies {
+      account = outcome.accounts[i]
+      if case.rules.liability == :several { expect account.to_counsel <= account.defense_share }
+      if not has_money_left(outcome, company) { continue }
+      expect account.to_counsel >= account.defense_share
+      if case.rules.liability == :joint_and_several and account.defense_share > 0 {
+        expect outcome.uncollected_defense_costs == 0
+      }
+    }
+  })
+}
+
 test "an indemnity isn't left unused while it's needed and could pay" (seed: u64) {
   for_many_cases(seed, (case, outcome) => {
     for indemnity in outcome.indemnities {

@@ -2,8 +2,10 @@
 # Tries the built program, $PROGRAM, in an empty folder.
 set -eu
 
-echo '{"damages": 100, "companies": [{"name": "Acme", "fault": 100}]}' > case.json
-"$PROGRAM" case.json | grep -q 'Acme.*100.00'
+examples=$(dirname "$0")/../examples
+cp "$examples/warehouse-fire.json" case.json
+"$PROGRAM" case.json > report.txt
+diff "$examples/warehouse-fire.txt" report.txt
 
 code=0
 "$PROGRAM" missing.json 2> err || code=$?

@@ -1,0 +1,27 @@
+#!/bin/sh
+# Runs the largest amounts through 200 companies, with a cent each, that indemnify each other in a
+# line. Priorities run against the line, which is the slowest arrangement that's known.
+set -eu
+
+# Prints the case. $1 is put after its last indemnity.
+line_of_companies() {
+  echo '{"damages": 900000000000000, "defense_costs": 100000000000000,'
+  echo '"rules": {"liability": "joint_and_several", "settlement_credit": "fault_share"},'
+  echo '"companies": ['
+  for i in $(seq 199); do echo "{\"name\": \"C$i\", \"fault\": 0.5, \"means\": 0.01},"; done
+  echo '{"name": "C200", "fault": 0.5}], "indemnities": ['
+  for i in $(seq 198); do
+    echo "{\"indemnitor\": \"C$((i + 1))\", \"covers\": \"C$i\", \"priority\": -$i},"
+  done
+  echo "{\"indemnitor\": \"C200\", \"covers\": \"C199\", \"priority\": -199}$1]}"
+}
+
+line_of_companies '' | timeout 60 "$PROGRAM" - > line.txt
+grep -q '^  C200 .*%.* 1,000,000,000,000,000.00$' line.txt
+[ "$(grep -c '^  C.*%.* 0.00$' line.txt)" = 199 ]
+
+# Closing the line into a circle cancels it, so the others pay their cent.
+line_of_companies ', {"indemnitor": "C1", "covers": "C200", "priority": 0}' |
+  timeout 60 "$PROGRAM" - > circle.txt
+grep -q 'cancel out entirely' circle.txt
+grep -q '^  C200 .*%.* 999,999,999,999,998.01$' circle.txt
