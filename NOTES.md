@@ -24,5 +24,29 @@ SPEC.md leaves these open. Each has the answer that the program gives today.
 4. Indemnities never create money: nobody gets back more than they paid.
 5. Circular indemnities are reported, and the calculation always ends.
 6. A company that settled pays the claimant nothing more, and one that's only severally liable pays
-   no more than its fault share.
+   the claimant no more than its fault share.
 7. Nothing is called uncollected while a company that's liable for it could still pay.
+
+## Other rules
+- Odd cents go to the shares that rounding cut the most, and then to the company listed first. Each
+  round of redistribution rounds again.
+- The damages, defense costs and settlements may total at most 1,000,000,000,000,000, so that the
+  arithmetic is exact. No other amount may be above that either.
+- A case is refused if it has an unknown field, a fraction of a cent, two names that differ only in
+  capitals or outer spaces, or defense costs that nobody shares. An indemnity has to spell its
+  companies' names exactly.
+- Dollar for dollar, settlements above the settlers' shares lower everyone else's share in
+  proportion. Settlements below them leave a shortfall, which only the jointly liable make up.
+- Settlements that total more than the damages are credited in proportion, up to the damages.
+  Nothing is refunded.
+- By fault share, the gap between a settlement and its credit is the claimant's own gain or loss. It
+  shows under Settlements, and isn't counted in what the claimant can't recover.
+- A company with no fault takes no part of a shortfall in the damages.
+- An indemnity covers a company's settlement, its damages and defense costs, its part of any
+  shortfall, and what it pays under its own indemnities.
+- A company that settled is still bound by the indemnities that it gave.
+- An indemnitor pays its own share of a bill before anyone else's.
+- A cost that passes along a chain of indemnities waits for the chain's lowest priority.
+- Uncapped promises around a circle cancel entirely, and an uncapped one outlasts a capped one.
+  Where circles share an indemnity, the one among the higher priorities is set off first.
+- A company that makes up another's shortfall is shown no claim against it for contribution.

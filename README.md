@@ -1,3 +1,92 @@
 # joint-bill
 
-Divides a judgment and defense costs among several liable companies, to the cent.
+A library, with a small command, that divides a judgment and defense costs among several liable
+companies. It credits settlements, redistributes uncollectible shares and follows indemnities in
+priority order. It shows who pays whom, what each company really pays, and what the claimant can't
+recover. NOTES.md lists the legal choices that it makes, so check those against your jurisdiction.
+
+## Running it
+    stet build
+    tmp/main examples/warehouse-fire.json           # prints examples/warehouse-fire.txt
+    tmp/main --json examples/warehouse-fire.json    # the same outcome as JSON
+
+Give `-` to read standard input. It exits with 1 for a mistake in the case, 2 for a wrong option or
+a file that can't be read, and 3 if the output couldn't be written.
+
+## A case
+```json
+{
+  "damages": 1000000,
+  "defense_costs": 90000,
+  "rules": {"liability": "joint_and_several", "settlement_credit": "dollar_for_dollar"},
+  "companies": [
+    {"name": "Maker", "fault": 60, "means": 200000},
+    {"name": "Shop", "fault": 30},
+    {"name": "Carrier", "fault": 10, "settlement": 50000},
+    {"name": "Insurer", "fault": 0}
+  ],
+  "indemnities": [{"indemnitor": "Insurer", "covers": "Maker", "priority": 1, "cap": 300000}]
+}
+```
+Maker pays 200,000, Insurer 300,000 and Shop 540,000, and Carrier's settlement is the other 50,000.
+
+| Field | Meaning |
+|-|-|
+| `damages`, `defense_costs` | The two bills. Defense costs are optional. |
+| `liability` | Who makes up what others don't pay: `"joint_and_several"` (everyone), `"several"` (nobody) or `{"joint_from_fault": 50}` (those with at least 50% of the fault; write 50.0001 for "more than 50%"). |
+| `settlement_credit` | What a settlement takes off the damages: `"dollar_for_dollar"` or the settler's `"fault_share"`. |
+| `defense_split` | An optional rule: `"by_fault"`, which is the default, or `"equally"`. |
+| `fault` | A percentage, with up to four decimal places. They have to total 100. Enter an insurer or a parent as a company with 0. |
+| `means` | The most that the company can still pay, apart from its settlement. Leave it out if there's no limit. |
+| `settlement` | What it has already paid the claimant for a release. |
+| `shares_defense_costs` | `true` or `false`. By default, a company shares them if it's at fault and hasn't settled. |
+| `priority` | A lower number goes first, and ties go in the order that they're listed. |
+| `cap` | The most that the indemnity pays. Leave it out if there's no limit. |
+
+## How the bill is divided
+1. Circular indemnities are reported, and set off against each other up to the smallest cap.
+2. The damages are split by fault, and settlements are credited.
+3. Each company pays its share from its own means, and then from its indemnitors'. What's still
+   unpaid is split by fault among the jointly liable, until it's paid or they have nothing left.
+4. The defense costs are collected in the same way, in the proportions of their own split.
+5. Indemnitors repay the companies that they cover. The highest-priority indemnity that can pay
+   anything pays all that it can, and then the list is read again from the top.
+
+An indemnitor's money is shown as going through the company that it covers. So a company's payments
+can exceed its means, but only by what it receives.
+
+## As a library
+Import src/cases and src/division. `cases.from_json` reads a case, or you can build one:
+```stet
+case = Case {
+  damages: 100,
+  rules: Rules { liability: :several, settlement_credit: :fault_share },
+  companies: [Company { name: "A", fault: 60, means: 20 }, Company { name: "B", fault: 40 }],
+}
+
+outcome = division.divide(case)  // This fails with a cases.Refusal if the case is inconsistent.
+expect outcome.accounts[0].total_cost == 20 and outcome.uncollected_damages == 40
+```
+
+## What's proved, and what's tested
+Proved of every outcome that `divide` returns:
+- Payments to the claimant and to counsel, settlement credits and the uncollected remainder equal
+  the damages and defense costs, to the cent.
+- In each company's account, what it pays less what it receives is within its means, and it never
+  gets back more than it paid.
+- No indemnity pays beyond its cap.
+- A company that settled pays the claimant nothing more. One that's only severally liable pays the
+  claimant no more than the share of the damages that its account shows.
+
+It's also proved that `divide` always ends, whatever circles there are.
+
+Only tested, by examples, random cases and two slow models:
+- that a valid case is accepted, and gets an outcome without a crash
+- that shares, credits and shortfalls are the right size, and indemnities follow their priorities
+- that nothing is left uncollected while a liable company could pay
+- that every circular indemnity is reported
+- that the list of who pays whom agrees with each company's account
+- reading a case, and writing the report
+- speed: 100 companies with 1,000 indemnities take about a tenth of a second. The slowest shape
+  that's known is one long line of indemnities, which takes 2 seconds for 200 companies and about
+  a minute for 400

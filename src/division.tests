@@ -267,3 +267,14 @@ test "a severally liable company keeps its gain from a high settlement when anot
   case = case_of([settler("A", 60, 80), company("B", 20), company("C", 20, means: 0)], :several)
   expect divide(case).to_claimant() == [0, 10, 0] and divide(case).uncollected_damages == 10
 }
+
+test "the README's example of the library" {
+  case = Case {
+    damages: 100,
+    rules: Rules { liability: :several, settlement_credit: :fault_share },
+    companies: [Company { name: "A", fault: 60, means: 20 }, Company { name: "B", fault: 40 }],
+  }
+
+  outcome = divide(case)
+  expect outcome.accounts[0].total_cost == 20 and outcome.uncollected_damages == 40
+}

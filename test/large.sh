@@ -1,6 +1,6 @@
 #!/bin/sh
 # Runs the largest amounts through 200 companies, with a cent each, that indemnify each other in a
-# line. Priorities run against the line, which is the slowest arrangement that's known.
+# line. If money moved along it a cent at a time, this would never finish.
 set -eu
 
 # Prints the case. $1 is put after its last indemnity.
