@@ -23,9 +23,9 @@ fn exact_payments(case: Case) -> List<F64> {
   if owed <= 0.0 or points == 0.0 { return List.filled(case.companies.size, 0.0) }
   own_rate = min(damages / 100.0, owed / points)
 
-  // The rate is found by bisection. A company with any fault has at least one point.
-  var low = 0.0, high = damages
-  for _ in 0..60 {
+  // The rate is found by bisection. A company with any fault has at least 0.0001 points.
+  var low = 0.0, high = damages * 10_000.0
+  for _ in 0..80 {
     rate = (low + high) / 2.0
     if payments_at(case, rate, own_rate).sum() < owed { low = rate } else { high = rate }
   }
@@ -127,7 +127,7 @@ test "indemnities move money as they would a cent at a time" (seed: u64) {
   var rng = random.new(seed)
   for _ in 0..10 {
     count = 2 + rng.below(5)
-    shares = samples.faults(edit rng, count)  // The damages are a dollar, so a point is a cent.
+    shares = samples.parts_of(edit rng, 100, count)  // A point of a dollar's damages is a cent.
     means = List.filled_by(count, _ => rng.below(80) * rng.below(3))
     promises = List.filled_by(rng.below(8), _ => {
       indemnitor = 1 + rng.below(count - 1)

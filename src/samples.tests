@@ -1,22 +1,52 @@
-// Random valid cases. Amounts are a few cents or dollars, so that caps and means often bind.
+// Random valid cases. Amounts are often a few cents or dollars, so that caps and means bind.
 import random { Rng }
-import ./cases { Case, Company, Fault, Indemnity, Liability, Name, Rules }
+import ./cases { Case, Company, Fault, Indemnity, Liability, Name, Percentage, Rules }
 import ./money { Amount, Money }
 
 pub fn name_of(position: Int) -> Name { "C{position}" }
 
-pub fn cents_below(edit rng: Rng, limit: Int) -> Amount { Money.units(rng.below(limit)) }
+// One amount in eight is a few cents whatever the limit, so that tiny and huge ones meet.
+fn cents_below(edit rng: Rng, limit: Int) -> Amount {
+  is_tiny = rng.below(8) == 0
+  Money.units(rng.below(if is_tiny { min(limit, 4) } else { limit }))
+}
 
-// Whole percentages that total 100, of which some may be zero.
-pub fn faults(edit rng: Rng, count: Size) -> List<Int> {
-  var percentages = List.filled(count, 0), left = 100
+// Numbers that add up to the whole, of which some may be zero.
+pub fn parts_of(edit rng: Rng, whole: Int, count: Size) -> List<Int> {
+  var parts = List.filled(count, 0), left = whole
   while left > 0 {
-    part = min(left, 1 + rng.below(40))
-    percentages[rng.below(count)] += part
+    part = min(left, 1 + rng.below(whole * 2 / 5))
+    parts[rng.below(count)] += part
     left -= part
   }
 
-  percentages
+  parts
+}
+
+// They come in steps of 10%, which often tie, or 1%, or 0.0001%.
+fn faults(edit rng: Rng, count: Size) -> List<Fault> {
+  step = [100_000, 10_000, 1][rng.below(3)]
+  var units = parts_of(edit rng, 1_000_000 / step, count).map(steps => steps * step)
+
+  // This breaks a tie, or leaves a company with too little fault for its share to be a cent.
+  giver = rng.below(count)
+  if units[giver] > 0 and rng.below(4) == 0 {
+    units[giver] -= 1
+    units[rng.below(count)] += 1
+  }
+
+  units.map(each => Fault(Percentage.units(each)))
+}
+
+// A threshold is often a company's exact fault, or as close to it as can be.
+fn liability(edit rng: Rng, percentages: [Fault]) -> Liability {
+  near = percentages[rng.below(percentages.size)].units + rng.below(3) - 1
+  match rng.below(6) {
+    0 | 1 => :joint_and_several
+    2 | 3 => :several
+    4 => :joint_from_fault(Percentage.units(near.clamp(0, 1_000_000)))
+    else => :joint_from_fault(Percentage(rng.below(101)))
+  }
 }
 
 fn company(edit rng: Rng, position: Int, fault: Fault, scale: Int) -> Company {
@@ -30,20 +60,23 @@ fn company(edit rng: Rng, position: Int, fault: Fault, scale: Int) -> Company {
   sample
 }
 
-// Any two companies may be linked, so circles are common.
 pub fn case(edit rng: Rng) -> Case {
   scale = [10, 1_000, 1_000_000_000_000_000][rng.below(3)]
+  case_below(edit rng, scale)
+}
+
+// Every amount is under `scale` cents. Any two companies may be linked, so circles are common.
+pub fn case_below(edit rng: Rng, scale: Int) -> Case {
   count = 1 + rng.below(6)
   percentages = faults(edit rng, count)
-  liabilities: List<Liability> = [:joint_and_several, :several, :joint_from_fault(30)]
   var sample = Case {
     damages: cents_below(edit rng, scale),
     rules: Rules {
-      liability: liabilities[rng.below(3)],
+      liability: liability(edit rng, percentages),
       settlement_credit: if rng.below(2) == 0 { :dollar_for_dollar } else { :fault_share },
       defense_split: if rng.below(2) == 0 { :by_fault } else { :equally },
     },
-    companies: List.filled_by(count, i => company(edit rng, i, Fault(percentages[i]), scale)),
+    companies: List.filled_by(count, i => company(edit rng, i, percentages[i], scale)),
   }
 
   if sample.defense_weights().sum() > 0 { sample.defense_costs = cents_below(edit rng, scale / 2) }
