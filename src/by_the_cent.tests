@@ -1,0 +1,263 @@
+// A slow model of the whole division, which follows README.md and NOTES.md. It shares only its
+// types with the library. It lists every chain and circle, and moves money a cent at a time.
+import ./cases { Case, Company, Indemnity, Name }
+import ./division { Account, Circle, IndemnityResult, Outcome, Payment }
+import ./money { Money }
+
+// Rounds each part down, and then gives each odd cent to the part that's furthest below exact.
+fn apportion(cents: Int, weights: [Int]) -> List<Int> {
+  if cents == 0 { return List.filled(weights.size, 0) }
+  whole = weights.sum()
+  var parts = weights.map(weight => cents * weight / whole)
+  while parts.sum() < cents {
+    gaps = List.filled_by(parts.size, i => cents * weights[i] - parts[i] * whole)
+    parts[gaps.find_where(gap => gap == gaps.max()) else panic("there's a part")] += 1
+  }
+
+  parts
+}
+
+data Promise {
+  terms: Indemnity,
+  covered: Int,
+  indemnitor: Int,
+  cents_left: Int?,  // none if there's no limit
+  paid: Int = 0,
+}
+
+fn promises_by_priority(case: Case) -> List<Promise> {
+  names = case.companies.map(company => company.name)
+  var promises = List<Promise>()
+  for terms in case.indemnities {
+    promises.insert(promises.count(earlier => earlier.terms.priority <= terms.priority), Promise {
+      terms,
+      covered: names.find(terms.covers) else panic("the case is valid"),
+      indemnitor: names.find(terms.indemnitor) else panic("the case is valid"),
+      cents_left: terms.cap.map(cap => cap.units),
+    })
+  }
+
+  promises
+}
+
+// Every chain of promises that starts at a company and leaves no company twice, as their positions.
+fn chains_from(company: Int, promises: [Promise], passed: [Int] = []) -> List<List<Int>> {
+  var found = List<List<Int>>()
+  if passed.has(company) { return found }
+  for at, promise in promises {
+    if promise.covered != company or promise.cents_left == 0 { continue }
+    found.push([at])
+    for rest in chains_from(promise.indemnitor, promises, passed + [company]) {
+      found.push([at] + rest)
+    }
+  }
+
+  found
+}
+
+// The lists of numbers have the cents for each company.
+data Books { promises: List<Promise>, needs: List<Int> = [], spare: List<Int>, costs: List<Int> }
+
+// The chains whose payee and payer will do. The best comes first: it's the one whose lowest
+// priority is highest, then its next lowest, and so on.
+fn Books.chains_where(self, will_do: fn(Int, Int) -> Bool) -> List<List<Int>> {
+  var found = List<List<Int>>()
+  for payee in 0..@costs.size {
+    found += chains_from(payee, @promises).filter(chain => will_do(payee, @payer(chain)))
+  }
+
+  found.sorted_by(chain => chain.sorted().reversed())
+}
+
+fn Books.payer(self, chain: [Int]) -> Int { @promises[chain[chain.size - 1]].indemnitor }
+
+// A circle is written from its lowest-priority promise.
+fn Books.best_circle(self) -> List<Int>? {
+  @chains_where((payee, payer) => payee == payer).first_where(chain => chain[0] == chain.max())
+}
+
+fn Books.set_off_circles(edit self) -> List<Circle> {
+  var circles = List<Circle>()
+  while @best_circle() is some(circle) {
+    smallest = circle.filter_map(at => @promises[at].cents_left).min()
+    var companies = List<Name>()
+    for at in circle {
+      edit promise = @promises[at]
+      companies.insert(0, promise.terms.indemnitor)
+      promise.cents_left = match smallest {
+        some(cents) => promise.cents_left.map(left => left - cents)
+        none => 0
+      }
+    }
+
+    circles.push(Circle { companies, set_off: smallest.map(cents => Money.units(cents)) })
+  }
+
+  circles
+}
+
+fn Books.usable_chains(self) -> List<List<Int>> {
+  @chains_where((payee, payer) => @needs[payee] > 0 and @spare[payer] > 0)
+}
+
+fn Books.spend(edit self, company: Int, cents: Int) {
+  @costs[company] += cents
+  @spare[company] -= cents
+}
+
+// The best chain's lowest-priority promise has the turn, and keeps it until it can pay no more.
+fn Books.follow_promises(edit self, is_repaying: Bool) {
+  while @usable_chains().first() is some(best) {
+    turn = best.max()
+    while @usable_chains().first_where(chain => chain.max() == turn) is some(chain) {
+      payer = @payer(chain)
+      payee = @promises[chain[0]].covered
+      for at in chain {
+        edit promise = @promises[at]
+        promise.cents_left = promise.cents_left.map(left => left - 1)
+        promise.paid += 1
+      }
+
+      @spend(payer, 1)
+      @needs[payee] -= 1
+      if is_repaying {
+        @spend(payee, -1)
+        @needs[payer] += 1
+      }
+    }
+  }
+}
+
+// Asks for the shares, and then for what's missing from those who have a weight and haven't failed
+// to pay. Returns what each company paid.
+fn Books.collect(
+  edit self,
+  bill: Int,
+  take asked: List<Int>,
+  take weights: List<Int>,
+) -> List<Int> {
+  var paid = List.filled(asked.size, 0)
+  loop {
+    @needs = asked.map(_ => 0)
+    for i, cents in asked {
+      own = min(cents, @spare[i])
+      @spend(i, own)
+      @needs[i] = cents - own
+    }
+
+    @follow_promises(is_repaying: false)
+    for i, cents in asked {
+      paid[i] += cents - @needs[i]
+      if @needs[i] > 0 { weights[i] = 0 }
+    }
+
+    if paid.sum() == bill or weights.sum() == 0 { return paid }
+    asked = apportion(bill - paid.sum(), weights)
+  }
+}
+
+fn is_joint(case: Case, company: Company) -> Bool {
+  case.rules.liability == :joint_and_several
+    or (case.rules.liability is :joint_from_fault(least) and company.fault >= least)
+}
+
+// The companies' numbers, with zeros for those that don't count.
+fn only(case: Case, numbers: [Int], counts: fn(Company) -> Bool) -> List<Int> {
+  List.filled_by(numbers.size, i => if counts(case.companies[i]) { numbers[i] } else { 0 })
+}
+
+fn defense_weight(case: Case, company: Company) -> Int {
+  if company.shares_defense_costs == false { return 0 }
+  if company.shares_defense_costs is none
+      and (company.fault == 0 or company.settlement is not none) {
+    return 0
+  }
+
+  if case.rules.defense_split == :equally { 1 } else { company.fault.units }
+}
+
+fn who_pays_whom(accounts: [Account], indemnities: [IndemnityResult]) -> List<Payment> {
+  lines = accounts.map(it => Payment { from: it.name, to: :claimant, amount: it.to_claimant })
+    + accounts.map(it => Payment { from: it.name, to: :defense_counsel, amount: it.to_counsel })
+    + indemnities.map(it => {
+      Payment { from: it.terms.indemnitor, to: :company(it.terms.covers), amount: it.paid }
+    })
+
+  lines.filter(payment => payment.amount > 0)
+}
+
+// The case has to be valid.
+pub fn divide(case: Case) -> Outcome {
+  damages = case.damages.units
+  defense = case.defense_costs.units
+  faults = case.companies.map(company => company.fault.units)
+  settled = case.companies.map(company => company.settlement.map(paid => paid.units) else 0)
+  promises = promises_by_priority(case)
+  var books = Books {
+    promises,
+    spare: case.companies.map(company => company.means.map(means => means.units) else (1 << 62)),
+    costs: settled,
+  }
+
+  circles = books.set_off_circles()
+
+  fault_shares = apportion(damages, faults)
+  credits = match case.rules.settlement_credit {
+    :dollar_for_dollar => if settled.sum() > damages {
+      apportion(damages, settled)
+    } else {
+      settled
+    }
+    :fault_share => only(case, fault_shares, it => it.settlement is not none)
+  }
+
+  owed = damages - credits.sum()
+  own_shares = only(case, fault_shares, it => it.settlement is none)
+  to_claimant = books.collect(
+    owed,
+    if own_shares.sum() > owed { apportion(owed, own_shares) } else { own_shares },
+    only(case, faults, it => it.settlement is none and is_joint(case, it)),
+  )
+
+  weights = case.companies.map(company => defense_weight(case, company))
+  defense_shares = apportion(defense, weights)
+  to_counsel = books.collect(defense, defense_shares, only(case, weights, it => is_joint(case, it)))
+
+  books.needs = books.costs
+  books.follow_promises(is_repaying: true)
+
+  accounts = List.filled_by(case.companies.size, i => Account {
+    name: case.companies[i].name,
+    fault: case.companies[i].fault,
+    damages_share: Money.units(fault_shares[i]),
+    defense_share: Money.units(defense_shares[i]),
+    settlement: case.companies[i].settlement,
+    settlement_credit: Money.units(credits[i]),
+    to_claimant: Money.units(to_claimant[i]),
+    to_counsel: Money.units(to_counsel[i]),
+    indemnity_paid: Money.units(books.promises.filter(it => it.indemnitor == i).sum(it => it.paid)),
+    indemnity_received: Money.units(
+      books.promises.filter(it => it.covered == i).sum(it => it.paid)
+    ),
+    total_cost: Money.units(books.costs[i]),
+  })
+
+  // A promise is circular whatever the caps are.
+  uncapped = promises.map(promise => Promise { ..promise, cents_left: none })
+  indemnities = books.promises.map(promise => IndemnityResult {
+    terms: promise.terms,
+    is_circular: chains_from(promise.indemnitor, uncapped)
+      .any(chain => books.payer(chain) == promise.covered),
+    paid: Money.units(promise.paid),
+  })
+
+  Outcome {
+    total: Money.units(damages + defense),
+    payments: who_pays_whom(accounts, indemnities),
+    accounts,
+    indemnities,
+    circles,
+    uncollected_damages: Money.units(owed - to_claimant.sum()),
+    uncollected_defense_costs: Money.units(defense - to_counsel.sum()),
+  }
+}
