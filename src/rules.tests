@@ -1,7 +1,7 @@
 // Tries the rules in NOTES.md on random cases, going by the payments that a user is shown.
 import random
-import ./cases { Case, Company }
-import ./division { Outcome, Payment }
+import ./cases { Case, Company, Indemnity, Name }
+import ./division { Circle, Outcome, Payment }
 import ./money { Money }
 import ./samples
 
@@ -27,6 +27,59 @@ fn has_money_left(outcome: Outcome, company: Company) -> Bool {
   net_paid(outcome, company) < means
 }
 
+// Each indemnitor on the circle, with the company that it covers.
+fn legs(circle: Circle) -> List<(Name, Name)> {
+  names = circle.companies
+  List.filled_by(names.size, i => (names[i], names[(i + 1) % names.size]))
+}
+
+fn leg_of(terms: Indemnity) -> (Name, Name) { (terms.indemnitor, terms.covers) }
+
+// What one company has promised another, less what the listed circles set off. It's none if there's
+// still no limit.
+fn promised(case: Case, outcome: Outcome, leg: (Name, Name)) -> Money? {
+  caps = case.indemnities.filter(terms => leg_of(terms) == leg).map(terms => terms.cap)
+  set_offs = outcome.circles.filter(circle => legs(circle).has(leg)).map(circle => circle.set_off)
+  if caps.count(cap => cap is none) > set_offs.count(amount => amount is none) { return none }
+  caps.sum(cap => Money(cap else 0)) - set_offs.sum(amount => amount else 0)
+}
+
+fn paid_along(outcome: Outcome, leg: (Name, Name)) -> Money {
+  total_of(outcome, payment => payment.from == leg.0 and payment.to == :company(leg.1))
+}
+
+fn with_room(case: Case, outcome: Outcome) -> List<Indemnity> {
+  case.indemnities.filter(terms => {
+    limit = promised(case, outcome, leg_of(terms)) else return true
+    paid_along(outcome, leg_of(terms)) < limit
+  })
+}
+
+// The company, its indemnitors, their indemnitors and so on.
+fn backers(name: Name, indemnities: [Indemnity]) -> Set<Name> {
+  var reached = Set.of([name])
+  for _ in indemnities {
+    for terms in indemnities {
+      if reached.has(terms.covers) { reached.add(terms.indemnitor) }
+    }
+  }
+
+  reached
+}
+
+fn could_pay_more(case: Case, outcome: Outcome, name: Name) -> Bool {
+  reached = backers(name, with_room(case, outcome))
+  case.companies.any(company => reached.has(company.name) and has_money_left(outcome, company))
+}
+
+fn is_joint(case: Case, company: Company) -> Bool {
+  match case.rules.liability {
+    :joint_and_several => true
+    :several => false
+    :joint_from_fault(threshold) => company.fault >= threshold
+  }
+}
+
 test "each bill adds up to the cent" (seed: u64) {
   for_many_cases(seed, (case, outcome) => {
     credits = outcome.accounts.sum(account => account.settlement_credit)
@@ -47,45 +100,48 @@ test "nobody pays beyond their means or comes out ahead" (seed: u64) {
   })
 }
 
-test "nobody pays another company more than it promised" (seed: u64) {
+test "nobody pays another company more than it promised, less what was set off" (seed: u64) {
   for_many_cases(seed, (case, outcome) => {
     for payment in outcome.payments {
       :company(payee) = payment.to else continue
-      promises = case.indemnities.filter(it => it.indemnitor == payment.from and it.covers == payee)
-      if promises.any(promise => promise.cap is none) { continue }
-      paid = total_of(outcome, other => other.from == payment.from and other.to == payment.to)
-      expect paid <= promises.sum(promise => Money(promise.cap else 0))
+      leg = (payment.from, payee)
+      if case.indemnities.any(terms => leg_of(terms) == leg and terms.cap is none) { continue }
+      expect promised(case, outcome, leg) is some(limit) and paid_along(outcome, leg) <= limit
     }
   })
 }
 
-test "the claimant goes short only when those who are liable have nothing left" (seed: u64) {
+test "the claimant goes short only when the liable and their indemnitors can't pay" (seed: u64) {
   for_many_cases(seed, (case, outcome) => {
     if outcome.uncollected_damages == 0 { return }
+    owed = case.damages - outcome.accounts.sum(account => account.settlement_credit)
+    unreleased = outcome.accounts.filter(it => it.settlement is none).sum(it => it.damages_share)
     for i, company in case.companies {
-      if company.settlement is not none or not has_money_left(outcome, company) { continue }
-      expect company.fault == 0 or match case.rules.liability {
-        :joint_and_several => false
-        :several => true
-        :joint_from_fault(threshold) => company.fault < threshold
-      }
+      if company.has_settled() or not could_pay_more(case, outcome, company.name) { continue }
+      expect company.fault == 0 or not is_joint(case, company)
 
       account = outcome.accounts[i]
-      if case.companies.all(other => other.settlement is none) {
+      if owed >= unreleased {
         expect account.to_claimant == account.damages_share
+      } else {
+        // High settlements have lowered its share in proportion.
+        expect [Round.down, :up].any(rounding => {
+          account.damages_share.mul_div(owed.units, unreleased.units, rounding)
+            == account.to_claimant
+        })
       }
     }
   })
 }
 
-test "counsel goes short only when those who are liable have nothing left" (seed: u64) {
+test "counsel goes short only when the liable and their indemnitors can't pay" (seed: u64) {
   for_many_cases(seed, (case, outcome) => {
     for i, company in case.companies {
       account = outcome.accounts[i]
-      if case.rules.liability == :several { expect account.to_counsel <= account.defense_share }
-      if not has_money_left(outcome, company) { continue }
+      if not is_joint(case, company) { expect account.to_counsel <= account.defense_share }
+      if not could_pay_more(case, outcome, company.name) { continue }
       expect account.to_counsel >= account.defense_share
-      if case.rules.liability == :joint_and_several and account.defense_share > 0 {
+      if is_joint(case, company) and (account.defense_share > 0 or case.defense_weights()[i] > 0) {
         expect outcome.uncollected_defense_costs == 0
       }
     }
@@ -94,10 +150,8 @@ test "counsel goes short only when those who are liable have nothing left" (seed
 
 test "an indemnity isn't left unused while it's needed and could pay" (seed: u64) {
   for_many_cases(seed, (case, outcome) => {
-    for indemnity in outcome.indemnities {
-      terms = indemnity.terms
-      if indemnity.is_circular or terms.cap == indemnity.paid { continue }
-      if has_money_left(outcome, case.companies[case.position_of(terms.indemnitor)]) {
+    for terms in with_room(case, outcome) {
+      if could_pay_more(case, outcome, terms.indemnitor) {
         expect outcome.accounts[case.position_of(terms.covers)].total_cost == 0
       }
     }
@@ -114,14 +168,38 @@ test "indemnities never lower what the claimant recovers" (seed: u64) {
 test "a circle is reported exactly when an indemnitor's bill could come back to it" (seed: u64) {
   for_many_cases(seed, (case, outcome) => {
     for indemnity in outcome.indemnities {
-      var reached = Set.of([indemnity.terms.indemnitor])
-      for _ in case.companies {
-        for terms in case.indemnities {
-          if reached.has(terms.covers) { reached.add(terms.indemnitor) }
+      terms = indemnity.terms
+      expect indemnity.is_circular == backers(terms.indemnitor, case.indemnities).has(terms.covers)
+    }
+  })
+}
+
+test "a listed circle is made of real promises, and sets off no more than they hold" (seed: u64) {
+  for_many_cases(seed, (case, outcome) => {
+    for circle in outcome.circles {
+      expect Set.of(circle.companies).size == circle.companies.size > 0
+      if circle.set_off is some(amount) { expect amount > 0 }
+      for leg in legs(circle) {
+        promises = outcome.indemnities.filter(each => leg_of(each.terms) == leg)
+        expect not promises.is_empty() and promises.all(each => each.is_circular)
+        if promises.all(each => each.terms.cap is not none) {
+          expect circle.set_off is not none
+          expect promised(case, outcome, leg) is some(left) and left >= 0
         }
       }
+    }
+  })
+}
 
-      expect indemnity.is_circular == reached.has(indemnity.terms.covers)
+test "the listed set-offs leave no circle" (seed: u64) {
+  for_many_cases(seed, (case, outcome) => {
+    standing = case.indemnities.filter(terms => {
+      left = promised(case, outcome, leg_of(terms)) else return true
+      left > 0
+    })
+
+    for terms in standing {
+      expect not backers(terms.indemnitor, standing).has(terms.covers)
     }
   })
 }
