@@ -62,13 +62,28 @@ pub data Case {
 Case is Json
 Indemnity is Json
 
+pub spec fn Case.has_company(self, name: Str) -> Bool {
+  any company in @companies { company.name == name }
+}
+
 // Fails with a Refusal if no company has this name.
 pub fn Case.position_of(self, name: Str) -> Size {
+  claim succeeds == @has_company(name)
+  claim if succeeds { result < @companies.size and @companies[result].name == name }
+
   @companies.find_where(company => company.name == name) else fail Refusal.unknown_company(name)
+}
+
+pub spec fn Company.defense_weight(self, split: DefenseSplit) -> Int {
+  if @shares_defense_costs == false { return 0 }
+  if @shares_defense_costs is none and (@fault == 0 or @settlement is not none) { return 0 }
+  if split == :equally { 1 } else { @fault.units }
 }
 
 // The proportions in which the companies share the defense costs.
 pub fn Case.defense_weights(self) -> List<Int> {
+  claim result == @companies.map(company => company.defense_weight(@rules.defense_split))
+
   @companies.map(company => {
     is_sharing = company.shares_defense_costs else (company.fault > 0 and not company.has_settled())
     if not is_sharing { return 0 }
@@ -109,10 +124,47 @@ pub fn percent_text(percentage: Percentage) -> Text {
 // An unknown field is refused, since a misspelled one would silently change who pays.
 pub fn from_json(source: [u8]) -> Case { json.decode_strict<Case>(source) }
 
+pub spec fn Case.is_valid(self) -> Bool {
+  @has_distinct_name_keys() and @has_consistent_amounts() and every indemnity in @indemnities {
+    @has_company(indemnity.indemnitor) and @has_company(indemnity.covers)
+  }
+}
+
+pub spec fn Case.has_distinct_name_keys(self) -> Bool {
+  every j in 0..@companies.size, i in 0..j {
+    unicode.name_key(@companies[i].name) != unicode.name_key(@companies[j].name)
+  }
+}
+
+pub spec fn Case.has_distinct_names(self) -> Bool {
+  every j in 0..@companies.size, i in 0..j { @companies[i].name != @companies[j].name }
+}
+
+pub spec fn Case.has_consistent_amounts(self) -> Bool {
+  settlements = @companies.sum(company => company.settlement else Money(0))
+  @companies.sum(company => company.fault.units) == Percentage(100).units
+    and @damages + @defense_costs + settlements <= money.max_amount
+    and if @defense_costs > 0 {
+      any company in @companies { company.defense_weight(@rules.defense_split) > 0 }
+    }
+}
+
 // Fails with a Refusal if the companies and the amounts don't fit together.
 pub fn Case.validate(self) {
+  claim succeeds == (@has_distinct_name_keys() and @has_consistent_amounts())
+  claim if succeeds { @has_distinct_names() }
+
   var names = Set<Text>()
-  for company in @companies {
+  for at, company in @companies {
+    invariant every i in 0..at { names.has(unicode.name_key(@companies[i].name)) }
+    invariant every key in names {
+      any i in 0..at { key == unicode.name_key(@companies[i].name) }
+    }
+
+    invariant every j in 0..at, i in 0..j {
+      unicode.name_key(@companies[i].name) != unicode.name_key(@companies[j].name)
+    }
+
     if not names.add(unicode.name_key(company.name)) { fail Refusal.repeated_name(company.name) }
   }
 
@@ -124,7 +176,11 @@ pub fn Case.validate(self) {
   }
 
   var at_stake = @damages + @defense_costs
-  for company in @companies {
+  for at, company in @companies {
+    invariant at_stake
+      == @damages + @defense_costs + @companies[..at].sum(each => each.settlement else Money(0))
+    invariant at == 0 or at_stake <= money.max_amount
+
     at_stake += company.paid_to_settle()
     if at_stake > money.max_amount { fail Refusal.too_large }
   }

@@ -50,6 +50,9 @@ Outcome is Json
 pub fn divide(case: Case) -> Outcome {
   claim terminates
 
+  // Every valid case is accepted, and no other is.
+  claim succeeds == case.is_valid()
+
   // Payments, settlement credits and the uncollected remainder equal the total.
   claim if succeeds {
     result.total == case.damages + case.defense_costs
