@@ -1,8 +1,11 @@
 // The library's entry point: `divide` takes a case, and works out who pays whom.
+part proofs/payments
+
 import json { Json }
 import ./cases { Case, Company, Fault, Indemnity, Name }
 import ./chains { Link }
 import ./circles { SetOff }
+import ./guarantees { paid, paid_to, received }
 import ./ledger { Ledger, Purse }
 import ./money { Money }
 import ./shares
@@ -53,45 +56,12 @@ pub fn divide(case: Case) -> Outcome {
   // Every valid case is accepted, and no other is.
   claim succeeds == case.is_valid()
 
-  // Payments, settlement credits and the uncollected remainder equal the total.
-  claim if succeeds {
-    result.total == case.damages + case.defense_costs
-      and result.uncollected_damages >= 0
-      and result.uncollected_defense_costs >= 0
-      and result.total
-        == paid_to_creditors(result.payments)
-          + result.accounts.sum(account => account.settlement_credit)
-          + result.uncollected_damages
-          + result.uncollected_defense_costs
-  }
-
-  // Nobody pays beyond their means, and nobody gets back more than they paid.
-  claim if succeeds {
-    result.accounts.size == case.companies.size and every i, company in case.companies {
-      net = result.accounts[i].net_payment()
-      (if company.means is some(means) { net <= means })
-        and 0 <= net + (company.settlement else 0) == result.accounts[i].total_cost
-    }
-  }
-
-  // No indemnity pays beyond its cap.
-  claim if succeeds {
-    is_permutation(result.indemnities.map(each => each.terms), case.indemnities)
-      and every each in result.indemnities {
-        each.paid >= 0 and if each.terms.cap is some(cap) { each.paid <= cap }
-      }
-  }
-
-  // A settler pays the claimant nothing more, and several liability stops at a company's own share.
-  claim if succeeds {
-    every i, company in case.companies {
-      account = result.accounts[i]
-      (if company.settlement is not none { account.to_claimant == 0 })
-        and if shares.is_severally_liable(company, case.rules.liability) {
-          account.to_claimant <= account.damages_share
-        }
-    }
-  }
+  claim if succeeds { guarantees.each_bill_adds_up(case, result) }
+  claim if succeeds { guarantees.accounts_match_payments(case, result) }
+  claim if succeeds { guarantees.indemnities_match_payments(result) }
+  claim if succeeds { guarantees.keeps_to_means(case, result) }
+  claim if succeeds { guarantees.keeps_to_caps(case, result) }
+  claim if succeeds { guarantees.keeps_to_liability(case, result) }
 
   case.validate()
   indemnities = case.indemnities.sorted_by(indemnity => indemnity.priority)
@@ -135,7 +105,7 @@ pub fn divide(case: Case) -> Outcome {
 
   prove results.map(each => each.terms) == indemnities
 
-  Outcome {
+  outcome = Outcome {
     total: case.damages + case.defense_costs,
     payments: payments(accounts, results),
     accounts,
@@ -144,14 +114,12 @@ pub fn divide(case: Case) -> Outcome {
     uncollected_damages: damages.uncollected,
     uncollected_defense_costs: defense_costs.uncollected,
   }
-}
 
-spec fn paid_to_creditors(payments: [Payment]) -> Money {
-  payments.sum(payment => if payment.to is :company(_) { Money(0) } else { payment.amount })
-}
-
-spec fn Account.net_payment(self) -> Money {
-  @to_claimant + @to_counsel + @indemnity_paid - @indemnity_received
+  prove are_links_for(ledger.links, case, indemnities)
+  prove every i, link in ledger.links { link.cap <= (indemnities[i].cap else money.unlimited) }
+  proof creditors_get_what_accounts_show(outcome)
+  proof payments_agree(outcome, case, ledger)
+  outcome
 }
 
 fn purse_for(company: Company) -> Purse {
@@ -174,27 +142,23 @@ fn circle_for(set_off: SetOff, indemnities: [Indemnity]) -> Circle {
   }
 }
 
+fn Account.claimant_line(self) -> Payment {
+  Payment { from: @name, to: :claimant, amount: @to_claimant }
+}
+
+fn Account.counsel_line(self) -> Payment {
+  Payment { from: @name, to: :defense_counsel, amount: @to_counsel }
+}
+
+fn IndemnityResult.line(self) -> Payment {
+  Payment { from: @terms.indemnitor, to: :company(@terms.covers), amount: @paid }
+}
+
 fn payments(accounts: [Account], indemnities: [IndemnityResult]) -> List<Payment> {
-  claim paid_to_creditors(result)
-    == accounts.sum(account => account.to_claimant) + accounts.sum(account => account.to_counsel)
+  claim lists(result, accounts, indemnities)
 
-  to_claimant = accounts.map(account => {
-    Payment { from: account.name, to: :claimant, amount: account.to_claimant }
-  })
-
-  to_counsel = accounts.map(account => {
-    Payment { from: account.name, to: :defense_counsel, amount: account.to_counsel }
-  })
-
-  to_companies = indemnities.map(each => {
-    Payment { from: each.terms.indemnitor, to: :company(each.terms.covers), amount: each.paid }
-  })
-
-  prove paid_to_creditors(to_claimant) == accounts.sum(account => account.to_claimant)
-  prove paid_to_creditors(to_counsel) == accounts.sum(account => account.to_counsel)
-  prove paid_to_creditors(to_companies) == 0
-  listed = to_claimant + to_counsel + to_companies
-  prove paid_to_creditors(listed.filter(payment => payment.amount != 0))
-    == paid_to_creditors(listed)
-  listed.filter(payment => payment.amount != 0)
+  lines = accounts.map(account => account.claimant_line())
+    + accounts.map(account => account.counsel_line())
+    + indemnities.map(each => each.line())
+  lines.filter(payment => payment.amount != 0)
 }

@@ -1,0 +1,100 @@
+// What `division.divide` guarantees, in terms of the case and the outcome alone. These are only for
+// claims, and call none of the code that works the outcome out.
+import ./cases { Case, Company, Name }
+import ./division { Account, IndemnityResult, Outcome, Payee, Payment }
+import ./money { Money }
+import ./shares
+
+pub spec fn received(payments: [Payment], payee: Payee) -> Money {
+  payments.sum(payment => if payment.to == payee { payment.amount } else { Money(0) })
+}
+
+pub spec fn paid(payments: [Payment], from: Name) -> Money {
+  payments.sum(payment => if payment.from == from { payment.amount } else { Money(0) })
+}
+
+pub spec fn paid_to(payments: [Payment], from: Name, payee: Payee) -> Money {
+  payments.sum(payment => {
+    if payment.from == from and payment.to == payee { payment.amount } else { Money(0) }
+  })
+}
+
+pub spec fn net_paid(payments: [Payment], name: Name) -> Money {
+  paid(payments, name) - received(payments, :company(name))
+}
+
+// Payments, settlement credits and the uncollected remainder equal each of the two bills.
+pub spec fn each_bill_adds_up(case: Case, outcome: Outcome) -> Bool {
+  credits = outcome.accounts.sum(account => account.settlement_credit)
+  received(outcome.payments, :claimant) + credits + outcome.uncollected_damages == case.damages
+    and received(outcome.payments, :defense_counsel) + outcome.uncollected_defense_costs
+      == case.defense_costs
+    and outcome.uncollected_damages >= 0
+    and outcome.uncollected_defense_costs >= 0
+    and outcome.total == case.damages + case.defense_costs
+}
+
+// Each company has an account, which totals its lines in who pays whom. Nobody else pays.
+pub spec fn accounts_match_payments(case: Case, outcome: Outcome) -> Bool {
+  outcome.accounts.size == case.companies.size
+    and (every i, company in case.companies {
+      account = outcome.accounts[i]
+      account.name == company.name
+        and account.fault == company.fault
+        and account.settlement == company.settlement
+        and totals_its_lines(account, outcome.payments)
+    })
+    and every payment in outcome.payments { payment.amount > 0 and case.has_company(payment.from) }
+}
+
+pub spec fn totals_its_lines(account: Account, payments: [Payment]) -> Bool {
+  account.to_claimant == paid_to(payments, account.name, :claimant)
+    and account.to_counsel == paid_to(payments, account.name, :defense_counsel)
+    and account.to_claimant + account.to_counsel + account.indemnity_paid
+      == paid(payments, account.name)
+    and account.indemnity_received == received(payments, :company(account.name))
+}
+
+pub spec fn indemnified(indemnities: [IndemnityResult], from: Name, to: Name) -> Money {
+  indemnities.sum(each => {
+    if each.terms.indemnitor == from and each.terms.covers == to { each.paid } else { Money(0) }
+  })
+}
+
+// One company pays another just what its indemnities to that company are shown as paying.
+pub spec fn indemnities_match_payments(outcome: Outcome) -> Bool {
+  every from: Name, to: Name {
+    paid_to(outcome.payments, from, :company(to)) == indemnified(outcome.indemnities, from, to)
+  }
+}
+
+// Going by who pays whom, nobody pays beyond their means or gets back more than they paid, and the
+// account shows what they're out of pocket.
+pub spec fn keeps_to_means(case: Case, outcome: Outcome) -> Bool {
+  outcome.accounts.size == case.companies.size and every i, company in case.companies {
+    net = net_paid(outcome.payments, company.name)
+    (if company.means is some(means) { net <= means })
+      and 0 <= net + (company.settlement else 0) == outcome.accounts[i].total_cost
+  }
+}
+
+// Each of the case's indemnities is shown once, in priority order, and doesn't pay beyond its cap.
+pub spec fn keeps_to_caps(case: Case, outcome: Outcome) -> Bool {
+  shown = outcome.indemnities.map(each => each.terms)
+  is_permutation(shown, case.indemnities)
+    and (every i in 1..shown.size { shown[i - 1].priority <= shown[i].priority })
+    and every each in outcome.indemnities {
+      each.paid >= 0 and if each.terms.cap is some(cap) { each.paid <= cap }
+    }
+}
+
+// A settler pays the claimant nothing more, and several liability stops at a company's own share.
+pub spec fn keeps_to_liability(case: Case, outcome: Outcome) -> Bool {
+  outcome.accounts.size == case.companies.size and every i, company in case.companies {
+    account = outcome.accounts[i]
+    (if company.settlement is not none { account.to_claimant == 0 })
+      and if shares.is_severally_liable(company, case.rules.liability) {
+        account.to_claimant <= account.damages_share
+      }
+  }
+}

@@ -1,0 +1,193 @@
+// Why the accounts, the indemnities and the list of who pays whom agree.
+part of division
+
+// The links stand for these indemnities.
+spec fn are_links_for(links: [Link], case: Case, indemnities: [Indemnity]) -> Bool {
+  links.size == indemnities.size and every i, link in links {
+    link.covered < case.companies.size
+      and link.indemnitor < case.companies.size
+      and case.companies[link.covered].name == indemnities[i].covers
+      and case.companies[link.indemnitor].name == indemnities[i].indemnitor
+  }
+}
+
+spec fn show_links(results: [IndemnityResult], case: Case, links: [Link]) -> Bool {
+  results.size == links.size and every i, link in links {
+    link.covered < case.companies.size
+      and link.indemnitor < case.companies.size
+      and case.companies[link.covered].name == results[i].terms.covers
+      and case.companies[link.indemnitor].name == results[i].terms.indemnitor
+      and link.paid == results[i].paid
+  }
+}
+
+spec fn Outcome.shows(self, case: Case, ledger: Ledger) -> Bool {
+  case.has_distinct_names()
+    and show_links(@indemnities, case, ledger.links)
+    and @accounts.size == case.companies.size == ledger.purses.size
+    and every i, company in case.companies {
+      account = @accounts[i]
+      settlement = company.settlement else Money(0)
+      account.name == company.name
+        and account.fault == company.fault
+        and account.settlement == company.settlement
+        and account.to_claimant >= 0
+        and account.to_counsel >= 0
+        and account.indemnity_paid == paid_by(ledger.links, i)
+        and account.indemnity_received == received_by(ledger.links, i)
+        and account.total_cost == ledger.purses[i].cost
+        and account.total_cost
+          == settlement
+            + account.to_claimant
+            + account.to_counsel
+            + account.indemnity_paid
+            - account.indemnity_received
+        and ledger.purses[i].limit == settlement + (company.means else money.unlimited)
+    }
+}
+
+spec fn paid_by(links: [Link], company: Int) -> Money {
+  links.sum(link => if link.indemnitor == company { link.paid } else { Money(0) })
+}
+
+spec fn received_by(links: [Link], company: Int) -> Money {
+  links.sum(link => if link.covered == company { link.paid } else { Money(0) })
+}
+
+spec fn lists(listed: [Payment], accounts: [Account], indemnities: [IndemnityResult]) -> Bool {
+  opaque
+  lines = accounts.map(account => account.claimant_line())
+    + accounts.map(account => account.counsel_line())
+    + indemnities.map(each => each.line())
+  listed == lines.filter(payment => payment.amount != 0)
+}
+
+// Any total of the listed payments can be read from the accounts and the indemnities instead.
+proof fn total_of_lines(outcome: Outcome, counts: fn(Name, Payee) -> Bool) {
+  require lists(outcome.payments, outcome.accounts, outcome.indemnities)
+  claim outcome.payments.sum(it => if counts(it.from, it.to) { it.amount } else { Money(0) })
+    == outcome.accounts.sum(it => if counts(it.name, :claimant) {
+      it.to_claimant
+    } else {
+      Money(0)
+    })
+      + outcome.accounts.sum(it => if counts(it.name, :defense_counsel) {
+        it.to_counsel
+      } else {
+        Money(0)
+      })
+      + outcome.indemnities.sum(it => if counts(it.terms.indemnitor, :company(it.terms.covers)) {
+        it.paid
+      } else {
+        Money(0)
+      })
+
+  a = outcome.accounts.map(account => account.claimant_line())
+  b = outcome.accounts.map(account => account.counsel_line())
+  c = outcome.indemnities.map(each => each.line())
+  unfold lists(outcome.payments, outcome.accounts, outcome.indemnities)
+  prove outcome.payments.sum(it => if counts(it.from, it.to) { it.amount } else { Money(0) })
+    == (a + b + c).sum(it => if counts(it.from, it.to) { it.amount } else { Money(0) })
+}
+
+proof fn creditors_get_what_accounts_show(outcome: Outcome) {
+  require lists(outcome.payments, outcome.accounts, outcome.indemnities)
+  claim received(outcome.payments, :claimant) == outcome.accounts.sum(it => it.to_claimant) by {
+    total_of_lines(outcome, (_, to) => to == :claimant)
+  }
+
+  claim received(outcome.payments, :defense_counsel)
+      == outcome.accounts.sum(it => it.to_counsel) by {
+    total_of_lines(outcome, (_, to) => to == :defense_counsel)
+  }
+}
+
+proof fn lines_between(outcome: Outcome, payer: Name, payee: Name) {
+  require lists(outcome.payments, outcome.accounts, outcome.indemnities)
+  claim paid_to(outcome.payments, payer, :company(payee))
+    == guarantees.indemnified(outcome.indemnities, payer, payee)
+
+  total_of_lines(outcome, (from, to) => from == payer and to == :company(payee))
+}
+
+proof fn one_account_has_the_name(accounts: [Account], at: Int, amount: fn(Account) -> Money) {
+  require 0 <= at < accounts.size
+  require every i, account in accounts { i == at or account.name != accounts[at].name }
+  claim accounts.sum(it => if it.name == accounts[at].name { amount(it) } else { Money(0) })
+    == amount(accounts[at])
+
+  sum_differs_at(
+    accounts,
+    at,
+    it => if it.name == accounts[at].name { amount(it).units } else { 0 },
+    _ => 0,
+  )
+}
+
+proof fn lines_of_company(outcome: Outcome, case: Case, ledger: Ledger, at: Int) {
+  require outcome.shows(case, ledger) and 0 <= at < outcome.accounts.size
+  require lists(outcome.payments, outcome.accounts, outcome.indemnities)
+  claim guarantees.totals_its_lines(outcome.accounts[at], outcome.payments)
+
+  account = outcome.accounts[at]
+  name = account.name
+  prove every i, company in case.companies { (company.name == name) == (i == at) }
+  one_account_has_the_name(outcome.accounts, at, it => it.to_claimant)
+  one_account_has_the_name(outcome.accounts, at, it => it.to_counsel)
+  prove account.to_claimant == paid_to(outcome.payments, name, :claimant) by {
+    total_of_lines(outcome, (from, to) => from == name and to == :claimant)
+  }
+
+  prove account.to_counsel == paid_to(outcome.payments, name, :defense_counsel) by {
+    total_of_lines(outcome, (from, to) => from == name and to == :defense_counsel)
+  }
+
+  prove account.to_claimant + account.to_counsel + account.indemnity_paid
+      == paid(outcome.payments, name) by {
+    prove paid_by(ledger.links, at)
+      == outcome.indemnities.sum(it => if it.terms.indemnitor == name { it.paid } else { Money(0) })
+    total_of_lines(outcome, (from, _) => from == name)
+  }
+
+  prove account.indemnity_received == received(outcome.payments, :company(name)) by {
+    prove received_by(ledger.links, at)
+      == outcome.indemnities.sum(it => if it.terms.covers == name { it.paid } else { Money(0) })
+    total_of_lines(outcome, (_, to) => to == :company(name))
+  }
+}
+
+proof fn payments_agree(outcome: Outcome, case: Case, ledger: Ledger) {
+  require outcome.shows(case, ledger)
+  require lists(outcome.payments, outcome.accounts, outcome.indemnities)
+  claim guarantees.accounts_match_payments(case, outcome)
+  claim guarantees.indemnities_match_payments(outcome)
+  claim guarantees.keeps_to_means(case, outcome)
+
+  prove every i, account in outcome.accounts {
+    guarantees.totals_its_lines(account, outcome.payments)
+  } by {
+    lines_of_company(outcome, case, ledger, i)
+  }
+
+  prove every from: Name, to: Name {
+    paid_to(outcome.payments, from, :company(to))
+      == guarantees.indemnified(outcome.indemnities, from, to)
+  } by {
+    lines_between(outcome, from, to)
+  }
+
+  only_companies_pay(outcome, case, ledger)
+}
+
+proof fn only_companies_pay(outcome: Outcome, case: Case, ledger: Ledger) {
+  require outcome.shows(case, ledger)
+  require lists(outcome.payments, outcome.accounts, outcome.indemnities)
+  claim every payment in outcome.payments { payment.amount > 0 and case.has_company(payment.from) }
+
+  unfold lists(outcome.payments, outcome.accounts, outcome.indemnities)
+  prove every it in outcome.accounts {
+    case.has_company(it.name) and it.to_claimant >= 0 and it.to_counsel >= 0
+  }
+
+  prove every it in outcome.indemnities { case.has_company(it.terms.indemnitor) and it.paid >= 0 }
+}
