@@ -6,6 +6,8 @@ import ./money { Amount, Money }
 pub type Percentage = Decimal(4)
 pub type Fault = Percentage where 0 <= it <= 100
 
+pub const all_fault: Percentage = 100
+
 pub type Name = Text where is_name(it), "can't be blank or have control characters"
 
 fn is_name(text: Str) -> Bool {
@@ -140,10 +142,13 @@ pub spec fn Case.has_distinct_names(self) -> Bool {
   every j in 0..@companies.size, i in 0..j { @companies[i].name != @companies[j].name }
 }
 
+pub spec fn Case.settlements_total(self) -> Money {
+  @companies.sum(company => company.settlement else Money(0))
+}
+
 pub spec fn Case.has_consistent_amounts(self) -> Bool {
-  settlements = @companies.sum(company => company.settlement else Money(0))
-  @companies.sum(company => company.fault.units) == Percentage(100).units
-    and @damages + @defense_costs + settlements <= money.max_amount
+  @companies.sum(company => company.fault.units) == all_fault.units
+    and @damages + @defense_costs + @settlements_total() <= money.max_amount
     and if @defense_costs > 0 {
       any company in @companies { company.defense_weight(@rules.defense_split) > 0 }
     }

@@ -61,7 +61,9 @@ pub fn divide(case: Case) -> Outcome {
   claim if succeeds { guarantees.indemnities_match_payments(result) }
   claim if succeeds { guarantees.keeps_to_means(case, result) }
   claim if succeeds { guarantees.keeps_to_caps(case, result) }
-  claim if succeeds { guarantees.keeps_to_liability(case, result) }
+  claim if succeeds { guarantees.shares_follow_fault(case, result.accounts) }
+  claim if succeeds { guarantees.credits_follow_settlements(case, result.accounts) }
+  claim if succeeds { guarantees.keeps_to_liability(case, result.accounts) }
 
   case.validate()
   indemnities = case.indemnities.sorted_by(indemnity => indemnity.priority)

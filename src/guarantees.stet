@@ -1,9 +1,8 @@
 // What `division.divide` guarantees, in terms of the case and the outcome alone. These are only for
 // claims, and call none of the code that works the outcome out.
-import ./cases { Case, Company, Name }
+import ./cases { Case, Company, Liability, Name, all_fault }
 import ./division { Account, IndemnityResult, Outcome, Payee, Payment }
-import ./money { Money }
-import ./shares
+import ./money { Money, is_in_proportion }
 
 pub spec fn received(payments: [Payment], payee: Payee) -> Money {
   payments.sum(payment => if payment.to == payee { payment.amount } else { Money(0) })
@@ -88,13 +87,57 @@ pub spec fn keeps_to_caps(case: Case, outcome: Outcome) -> Bool {
     }
 }
 
-// A settler pays the claimant nothing more, and several liability stops at a company's own share.
-pub spec fn keeps_to_liability(case: Case, outcome: Outcome) -> Bool {
-  outcome.accounts.size == case.companies.size and every i, company in case.companies {
-    account = outcome.accounts[i]
-    (if company.settlement is not none { account.to_claimant == 0 })
-      and if shares.is_severally_liable(company, case.rules.liability) {
-        account.to_claimant <= account.damages_share
+// Each company's own share of a bill is its exact proportion, rounded up or down to a cent, and the
+// shares total the bill.
+pub spec fn shares_follow_fault(case: Case, accounts: [Account]) -> Bool {
+  split = case.rules.defense_split
+  all_weights = case.companies.sum(company => company.defense_weight(split))
+  accounts.size == case.companies.size
+    and accounts.sum(account => account.damages_share) == case.damages
+    and accounts.sum(account => account.defense_share) == case.defense_costs
+    and every i, company in case.companies {
+      weight = company.defense_weight(split)
+      is_in_proportion(
+        accounts[i].damages_share,
+        case.damages,
+        company.fault.units,
+        all_fault.units,
+      ) and is_in_proportion(accounts[i].defense_share, case.defense_costs, weight, all_weights)
+    }
+}
+
+// Only a settler is credited, with its share or with what it paid. If the settlements are above the
+// damages, they're credited in proportion.
+pub spec fn is_credit_for(credit: Money, settlement: Money?, share: Money, case: Case) -> Bool {
+  amount = settlement else return credit == 0
+  settled = case.settlements_total()
+  match case.rules.settlement_credit {
+    :fault_share => credit == share
+    :dollar_for_dollar => {
+      is_in_proportion(credit, min(settled, case.damages), amount.units, settled.units)
+    }
+  }
+}
+
+pub spec fn credits_follow_settlements(case: Case, accounts: [Account]) -> Bool {
+  every account in accounts {
+    is_credit_for(account.settlement_credit, account.settlement, account.damages_share, case)
+  }
+}
+
+pub spec fn is_severally_liable(company: Company, liability: Liability) -> Bool {
+  liability is :several or (liability is :joint_from_fault(threshold) and company.fault < threshold)
+}
+
+// A company pays nothing of a bill that it isn't liable for, as a settler isn't for the damages.
+// Several liability stops at its own share.
+pub spec fn keeps_to_liability(case: Case, accounts: [Account]) -> Bool {
+  accounts.size == case.companies.size and every i, company in case.companies {
+    account = accounts[i]
+    (if company.settlement is not none or company.fault == 0 { account.to_claimant == 0 })
+      and (if company.defense_weight(case.rules.defense_split) == 0 { account.to_counsel == 0 })
+      and if is_severally_liable(company, case.rules.liability) {
+        account.to_claimant <= account.damages_share and account.to_counsel <= account.defense_share
       }
   }
 }

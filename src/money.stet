@@ -28,11 +28,18 @@ pub fn minus(amounts: [Money], others: [Money]) -> List<Money> {
   List.filled_by(amounts.size, i => amounts[i] - others[i])
 }
 
+// The part is less than a cent from `weight / whole` of the amount.
+pub spec fn is_in_proportion(part: Money, amount: Money, weight: Int, whole: Int) -> Bool {
+  opaque
+  if amount == 0 { part == 0 } else { -whole < part.units * whole - amount.units * weight < whole }
+}
+
 // Divides an amount in proportion to the weights. Odd cents go to the parts that rounding cut the
 // most, and then to the earliest.
 pub fn split(amount: Amount, weights: [Int]) -> List<Money> {
   claim result.size == weights.size and result.sum() == amount
   claim every i, part in result { 0 <= part and (weights[i] > 0 or part == 0) }
+  claim every i, part in result { is_in_proportion(part, amount, weights[i], weights.sum()) }
 
   if amount == 0 { return List.filled(weights.size, Money(0)) }
   amount.split_by_weights(weights) else panic("an amount is split only if someone has a weight")
@@ -43,6 +50,10 @@ pub fn scale_down(amounts: [Money], limit: Amount) -> List<Money> {
   claim result.size == amounts.size and result.sum() == min(amounts.sum(), limit)
   claim if amounts.all(amount => amount >= 0) {
     every i, part in result { 0 <= part <= amounts[i] }
+  }
+
+  claim every i, part in result {
+    is_in_proportion(part, result.sum(), amounts[i].units, amounts.sum().units)
   }
 
   split(min(amounts.sum(), limit), amounts.map(amount => amount.units))

@@ -1,7 +1,8 @@
 // Applies a case's sharing rules, to say what each company is asked for.
 import ./bills { Bill }
-import ./cases { Case, Company, Liability }
-import ./money { Money }
+import ./cases { Case, Company, Liability, all_fault }
+import ./guarantees { is_severally_liable }
+import ./money { Money, is_in_proportion }
 
 // Whether a company has to make up what others don't pay.
 fn is_jointly_liable(company: Company, liability: Liability) -> Bool {
@@ -12,10 +13,6 @@ fn is_jointly_liable(company: Company, liability: Liability) -> Bool {
   }
 }
 
-pub spec fn is_severally_liable(company: Company, liability: Liability) -> Bool {
-  liability is :several or (liability is :joint_from_fault(threshold) and company.fault < threshold)
-}
-
 pub data Judgment {
   fault_shares: List<Money>,
   credits: List<Money>,
@@ -23,14 +20,21 @@ pub data Judgment {
 }
 
 pub fn judgment(case: Case) -> Judgment {
-  claim result.credits.size == case.companies.size
-  claim result.credits.sum() + result.bill.amount == case.damages
+  proved require case.has_consistent_amounts()
+  claim result.credits.size == result.fault_shares.size == case.companies.size
+  claim result.credits.sum() + result.bill.amount == case.damages == result.fault_shares.sum()
+  claim every i, company in case.companies {
+    share = result.fault_shares[i]
+    is_in_proportion(share, case.damages, company.fault.units, all_fault.units)
+  }
+
+  claim are_credits_for(result.credits, case, result.fault_shares)
 
   // A company that isn't liable for a shortfall is asked for nothing more than these.
   claim every i, company in case.companies {
     share = result.bill.shares[i]
     is_spared = result.bill.shortfall_weights[i] == 0
-    (if company.settlement is not none { share == 0 and is_spared })
+    (if company.settlement is not none or company.fault == 0 { share == 0 and is_spared })
       and (if is_severally_liable(company, case.rules.liability) {
         share <= result.fault_shares[i] and is_spared
       })
@@ -58,7 +62,15 @@ pub fn judgment(case: Case) -> Judgment {
   Judgment { fault_shares, credits, bill }
 }
 
+spec fn are_credits_for(credits: [Money], case: Case, fault_shares: [Money]) -> Bool {
+  credits.size == fault_shares.size == case.companies.size and every i, company in case.companies {
+    guarantees.is_credit_for(credits[i], company.settlement, fault_shares[i], case)
+  }
+}
+
 fn settlement_credits(case: Case, fault_shares: [Money]) -> List<Money> {
+  claim if fault_shares.size == case.companies.size { are_credits_for(result, case, fault_shares) }
+
   match case.rules.settlement_credit {
     :dollar_for_dollar => {
       money.scale_down(case.companies.map(company => company.paid_to_settle()), case.damages)
@@ -70,6 +82,20 @@ fn settlement_credits(case: Case, fault_shares: [Money]) -> List<Money> {
 }
 
 pub fn defense(case: Case) -> Bill {
+  spec split = case.rules.defense_split
+  spec all_weights = case.companies.sum(company => company.defense_weight(split))
+
+  claim result.shares.size == result.shortfall_weights.size == case.companies.size
+  claim result.shares.sum() == result.amount == case.defense_costs
+  claim every i, company in case.companies {
+    weight = company.defense_weight(split)
+    is_spared = is_severally_liable(company, case.rules.liability)
+    is_in_proportion(result.shares[i], case.defense_costs, weight, all_weights)
+      and result.shares[i] >= 0
+      and (weight > 0 or result.shares[i] == 0)
+      and result.shortfall_weights[i] == if is_spared { 0 } else { weight }
+  }
+
   weights = case.defense_weights()
   Bill {
     amount: case.defense_costs,
