@@ -1,5 +1,7 @@
 // Finds circles of indemnities, and sets their promises off against each other. Money that went all
 // the way around would only come back, having used up the same amount of every cap.
+part proofs/reach
+
 import graph { Graph }
 import ./chains { Link }
 import ./money { Money }
@@ -64,8 +66,31 @@ fn cap_after(cap: Money, set_off: Money) -> Money {
 // Says whether each link is on any circle. That includes a circle that needs no set-off, because
 // one of its caps is zero or was used up by another circle.
 pub fn on_circle(links: [Link], company_count: Size) -> List<Bool> {
+  claim result.size == links.size
+  claim every i, link in links { result[i] == leads(links, link.indemnitor, link.covered) }
+
   edges = links.map(link => (Int(link.covered), Int(link.indemnitor)))
   promises = Graph.from_edges(company_count, edges) else panic("a link is between two companies")
-  groups = promises.strongly_connected_components().labels
-  links.map(link => groups[link.covered] == groups[link.indemnitor])
+  prove is_graph_of(promises, links)
+  links.map(link => {
+    // The graph's components would give the same answer, but only its searches come with proofs.
+    // allow(slow-guard): it loops over the starts, and there's only one.
+    backers = promises.reachable([link.indemnitor])
+    proof search_is_exact(promises, links, link.indemnitor, backers)
+    backers.has(u32(link.covered))
+  })
+}
+
+// One company's bill can pass to the other along no more than this many links, whatever their caps.
+pub spec fn leads_within(links: [Link], from: Int, to: Int, steps: Int) -> Bool {
+  decreases max(steps, 0)
+
+  from == to
+    or steps > 0 and any link in links {
+      link.indemnitor == to and leads_within(links, from, link.covered, steps - 1)
+    }
+}
+
+pub spec fn leads(links: [Link], from: Int, to: Int) -> Bool {
+  any steps: Size { leads_within(links, from, to, steps) }
 }

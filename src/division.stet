@@ -1,11 +1,11 @@
 // The library's entry point: `divide` takes a case, and works out who pays whom.
-part proofs/payments
+part proofs/payments, proofs/reported_circles
 
 import json { Json }
 import ./cases { Case, Company, Fault, Indemnity, Name }
 import ./chains { Link }
-import ./circles { SetOff }
-import ./guarantees { paid, paid_to, received }
+import ./circles { SetOff, leads, leads_within }
+import ./guarantees { paid, paid_to, passes, passes_within, received }
 import ./ledger { Ledger, Purse }
 import ./money { Money }
 import ./shares
@@ -64,11 +64,13 @@ pub fn divide(case: Case) -> Outcome {
   claim if succeeds { guarantees.shares_follow_fault(case, result.accounts) }
   claim if succeeds { guarantees.credits_follow_settlements(case, result.accounts) }
   claim if succeeds { guarantees.keeps_to_liability(case, result.accounts) }
+  claim if succeeds { guarantees.marks_circular_indemnities(case, result) }
 
   case.validate()
   indemnities = case.indemnities.sorted_by(indemnity => indemnity.priority)
   var links = indemnities.map(indemnity => link_for(case, indemnity))
   is_circular = circles.on_circle(links, case.companies.size)
+  proof links_lead_where_bills_pass(links, case, indemnities)
   set_offs = circles.set_off(edit links, case.companies.size)
 
   var ledger = Ledger(case.companies.map(purse_for), links)

@@ -1,6 +1,6 @@
 // What `division.divide` guarantees, in terms of the case and the outcome alone. These are only for
 // claims, and call none of the code that works the outcome out.
-import ./cases { Case, Company, Liability, Name, all_fault }
+import ./cases { Case, Company, Indemnity, Liability, Name, all_fault }
 import ./division { Account, IndemnityResult, Outcome, Payee, Payment }
 import ./money { Money, is_in_proportion }
 
@@ -139,5 +139,28 @@ pub spec fn keeps_to_liability(case: Case, accounts: [Account]) -> Bool {
       and if is_severally_liable(company, case.rules.liability) {
         account.to_claimant <= account.damages_share and account.to_counsel <= account.defense_share
       }
+  }
+}
+
+// One company's bill can pass to the other along no more than this many of the indemnities.
+pub spec fn passes_within(indemnities: [Indemnity], from: Name, to: Name, steps: Int) -> Bool {
+  decreases max(steps, 0)
+
+  from == to
+    or steps > 0 and any terms in indemnities {
+      terms.indemnitor == to and passes_within(indemnities, from, terms.covers, steps - 1)
+    }
+}
+
+// `to` is the same company as `from`, or its indemnitor, or its indemnitor's, and so on.
+pub spec fn passes(indemnities: [Indemnity], from: Name, to: Name) -> Bool {
+  any steps: Size { passes_within(indemnities, from, to, steps) }
+}
+
+// An indemnity is marked as circular exactly when its indemnitor's bill could pass back to the
+// company that it covers, whatever the caps are.
+pub spec fn marks_circular_indemnities(case: Case, outcome: Outcome) -> Bool {
+  every each in outcome.indemnities {
+    each.is_circular == passes(case.indemnities, each.terms.indemnitor, each.terms.covers)
   }
 }
