@@ -6,6 +6,12 @@ pub data Link { covered: Size, indemnitor: Size, cap: Money, paid: Money = 0 }
 
 pub fn Link.room(self) -> Money { @cap - @paid }
 
+pub spec fn are_among(links: [Link], company_count: Int) -> Bool {
+  every link in links {
+    link.covered < company_count and link.indemnitor < company_count
+  }
+}
+
 pub data Chain {
   start: Size,        // the company that the first link covers
   end: Size,          // the last link's indemnitor
@@ -37,16 +43,36 @@ pub fn Chain.room(self, links: [Link]) -> Money {
   @steps.map(step => links[step].room()).min() else panic("a chain has a link")
 }
 
+// The group has every start, and no link with room leads out of it, or from it to an end. So
+// there's no chain from a start to an end.
+pub spec fn is_dead_end(group: [Bool], links: [Link], is_start: [Bool], is_end: [Bool]) -> Bool {
+  group.size == is_start.size == is_end.size
+    and are_among(links, group.size)
+    and (every company, starts in is_start {
+      if starts { group[company] }
+    })
+    and every link in links {
+      if group[link.covered] and link.paid < link.cap {
+        group[link.indemnitor] and not is_end[link.indemnitor]
+      }
+    }
+}
+
 // Finds a chain of one or more links with room, from any start to any end. The links are in
 // priority order, and the search always takes the first one that leads somewhere new. So no other
 // chain's lowest priority is higher than this one's.
 pub fn find(links: [Link], is_start: [Bool], is_end: [Bool]) -> Chain? {
+  proved require is_start.size == is_end.size and are_among(links, is_start.size)
   claim terminates
   claim if result is some(chain) {
     chain.runs_along(links)
       and chain.steps.size > 0
       and is_start.get(chain.start) == true
       and is_end.get(chain.end) == true
+  }
+
+  claim if result is none {
+    any group: List<Bool> { is_dead_end(group, links, is_start, is_end) }
   }
 
   var reached: List<Chain?> = List.filled_by(is_start.size, company => {
@@ -72,11 +98,14 @@ pub fn find(links: [Link], is_start: [Bool], is_end: [Bool]) -> Chain? {
       }
     }
 
-    step = try links.find_where(link => {
+    step = links.find_where(link => {
       reached[link.covered] is not none
         and link.room() > 0
         and (is_end[link.indemnitor] or reached[link.indemnitor] is none)
-    })
+    }) else {
+      prove is_dead_end(reached.map(chain => chain is not none), links, is_start, is_end)
+      return none
+    }
 
     link = links[step]
     so_far = reached[link.covered] else panic("the link was chosen because this was reached")

@@ -1,6 +1,6 @@
 // Finds circles of indemnities, and sets their promises off against each other. Money that went all
 // the way around would only come back, having used up the same amount of every cap.
-part proofs/reach
+part proofs/ranks, proofs/reach
 
 import graph { Graph }
 import ./chains { Link }
@@ -15,23 +15,74 @@ pub data SetOff {
 // circles share a link, the one among the higher priorities is set off first.
 pub fn set_off(edit links: List<Link>, company_count: Size) -> List<SetOff> {
   proved require every link in links { link.paid == 0 and 0 <= link.cap <= money.unlimited }
+  proved require chains.are_among(links, company_count)
   claim terminates
   claim only_lowers_caps(old links, links)
+  claim every each in result { each.goes_around(old links) }
+  claim every i, link in links { link.cap == cap_left((old links)[i].cap, i, result) }
+  claim has_no_circle(links, company_count)
 
   var set_offs = List<SetOff>()
+  proof no_links_have_no_circle(links[..0], company_count)
   for newest in 0..links.size {
+    invariant only_lowers_caps(old links, links)
+    invariant every each in set_offs { each.goes_around(old links) }
+    invariant every i, link in links { link.cap == cap_left((old links)[i].cap, i, set_offs) }
+    invariant has_no_circle(links[..newest], company_count)
+
     // The earlier links have no circle left, so any circle passes through this company.
     is_covered = List.filled_by(company_count, company => company == links[newest].covered)
+    spec before = links
     while chains.find(links[..newest + 1], is_covered, is_covered) is some(circle) {
       decreases links.sum(link => link.cap.units)
+      invariant only_lowers_caps(before, links)
+      invariant every each in set_offs { each.goes_around(old links) }
+      invariant every i, link in links { link.cap == cap_left((old links)[i].cap, i, set_offs) }
 
       amount = circle.room(links)
       lower_caps(edit links, circle.steps, amount)
       set_offs.push(SetOff { steps: circle.steps, amount })
     }
+
+    proof lower_caps_make_no_circle(before[..newest], links[..newest], company_count)
+    proof newest_link_makes_no_circle(links, newest, is_covered)
   }
 
   set_offs
+}
+
+// Each link's indemnitor is covered by the next, and the last one's by the first.
+pub spec fn SetOff.goes_around(self, links: [Link]) -> Bool {
+  @amount > 0
+    and @steps.size > 0
+    and (every step in @steps { step < links.size })
+    and (every i in 1..@steps.size { links[@steps[i]].covered == links[@steps[i - 1]].indemnitor })
+    and links[@steps[0]].covered == links[@steps[@steps.size - 1]].indemnitor
+}
+
+// What the set-offs leave of the cap of the link at this position.
+pub spec fn cap_left(cap: Money, position: Int, set_offs: [SetOff]) -> Money {
+  cap - set_offs.sum(each => {
+    is_outlasted = cap == money.unlimited and each.amount < cap
+    is_on_it = any step in each.steps { step == position }
+    if is_on_it and not is_outlasted { each.amount } else { Money(0) }
+  })
+}
+
+pub spec data Ranking { ranks: List<Int> }
+
+// Wherever a link has any cap, its indemnitor ranks above the company that it covers.
+pub spec fn Ranking.rises_along(self, links: [Link], company_count: Int) -> Bool {
+  @ranks.size == company_count
+    and chains.are_among(links, company_count)
+    and (every rank in @ranks { rank >= 0 })
+    and every link in links {
+      if link.cap > 0 { @ranks[link.covered] < @ranks[link.indemnitor] }
+    }
+}
+
+pub spec fn has_no_circle(links: [Link], company_count: Int) -> Bool {
+  any ranking: Ranking { ranking.rises_along(links, company_count) }
 }
 
 spec fn only_lowers_caps(before: [Link], after: [Link]) -> Bool {
@@ -50,6 +101,10 @@ fn lower_caps(edit links: List<Link>, steps: [Size], amount: Money) {
 
   claim only_lowers_caps(old links, links)
   claim links.sum(link => link.cap.units) < (old links).sum(link => link.cap.units)
+  claim every i, link in old links {
+    links[i].cap
+      == if any step in steps { step == i } { cap_after(link.cap, amount) } else { link.cap }
+  }
 
   for at, step in steps {
     invariant every j in at..steps.size { links[steps[j]] == (old links)[steps[j]] }

@@ -4,7 +4,7 @@ part proofs/payments, proofs/reported_circles
 import json { Json }
 import ./cases { Case, Company, Fault, Indemnity, Name }
 import ./chains { Link }
-import ./circles { SetOff, leads, leads_within }
+import ./circles { Ranking, SetOff, leads, leads_within }
 import ./guarantees { paid, paid_to, passes, passes_within, received }
 import ./ledger { Ledger, Purse }
 import ./money { Money }
@@ -65,6 +65,9 @@ pub fn divide(case: Case) -> Outcome {
   claim if succeeds { guarantees.credits_follow_settlements(case, result.accounts) }
   claim if succeeds { guarantees.keeps_to_liability(case, result.accounts) }
   claim if succeeds { guarantees.marks_circular_indemnities(case, result) }
+  claim if succeeds {
+    any set_offs: List<SetOff> { guarantees.lists_every_circle(result, set_offs) }
+  }
 
   case.validate()
   indemnities = case.indemnities.sorted_by(indemnity => indemnity.priority)
@@ -72,6 +75,7 @@ pub fn divide(case: Case) -> Outcome {
   is_circular = circles.on_circle(links, case.companies.size)
   proof links_lead_where_bills_pass(links, case, indemnities)
   set_offs = circles.set_off(edit links, case.companies.size)
+  spec standing = links
 
   var ledger = Ledger(case.companies.map(purse_for), links)
   judgment = shares.judgment(case)
@@ -123,6 +127,8 @@ pub fn divide(case: Case) -> Outcome {
   prove every i, link in ledger.links { link.cap <= (indemnities[i].cap else money.unlimited) }
   proof creditors_get_what_accounts_show(outcome)
   proof payments_agree(outcome, case, ledger)
+  proof circles.lower_caps_make_no_circle(standing, ledger.links, case.companies.size)
+  proof every_circle_is_listed(outcome, case, ledger, set_offs)
   outcome
 }
 
@@ -140,6 +146,9 @@ fn link_for(case: Case, indemnity: Indemnity) -> Link {
 }
 
 fn circle_for(set_off: SetOff, indemnities: [Indemnity]) -> Circle {
+  proved require every step in set_off.steps { step < indemnities.size }
+  claim result.shows(set_off, indemnities)
+
   Circle {
     companies: set_off.steps.reversed().map(step => indemnities[step].indemnitor),
     set_off: if set_off.amount == money.unlimited { none } else { set_off.amount },

@@ -1,7 +1,8 @@
 // What `division.divide` guarantees, in terms of the case and the outcome alone. These are only for
 // claims, and call none of the code that works the outcome out.
 import ./cases { Case, Company, Indemnity, Liability, Name, all_fault }
-import ./division { Account, IndemnityResult, Outcome, Payee, Payment }
+import ./circles { SetOff }
+import ./division { Account, Circle, IndemnityResult, Outcome, Payee, Payment }
 import ./money { Money, is_in_proportion }
 
 pub spec fn received(payments: [Payment], payee: Payee) -> Money {
@@ -163,4 +164,42 @@ pub spec fn marks_circular_indemnities(case: Case, outcome: Outcome) -> Bool {
   every each in outcome.indemnities {
     each.is_circular == passes(case.indemnities, each.terms.indemnitor, each.terms.covers)
   }
+}
+
+// A listed circle names companies, and two of those may have several indemnities between them. So
+// the claims below are given a SetOff for each, which says which indemnities it's made of.
+pub spec fn is_made_of(circle: Circle, set_off: SetOff, indemnities: [IndemnityResult]) -> Bool {
+  steps = set_off.steps
+  last = steps.size - 1
+  set_off.amount == (circle.set_off else money.unlimited) > 0
+    and circle.companies.size == steps.size > 0
+    and every i, step in steps {
+      step < indemnities.size
+        and indemnities[step].terms.indemnitor == circle.companies[last - i]
+        and indemnities[step].terms.covers
+          == circle.companies[if i == 0 { 0 } else { last - i + 1 }]
+    }
+}
+
+// This is money.unlimited if the indemnity has no cap, and wasn't canceled.
+pub spec fn cap_left(terms: Indemnity, position: Int, set_offs: [SetOff]) -> Money {
+  circles.cap_left(terms.cap else money.unlimited, position, set_offs)
+}
+
+// The indemnities that the set-offs don't cancel.
+pub spec fn standing(indemnities: [IndemnityResult], set_offs: [SetOff]) -> [Indemnity] {
+  range_list(0, indemnities.size)
+    .filter(i => cap_left(indemnities[i].terms, i, set_offs) > 0)
+    .map(i => indemnities[i].terms)
+}
+
+// Each listed circle is real, its set-off comes off each of its caps, and that leaves no circle.
+pub spec fn lists_every_circle(outcome: Outcome, set_offs: [SetOff]) -> Bool {
+  left = standing(outcome.indemnities, set_offs)
+  outcome.circles.size == set_offs.size
+    and (every i, circle in outcome.circles {
+      is_made_of(circle, set_offs[i], outcome.indemnities)
+    })
+    and (every i, each in outcome.indemnities { each.paid <= cap_left(each.terms, i, set_offs) })
+    and every terms in left { not passes(left, terms.indemnitor, terms.covers) }
 }

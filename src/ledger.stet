@@ -16,6 +16,7 @@ pub type Ledger {
 }
   claim every purse in @purses { 0 <= purse.cost <= purse.limit }
   claim every link in @links { 0 <= link.paid <= link.cap }
+  claim chains.are_among(@links, @purses.size)
 
 // The cents that a company has paid under indemnities, less those that it has received.
 pub spec fn net_indemnity(links: [Link], company: Int) -> Int {
@@ -52,6 +53,7 @@ spec fn cents_of_room(links: [Link]) -> Int { links.sum(link => link.cap.units -
 pub fn Ledger.new(take purses: List<Purse>, take links: List<Link>) -> Ledger {
   proved require every purse in purses { 0 <= purse.cost <= purse.limit }
   proved require every link in links { 0 == link.paid <= link.cap }
+  proved require chains.are_among(links, purses.size)
   claim result.purses == old purses and result.links == old links
   claim every i, purse in result.purses { result.paid_out(i) == purse.cost.units }
 

@@ -1,23 +1,21 @@
 // Why the accounts, the indemnities and the list of who pays whom agree.
 part of division
 
-// The links stand for these indemnities.
+spec fn is_link_for(link: Link, case: Case, terms: Indemnity) -> Bool {
+  link.covered < case.companies.size
+    and link.indemnitor < case.companies.size
+    and case.companies[link.covered].name == terms.covers
+    and case.companies[link.indemnitor].name == terms.indemnitor
+}
+
 spec fn are_links_for(links: [Link], case: Case, indemnities: [Indemnity]) -> Bool {
-  links.size == indemnities.size and every i, link in links {
-    link.covered < case.companies.size
-      and link.indemnitor < case.companies.size
-      and case.companies[link.covered].name == indemnities[i].covers
-      and case.companies[link.indemnitor].name == indemnities[i].indemnitor
-  }
+  links.size == indemnities.size
+    and every i, link in links { is_link_for(link, case, indemnities[i]) }
 }
 
 spec fn show_links(results: [IndemnityResult], case: Case, links: [Link]) -> Bool {
   results.size == links.size and every i, link in links {
-    link.covered < case.companies.size
-      and link.indemnitor < case.companies.size
-      and case.companies[link.covered].name == results[i].terms.covers
-      and case.companies[link.indemnitor].name == results[i].terms.indemnitor
-      and link.paid == results[i].paid
+    is_link_for(link, case, results[i].terms) and link.paid == results[i].paid
   }
 }
 
