@@ -19,6 +19,11 @@ pub fn Bill.collect(self, edit ledger: Ledger) -> Collection {
   claim result.paid.sum() + result.uncollected == @amount and result.uncollected >= 0
   claim is_recorded(result.paid, old ledger, ledger)
   claim every i, paid in result.paid { @shortfall_weights[i] > 0 or paid <= @shares[i] }
+  claim every i, paid in result.paid {
+    if paid < @shares[i] or (result.uncollected > 0 and @shortfall_weights[i] > 0) {
+      ledger.is_exhausted(i)
+    }
+  }
 
   unpaid_shares = ledger.pay(@shares)
   var paid = money.minus(@shares, unpaid_shares)
@@ -30,6 +35,10 @@ pub fn Bill.collect(self, edit ledger: Ledger) -> Collection {
     invariant is_recorded(paid, old ledger, ledger) and paid.sum() <= @amount
     invariant every i in 0..paid.size {
       @shortfall_weights[i] > 0 or (weights[i] <= 0 and paid[i] <= @shares[i])
+    }
+
+    invariant every i in 0..paid.size {
+      if paid[i] < @shares[i] or weights[i] != @shortfall_weights[i] { ledger.is_exhausted(i) }
     }
 
     due = money.split(@amount - paid.sum(), weights)
@@ -45,8 +54,10 @@ pub fn Bill.collect(self, edit ledger: Ledger) -> Collection {
 
 fn without_defaulters(weights: [Int], unpaid: [Money]) -> List<Int> {
   require weights.size == unpaid.size
-  claim result.size == weights.size
-    and every i, weight in result { weight == 0 or weight == weights[i] }
+  claim result.size == weights.size and every i, weight in result {
+    weight == if unpaid[i] > 0 { 0 } else { weights[i] }
+  }
+
   claim result.count(weight => weight > 0) <= weights.count(weight => weight > 0)
   claim if any i in 0..weights.size { unpaid[i] > 0 and weights[i] > 0 } {
     result.count(weight => weight > 0) < weights.count(weight => weight > 0)
@@ -62,7 +73,10 @@ fn without_defaulters(weights: [Int], unpaid: [Money]) -> List<Int> {
 
 // The ledger shows these payments and no others.
 pub spec fn is_recorded(paid: [Money], before: Ledger, after: Ledger) -> Bool {
-  after.has_terms_of(before) and paid.size == after.purses.size and every i, amount in paid {
-    amount >= 0 and after.paid_out(i) == before.paid_out(i) + amount.units
-  }
+  after.has_terms_of(before)
+    and after.stays_exhausted(before)
+    and paid.size == after.purses.size
+    and every i, amount in paid {
+      amount >= 0 and after.paid_out(i) == before.paid_out(i) + amount.units
+    }
 }

@@ -1,5 +1,7 @@
 // Tracks what each company and each indemnity has paid. Companies are known by their position in
 // the case.
+part proofs/exhaustion
+
 import ./chains { Chain, Link }
 import ./money { Money }
 
@@ -47,6 +49,41 @@ spec fn have_same_terms(links: [Link], others: [Link]) -> Bool {
   }
 }
 
+// Nobody in the group has any money left, or an indemnity with room from anyone outside it.
+pub spec fn Ledger.is_drained(self, group: [Bool]) -> Bool {
+  opaque
+  group.size == @purses.size
+    and (every i, purse in @purses {
+      if group[i] { purse.cost == purse.limit }
+    })
+    and every link in @links {
+      if group[link.covered] and link.paid < link.cap { group[link.indemnitor] }
+    }
+}
+
+// The company can't pay another cent, even through a chain of indemnitors.
+pub spec fn Ledger.is_exhausted(self, company: Int) -> Bool {
+  opaque
+  any group: List<Bool> { @is_drained(group) and group.get(company) == true }
+}
+
+pub spec fn Ledger.stays_exhausted(self, before: Ledger) -> Bool {
+  every i in 0..@purses.size {
+    if before.is_exhausted(i) { @is_exhausted(i) }
+  }
+}
+
+// Those who want money have had all that they can get from their indemnitors.
+pub spec fn Ledger.has_no_more_for(self, wanted: [Money]) -> Bool {
+  wanted.size == @purses.size
+    and (every i, purse in @purses {
+      if wanted[i] > 0 and purse.cost == purse.limit { @is_exhausted(i) }
+    })
+    and every link in @links {
+      if wanted[link.covered] > 0 and link.paid < link.cap { @is_exhausted(link.indemnitor) }
+    }
+}
+
 // Every transfer lowers this, which is why the loops below end.
 spec fn cents_of_room(links: [Link]) -> Int { links.sum(link => link.cap.units - link.paid.units) }
 
@@ -78,6 +115,11 @@ pub fn Ledger.pay(edit self, due: [Money]) -> List<Money> {
     0 <= unpaid <= due[i] and @paid_out(i) == (old self).paid_out(i) + due[i].units - unpaid.units
   }
 
+  claim @stays_exhausted(old self)
+  claim every i, unpaid in result {
+    if unpaid > 0 { @is_exhausted(i) }
+  }
+
   var unpaid = copy due
   for i in 0..due.size {
     invariant every j, purse in @purses {
@@ -85,6 +127,7 @@ pub fn Ledger.pay(edit self, due: [Money]) -> List<Money> {
         and 0 <= unpaid[j] <= due[j]
         and purse.cost == (old @purses)[j].cost + due[j] - unpaid[j]
         and (j < i or unpaid[j] == due[j])
+        and (j >= i or unpaid[j] == 0 or purse.cost == purse.limit)
     }
 
     amount = min(due[i], @purses[i].spare())
@@ -92,8 +135,14 @@ pub fn Ledger.pay(edit self, due: [Money]) -> List<Money> {
     unpaid[i] -= amount
   }
 
+  prove every group: List<Bool> {
+    if (old self).is_drained(group) { @is_drained(group) }
+  }
+
   while @take_turn(edit unpaid, :to_pay_a_bill) {
     decreases cents_of_room(@links)
+    invariant @stays_exhausted(old self)
+    invariant every i, purse in @purses { unpaid[i] == 0 or purse.cost == purse.limit }
   }
 
   unpaid
@@ -105,9 +154,12 @@ pub fn Ledger.repay(edit self) {
   claim terminates
   claim @has_terms_of(old self)
   claim every i in 0..@purses.size { @paid_out(i) == (old self).paid_out(i) }
+  claim @stays_exhausted(old self)
+  claim @has_no_more_for(@purses.map(purse => purse.cost))
 
   loop {
     decreases cents_of_room(@links)
+    invariant @stays_exhausted(old self)
 
     var costs = @purses.map(purse => purse.cost)
     if not @take_turn(edit costs, :to_be_repaid) { return }
@@ -128,6 +180,9 @@ fn Ledger.take_turn(edit self, edit wanted: List<Money>, purpose: Purpose) -> Bo
   claim terminates
   claim @follows(old self, wanted, old wanted, purpose)
   claim if result { cents_of_room(@links) < cents_of_room(old @links) }
+  claim if not result {
+    self == old self and wanted == old wanted and @has_no_more_for(wanted)
+  }
 
   // Money that's repaid isn't spent again until the next turn. If it were, a company with one cent
   // to spare would pass a large bill along a cent at a time.
@@ -142,10 +197,20 @@ fn Ledger.take_turn(edit self, edit wanted: List<Money>, purpose: Purpose) -> Bo
     }
 
     invariant cents_of_room(@links) <= cents_of_room(old @links) - if has_paid { 1 } else { 0 }
+    invariant if not has_paid {
+      self == old self
+        and wanted == old wanted
+        and open == @links.size
+        and every i, purse in @purses { spare[i] == purse.limit - purse.cost }
+    }
 
     is_wanting = wanted.map(amount => amount > 0)
     can_pay = spare.map(amount => amount > 0)
-    chain = chains.find(@links[..open], is_wanting, can_pay) else return has_paid
+    chain = chains.find(@links[..open], is_wanting, can_pay) else {
+      proof if not has_paid { dead_end_is_drained(self, wanted, is_wanting, can_pay) }
+      return has_paid
+    }
+
     open = 1 + (chain.steps.max() else panic("a chain has a link"))
     amount = min(min(wanted[chain.start], spare[chain.end]), chain.room(@links))
     wanted[chain.start] -= amount
@@ -165,9 +230,11 @@ spec fn Ledger.follows(
   purpose: Purpose,
 ) -> Bool {
   @has_terms_of(before)
+    and @stays_exhausted(before)
     and wanted.size == wanted_before.size == @purses.size
     and every i, amount in wanted {
       0 <= amount <= wanted_before[i]
+        and (purpose == :to_be_repaid or @purses[i].cost >= before.purses[i].cost)
         and @paid_out(i) - before.paid_out(i)
           == if purpose == :to_pay_a_bill { wanted_before[i].units - amount.units } else { 0 }
     }
@@ -181,6 +248,7 @@ fn Ledger.transfer(edit self, chain: Chain, amount: Money, purpose: Purpose) {
   proved require amount <= @purses[chain.end].limit - @purses[chain.end].cost
   proved require purpose == :to_pay_a_bill or amount <= @purses[chain.start].cost
   claim @has_terms_of(old self) and cents_of_room(@links) < cents_of_room(old @links)
+  claim @stays_exhausted(old self)
   claim every i, purse in @purses {
     purse.cost.units
       == (old @purses)[i].cost.units
@@ -201,6 +269,7 @@ fn Ledger.transfer(edit self, chain: Chain, amount: Money, purpose: Purpose) {
     }
 
     invariant cents_of_room(@links) <= cents_of_room(old @links) - at
+    invariant every i, link in @links { link.paid >= (old @links)[i].paid }
     invariant every i in 0..@purses.size {
       net_indemnity(@links, i)
         == net_indemnity(old @links, i)
@@ -213,6 +282,11 @@ fn Ledger.transfer(edit self, chain: Chain, amount: Money, purpose: Purpose) {
 
   @purses[chain.end].cost += amount
   if purpose == :to_be_repaid { @purses[chain.start].cost -= amount }
+  prove every group: List<Bool> {
+    if (old self).is_drained(group) { @is_drained(group) }
+  } by {
+    if group.get(chain.start) == true { no_chain_leaves(old self, group, chain, chain.steps.size) }
+  }
 }
 
 spec fn only_for(chosen: Int, company: Int, amount: Money) -> Int {
