@@ -6,7 +6,7 @@ import ./cases { Case, Company, Fault, Indemnity, Name }
 import ./chains { Link }
 import ./circles { Ranking, SetOff, leads, leads_within }
 import ./guarantees { paid, paid_to, passes, passes_within, received }
-import ./ledger { Ledger, Purse }
+import ./ledger { Ledger, Purse, nothing_exceeds_the_total, paid_by, received_by }
 import ./money { Money }
 import ./shares
 
@@ -61,6 +61,7 @@ pub fn divide(case: Case) -> Outcome {
   claim if succeeds { guarantees.indemnities_match_payments(result) }
   claim if succeeds { guarantees.keeps_to_means(case, result) }
   claim if succeeds { guarantees.keeps_to_caps(case, result) }
+  claim if succeeds { guarantees.creates_no_money(case, result) }
   claim if succeeds { guarantees.shares_follow_fault(case, result.accounts) }
   claim if succeeds { guarantees.credits_follow_settlements(case, result.accounts) }
   claim if succeeds { guarantees.keeps_to_liability(case, result.accounts) }
@@ -85,6 +86,8 @@ pub fn divide(case: Case) -> Outcome {
   damages = judgment.bill.collect(edit ledger)
   defense_costs = defense.collect(edit ledger)
   ledger.repay()
+  proof circles.lower_caps_make_no_circle(standing, ledger.links, case.companies.size)
+  proof ledger_is_within_the_case(ledger, case, damages.paid, defense_costs.paid)
 
   accounts = List.filled_by(case.companies.size, i => {
     company = case.companies[i]
@@ -127,7 +130,6 @@ pub fn divide(case: Case) -> Outcome {
   prove every i, link in ledger.links { link.cap <= (indemnities[i].cap else money.unlimited) }
   proof creditors_get_what_accounts_show(outcome)
   proof payments_agree(outcome, case, ledger)
-  proof circles.lower_caps_make_no_circle(standing, ledger.links, case.companies.size)
   proof every_circle_is_listed(outcome, case, ledger, set_offs)
   outcome
 }

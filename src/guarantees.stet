@@ -88,6 +88,16 @@ pub spec fn keeps_to_caps(case: Case, outcome: Outcome) -> Bool {
     }
 }
 
+// Between them, the companies are out of pocket by just what the claimant and counsel have had. No
+// indemnity pays more than that, as one would if money went around and around.
+pub spec fn creates_no_money(case: Case, outcome: Outcome) -> Bool {
+  paid_out = case.settlements_total()
+    + received(outcome.payments, :claimant)
+    + received(outcome.payments, :defense_counsel)
+  outcome.accounts.sum(account => account.total_cost) == paid_out
+    and every each in outcome.indemnities { each.paid <= paid_out }
+}
+
 // Each company's own share of a bill is its exact proportion, rounded up or down to a cent, and the
 // shares total the bill.
 pub spec fn shares_follow_fault(case: Case, accounts: [Account]) -> Bool {

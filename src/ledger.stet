@@ -1,8 +1,9 @@
 // Tracks what each company and each indemnity has paid. Companies are known by their position in
 // the case.
-part proofs/exhaustion
+part proofs/bounds, proofs/exhaustion
 
 import ./chains { Chain, Link }
+import ./circles { Ranking }
 import ./money { Money }
 
 pub data Purse {
@@ -33,6 +34,25 @@ pub spec fn Ledger.paid_out(self, company: Int) -> Int {
   require 0 <= company < @purses.size
 
   @purses[company].cost.units - net_indemnity(@links, company)
+}
+
+pub spec fn Ledger.has_paid_out(self, total: Money) -> Bool {
+  (every i in 0..@purses.size { @paid_out(i) >= 0 })
+    and range_list(0, @purses.size).sum(i => @paid_out(i)) == total.units
+}
+
+pub spec fn paid_by(links: [Link], company: Int) -> Money {
+  links.sum(link => if link.indemnitor == company { link.paid } else { Money(0) })
+}
+
+pub spec fn received_by(links: [Link], company: Int) -> Money {
+  links.sum(link => if link.covered == company { link.paid } else { Money(0) })
+}
+
+pub spec fn Ledger.is_within(self, total: Money) -> Bool {
+  (every link in @links { link.paid <= total }) and every i, purse in @purses {
+    purse.cost <= total and paid_by(@links, i) <= total and received_by(@links, i) <= total
+  }
 }
 
 pub spec fn Ledger.has_terms_of(self, other: Ledger) -> Bool {

@@ -44,14 +44,6 @@ spec fn Outcome.shows(self, case: Case, ledger: Ledger) -> Bool {
     }
 }
 
-spec fn paid_by(links: [Link], company: Int) -> Money {
-  links.sum(link => if link.indemnitor == company { link.paid } else { Money(0) })
-}
-
-spec fn received_by(links: [Link], company: Int) -> Money {
-  links.sum(link => if link.covered == company { link.paid } else { Money(0) })
-}
-
 spec fn lists(listed: [Payment], accounts: [Account], indemnities: [IndemnityResult]) -> Bool {
   opaque
   lines = accounts.map(account => account.claimant_line())
@@ -188,4 +180,25 @@ proof fn only_companies_pay(outcome: Outcome, case: Case, ledger: Ledger) {
   }
 
   prove every it in outcome.indemnities { case.has_company(it.terms.indemnitor) and it.paid >= 0 }
+}
+
+proof fn ledger_is_within_the_case(
+  ledger: Ledger,
+  case: Case,
+  to_claimant: [Money],
+  to_counsel: [Money],
+) {
+  require circles.has_no_circle(ledger.links, ledger.purses.size)
+  require ledger.purses.size == case.companies.size == to_claimant.size == to_counsel.size
+  require every i, company in case.companies {
+    to_claimant[i] >= 0
+      and to_counsel[i] >= 0
+      and ledger.paid_out(i)
+        == ((company.settlement else Money(0)) + to_claimant[i] + to_counsel[i]).units
+  }
+
+  spec total = case.settlements_total() + to_claimant.sum() + to_counsel.sum()
+  claim ledger.is_within(total) and ledger.purses.sum(purse => purse.cost) == total
+
+  nothing_exceeds_the_total(ledger, total)
 }
