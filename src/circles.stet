@@ -82,6 +82,7 @@ pub spec fn Ranking.rises_along(self, links: [Link], company_count: Int) -> Bool
 }
 
 pub spec fn has_no_circle(links: [Link], company_count: Int) -> Bool {
+  opaque
   any ranking: Ranking { ranking.rises_along(links, company_count) }
 }
 

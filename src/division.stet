@@ -1,11 +1,11 @@
 // The library's entry point: `divide` takes a case, and works out who pays whom.
-part proofs/payments, proofs/reported_circles
+part proofs/payments, proofs/reported_circles, proofs/uncollected
 
 import json { Json }
 import ./cases { Case, Company, Fault, Indemnity, Name }
 import ./chains { Link }
 import ./circles { Ranking, SetOff, leads, leads_within }
-import ./guarantees { paid, paid_to, passes, passes_within, received }
+import ./guarantees { could_pay_more, paid, paid_to, passes, passes_within, received }
 import ./ledger { Ledger, Purse, nothing_exceeds_the_total, paid_by, received_by }
 import ./money { Money }
 import ./shares
@@ -67,7 +67,12 @@ pub fn divide(case: Case) -> Outcome {
   claim if succeeds { guarantees.keeps_to_liability(case, result.accounts) }
   claim if succeeds { guarantees.marks_circular_indemnities(case, result) }
   claim if succeeds {
-    any set_offs: List<SetOff> { guarantees.lists_every_circle(result, set_offs) }
+    any set_offs: List<SetOff> {
+      guarantees.lists_every_circle(result, set_offs)
+        and guarantees.collects_all_damages(case, result, set_offs)
+        and guarantees.collects_all_defense_costs(case, result, set_offs)
+        and guarantees.uses_every_indemnity(case, result, set_offs)
+    }
   }
 
   case.validate()
@@ -88,6 +93,8 @@ pub fn divide(case: Case) -> Outcome {
   ledger.repay()
   proof circles.lower_caps_make_no_circle(standing, ledger.links, case.companies.size)
   proof ledger_is_within_the_case(ledger, case, damages.paid, defense_costs.paid)
+  prove damages.paid.sum() <= case.damages
+  prove ledger.is_within(money.max_amount)
 
   accounts = List.filled_by(case.companies.size, i => {
     company = case.companies[i]
@@ -131,6 +138,16 @@ pub fn divide(case: Case) -> Outcome {
   proof creditors_get_what_accounts_show(outcome)
   proof payments_agree(outcome, case, ledger)
   proof every_circle_is_listed(outcome, case, ledger, set_offs)
+  proof exhausted_companies_cannot_pay(outcome, case, ledger, set_offs)
+  proof no_indemnity_is_left_unused(outcome, case, ledger, set_offs)
+  prove outcome.accounts.sum(account => if account.settlement is none {
+    account.damages_share
+  } else {
+    Money(0)
+  }) == judgment.unreleased_total(case)
+
+  prove guarantees.collects_all_damages(case, outcome, set_offs)
+  prove guarantees.collects_all_defense_costs(case, outcome, set_offs)
   outcome
 }
 

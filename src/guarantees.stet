@@ -36,6 +36,7 @@ pub spec fn each_bill_adds_up(case: Case, outcome: Outcome) -> Bool {
 
 // Each company has an account, which totals its lines in who pays whom. Nobody else pays.
 pub spec fn accounts_match_payments(case: Case, outcome: Outcome) -> Bool {
+  opaque
   outcome.accounts.size == case.companies.size
     and (every i, company in case.companies {
       account = outcome.accounts[i]
@@ -63,6 +64,7 @@ pub spec fn indemnified(indemnities: [IndemnityResult], from: Name, to: Name) ->
 
 // One company pays another just what its indemnities to that company are shown as paying.
 pub spec fn indemnities_match_payments(outcome: Outcome) -> Bool {
+  opaque
   every from: Name, to: Name {
     paid_to(outcome.payments, from, :company(to)) == indemnified(outcome.indemnities, from, to)
   }
@@ -71,6 +73,7 @@ pub spec fn indemnities_match_payments(outcome: Outcome) -> Bool {
 // Going by who pays whom, nobody pays beyond their means or gets back more than they paid, and the
 // account shows what they're out of pocket.
 pub spec fn keeps_to_means(case: Case, outcome: Outcome) -> Bool {
+  opaque
   outcome.accounts.size == case.companies.size and every i, company in case.companies {
     net = net_paid(outcome.payments, company.name)
     (if company.means is some(means) { net <= means })
@@ -205,6 +208,7 @@ pub spec fn standing(indemnities: [IndemnityResult], set_offs: [SetOff]) -> [Ind
 
 // Each listed circle is real, its set-off comes off each of its caps, and that leaves no circle.
 pub spec fn lists_every_circle(outcome: Outcome, set_offs: [SetOff]) -> Bool {
+  opaque
   left = standing(outcome.indemnities, set_offs)
   outcome.circles.size == set_offs.size
     and (every i, circle in outcome.circles {
@@ -212,4 +216,77 @@ pub spec fn lists_every_circle(outcome: Outcome, set_offs: [SetOff]) -> Bool {
     })
     and (every i, each in outcome.indemnities { each.paid <= cap_left(each.terms, i, set_offs) })
     and every terms in left { not passes(left, terms.indemnitor, terms.covers) }
+}
+
+// The indemnities that could pay more before they reach what's left of their caps.
+pub spec fn with_room(indemnities: [IndemnityResult], set_offs: [SetOff]) -> [Indemnity] {
+  range_list(0, indemnities.size)
+    .filter(i => {
+      cap = cap_left(indemnities[i].terms, i, set_offs)
+      cap == money.unlimited or indemnities[i].paid < cap
+    })
+    .map(i => indemnities[i].terms)
+}
+
+pub spec fn has_money_left(company: Company, payments: [Payment]) -> Bool {
+  means = company.means else return true
+  net_paid(payments, company.name) < means
+}
+
+// The company has money left, or a chain of indemnities with room leads to one that has.
+pub spec fn could_pay_more(name: Name, case: Case, outcome: Outcome, set_offs: [SetOff]) -> Bool {
+  opaque
+  any payer in case.companies {
+    has_money_left(payer, outcome.payments)
+      and passes(with_room(outcome.indemnities, set_offs), name, payer.name)
+  }
+}
+
+// A share of the damages, once it's lowered in proportion by any credits above the settlers' own
+// shares, and rounded down. `unreleased` is the total of the shares of those that didn't settle.
+pub spec fn cents_after_credits(share: Money, unreleased: Money, owed: Money) -> Int {
+  opaque
+  if 0 <= owed < unreleased { share.units * owed.units / unreleased.units } else { share.units }
+}
+
+// A company that could pay more has paid its own share of the damages. If it's jointly liable for
+// them, none are uncollected.
+pub spec fn collects_all_damages(case: Case, outcome: Outcome, set_offs: [SetOff]) -> Bool {
+  owed = case.damages - outcome.accounts.sum(account => account.settlement_credit)
+  unreleased = outcome.accounts.sum(account => {
+    if account.settlement is none { account.damages_share } else { Money(0) }
+  })
+
+  outcome.accounts.size == case.companies.size and every i, company in case.companies {
+    account = outcome.accounts[i]
+    if company.settlement is none and could_pay_more(company.name, case, outcome, set_offs) {
+      account.to_claimant.units >= cents_after_credits(account.damages_share, unreleased, owed)
+        and if company.fault > 0 and not is_severally_liable(company, case.rules.liability) {
+          outcome.uncollected_damages == 0
+        }
+    }
+  }
+}
+
+// The same goes for the defense costs.
+pub spec fn collects_all_defense_costs(case: Case, outcome: Outcome, set_offs: [SetOff]) -> Bool {
+  outcome.accounts.size == case.companies.size and every i, company in case.companies {
+    is_sharing = company.defense_weight(case.rules.defense_split) > 0
+    if could_pay_more(company.name, case, outcome, set_offs) {
+      outcome.accounts[i].to_counsel >= outcome.accounts[i].defense_share
+        and if is_sharing and not is_severally_liable(company, case.rules.liability) {
+          outcome.uncollected_defense_costs == 0
+        }
+    }
+  }
+}
+
+// Nobody is left out of pocket while their indemnity has room and their indemnitor could pay more.
+pub spec fn uses_every_indemnity(case: Case, outcome: Outcome, set_offs: [SetOff]) -> Bool {
+  opaque
+  every terms in with_room(outcome.indemnities, set_offs), account in outcome.accounts {
+    if account.name == terms.covers and could_pay_more(terms.indemnitor, case, outcome, set_offs) {
+      account.total_cost == 0
+    }
+  }
 }

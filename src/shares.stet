@@ -1,7 +1,7 @@
 // Applies a case's sharing rules, to say what each company is asked for.
 import ./bills { Bill }
 import ./cases { Case, Company, Liability, all_fault }
-import ./guarantees { is_severally_liable }
+import ./guarantees { cents_after_credits, is_severally_liable }
 import ./money { Money, is_in_proportion }
 
 // Whether a company has to make up what others don't pay.
@@ -19,10 +19,18 @@ pub data Judgment {
   bill: Bill,  // the damages that are left after the credits
 }
 
+pub spec fn Judgment.unreleased_total(self, case: Case) -> Money {
+  require @fault_shares.size == case.companies.size
+
+  range_list(0, @fault_shares.size)
+    .sum(i => if case.companies[i].settlement is none { @fault_shares[i] } else { Money(0) })
+}
+
 pub fn judgment(case: Case) -> Judgment {
   proved require case.has_consistent_amounts()
   claim result.credits.size == result.fault_shares.size == case.companies.size
   claim result.credits.sum() + result.bill.amount == case.damages == result.fault_shares.sum()
+  claim result.bill.amount <= case.damages
   claim every i, company in case.companies {
     share = result.fault_shares[i]
     is_in_proportion(share, case.damages, company.fault.units, all_fault.units)
@@ -38,6 +46,20 @@ pub fn judgment(case: Case) -> Judgment {
       and (if is_severally_liable(company, case.rules.liability) {
         share <= result.fault_shares[i] and is_spared
       })
+  }
+
+  // Nobody is let off what they're liable for.
+  claim every i, company in case.companies {
+    if company.settlement is none {
+      least = cents_after_credits(
+        result.fault_shares[i],
+        result.unreleased_total(case),
+        result.bill.amount,
+      )
+      result.bill.shares[i].units >= least
+        and (is_severally_liable(company, case.rules.liability)
+          or result.bill.shortfall_weights[i] == company.fault.units)
+    }
   }
 
   companies = case.companies
@@ -59,7 +81,19 @@ pub fn judgment(case: Case) -> Judgment {
     }),
   }
 
+  prove every i, share in bill.shares {
+    share.units >= cents_after_credits(unreleased[i], unreleased.sum(), owed)
+  } by {
+    scaling_down_only_rounds(share, unreleased[i], unreleased.sum(), owed)
+  }
+
   Judgment { fault_shares, credits, bill }
+}
+
+proof fn scaling_down_only_rounds(part: Money, share: Money, unreleased: Money, owed: Money) {
+  require 0 <= share <= unreleased and owed >= 0
+  require is_in_proportion(part, min(unreleased, owed), share.units, unreleased.units)
+  claim part.units >= cents_after_credits(share, unreleased, owed)
 }
 
 spec fn are_credits_for(credits: [Money], case: Case, fault_shares: [Money]) -> Bool {

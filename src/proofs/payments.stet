@@ -199,6 +199,7 @@ proof fn ledger_is_within_the_case(
 
   spec total = case.settlements_total() + to_claimant.sum() + to_counsel.sum()
   claim ledger.is_within(total) and ledger.purses.sum(purse => purse.cost) == total
+  claim if total <= money.max_amount { ledger.is_within(money.max_amount) }
 
   nothing_exceeds_the_total(ledger, total)
 }

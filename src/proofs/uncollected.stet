@@ -1,0 +1,108 @@
+// Why a company that's exhausted in the ledger couldn't pay more, going by the outcome alone.
+part of division
+
+proof fn exhausted_companies_cannot_pay(
+  outcome: Outcome,
+  case: Case,
+  ledger: Ledger,
+  set_offs: [SetOff],
+) {
+  require outcome.shows(case, ledger) and outcome.shows_caps(ledger.links, set_offs)
+  require guarantees.keeps_to_means(case, outcome) and ledger.is_within(money.max_amount)
+  claim every i, company in case.companies {
+    if ledger.is_exhausted(i) { not could_pay_more(company.name, case, outcome, set_offs) }
+  }
+
+  usable = guarantees.with_room(outcome.indemnities, set_offs)
+  prove have_room(usable, case, ledger.links)
+  prove every i, company in case.companies {
+    if guarantees.has_money_left(company, outcome.payments) {
+      ledger.purses[i].cost < ledger.purses[i].limit
+    }
+  }
+
+  prove every i, company in case.companies {
+    if ledger.is_exhausted(i) {
+      only_reaches_empty_purses(usable, case, ledger, company.name)
+    }
+  } by {
+    exhausted_company_reaches_no_money(usable, case, ledger, i)
+  }
+}
+
+spec fn have_room(indemnities: [Indemnity], case: Case, links: [Link]) -> Bool {
+  every terms in indemnities {
+    any link in links { link.paid < link.cap and is_link_for(link, case, terms) }
+  }
+}
+
+spec fn only_reaches_empty_purses(
+  usable: [Indemnity],
+  case: Case,
+  ledger: Ledger,
+  from: Name,
+) -> Bool {
+  ledger.purses.size == case.companies.size and every i, purse in ledger.purses {
+    if passes(usable, from, case.companies[i].name) { purse.cost == purse.limit }
+  }
+}
+
+proof fn exhausted_company_reaches_no_money(
+  usable: [Indemnity],
+  case: Case,
+  ledger: Ledger,
+  from: Int,
+) {
+  require case.has_distinct_names() and have_room(usable, case, ledger.links)
+  require 0 <= from < case.companies.size == ledger.purses.size and ledger.is_exhausted(from)
+  claim only_reaches_empty_purses(usable, case, ledger, case.companies[from].name)
+
+  unfold ledger.is_exhausted(from)
+  prove every to in 0..case.companies.size, group: List<Bool>, steps: Size {
+    if ledger.is_drained(group)
+        and group.get(from) == true
+        and passes_within(usable, case.companies[from].name, case.companies[to].name, steps) {
+      ledger.purses[to].cost == ledger.purses[to].limit
+    }
+  } by {
+    bills_stay_in_the_group(usable, case, ledger, group, from, steps)
+  }
+}
+
+proof fn bills_stay_in_the_group(
+  usable: [Indemnity],
+  case: Case,
+  ledger: Ledger,
+  group: [Bool],
+  from: Int,
+  steps: Int,
+) {
+  require case.has_distinct_names() and have_room(usable, case, ledger.links)
+  require 0 <= from < case.companies.size == ledger.purses.size
+  require ledger.is_drained(group) and group.get(from) == true
+  claim every to, company in case.companies {
+    if passes_within(usable, case.companies[from].name, company.name, steps) {
+      group.get(to) == true
+    }
+  }
+
+  unfold ledger.is_drained(group)
+  if steps > 0 {
+    bills_stay_in_the_group(usable, case, ledger, group, from, steps - 1)
+  }
+}
+
+proof fn no_indemnity_is_left_unused(
+  outcome: Outcome,
+  case: Case,
+  ledger: Ledger,
+  set_offs: [SetOff],
+) {
+  require outcome.shows(case, ledger) and outcome.shows_caps(ledger.links, set_offs)
+  require guarantees.keeps_to_means(case, outcome) and ledger.is_within(money.max_amount)
+  require ledger.has_no_more_for(ledger.purses.map(purse => purse.cost))
+  claim guarantees.uses_every_indemnity(case, outcome, set_offs)
+
+  exhausted_companies_cannot_pay(outcome, case, ledger, set_offs)
+  prove have_room(guarantees.with_room(outcome.indemnities, set_offs), case, ledger.links)
+}
