@@ -15,7 +15,9 @@ pub data Collection { paid: List<Money>, uncollected: Money }
 pub fn Bill.collect(self, edit ledger: Ledger) -> Collection {
   require @shares.size == @shortfall_weights.size == ledger.purses.size
   require @shares.all(share => share >= 0) and @shares.sum() <= @amount
+  proved require @shortfall_weights.all(weight => weight >= 0)
   claim terminates
+  claim never panics
   claim result.paid.sum() + result.uncollected == @amount and result.uncollected >= 0
   claim is_recorded(result.paid, old ledger, ledger)
   claim every i, paid in result.paid { @shortfall_weights[i] > 0 or paid <= @shares[i] }

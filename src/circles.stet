@@ -2,7 +2,6 @@
 // the way around would only come back, having used up the same amount of every cap.
 part proofs/ranks, proofs/reach
 
-import graph { Graph }
 import ./chains { Link }
 import ./money { Money }
 
@@ -17,6 +16,7 @@ pub fn set_off(edit links: List<Link>, company_count: Size) -> List<SetOff> {
   proved require every link in links { link.paid == 0 and 0 <= link.cap <= money.unlimited }
   proved require chains.are_among(links, company_count)
   claim terminates
+  claim never panics
   claim only_lowers_caps(old links, links)
   claim every each in result { each.goes_around(old links) }
   claim every i, link in links { link.cap == cap_left((old links)[i].cap, i, result) }
@@ -122,19 +122,66 @@ fn cap_after(cap: Money, set_off: Money) -> Money {
 // Says whether each link is on any circle. That includes a circle that needs no set-off, because
 // one of its caps is zero or was used up by another circle.
 pub fn on_circle(links: [Link], company_count: Size) -> List<Bool> {
+  proved require chains.are_among(links, company_count)
+  claim never panics
   claim result.size == links.size
   claim every i, link in links { result[i] == leads(links, link.indemnitor, link.covered) }
 
-  edges = links.map(link => (Int(link.covered), Int(link.indemnitor)))
-  promises = Graph.from_edges(company_count, edges) else panic("a link is between two companies")
-  prove is_graph_of(promises, links)
+  // lib/graph could search too, but building its Graph isn't proved never to panic.
+  indemnitors = indemnitors_of_each(links, company_count)
   links.map(link => {
-    // The graph's components would give the same answer, but only its searches come with proofs.
-    // allow(slow-guard): it loops over the starts, and there's only one.
-    backers = promises.reachable([link.indemnitor])
-    proof search_is_exact(promises, links, link.indemnitor, backers)
-    backers.has(u32(link.covered))
+    is_reached = reached_from(link.indemnitor, indemnitors)
+    proof search_is_exact(is_reached, indemnitors, links, link.indemnitor)
+    is_reached[link.covered]
   })
+}
+
+fn indemnitors_of_each(links: [Link], company_count: Size) -> List<List<Int>> {
+  proved require chains.are_among(links, company_count)
+  claim never panics
+  claim result.size == company_count and are_indemnitors_in(result, links)
+
+  var indemnitors = List.filled(company_count, List<Int>())
+  for at, link in links {
+    invariant indemnitors.size == company_count and are_indemnitors_in(indemnitors, links[..at])
+
+    indemnitors[link.covered].push(link.indemnitor)
+  }
+
+  indemnitors
+}
+
+// Marks the company, its indemnitors, their indemnitors and so on.
+fn reached_from(company: Size, indemnitors: [List<Int>]) -> List<Bool> {
+  proved require company < indemnitors.size
+  proved require every list in indemnitors, next in list { 0 <= next < indemnitors.size }
+  claim terminates
+  claim never panics
+  claim result.size == indemnitors.size
+  claim any found: List<Int> { is_search(found, found.size, result, indemnitors, company) }
+
+  var is_reached = List.filled(indemnitors.size, false)
+  is_reached[company] = true
+  var found: List<Int> = [company], done = 0
+  while done < found.size {
+    decreases indemnitors.size - done
+    invariant is_search(found, done, is_reached, indemnitors, company)
+
+    nexts = indemnitors[found[done]]
+    for at, next in nexts {
+      invariant is_search(found, done, is_reached, indemnitors, company)
+      invariant done < found.size and nexts == indemnitors[found[done]]
+      invariant every i in 0..at { is_reached[nexts[i]] }
+
+      if is_reached[next] { continue }
+      is_reached[next] = true
+      found.push(next)
+    }
+
+    done += 1
+  }
+
+  is_reached
 }
 
 // One company's bill can pass to the other along no more than this many links, whatever their caps.

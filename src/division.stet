@@ -2,13 +2,14 @@
 part proofs/payments, proofs/reported_circles, proofs/uncollected
 
 import json { Json }
+import ./bills { Bill }
 import ./cases { Case, Company, Fault, Indemnity, Name }
 import ./chains { Link }
 import ./circles { Ranking, SetOff, leads, leads_within }
 import ./guarantees { could_pay_more, paid, paid_to, passes, passes_within, received }
 import ./ledger { Ledger, Purse, nothing_exceeds_the_total, paid_by, received_by }
 import ./money { Money }
-import ./shares
+import ./shares { Judgment }
 
 // What the case means for one company.
 pub data Account {
@@ -52,6 +53,7 @@ Outcome is Json
 // Fails with a cases.Refusal if the parts of the case don't fit together.
 pub fn divide(case: Case) -> Outcome {
   claim terminates
+  claim never panics
 
   // Every valid case is accepted, and no other is.
   claim succeeds == case.is_valid()
@@ -96,31 +98,8 @@ pub fn divide(case: Case) -> Outcome {
   prove damages.paid.sum() <= case.damages
   prove ledger.is_within(money.max_amount)
 
-  accounts = List.filled_by(case.companies.size, i => {
-    company = case.companies[i]
-    Account {
-      name: company.name,
-      fault: company.fault,
-      damages_share: judgment.fault_shares[i],
-      defense_share: defense.shares[i],
-      settlement: company.settlement,
-      settlement_credit: judgment.credits[i],
-      to_claimant: damages.paid[i],
-      to_counsel: defense_costs.paid[i],
-      indemnity_paid: ledger.indemnity_paid_by(i),
-      indemnity_received: ledger.indemnity_received_by(i),
-      total_cost: ledger.purses[i].cost,
-    }
-  })
-
-  results = List.filled_by(indemnities.size, i => {
-    IndemnityResult {
-      terms: indemnities[i],
-      is_circular: is_circular[i],
-      paid: ledger.links[i].paid,
-    }
-  })
-
+  accounts = accounts_for(case, judgment, defense, damages.paid, defense_costs.paid, ledger)
+  results = results_for(indemnities, is_circular, ledger.links)
   prove results.map(each => each.terms) == indemnities
 
   outcome = Outcome {
@@ -162,6 +141,52 @@ fn link_for(case: Case, indemnity: Indemnity) -> Link {
     indemnitor: case.position_of(indemnity.indemnitor),
     cap: indemnity.cap else money.unlimited,
   }
+}
+
+fn accounts_for(
+  case: Case,
+  judgment: Judgment,
+  defense: Bill,
+  to_claimant: [Money],
+  to_counsel: [Money],
+  ledger: Ledger,
+) -> List<Account> {
+  spec count = case.companies.size
+
+  proved require judgment.fault_shares.size == judgment.credits.size == defense.shares.size == count
+  proved require to_claimant.size == to_counsel.size == ledger.purses.size == count
+  proved require ledger.is_within(money.max_amount)
+  claim never panics
+
+  List.filled_by(case.companies.size, i => {
+    company = case.companies[i]
+    Account {
+      name: company.name,
+      fault: company.fault,
+      damages_share: judgment.fault_shares[i],
+      defense_share: defense.shares[i],
+      settlement: company.settlement,
+      settlement_credit: judgment.credits[i],
+      to_claimant: to_claimant[i],
+      to_counsel: to_counsel[i],
+      indemnity_paid: ledger.indemnity_paid_by(i),
+      indemnity_received: ledger.indemnity_received_by(i),
+      total_cost: ledger.purses[i].cost,
+    }
+  })
+}
+
+fn results_for(
+  indemnities: [Indemnity],
+  is_circular: [Bool],
+  links: [Link],
+) -> List<IndemnityResult> {
+  proved require indemnities.size == is_circular.size == links.size
+  claim never panics
+
+  List.filled_by(indemnities.size, i => {
+    IndemnityResult { terms: indemnities[i], is_circular: is_circular[i], paid: links[i].paid }
+  })
 }
 
 fn circle_for(set_off: SetOff, indemnities: [Indemnity]) -> Circle {

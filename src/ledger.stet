@@ -118,10 +118,16 @@ pub fn Ledger.new(take purses: List<Purse>, take links: List<Link>) -> Ledger {
 }
 
 pub fn Ledger.indemnity_paid_by(self, company: Int) -> Money {
+  proved require paid_by(@links, company) <= money.max_amount
+  claim never panics
+
   @links.sum(link => if link.indemnitor == company { link.paid } else { Money(0) })
 }
 
 pub fn Ledger.indemnity_received_by(self, company: Int) -> Money {
+  proved require received_by(@links, company) <= money.max_amount
+  claim never panics
+
   @links.sum(link => if link.covered == company { link.paid } else { Money(0) })
 }
 

@@ -37,6 +37,8 @@ pub spec fn is_in_proportion(part: Money, amount: Money, weight: Int, whole: Int
 // Divides an amount in proportion to the weights. Odd cents go to the parts that rounding cut the
 // most, and then to the earliest.
 pub fn split(amount: Amount, weights: [Int]) -> List<Money> {
+  proved require weights.all(weight => weight >= 0) and (amount == 0 or weights.sum() > 0)
+  claim never panics
   claim result.size == weights.size and result.sum() == amount
   claim every i, part in result { 0 <= part and (weights[i] > 0 or part == 0) }
   claim every i, part in result { is_in_proportion(part, amount, weights[i], weights.sum()) }
@@ -47,11 +49,10 @@ pub fn split(amount: Amount, weights: [Int]) -> List<Money> {
 
 // Shrinks the amounts in proportion, if that's needed to keep their total within the limit.
 pub fn scale_down(amounts: [Money], limit: Amount) -> List<Money> {
+  proved require amounts.all(amount => amount >= 0) and amounts.sum() <= max_amount
+  claim never panics
   claim result.size == amounts.size and result.sum() == min(amounts.sum(), limit)
-  claim if amounts.all(amount => amount >= 0) {
-    every i, part in result { 0 <= part <= amounts[i] }
-  }
-
+  claim every i, part in result { 0 <= part <= amounts[i] }
   claim every i, part in result {
     is_in_proportion(part, result.sum(), amounts[i].units, amounts.sum().units)
   }

@@ -28,6 +28,7 @@ pub spec fn Judgment.unreleased_total(self, case: Case) -> Money {
 
 pub fn judgment(case: Case) -> Judgment {
   proved require case.has_consistent_amounts()
+  claim never panics
   claim result.credits.size == result.fault_shares.size == case.companies.size
   claim result.credits.sum() + result.bill.amount == case.damages == result.fault_shares.sum()
   claim result.bill.amount <= case.damages
@@ -70,6 +71,8 @@ pub fn judgment(case: Case) -> Judgment {
     if companies[i].has_settled() { Money(0) } else { fault_shares[i] }
   })
 
+  prove unreleased.sum() <= fault_shares.sum()
+
   // Credits above the settlers' shares lower everyone else's. Credits below them leave a shortfall,
   // which only reaches those that are jointly liable.
   bill = Bill {
@@ -103,7 +106,11 @@ spec fn are_credits_for(credits: [Money], case: Case, fault_shares: [Money]) -> 
 }
 
 fn settlement_credits(case: Case, fault_shares: [Money]) -> List<Money> {
-  claim if fault_shares.size == case.companies.size { are_credits_for(result, case, fault_shares) }
+  proved require case.has_consistent_amounts() and fault_shares.size == case.companies.size
+  proved require fault_shares.all(share => share >= 0) and fault_shares.sum() == case.damages
+  claim never panics
+  claim result.all(credit => credit >= 0) and result.sum() <= case.damages
+  claim are_credits_for(result, case, fault_shares)
 
   match case.rules.settlement_credit {
     :dollar_for_dollar => {
@@ -119,6 +126,8 @@ pub fn defense(case: Case) -> Bill {
   spec split = case.rules.defense_split
   spec all_weights = case.companies.sum(company => company.defense_weight(split))
 
+  proved require case.has_consistent_amounts()
+  claim never panics
   claim result.shares.size == result.shortfall_weights.size == case.companies.size
   claim result.shares.sum() == result.amount == case.defense_costs
   claim every i, company in case.companies {

@@ -1,48 +1,60 @@
 // Why a search of the graph finds just the companies that the links lead to.
 part of circles
 
-spec fn is_graph_of(promises: Graph, links: [Link]) -> Bool {
-  (every link in links {
-    link.covered < promises.node_count
-      and link.indemnitor < promises.node_count
-      and promises.successors(link.covered).has(u32(link.indemnitor))
-  })
-    and every from in 0..promises.node_count {
-      every to in promises.successors(from) {
-        any link in links { link.covered == from and link.indemnitor == to }
-      }
+spec fn are_indemnitors_in(indemnitors: [List<Int>], links: [Link]) -> Bool {
+  chains.are_among(links, indemnitors.size)
+    and (every link in links { indemnitors[link.covered].has(link.indemnitor) })
+    and every covered in 0..indemnitors.size, next in indemnitors[covered] {
+      any link in links { link.covered == covered and link.indemnitor == next }
     }
 }
 
-// The search goes on from each company that it finds, and finds each one from an earlier one.
-spec fn is_search(found: [u32], promises: Graph, from: Int) -> Bool {
-  found.size <= 1 << 48
-    and (every node in found { node < promises.node_count })
-    and (any node in found { node == from })
-    and (every node in found, next in promises.successors(node) { found.has(next) })
-    and every i, node in found {
-      node == from or any j in 0..i { promises.successors(found[j]).has(node) }
+// The search has found each marked company from an earlier one, and has gone on from the first
+// `done` of them.
+spec fn is_search(
+  found: [Int],
+  done: Int,
+  is_reached: [Bool],
+  indemnitors: [List<Int>],
+  from: Int,
+) -> Bool {
+  is_reached.size == indemnitors.size
+    and 0 <= done <= found.size == is_reached.count(is_marked => is_marked)
+    and found.first() == from
+    and (every company in found { is_reached.get(company) == true })
+    and (every company, is_marked in is_reached {
+      if is_marked { found.has(company) }
+    })
+    and (every i in 0..done, next in indemnitors[found[i]] { is_reached.get(next) == true })
+    and every i in 1..found.size {
+      any j in 0..i { indemnitors[found[j]].has(found[i]) }
     }
 }
 
-proof fn search_is_exact(promises: Graph, links: [Link], from: Int, found: [u32]) {
-  require is_graph_of(promises, links) and is_search(found, promises, from)
-  claim every to: u32 { found.has(to) == leads(links, from, to) }
+proof fn search_is_exact(is_reached: [Bool], indemnitors: [List<Int>], links: [Link], from: Int) {
+  require are_indemnitors_in(indemnitors, links) and indemnitors.size <= 1 << 56
+  require any found: List<Int> { is_search(found, found.size, is_reached, indemnitors, from) }
+  claim every to, is_marked in is_reached { is_marked == leads(links, from, to) }
 
-  companies = found.map(node => Int(node))
-  prove every link in links {
-    if companies.has(link.covered) { companies.has(link.indemnitor) }
-  }
-
-  prove every to: u32, steps: Size {
-    if leads_within(links, from, to, steps) { found.has(to) }
+  prove every found: List<Int> {
+    if is_search(found, found.size, is_reached, indemnitors, from) {
+      every to, is_marked in is_reached { is_marked == leads(links, from, to) }
+    }
   } by {
-    nothing_is_missed(links, companies, from, to, steps)
-  }
+    prove every link in links {
+      if found.has(link.covered) { found.has(link.indemnitor) }
+    }
 
-  prove is_found_in_order(companies, links, from)
-  prove every i, node in found { leads_within(links, from, node, i) } by {
-    nothing_else_is_found(links, companies, from, i, i)
+    prove every to: Int, steps: Size {
+      if leads_within(links, from, to, steps) { found.has(to) }
+    } by {
+      nothing_is_missed(links, found, from, to, steps)
+    }
+
+    prove is_found_in_order(found, links, from)
+    prove every i, company in found { leads_within(links, from, company, i) } by {
+      nothing_else_is_found(links, found, from, i, i)
+    }
   }
 }
 
