@@ -268,6 +268,31 @@ test "a severally liable company keeps its gain from a high settlement when anot
   expect divide(case).to_claimant() == [0, 10, 0] and divide(case).uncollected_damages == 10
 }
 
+test "a company keeps its first claim on an indemnitor, even if the claimant goes short" {
+  var case = case_of(
+    [
+      company("A", 50, means: 0),
+      company("B", 50, means: 0),
+      company("X", 0, means: 50),
+      company("Y", 0),
+    ],
+    :several,
+  )
+  case.promise("X", covers: "A")
+  case.promise("X", covers: "B")
+  case.promise("Y", covers: "A")
+  expect divide(case).indemnities_paid() == [50, 0, 0] and divide(case).uncollected_damages == 50
+}
+
+test "a circle with nothing to set off is marked, but isn't listed" {
+  var case = case_of([company("A", 50), company("B", 50)])
+  case.promise("A", covers: "B", cap: 0)
+  case.promise("B", covers: "A", cap: 35)
+  outcome = divide(case)
+  expect outcome.circles.is_empty() and outcome.indemnities.all(each => each.is_circular)
+  expect outcome.costs() == [15, 85]
+}
+
 test "the README's example of the library" {
   case = Case {
     damages: 100,

@@ -1,4 +1,7 @@
+import random
 import ./division { Circle }
+import ./money { Money }
+import ./samples
 
 const nothing_owed = Outcome {
   total: 0,
@@ -30,4 +33,66 @@ test "a circle is spelled out, back to where it starts" {
     "  A covers A: the promises have no caps, and cancel out entirely.",
     "  A covers B, which covers C, which covers A: 1,500.00 of each promise cancels out.",
   ]
+}
+
+// The cells of each line under a title, or no lines if the report has no such section.
+fn rows_under(report: Str, title: Str) -> List<List<Text>> {
+  block = report.split_text("\n\n").first_where(it => it.starts_with("{title}\n")) else return []
+  block.lines()[1..].map(line => {
+    line.split_text("  ").filter(cell => not cell.is_blank()).map(cell => Text(cell.trim()))
+  })
+}
+
+fn amount_in(cell: Str) -> Money {
+  Money.read(cell.replace(",", "")) else panic("{cell} isn't an amount")
+}
+
+fn for_many_reports(seed: u64, try_report: fn(Outcome, Str)) {
+  var rng = random.new(seed)
+  for _ in 0..5 {
+    outcome = division.divide(samples.case(edit rng))
+    try_report(outcome, as_text(outcome))
+  }
+}
+
+test "who pays whom reads back as the outcome's payments" (seed: u64) {
+  for_many_reports(seed, (outcome, report) => {
+    expect outcome.payments == rows_under(report, "Who pays whom")[1..].map(row => {
+      to: Payee = match row[1] {
+        "the claimant" => :claimant
+        "defense counsel" => :defense_counsel
+        else => :company(row[1])
+      }
+
+      division.Payment { from: row[0], to, amount: amount_in(row[2]) }
+    })
+  })
+}
+
+test "each company's row adds up, and has its figures under the right headings" (seed: u64) {
+  for_many_reports(seed, (outcome, report) => {
+    rows = rows_under(report, "What each company really pays")
+    expect rows[1..].map(row => row[0]) == outcome.accounts.map(account => Text(account.name))
+    for i, account in outcome.accounts {
+      var shown = Map<Text, Money>()
+      for column in 2..rows[0].size { shown[rows[0][column]] = amount_in(rows[i + 1][column]) }
+      expect shown["Own share"] == account.damages_share + account.defense_share
+      expect shown["Judgment"] == account.to_claimant and shown["Defense"] == account.to_counsel
+      expect shown["Settlement"] == (account.settlement else 0)
+      expect shown["Settlement"] + shown["Judgment"] + shown["Defense"] + shown["Indemnities"]
+        == shown["Pays in all"]
+        == account.total_cost
+    }
+  })
+}
+
+test "the totals add up, and keep the two bills apart" (seed: u64) {
+  for_many_reports(seed, (outcome, report) => {
+    shown = Map.of(rows_under(report, "Where the total goes"), row => (row[0], amount_in(row[1])))
+    expect shown["The claimant can't recover"] == outcome.uncollected_damages
+    expect shown["Defense costs left unpaid"] == outcome.uncollected_defense_costs
+    expect shown["Paid to the claimant"] == outcome.accounts.sum(account => account.to_claimant)
+    expect shown["Paid to defense counsel"] == outcome.accounts.sum(account => account.to_counsel)
+    expect shown.values().sum() - shown["Total"] == shown["Total"] == outcome.total
+  })
 }
