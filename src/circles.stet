@@ -142,11 +142,7 @@ fn indemnitors_of_each(links: [Link], company_count: Size) -> List<List<Int>> {
   claim result.size == company_count and are_indemnitors_in(result, links)
 
   var indemnitors = List.filled(company_count, List<Int>())
-  for at, link in links {
-    invariant indemnitors.size == company_count and are_indemnitors_in(indemnitors, links[..at])
-
-    indemnitors[link.covered].push(link.indemnitor)
-  }
+  for link in links { indemnitors[link.covered].push(link.indemnitor) }
 
   indemnitors
 }
@@ -165,12 +161,10 @@ fn reached_from(company: Size, indemnitors: [List<Int>]) -> List<Bool> {
   var found: List<Int> = [company], done = 0
   while done < found.size {
     decreases indemnitors.size - done
-    invariant is_search(found, done, is_reached, indemnitors, company)
 
     nexts = indemnitors[found[done]]
     for at, next in nexts {
       invariant is_search(found, done, is_reached, indemnitors, company)
-      invariant done < found.size and nexts == indemnitors[found[done]]
       invariant every i in 0..at { is_reached[nexts[i]] }
 
       if is_reached[next] { continue }

@@ -52,10 +52,9 @@ Outcome is Json
 
 // Fails with a cases.Refusal if the parts of the case don't fit together.
 pub fn divide(case: Case) -> Outcome {
+  // Every valid case gets an outcome, and every other is refused.
   claim terminates
   claim never panics
-
-  // Every valid case is accepted, and no other is.
   claim succeeds == case.is_valid()
 
   claim if succeeds { guarantees.each_bill_adds_up(case, result) }
@@ -68,6 +67,8 @@ pub fn divide(case: Case) -> Outcome {
   claim if succeeds { guarantees.credits_follow_settlements(case, result.accounts) }
   claim if succeeds { guarantees.keeps_to_liability(case, result.accounts) }
   claim if succeeds { guarantees.marks_circular_indemnities(case, result) }
+
+  // These are one claim so that they all go by the same caps, which are what the circles leave.
   claim if succeeds {
     any set_offs: List<SetOff> {
       guarantees.lists_every_circle(result, set_offs)
@@ -119,12 +120,7 @@ pub fn divide(case: Case) -> Outcome {
   proof every_circle_is_listed(outcome, case, ledger, set_offs)
   proof exhausted_companies_cannot_pay(outcome, case, ledger, set_offs)
   proof no_indemnity_is_left_unused(outcome, case, ledger, set_offs)
-  prove outcome.accounts.sum(account => if account.settlement is none {
-    account.damages_share
-  } else {
-    Money(0)
-  }) == judgment.unreleased_total(case)
-
+  prove guarantees.unreleased_total(outcome.accounts) == judgment.unreleased_total(case)
   prove guarantees.collects_all_damages(case, outcome, set_offs)
   prove guarantees.collects_all_defense_costs(case, outcome, set_offs)
   outcome

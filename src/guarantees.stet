@@ -242,8 +242,13 @@ pub spec fn could_pay_more(name: Name, case: Case, outcome: Outcome, set_offs: [
   }
 }
 
+// The shares of the damages of all those that didn't settle.
+pub spec fn unreleased_total(accounts: [Account]) -> Money {
+  accounts.sum(account => if account.settlement is none { account.damages_share } else { Money(0) })
+}
+
 // A share of the damages, once it's lowered in proportion by any credits above the settlers' own
-// shares, and rounded down. `unreleased` is the total of the shares of those that didn't settle.
+// shares, and rounded down.
 pub spec fn cents_after_credits(share: Money, unreleased: Money, owed: Money) -> Int {
   opaque
   if 0 <= owed < unreleased { share.units * owed.units / unreleased.units } else { share.units }
@@ -253,10 +258,7 @@ pub spec fn cents_after_credits(share: Money, unreleased: Money, owed: Money) ->
 // them, none are uncollected.
 pub spec fn collects_all_damages(case: Case, outcome: Outcome, set_offs: [SetOff]) -> Bool {
   owed = case.damages - outcome.accounts.sum(account => account.settlement_credit)
-  unreleased = outcome.accounts.sum(account => {
-    if account.settlement is none { account.damages_share } else { Money(0) }
-  })
-
+  unreleased = unreleased_total(outcome.accounts)
   outcome.accounts.size == case.companies.size and every i, company in case.companies {
     account = outcome.accounts[i]
     if company.settlement is none and could_pay_more(company.name, case, outcome, set_offs) {

@@ -161,13 +161,10 @@ pub fn Ledger.pay(edit self, due: [Money]) -> List<Money> {
     unpaid[i] -= amount
   }
 
-  prove every group: List<Bool> {
-    if (old self).is_drained(group) { @is_drained(group) }
-  }
-
   while @take_turn(edit unpaid, :to_pay_a_bill) {
     decreases cents_of_room(@links)
-    invariant @stays_exhausted(old self)
+
+    // Whoever still owes has no money of its own, so it's exhausted once its indemnitors are.
     invariant every i, purse in @purses { unpaid[i] == 0 or purse.cost == purse.limit }
   }
 
@@ -185,7 +182,6 @@ pub fn Ledger.repay(edit self) {
 
   loop {
     decreases cents_of_room(@links)
-    invariant @stays_exhausted(old self)
 
     var costs = @purses.map(purse => purse.cost)
     if not @take_turn(edit costs, :to_be_repaid) { return }
@@ -294,8 +290,6 @@ fn Ledger.transfer(edit self, chain: Chain, amount: Money, purpose: Purpose) {
       @links[chain.steps[j]] == (old @links)[chain.steps[j]]
     }
 
-    invariant cents_of_room(@links) <= cents_of_room(old @links) - at
-    invariant every i, link in @links { link.paid >= (old @links)[i].paid }
     invariant every i in 0..@purses.size {
       net_indemnity(@links, i)
         == net_indemnity(old @links, i)

@@ -20,7 +20,6 @@ proof fn ranked_ledger_is_within(ledger: Ledger, ranking: Ranking, total: Money)
 
   ranks = ranking.ranks
   costs_total_what_was_paid_out(ledger, total)
-  prove every i in 0..ledger.purses.size { ledger.purses[i].cost <= total }
   prove every i in 0..ledger.purses.size { paid_by(ledger.links, i) <= total } by {
     crossing_is_within(ledger, ranking, total, ranks[i])
     prove paid_by(ledger.links, i).units <= cents_crossing(ledger.links, ranks, ranks[i])
@@ -63,7 +62,6 @@ proof fn costs_total_what_was_paid_out(ledger: Ledger, total: Money) {
 
   everyone = range_list(0, ledger.purses.size)
   crossing_is_net_indemnity(ledger.links, everyone, 0)
-  prove cents_crossing(ledger.links, everyone, 0) == 0
   prove everyone.sum(i => net_indemnity(ledger.links, i)) == 0
 }
 

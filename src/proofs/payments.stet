@@ -75,7 +75,6 @@ proof fn total_of_lines(outcome: Outcome, counts: fn(Name, Payee) -> Bool) {
   a = outcome.accounts.map(account => account.claimant_line())
   b = outcome.accounts.map(account => account.counsel_line())
   c = outcome.indemnities.map(each => each.line())
-  unfold lists(outcome.payments, outcome.accounts, outcome.indemnities)
   prove outcome.payments.sum(it => if counts(it.from, it.to) { it.amount } else { Money(0) })
     == (a + b + c).sum(it => if counts(it.from, it.to) { it.amount } else { Money(0) })
 }
@@ -105,13 +104,6 @@ proof fn one_account_has_the_name(accounts: [Account], at: Int, amount: fn(Accou
   require every i, account in accounts { i == at or account.name != accounts[at].name }
   claim accounts.sum(it => if it.name == accounts[at].name { amount(it) } else { Money(0) })
     == amount(accounts[at])
-
-  sum_differs_at(
-    accounts,
-    at,
-    it => if it.name == accounts[at].name { amount(it).units } else { 0 },
-    _ => 0,
-  )
 }
 
 proof fn lines_of_company(outcome: Outcome, case: Case, ledger: Ledger, at: Int) {
@@ -178,8 +170,6 @@ proof fn only_companies_pay(outcome: Outcome, case: Case, ledger: Ledger) {
   prove every it in outcome.accounts {
     case.has_company(it.name) and it.to_claimant >= 0 and it.to_counsel >= 0
   }
-
-  prove every it in outcome.indemnities { case.has_company(it.terms.indemnitor) and it.paid >= 0 }
 }
 
 proof fn ledger_is_within_the_case(

@@ -17,10 +17,6 @@ pub proof fn lower_caps_make_no_circle(before: [Link], after: [Link], company_co
   }
 
   claim has_no_circle(after, company_count)
-
-  prove every ranking: Ranking {
-    if ranking.rises_along(before, company_count) { ranking.rises_along(after, company_count) }
-  }
 }
 
 proof fn newest_link_makes_no_circle(links: [Link], newest: Int, is_covered: [Bool]) {

@@ -41,17 +41,12 @@ proof fn search_is_exact(is_reached: [Bool], indemnitors: [List<Int>], links: [L
       every to, is_marked in is_reached { is_marked == leads(links, from, to) }
     }
   } by {
-    prove every link in links {
-      if found.has(link.covered) { found.has(link.indemnitor) }
-    }
-
     prove every to: Int, steps: Size {
       if leads_within(links, from, to, steps) { found.has(to) }
     } by {
       nothing_is_missed(links, found, from, to, steps)
     }
 
-    prove is_found_in_order(found, links, from)
     prove every i, company in found { leads_within(links, from, company, i) } by {
       nothing_else_is_found(links, found, from, i, i)
     }

@@ -63,7 +63,6 @@ proof fn every_circle_is_listed(outcome: Outcome, case: Case, ledger: Ledger, se
   claim guarantees.lists_every_circle(outcome, set_offs)
 
   left = guarantees.standing(outcome.indemnities, set_offs)
-  prove have_caps(left, case, ledger.links)
   prove every terms in left { not passes(left, terms.indemnitor, terms.covers) } by {
     no_bill_comes_back(left, case, ledger.links, terms)
   }

@@ -57,7 +57,6 @@ proof fn exhausted_company_reaches_no_money(
   require 0 <= from < case.companies.size == ledger.purses.size and ledger.is_exhausted(from)
   claim only_reaches_empty_purses(usable, case, ledger, case.companies[from].name)
 
-  unfold ledger.is_exhausted(from)
   prove every to in 0..case.companies.size, group: List<Bool>, steps: Size {
     if ledger.is_drained(group)
         and group.get(from) == true
@@ -86,7 +85,6 @@ proof fn bills_stay_in_the_group(
     }
   }
 
-  unfold ledger.is_drained(group)
   if steps > 0 {
     bills_stay_in_the_group(usable, case, ledger, group, from, steps - 1)
   }
