@@ -16,16 +16,21 @@ SPEC.md leaves these open. Each has the answer that the program gives today.
 5. **What does a circle of indemnities do?** Its promises are set off against each other, up to the
    smallest cap. What's left of the larger caps still applies.
 6. **Does a company that settled share the defense costs?** Not unless the case says that it does.
+7. **Should priorities give way so that the claimant collects more?** They don't. Say A and B are
+   severally liable and have no money. X covers A and then B, but can only afford one, and Y covers
+   A last. X pays for A, and B's share is uncollected, though Y could have paid for A and X for B.
 
 ## Rules that must always hold
-1. Payments, settlement credits and the uncollected remainder equal the total, to the cent.
+1. Payments, settlement credits and the uncollected remainder equal the total, to the cent. That
+   holds for the damages and for the defense costs separately.
 2. Nobody pays beyond their means.
 3. No indemnity pays beyond its cap.
 4. Indemnities never create money: nobody gets back more than they paid.
 5. Circular indemnities are reported, and the calculation always ends.
 6. A company that settled pays the claimant nothing more, and one that's only severally liable pays
    the claimant no more than its fault share.
-7. Nothing is called uncollected while a company that's liable for it could still pay.
+7. Nothing is called uncollected while a company that's liable for it could still pay, from its
+   own means or through indemnities that have room under their caps.
 
 ## Other rules
 - Odd cents go to the shares that rounding cut the most, and then to the company listed first. Each
@@ -49,4 +54,6 @@ SPEC.md leaves these open. Each has the answer that the program gives today.
 - A cost that passes along a chain of indemnities waits for the chain's lowest priority.
 - Uncapped promises around a circle cancel entirely, and an uncapped one outlasts a capped one.
   Where circles share an indemnity, the one among the higher priorities is set off first.
+- A circle with nothing to set off, because a cap is zero or another circle used it up, isn't listed
+  under Circular indemnities. Its indemnities are still marked as circular.
 - A company that makes up another's shortfall is shown no claim against it for contribution.

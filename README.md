@@ -69,24 +69,45 @@ expect outcome.accounts[0].total_cost == 20 and outcome.uncollected_damages == 4
 ```
 
 ## What's proved, and what's tested
-Proved of every outcome that `divide` returns:
-- Payments to the claimant and to counsel, settlement credits and the uncollected remainder equal
-  the damages and defense costs, to the cent.
-- In each company's account, what it pays less what it receives is within its means, and it never
-  gets back more than it paid.
-- No indemnity pays beyond its cap.
-- A company that settled pays the claimant nothing more. One that's only severally liable pays the
-  claimant no more than the share of the damages that its account shows.
+`divide` is proved to give an outcome for every valid case, and to refuse every other. It never
+crashes or runs forever, whatever circles there are, though the proof doesn't limit time or memory.
 
-It's also proved that `divide` always ends, whatever circles there are.
+These are proved of every outcome. src/guarantees.stet has the exact statements.
+- **Totals.** Payments to the claimant, settlement credits and what the claimant can't recover equal
+  the damages, to the cent. Payments to counsel and what's left unpaid equal the defense costs.
+- **Who pays whom.** Each company's account totals its lines in that list. One company pays another
+  just what its indemnities to that company are shown as paying.
+- **Means and caps.** Going by that list, what a company pays less what it receives is within its
+  means, and it never gets back more than it paid, counting its settlement. No indemnity pays beyond
+  its cap, less what was set off. Between them, the companies are out of pocket by just what the
+  claimant and counsel have had.
+- **Shares and credits.** A company's own share of the damages is its percentage of fault, and of
+  the defense costs its part of their split, each to within a cent. Only settlers are credited, by
+  the case's rule.
+- **Liability.** A company that settled, or has no fault, pays the claimant nothing more, and one
+  that doesn't share the defense costs pays counsel nothing. One that's only severally liable pays
+  neither of them more than its own share. Any of these may still pay under an indemnity.
+- **What's uncollected.** A company *could pay more* if it has money left, or a chain of indemnities
+  with room under their caps leads to a company that has. Such a company has paid its own share of
+  each bill that it's liable for, after any gain from high settlements. If it's jointly liable, none
+  of that bill is uncollected. Nor is anyone left out of pocket whom it covers by an indemnity with
+  room. This goes by the payments as they stand: ignoring the priorities can sometimes collect more
+  (NOTES.md, question 7).
+- **Circles.** An indemnity is marked as circular exactly when it's on a circle. Each listed circle
+  is made of the case's indemnities, the set-offs stay within their caps, and they leave no circle.
 
-Only tested, by examples, random cases and two slow models:
-- that a valid case is accepted, and gets an outcome without a crash
-- that shares, credits and shortfalls are the right size, and indemnities follow their priorities
-- that nothing is left uncollected while a liable company could pay
-- that every circular indemnity is reported
-- that the list of who pays whom agrees with each company's account
-- reading a case, and writing the report
+Only tested, by examples, random cases and two slow models. One model has unrounded shares. The
+other moves a cent at a time, so its amounts are small, and it has to match the whole outcome.
+- how much more than its own share each jointly liable company pays, and who gets an odd cent
+- that nobody is asked for more than their lowered share after high settlements, if all can pay or
+  if they're only severally liable
+- who goes first when money is short: the claimant before counsel, and indemnities by priority
+- which of two circles that share an indemnity is set off first
+- which reason a refusal gives
+- reading a case, and writing the report or the JSON. The proofs stop at the library's `Outcome`
 - speed: 100 companies with 1,000 indemnities take about a tenth of a second. The slowest shape
   that's known is one long line of indemnities, which takes 2 seconds for 200 companies and about
   a minute for 400
+
+Checked at run time, as a case is read or built: that each amount and percentage is in range, and
+that no name is blank or has control characters.
