@@ -204,6 +204,20 @@ test "a bill that's passed on doesn't jump ahead of a higher priority" {
   expect divide(case).indemnities_paid() == [10, 10, 20, 0, 30]
 }
 
+test "a long line of ever richer indemnitors is settled" {
+  var case = case_of([company("C0", 100)])
+  case.damages = 1_000_000_000_000
+  for i in 1..40 {
+    case.companies.push(company("C{i}", 0, means: Amount(2.pow(i - 1))))
+    case.promise("C{i}", covers: "C{i - 1}")
+  }
+
+  // Between them they can't cover the whole bill, so each pays all that it has.
+  costs = divide(case).costs()
+  expect costs[1..] == case.companies[1..].filter_map(company => company.means)
+  expect costs[0] == case.damages - costs[1..].sum()
+}
+
 test "nobody is repaid with money that the claimant is owed" {
   var case = case_of([settler("A", 50, 20), company("B", 50, means: 70)])
   case.promise("B", covers: "A")
