@@ -148,14 +148,22 @@ test "counsel goes short only when the liable and their indemnitors can't pay" (
   })
 }
 
-test "an indemnity isn't left unused while it's needed and could pay" (seed: u64) {
-  for_many_cases(seed, (case, outcome) => {
-    for terms in with_room(case, outcome) {
-      if could_pay_more(case, outcome, terms.indemnitor) {
-        expect outcome.accounts[case.position_of(terms.covers)].total_cost == 0
-      }
-    }
+fn leaves_no_indemnity_unused(case: Case, outcome: Outcome) -> Bool {
+  with_room(case, outcome).all(terms => {
+    not could_pay_more(case, outcome, terms.indemnitor)
+      or outcome.accounts[case.position_of(terms.covers)].total_cost == 0
   })
+}
+
+test "an indemnity isn't left unused while it's needed and could pay" (seed: u64) {
+  for_many_cases(seed, (case, outcome) => { expect leaves_no_indemnity_unused(case, outcome) })
+}
+
+// The proof that `divide` ends counts cents, so only this test's time limit says that it ends soon.
+test "many tiers of indemnitors are settled in full, and in good time" {
+  var rng = random.new(u64(each(0..20)))
+  case = samples.tiered_case(edit rng)
+  expect leaves_no_indemnity_unused(case, division.divide(case))
 }
 
 test "indemnities never lower what the claimant recovers" (seed: u64) {

@@ -91,3 +91,37 @@ pub fn case_below(edit rng: Rng, scale: Int) -> Case {
 
   sample
 }
+
+// Up to 50 companies in tiers, each covered by some in the next. Their means rise or fall steeply
+// from tier to tier, so money that's repaid can be passed on again and again.
+pub fn tiered_case(edit rng: Rng) -> Case {
+  count = 30 + rng.below(21)
+  width = 1 + rng.below(2)
+  is_rising = rng.below(3) > 0
+  var sample = Case {
+    damages: 100_000_000_000_000,
+    rules: Rules { liability: :several, settlement_credit: :fault_share },
+    companies: [Company { name: name_of(0), fault: 100 }],
+  }
+
+  for i in 1..count {
+    least = 2.pow(if is_rising { i } else { count - i })
+    means = Money.units(least + rng.below(least))
+    sample.companies.push(Company { name: name_of(i), fault: 0, means })
+    for covered in max(0, i - width)..i {
+      sample.indemnities.push(Indemnity {
+        indemnitor: name_of(i),
+        covers: name_of(covered),
+        priority: if rng.below(20) == 0 { rng.below(count) } else { i },
+      })
+    }
+  }
+
+  // Sometimes a small promise closes the tiers into a circle.
+  if rng.below(3) == 0 {
+    last = name_of(count - 1)
+    sample.indemnities.push(Indemnity { indemnitor: name_of(0), covers: last, priority: 0, cap: 5 })
+  }
+
+  sample
+}
