@@ -19,6 +19,12 @@ SPEC.md leaves these open. Each has the answer that the program gives today.
 7. **Should priorities give way so that the claimant collects more?** They don't. Say A and B are
    severally liable and have no money. X covers A and then B, but can only afford one, and Y covers
    A last. X pays for A, and B's share is uncollected, though Y could have paid for A and X for B.
+8. **May a very long chain bend the order of repayments?** It does, slightly. Reading the list again
+   after every payment can take twice as long for each company in a chain. So once an indemnity has
+   set off 1,000 further turns, it and those above it are settled in whole passes, each in priority
+   order. A cost that arises in one pass then waits for the next, and a lower priority may take an
+   indemnitor's last means first. It has taken a dozen companies to get there. The alternative is
+   to refuse such a case.
 
 ## Rules that must always hold
 1. Payments, settlement credits and the uncollected remainder equal the total, to the cent. That

@@ -50,7 +50,8 @@ Maker pays 200,000, Insurer 300,000 and Shop 540,000, and Carrier's settlement i
    unpaid is split by fault among the jointly liable, until it's paid or they have nothing left.
 4. The defense costs are collected in the same way, in the proportions of their own split.
 5. Indemnitors repay the companies that they cover. The highest-priority indemnity that can pay
-   anything pays all that it can, and then the list is read again from the top.
+   anything pays all that it can, and then the list is read again from the top. NOTES.md has one
+   exception, for very long chains (question 8).
 
 An indemnitor's money is shown as going through the company that it covers. So a company's payments
 can exceed its means, but only by what it receives.
@@ -106,8 +107,8 @@ other moves a cent at a time, so its amounts are small, and it has to match the 
 - which reason a refusal gives
 - reading a case, and writing the report or the JSON. The proofs stop at the library's `Outcome`
 - speed: 100 companies with 1,000 indemnities take about a tenth of a second. The slowest shape
-  that's known is one long line of indemnities, which takes 2 seconds for 200 companies and about
-  a minute for 400
+  that's known is one long line of indemnities, which takes a second for 400 companies and 6 seconds
+  for 800
 
 Checked at run time, as a case is read or built: that each amount and percentage is in range, and
 that no name is blank or has control characters.

@@ -161,7 +161,7 @@ pub fn Ledger.pay(edit self, due: [Money]) -> List<Money> {
     unpaid[i] -= amount
   }
 
-  while @take_turn(edit unpaid, :to_pay_a_bill) {
+  while @take_turn(edit unpaid, :to_pay_a_bill) is not none {
     decreases cents_of_room(@links)
 
     // Whoever still owes has no money of its own, so it's exhausted once its indemnitors are.
@@ -173,18 +173,30 @@ pub fn Ledger.pay(edit self, due: [Money]) -> List<Money> {
 
 // Has indemnitors repay the companies that they cover. What an indemnitor pays in one turn is its
 // own cost in the next, so it may be repaid too.
-pub fn Ledger.repay(edit self) {
+//
+// One turn can set off so many among the higher priorities that their number doubles with each
+// company in a line. So after `single_turns` of those, the indemnities that have been reached take
+// their turns together, which settles them in a number of turns that's at most quadratic.
+pub fn Ledger.repay(edit self, single_turns: Size = 1_000) {
   claim terminates
   claim @has_terms_of(old self)
   claim every i in 0..@purses.size { @paid_out(i) == (old self).paid_out(i) }
   claim @stays_exhausted(old self)
   claim @has_no_more_for(@purses.map(purse => purse.cost))
 
+  var reached: Size = 0, turns_left = single_turns
   loop {
     decreases cents_of_room(@links)
 
     var costs = @purses.map(purse => purse.cost)
-    if not @take_turn(edit costs, :to_be_repaid) { return }
+    together = if turns_left == 0 { reached } else { 0 }
+    open = @take_turn(edit costs, :to_be_repaid, together) else return
+    if open > reached {
+      reached = open
+      turns_left = single_turns
+    } else if turns_left > 0 {
+      turns_left -= 1
+    }
   }
 }
 
@@ -192,17 +204,27 @@ pub fn Ledger.repay(edit self) {
 type Purpose = to_pay_a_bill | to_be_repaid
 
 // Has the highest-priority indemnity that can pay any of what's wanted pay all that it can, in
-// chains with those above it. Takes that off `wanted`, and returns whether anything was paid.
-fn Ledger.take_turn(edit self, edit wanted: List<Money>, purpose: Purpose) -> Bool {
-  proved require wanted.size == @purses.size
+// chains with those above it. If it's among the first `together`, the rest of those follow it, in
+// priority order. Takes what's paid off `wanted`. Returns how many indemnities from the top were
+// open to the turn, or none if nothing was paid.
+fn Ledger.take_turn(
+  edit self,
+  edit wanted: List<Money>,
+  purpose: Purpose,
+  together: Size = 0,
+) -> Size? {
+  proved require wanted.size == @purses.size and together <= @links.size
   proved require every i, amount in wanted {
     0 <= amount and (purpose == :to_pay_a_bill or amount <= @purses[i].cost)
   }
 
   claim terminates
   claim @follows(old self, wanted, old wanted, purpose)
-  claim if result { cents_of_room(@links) < cents_of_room(old @links) }
-  claim if not result {
+  claim if result is some(count) {
+    count <= @links.size and cents_of_room(@links) < cents_of_room(old @links)
+  }
+
+  claim if result is none {
     self == old self and wanted == old wanted and @has_no_more_for(wanted)
   }
 
@@ -230,10 +252,10 @@ fn Ledger.take_turn(edit self, edit wanted: List<Money>, purpose: Purpose) -> Bo
     can_pay = spare.map(amount => amount > 0)
     chain = chains.find(@links[..open], is_wanting, can_pay) else {
       proof if not has_paid { dead_end_is_drained(self, wanted, is_wanting, can_pay) }
-      return has_paid
+      return if has_paid { open } else { none }
     }
 
-    open = 1 + (chain.steps.max() else panic("a chain has a link"))
+    open = max(together, 1 + (chain.steps.max() else panic("a chain has a link")))
     amount = min(min(wanted[chain.start], spare[chain.end]), chain.room(@links))
     wanted[chain.start] -= amount
     spare[chain.end] -= amount
