@@ -11,7 +11,8 @@ recover. NOTES.md lists the legal choices that it makes, so check those against 
     tmp/main --json examples/warehouse-fire.json    # the same outcome as JSON
 
 Give `-` to read standard input. It exits with 1 for a mistake in the case, 2 for a wrong option or
-a file that can't be read, and 3 if the output couldn't be written.
+a file that can't be read, and 3 if the output couldn't be written. If a pipe's reader has gone, it
+ends silently by SIGPIPE, as other commands do.
 
 ## A case
 ```json

@@ -1,27 +1,40 @@
-// The companies are covered in this order: 2 by 3, 1 by 2, 1 by 3, and 0 by 1. Company 0 has paid
-// 100, and company 3 has only 30. Returns what each link pays.
-fn repaid_at_a_fork(single_turns: Size) -> List<Money> {
-  purses: List<Purse> = [
-    Purse { limit: 100, cost: 100 },
-    Purse { limit: 100, cost: 0 },
-    Purse { limit: 100, cost: 0 },
-    Purse { limit: 30, cost: 0 },
-  ]
+// Company 1 repays 100 to company 0, and passes that on. Company 3 has only 30, which should go
+// first through company 2, and only then straight to company 1.
+const fork: List<Link> = [
+  Link { covered: 2, indemnitor: 3, cap: 100 },
+  Link { covered: 1, indemnitor: 2, cap: 20 },
+  Link { covered: 1, indemnitor: 3, cap: 100 },
+  Link { covered: 0, indemnitor: 1, cap: 100 },
+]
 
-  var ledger = Ledger(purses, [
-    Link { covered: 2, indemnitor: 3, cap: 100 },
-    Link { covered: 1, indemnitor: 2, cap: 20 },
-    Link { covered: 1, indemnitor: 3, cap: 100 },
-    Link { covered: 0, indemnitor: 1, cap: 100 },
-  ])
-
-  ledger.repay(single_turns)
-  ledger.links.map(link => link.paid)
+// Each of these takes a turn to repay company 1 a cent.
+fn one_cent_links(count: Size) -> List<Link> {
+  List.filled(count, Link { covered: 1, indemnitor: 4, cap: 0.01 })
 }
 
-test "once turns are taken together, a new cost waits for the end of the pass" {
-  expect repaid_at_a_fork(single_turns: 2) == [20, 20, 10, 100]
-  expect repaid_at_a_fork(single_turns: 0) == [0, 20, 30, 100]
+// What the fork's links pay, when these come ahead of them.
+fn repaid_at_the_fork(ahead: List<Link>) -> List<Money> {
+  purses: List<Purse> = [
+    Purse { limit: 200, cost: 200 },
+    Purse { limit: 200, cost: 0 },
+    Purse { limit: 200, cost: 0 },
+    Purse { limit: 30, cost: 0 },
+    Purse { limit: 200, cost: 0 },
+  ]
+
+  var ledger = Ledger(purses, ahead + fork)
+  ledger.repay()
+  ledger.links[ahead.size..].map(link => link.paid)
+}
+
+test "only after 1,000 turns does a new cost wait for the end of the pass" {
+  expect repaid_at_the_fork(one_cent_links(999)) == [20, 20, 10, 100]
+  expect repaid_at_the_fork(one_cent_links(1_000)) == [0, 20, 30, 100]
+}
+
+test "the turns that one indemnity sets off don't count against the next" {
+  ahead = one_cent_links(1_000) + [Link { covered: 0, indemnitor: 1, cap: 10 }]
+  expect repaid_at_the_fork(ahead) == [20, 20, 10, 100]
 }
 
 type Company = Int where 0 <= it < 6

@@ -74,6 +74,7 @@ test "each company's row adds up, and has its figures under the right headings" 
     rows = rows_under(report, "What each company really pays")
     expect rows[1..].map(row => row[0]) == outcome.accounts.map(account => Text(account.name))
     for i, account in outcome.accounts {
+      expect cases.Percentage.read(rows[i + 1][1].trim_suffix("%")) == account.fault
       var shown = Map<Text, Money>()
       for column in 2..rows[0].size { shown[rows[0][column]] = amount_in(rows[i + 1][column]) }
       expect shown["Own share"] == account.damages_share + account.defense_share
@@ -83,6 +84,35 @@ test "each company's row adds up, and has its figures under the right headings" 
         == shown["Pays in all"]
         == account.total_cost
     }
+  })
+}
+
+test "each settler is listed with what it paid, and then its credit" (seed: u64) {
+  for_many_reports(seed, (outcome, report) => {
+    settlers = outcome.accounts.filter(account => account.settlement is not none)
+    rows = rows_under(report, "Settlements")
+    expect rows.size == if settlers.is_empty() { 0 } else { settlers.size + 1 }
+    for i, account in settlers {
+      row = rows[i + 1]
+      expect row[0] == account.name and amount_in(row[1]) == account.settlement
+      expect amount_in(row[2]) == account.settlement_credit
+    }
+  })
+}
+
+test "each indemnity reads back with its terms, its mark and what it pays" (seed: u64) {
+  for_many_reports(seed, (outcome, report) => {
+    if outcome.indemnities.is_empty() { return }
+    expect outcome.indemnities == rows_under(report, "Indemnities")[1..].map(row => {
+      terms = cases.Indemnity {
+        indemnitor: row[0],
+        covers: row[1],
+        priority: row[3].to_int() else panic("{row[3]} isn't a priority"),
+        cap: if row[4] == "none" { none } else { amount_in(row[4]) },
+      }
+
+      division.IndemnityResult { terms, is_circular: row[2] == "yes", paid: amount_in(row[5]) }
+    })
   })
 }
 

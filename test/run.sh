@@ -11,3 +11,8 @@ code=0
 "$PROGRAM" missing.json 2> err || code=$?
 [ "$code" = 2 ]
 grep -q 'no such file or folder' err
+
+code=0
+"$PROGRAM" case.json > /dev/full 2> err || code=$?
+[ "$code" = 3 ]
+grep -q 'the output is incomplete' err
