@@ -2,7 +2,7 @@
 # Tries the built program, $PROGRAM, in an empty folder.
 set -eu
 
-examples=$(dirname "$0")/../examples
+examples=$(dirname "$0")/../../examples
 cp "$examples/warehouse-fire.json" case.json
 "$PROGRAM" case.json > report.txt
 diff "$examples/warehouse-fire.txt" report.txt

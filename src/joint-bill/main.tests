@@ -2,8 +2,8 @@
 import json
 import server/scenarios { CommandResult, run_command }
 
-const example: Str = embed "../examples/warehouse-fire.json"
-const report_text: Str = embed "../examples/warehouse-fire.txt"
+const example: Str = embed "../../examples/warehouse-fire.json"
+const report_text: Str = embed "../../examples/warehouse-fire.txt"
 
 fn with_tool(scene: fn()) {
   scenarios.run(main, autostart: false, files: [("case.json", example)], scene)
@@ -19,7 +19,7 @@ test "a case is read from a file or from standard input" with scenarios {
 test "--json prints the library's outcome" with scenarios {
   with_tool(() => {
     printed = run_command("--json case.json").stdout
-    expect json.decode<division.Outcome>(printed) == division.divide(cases.from_json(example))
+    expect json.decode<joint_bill.Outcome>(printed) == joint_bill.divide(cases.from_json(example))
   })
 }
 

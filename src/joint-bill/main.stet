@@ -4,9 +4,9 @@
 import cli
 import io
 import system
-import ./cases
-import ./division
-import ./report
+import joint_bill
+import joint_bill/cases
+import joint_bill/report
 
 // Divides a judgment and defense costs among the liable companies.
 data Options {
@@ -17,7 +17,7 @@ data Options {
 Options is cli.Cli { case as "CASE" }
 
 fn report_for(source: [u8], is_json: Bool) -> Text {
-  outcome = division.divide(cases.from_json(source))
+  outcome = joint_bill.divide(cases.from_json(source))
   if is_json { report.as_json(outcome) } else { report.as_text(outcome) }
 }
 
