@@ -6,9 +6,9 @@ priority order. It shows who pays whom, what each company really pays, and what 
 recover. NOTES.md lists the legal choices that it makes, so check those against your jurisdiction.
 
 ## Running it
-    stet build
-    tmp/main examples/warehouse-fire.json           # prints examples/warehouse-fire.txt
-    tmp/main --json examples/warehouse-fire.json    # the same outcome as JSON
+    stet build src/joint-bill/main.stet -o tmp/joint-bill
+    tmp/joint-bill examples/warehouse-fire.json           # prints examples/warehouse-fire.txt
+    tmp/joint-bill --json examples/warehouse-fire.json    # the same outcome as JSON
 
 Give `-` to read standard input. It exits with 1 for a mistake in the case, 2 for a wrong option or
 a file that can't be read, and 3 if the output couldn't be written. If a pipe's reader has gone, it
@@ -58,17 +58,22 @@ An indemnitor's money is shown as going through the company that it covers. So a
 can exceed its means, but only by what it receives.
 
 ## As a library
-Import src/cases and src/division. `cases.from_json` reads a case, or you can build one:
+In your project, run `stet add DIR law/joint_bill`, where DIR is this folder and `law` is any scope
+that you like. `cases.from_json` reads a case, or you can build one:
 ```stet
+import law/joint_bill
+import law/joint_bill/cases { Case, Company, Rules }
+
 case = Case {
   damages: 100,
   rules: Rules { liability: :several, settlement_credit: :fault_share },
   companies: [Company { name: "A", fault: 60, means: 20 }, Company { name: "B", fault: 40 }],
 }
 
-outcome = division.divide(case)  // This fails with a cases.Refusal if the case is inconsistent.
+outcome = joint_bill.divide(case)  // This fails with a cases.Refusal if the case is inconsistent.
 expect outcome.accounts[0].total_cost == 20 and outcome.uncollected_damages == 40
 ```
+joint_bill/report writes an outcome as text or JSON, and joint_bill/money has the types of amounts.
 
 ## What's proved, and what's tested
 `divide` is proved to give an outcome for every valid case, and to refuse every other. It never

@@ -1,6 +1,6 @@
 // Collects a bill from the companies, and passes what one can't pay on to the others.
 import ./ledger { Ledger }
-import ./money { Amount, Money }
+import ../money { Amount, Money }
 
 // The lists have an entry for each company.
 pub data Bill {

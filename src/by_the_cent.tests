@@ -1,8 +1,8 @@
 // A slow model of the whole division, which follows README.md and NOTES.md. It shares only its
 // types with the library. It lists every chain and circle, and moves money a cent at a time.
-import ./cases { Case, Company, Indemnity, Name }
-import ./division { Account, Circle, IndemnityResult, Outcome, Payment }
-import ./money { Money }
+import ../cases { Case, Company, Indemnity, Name }
+import ../joint_bill { Account, Circle, IndemnityResult, Outcome, Payment }
+import ../money { Money }
 
 // Rounds each part down, and then gives each odd cent to the part that's furthest below exact.
 fn apportion(cents: Int, weights: [Int]) -> List<Int> {

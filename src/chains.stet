@@ -1,5 +1,5 @@
 // Finds chains of indemnities, in which each link's indemnitor is covered by the next link.
-import ./money { Money }
+import ../money { Money }
 
 // An indemnity between two companies, which are known by their position in the case.
 pub data Link { covered: Size, indemnitor: Size, cap: Money, paid: Money = 0 }

@@ -3,7 +3,7 @@
 part proofs/ranks, proofs/reach
 
 import ./chains { Link }
-import ./money { Money }
+import ../money { Money }
 
 pub data SetOff {
   steps: List<Size>,  // the positions of the circle's links, each covering the one before it

@@ -1,4 +1,4 @@
-import ./money { unlimited }
+import ../money { unlimited }
 
 fn link(covered: Size, indemnitor: Size, cap: Money = unlimited) -> Link {
   Link { covered, indemnitor, cap }

@@ -1,9 +1,9 @@
-// What `division.divide` guarantees, in terms of the case and the outcome alone. These are only for
-// claims, and call none of the code that works the outcome out.
-import ./cases { Case, Company, Indemnity, Liability, Name, all_fault }
+// What `joint_bill.divide` guarantees, in terms of the case and the outcome alone. These are only
+// for claims, and call none of the code that works the outcome out.
+import ../cases { Case, Company, Indemnity, Liability, Name, all_fault }
 import ./circles { SetOff }
-import ./division { Account, Circle, IndemnityResult, Outcome, Payee, Payment }
-import ./money { Money, is_in_proportion }
+import ../joint_bill { Account, Circle, IndemnityResult, Outcome, Payee, Payment }
+import ../money { Money, is_in_proportion }
 
 pub spec fn received(payments: [Payment], payee: Payee) -> Money {
   payments.sum(payment => if payment.to == payee { payment.amount } else { Money(0) })

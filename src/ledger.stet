@@ -4,7 +4,7 @@ part proofs/bounds, proofs/exhaustion
 
 import ./chains { Chain, Link }
 import ./circles { Ranking }
-import ./money { Money }
+import ../money { Money }
 
 pub data Purse {
   limit: Money,  // the most that the company can be out of pocket

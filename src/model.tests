@@ -1,9 +1,9 @@
 // Compares the library with two slow models, which share none of its code.
 import random
 import ./by_the_cent
-import ./cases { Case, Company, Fault, Indemnity, Rules }
-import ./division
-import ./money { Money }
+import ../cases { Case, Company, Fault, Indemnity, Rules }
+import ../joint_bill
+import ../money { Money }
 import ./samples
 
 // What each company pays the claimant when there are no indemnities, in unrounded dollars. Everyone
@@ -49,7 +49,7 @@ test "shares are within rounding of the exact ones" (seed: u64) {
   var rng = random.new(seed)
   for _ in 0..40 {
     case = Case { ..samples.case(edit rng), indemnities: [] }
-    accounts = division.divide(case).accounts
+    accounts = joint_bill.divide(case).accounts
     for i, exact in exact_payments(case) {
       // Each split can be a cent out for each company.
       expect (F64(accounts[i].to_claimant) - exact).abs() <= 0.01 * F64(accounts.size)
@@ -62,7 +62,7 @@ test "the whole outcome is the one that moving a cent at a time gives" (seed: u6
   for _ in 0..40 {
     scale = [10, 40, 200][rng.below(3)]
     case = samples.case_below(edit rng, scale)
-    expect division.divide(case) == by_the_cent.divide(case)
+    expect joint_bill.divide(case) == by_the_cent.divide(case)
   }
 }
 
@@ -90,6 +90,6 @@ test "indemnities move money as they would a cent at a time" (seed: u64) {
       }),
     }
 
-    expect division.divide(case) == by_the_cent.divide(case)
+    expect joint_bill.divide(case) == by_the_cent.divide(case)
   }
 }

@@ -1,15 +1,15 @@
 // Tries the rules in NOTES.md on random cases, going by the payments that a user is shown.
 import random
-import ./cases { Case, Company, Indemnity, Name }
-import ./division { Circle, Outcome, Payment }
-import ./money { Money }
+import ../cases { Case, Company, Indemnity, Name }
+import ../joint_bill { Circle, Outcome, Payment }
+import ../money { Money }
 import ./samples
 
 fn for_many_cases(seed: u64, try_rule: fn(Case, Outcome)) {
   var rng = random.new(seed)
   for _ in 0..40 {
     case = samples.case(edit rng)
-    try_rule(case, division.divide(case))
+    try_rule(case, joint_bill.divide(case))
   }
 }
 
@@ -163,12 +163,12 @@ test "an indemnity isn't left unused while it's needed and could pay" (seed: u64
 test "many tiers of indemnitors are settled in full, and in good time" {
   var rng = random.new(u64(each(0..20)))
   case = samples.tiered_case(edit rng)
-  expect leaves_no_indemnity_unused(case, division.divide(case))
+  expect leaves_no_indemnity_unused(case, joint_bill.divide(case))
 }
 
 test "indemnities never lower what the claimant recovers" (seed: u64) {
   for_many_cases(seed, (case, outcome) => {
-    without = division.divide(Case { ..case, indemnities: [] })
+    without = joint_bill.divide(Case { ..case, indemnities: [] })
     expect outcome.uncollected_damages <= without.uncollected_damages
   })
 }

@@ -1,7 +1,7 @@
 // Random valid cases. Amounts are often a few cents or dollars, so that caps and means bind.
 import random { Rng }
-import ./cases { Case, Company, Fault, Indemnity, Liability, Name, Percentage, Rules }
-import ./money { Amount, Money }
+import ../cases { Case, Company, Fault, Indemnity, Liability, Name, Percentage, Rules }
+import ../money { Amount, Money }
 
 pub fn name_of(position: Int) -> Name { "C{position}" }
 

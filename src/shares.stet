@@ -1,8 +1,8 @@
 // Applies a case's sharing rules, to say what each company is asked for.
 import ./bills { Bill }
-import ./cases { Case, Company, Liability, all_fault }
+import ../cases { Case, Company, Liability, all_fault }
 import ./guarantees { cents_after_credits, is_severally_liable }
-import ./money { Money, is_in_proportion }
+import ../money { Money, is_in_proportion }
 
 // Whether a company has to make up what others don't pay.
 fn is_jointly_liable(company: Company, liability: Liability) -> Bool {

@@ -2,7 +2,7 @@
 # Adds the library to another project, as a user would, and divides a case there.
 set -eu
 
-library=$(cd "$(dirname "$0")/.." && pwd)
+library=$PWD
 work=$(mktemp -d)
 trap 'rm -rf "$work"' EXIT
 
@@ -12,7 +12,8 @@ cd user
 stet add "$library" law/joint_bill
 
 cat > src/main.stet <<'END'
-import law/joint_bill { Case, Company, Rules }
+import law/joint_bill
+import law/joint_bill/cases { Case, Company, Rules }
 
 fn main() {
   case = Case {

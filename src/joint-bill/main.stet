@@ -3,8 +3,8 @@
 // Reads a case, and prints how its bill is shared.
 import cli
 import io
-import system
 import joint_bill
+import system
 import joint_bill/cases
 import joint_bill/report
 

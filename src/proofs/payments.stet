@@ -1,5 +1,5 @@
 // Why the accounts, the indemnities and the list of who pays whom agree.
-part of division
+part of joint_bill
 
 spec fn is_link_for(link: Link, case: Case, terms: Indemnity) -> Bool {
   link.covered < case.companies.size

@@ -1,5 +1,5 @@
 // Why the circles that are found among the links are those among the case's indemnities.
-part of division
+part of joint_bill
 
 proof fn links_lead_where_bills_pass(links: [Link], case: Case, indemnities: [Indemnity]) {
   require case.has_distinct_names() and are_links_for(links, case, indemnities)

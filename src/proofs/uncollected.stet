@@ -1,5 +1,5 @@
 // Why a company that's exhausted in the ledger couldn't pay more, going by the outcome alone.
-part of division
+part of joint_bill
 
 proof fn exhausted_companies_cannot_pay(
   outcome: Outcome,

@@ -1,8 +1,10 @@
 #!/bin/sh
-# Tries the built program, $PROGRAM, in an empty folder.
+# Tries the built command in an empty folder.
 set -eu
 
-examples=$(dirname "$0")/../../examples
+examples=$PWD/examples
+. test/support/command.sh
+
 cp "$examples/warehouse-fire.json" case.json
 "$PROGRAM" case.json > report.txt
 diff "$examples/warehouse-fire.txt" report.txt

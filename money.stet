@@ -1,4 +1,5 @@
 // Exact amounts of money, and ways to divide them without losing a cent.
+pub module
 
 pub type Money = Decimal(2)
 
@@ -8,11 +9,11 @@ pub const max_amount: Money = 1_000_000_000_000_000
 pub type Amount = Money where 0 <= it <= max_amount
 
 // Stands for no limit at all. It's more than any case can ask anyone to pay.
-pub const unlimited: Money = 2 * max_amount
+internal const unlimited: Money = 2 * max_amount
 
 pub fn figure(amount: Money) -> Text { amount.text().with_commas() }
 
-pub fn plus(amounts: [Money], others: [Money]) -> List<Money> {
+internal fn plus(amounts: [Money], others: [Money]) -> List<Money> {
   require amounts.size == others.size
   claim result.size == amounts.size and result.sum() == amounts.sum() + others.sum()
   claim every i, amount in result { amount == amounts[i] + others[i] }
@@ -20,7 +21,7 @@ pub fn plus(amounts: [Money], others: [Money]) -> List<Money> {
   List.filled_by(amounts.size, i => amounts[i] + others[i])
 }
 
-pub fn minus(amounts: [Money], others: [Money]) -> List<Money> {
+internal fn minus(amounts: [Money], others: [Money]) -> List<Money> {
   require amounts.size == others.size
   claim result.size == amounts.size and result.sum() == amounts.sum() - others.sum()
   claim every i, amount in result { amount == amounts[i] - others[i] }
@@ -29,14 +30,14 @@ pub fn minus(amounts: [Money], others: [Money]) -> List<Money> {
 }
 
 // The part is less than a cent from `weight / whole` of the amount.
-pub spec fn is_in_proportion(part: Money, amount: Money, weight: Int, whole: Int) -> Bool {
+internal spec fn is_in_proportion(part: Money, amount: Money, weight: Int, whole: Int) -> Bool {
   opaque
   if amount == 0 { part == 0 } else { -whole < part.units * whole - amount.units * weight < whole }
 }
 
 // Divides an amount in proportion to the weights. Odd cents go to the parts that rounding cut the
 // most, and then to the earliest.
-pub fn split(amount: Amount, weights: [Int]) -> List<Money> {
+internal fn split(amount: Amount, weights: [Int]) -> List<Money> {
   proved require weights.all(weight => weight >= 0) and (amount == 0 or weights.sum() > 0)
   claim never panics
   claim result.size == weights.size and result.sum() == amount
@@ -48,7 +49,7 @@ pub fn split(amount: Amount, weights: [Int]) -> List<Money> {
 }
 
 // Shrinks the amounts in proportion, if that's needed to keep their total within the limit.
-pub fn scale_down(amounts: [Money], limit: Amount) -> List<Money> {
+internal fn scale_down(amounts: [Money], limit: Amount) -> List<Money> {
   proved require amounts.all(amount => amount >= 0) and amounts.sum() <= max_amount
   claim never panics
   claim result.size == amounts.size and result.sum() == min(amounts.sum(), limit)

@@ -1,7 +1,7 @@
 import random
-import ./division { Circle }
+import ./joint_bill { Circle }
 import ./money { Money }
-import ./samples
+import ./src/samples
 
 const nothing_owed = Outcome {
   total: 0,
@@ -50,7 +50,7 @@ fn amount_in(cell: Str) -> Money {
 fn for_many_reports(seed: u64, try_report: fn(Outcome, Str)) {
   var rng = random.new(seed)
   for _ in 0..5 {
-    outcome = division.divide(samples.case(edit rng))
+    outcome = joint_bill.divide(samples.case(edit rng))
     try_report(outcome, as_text(outcome))
   }
 }
@@ -64,7 +64,7 @@ test "who pays whom reads back as the outcome's payments" (seed: u64) {
         else => :company(row[1])
       }
 
-      division.Payment { from: row[0], to, amount: amount_in(row[2]) }
+      joint_bill.Payment { from: row[0], to, amount: amount_in(row[2]) }
     })
   })
 }
@@ -111,7 +111,7 @@ test "each indemnity reads back with its terms, its mark and what it pays" (seed
         cap: if row[4] == "none" { none } else { amount_in(row[4]) },
       }
 
-      division.IndemnityResult { terms, is_circular: row[2] == "yes", paid: amount_in(row[5]) }
+      joint_bill.IndemnityResult { terms, is_circular: row[2] == "yes", paid: amount_in(row[5]) }
     })
   })
 }

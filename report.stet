@@ -1,8 +1,10 @@
 // Writes an outcome for people to read, or as JSON.
+pub module
+
 import json
 import unicode { Align }
 import ./cases
-import ./division { Outcome, Payee }
+import ./joint_bill { Outcome, Payee }
 import ./money { figure }
 
 pub fn as_json(outcome: Outcome) -> Text { "{json.pretty(json.encode(outcome))}\n" }

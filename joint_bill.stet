@@ -1,15 +1,17 @@
 // The library's entry point: `divide` takes a case, and works out who pays whom.
-part proofs/payments, proofs/reported_circles, proofs/uncollected
+pub module
+
+part src/proofs/payments, src/proofs/reported_circles, src/proofs/uncollected
 
 import json { Json }
-import ./bills { Bill }
+import ./src/bills { Bill }
 import ./cases { Case, Company, Fault, Indemnity, Name }
-import ./chains { Link }
-import ./circles { Ranking, SetOff, leads, leads_within }
-import ./guarantees { could_pay_more, paid, paid_to, passes, passes_within, received }
-import ./ledger { Ledger, Purse, nothing_exceeds_the_total, paid_by, received_by }
+import ./src/chains { Link }
+import ./src/circles { Ranking, SetOff, leads, leads_within }
+import ./src/guarantees { could_pay_more, paid, paid_to, passes, passes_within, received }
+import ./src/ledger { Ledger, Purse, nothing_exceeds_the_total, paid_by, received_by }
 import ./money { Money }
-import ./shares { Judgment }
+import ./src/shares { Judgment }
 
 // What the case means for one company.
 pub data Account {
@@ -51,7 +53,7 @@ pub data Outcome {
 Outcome is Json
 
 // Fails with a cases.Refusal if the parts of the case don't fit together.
-pub fn divide(case: Case) -> Outcome {
+pub fn divide(case: Case) -> Outcome fails cases.Refusal {
   // Every valid case gets an outcome, and every other is refused.
   claim terminates
   claim never panics

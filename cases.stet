@@ -1,4 +1,6 @@
 // A case as a lawyer enters it, and the reasons for which one is refused.
+pub module
+
 import json { Json }
 import unicode
 import ./money { Amount, Money }
@@ -69,7 +71,7 @@ pub spec fn Case.has_company(self, name: Str) -> Bool {
 }
 
 // Fails with a Refusal if no company has this name.
-pub fn Case.position_of(self, name: Str) -> Size {
+pub fn Case.position_of(self, name: Str) -> Size fails Refusal {
   claim succeeds == @has_company(name)
   claim if succeeds { result < @companies.size and @companies[result].name == name }
 
@@ -124,7 +126,7 @@ pub fn percent_text(percentage: Percentage) -> Text {
 }
 
 // An unknown field is refused, since a misspelled one would silently change who pays.
-pub fn from_json(source: [u8]) -> Case { json.decode_strict<Case>(source) }
+pub fn from_json(source: [u8]) -> Case fails json.Error { json.decode_strict<Case>(source) }
 
 pub spec fn Case.is_valid(self) -> Bool {
   @has_distinct_name_keys() and @has_consistent_amounts() and every indemnity in @indemnities {
@@ -155,7 +157,7 @@ pub spec fn Case.has_consistent_amounts(self) -> Bool {
 }
 
 // Fails with a Refusal if the companies and the amounts don't fit together.
-pub fn Case.validate(self) {
+pub fn Case.validate(self) fails Refusal {
   claim succeeds == (@has_distinct_name_keys() and @has_consistent_amounts())
   claim if succeeds { @has_distinct_names() }
 

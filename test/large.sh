@@ -2,6 +2,7 @@
 # Runs the largest amounts through 200 companies, with a cent each, that indemnify each other in a
 # line. If money moved along it a cent at a time, this would never finish.
 set -eu
+. test/support/command.sh
 
 # Prints the case. $1 is put after its last indemnity.
 line_of_companies() {
