@@ -12,9 +12,14 @@ SPEC.md leaves these open. Each has the answer that the program gives today.
    what was really paid can't be entered.
 4. **Who comes first when money is short?** The claimant, then defense counsel, then companies that
    want to be repaid. So a low-priority indemnity that pays the claimant can use up means that a
-   high-priority one would have repaid a company with.
+   high-priority one would have repaid a company with. That's so even if others would have paid the
+   claimant in full. Likewise, every company's own share is covered before anyone's part of a
+   shortfall. The alternative is to keep an indemnitor's means for its higher priorities.
 5. **What does a circle of indemnities do?** Its promises are set off against each other, up to the
-   smallest cap. What's left of the larger caps still applies.
+   smallest cap. What's left of the larger caps still applies. Means play no part in that, so a
+   worthless promise cancels a good one. If a rich parent covers a subsidiary that has no money, the
+   claimant is paid in full. If the subsidiary also covers the parent, and neither has a cap, the
+   claimant gets nothing. The alternative is to set off only after the claimant and counsel are paid.
 6. **Does a company that settled share the defense costs?** Not unless the case says that it does.
 7. **Should priorities give way so that the claimant collects more?** They don't. Say A and B are
    severally liable and have no money. X covers A and then B, but can only afford one, and Y covers
@@ -36,7 +41,7 @@ SPEC.md leaves these open. Each has the answer that the program gives today.
 6. A company that settled pays the claimant nothing more, and one that's only severally liable pays
    the claimant no more than its fault share.
 7. Nothing is called uncollected while a company that's liable for it could still pay, from its
-   own means or through indemnities that have room under their caps.
+   own means or through indemnities that have room under what set-offs leave of their caps.
 
 ## Other rules
 - Odd cents go to the shares that rounding cut the most, and then to the company listed first. Each
@@ -46,6 +51,12 @@ SPEC.md leaves these open. Each has the answer that the program gives today.
 - A case is refused if it has an unknown field, a fraction of a cent, two names that differ only in
   capitals or outer spaces, or defense costs that nobody shares. An indemnity has to spell its
   companies' names exactly.
+- Names that only look alike, as with an invisible character, are different companies. The text
+  report doesn't tell a company named "the claimant" or "defense counsel" from those, as the JSON
+  does.
+- A settlement of 0 releases the company. For one that hasn't settled, leave the field out.
+- A company with no fault pays no defense costs that are split by fault, even if it's said to share
+  them.
 - Dollar for dollar, settlements above the settlers' shares lower everyone else's share in
   proportion. Settlements below them leave a shortfall, which only the jointly liable make up.
 - Settlements that total more than the damages are credited in proportion, up to the damages.

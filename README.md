@@ -95,11 +95,11 @@ These are proved of every outcome. src/guarantees.stet has the exact statements.
   that doesn't share the defense costs pays counsel nothing. One that's only severally liable pays
   neither of them more than its own share. Any of these may still pay under an indemnity.
 - **What's uncollected.** A company *could pay more* if it has money left, or a chain of indemnities
-  with room under their caps leads to a company that has. Such a company has paid its own share of
-  each bill that it's liable for, after any gain from high settlements. If it's jointly liable, none
-  of that bill is uncollected. Nor is anyone left out of pocket whom it covers by an indemnity with
-  room. This goes by the payments as they stand: ignoring the priorities can sometimes collect more
-  (NOTES.md, question 7).
+  with room under their caps, less what was set off, leads to a company that has. Such a company has
+  paid its own share of each bill that it's liable for, after any gain from high settlements and
+  rounded down. If it's jointly liable, none of that bill is uncollected. Nor is anyone left out of
+  pocket whom it covers by an indemnity with room. This goes by the payments as they stand: ignoring
+  the set-offs or the priorities can sometimes collect more (NOTES.md, questions 5 and 7).
 - **Circles.** An indemnity is marked as circular exactly when it's on a circle. Each listed circle
   is made of the case's indemnities, the set-offs stay within their caps, and they leave no circle.
 

@@ -298,6 +298,46 @@ test "a company keeps its first claim on an indemnitor, even if the claimant goe
   expect divide(case).indemnities_paid() == [50, 0, 0] and divide(case).uncollected_damages == 50
 }
 
+test "a promise from a company with no money still cancels the one that covers it" {
+  var case = case_of([company("Sub", 100, means: 0), company("Parent", 0)])
+  case.promise("Parent", covers: "Sub")
+  expect divide(case).uncollected_damages == 0
+
+  case.promise("Sub", covers: "Parent")
+  expect divide(case).uncollected_damages == 100
+}
+
+test "a lower priority that pays a share goes first, even if the claimant would be paid anyway" {
+  var case = case_of([
+    company("A", 40),
+    company("B", 40, means: 0),
+    company("C", 20),
+    company("X", 0, means: 40),
+  ])
+
+  case.promise("X", covers: "A")
+  case.promise("X", covers: "B")
+  expect divide(case).indemnities_paid() == [0, 40] and divide(case).costs() == [40, 0, 20, 40]
+}
+
+test "a lower priority that pays an own share goes ahead of one that pays a shortfall" {
+  var case = case_of([
+    company("A", 30, means: 0),
+    company("B", 30, means: 0),
+    company("C", 40, means: 0),
+    company("X", 0, means: 60),
+  ])
+
+  case.promise("X", covers: "A")
+  case.promise("X", covers: "B")
+  expect divide(case).indemnities_paid() == [30, 30]
+}
+
+test "a settlement of zero is a release" {
+  outcome = divide(case_of([settler("A", 60, 0), company("B", 40)]))
+  expect outcome.to_claimant() == [0, 100]
+}
+
 test "a circle with nothing to set off is marked, but isn't listed" {
   var case = case_of([company("A", 50), company("B", 50)])
   case.promise("A", covers: "B", cap: 0)
