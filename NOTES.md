@@ -19,7 +19,8 @@ SPEC.md leaves these open. Each has the answer that the program gives today.
    smallest cap. What's left of the larger caps still applies. Means play no part in that, so a
    worthless promise cancels a good one. If a rich parent covers a subsidiary that has no money, the
    claimant is paid in full. If the subsidiary also covers the parent, and neither has a cap, the
-   claimant gets nothing. The alternative is to set off only after the claimant and counsel are paid.
+   claimant gets nothing. The alternative is to set off only after the claimant and counsel are
+   paid.
 6. **Does a company that settled share the defense costs?** Not unless the case says that it does.
 7. **Should priorities give way so that the claimant collects more?** They don't. Say A and B are
    severally liable and have no money. X covers A and then B, but can only afford one, and Y covers
@@ -28,8 +29,8 @@ SPEC.md leaves these open. Each has the answer that the program gives today.
    after every payment can take twice as long for each company in a chain. So once an indemnity has
    set off 1,000 further turns, it and those above it are settled in whole passes, each in priority
    order. A cost that arises in one pass then waits for the next, and a lower priority may take an
-   indemnitor's last means first. It has taken a dozen companies to get there. The alternative is
-   to refuse such a case.
+   indemnitor's last means first. In trials it took a chain of a dozen companies, or a thousand
+   indemnities, to get there. The alternative is to refuse such a case.
 
 ## Rules that must always hold
 1. Payments, settlement credits and the uncollected remainder equal the total, to the cent. That
