@@ -160,8 +160,8 @@ test "an indemnity isn't left unused while it's needed and could pay" (seed: u64
 }
 
 // The proof that `divide` ends counts cents, so only this test's time limit says that it ends soon.
-test "many tiers of indemnitors are settled in full, and in good time" {
-  var rng = random.new(u64(each(0..20)))
+test "many tiers of indemnitors are settled in full, and in good time" (seed: u64) {
+  var rng = random.new(seed)
   case = samples.tiered_case(edit rng)
   expect leaves_no_indemnity_unused(case, joint_bill.divide(case))
 }
