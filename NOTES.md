@@ -1,36 +1,7 @@
 # Notes
 
 ## Open questions
-SPEC.md leaves these open. Each has the answer that the program gives today.
-
-1. **Which sharing rules?** Liability is joint and several, several, or joint only from a threshold
-   of fault. A settlement is credited dollar for dollar, or as the settler's fault share.
-2. **What if the claimant is partly at fault?** That isn't modeled. The damages are what the
-   companies owe together, and their percentages have to total 100.
-3. **Does an indemnity cover a share that the covered company can't pay?** Yes. A share is only
-   uncollectible once its company's indemnitors have paid what they can. A promise that only repays
-   what was really paid can't be entered.
-4. **Who comes first when money is short?** The claimant, then defense counsel, then companies that
-   want to be repaid. So a low-priority indemnity that pays the claimant can use up means that a
-   high-priority one would have repaid a company with. That's so even if others would have paid the
-   claimant in full. Likewise, every company's own share is covered before anyone's part of a
-   shortfall. The alternative is to keep an indemnitor's means for its higher priorities.
-5. **What does a circle of indemnities do?** Its promises are set off against each other, up to the
-   smallest cap. What's left of the larger caps still applies. Means play no part in that, so a
-   worthless promise cancels a good one. If a rich parent covers a subsidiary that has no money, the
-   claimant is paid in full. If the subsidiary also covers the parent, and neither has a cap, the
-   claimant gets nothing. The alternative is to set off only after the claimant and counsel are
-   paid.
-6. **Does a company that settled share the defense costs?** Not unless the case says that it does.
-7. **Should priorities give way so that the claimant collects more?** They don't. Say A and B are
-   severally liable and have no money. X covers A and then B, but can only afford one, and Y covers
-   A last. X pays for A, and B's share is uncollected, though Y could have paid for A and X for B.
-8. **May a very long chain bend the order of repayments?** It does, slightly. Reading the list again
-   after every payment can take twice as long for each company in a chain. So once an indemnity has
-   set off 1,000 further turns, it and those above it are settled in whole passes, each in priority
-   order. A cost that arises in one pass then waits for the next, and a lower priority may take an
-   indemnitor's last means first. In trials it took a chain of a dozen companies, or a thousand
-   indemnities, to get there. The alternative is to refuse such a case.
+None.
 
 ## Rules that must always hold
 1. Payments, settlement credits and the uncollected remainder equal the total, to the cent. That
@@ -45,6 +16,25 @@ SPEC.md leaves these open. Each has the answer that the program gives today.
    own means or through indemnities that have room under what set-offs leave of their caps.
 
 ## Other rules
+- Liability is joint and several, several, or joint only from a threshold of fault. A settlement is
+  credited dollar for dollar, or as the settler's fault share.
+- The claimant's own fault isn't modeled. The damages are what the companies owe together, and their
+  percentages have to total 100.
+- An indemnity covers a share that the covered company can't pay, so a share is only uncollectible
+  once its indemnitors have paid what they can. A promise that only repays what was really paid
+  can't be entered.
+- When money is short, the claimant comes first, then defense counsel, then companies that want to
+  be repaid. So a low-priority indemnity that pays the claimant can use up means that a
+  high-priority one would have repaid a company with, even if others would have paid the claimant in
+  full. Likewise, every company's own share is covered before anyone's part of a shortfall.
+- A company that settled doesn't share the defense costs, unless the case says that it does.
+- Priorities don't give way so that the claimant collects more. Say A and B are severally liable and
+  have no money. X covers A and then B, but can only afford one, and Y covers A last. X pays for A,
+  and B's share is uncollected, though Y could have paid for A and X for B.
+- A very long chain bends the order of repayments slightly. Once an indemnity has set off 1,000
+  further turns, it and those above it are settled in whole passes, each in priority order. A cost
+  that arises in one pass then waits for the next, and a lower priority may take an indemnitor's
+  last means first. It takes a chain of about a dozen companies, or a thousand indemnities.
 - Odd cents go to the shares that rounding cut the most, and then to the company listed first. Each
   round of redistribution rounds again.
 - The damages, defense costs and settlements may total at most 1,000,000,000,000,000, so that the
@@ -55,7 +45,8 @@ SPEC.md leaves these open. Each has the answer that the program gives today.
 - Names that only look alike, as with an invisible character, are different companies. The text
   report doesn't tell a company named "the claimant" or "defense counsel" from those, as the JSON
   does.
-- A settlement of 0 releases the company. For one that hasn't settled, leave the field out.
+- A settlement of 0 releases the company. Settlements, in the text report, ends with a warning for
+  each such company, in the case's order.
 - A company with no fault pays no defense costs that are split by fault, even if it's said to share
   them.
 - Dollar for dollar, settlements above the settlers' shares lower everyone else's share in

@@ -52,7 +52,7 @@ Maker pays 200,000, Insurer 300,000 and Shop 540,000, and Carrier's settlement i
 4. The defense costs are collected in the same way, in the proportions of their own split.
 5. Indemnitors repay the companies that they cover. The highest-priority indemnity that can pay
    anything pays all that it can, and then the list is read again from the top. NOTES.md has one
-   exception, for very long chains (question 8).
+   exception, for very long chains.
 
 An indemnitor's money is shown as going through the company that it covers. So a company's payments
 can exceed its means, but only by what it receives.
@@ -99,7 +99,7 @@ These are proved of every outcome. src/guarantees.stet has the exact statements.
   paid its own share of each bill that it's liable for, after any gain from high settlements and
   rounded down. If it's jointly liable, none of that bill is uncollected. Nor is anyone left out of
   pocket whom it covers by an indemnity with room. This goes by the payments as they stand: ignoring
-  the set-offs or the priorities can sometimes collect more (NOTES.md, questions 5 and 7).
+  the set-offs or the priorities can sometimes collect more (NOTES.md).
 - **Circles.** An indemnity is marked as circular exactly when it's on a circle. Each listed circle
   is made of the case's indemnities, the set-offs stay within their caps, and they leave no circle.
 
