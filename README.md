@@ -39,7 +39,7 @@ Maker pays 200,000, Insurer 300,000 and Shop 540,000, and Carrier's settlement i
 | `defense_split` | An optional rule: `"by_fault"`, which is the default, or `"equally"`. |
 | `fault` | A percentage, with up to four decimal places. They have to total 100. Enter an insurer or a parent as a company with 0. |
 | `means` | The most that the company can still pay, apart from its settlement. Leave it out if there's no limit. |
-| `settlement` | What it has already paid the claimant for a release. |
+| `settlement` | What it has already paid the claimant for a release. Leave it out if it hasn't settled: 0 releases it for nothing, and the text report warns of that. |
 | `shares_defense_costs` | `true` or `false`. By default, a company shares them if it's at fault and hasn't settled. |
 | `priority` | A lower number goes first, and ties go in the order that they're listed. |
 | `cap` | The most that the indemnity pays. Leave it out if there's no limit. |

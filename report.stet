@@ -71,7 +71,15 @@ fn settlements(outcome: Outcome) -> Text {
     rows.push([account.name, figure(settlement), figure(account.settlement_credit)])
   }
 
-  if rows.size == 1 { "" } else { section("Settlements", rows, 1) }
+  if rows.size == 1 { return "" }
+  var text = section("Settlements", rows, 1)
+  for account in outcome.accounts {
+    if account.settlement != 0 { continue }
+    text.add("  {account.name} is released for nothing. ")
+    text.add("If it hasn't settled, leave out its settlement.\n")
+  }
+
+  text
 }
 
 fn indemnities(outcome: Outcome) -> Text {

@@ -1,4 +1,5 @@
 import random
+import ./cases { Case, Company, Rules }
 import ./joint_bill { Circle }
 import ./money { Money }
 import ./src/samples
@@ -33,6 +34,29 @@ test "a circle is spelled out, back to where it starts" {
     "  A covers A: the promises have no caps, and cancel out entirely.",
     "  A covers B, which covers C, which covers A: 1,500.00 of each promise cancels out.",
   ]
+}
+
+test "a settlement of 0 is a release, and gets a warning" {
+  var case = Case {
+    damages: 1_000,
+    rules: Rules { liability: :joint_and_several, settlement_credit: :fault_share },
+    companies: [
+      Company { name: "Acme", fault: 35, settlement: 0 },
+      Company { name: "Shop", fault: 65 },
+    ],
+  }
+
+  outcome = joint_bill.divide(case)
+  expect outcome.accounts.map(account => account.total_cost) == [0, 650]
+  expect settlements(outcome).lines() == [
+    "Settlements",
+    "  Company  Already paid  Credit",
+    "  Acme             0.00  350.00",
+    "  Acme is released for nothing. If it hasn't settled, leave out its settlement.",
+  ]
+
+  case.companies[0].settlement = 0.01
+  expect not as_text(joint_bill.divide(case)).contains("released")
 }
 
 // The cells of each line under a title, or no lines if the report has no such section.
@@ -87,11 +111,16 @@ test "each company's row adds up, and has its figures under the right headings" 
   })
 }
 
-test "each settler is listed with what it paid, and then its credit" (seed: u64) {
+test "each settler is listed with what it paid and its credit, ahead of any warnings" (seed: u64) {
   for_many_reports(seed, (outcome, report) => {
     settlers = outcome.accounts.filter(account => account.settlement is not none)
+    warnings = settlers.filter(account => account.settlement == 0).map(account => {
+      "{account.name} is released for nothing. If it hasn't settled, leave out its settlement."
+    })
+
     rows = rows_under(report, "Settlements")
-    expect rows.size == if settlers.is_empty() { 0 } else { settlers.size + 1 }
+    expect rows.size == if settlers.is_empty() { 0 } else { 1 + settlers.size + warnings.size }
+    expect rows.last_items(warnings.size).map(row => row[0]) == warnings
     for i, account in settlers {
       row = rows[i + 1]
       expect row[0] == account.name and amount_in(row[1]) == account.settlement
