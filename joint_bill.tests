@@ -298,13 +298,20 @@ test "a company keeps its first claim on an indemnitor, even if the claimant goe
   expect divide(case).indemnities_paid() == [50, 0, 0] and divide(case).uncollected_damages == 50
 }
 
-test "a promise from a company with no money still cancels the one that covers it" {
+test "a promise in return doesn't leave the claimant unpaid" {
   var case = case_of([company("Sub", 100, means: 0), company("Parent", 0)])
+  case.damages = 1_000
   case.promise("Parent", covers: "Sub")
   expect divide(case).uncollected_damages == 0
 
   case.promise("Sub", covers: "Parent")
-  expect divide(case).uncollected_damages == 100
+  outcome = divide(case)
+  expect outcome.uncollected_damages == 0
+  expect outcome.circles == [Circle { companies: ["Parent", "Sub"], set_off: none }]
+  expect outcome.payments == [
+    Payment { from: "Sub", to: :claimant, amount: 1_000 },
+    Payment { from: "Parent", to: :company("Sub"), amount: 1_000 },
+  ]
 }
 
 test "a lower priority that pays a share goes first, even if the claimant would be paid anyway" {
