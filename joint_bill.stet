@@ -68,14 +68,14 @@ pub fn divide(case: Case) -> Outcome fails cases.Refusal {
   claim if succeeds { guarantees.shares_follow_fault(case, result.accounts) }
   claim if succeeds { guarantees.credits_follow_settlements(case, result.accounts) }
   claim if succeeds { guarantees.keeps_to_liability(case, result.accounts) }
+  claim if succeeds { guarantees.collects_all_damages(case, result) }
+  claim if succeeds { guarantees.collects_all_defense_costs(case, result) }
   claim if succeeds { guarantees.marks_circular_indemnities(case, result) }
 
   // These are one claim so that they all go by the same caps, which are what the circles leave.
   claim if succeeds {
     any set_offs: List<SetOff> {
       guarantees.lists_every_circle(result, set_offs)
-        and guarantees.collects_all_damages(case, result, set_offs)
-        and guarantees.collects_all_defense_costs(case, result, set_offs)
         and guarantees.uses_every_indemnity(case, result, set_offs)
     }
   }
@@ -120,11 +120,16 @@ pub fn divide(case: Case) -> Outcome fails cases.Refusal {
   proof creditors_get_what_accounts_show(outcome)
   proof payments_agree(outcome, case, ledger)
   proof every_circle_is_listed(outcome, case, ledger, set_offs)
-  proof exhausted_companies_cannot_pay(outcome, case, ledger, set_offs)
+  proof exhausted_companies_cannot_pay(
+    outcome,
+    case,
+    ledger,
+    guarantees.with_room(outcome.indemnities),
+  )
   proof no_indemnity_is_left_unused(outcome, case, ledger, set_offs)
   prove guarantees.unreleased_total(outcome.accounts) == judgment.unreleased_total(case)
-  prove guarantees.collects_all_damages(case, outcome, set_offs)
-  prove guarantees.collects_all_defense_costs(case, outcome, set_offs)
+  prove guarantees.collects_all_damages(case, outcome)
+  prove guarantees.collects_all_defense_costs(case, outcome)
   outcome
 }
 

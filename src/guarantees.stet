@@ -218,8 +218,15 @@ pub spec fn lists_every_circle(outcome: Outcome, set_offs: [SetOff]) -> Bool {
     and every terms in left { not passes(left, terms.indemnitor, terms.covers) }
 }
 
-// The indemnities that could pay more before they reach what's left of their caps.
-pub spec fn with_room(indemnities: [IndemnityResult], set_offs: [SetOff]) -> [Indemnity] {
+// The indemnities that could pay more before they reach the caps that were entered.
+pub spec fn with_room(indemnities: [IndemnityResult]) -> [Indemnity] {
+  indemnities
+    .filter(each => if each.terms.cap is some(cap) { each.paid < cap } else { true })
+    .map(each => each.terms)
+}
+
+// The indemnities that could pay more before they reach what the set-offs leave of their caps.
+pub spec fn with_room_to_repay(indemnities: [IndemnityResult], set_offs: [SetOff]) -> [Indemnity] {
   range_list(0, indemnities.size)
     .filter(i => {
       cap = cap_left(indemnities[i].terms, i, set_offs)
@@ -233,12 +240,11 @@ pub spec fn has_money_left(company: Company, payments: [Payment]) -> Bool {
   net_paid(payments, company.name) < means
 }
 
-// The company has money left, or a chain of indemnities with room leads to one that has.
-pub spec fn could_pay_more(name: Name, case: Case, outcome: Outcome, set_offs: [SetOff]) -> Bool {
+// The company has money left, or a chain of the usable indemnities leads to one that has.
+pub spec fn could_pay_more(name: Name, case: Case, outcome: Outcome, usable: [Indemnity]) -> Bool {
   opaque
   any payer in case.companies {
-    has_money_left(payer, outcome.payments)
-      and passes(with_room(outcome.indemnities, set_offs), name, payer.name)
+    has_money_left(payer, outcome.payments) and passes(usable, name, payer.name)
   }
 }
 
@@ -256,12 +262,13 @@ pub spec fn cents_after_credits(share: Money, unreleased: Money, owed: Money) ->
 
 // A company that could pay more has paid its own share of the damages. If it's jointly liable for
 // them, none are uncollected.
-pub spec fn collects_all_damages(case: Case, outcome: Outcome, set_offs: [SetOff]) -> Bool {
+pub spec fn collects_all_damages(case: Case, outcome: Outcome) -> Bool {
+  usable = with_room(outcome.indemnities)
   owed = case.damages - outcome.accounts.sum(account => account.settlement_credit)
   unreleased = unreleased_total(outcome.accounts)
   outcome.accounts.size == case.companies.size and every i, company in case.companies {
     account = outcome.accounts[i]
-    if company.settlement is none and could_pay_more(company.name, case, outcome, set_offs) {
+    if company.settlement is none and could_pay_more(company.name, case, outcome, usable) {
       account.to_claimant.units >= cents_after_credits(account.damages_share, unreleased, owed)
         and if company.fault > 0 and not is_severally_liable(company, case.rules.liability) {
           outcome.uncollected_damages == 0
@@ -271,10 +278,11 @@ pub spec fn collects_all_damages(case: Case, outcome: Outcome, set_offs: [SetOff
 }
 
 // The same goes for the defense costs.
-pub spec fn collects_all_defense_costs(case: Case, outcome: Outcome, set_offs: [SetOff]) -> Bool {
+pub spec fn collects_all_defense_costs(case: Case, outcome: Outcome) -> Bool {
+  usable = with_room(outcome.indemnities)
   outcome.accounts.size == case.companies.size and every i, company in case.companies {
     is_sharing = company.defense_weight(case.rules.defense_split) > 0
-    if could_pay_more(company.name, case, outcome, set_offs) {
+    if could_pay_more(company.name, case, outcome, usable) {
       outcome.accounts[i].to_counsel >= outcome.accounts[i].defense_share
         and if is_sharing and not is_severally_liable(company, case.rules.liability) {
           outcome.uncollected_defense_costs == 0
@@ -286,8 +294,9 @@ pub spec fn collects_all_defense_costs(case: Case, outcome: Outcome, set_offs: [
 // Nobody is left out of pocket while their indemnity has room and their indemnitor could pay more.
 pub spec fn uses_every_indemnity(case: Case, outcome: Outcome, set_offs: [SetOff]) -> Bool {
   opaque
-  every terms in with_room(outcome.indemnities, set_offs), account in outcome.accounts {
-    if account.name == terms.covers and could_pay_more(terms.indemnitor, case, outcome, set_offs) {
+  usable = with_room_to_repay(outcome.indemnities, set_offs)
+  every terms in usable, account in outcome.accounts {
+    if account.name == terms.covers and could_pay_more(terms.indemnitor, case, outcome, usable) {
       account.total_cost == 0
     }
   }

@@ -48,7 +48,14 @@ fn paid_along(outcome: Outcome, leg: (Name, Name)) -> Money {
   total_of(outcome, payment => payment.from == leg.0 and payment.to == :company(leg.1))
 }
 
-fn with_room(case: Case, outcome: Outcome) -> List<Indemnity> {
+// This goes by the caps that were entered, whatever was set off.
+fn with_room(outcome: Outcome) -> List<Indemnity> {
+  outcome.indemnities
+    .filter(each => if each.terms.cap is some(cap) { each.paid < cap } else { true })
+    .map(each => each.terms)
+}
+
+fn with_room_to_repay(case: Case, outcome: Outcome) -> List<Indemnity> {
   case.indemnities.filter(terms => {
     limit = promised(case, outcome, leg_of(terms)) else return true
     paid_along(outcome, leg_of(terms)) < limit
@@ -67,8 +74,8 @@ fn backers(name: Name, indemnities: [Indemnity]) -> Set<Name> {
   reached
 }
 
-fn could_pay_more(case: Case, outcome: Outcome, name: Name) -> Bool {
-  reached = backers(name, with_room(case, outcome))
+fn could_pay_more(case: Case, outcome: Outcome, name: Name, usable: [Indemnity]) -> Bool {
+  reached = backers(name, usable)
   case.companies.any(company => reached.has(company.name) and has_money_left(outcome, company))
 }
 
@@ -114,10 +121,14 @@ test "nobody pays another company more than it promised, less what was set off" 
 test "the claimant goes short only when the liable and their indemnitors can't pay" (seed: u64) {
   for_many_cases(seed, (case, outcome) => {
     if outcome.uncollected_damages == 0 { return }
+    usable = with_room(outcome)
     owed = case.damages - outcome.accounts.sum(account => account.settlement_credit)
     unreleased = outcome.accounts.filter(it => it.settlement is none).sum(it => it.damages_share)
     for i, company in case.companies {
-      if company.has_settled() or not could_pay_more(case, outcome, company.name) { continue }
+      if company.has_settled() or not could_pay_more(case, outcome, company.name, usable) {
+        continue
+      }
+
       expect company.fault == 0 or not is_joint(case, company)
 
       account = outcome.accounts[i]
@@ -139,7 +150,7 @@ test "counsel goes short only when the liable and their indemnitors can't pay" (
     for i, company in case.companies {
       account = outcome.accounts[i]
       if not is_joint(case, company) { expect account.to_counsel <= account.defense_share }
-      if not could_pay_more(case, outcome, company.name) { continue }
+      if not could_pay_more(case, outcome, company.name, with_room(outcome)) { continue }
       expect account.to_counsel >= account.defense_share
       if is_joint(case, company) and (account.defense_share > 0 or case.defense_weights()[i] > 0) {
         expect outcome.uncollected_defense_costs == 0
@@ -149,8 +160,9 @@ test "counsel goes short only when the liable and their indemnitors can't pay" (
 }
 
 fn leaves_no_indemnity_unused(case: Case, outcome: Outcome) -> Bool {
-  with_room(case, outcome).all(terms => {
-    not could_pay_more(case, outcome, terms.indemnitor)
+  usable = with_room_to_repay(case, outcome)
+  usable.all(terms => {
+    not could_pay_more(case, outcome, terms.indemnitor, usable)
       or outcome.accounts[case.position_of(terms.covers)].total_cost == 0
   })
 }

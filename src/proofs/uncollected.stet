@@ -5,16 +5,14 @@ proof fn exhausted_companies_cannot_pay(
   outcome: Outcome,
   case: Case,
   ledger: Ledger,
-  set_offs: [SetOff],
+  usable: [Indemnity],
 ) {
-  require outcome.shows(case, ledger) and outcome.shows_caps(ledger.links, set_offs)
+  require outcome.shows(case, ledger) and have_room(usable, case, ledger.links)
   require guarantees.keeps_to_means(case, outcome) and ledger.is_within(money.max_amount)
   claim every i, company in case.companies {
-    if ledger.is_exhausted(i) { not could_pay_more(company.name, case, outcome, set_offs) }
+    if ledger.is_exhausted(i) { not could_pay_more(company.name, case, outcome, usable) }
   }
 
-  usable = guarantees.with_room(outcome.indemnities, set_offs)
-  prove have_room(usable, case, ledger.links)
   prove every i, company in case.companies {
     if guarantees.has_money_left(company, outcome.payments) {
       ledger.purses[i].cost < ledger.purses[i].limit
@@ -101,6 +99,6 @@ proof fn no_indemnity_is_left_unused(
   require ledger.has_no_more_for(ledger.purses.map(purse => purse.cost))
   claim guarantees.uses_every_indemnity(case, outcome, set_offs)
 
-  exhausted_companies_cannot_pay(outcome, case, ledger, set_offs)
-  prove have_room(guarantees.with_room(outcome.indemnities, set_offs), case, ledger.links)
+  usable = guarantees.with_room_to_repay(outcome.indemnities, set_offs)
+  exhausted_companies_cannot_pay(outcome, case, ledger, usable)
 }
