@@ -7,13 +7,15 @@ None.
 1. Payments, settlement credits and the uncollected remainder equal the total, to the cent. That
    holds for the damages and for the defense costs separately.
 2. Nobody pays beyond their means.
-3. No indemnity pays beyond its cap.
+3. No indemnity pays beyond its cap, counting both what the set-offs leave and what they set off.
 4. Indemnities never create money: nobody gets back more than they paid.
 5. Circular indemnities are reported, and the calculation always ends.
 6. A company that settled pays the claimant nothing more, and one that's only severally liable pays
    the claimant no more than its fault share.
 7. Nothing is called uncollected while a company that's liable for it could still pay, from its
-   own means or through indemnities that have room under what set-offs leave of their caps.
+   own means or through indemnities that have room under their caps as they were entered.
+8. What was set off only ever pays the claimant or defense counsel. It never repays a company what
+   it paid from its own means.
 
 ## Other rules
 - Liability is joint and several, several, or joint only from a threshold of fault. A settlement is
@@ -62,7 +64,11 @@ None.
 - An indemnitor pays its own share of a bill before anyone else's.
 - A cost that passes along a chain of indemnities waits for the chain's lowest priority.
 - Uncapped promises around a circle cancel entirely, and an uncapped one outlasts a capped one.
-  Where circles share an indemnity, the one among the higher priorities is set off first.
+  That one loses nothing, so it pays nothing despite the set-off. Where circles share an indemnity,
+  the one among the higher priorities is set off first.
+- A promise in return can still cost the claimant something, since what's set off drops to the
+  bottom of the list. An insurer may then spend its last means on a company whose parent would have
+  paid first, and have none for another company that it covers.
 - A circle with nothing to set off, because a cap is zero or another circle used it up, isn't listed
   under Circular indemnities. Its indemnities are still marked as circular.
 - A company that makes up another's shortfall is shown no claim against it for contribution.

@@ -47,12 +47,22 @@ Maker pays 200,000, Insurer 300,000 and Shop 540,000, and Carrier's settlement i
 ## How the bill is divided
 1. Circular indemnities are reported, and set off against each other up to the smallest cap.
 2. The damages are split by fault, and settlements are credited.
-3. Each company pays its share from its own means, and then from its indemnitors'. What's still
-   unpaid is split by fault among the jointly liable, until it's paid or they have nothing left.
+3. Each company pays its share from its own means, and then from its indemnitors'. The parts of
+   promises that were set off are a last resort: they count as further indemnities, below all that
+   the set-offs leave, and in priority order among themselves. What's still unpaid is split by fault
+   among the jointly liable, who pay in the same way, until it's paid or they have nothing left.
 4. The defense costs are collected in the same way, in the proportions of their own split.
-5. Indemnitors repay the companies that they cover. The highest-priority indemnity that can pay
-   anything pays all that it can, and then the list is read again from the top. NOTES.md has one
-   exception, for very long chains.
+5. Indemnitors repay the companies that they cover, under what the set-offs leave. The
+   highest-priority indemnity that can pay anything pays all that it can, and then the list is read
+   again from the top. NOTES.md has one exception, for very long chains.
+
+**A promise that was set off never repays a company, even if it's from a solvent company on the same
+circle.** Say B covers A, C covers B and A covers C, with no caps. A owes 1,000 and has nothing, and
+B has 300. B pays its 300 and C the other 700, and C doesn't repay B, however rich it is. Cover that
+the set-offs leave, such as an insurer's, would repay B as it does any other cost.
+
+An indemnity's two parts are shown as one payment. In the outcome and the JSON, each indemnity's
+`paid_despite_set_off` is how much of its `paid` came from the part that was set off, or 0.
 
 An indemnitor's money is shown as going through the company that it covers. So a company's payments
 can exceed its means, but only by what it receives.

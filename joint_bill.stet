@@ -32,7 +32,12 @@ pub type Payee = claimant | defense_counsel | company(Name)
 
 pub data Payment { from: Name, to: Payee, amount: Money }
 
-pub data IndemnityResult { terms: Indemnity, is_circular: Bool, paid: Money }
+pub data IndemnityResult {
+  terms: Indemnity,
+  is_circular: Bool,
+  paid: Money,
+  paid_despite_set_off: Money = 0,  // how much of `paid` came from the part that was set off
+}
 
 // Indemnities that were set off against each other.
 pub data Circle {
@@ -82,13 +87,14 @@ pub fn divide(case: Case) -> Outcome fails cases.Refusal {
 
   case.validate()
   indemnities = case.indemnities.sorted_by(indemnity => indemnity.priority)
-  var links = indemnities.map(indemnity => link_for(case, indemnity))
-  is_circular = circles.on_circle(links, case.companies.size)
-  proof links_lead_where_bills_pass(links, case, indemnities)
-  set_offs = circles.set_off(edit links, case.companies.size)
-  spec standing = links
+  entered = indemnities.map(indemnity => link_for(case, indemnity))
+  is_circular = circles.on_circle(entered, case.companies.size)
+  proof links_lead_where_bills_pass(entered, case, indemnities)
+  var standing = copy entered
+  set_offs = circles.set_off(edit standing, case.companies.size)
+  last_resorts = circles.parts_set_off(entered, standing)
 
-  var ledger = Ledger(case.companies.map(purse_for), links)
+  var ledger = Ledger(case.companies.map(purse_for), standing, last_resorts)
   judgment = shares.judgment(case)
   defense = shares.defense(case)
 
@@ -179,16 +185,23 @@ fn accounts_for(
   })
 }
 
+// The links are what's left of each indemnity, and then the part of each that was set off.
 fn results_for(
   indemnities: [Indemnity],
   is_circular: [Bool],
   links: [Link],
 ) -> List<IndemnityResult> {
-  proved require indemnities.size == is_circular.size == links.size
+  proved require indemnities.size == is_circular.size and links.size == 2 * indemnities.size
   claim never panics
 
   List.filled_by(indemnities.size, i => {
-    IndemnityResult { terms: indemnities[i], is_circular: is_circular[i], paid: links[i].paid }
+    paid_despite_set_off = links[indemnities.size + i].paid
+    IndemnityResult {
+      terms: indemnities[i],
+      is_circular: is_circular[i],
+      paid: links[i].paid + paid_despite_set_off,
+      paid_despite_set_off,
+    }
   })
 }
 

@@ -24,6 +24,7 @@ fn Case.promise(edit self, indemnitor: Name, covers: Name, cap: Amount? = none) 
 }
 
 fn Outcome.indemnities_paid(self) -> List<Money> { @indemnities.map(indemnity => indemnity.paid) }
+fn Outcome.despite(self) -> List<Money> { @indemnities.map(each => each.paid_despite_set_off) }
 fn Outcome.to_claimant(self) -> List<Money> { @accounts.map(account => account.to_claimant) }
 
 fn Outcome.to_counsel(self) -> List<Money> { @accounts.map(account => account.to_counsel) }
@@ -306,12 +307,96 @@ test "a promise in return doesn't leave the claimant unpaid" {
 
   case.promise("Sub", covers: "Parent")
   outcome = divide(case)
-  expect outcome.uncollected_damages == 0
+  expect outcome.uncollected_damages == 0 and outcome.despite() == [1_000, 0]
   expect outcome.circles == [Circle { companies: ["Parent", "Sub"], set_off: none }]
   expect outcome.payments == [
     Payment { from: "Sub", to: :claimant, amount: 1_000 },
     Payment { from: "Parent", to: :company("Sub"), amount: 1_000 },
   ]
+}
+
+// Damages of 1,000. Parent comes after the given companies and covers Sub, which covers Parent.
+fn with_parent(
+  companies: List<Company>,
+  cap: Amount? = none,
+  cap_in_return: Amount? = none,
+) -> Case {
+  var case = case_of(companies + [company("Parent", 0)])
+  case.damages = 1_000
+  case.promise("Parent", covers: "Sub", cap: cap)
+  case.promise("Sub", covers: "Parent", cap: cap_in_return)
+  case
+}
+
+test "an indemnity's two parts are one payment, which stops at its cap" {
+  var case = with_parent([company("Sub", 100, means: 600)], cap: 500, cap_in_return: 200)
+  case.defense_costs = 250
+  outcome = divide(case)
+  expect outcome.circles == [Circle { companies: ["Parent", "Sub"], set_off: 200 }]
+  expect outcome.payments == [
+    Payment { from: "Sub", to: :claimant, amount: 1_000 },
+    Payment { from: "Sub", to: :defense_counsel, amount: 100 },
+    Payment { from: "Parent", to: :company("Sub"), amount: 500 },
+  ]
+  expect outcome.despite() == [200, 0] and outcome.uncollected_defense_costs == 150
+  expect outcome.costs() == [600, 500]
+}
+
+test "what was set off is used before a share falls on the others" {
+  outcome = divide(with_parent([company("Sub", 60, means: 100), company("Shop", 40)]))
+  expect outcome.indemnities_paid() == [500, 0] and outcome.despite() == [500, 0]
+  expect outcome.costs() == [100, 400, 500]
+}
+
+test "what was set off ranks below a lower priority that wasn't" {
+  var case = with_parent([company("Sub", 100, means: 0), company("Insurer", 0)])
+  case.promise("Insurer", covers: "Sub", cap: 700)
+  outcome = divide(case)
+  expect outcome.indemnities_paid() == [300, 0, 700] and outcome.despite() == [300, 0, 0]
+  expect outcome.to_claimant() == [1_000, 0, 0]
+}
+
+test "an indemnitor's own cover repays what it pays despite a set-off" {
+  var case = with_parent([company("Sub", 100, means: 400), company("Insurer", 0)])
+  case.promise("Insurer", covers: "Parent", cap: 250)
+  outcome = divide(case)
+  expect outcome.indemnities_paid() == [600, 0, 250] and outcome.despite() == [600, 0, 0]
+  expect outcome.costs() == [400, 250, 350]
+}
+
+test "parts that were set off form a chain, and repay nobody on it" {
+  var case = case_of([company("A", 100, means: 0), company("B", 0, means: 300), company("C", 0)])
+  case.damages = 1_000
+  case.promise("B", covers: "A")
+  case.promise("C", covers: "B")
+  case.promise("A", covers: "C")
+  outcome = divide(case)
+  expect outcome.indemnities_paid() == [1_000, 700, 0] and outcome.despite() == [1_000, 700, 0]
+  expect outcome.costs() == [0, 300, 700]
+}
+
+test "what was set off covers a company's part of a shortfall too" {
+  companies: List<Company> = [company("Sub", 50, means: 500), company("Gone", 50, means: 0)]
+  outcome = divide(with_parent(companies, cap: 300, cap_in_return: 300))
+  expect outcome.indemnities_paid() == [300, 0] and outcome.despite() == [300, 0]
+  expect outcome.to_claimant() == [800, 0, 0] and outcome.uncollected_damages == 200
+}
+
+test "what was set off stays a last resort, even if another company then goes short" {
+  var case = with_parent([
+    company("Sub", 50, means: 0),
+    company("Shop", 50, means: 0),
+    company("Insurer", 0, means: 500),
+  ])
+
+  case.rules.liability = :several
+  case.promise("Insurer", covers: "Sub")
+  case.promise("Insurer", covers: "Shop")
+  expect divide(case).indemnities_paid() == [0, 0, 500, 0]
+  expect divide(case).uncollected_damages == 500
+
+  case.indemnities.retain(terms => terms.indemnitor != "Sub")
+  expect divide(case).uncollected_damages == 0
 }
 
 test "a lower priority that pays a share goes first, even if the claimant would be paid anyway" {

@@ -132,7 +132,8 @@ test "each settler is listed with what it paid and its credit, ahead of any warn
 test "each indemnity reads back with its terms, its mark and what it pays" (seed: u64) {
   for_many_reports(seed, (outcome, report) => {
     if outcome.indemnities.is_empty() { return }
-    expect outcome.indemnities == rows_under(report, "Indemnities")[1..].map(row => {
+    shown = outcome.indemnities.map(each => (each.terms, each.is_circular, each.paid))
+    expect shown == rows_under(report, "Indemnities")[1..].map(row => {
       terms = cases.Indemnity {
         indemnitor: row[0],
         covers: row[1],
@@ -140,7 +141,7 @@ test "each indemnity reads back with its terms, its mark and what it pays" (seed
         cap: if row[4] == "none" { none } else { amount_in(row[4]) },
       }
 
-      joint_bill.IndemnityResult { terms, is_circular: row[2] == "yes", paid: amount_in(row[5]) }
+      (terms, row[2] == "yes", amount_in(row[5]))
     })
   })
 }
@@ -153,5 +154,12 @@ test "the totals add up, and keep the two bills apart" (seed: u64) {
     expect shown["Paid to the claimant"] == outcome.accounts.sum(account => account.to_claimant)
     expect shown["Paid to defense counsel"] == outcome.accounts.sum(account => account.to_counsel)
     expect shown.values().sum() - shown["Total"] == shown["Total"] == outcome.total
+  })
+}
+
+test "the JSON says what each indemnity paid despite a set-off, even if it's 0" (seed: u64) {
+  for_many_reports(seed, (outcome, _) => {
+    expect as_json(outcome).count(`"paid_despite_set_off":`) == outcome.indemnities.size
+    expect json.decode<Outcome>(as_json(outcome)) == outcome
   })
 }

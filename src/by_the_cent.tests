@@ -21,7 +21,8 @@ data Promise {
   terms: Indemnity,
   covered: Int,
   indemnitor: Int,
-  cents_left: Int?,  // none if there's no limit
+  cents_left: Int?,         // none if there's no limit
+  cents_set_off: Int? = 0,  // none if a promise with no limit was canceled
   paid: Int = 0,
 }
 
@@ -88,6 +89,10 @@ fn Books.set_off_circles(edit self) -> List<Circle> {
         some(cents) => promise.cents_left.map(left => left - cents)
         none => 0
       }
+
+      promise.cents_set_off = smallest.map(cents => {
+        cents + (promise.cents_set_off else panic("a canceled promise is on no circle"))
+      })
     }
 
     circles.push(Circle { companies, set_off: smallest.map(cents => Money.units(cents)) })
@@ -201,6 +206,9 @@ pub fn divide(case: Case) -> Outcome {
 
   circles = books.set_off_circles()
 
+  // For the two bills, the parts that were set off are further promises, below all the others.
+  books.promises += books.promises.map(it => Promise { ..it, cents_left: it.cents_set_off })
+
   fault_shares = apportion(damages, faults)
   credits = match case.rules.settlement_credit {
     :dollar_for_dollar => if settled.sum() > damages {
@@ -223,8 +231,10 @@ pub fn divide(case: Case) -> Outcome {
   defense_shares = apportion(defense, weights)
   to_counsel = books.collect(defense, defense_shares, only(case, weights, it => is_joint(case, it)))
 
+  set_off_parts = books.promises.split_off(promises.size)
   books.needs = books.costs
   books.follow_promises(is_repaying: true)
+  for at, part in set_off_parts { books.promises[at].paid += part.paid }
 
   accounts = List.filled_by(case.companies.size, i => Account {
     name: case.companies[i].name,
@@ -244,11 +254,12 @@ pub fn divide(case: Case) -> Outcome {
 
   // A promise is circular whatever the caps are.
   uncapped = promises.map(promise => Promise { ..promise, cents_left: none })
-  indemnities = books.promises.map(promise => IndemnityResult {
-    terms: promise.terms,
-    is_circular: chains_from(promise.indemnitor, uncapped)
-      .any(chain => books.payer(chain) == promise.covered),
-    paid: Money.units(promise.paid),
+  indemnities = List.filled_by(promises.size, at => IndemnityResult {
+    terms: promises[at].terms,
+    is_circular: chains_from(promises[at].indemnitor, uncapped)
+      .any(chain => books.payer(chain) == promises[at].covered),
+    paid: Money.units(books.promises[at].paid),
+    paid_despite_set_off: Money.units(set_off_parts[at].paid),
   })
 
   Outcome {

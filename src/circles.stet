@@ -51,6 +51,14 @@ pub fn set_off(edit links: List<Link>, company_count: Size) -> List<SetOff> {
   set_offs
 }
 
+// The part of each link that was set off, as a link of its own. An unlimited promise that outlasts
+// a circle has lost nothing.
+pub fn parts_set_off(entered: [Link], standing: [Link]) -> List<Link> {
+  proved require only_lowers_caps(entered, standing)
+
+  List.filled_by(entered.size, i => Link { ..entered[i], cap: entered[i].cap - standing[i].cap })
+}
+
 // Each link's indemnitor is covered by the next, and the last one's by the first.
 pub spec fn SetOff.goes_around(self, links: [Link]) -> Bool {
   @amount > 0

@@ -16,7 +16,11 @@ fn Purse.spare(self) -> Money { @limit - @cost }
 pub type Ledger {
   pub readonly purses: List<Purse>,
   pub readonly links: List<Link>,  // in priority order
+  // How many of the links, from the top, are what the set-offs left. The rest are the parts that
+  // were set off, which only pay bills.
+  pub readonly standing: Size,
 }
+  claim @standing <= @links.size
   claim every purse in @purses { 0 <= purse.cost <= purse.limit }
   claim every link in @links { 0 <= link.paid <= link.cap }
   claim chains.are_among(@links, @purses.size)
@@ -107,14 +111,16 @@ pub spec fn Ledger.has_no_more_for(self, wanted: [Money]) -> Bool {
 // Every transfer lowers this, which is why the loops below end.
 spec fn cents_of_room(links: [Link]) -> Int { links.sum(link => link.cap.units - link.paid.units) }
 
-pub fn Ledger.new(take purses: List<Purse>, take links: List<Link>) -> Ledger {
+pub fn Ledger.new(take purses: List<Purse>, standing: [Link], set_off: [Link] = []) -> Ledger {
+  spec links = standing + set_off
+
   proved require every purse in purses { 0 <= purse.cost <= purse.limit }
   proved require every link in links { 0 == link.paid <= link.cap }
   proved require chains.are_among(links, purses.size)
-  claim result.purses == old purses and result.links == old links
+  claim result.purses == old purses and result.links == links and result.standing == standing.size
   claim every i, purse in result.purses { result.paid_out(i) == purse.cost.units }
 
-  Ledger { purses, links }
+  Ledger { purses, links: standing + set_off, standing: standing.size }
 }
 
 pub fn Ledger.indemnity_paid_by(self, company: Int) -> Money {
@@ -203,6 +209,14 @@ pub fn Ledger.repay(edit self, single_turns: Size = 1_000) {
 // Money to pay a bill goes straight on to the creditor, so it leaves the company no better off.
 type Purpose = to_pay_a_bill | to_be_repaid
 
+// How many of the links, from the top, may be used for this purpose.
+fn Ledger.open_for(self, purpose: Purpose) -> Size {
+  match purpose {
+    :to_pay_a_bill => @links.size
+    :to_be_repaid => @standing
+  }
+}
+
 // Has the highest-priority indemnity that can pay any of what's wanted pay all that it can, in
 // chains with those above it. If it's among the first `together`, the rest of those follow it, in
 // priority order. Takes what's paid off `wanted`. Returns how many indemnities from the top were
@@ -231,7 +245,7 @@ fn Ledger.take_turn(
   // Money that's repaid isn't spent again until the next turn. If it were, a company with one cent
   // to spare would pass a large bill along a cent at a time.
   var spare = @purses.map(purse => purse.spare())
-  var open = @links.size, has_paid = false
+  var open = @open_for(purpose), has_paid = false
   loop {
     decreases cents_of_room(@links)
     invariant @follows(old self, wanted, old wanted, purpose)

@@ -44,8 +44,11 @@ fn promised(case: Case, outcome: Outcome, leg: (Name, Name)) -> Money? {
   caps.sum(cap => Money(cap else 0)) - set_offs.sum(amount => amount else 0)
 }
 
+// What one company has paid another, apart from what it paid despite a set-off.
 fn paid_along(outcome: Outcome, leg: (Name, Name)) -> Money {
+  promises = outcome.indemnities.filter(each => leg_of(each.terms) == leg)
   total_of(outcome, payment => payment.from == leg.0 and payment.to == :company(leg.1))
+    - promises.sum(each => each.paid_despite_set_off)
 }
 
 // This goes by the caps that were entered, whatever was set off.
@@ -107,8 +110,13 @@ test "nobody pays beyond their means or comes out ahead" (seed: u64) {
   })
 }
 
-test "nobody pays another company more than it promised, less what was set off" (seed: u64) {
+test "nobody pays more than it promised, or beyond a set-off without saying so" (seed: u64) {
   for_many_cases(seed, (case, outcome) => {
+    for each in outcome.indemnities {
+      expect 0 <= each.paid_despite_set_off <= each.paid
+      if each.terms.cap is some(cap) { expect each.paid <= cap }
+    }
+
     for payment in outcome.payments {
       :company(payee) = payment.to else continue
       leg = (payment.from, payee)

@@ -21,7 +21,8 @@ line_of_companies '' | timeout 60 "$PROGRAM" - > line.txt
 grep -q '^  C200 .*%.* 1,000,000,000,000,000.00$' line.txt
 [ "$(grep -c '^  C.*%.* 0.00$' line.txt)" = 199 ]
 
-# Closing the line into a circle cancels it, so the others pay their cent.
+# Closing the line into a circle cancels it, so the others aren't repaid their cent. The rest of
+# their shares goes all the way along what was set off.
 line_of_companies ', {"indemnitor": "C1", "covers": "C200", "priority": 0}' |
   timeout 60 "$PROGRAM" - > circle.txt
 grep -q 'cancel out entirely' circle.txt
