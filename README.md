@@ -62,7 +62,8 @@ B has 300. B pays its 300 and C the other 700, and C doesn't repay B, however ri
 the set-offs leave, such as an insurer's, would repay B as it does any other cost.
 
 An indemnity's two parts are shown as one payment. In the outcome and the JSON, each indemnity's
-`paid_despite_set_off` is how much of its `paid` came from the part that was set off, or 0.
+`paid_despite_set_off` is how much of its `paid` came from the part that was set off, or 0. The text
+report ends "Circular indemnities" with a line for each where that's above 0, in priority order.
 
 An indemnitor's money is shown as going through the company that it covers. So a company's payments
 can exceed its means, but only by what it receives.

@@ -118,6 +118,14 @@ fn circles(outcome: Outcome) -> Text {
     text.add("  {first} covers {covered}: {effect}.\n")
   }
 
+  for indemnity in outcome.indemnities {
+    if indemnity.paid_despite_set_off == 0 { continue }
+    terms = indemnity.terms
+    amount = figure(indemnity.paid_despite_set_off)
+    text.add("  {terms.indemnitor} still pays {terms.covers} {amount} of what was set off, ")
+    text.add("for a bill that would otherwise go unpaid.\n")
+  }
+
   text
 }
 

@@ -1,5 +1,5 @@
 import random
-import ./cases { Case, Company, Rules }
+import ./cases { Case, Company, Indemnity, Rules }
 import ./joint_bill { Circle }
 import ./money { Money }
 import ./src/samples
@@ -33,6 +33,27 @@ test "a circle is spelled out, back to where it starts" {
     "Circular indemnities",
     "  A covers A: the promises have no caps, and cancel out entirely.",
     "  A covers B, which covers C, which covers A: 1,500.00 of each promise cancels out.",
+  ]
+}
+
+test "what's still paid of a set-off is spelled out after its circle" {
+  case = Case {
+    damages: 1_000,
+    rules: Rules { liability: :joint_and_several, settlement_credit: :dollar_for_dollar },
+    companies: [
+      Company { name: "Sub", fault: 100, means: 0 },
+      Company { name: "Parent", fault: 0 },
+    ],
+    indemnities: [
+      Indemnity { indemnitor: "Parent", covers: "Sub", priority: 1 },
+      Indemnity { indemnitor: "Sub", covers: "Parent", priority: 2 },
+    ],
+  }
+
+  expect circles(joint_bill.divide(case)).lines() == [
+    "Circular indemnities",
+    "  Parent covers Sub, which covers Parent: the promises have no caps, and cancel out entirely.",
+    "  Parent still pays Sub 1,000.00 of what was set off, for a bill that would otherwise go unpaid.",
   ]
 }
 
@@ -134,7 +155,7 @@ test "each indemnity reads back with its terms, its mark and what it pays" (seed
     if outcome.indemnities.is_empty() { return }
     shown = outcome.indemnities.map(each => (each.terms, each.is_circular, each.paid))
     expect shown == rows_under(report, "Indemnities")[1..].map(row => {
-      terms = cases.Indemnity {
+      terms = Indemnity {
         indemnitor: row[0],
         covers: row[1],
         priority: row[3].to_int() else panic("{row[3]} isn't a priority"),
@@ -143,6 +164,19 @@ test "each indemnity reads back with its terms, its mark and what it pays" (seed
 
       (terms, row[2] == "yes", amount_in(row[5]))
     })
+  })
+}
+
+test "the circles are followed by each payment despite a set-off, in priority order" (seed: u64) {
+  for_many_reports(seed, (outcome, report) => {
+    lines = rows_under(report, "Circular indemnities")[outcome.circles.size..]
+    still_paying = outcome.indemnities.filter(each => each.paid_despite_set_off > 0)
+    expect lines.size == still_paying.size
+    for i, each in still_paying {
+      words = lines[i][0].words().list()
+      expect words[0] == each.terms.indemnitor and words[3] == each.terms.covers
+      expect amount_in(words[4]) == each.paid_despite_set_off
+    }
   })
 }
 
