@@ -7,8 +7,8 @@ import ./samples
 
 fn for_many_cases(seed: u64, try_rule: fn(Case, Outcome)) {
   var rng = random.new(seed)
-  for _ in 0..40 {
-    case = samples.case(edit rng)
+  for i in 0..60 {
+    case = if i < 40 { samples.case(edit rng) } else { samples.ringed_case(edit rng, 1_000) }
     try_rule(case, joint_bill.divide(case))
   }
 }
@@ -184,6 +184,24 @@ test "many tiers of indemnitors are settled in full, and in good time" (seed: u6
   var rng = random.new(seed)
   case = samples.tiered_case(edit rng)
   expect leaves_no_indemnity_unused(case, joint_bill.divide(case))
+}
+
+test "a set-off is only paid to a company that has spent all that it has or could get" (seed: u64) {
+  for_many_cases(seed, (case, outcome) => {
+    usable = with_room_to_repay(case, outcome)
+    for each in outcome.indemnities {
+      if each.paid_despite_set_off == 0 { continue }
+      expect each.is_circular and not could_pay_more(case, outcome, each.terms.covers, usable)
+    }
+  })
+}
+
+test "no indemnity pays more than the companies paid out in all" (seed: u64) {
+  for_many_cases(seed, (case, outcome) => {
+    paid_out = case.companies.sum(company => company.paid_to_settle())
+      + total_of(outcome, payment => payment.to is not :company(_))
+    expect outcome.indemnities.all(each => each.paid <= paid_out)
+  })
 }
 
 test "indemnities never lower what the claimant recovers" (seed: u64) {

@@ -92,6 +92,27 @@ pub fn case_below(edit rng: Rng, scale: Int) -> Case {
   sample
 }
 
+// The same, with less money, and a ring of promises through all the companies. So bills often have
+// to pass along what was set off.
+pub fn ringed_case(edit rng: Rng, scale: Int) -> Case {
+  var sample = case_below(edit rng, scale)
+  count = sample.companies.size
+  for i in 0..count {
+    if rng.below(2) == 0 {
+      sample.companies[i].means = cents_below(edit rng, scale / 10)
+    }
+
+    sample.indemnities.push(Indemnity {
+      indemnitor: name_of((i + 1) % count),
+      covers: name_of(i),
+      priority: rng.below(5),
+      cap: if rng.below(2) == 0 { none } else { cents_below(edit rng, scale / 2) },
+    })
+  }
+
+  sample
+}
+
 // Up to 50 companies in tiers, each covered by some in the next. Their means rise or fall steeply
 // from tier to tier, so money that's repaid can be passed on again and again.
 pub fn tiered_case(edit rng: Rng) -> Case {
