@@ -1,4 +1,6 @@
 // Finds chains of indemnities, in which each link's indemnitor is covered by the next link.
+part proofs/search
+
 import ../money { Money }
 
 // An indemnity between two companies, which are known by their position in the case.
@@ -58,6 +60,35 @@ pub spec fn is_dead_end(group: [Bool], links: [Link], is_start: [Bool], is_end: 
     }
 }
 
+// The company is in a dead end of the first `count` links, and isn't an end that they lead to.
+pub spec fn is_cut_off(
+  company: Int,
+  count: Int,
+  links: [Link],
+  is_start: [Bool],
+  is_end: [Bool],
+) -> Bool {
+  opaque
+  0 <= count <= links.size
+    and (is_start.get(company) == true or is_end.get(company) == false)
+    and any group: List<Bool> {
+      is_dead_end(group, links[..count], is_start, is_end) and group.get(company) == true
+    }
+}
+
+// The chain only takes a link when those above it are no use to any company on the chain so far.
+pub spec fn Chain.keeps_to_priority(self, links: [Link], is_start: [Bool], is_end: [Bool]) -> Bool {
+  opaque
+  every j in 0..@steps.size, i in 0..j + 1 {
+    is_cut_off(@company_at(links, i), @steps[j], links, is_start, is_end)
+  }
+}
+
+pub spec fn Chain.covers_nobody_twice(self, links: [Link]) -> Bool {
+  opaque
+  every j in 0..@steps.size, i in 0..j { @company_at(links, i) != @company_at(links, j) }
+}
+
 // Finds a chain of one or more links with room, from any start to any end. The links are in
 // priority order, and the search always takes the first one that leads somewhere new. So no other
 // chain's lowest priority is higher than this one's.
@@ -69,6 +100,8 @@ pub fn find(links: [Link], is_start: [Bool], is_end: [Bool]) -> Chain? {
       and chain.steps.size > 0
       and is_start.get(chain.start) == true
       and is_end.get(chain.end) == true
+      and chain.keeps_to_priority(links, is_start, is_end)
+      and chain.covers_nobody_twice(links)
   }
 
   claim if result is none {
@@ -98,6 +131,10 @@ pub fn find(links: [Link], is_start: [Bool], is_end: [Bool]) -> Chain? {
       }
     }
 
+    invariant every entry in reached {
+      if entry is some(chain) { chain.can_go_on(reached, links, is_start, is_end) }
+    }
+
     step = links.find_where(link => {
       reached[link.covered] is not none
         and link.room() > 0
@@ -110,7 +147,10 @@ pub fn find(links: [Link], is_start: [Bool], is_end: [Bool]) -> Chain? {
     link = links[step]
     so_far = reached[link.covered] else panic("the link was chosen because this was reached")
     chain = Chain { start: so_far.start, end: link.indemnitor, steps: so_far.steps + [step] }
+    proof one_more_step(so_far, chain, step, reached, links, is_start, is_end)
     if is_end[chain.end] { return chain }
+    spec before = reached
     reached[link.indemnitor] = chain
+    proof one_more_is_reached(before, reached, link.indemnitor, links, is_start, is_end)
   }
 }
