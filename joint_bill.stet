@@ -9,7 +9,7 @@ import ./cases { Case, Company, Fault, Indemnity, Name }
 import ./src/chains { Link }
 import ./src/circles { Ranking, SetOff, leads, leads_within }
 import ./src/guarantees { could_pay_more, paid, paid_to, passes, passes_within, received }
-import ./src/ledger { Ledger, Purse, nothing_exceeds_the_total, paid_by, received_by }
+import ./src/ledger { Ledger, Purpose, Purse, nothing_exceeds_the_total, paid_by, received_by }
 import ./money { Money }
 import ./src/shares { Judgment }
 
@@ -102,7 +102,11 @@ pub fn divide(case: Case) -> Outcome fails cases.Refusal {
   damages = judgment.bill.collect(edit ledger)
   defense_costs = defense.collect(edit ledger)
   ledger.repay()
-  proof circles.lower_caps_make_no_circle(standing, ledger.links, case.companies.size)
+  proof circles.lower_caps_make_no_circle(
+    standing,
+    ledger.links[..ledger.standing],
+    case.companies.size,
+  )
   proof ledger_is_within_the_case(ledger, case, damages.paid, defense_costs.paid)
   prove damages.paid.sum() <= case.damages
   prove ledger.is_within(money.max_amount)
@@ -121,17 +125,18 @@ pub fn divide(case: Case) -> Outcome fails cases.Refusal {
     uncollected_defense_costs: defense_costs.uncollected,
   }
 
-  prove are_links_for(ledger.links, case, indemnities)
-  prove every i, link in ledger.links { link.cap <= (indemnities[i].cap else money.unlimited) }
+  prove show_links(outcome.indemnities, case, ledger.links)
+  prove outcome.shows_caps(ledger.links, set_offs)
   proof creditors_get_what_accounts_show(outcome)
   proof payments_agree(outcome, case, ledger)
   proof every_circle_is_listed(outcome, case, ledger, set_offs)
-  proof exhausted_companies_cannot_pay(
+  proof no_indemnity_exceeds(
+    case.settlements_total() + damages.paid.sum() + defense_costs.paid.sum(),
     outcome,
     case,
     ledger,
-    guarantees.with_room(outcome.indemnities),
   )
+  proof entered_caps_are_no_more_use(outcome, case, ledger, set_offs)
   proof no_indemnity_is_left_unused(outcome, case, ledger, set_offs)
   prove guarantees.unreleased_total(outcome.accounts) == judgment.unreleased_total(case)
   prove guarantees.collects_all_damages(case, outcome)
@@ -192,6 +197,7 @@ fn results_for(
   links: [Link],
 ) -> List<IndemnityResult> {
   proved require indemnities.size == is_circular.size and links.size == 2 * indemnities.size
+  proved require every link in links { 0 <= link.paid <= money.max_amount }
   claim never panics
 
   List.filled_by(indemnities.size, i => {

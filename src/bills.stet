@@ -23,7 +23,7 @@ pub fn Bill.collect(self, edit ledger: Ledger) -> Collection {
   claim every i, paid in result.paid { @shortfall_weights[i] > 0 or paid <= @shares[i] }
   claim every i, paid in result.paid {
     if paid < @shares[i] or (result.uncollected > 0 and @shortfall_weights[i] > 0) {
-      ledger.is_exhausted(i)
+      ledger.is_exhausted(i, :to_pay_a_bill)
     }
   }
 
@@ -40,7 +40,9 @@ pub fn Bill.collect(self, edit ledger: Ledger) -> Collection {
     }
 
     invariant every i in 0..paid.size {
-      if paid[i] < @shares[i] or weights[i] != @shortfall_weights[i] { ledger.is_exhausted(i) }
+      if paid[i] < @shares[i] or weights[i] != @shortfall_weights[i] {
+        ledger.is_exhausted(i, :to_pay_a_bill)
+      }
     }
 
     due = money.split(@amount - paid.sum(), weights)
@@ -76,7 +78,8 @@ fn without_defaulters(weights: [Int], unpaid: [Money]) -> List<Int> {
 // The ledger shows these payments and no others.
 pub spec fn is_recorded(paid: [Money], before: Ledger, after: Ledger) -> Bool {
   after.has_terms_of(before)
-    and after.stays_exhausted(before)
+    and after.stays_exhausted(before, :to_pay_a_bill)
+    and (if before.is_sound() { after.is_sound() })
     and paid.size == after.purses.size
     and every i, amount in paid {
       amount >= 0 and after.paid_out(i) == before.paid_out(i) + amount.units

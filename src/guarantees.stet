@@ -87,7 +87,8 @@ pub spec fn keeps_to_caps(case: Case, outcome: Outcome) -> Bool {
   is_permutation(shown, case.indemnities)
     and (every i in 1..shown.size { shown[i - 1].priority <= shown[i].priority })
     and every each in outcome.indemnities {
-      each.paid >= 0 and if each.terms.cap is some(cap) { each.paid <= cap }
+      0 <= each.paid_despite_set_off <= each.paid
+        and if each.terms.cap is some(cap) { each.paid <= cap }
     }
 }
 
@@ -207,6 +208,7 @@ pub spec fn standing(indemnities: [IndemnityResult], set_offs: [SetOff]) -> [Ind
 }
 
 // Each listed circle is real, its set-off comes off each of its caps, and that leaves no circle.
+// Neither part of an indemnity pays beyond its own part of the cap.
 pub spec fn lists_every_circle(outcome: Outcome, set_offs: [SetOff]) -> Bool {
   opaque
   left = standing(outcome.indemnities, set_offs)
@@ -214,7 +216,11 @@ pub spec fn lists_every_circle(outcome: Outcome, set_offs: [SetOff]) -> Bool {
     and (every i, circle in outcome.circles {
       is_made_of(circle, set_offs[i], outcome.indemnities)
     })
-    and (every i, each in outcome.indemnities { each.paid <= cap_left(each.terms, i, set_offs) })
+    and (every i, each in outcome.indemnities {
+      cap = cap_left(each.terms, i, set_offs)
+      each.paid - each.paid_despite_set_off <= cap
+        and each.paid_despite_set_off <= (each.terms.cap else money.unlimited) - cap
+    })
     and every terms in left { not passes(left, terms.indemnitor, terms.covers) }
 }
 
@@ -230,7 +236,7 @@ pub spec fn with_room_to_repay(indemnities: [IndemnityResult], set_offs: [SetOff
   range_list(0, indemnities.size)
     .filter(i => {
       cap = cap_left(indemnities[i].terms, i, set_offs)
-      cap == money.unlimited or indemnities[i].paid < cap
+      cap == money.unlimited or indemnities[i].paid - indemnities[i].paid_despite_set_off < cap
     })
     .map(i => indemnities[i].terms)
 }

@@ -1,6 +1,6 @@
 // Tracks what each company and each indemnity has paid. Companies are known by their position in
 // the case.
-part proofs/bounds, proofs/exhaustion
+part proofs/bounds, proofs/exhaustion, proofs/soundness
 
 import ./chains { Chain, Link }
 import ./circles { Ranking }
@@ -55,12 +55,13 @@ pub spec fn received_by(links: [Link], company: Int) -> Money {
 
 pub spec fn Ledger.is_within(self, total: Money) -> Bool {
   (every link in @links { link.paid <= total }) and every i, purse in @purses {
-    purse.cost <= total and paid_by(@links, i) <= total and received_by(@links, i) <= total
+    purse.cost <= total and received_by(@links, i) <= total and paid_by(@links, i) <= 2 * total
   }
 }
 
 pub spec fn Ledger.has_terms_of(self, other: Ledger) -> Bool {
   @purses.size == other.purses.size
+    and @standing == other.standing
     and (every i, purse in @purses { purse.limit == other.purses[i].limit })
     and have_same_terms(@links, other.links)
 }
@@ -73,39 +74,60 @@ spec fn have_same_terms(links: [Link], others: [Link]) -> Bool {
   }
 }
 
-// Nobody in the group has any money left, or an indemnity with room from anyone outside it.
-pub spec fn Ledger.is_drained(self, group: [Bool]) -> Bool {
+// Nobody in the group has any money left, or an indemnity from anyone outside it that has room and
+// is open for this purpose.
+pub spec fn Ledger.is_drained(self, group: [Bool], purpose: Purpose) -> Bool {
   opaque
   group.size == @purses.size
     and (every i, purse in @purses {
       if group[i] { purse.cost == purse.limit }
     })
-    and every link in @links {
-      if group[link.covered] and link.paid < link.cap { group[link.indemnitor] }
+    and every i, link in @links {
+      if i < @open_for(purpose) and group[link.covered] and link.paid < link.cap {
+        group[link.indemnitor]
+      }
     }
 }
 
 // The company can't pay another cent, even through a chain of indemnitors.
-pub spec fn Ledger.is_exhausted(self, company: Int) -> Bool {
+pub spec fn Ledger.is_exhausted(self, company: Int, purpose: Purpose) -> Bool {
   opaque
-  any group: List<Bool> { @is_drained(group) and group.get(company) == true }
+  any group: List<Bool> { @is_drained(group, purpose) and group.get(company) == true }
 }
 
-pub spec fn Ledger.stays_exhausted(self, before: Ledger) -> Bool {
+pub spec fn Ledger.stays_exhausted(self, before: Ledger, purpose: Purpose) -> Bool {
   every i in 0..@purses.size {
-    if before.is_exhausted(i) { @is_exhausted(i) }
+    if before.is_exhausted(i, purpose) { @is_exhausted(i, purpose) }
   }
 }
 
 // Those who want money have had all that they can get from their indemnitors.
-pub spec fn Ledger.has_no_more_for(self, wanted: [Money]) -> Bool {
+pub spec fn Ledger.has_no_more_for(self, wanted: [Money], purpose: Purpose) -> Bool {
   wanted.size == @purses.size
     and (every i, purse in @purses {
-      if wanted[i] > 0 and purse.cost == purse.limit { @is_exhausted(i) }
+      if wanted[i] > 0 and purse.cost == purse.limit { @is_exhausted(i, purpose) }
     })
-    and every link in @links {
-      if wanted[link.covered] > 0 and link.paid < link.cap { @is_exhausted(link.indemnitor) }
+    and every i, link in @links {
+      if i < @open_for(purpose) and wanted[link.covered] > 0 and link.paid < link.cap {
+        @is_exhausted(link.indemnitor, purpose)
+      }
     }
+}
+
+// What was set off has only been paid to companies that had no other way to pay.
+pub spec fn Ledger.keeps_set_offs_for_last(self) -> Bool {
+  opaque
+  every i, link in @links {
+    if i >= @standing and link.paid > 0 { @is_exhausted(link.covered, :to_be_repaid) }
+  }
+}
+
+// Every method keeps this true. It's why no money goes around a circle.
+pub spec fn Ledger.is_sound(self) -> Bool {
+  opaque
+  @keeps_set_offs_for_last() and every ranking: Ranking {
+    if @is_ranked_by(ranking) { @backs_every_receipt(ranking.ranks) }
+  }
 }
 
 // Every transfer lowers this, which is why the loops below end.
@@ -119,12 +141,15 @@ pub fn Ledger.new(take purses: List<Purse>, standing: [Link], set_off: [Link] = 
   proved require chains.are_among(links, purses.size)
   claim result.purses == old purses and result.links == links and result.standing == standing.size
   claim every i, purse in result.purses { result.paid_out(i) == purse.cost.units }
+  claim result.is_sound()
 
-  Ledger { purses, links: standing + set_off, standing: standing.size }
+  ledger = Ledger { purses, links: standing + set_off, standing: standing.size }
+  proof unused_ledger_is_sound(ledger)
+  ledger
 }
 
 pub fn Ledger.indemnity_paid_by(self, company: Int) -> Money {
-  proved require paid_by(@links, company) <= money.max_amount
+  proved require paid_by(@links, company) <= 2 * money.max_amount
   claim never panics
 
   @links.sum(link => if link.indemnitor == company { link.paid } else { Money(0) })
@@ -147,9 +172,10 @@ pub fn Ledger.pay(edit self, due: [Money]) -> List<Money> {
     0 <= unpaid <= due[i] and @paid_out(i) == (old self).paid_out(i) + due[i].units - unpaid.units
   }
 
-  claim @stays_exhausted(old self)
+  claim @stays_exhausted(old self, :to_pay_a_bill)
+  claim if (old self).is_sound() { @is_sound() }
   claim every i, unpaid in result {
-    if unpaid > 0 { @is_exhausted(i) }
+    if unpaid > 0 { @is_exhausted(i, :to_pay_a_bill) }
   }
 
   var unpaid = copy due
@@ -167,6 +193,7 @@ pub fn Ledger.pay(edit self, due: [Money]) -> List<Money> {
     unpaid[i] -= amount
   }
 
+  proof spending_keeps_it_sound(old self, self)
   while @take_turn(edit unpaid, :to_pay_a_bill) is not none {
     decreases cents_of_room(@links)
 
@@ -187,8 +214,9 @@ pub fn Ledger.repay(edit self, single_turns: Size = 1_000) {
   claim terminates
   claim @has_terms_of(old self)
   claim every i in 0..@purses.size { @paid_out(i) == (old self).paid_out(i) }
-  claim @stays_exhausted(old self)
-  claim @has_no_more_for(@purses.map(purse => purse.cost))
+  claim @stays_exhausted(old self, :to_pay_a_bill)
+  claim if (old self).is_sound() { @is_sound() }
+  claim @has_no_more_for(@purses.map(purse => purse.cost), :to_be_repaid)
 
   var reached: Size = 0, turns_left = single_turns
   loop {
@@ -207,10 +235,10 @@ pub fn Ledger.repay(edit self, single_turns: Size = 1_000) {
 }
 
 // Money to pay a bill goes straight on to the creditor, so it leaves the company no better off.
-type Purpose = to_pay_a_bill | to_be_repaid
+pub type Purpose = to_pay_a_bill | to_be_repaid
 
 // How many of the links, from the top, may be used for this purpose.
-fn Ledger.open_for(self, purpose: Purpose) -> Size {
+pub fn Ledger.open_for(self, purpose: Purpose) -> Size {
   match purpose {
     :to_pay_a_bill => @links.size
     :to_be_repaid => @standing
@@ -227,19 +255,22 @@ fn Ledger.take_turn(
   purpose: Purpose,
   together: Size = 0,
 ) -> Size? {
-  proved require wanted.size == @purses.size and together <= @links.size
+  proved require wanted.size == @purses.size and together <= @open_for(purpose)
   proved require every i, amount in wanted {
-    0 <= amount and (purpose == :to_pay_a_bill or amount <= @purses[i].cost)
+    0 <= amount and match purpose {
+      :to_pay_a_bill => amount == 0 or @purses[i].cost == @purses[i].limit
+      :to_be_repaid => amount <= @purses[i].cost
+    }
   }
 
   claim terminates
   claim @follows(old self, wanted, old wanted, purpose)
   claim if result is some(count) {
-    count <= @links.size and cents_of_room(@links) < cents_of_room(old @links)
+    count <= @open_for(purpose) and cents_of_room(@links) < cents_of_room(old @links)
   }
 
   claim if result is none {
-    self == old self and wanted == old wanted and @has_no_more_for(wanted)
+    self == old self and wanted == old wanted and @has_no_more_for(wanted, purpose)
   }
 
   // Money that's repaid isn't spent again until the next turn. If it were, a company with one cent
@@ -250,25 +281,32 @@ fn Ledger.take_turn(
     decreases cents_of_room(@links)
     invariant @follows(old self, wanted, old wanted, purpose)
     invariant every i, purse in @purses {
-      spare[i] <= purse.limit - purse.cost
-        and (purpose == :to_pay_a_bill or wanted[i] <= purse.cost)
+      spare[i] <= purse.limit - purse.cost and match purpose {
+        :to_pay_a_bill => spare[i] == purse.limit - purse.cost and (wanted[i] == 0 or spare[i] == 0)
+        :to_be_repaid => wanted[i] <= purse.cost
+      }
     }
 
+    invariant open <= @open_for(purpose)
     invariant cents_of_room(@links) <= cents_of_room(old @links) - if has_paid { 1 } else { 0 }
     invariant if not has_paid {
       self == old self
         and wanted == old wanted
-        and open == @links.size
+        and open == @open_for(purpose)
         and every i, purse in @purses { spare[i] == purse.limit - purse.cost }
     }
 
     is_wanting = wanted.map(amount => amount > 0)
     can_pay = spare.map(amount => amount > 0)
     chain = chains.find(@links[..open], is_wanting, can_pay) else {
-      proof if not has_paid { dead_end_is_drained(self, wanted, is_wanting, can_pay) }
+      proof if not has_paid {
+        dead_end_is_drained(self, wanted, purpose, is_wanting, can_pay)
+      }
+
       return if has_paid { open } else { none }
     }
 
+    proof found_chain_may_be_used(self, chain, purpose, open, is_wanting, can_pay)
     open = max(together, 1 + (chain.steps.max() else panic("a chain has a link")))
     amount = min(min(wanted[chain.start], spare[chain.end]), chain.room(@links))
     wanted[chain.start] -= amount
@@ -288,13 +326,25 @@ spec fn Ledger.follows(
   purpose: Purpose,
 ) -> Bool {
   @has_terms_of(before)
-    and @stays_exhausted(before)
+    and @stays_exhausted(before, :to_pay_a_bill)
+    and (if before.is_sound() { @is_sound() })
     and wanted.size == wanted_before.size == @purses.size
     and every i, amount in wanted {
       0 <= amount <= wanted_before[i]
         and (purpose == :to_be_repaid or @purses[i].cost >= before.purses[i].cost)
         and @paid_out(i) - before.paid_out(i)
           == if purpose == :to_pay_a_bill { wanted_before[i].units - amount.units } else { 0 }
+    }
+}
+
+// The chain's links are open for this purpose. It only goes on to one that was set off if nobody on
+// it so far has any other way to pay.
+spec fn Ledger.may_use(self, chain: Chain, purpose: Purpose) -> Bool {
+  opaque
+  chain.covers_nobody_twice(@links)
+    and (every step in chain.steps { step < @open_for(purpose) })
+    and every j in 0..chain.steps.size, i in 0..j + 1 {
+      if chain.steps[j] >= @standing { @is_exhausted(chain.company_at(@links, i), :to_be_repaid) }
     }
 }
 
@@ -305,15 +355,11 @@ fn Ledger.transfer(edit self, chain: Chain, amount: Money, purpose: Purpose) {
   proved require every step in chain.steps { amount <= @links[step].cap - @links[step].paid }
   proved require amount <= @purses[chain.end].limit - @purses[chain.end].cost
   proved require purpose == :to_pay_a_bill or amount <= @purses[chain.start].cost
+  proved require @may_use(chain, purpose)
   claim @has_terms_of(old self) and cents_of_room(@links) < cents_of_room(old @links)
-  claim @stays_exhausted(old self)
-  claim every i, purse in @purses {
-    purse.cost.units
-      == (old @purses)[i].cost.units
-        + only_for(chain.end, i, amount)
-        - if purpose == :to_be_repaid { only_for(chain.start, i, amount) } else { 0 }
-  }
-
+  claim @stays_exhausted(old self, :to_pay_a_bill)
+  claim if (old self).is_sound() { @is_sound() }
+  claim moves_cost(old @purses, @purses, chain, amount, purpose)
   claim every i in 0..@purses.size {
     net_indemnity(@links, i)
       == net_indemnity(old @links, i)
@@ -333,16 +379,16 @@ fn Ledger.transfer(edit self, chain: Chain, amount: Money, purpose: Purpose) {
           - only_for(chain.start, i, amount)
     }
 
+    invariant is_passed_along(old @links, @links, chain, at, amount)
+
+    spec before = @links
     @links[step].paid += amount
+    proof one_more_link_pays(old @links, before, @links, chain, at, amount)
   }
 
   @purses[chain.end].cost += amount
   if purpose == :to_be_repaid { @purses[chain.start].cost -= amount }
-  prove every group: List<Bool> {
-    if (old self).is_drained(group) { @is_drained(group) }
-  } by {
-    if group.get(chain.start) == true { no_chain_leaves(old self, group, chain, chain.steps.size) }
-  }
+  proof transfer_keeps_it_sound(old self, self, chain, amount, purpose)
 }
 
 spec fn only_for(chosen: Int, company: Int, amount: Money) -> Int {

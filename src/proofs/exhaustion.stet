@@ -1,37 +1,159 @@
 // Why a company that can't pay never comes by more money.
 part of ledger
 
-// A chain ends at a company with money, so it can't start in a drained group.
-proof fn no_chain_leaves(ledger: Ledger, group: [Bool], chain: Chain, steps_taken: Int) {
-  require ledger.is_drained(group) and chain.runs_along(ledger.links)
-  require group.get(chain.start) == true and 0 <= steps_taken <= chain.steps.size
-  claim group.get(chain.company_at(ledger.links, steps_taken)) == true
+// A chain ends at a company with money, so it can't pass through a drained group.
+proof fn no_chain_leaves(
+  ledger: Ledger,
+  group: [Bool],
+  purpose: Purpose,
+  chain: Chain,
+  from: Int,
+  to: Int,
+) {
+  require ledger.is_drained(group, purpose) and chain.runs_along(ledger.links)
+  require every step in chain.steps { step < ledger.open_for(purpose) }
+  require 0 <= from <= to <= chain.steps.size
+  require group.get(chain.company_at(ledger.links, from)) == true
+  claim group.get(chain.company_at(ledger.links, to)) == true
 
-  if steps_taken > 0 { no_chain_leaves(ledger, group, chain, steps_taken - 1) }
+  if to > from { no_chain_leaves(ledger, group, purpose, chain, from, to - 1) }
 }
 
-proof fn dead_end_is_drained(ledger: Ledger, wanted: [Money], is_wanting: [Bool], can_pay: [Bool]) {
+proof fn exhausted_company_is_on_no_chain(ledger: Ledger, purpose: Purpose, chain: Chain, at: Int) {
+  require chain.runs_along(ledger.links) and 0 <= at <= chain.steps.size
+  require every step in chain.steps { step < ledger.open_for(purpose) }
+  require ledger.purses.get(chain.end) is some(purse) and purse.cost < purse.limit
+  claim not ledger.is_exhausted(chain.company_at(ledger.links, at), purpose)
+
+  prove every group: List<Bool> {
+    if ledger.is_drained(group, purpose) { group.get(chain.company_at(ledger.links, at)) != true }
+  } by {
+    if group.get(chain.company_at(ledger.links, at)) == true {
+      no_chain_leaves(ledger, group, purpose, chain, at, chain.steps.size)
+    }
+  }
+}
+
+proof fn exhaustion_lasts(before: Ledger, after: Ledger, purpose: Purpose) {
+  require after.has_terms_of(before)
+  require every i, link in after.links { link.paid >= before.links[i].paid }
+  require every i, purse in after.purses {
+    purse.cost >= before.purses[i].cost or not before.is_exhausted(i, purpose)
+  }
+
+  claim after.stays_exhausted(before, purpose)
+
+  prove every group: List<Bool> {
+    if before.is_drained(group, purpose) { after.is_drained(group, purpose) }
+  } by {
+    drained_group_is_exhausted(before, group, purpose)
+  }
+}
+
+proof fn dead_end_is_drained(
+  ledger: Ledger,
+  wanted: [Money],
+  purpose: Purpose,
+  is_wanting: [Bool],
+  can_pay: [Bool],
+) {
+  spec links = ledger.links[..ledger.open_for(purpose)]
+
   require wanted.size == is_wanting.size == can_pay.size == ledger.purses.size
   require every i, purse in ledger.purses {
     is_wanting[i] == (wanted[i] > 0) and can_pay[i] == (purse.cost < purse.limit)
   }
 
-  require any group: List<Bool> { chains.is_dead_end(group, ledger.links, is_wanting, can_pay) }
-  claim ledger.has_no_more_for(wanted)
+  require any group: List<Bool> { chains.is_dead_end(group, links, is_wanting, can_pay) }
+
+  claim ledger.has_no_more_for(wanted, purpose)
 
   prove every group: List<Bool> {
-    if chains.is_dead_end(group, ledger.links, is_wanting, can_pay) {
-      ledger.has_no_more_for(wanted)
+    if chains.is_dead_end(group, links, is_wanting, can_pay) {
+      ledger.has_no_more_for(wanted, purpose)
     }
   } by {
     drained = range_list(0, group.size).map(i => group[i] and not can_pay[i])
-    drained_group_is_exhausted(ledger, drained)
+    prove every i in 0..links.size { ledger.links[i] == links[i] }
+    drained_group_is_exhausted(ledger, drained, purpose)
   }
 }
 
-proof fn drained_group_is_exhausted(ledger: Ledger, group: [Bool]) {
-  require ledger.is_drained(group)
+proof fn drained_group_is_exhausted(ledger: Ledger, group: [Bool], purpose: Purpose) {
+  require ledger.is_drained(group, purpose)
   claim every i, is_in in group {
-    if is_in { ledger.is_exhausted(i) }
+    if is_in { ledger.is_exhausted(i, purpose) }
+  }
+}
+
+proof fn found_chain_may_be_used(
+  ledger: Ledger,
+  chain: Chain,
+  purpose: Purpose,
+  open: Size,
+  is_wanting: [Bool],
+  can_pay: [Bool],
+) {
+  require open <= ledger.open_for(purpose) and is_wanting.size == can_pay.size == ledger.purses.size
+
+  spec links = ledger.links[..open]
+
+  require chain.runs_along(links) and chain.covers_nobody_twice(links)
+  require chain.keeps_to_priority(links, is_wanting, can_pay)
+  require purpose == :to_be_repaid or every i, purse in ledger.purses {
+    can_pay[i] == (purse.cost < purse.limit) and not (is_wanting[i] and can_pay[i])
+  }
+
+  claim ledger.may_use(chain, purpose)
+
+  prove every i in 0..chain.steps.size {
+    chain.company_at(ledger.links, i) == chain.company_at(links, i)
+  }
+
+  prove chain.covers_nobody_twice(ledger.links)
+  prove every j in 0..chain.steps.size, i in 0..j + 1 {
+    if chain.steps[j] >= ledger.standing {
+      ledger.is_exhausted(chain.company_at(ledger.links, i), :to_be_repaid)
+    }
+  } by {
+    cut_off_company_is_exhausted(
+      ledger,
+      chain.company_at(links, i),
+      chain.steps[j],
+      open,
+      is_wanting,
+      can_pay,
+    )
+  }
+}
+
+proof fn cut_off_company_is_exhausted(
+  ledger: Ledger,
+  company: Int,
+  count: Int,
+  open: Int,
+  is_wanting: [Bool],
+  can_pay: [Bool],
+) {
+  require ledger.standing <= count <= open <= ledger.links.size
+  require is_wanting.size == can_pay.size == ledger.purses.size
+  require every i, purse in ledger.purses {
+    can_pay[i] == (purse.cost < purse.limit) and not (is_wanting[i] and can_pay[i])
+  }
+
+  require chains.is_cut_off(company, count, ledger.links[..open], is_wanting, can_pay)
+  claim ledger.is_exhausted(company, :to_be_repaid)
+
+  links = ledger.links[..open][..count]
+  unfold chains.is_cut_off(company, count, ledger.links[..open], is_wanting, can_pay)
+  prove every group: List<Bool> {
+    if chains.is_dead_end(group, links, is_wanting, can_pay) and group.get(company) == true {
+      ledger.is_exhausted(company, :to_be_repaid)
+    }
+  } by {
+    drained = range_list(0, group.size).map(i => group[i] and not can_pay[i])
+    prove every i in 0..links.size { ledger.links[i] == links[i] }
+    drained_group_is_exhausted(ledger, drained, :to_be_repaid)
+    prove drained[company]
   }
 }

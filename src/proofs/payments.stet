@@ -14,14 +14,19 @@ spec fn are_links_for(links: [Link], case: Case, indemnities: [Indemnity]) -> Bo
 }
 
 spec fn show_links(results: [IndemnityResult], case: Case, links: [Link]) -> Bool {
-  results.size == links.size and every i, link in links {
-    is_link_for(link, case, results[i].terms) and link.paid == results[i].paid
+  links.size == 2 * results.size and every i, each in results {
+    set_off = links[results.size + i]
+    is_link_for(links[i], case, each.terms)
+      and is_link_for(set_off, case, each.terms)
+      and each.paid == links[i].paid + set_off.paid
+      and each.paid_despite_set_off == set_off.paid
   }
 }
 
 spec fn Outcome.shows(self, case: Case, ledger: Ledger) -> Bool {
   case.has_distinct_names()
     and show_links(@indemnities, case, ledger.links)
+    and ledger.standing == @indemnities.size
     and @accounts.size == case.companies.size == ledger.purses.size
     and every i, company in case.companies {
       account = @accounts[i]
@@ -106,6 +111,27 @@ proof fn one_account_has_the_name(accounts: [Account], at: Int, amount: fn(Accou
     == amount(accounts[at])
 }
 
+// Any total of the indemnities can be read from their two parts instead.
+proof fn total_of_parts(
+  results: [IndemnityResult],
+  links: [Link],
+  of_whole: fn(IndemnityResult) -> Money,
+  of_part: fn(Link) -> Money,
+) {
+  require links.size == 2 * results.size
+  require every i, each in results {
+    of_whole(each) == of_part(links[i]) + of_part(links[results.size + i])
+  }
+
+  claim results.sum(each => of_whole(each)) == links.sum(link => of_part(link))
+
+  count = results.size
+  prove every n in 0..=count {
+    results[..n].sum(each => of_whole(each))
+      == links[..n].sum(link => of_part(link)) + links[count..count + n].sum(link => of_part(link))
+  }
+}
+
 proof fn lines_of_company(outcome: Outcome, case: Case, ledger: Ledger, at: Int) {
   require outcome.shows(case, ledger) and 0 <= at < outcome.accounts.size
   require lists(outcome.payments, outcome.accounts, outcome.indemnities)
@@ -126,14 +152,22 @@ proof fn lines_of_company(outcome: Outcome, case: Case, ledger: Ledger, at: Int)
 
   prove account.to_claimant + account.to_counsel + account.indemnity_paid
       == paid(outcome.payments, name) by {
-    prove paid_by(ledger.links, at)
-      == outcome.indemnities.sum(it => if it.terms.indemnitor == name { it.paid } else { Money(0) })
+    total_of_parts(
+      outcome.indemnities,
+      ledger.links,
+      it => if it.terms.indemnitor == name { it.paid } else { Money(0) },
+      link => if link.indemnitor == at { link.paid } else { Money(0) },
+    )
     total_of_lines(outcome, (from, _) => from == name)
   }
 
   prove account.indemnity_received == received(outcome.payments, :company(name)) by {
-    prove received_by(ledger.links, at)
-      == outcome.indemnities.sum(it => if it.terms.covers == name { it.paid } else { Money(0) })
+    total_of_parts(
+      outcome.indemnities,
+      ledger.links,
+      it => if it.terms.covers == name { it.paid } else { Money(0) },
+      link => if link.covered == at { link.paid } else { Money(0) },
+    )
     total_of_lines(outcome, (_, to) => to == :company(name))
   }
 }
@@ -170,6 +204,8 @@ proof fn only_companies_pay(outcome: Outcome, case: Case, ledger: Ledger) {
   prove every it in outcome.accounts {
     case.has_company(it.name) and it.to_claimant >= 0 and it.to_counsel >= 0
   }
+
+  prove every it in outcome.indemnities { case.has_company(it.terms.indemnitor) and it.paid >= 0 }
 }
 
 proof fn ledger_is_within_the_case(
@@ -178,7 +214,8 @@ proof fn ledger_is_within_the_case(
   to_claimant: [Money],
   to_counsel: [Money],
 ) {
-  require circles.has_no_circle(ledger.links, ledger.purses.size)
+  require circles.has_no_circle(ledger.links[..ledger.standing], ledger.purses.size)
+  require ledger.is_sound()
   require ledger.purses.size == case.companies.size == to_claimant.size == to_counsel.size
   require every i, company in case.companies {
     to_claimant[i] >= 0
@@ -192,4 +229,20 @@ proof fn ledger_is_within_the_case(
   claim if total <= money.max_amount { ledger.is_within(money.max_amount) }
 
   nothing_exceeds_the_total(ledger, total)
+}
+
+proof fn no_indemnity_exceeds(total: Money, outcome: Outcome, case: Case, ledger: Ledger) {
+  require outcome.shows(case, ledger) and ledger.is_within(total)
+  claim every each in outcome.indemnities { each.paid <= total }
+
+  links = ledger.links
+  count = ledger.standing
+  prove every i, each in outcome.indemnities { each.paid <= total } by {
+    covered = links[i].covered
+    prove links[count..][i].covered == covered
+    prove links[..count][i].paid <= received_by(links[..count], covered)
+    prove links[count..][i].paid <= received_by(links[count..], covered)
+    prove received_by(links, covered)
+      == received_by(links[..count], covered) + received_by(links[count..], covered)
+  }
 }

@@ -46,14 +46,15 @@ spec fn Circle.shows(self, set_off: SetOff, indemnities: [Indemnity]) -> Bool {
 }
 
 spec fn Outcome.shows_caps(self, links: [Link], set_offs: [SetOff]) -> Bool {
-  links.size == @indemnities.size and every i, link in links {
-    link.cap == guarantees.cap_left(@indemnities[i].terms, i, set_offs)
+  links.size == 2 * @indemnities.size and every i, each in @indemnities {
+    links[i].cap == guarantees.cap_left(each.terms, i, set_offs)
+      and links[i].cap + links[@indemnities.size + i].cap == (each.terms.cap else money.unlimited)
   }
 }
 
 proof fn every_circle_is_listed(outcome: Outcome, case: Case, ledger: Ledger, set_offs: [SetOff]) {
   require outcome.shows(case, ledger) and outcome.shows_caps(ledger.links, set_offs)
-  require circles.has_no_circle(ledger.links, case.companies.size)
+  require circles.has_no_circle(ledger.links[..ledger.standing], case.companies.size)
   require outcome.circles.size == set_offs.size
   require every i, circle in outcome.circles {
     set_offs[i].goes_around(ledger.links)
@@ -63,8 +64,14 @@ proof fn every_circle_is_listed(outcome: Outcome, case: Case, ledger: Ledger, se
   claim guarantees.lists_every_circle(outcome, set_offs)
 
   left = guarantees.standing(outcome.indemnities, set_offs)
+  prove every i, each in outcome.indemnities {
+    link = ledger.links[..ledger.standing][i]
+    link.cap == guarantees.cap_left(each.terms, i, set_offs) and is_link_for(link, case, each.terms)
+  }
+
+  prove have_caps(left, case, ledger.links[..ledger.standing])
   prove every terms in left { not passes(left, terms.indemnitor, terms.covers) } by {
-    no_bill_comes_back(left, case, ledger.links, terms)
+    no_bill_comes_back(left, case, ledger.links[..ledger.standing], terms)
   }
 }
 

@@ -1,0 +1,286 @@
+// Why no money goes around a circle, though the parts that were set off make circles. Money is only
+// drawn from a lower rank for a company that's exhausted, and such a company is never repaid.
+part of ledger
+
+// The ranks rise along the links that the set-offs left.
+spec fn Ledger.is_ranked_by(self, ranking: Ranking) -> Bool {
+  ranking.rises_along(@links[..@standing], @purses.size)
+}
+
+spec fn Ledger.backs_every_receipt(self, ranks: [Int]) -> Bool {
+  opaque
+  every i in 0..@purses.size { @backs_receipts_of(i, ranks) }
+}
+
+// All that a company has received is still a cost to those that rank above it. Once it's exhausted,
+// that may be a cost to anyone.
+spec fn Ledger.backs_receipts_of(self, company: Int, ranks: [Int]) -> Bool {
+  received_by(@links, company).units <= cents_above(@purses, ranks, @backed_above(company, ranks))
+}
+
+spec fn Ledger.backed_above(self, company: Int, ranks: [Int]) -> Int {
+  if @is_exhausted(company, :to_be_repaid) { -1 } else { ranks.get(company) else 0 }
+}
+
+// What the companies above this rank are out of pocket.
+spec fn cents_above(purses: [Purse], ranks: [Int], rank: Int) -> Int {
+  opaque
+  range_list(0, purses.size).sum(i => if_above(ranks, rank, i, purses[i].cost))
+}
+
+spec fn if_above(ranks: [Int], rank: Int, company: Int, amount: Money) -> Int {
+  if (ranks.get(company) else 0) > rank { amount.units } else { 0 }
+}
+
+proof fn unused_ledger_is_sound(ledger: Ledger) {
+  require every link in ledger.links { link.paid == 0 }
+  claim ledger.is_sound()
+
+  prove every ranking: Ranking { ledger.backs_every_receipt(ranking.ranks) } by {
+    prove every i in 0..ledger.purses.size { ledger.backs_receipts_of(i, ranking.ranks) } by {
+      prove received_by(ledger.links, i) == 0
+      prove cents_above(ledger.purses, ranking.ranks, ledger.backed_above(i, ranking.ranks)) >= 0
+    }
+  }
+}
+
+proof fn more_is_above(before: [Purse], after: [Purse], ranks: [Int], rank: Int, lower: Int) {
+  require before.size == after.size and lower <= rank
+  require every i, purse in after { 0 <= before[i].cost <= purse.cost }
+  claim cents_above(before, ranks, rank) <= cents_above(after, ranks, lower)
+
+  unfold cents_above(before, ranks, rank)
+  unfold cents_above(after, ranks, lower)
+}
+
+proof fn spending_keeps_it_sound(before: Ledger, after: Ledger) {
+  require after.has_terms_of(before) and after.links == before.links
+  require every i, purse in after.purses { purse.cost >= before.purses[i].cost }
+  claim after.stays_exhausted(before, :to_pay_a_bill)
+  claim if before.is_sound() { after.is_sound() }
+
+  exhaustion_lasts(before, after, :to_pay_a_bill)
+  exhaustion_lasts(before, after, :to_be_repaid)
+  prove if before.keeps_set_offs_for_last() { after.keeps_set_offs_for_last() }
+  prove every ranking: Ranking {
+    if before.is_ranked_by(ranking) and before.backs_every_receipt(ranking.ranks) {
+      after.backs_every_receipt(ranking.ranks)
+    }
+  } by {
+    ranks = ranking.ranks
+    prove every i in 0..after.purses.size { after.backs_receipts_of(i, ranks) } by {
+      prove before.backs_receipts_of(i, ranks)
+      more_is_above(
+        before.purses,
+        after.purses,
+        ranks,
+        before.backed_above(i, ranks),
+        after.backed_above(i, ranks),
+      )
+    }
+  }
+}
+
+// The amount has been paid along the first steps of the chain, and nothing else has.
+spec fn is_passed_along(
+  before: [Link],
+  after: [Link],
+  chain: Chain,
+  steps_taken: Int,
+  amount: Money,
+) -> Bool {
+  opaque
+  before.size == after.size
+    and (every i, link in after {
+      link.paid == before[i].paid
+        or (link.paid > before[i].paid and any step in chain.steps { step == i })
+    })
+    and every company: Size {
+      received_by(after, company)
+        == received_by(before, company)
+          + if is_among_the_first(company, before, chain, steps_taken) { amount } else { Money(0) }
+    }
+}
+
+spec fn is_among_the_first(company: Int, links: [Link], chain: Chain, count: Int) -> Bool {
+  any i in 0..count { chain.company_at(links, i) == company }
+}
+
+proof fn one_more_link_pays(
+  first: [Link],
+  before: [Link],
+  after: [Link],
+  chain: Chain,
+  at: Int,
+  amount: Money,
+) {
+  require chain.runs_along(first) and chain.covers_nobody_twice(first) and amount > 0
+  require 0 <= at < chain.steps.size and first.size == before.size == after.size
+  require is_passed_along(first, before, chain, at, amount)
+
+  spec step = chain.steps[at]
+
+  require after == before.with_item_at(step, after[step])
+  require after[step].covered == before[step].covered == first[step].covered
+  require after[step].paid == before[step].paid + amount
+
+  claim is_passed_along(first, after, chain, at + 1, amount)
+
+  unfold is_passed_along(first, before, chain, at, amount)
+  unfold is_passed_along(first, after, chain, at + 1, amount)
+  prove not is_among_the_first(chain.company_at(first, at), first, chain, at)
+  prove every company: Size {
+    received_by(after, company)
+      == received_by(before, company)
+        + if company == chain.company_at(first, at) { amount } else { Money(0) }
+  }
+}
+
+spec fn is_transfer(
+  before: Ledger,
+  after: Ledger,
+  chain: Chain,
+  amount: Money,
+  purpose: Purpose,
+) -> Bool {
+  chain.runs_along(before.links)
+    and before.may_use(chain, purpose)
+    and chain.start < before.purses.size
+    and chain.end < before.purses.size
+    and 0 < amount <= before.purses[chain.end].limit - before.purses[chain.end].cost
+    and after.has_terms_of(before)
+    and is_passed_along(before.links, after.links, chain, chain.steps.size, amount)
+    and moves_cost(before.purses, after.purses, chain, amount, purpose)
+}
+
+spec fn moves_cost(
+  before: [Purse],
+  after: [Purse],
+  chain: Chain,
+  amount: Money,
+  purpose: Purpose,
+) -> Bool {
+  before.size == after.size and every i, purse in after {
+    purse.cost.units
+      == before[i].cost.units
+        + only_for(chain.end, i, amount)
+        - if purpose == :to_be_repaid { only_for(chain.start, i, amount) } else { 0 }
+  }
+}
+
+proof fn transfer_keeps_it_sound(
+  before: Ledger,
+  after: Ledger,
+  chain: Chain,
+  amount: Money,
+  purpose: Purpose,
+) {
+  require is_transfer(before, after, chain, amount, purpose)
+  claim after.stays_exhausted(before, :to_pay_a_bill)
+  claim if before.is_sound() { after.is_sound() }
+
+  unfold before.may_use(chain, purpose)
+  unfold is_passed_along(before.links, after.links, chain, chain.steps.size, amount)
+  exhausted_company_is_on_no_chain(before, :to_pay_a_bill, chain, 0)
+  exhausted_company_is_on_no_chain(before, purpose, chain, 0)
+  exhaustion_lasts(before, after, :to_pay_a_bill)
+  exhaustion_lasts(before, after, :to_be_repaid)
+  prove if before.keeps_set_offs_for_last() { after.keeps_set_offs_for_last() }
+  prove every ranking: Ranking {
+    if before.is_ranked_by(ranking) and before.backs_every_receipt(ranking.ranks) {
+      after.backs_every_receipt(ranking.ranks)
+    }
+  } by {
+    prove every i in 0..after.purses.size { after.backs_receipts_of(i, ranking.ranks) } by {
+      receipts_stay_backed(before, after, chain, amount, purpose, ranking, i)
+    }
+  }
+
+  prove every ranking: Ranking {
+    if after.is_ranked_by(ranking) { before.is_ranked_by(ranking) }
+  }
+}
+
+proof fn receipts_stay_backed(
+  before: Ledger,
+  after: Ledger,
+  chain: Chain,
+  amount: Money,
+  purpose: Purpose,
+  ranking: Ranking,
+  company: Size,
+) {
+  require is_transfer(before, after, chain, amount, purpose) and before.is_ranked_by(ranking)
+  require after.stays_exhausted(before, :to_be_repaid) and company < before.purses.size
+  require before.backs_receipts_of(company, ranking.ranks)
+  claim after.backs_receipts_of(company, ranking.ranks)
+
+  ranks = ranking.ranks
+  rank = before.backed_above(company, ranks)
+  length = chain.steps.size
+  unfold before.may_use(chain, purpose)
+  unfold is_passed_along(before.links, after.links, chain, length, amount)
+  cost_moves_between_ranks(before.purses, after.purses, chain, amount, purpose, ranks, rank)
+  more_is_above(after.purses, after.purses, ranks, rank, after.backed_above(company, ranks))
+  if purpose == :to_be_repaid { ranks_rise(before, ranking, chain, 0, length) }
+
+  // If the company receives the money, the payer is among its backers, and anyone repaid isn't.
+  prove every at in 0..length {
+    if chain.company_at(before.links, at) == company {
+      ranks[chain.end] > rank and (purpose == :to_pay_a_bill or ranks[chain.start] <= rank)
+    }
+  } by {
+    if not before.is_exhausted(company, :to_be_repaid) {
+      ranks_rise(before, ranking, chain, at, length)
+    }
+
+    if purpose == :to_be_repaid {
+      exhausted_company_is_on_no_chain(before, purpose, chain, at)
+      ranks_rise(before, ranking, chain, 0, at)
+    }
+  }
+}
+
+proof fn ranks_rise(ledger: Ledger, ranking: Ranking, chain: Chain, from: Int, to: Int) {
+  require ledger.is_ranked_by(ranking) and chain.runs_along(ledger.links)
+  require 0 <= from <= to <= chain.steps.size
+    and every i in from..to { chain.steps[i] < ledger.standing }
+  claim (ranking.ranks.get(chain.company_at(ledger.links, from)) else 0) + to - from
+    <= (ranking.ranks.get(chain.company_at(ledger.links, to)) else 0)
+
+  if to > from {
+    ranks_rise(ledger, ranking, chain, from, to - 1)
+    prove ledger.links[chain.steps[to - 1]] == ledger.links[..ledger.standing][chain.steps[to - 1]]
+  }
+}
+
+proof fn cost_moves_between_ranks(
+  before: [Purse],
+  after: [Purse],
+  chain: Chain,
+  amount: Money,
+  purpose: Purpose,
+  ranks: [Int],
+  rank: Int,
+) {
+  require moves_cost(before, after, chain, amount, purpose)
+  require chain.start < before.size and chain.end < before.size
+
+  spec added = if_above(ranks, rank, chain.end, amount)
+  spec removed = if purpose == :to_be_repaid {
+    if_above(ranks, rank, chain.start, amount)
+  } else {
+    0
+  }
+
+  claim cents_above(after, ranks, rank) == cents_above(before, ranks, rank) + added - removed
+
+  unfold cents_above(before, ranks, rank)
+  unfold cents_above(after, ranks, rank)
+  prove every n in 0..=before.size {
+    range_list(0, n).sum(i => if_above(ranks, rank, i, after[i].cost))
+      == range_list(0, n).sum(i => if_above(ranks, rank, i, before[i].cost))
+        + (if chain.end < n { added } else { 0 })
+        - (if chain.start < n { removed } else { 0 })
+  }
+}
