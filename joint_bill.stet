@@ -1,7 +1,7 @@
 // The library's entry point: `divide` takes a case, and works out who pays whom.
 pub module
 
-part src/proofs/payments, src/proofs/reported_circles, src/proofs/uncollected
+part src/proofs/payments, src/proofs/reported_circles, src/proofs/set_offs, src/proofs/uncollected
 
 import json { Json }
 import ./src/bills { Bill }
@@ -9,7 +9,10 @@ import ./cases { Case, Company, Fault, Indemnity, Name }
 import ./src/chains { Link }
 import ./src/circles { Ranking, SetOff, leads, leads_within }
 import ./src/guarantees { could_pay_more, paid, paid_to, passes, passes_within, received }
-import ./src/ledger { Ledger, Purpose, Purse, nothing_exceeds_the_total, paid_by, received_by }
+import ./src/ledger {
+  Ledger, Purpose, Purse, net_is_paid_less_received, nothing_exceeds_the_total, paid_by,
+  received_by,
+}
 import ./money { Money }
 import ./src/shares { Judgment }
 
@@ -75,6 +78,7 @@ pub fn divide(case: Case) -> Outcome fails cases.Refusal {
   claim if succeeds { guarantees.keeps_to_liability(case, result.accounts) }
   claim if succeeds { guarantees.collects_all_damages(case, result) }
   claim if succeeds { guarantees.collects_all_defense_costs(case, result) }
+  claim if succeeds { guarantees.set_offs_only_pay_bills(result) }
   claim if succeeds { guarantees.marks_circular_indemnities(case, result) }
 
   // These are one claim so that they all go by the same caps, which are what the circles leave.
@@ -82,6 +86,7 @@ pub fn divide(case: Case) -> Outcome fails cases.Refusal {
     any set_offs: List<SetOff> {
       guarantees.lists_every_circle(result, set_offs)
         and guarantees.uses_every_indemnity(case, result, set_offs)
+        and guarantees.keeps_set_offs_for_last(case, result, set_offs)
     }
   }
 
@@ -101,6 +106,7 @@ pub fn divide(case: Case) -> Outcome fails cases.Refusal {
   // The order decides who goes without when means are short.
   damages = judgment.bill.collect(edit ledger)
   defense_costs = defense.collect(edit ledger)
+  spec billed = ledger
   ledger.repay()
   proof circles.lower_caps_make_no_circle(
     standing,
@@ -138,6 +144,8 @@ pub fn divide(case: Case) -> Outcome fails cases.Refusal {
   )
   proof entered_caps_are_no_more_use(outcome, case, ledger, set_offs)
   proof no_indemnity_is_left_unused(outcome, case, ledger, set_offs)
+  proof set_offs_come_last(outcome, case, ledger, set_offs)
+  proof set_offs_reach_the_creditors(outcome, case, billed, ledger)
   prove guarantees.unreleased_total(outcome.accounts) == judgment.unreleased_total(case)
   prove guarantees.collects_all_damages(case, outcome)
   prove guarantees.collects_all_defense_costs(case, outcome)

@@ -80,6 +80,7 @@ pub spec fn is_recorded(paid: [Money], before: Ledger, after: Ledger) -> Bool {
   after.has_terms_of(before)
     and after.stays_exhausted(before, :to_pay_a_bill)
     and (if before.is_sound() { after.is_sound() })
+    and after.repays_nobody_since(before)
     and paid.size == after.purses.size
     and every i, amount in paid {
       amount >= 0 and after.paid_out(i) == before.paid_out(i) + amount.units

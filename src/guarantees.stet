@@ -307,3 +307,39 @@ pub spec fn uses_every_indemnity(case: Case, outcome: Outcome, set_offs: [SetOff
     }
   }
 }
+
+// What was set off is only paid to a company that has spent all of its own means, has had none of
+// them back, and can get no more under what the set-offs leave.
+pub spec fn keeps_set_offs_for_last(case: Case, outcome: Outcome, set_offs: [SetOff]) -> Bool {
+  opaque
+  usable = with_room_to_repay(outcome.indemnities, set_offs)
+  every each in outcome.indemnities {
+    if each.paid_despite_set_off > 0 {
+      not could_pay_more(each.terms.covers, case, outcome, usable)
+    }
+  }
+}
+
+// `for_bills` shows just a part of each indemnity's payment, which has all that it paid despite a
+// set-off. No company keeps any of that: it pays at least as much to the claimant, to counsel and
+// in other such parts.
+pub spec fn is_all_passed_on(for_bills: [IndemnityResult], outcome: Outcome) -> Bool {
+  for_bills.size == outcome.indemnities.size
+    and (every i, each in outcome.indemnities {
+      for_bills[i].terms == each.terms
+        and each.paid_despite_set_off <= for_bills[i].paid <= each.paid
+    })
+    and every account in outcome.accounts { passes_on(account, for_bills) }
+}
+
+pub spec fn passes_on(account: Account, for_bills: [IndemnityResult]) -> Bool {
+  taken = for_bills.sum(it => if it.terms.covers == account.name { it.paid } else { Money(0) })
+  given = for_bills.sum(it => if it.terms.indemnitor == account.name { it.paid } else { Money(0) })
+  taken <= account.to_claimant + account.to_counsel + given
+}
+
+// All that's paid despite a set-off can be traced to the claimant or counsel.
+pub spec fn set_offs_only_pay_bills(outcome: Outcome) -> Bool {
+  opaque
+  any for_bills: List<IndemnityResult> { is_all_passed_on(for_bills, outcome) }
+}

@@ -74,6 +74,19 @@ spec fn have_same_terms(links: [Link], others: [Link]) -> Bool {
   }
 }
 
+pub spec fn Ledger.repays_nobody_since(self, before: Ledger) -> Bool {
+  @purses.size == before.purses.size
+    and every i, purse in @purses { purse.cost >= before.purses[i].cost }
+}
+
+// No link takes a payment back, and only those that are open for this purpose pay more.
+pub spec fn Ledger.only_uses_links_for(self, purpose: Purpose, before: Ledger) -> Bool {
+  @links.size == before.links.size and every i, link in @links {
+    link.paid == before.links[i].paid
+      or (link.paid > before.links[i].paid and i < @open_for(purpose))
+  }
+}
+
 // Nobody in the group has any money left, or an indemnity from anyone outside it that has room and
 // is open for this purpose.
 pub spec fn Ledger.is_drained(self, group: [Bool], purpose: Purpose) -> Bool {
@@ -174,6 +187,7 @@ pub fn Ledger.pay(edit self, due: [Money]) -> List<Money> {
 
   claim @stays_exhausted(old self, :to_pay_a_bill)
   claim if (old self).is_sound() { @is_sound() }
+  claim @repays_nobody_since(old self)
   claim every i, unpaid in result {
     if unpaid > 0 { @is_exhausted(i, :to_pay_a_bill) }
   }
@@ -216,6 +230,7 @@ pub fn Ledger.repay(edit self, single_turns: Size = 1_000) {
   claim every i in 0..@purses.size { @paid_out(i) == (old self).paid_out(i) }
   claim @stays_exhausted(old self, :to_pay_a_bill)
   claim if (old self).is_sound() { @is_sound() }
+  claim @only_uses_links_for(:to_be_repaid, old self)
   claim @has_no_more_for(@purses.map(purse => purse.cost), :to_be_repaid)
 
   var reached: Size = 0, turns_left = single_turns
@@ -328,6 +343,7 @@ spec fn Ledger.follows(
   @has_terms_of(before)
     and @stays_exhausted(before, :to_pay_a_bill)
     and (if before.is_sound() { @is_sound() })
+    and @only_uses_links_for(purpose, before)
     and wanted.size == wanted_before.size == @purses.size
     and every i, amount in wanted {
       0 <= amount <= wanted_before[i]
@@ -359,6 +375,7 @@ fn Ledger.transfer(edit self, chain: Chain, amount: Money, purpose: Purpose) {
   claim @has_terms_of(old self) and cents_of_room(@links) < cents_of_room(old @links)
   claim @stays_exhausted(old self, :to_pay_a_bill)
   claim if (old self).is_sound() { @is_sound() }
+  claim @only_uses_links_for(purpose, old self)
   claim moves_cost(old @purses, @purses, chain, amount, purpose)
   claim every i in 0..@purses.size {
     net_indemnity(@links, i)

@@ -28,11 +28,15 @@ proof fn ranked_ledger_is_within(ledger: Ledger, ranking: Ranking, total: Money)
 
   prove every purse in ledger.purses { purse.cost <= total }
   prove every i in 0..ledger.purses.size { paid_by(ledger.links, i) <= 2 * total } by {
-    prove net_indemnity(ledger.links, i)
-      == paid_by(ledger.links, i).units - received_by(ledger.links, i).units
+    net_is_paid_less_received(ledger.links, i)
   }
 
   prove every link in ledger.links { link.paid <= received_by(ledger.links, link.covered) }
+}
+
+pub proof fn net_is_paid_less_received(links: [Link], company: Int) {
+  claim net_indemnity(links, company)
+    == paid_by(links, company).units - received_by(links, company).units
 }
 
 proof fn costs_total_what_was_paid_out(ledger: Ledger, total: Money) {

@@ -132,6 +132,36 @@ proof fn total_of_parts(
   }
 }
 
+proof fn indemnities_of_company(
+  results: [IndemnityResult],
+  case: Case,
+  links: [Link],
+  at: Int,
+  name: Name,
+) {
+  require case.has_distinct_names() and show_links(results, case, links)
+  require 0 <= at < case.companies.size and name == case.companies[at].name
+  claim paid_by(links, at)
+    == results.sum(it => if it.terms.indemnitor == name { it.paid } else { Money(0) })
+  claim received_by(links, at)
+    == results.sum(it => if it.terms.covers == name { it.paid } else { Money(0) })
+
+  prove every i, company in case.companies { (company.name == name) == (i == at) }
+
+  total_of_parts(
+    results,
+    links,
+    it => if it.terms.indemnitor == name { it.paid } else { Money(0) },
+    link => if link.indemnitor == at { link.paid } else { Money(0) },
+  )
+  total_of_parts(
+    results,
+    links,
+    it => if it.terms.covers == name { it.paid } else { Money(0) },
+    link => if link.covered == at { link.paid } else { Money(0) },
+  )
+}
+
 proof fn lines_of_company(outcome: Outcome, case: Case, ledger: Ledger, at: Int) {
   require outcome.shows(case, ledger) and 0 <= at < outcome.accounts.size
   require lists(outcome.payments, outcome.accounts, outcome.indemnities)
@@ -140,6 +170,7 @@ proof fn lines_of_company(outcome: Outcome, case: Case, ledger: Ledger, at: Int)
   account = outcome.accounts[at]
   name = account.name
   prove every i, company in case.companies { (company.name == name) == (i == at) }
+  indemnities_of_company(outcome.indemnities, case, ledger.links, at, name)
   one_account_has_the_name(outcome.accounts, at, it => it.to_claimant)
   one_account_has_the_name(outcome.accounts, at, it => it.to_counsel)
   prove account.to_claimant == paid_to(outcome.payments, name, :claimant) by {
@@ -152,22 +183,10 @@ proof fn lines_of_company(outcome: Outcome, case: Case, ledger: Ledger, at: Int)
 
   prove account.to_claimant + account.to_counsel + account.indemnity_paid
       == paid(outcome.payments, name) by {
-    total_of_parts(
-      outcome.indemnities,
-      ledger.links,
-      it => if it.terms.indemnitor == name { it.paid } else { Money(0) },
-      link => if link.indemnitor == at { link.paid } else { Money(0) },
-    )
     total_of_lines(outcome, (from, _) => from == name)
   }
 
   prove account.indemnity_received == received(outcome.payments, :company(name)) by {
-    total_of_parts(
-      outcome.indemnities,
-      ledger.links,
-      it => if it.terms.covers == name { it.paid } else { Money(0) },
-      link => if link.covered == at { link.paid } else { Money(0) },
-    )
     total_of_lines(outcome, (_, to) => to == :company(name))
   }
 }

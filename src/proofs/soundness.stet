@@ -176,6 +176,7 @@ proof fn transfer_keeps_it_sound(
   purpose: Purpose,
 ) {
   require is_transfer(before, after, chain, amount, purpose)
+  claim after.only_uses_links_for(purpose, before)
   claim after.stays_exhausted(before, :to_pay_a_bill)
   claim if before.is_sound() { after.is_sound() }
 
