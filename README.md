@@ -96,9 +96,10 @@ These are proved of every outcome. src/guarantees.stet has the exact statements.
 - **Who pays whom.** Each company's account totals its lines in that list. One company pays another
   just what its indemnities to that company are shown as paying.
 - **Means and caps.** Going by that list, what a company pays less what it receives is within its
-  means, and it never gets back more than it paid, counting its settlement. No indemnity pays beyond
-  its cap, less what was set off. Between them, the companies are out of pocket by just what the
-  claimant and counsel have had.
+  means, and it never gets back more than it paid, counting its settlement. No indemnity's two parts
+  together pay beyond its cap, or more than the companies paid out in all, and each part keeps to
+  its own part of the cap. Between them, the companies are out of pocket by just what the claimant
+  and counsel have had.
 - **Shares and credits.** A company's own share of the damages is its percentage of fault, and of
   the defense costs its part of their split, each to within a cent. Only settlers are credited, by
   the case's rule.
@@ -106,11 +107,15 @@ These are proved of every outcome. src/guarantees.stet has the exact statements.
   that doesn't share the defense costs pays counsel nothing. One that's only severally liable pays
   neither of them more than its own share. Any of these may still pay under an indemnity.
 - **What's uncollected.** A company *could pay more* if it has money left, or a chain of indemnities
-  with room under their caps, less what was set off, leads to a company that has. Such a company has
+  with room under their caps as they were entered leads to a company that has. Such a company has
   paid its own share of each bill that it's liable for, after any gain from high settlements and
-  rounded down. If it's jointly liable, none of that bill is uncollected. Nor is anyone left out of
-  pocket whom it covers by an indemnity with room. This goes by the payments as they stand: ignoring
-  the set-offs or the priorities can sometimes collect more (NOTES.md).
+  rounded down. If it's jointly liable, none of that bill is uncollected. This goes by the payments
+  as they stand: using the indemnities in another order can sometimes collect more (NOTES.md).
+- **Repayments.** Going only by what the set-offs leave of the caps, nobody is left out of pocket
+  while an indemnity that covers them has room and its indemnitor could pay more.
+- **What was set off.** All that's paid despite a set-off can be traced to the claimant or counsel.
+  It's only paid to a company that ends with none of its means left, and that could get no more
+  under what the set-offs leave.
 - **Circles.** An indemnity is marked as circular exactly when it's on a circle. Each listed circle
   is made of the case's indemnities, the set-offs stay within their caps, and they leave no circle.
 
@@ -119,13 +124,14 @@ other moves a cent at a time, so its amounts are small, and it has to match the 
 - how much more than its own share each jointly liable company pays, and who gets an odd cent
 - that nobody is asked for more than their lowered share after high settlements, if all can pay or
   if they're only severally liable
-- who goes first when money is short: the claimant before counsel, and indemnities by priority
+- who goes first when money is short: the claimant before counsel, and indemnities by priority,
+  including the parts that were set off among themselves
 - which of two circles that share an indemnity is set off first
 - which reason a refusal gives
 - reading a case, and writing the report or the JSON. The proofs stop at the library's `Outcome`
 - speed: 100 companies with 1,000 indemnities take about a tenth of a second. The slowest shape
-  that's known is one long line of indemnities, which takes a second for 400 companies and 6 seconds
-  for 800
+  that's known is one long line of indemnities, set off or not, which takes up to a second for 400
+  companies and 6 seconds for 800
 
 Checked at run time, as a case is read or built: that each amount and percentage is in range, and
 that no name is blank or has control characters.
