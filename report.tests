@@ -191,6 +191,15 @@ test "the totals add up, and keep the two bills apart" (seed: u64) {
   })
 }
 
+test "an outcome that was saved without paid_despite_set_off still reads" {
+  saved = """
+    \{"total": 0, "accounts": [], "payments": [], "circles": [], "indemnities": [\{
+      "terms": \{"indemnitor": "A", "covers": "B", "priority": 1}, "is_circular": false, "paid": 5
+    }], "uncollected_damages": 0, "uncollected_defense_costs": 0}
+    """
+  expect json.decode<Outcome>(saved).indemnities[0].paid_despite_set_off == 0
+}
+
 test "the JSON says what each indemnity paid despite a set-off, even if it's 0" (seed: u64) {
   for_many_reports(seed, (outcome, _) => {
     expect as_json(outcome).count(`"paid_despite_set_off":`) == outcome.indemnities.size

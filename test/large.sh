@@ -27,3 +27,5 @@ line_of_companies ', {"indemnitor": "C1", "covers": "C200", "priority": 0}' |
   timeout 60 "$PROGRAM" - > circle.txt
 grep -q 'cancel out entirely' circle.txt
 grep -q '^  C200 .*%.* 999,999,999,999,998.01$' circle.txt
+[ "$(grep -c ' still pays ' circle.txt)" = 199 ]
+grep -q '^  C200 still pays C199 994,999,999,999,998.01 of what was set off' circle.txt
