@@ -9,10 +9,7 @@ import ./cases { Case, Company, Fault, Indemnity, Name }
 import ./src/chains { Link }
 import ./src/circles { Ranking, SetOff, leads, leads_within }
 import ./src/guarantees { could_pay_more, paid, paid_to, passes, passes_within, received }
-import ./src/ledger {
-  Ledger, Purpose, Purse, net_is_paid_less_received, nothing_exceeds_the_total, paid_by,
-  received_by,
-}
+import ./src/ledger { Ledger, Purpose, Purse, nothing_exceeds_the_total, paid_by, received_by }
 import ./money { Money }
 import ./src/shares { Judgment }
 

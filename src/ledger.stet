@@ -156,9 +156,7 @@ pub fn Ledger.new(take purses: List<Purse>, standing: [Link], set_off: [Link] = 
   claim every i, purse in result.purses { result.paid_out(i) == purse.cost.units }
   claim result.is_sound()
 
-  ledger = Ledger { purses, links: standing + set_off, standing: standing.size }
-  proof unused_ledger_is_sound(ledger)
-  ledger
+  Ledger { purses, links: standing + set_off, standing: standing.size }
 }
 
 pub fn Ledger.indemnity_paid_by(self, company: Int) -> Money {
@@ -176,7 +174,7 @@ pub fn Ledger.indemnity_received_by(self, company: Int) -> Money {
 }
 
 // Has each company pay as much as it can of what's due from it, first from its own means and then
-// from its indemnitors'. Returns what's left unpaid.
+// from its indemnitors', with what was set off as a last resort. Returns what's left unpaid.
 pub fn Ledger.pay(edit self, due: [Money]) -> List<Money> {
   require due.size == @purses.size and due.all(amount => amount >= 0)
   claim terminates
@@ -396,6 +394,7 @@ fn Ledger.transfer(edit self, chain: Chain, amount: Money, purpose: Purpose) {
           - only_for(chain.start, i, amount)
     }
 
+    // Each company so far has received the amount once, since the chain covers nobody twice.
     invariant is_passed_along(old @links, @links, chain, at, amount)
 
     spec before = @links

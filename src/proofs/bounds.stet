@@ -22,21 +22,12 @@ proof fn ranked_ledger_is_within(ledger: Ledger, ranking: Ranking, total: Money)
   ranks = ranking.ranks
   costs_total_what_was_paid_out(ledger, total)
   prove every i in 0..ledger.purses.size { received_by(ledger.links, i) <= total } by {
-    prove ledger.backs_receipts_of(i, ranks)
     unfold cents_above(ledger.purses, ranks, ledger.backed_above(i, ranks))
   }
 
-  prove every purse in ledger.purses { purse.cost <= total }
-  prove every i in 0..ledger.purses.size { paid_by(ledger.links, i) <= 2 * total } by {
-    net_is_paid_less_received(ledger.links, i)
-  }
+  prove every i in 0..ledger.purses.size { paid_by(ledger.links, i) <= 2 * total }
 
   prove every link in ledger.links { link.paid <= received_by(ledger.links, link.covered) }
-}
-
-pub proof fn net_is_paid_less_received(links: [Link], company: Int) {
-  claim net_indemnity(links, company)
-    == paid_by(links, company).units - received_by(links, company).units
 }
 
 proof fn costs_total_what_was_paid_out(ledger: Ledger, total: Money) {

@@ -43,6 +43,7 @@ proof fn exhaustion_lasts(before: Ledger, after: Ledger, purpose: Purpose) {
 
   claim after.stays_exhausted(before, purpose)
 
+  // Everyone in a drained group is exhausted, so none of them is repaid, and it stays drained.
   prove every group: List<Bool> {
     if before.is_drained(group, purpose) { after.is_drained(group, purpose) }
   } by {
@@ -106,11 +107,6 @@ proof fn found_chain_may_be_used(
 
   claim ledger.may_use(chain, purpose)
 
-  prove every i in 0..chain.steps.size {
-    chain.company_at(ledger.links, i) == chain.company_at(links, i)
-  }
-
-  prove chain.covers_nobody_twice(ledger.links)
   prove every j in 0..chain.steps.size, i in 0..j + 1 {
     if chain.steps[j] >= ledger.standing {
       ledger.is_exhausted(chain.company_at(ledger.links, i), :to_be_repaid)

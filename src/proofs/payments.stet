@@ -146,8 +146,6 @@ proof fn indemnities_of_company(
   claim received_by(links, at)
     == results.sum(it => if it.terms.covers == name { it.paid } else { Money(0) })
 
-  prove every i, company in case.companies { (company.name == name) == (i == at) }
-
   total_of_parts(
     results,
     links,
@@ -223,8 +221,6 @@ proof fn only_companies_pay(outcome: Outcome, case: Case, ledger: Ledger) {
   prove every it in outcome.accounts {
     case.has_company(it.name) and it.to_claimant >= 0 and it.to_counsel >= 0
   }
-
-  prove every it in outcome.indemnities { case.has_company(it.terms.indemnitor) and it.paid >= 0 }
 }
 
 proof fn ledger_is_within_the_case(
@@ -250,18 +246,8 @@ proof fn ledger_is_within_the_case(
   nothing_exceeds_the_total(ledger, total)
 }
 
+// Both parts of an indemnity go to the same company, whose receipts are within the total.
 proof fn no_indemnity_exceeds(total: Money, outcome: Outcome, case: Case, ledger: Ledger) {
   require outcome.shows(case, ledger) and ledger.is_within(total)
   claim every each in outcome.indemnities { each.paid <= total }
-
-  links = ledger.links
-  count = ledger.standing
-  prove every i, each in outcome.indemnities { each.paid <= total } by {
-    covered = links[i].covered
-    prove links[count..][i].covered == covered
-    prove links[..count][i].paid <= received_by(links[..count], covered)
-    prove links[count..][i].paid <= received_by(links[count..], covered)
-    prove received_by(links, covered)
-      == received_by(links[..count], covered) + received_by(links[count..], covered)
-  }
 }

@@ -69,7 +69,6 @@ proof fn every_circle_is_listed(outcome: Outcome, case: Case, ledger: Ledger, se
     link.cap == guarantees.cap_left(each.terms, i, set_offs) and is_link_for(link, case, each.terms)
   }
 
-  prove have_caps(left, case, ledger.links[..ledger.standing])
   prove every terms in left { not passes(left, terms.indemnitor, terms.covers) } by {
     no_bill_comes_back(left, case, ledger.links[..ledger.standing], terms)
   }

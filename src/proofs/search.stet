@@ -42,14 +42,11 @@ proof fn one_more_step(
   claim chain.keeps_to_priority(links, is_start, is_end)
   claim chain.covers_nobody_twice(links) and chain.covers_only(reached, links)
 
-  prove every i in 0..chain.steps.size { chain.company_at(links, i) == so_far.company_at(links, i) }
-  prove chain.covers_only(reached, links)
   prove every company, entry in reached {
     if entry is not none { is_cut_off(company, step, links, is_start, is_end) }
   } by {
     // Those that have been reached are the dead end.
     prove reached.map(other => other is not none).get(company) == true
-    unfold is_cut_off(company, step, links, is_start, is_end)
   }
 }
 

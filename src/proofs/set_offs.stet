@@ -32,10 +32,8 @@ proof fn set_offs_reach_the_creditors(
     IndemnityResult { ..each, paid: billed.links[i].paid + each.paid_despite_set_off }
   })
 
-  prove show_links(for_bills, case, billed.links)
   prove every i, account in outcome.accounts { guarantees.passes_on(account, for_bills) } by {
     indemnities_of_company(for_bills, case, billed.links, i, account.name)
-    net_is_paid_less_received(billed.links, i)
   }
 
   one_tracing_is_enough(for_bills, outcome)

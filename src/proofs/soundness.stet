@@ -32,25 +32,10 @@ spec fn if_above(ranks: [Int], rank: Int, company: Int, amount: Money) -> Int {
   if (ranks.get(company) else 0) > rank { amount.units } else { 0 }
 }
 
-proof fn unused_ledger_is_sound(ledger: Ledger) {
-  require every link in ledger.links { link.paid == 0 }
-  claim ledger.is_sound()
-
-  prove every ranking: Ranking { ledger.backs_every_receipt(ranking.ranks) } by {
-    prove every i in 0..ledger.purses.size { ledger.backs_receipts_of(i, ranking.ranks) } by {
-      prove received_by(ledger.links, i) == 0
-      prove cents_above(ledger.purses, ranking.ranks, ledger.backed_above(i, ranking.ranks)) >= 0
-    }
-  }
-}
-
 proof fn more_is_above(before: [Purse], after: [Purse], ranks: [Int], rank: Int, lower: Int) {
   require before.size == after.size and lower <= rank
   require every i, purse in after { 0 <= before[i].cost <= purse.cost }
   claim cents_above(before, ranks, rank) <= cents_above(after, ranks, lower)
-
-  unfold cents_above(before, ranks, rank)
-  unfold cents_above(after, ranks, lower)
 }
 
 proof fn spending_keeps_it_sound(before: Ledger, after: Ledger) {
@@ -59,9 +44,7 @@ proof fn spending_keeps_it_sound(before: Ledger, after: Ledger) {
   claim after.stays_exhausted(before, :to_pay_a_bill)
   claim if before.is_sound() { after.is_sound() }
 
-  exhaustion_lasts(before, after, :to_pay_a_bill)
   exhaustion_lasts(before, after, :to_be_repaid)
-  prove if before.keeps_set_offs_for_last() { after.keeps_set_offs_for_last() }
   prove every ranking: Ranking {
     if before.is_ranked_by(ranking) and before.backs_every_receipt(ranking.ranks) {
       after.backs_every_receipt(ranking.ranks)
@@ -70,13 +53,6 @@ proof fn spending_keeps_it_sound(before: Ledger, after: Ledger) {
     ranks = ranking.ranks
     prove every i in 0..after.purses.size { after.backs_receipts_of(i, ranks) } by {
       prove before.backs_receipts_of(i, ranks)
-      more_is_above(
-        before.purses,
-        after.purses,
-        ranks,
-        before.backed_above(i, ranks),
-        after.backed_above(i, ranks),
-      )
     }
   }
 }
@@ -125,15 +101,6 @@ proof fn one_more_link_pays(
   require after[step].paid == before[step].paid + amount
 
   claim is_passed_along(first, after, chain, at + 1, amount)
-
-  unfold is_passed_along(first, before, chain, at, amount)
-  unfold is_passed_along(first, after, chain, at + 1, amount)
-  prove not is_among_the_first(chain.company_at(first, at), first, chain, at)
-  prove every company: Size {
-    received_by(after, company)
-      == received_by(before, company)
-        + if company == chain.company_at(first, at) { amount } else { Money(0) }
-  }
 }
 
 spec fn is_transfer(
@@ -180,11 +147,9 @@ proof fn transfer_keeps_it_sound(
   claim after.stays_exhausted(before, :to_pay_a_bill)
   claim if before.is_sound() { after.is_sound() }
 
-  unfold before.may_use(chain, purpose)
   unfold is_passed_along(before.links, after.links, chain, chain.steps.size, amount)
   exhausted_company_is_on_no_chain(before, :to_pay_a_bill, chain, 0)
   exhausted_company_is_on_no_chain(before, purpose, chain, 0)
-  exhaustion_lasts(before, after, :to_pay_a_bill)
   exhaustion_lasts(before, after, :to_be_repaid)
   prove if before.keeps_set_offs_for_last() { after.keeps_set_offs_for_last() }
   prove every ranking: Ranking {
@@ -195,10 +160,6 @@ proof fn transfer_keeps_it_sound(
     prove every i in 0..after.purses.size { after.backs_receipts_of(i, ranking.ranks) } by {
       receipts_stay_backed(before, after, chain, amount, purpose, ranking, i)
     }
-  }
-
-  prove every ranking: Ranking {
-    if after.is_ranked_by(ranking) { before.is_ranked_by(ranking) }
   }
 }
 
@@ -219,8 +180,6 @@ proof fn receipts_stay_backed(
   ranks = ranking.ranks
   rank = before.backed_above(company, ranks)
   length = chain.steps.size
-  unfold before.may_use(chain, purpose)
-  unfold is_passed_along(before.links, after.links, chain, length, amount)
   cost_moves_between_ranks(before.purses, after.purses, chain, amount, purpose, ranks, rank)
   more_is_above(after.purses, after.purses, ranks, rank, after.backed_above(company, ranks))
   if purpose == :to_be_repaid { ranks_rise(before, ranking, chain, 0, length) }
@@ -249,10 +208,7 @@ proof fn ranks_rise(ledger: Ledger, ranking: Ranking, chain: Chain, from: Int, t
   claim (ranking.ranks.get(chain.company_at(ledger.links, from)) else 0) + to - from
     <= (ranking.ranks.get(chain.company_at(ledger.links, to)) else 0)
 
-  if to > from {
-    ranks_rise(ledger, ranking, chain, from, to - 1)
-    prove ledger.links[chain.steps[to - 1]] == ledger.links[..ledger.standing][chain.steps[to - 1]]
-  }
+  if to > from { ranks_rise(ledger, ranking, chain, from, to - 1) }
 }
 
 proof fn cost_moves_between_ranks(
@@ -276,8 +232,6 @@ proof fn cost_moves_between_ranks(
 
   claim cents_above(after, ranks, rank) == cents_above(before, ranks, rank) + added - removed
 
-  unfold cents_above(before, ranks, rank)
-  unfold cents_above(after, ranks, rank)
   prove every n in 0..=before.size {
     range_list(0, n).sum(i => if_above(ranks, rank, i, after[i].cost))
       == range_list(0, n).sum(i => if_above(ranks, rank, i, before[i].cost))

@@ -15,12 +15,6 @@ proof fn exhausted_companies_cannot_pay(
   }
 
   prove every i, company in case.companies {
-    if guarantees.has_money_left(company, outcome.payments) {
-      ledger.purses[i].cost < ledger.purses[i].limit
-    }
-  }
-
-  prove every i, company in case.companies {
     if ledger.is_exhausted(i, purpose) {
       only_reaches_empty_purses(usable, case, ledger, company.name)
     }
