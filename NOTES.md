@@ -1,7 +1,14 @@
 # Notes
 
 ## Open questions
-None.
+1. **Should two indemnities together pay part of a retention that both have?** Outlay counts whoever
+   repaid it, so each is measured by itself. Two insurers that each cover an outlay of 1,000 above
+   600 pay 400 each, and the company bears 200.
+2. **Should a cost that comes back around a circle count as outlay again?** It does, since outlay is
+   all that a company pays those that it covers. Sub owes 100 and has nothing. Parent pays that
+   despite a set-off, and what's left of Sub's promise in return then repays Parent. Sub's outlay is
+   now 200, so its insurer funds that repayment, though its retention is 100. On a longer circle, one
+   indemnity can carry the cost both times, and so pay more than the companies paid out in all.
 
 ## Rules that must always hold
 1. Payments, settlement credits and the uncollected remainder equal the total, to the cent. That
@@ -13,9 +20,13 @@ None.
 6. A company that settled pays the claimant nothing more, and one that's only severally liable pays
    the claimant no more than its fault share.
 7. Nothing is called uncollected while a company that's liable for it could still pay, from its
-   own means or through indemnities that have room under their caps as they were entered.
+   own means or through indemnities that apply to that bill, have room under their caps as they were
+   entered, and had their retentions reached by that bill's end.
 8. What was set off only ever pays the claimant or defense counsel. It never repays a company what
    it paid from its own means.
+9. No indemnity pays for a bill that it doesn't apply to, or more than the covered company's outlay
+   above its retention.
+10. The amount of the defense costs never changes who bears the damages.
 
 ## Other rules
 - Liability is joint and several, several, or joint only from a threshold of fault. A settlement is
@@ -25,10 +36,11 @@ None.
 - An indemnity covers a share that the covered company can't pay, so a share is only uncollectible
   once its indemnitors have paid what they can. A promise that only repays what was really paid
   can't be entered.
-- When money is short, the claimant comes first, then defense counsel, then companies that want to
-  be repaid. So a low-priority indemnity that pays the claimant can use up means that a
-  high-priority one would have repaid a company with, even if others would have paid the claimant in
-  full. Likewise, every company's own share is covered before anyone's part of a shortfall.
+- When money is short, the claimant comes first, then companies that want their damages repaid, then
+  defense counsel, then companies that want their defense costs repaid. So a low-priority indemnity
+  that pays the claimant can use up means that a high-priority one would have repaid a company with,
+  even if others would have paid the claimant in full. Likewise, every company's own share is
+  covered before anyone's part of a shortfall.
 - A company that settled doesn't share the defense costs, unless the case says that it does.
 - Priorities don't give way so that the claimant collects more. Say A and B are severally liable and
   have no money. X covers A and then B, but can only afford one, and Y covers A last. X pays for A,
@@ -58,8 +70,11 @@ None.
 - By fault share, the gap between a settlement and its credit is the claimant's own gain or loss. It
   shows under Settlements, and isn't counted in what the claimant can't recover.
 - A company with no fault takes no part of a shortfall in the damages.
-- An indemnity covers a company's settlement, its damages and defense costs, its part of any
-  shortfall, and what it pays under its own indemnities.
+- In the bills that it applies to, an indemnity covers a company's settlement, its own share, its
+  part of any shortfall, and what it pays under its own indemnities.
+- A company's indemnity to itself is a circle, so it can't have a retention or apply to one bill.
+- An outcome's JSON that was saved before the two bills were shown apart still reads, with 0 for
+  each figure that it lacks.
 - A company that settled is still bound by the indemnities that it gave.
 - An indemnitor pays its own share of a bill before anyone else's.
 - A cost that passes along a chain of indemnities waits for the chain's lowest priority.
