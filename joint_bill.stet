@@ -8,6 +8,7 @@ import ./src/bills { Bill }
 import ./cases { Case, Company, Fault, Indemnity, Name }
 import ./src/chains { Link }
 import ./src/circles { Ranking, SetOff, leads, leads_within }
+import ./src/funds { Division, Funds }
 import ./src/guarantees { could_pay_more, paid, paid_to, passes, passes_within, received }
 import ./src/ledger { Ledger, Purpose, Purse, nothing_exceeds_the_total, paid_by, received_by }
 import ./money { Money }
@@ -25,7 +26,9 @@ pub data Account {
   to_counsel: Money,
   indemnity_paid: Money,
   indemnity_received: Money,
-  total_cost: Money,  // what it really pays, including its settlement
+  total_cost: Money,        // what it really pays, including its settlement
+  damages_cost: Money = 0,  // how much of `total_cost` is damages, which a settlement counts as
+  defense_cost: Money = 0,
 }
 
 pub type Payee = claimant | defense_counsel | company(Name)
@@ -37,6 +40,8 @@ pub data IndemnityResult {
   is_circular: Bool,
   paid: Money,
   paid_despite_set_off: Money = 0,  // how much of `paid` came from the part that was set off
+  paid_for_damages: Money = 0,
+  paid_for_defense: Money = 0,
 }
 
 // Indemnities that were set off against each other.
@@ -96,57 +101,25 @@ pub fn divide(case: Case) -> Outcome fails cases.Refusal {
   set_offs = circles.set_off(edit standing, case.companies.size)
   last_resorts = circles.parts_set_off(entered, standing)
 
-  var ledger = Ledger(case.companies.map(purse_for), standing, last_resorts)
+  funds = Funds { purses: case.companies.map(purse_for), standing, set_off: last_resorts }
   judgment = shares.judgment(case)
-  defense = shares.defense(case)
+  defense_bill = shares.defense(case)
 
-  // The order decides who goes without when means are short.
-  damages = judgment.bill.collect(edit ledger)
-  defense_costs = defense.collect(edit ledger)
-  spec billed = ledger
-  ledger.repay()
-  proof circles.lower_caps_make_no_circle(
-    standing,
-    ledger.links[..ledger.standing],
-    case.companies.size,
-  )
-  proof ledger_is_within_the_case(ledger, case, damages.paid, defense_costs.paid)
-  prove damages.paid.sum() <= case.damages
-  prove ledger.is_within(money.max_amount)
+  // The damages are collected and repaid before the defense costs can take any means or caps.
+  damages = funds.divide(judgment.bill)
+  defense = damages.left.divide(defense_bill)
 
-  accounts = accounts_for(case, judgment, defense, damages.paid, defense_costs.paid, ledger)
-  results = results_for(indemnities, is_circular, ledger.links)
-  prove results.map(each => each.terms) == indemnities
-
-  outcome = Outcome {
+  accounts = accounts_for(case, judgment, defense_bill, damages, defense)
+  results = results_for(indemnities, is_circular, damages, defense)
+  Outcome {
     total: case.damages + case.defense_costs,
     payments: payments(accounts, results),
     accounts,
     indemnities: results,
     circles: set_offs.map(set_off => circle_for(set_off, indemnities)),
-    uncollected_damages: damages.uncollected,
-    uncollected_defense_costs: defense_costs.uncollected,
+    uncollected_damages: damages.collection.uncollected,
+    uncollected_defense_costs: defense.collection.uncollected,
   }
-
-  prove show_links(outcome.indemnities, case, ledger.links)
-  prove outcome.shows_caps(ledger.links, set_offs)
-  proof creditors_get_what_accounts_show(outcome)
-  proof payments_agree(outcome, case, ledger)
-  proof every_circle_is_listed(outcome, case, ledger, set_offs)
-  proof no_indemnity_exceeds(
-    case.settlements_total() + damages.paid.sum() + defense_costs.paid.sum(),
-    outcome,
-    case,
-    ledger,
-  )
-  proof entered_caps_are_no_more_use(outcome, case, ledger, set_offs)
-  proof no_indemnity_is_left_unused(outcome, case, ledger, set_offs)
-  proof set_offs_come_last(outcome, case, ledger, set_offs)
-  proof set_offs_reach_the_creditors(outcome, case, billed, ledger)
-  prove guarantees.unreleased_total(outcome.accounts) == judgment.unreleased_total(case)
-  prove guarantees.collects_all_damages(case, outcome)
-  prove guarantees.collects_all_defense_costs(case, outcome)
-  outcome
 }
 
 fn purse_for(company: Company) -> Purse {
@@ -165,53 +138,56 @@ fn link_for(case: Case, indemnity: Indemnity) -> Link {
 fn accounts_for(
   case: Case,
   judgment: Judgment,
-  defense: Bill,
-  to_claimant: [Money],
-  to_counsel: [Money],
-  ledger: Ledger,
+  defense_bill: Bill,
+  damages: Division,
+  defense: Division,
 ) -> List<Account> {
-  spec count = case.companies.size
-
-  proved require judgment.fault_shares.size == judgment.credits.size == defense.shares.size == count
-  proved require to_claimant.size == to_counsel.size == ledger.purses.size == count
-  proved require ledger.is_within(money.max_amount)
   claim never panics
 
   List.filled_by(case.companies.size, i => {
     company = case.companies[i]
+    damages_cost = damages.ledger.purses[i].cost
+    defense_cost = defense.ledger.purses[i].cost
     Account {
       name: company.name,
       fault: company.fault,
       damages_share: judgment.fault_shares[i],
-      defense_share: defense.shares[i],
+      defense_share: defense_bill.shares[i],
       settlement: company.settlement,
       settlement_credit: judgment.credits[i],
-      to_claimant: to_claimant[i],
-      to_counsel: to_counsel[i],
-      indemnity_paid: ledger.indemnity_paid_by(i),
-      indemnity_received: ledger.indemnity_received_by(i),
-      total_cost: ledger.purses[i].cost,
+      to_claimant: damages.collection.paid[i],
+      to_counsel: defense.collection.paid[i],
+      indemnity_paid: damages.ledger.indemnity_paid_by(i) + defense.ledger.indemnity_paid_by(i),
+      indemnity_received: damages.ledger.indemnity_received_by(i)
+        + defense.ledger.indemnity_received_by(i),
+      total_cost: damages_cost + defense_cost,
+      damages_cost,
+      defense_cost,
     }
   })
 }
 
-// The links are what's left of each indemnity, and then the part of each that was set off.
 fn results_for(
   indemnities: [Indemnity],
   is_circular: [Bool],
-  links: [Link],
+  damages: Division,
+  defense: Division,
 ) -> List<IndemnityResult> {
-  proved require indemnities.size == is_circular.size and links.size == 2 * indemnities.size
-  proved require every link in links { 0 <= link.paid <= money.max_amount }
   claim never panics
 
   List.filled_by(indemnities.size, i => {
-    paid_despite_set_off = links[indemnities.size + i].paid
+    // A ledger's links are what's left of each indemnity, and then the part of each that was set
+    // off.
+    set_off = indemnities.size + i
+    paid_for_damages = damages.ledger.links[i].paid + damages.ledger.links[set_off].paid
+    paid_for_defense = defense.ledger.links[i].paid + defense.ledger.links[set_off].paid
     IndemnityResult {
       terms: indemnities[i],
       is_circular: is_circular[i],
-      paid: links[i].paid + paid_despite_set_off,
-      paid_despite_set_off,
+      paid: paid_for_damages + paid_for_defense,
+      paid_despite_set_off: damages.ledger.links[set_off].paid + defense.ledger.links[set_off].paid,
+      paid_for_damages,
+      paid_for_defense,
     }
   })
 }

@@ -31,6 +31,15 @@ fn Outcome.to_counsel(self) -> List<Money> { @accounts.map(account => account.to
 fn Outcome.credits(self) -> List<Money> { @accounts.map(account => account.settlement_credit) }
 fn Outcome.costs(self) -> List<Money> { @accounts.map(account => account.total_cost) }
 
+// Each pair is for the damages, and then for the defense costs.
+fn Outcome.costs_by_bill(self) -> List<(Money, Money)> {
+  @accounts.map(account => (account.damages_cost, account.defense_cost))
+}
+
+fn Outcome.paid_by_bill(self) -> List<(Money, Money)> {
+  @indemnities.map(each => (each.paid_for_damages, each.paid_for_defense))
+}
+
 test "damages follow fault, and the odd cent isn't lost" {
   case = case_of([company("A", 33.3333), company("B", 33.3334), company("C", 33.3333)])
   expect divide(case).to_claimant() == [33.33, 33.34, 33.33]
@@ -437,6 +446,20 @@ test "a circle with nothing to set off is marked, but isn't listed" {
   outcome = divide(case)
   expect outcome.circles.is_empty() and outcome.indemnities.all(each => each.is_circular)
   expect outcome.costs() == [15, 85]
+}
+
+// A case with damages of 1,000.
+fn with_defense(defense_costs: Amount, companies: List<Company>) -> Case {
+  Case { ..case_of(companies), damages: 1_000, defense_costs }
+}
+
+test "the damages are repaid before counsel is paid" {
+  var case = with_defense(200, [company("Maker", 50, means: 600), company("Shop", 50)])
+  case.rules.liability = :several
+  case.promise("Maker", covers: "Shop")
+  outcome = divide(case)
+  expect outcome.paid_by_bill() == [(100, 0)] and outcome.costs_by_bill() == [(600, 0), (400, 100)]
+  expect outcome.to_counsel() == [0, 100] and outcome.uncollected_defense_costs == 100
 }
 
 test "the README's example of the library" {

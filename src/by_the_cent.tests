@@ -161,6 +161,21 @@ fn Books.collect(
   }
 }
 
+// Repays the costs in the books. Only the first `standing` promises do that, since the rest were
+// set off.
+fn Books.repay(edit self, standing: Int) {
+  set_off_parts = @promises.split_off(standing)
+  @needs = @costs
+  @follow_promises(is_repaying: true)
+  @promises += set_off_parts
+}
+
+// What both parts of each promise have paid so far.
+fn Books.paid_so_far(self) -> List<Int> {
+  count = @promises.size / 2
+  List.filled_by(count, at => @promises[at].paid + @promises[count + at].paid)
+}
+
 fn is_joint(case: Case, company: Company) -> Bool {
   case.rules.liability == :joint_and_several
     or (case.rules.liability is :joint_from_fault(least) and company.fault >= least)
@@ -227,14 +242,16 @@ pub fn divide(case: Case) -> Outcome {
     only(case, faults, it => it.settlement is none and is_joint(case, it)),
   )
 
+  books.repay(promises.size)
+  damages_costs = replace(edit books.costs, faults.map(_ => 0))
+  paid_for_damages = books.paid_so_far()
+
   weights = case.companies.map(company => defense_weight(case, company))
   defense_shares = apportion(defense, weights)
   to_counsel = books.collect(defense, defense_shares, only(case, weights, it => is_joint(case, it)))
 
-  set_off_parts = books.promises.split_off(promises.size)
-  books.needs = books.costs
-  books.follow_promises(is_repaying: true)
-  for at, part in set_off_parts { books.promises[at].paid += part.paid }
+  books.repay(promises.size)
+  paid = books.paid_so_far()
 
   accounts = List.filled_by(case.companies.size, i => Account {
     name: case.companies[i].name,
@@ -249,7 +266,9 @@ pub fn divide(case: Case) -> Outcome {
     indemnity_received: Money.units(
       books.promises.filter(it => it.covered == i).sum(it => it.paid)
     ),
-    total_cost: Money.units(books.costs[i]),
+    total_cost: Money.units(damages_costs[i] + books.costs[i]),
+    damages_cost: Money.units(damages_costs[i]),
+    defense_cost: Money.units(books.costs[i]),
   })
 
   // A promise is circular whatever the caps are.
@@ -258,8 +277,10 @@ pub fn divide(case: Case) -> Outcome {
     terms: promises[at].terms,
     is_circular: chains_from(promises[at].indemnitor, uncapped)
       .any(chain => books.payer(chain) == promises[at].covered),
-    paid: Money.units(books.promises[at].paid),
-    paid_despite_set_off: Money.units(set_off_parts[at].paid),
+    paid: Money.units(paid[at]),
+    paid_despite_set_off: Money.units(books.promises[promises.size + at].paid),
+    paid_for_damages: Money.units(paid_for_damages[at]),
+    paid_for_defense: Money.units(paid[at] - paid_for_damages[at]),
   })
 
   Outcome {

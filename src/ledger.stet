@@ -11,7 +11,7 @@ pub data Purse {
   cost: Money,   // what it's out of pocket so far
 }
 
-fn Purse.spare(self) -> Money { @limit - @cost }
+pub fn Purse.spare(self) -> Money { @limit - @cost }
 
 pub type Ledger {
   pub readonly purses: List<Purse>,

@@ -204,6 +204,16 @@ test "no indemnity pays more than the companies paid out in all" (seed: u64) {
   })
 }
 
+test "the defense costs never change who bears the damages" (seed: u64) {
+  for_many_cases(seed, (case, outcome) => {
+    without = joint_bill.divide(Case { ..case, defense_costs: 0 })
+    expect outcome.accounts.map(it => (it.to_claimant, it.damages_cost))
+      == without.accounts.map(it => (it.to_claimant, it.total_cost))
+    expect outcome.indemnities.map(it => it.paid_for_damages)
+      == without.indemnities.map(it => it.paid)
+  })
+}
+
 test "indemnities never lower what the claimant recovers" (seed: u64) {
   for_many_cases(seed, (case, outcome) => {
     without = joint_bill.divide(Case { ..case, indemnities: [] })

@@ -1,0 +1,39 @@
+// Deals with one bill from start to finish, and says what it leaves for the next.
+import ./bills { Bill, Collection }
+import ./chains { Link }
+import ./ledger { Ledger, Purse }
+
+// The means and the caps that there are to pay a bill with. Both lists of links have an entry for
+// each indemnity, in priority order.
+pub data Funds {
+  purses: List<Purse>,
+  standing: List<Link>,  // what the set-offs left
+  set_off: List<Link>,
+}
+
+pub data Division {
+  collection: Collection,
+  ledger: Ledger,  // what each company and each link paid of this bill alone
+  left: Funds,
+}
+
+// Collects the bill, and then has the indemnitors repay what it cost. Each bill has a ledger of its
+// own, so a cost never turns into a cost of the other.
+pub fn Funds.divide(self, bill: Bill) -> Division {
+  var ledger = Ledger(@purses, @standing, @set_off)
+  collection = bill.collect(edit ledger)
+  ledger.repay()
+
+  count = @standing.size
+  left = Funds {
+    purses: ledger.purses.map(purse => Purse { limit: purse.spare(), cost: 0 }),
+    standing: links_left(ledger.links[..count]),
+    set_off: links_left(ledger.links[count..]),
+  }
+
+  Division { collection, ledger, left }
+}
+
+fn links_left(used: [Link]) -> List<Link> {
+  used.map(link => Link { ..link, cap: link.room(), paid: 0 })
+}
