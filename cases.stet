@@ -3,6 +3,7 @@ pub module
 
 import json { Json }
 import unicode
+import ./src/guarantees { is_circular }
 import ./money { Amount, Money }
 
 pub type Percentage = Decimal(4)
@@ -47,13 +48,29 @@ pub data Rules {
   defense_split: DefenseSplit = :by_fault,
 }
 
+// A settlement counts as damages.
+pub type BillKind = damages | defense_costs
+
+pub type AppliesTo = damages | defense_costs | both
+
+pub table includes(applies_to: AppliesTo, bill: BillKind) -> Bool {
+  :both          | _              => true
+  :damages       | :damages       => true
+  :defense_costs | :defense_costs => true
+  _              | _              => false
+}
+
 // A contractual promise by one company to cover another's bill.
 pub data Indemnity {
   indemnitor: Name,
   covers: Name,
   priority: Int,  // a lower number goes first, and ties go in the order that they're listed
   cap: Amount? = none,
+  applies_to: AppliesTo = :both,
 }
+
+// Only promises that cover the same costs can be set off against each other.
+pub fn Indemnity.may_be_circular(self) -> Bool { @applies_to == :both }
 
 pub data Case {
   damages: Amount,
@@ -104,6 +121,7 @@ pub type Refusal =
   | unknown_company(Text)
   | too_large
   | nobody_shares_defense_costs
+  | restricted_on_circle(indemnitor: Text, covers: Text)
 
 pub Refusal is Shown {
   fn text(self) -> Text {
@@ -116,6 +134,10 @@ pub Refusal is Shown {
       }
       :nobody_shares_defense_costs => {
         "nobody shares the defense costs: set shares_defense_costs on a company that's at fault"
+      }
+      :restricted_on_circle(indemnitor, covers) => {
+        "{indemnitor}'s indemnity to {covers} is on a circle, "
+          + "so it can't have a retention or apply to one bill only"
       }
     }
   }
@@ -130,7 +152,9 @@ pub fn from_json(source: [u8]) -> Case fails json.Error { json.decode_strict<Cas
 
 pub spec fn Case.is_valid(self) -> Bool {
   @has_distinct_name_keys() and @has_consistent_amounts() and every indemnity in @indemnities {
-    @has_company(indemnity.indemnitor) and @has_company(indemnity.covers)
+    @has_company(indemnity.indemnitor)
+      and @has_company(indemnity.covers)
+      and if is_circular(indemnity, @indemnities) { indemnity.applies_to == :both }
   }
 }
 

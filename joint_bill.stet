@@ -5,7 +5,7 @@ part src/proofs/payments, src/proofs/reported_circles, src/proofs/set_offs, src/
 
 import json { Json }
 import ./src/bills { Bill }
-import ./cases { Case, Company, Fault, Indemnity, Name }
+import ./cases { BillKind, Case, Company, Fault, Indemnity, Name, includes }
 import ./src/chains { Link }
 import ./src/circles { Ranking, SetOff, leads, leads_within }
 import ./src/funds { Division, Funds }
@@ -87,7 +87,8 @@ pub fn divide(case: Case) -> Outcome fails cases.Refusal {
   claim if succeeds {
     any set_offs: List<SetOff> {
       guarantees.lists_every_circle(result, set_offs)
-        and guarantees.uses_every_indemnity(case, result, set_offs)
+        and guarantees.uses_every_indemnity(:damages, case, result, set_offs)
+        and guarantees.uses_every_indemnity(:defense_costs, case, result, set_offs)
         and guarantees.keeps_set_offs_for_last(case, result, set_offs)
     }
   }
@@ -95,19 +96,14 @@ pub fn divide(case: Case) -> Outcome fails cases.Refusal {
   case.validate()
   indemnities = case.indemnities.sorted_by(indemnity => indemnity.priority)
   entered = indemnities.map(indemnity => link_for(case, indemnity))
-  is_circular = circles.on_circle(entered, case.companies.size)
-  proof links_lead_where_bills_pass(entered, case, indemnities)
-  var standing = copy entered
-  set_offs = circles.set_off(edit standing, case.companies.size)
-  last_resorts = circles.parts_set_off(entered, standing)
-
-  funds = Funds { purses: case.companies.map(purse_for), standing, set_off: last_resorts }
+  is_circular = find_circular(case, indemnities, entered)
+  (funds, set_offs) = funds_for(case.companies, entered, is_circular)
   judgment = shares.judgment(case)
   defense_bill = shares.defense(case)
 
   // The damages are collected and repaid before the defense costs can take any means or caps.
-  damages = funds.divide(judgment.bill)
-  defense = damages.left.divide(defense_bill)
+  damages = funds.divide(judgment.bill, apply_to(:damages, indemnities))
+  defense = damages.left.divide(defense_bill, apply_to(:defense_costs, indemnities))
 
   accounts = accounts_for(case, judgment, defense_bill, damages, defense)
   results = results_for(indemnities, is_circular, damages, defense)
@@ -120,6 +116,56 @@ pub fn divide(case: Case) -> Outcome fails cases.Refusal {
     uncollected_damages: damages.collection.uncollected,
     uncollected_defense_costs: defense.collection.uncollected,
   }
+}
+
+// Says whether one bill could pass all the way around each indemnity. Fails with a Refusal for the
+// first that's circular and may not be.
+fn find_circular(case: Case, indemnities: [Indemnity], entered: [Link]) -> List<Bool> {
+  for_damages = on_circle_for(:damages, case, indemnities, entered)
+  for_defense = on_circle_for(:defense_costs, case, indemnities, entered)
+  is_circular = List.filled_by(indemnities.size, i => for_damages[i] or for_defense[i])
+  for i, terms in indemnities {
+    if is_circular[i] and not terms.may_be_circular() {
+      fail cases.Refusal.restricted_on_circle(terms.indemnitor, terms.covers)
+    }
+  }
+
+  is_circular
+}
+
+fn on_circle_for(
+  bill: BillKind,
+  case: Case,
+  indemnities: [Indemnity],
+  entered: [Link],
+) -> List<Bool> {
+  applies = apply_to(bill, indemnities)
+  var passable = List<Link>()
+  for i, link in entered {
+    if applies[i] { passable.push(link) }
+  }
+
+  comes_back = circles.on_circle(entered, passable, case.companies.size)
+  List.filled_by(entered.size, i => applies[i] and comes_back[i])
+}
+
+fn apply_to(bill: BillKind, indemnities: [Indemnity]) -> List<Bool> {
+  indemnities.map(terms => includes(terms.applies_to, bill))
+}
+
+// What there is to pay the first bill with, once the circles have been set off.
+fn funds_for(companies: [Company], entered: [Link], is_circular: [Bool]) -> (Funds, List<SetOff>) {
+  circular = chains.only(entered, is_circular)
+  var left = copy circular
+  set_offs = circles.set_off(edit left, companies.size)
+  set_off = circles.less(circular, left)
+  funds = Funds {
+    purses: companies.map(purse_for),
+    standing: circles.less(entered, set_off),
+    set_off,
+  }
+
+  (funds, set_offs)
 }
 
 fn purse_for(company: Company) -> Purse {

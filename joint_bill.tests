@@ -1,4 +1,4 @@
-import ./cases { Liability, Rules, SettlementCredit }
+import ./cases { AppliesTo, Liability, Rules, SettlementCredit }
 import ./money { Amount }
 
 fn company(name: Name, fault: Fault, means: Amount? = none) -> Company {
@@ -19,8 +19,15 @@ fn case_of(
 }
 
 // Adds an indemnity whose priority is below those that the case already has.
-fn Case.promise(edit self, indemnitor: Name, covers: Name, cap: Amount? = none) {
-  @indemnities.push(Indemnity { indemnitor, covers, priority: @indemnities.size + 1, cap })
+fn Case.promise(
+  edit self,
+  indemnitor: Name,
+  covers: Name,
+  cap: Amount? = none,
+  applies_to: AppliesTo = :both,
+) {
+  priority = @indemnities.size + 1
+  @indemnities.push(Indemnity { indemnitor, covers, priority, cap, applies_to })
 }
 
 fn Outcome.indemnities_paid(self) -> List<Money> { @indemnities.map(indemnity => indemnity.paid) }
@@ -460,6 +467,36 @@ test "the damages are repaid before counsel is paid" {
   outcome = divide(case)
   expect outcome.paid_by_bill() == [(100, 0)] and outcome.costs_by_bill() == [(600, 0), (400, 100)]
   expect outcome.to_counsel() == [0, 100] and outcome.uncollected_defense_costs == 100
+}
+
+test "cover for the damages frees a company's means for counsel, and no more" {
+  var case = with_defense(500, [company("Sub", 100, means: 400), company("Insurer", 0)])
+  case.promise("Insurer", covers: "Sub", applies_to: :damages)
+  outcome = divide(case)
+  expect outcome.paid_by_bill() == [(1_000, 0)] and outcome.uncollected_defense_costs == 100
+  expect outcome.costs_by_bill() == [(0, 400), (1_000, 0)]
+}
+
+test "a cost stays damages or defense costs along a whole chain" {
+  var case =
+    with_defense(200, [company("Shop", 100), company("Maker", 0, means: 0), company("Insurer", 0)])
+  case.promise("Maker", covers: "Shop")
+  case.promise("Insurer", covers: "Maker", applies_to: :defense_costs)
+  expect divide(case).paid_by_bill() == [(0, 200), (0, 200)]
+  expect divide(case).costs_by_bill() == [(1_000, 0), (0, 0), (0, 200)]
+}
+
+test "promises for different bills make no circle" {
+  var case = with_defense(200, [company("Maker", 60), company("Shop", 40)])
+  case.promise("Maker", covers: "Shop", applies_to: :damages)
+  case.promise("Shop", covers: "Maker", applies_to: :defense_costs)
+  outcome = divide(case)
+  expect outcome.circles.is_empty() and not outcome.indemnities.any(each => each.is_circular)
+  expect outcome.paid_by_bill() == [(400, 0), (0, 120)]
+  expect outcome.costs_by_bill() == [(1_000, 0), (0, 200)]
+
+  case.indemnities[0].applies_to = :both
+  expect divide(case) fails :restricted_on_circle("Shop", "Maker")
 }
 
 test "the README's example of the library" {

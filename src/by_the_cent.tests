@@ -1,6 +1,6 @@
 // A slow model of the whole division, which follows README.md and NOTES.md. It shares only its
 // types with the library. It lists every chain and circle, and moves money a cent at a time.
-import ../cases { Case, Company, Indemnity, Name }
+import ../cases { BillKind, Case, Company, Indemnity, Name }
 import ../joint_bill { Account, Circle, IndemnityResult, Outcome, Payment }
 import ../money { Money }
 
@@ -57,7 +57,13 @@ fn chains_from(company: Int, promises: [Promise], passed: [Int] = []) -> List<Li
 }
 
 // The lists of numbers have the cents for each company.
-data Books { promises: List<Promise>, needs: List<Int> = [], spare: List<Int>, costs: List<Int> }
+data Books {
+  promises: List<Promise>,
+  bill: BillKind = :damages,  // the one that's being collected or repaid
+  needs: List<Int> = [],
+  spare: List<Int>,
+  costs: List<Int>,  // of that bill alone
+}
 
 // The chains whose payee and payer will do. The best comes first: it's the one whose lowest
 // priority is highest, then its next lowest, and so on.
@@ -72,9 +78,15 @@ fn Books.chains_where(self, will_do: fn(Int, Int) -> Bool) -> List<List<Int>> {
 
 fn Books.payer(self, chain: [Int]) -> Int { @promises[chain[chain.size - 1]].indemnitor }
 
+fn Books.carries(self, chain: [Int], bill: BillKind) -> Bool {
+  chain.all(at => ["both", bill.name].has(@promises[at].terms.applies_to.name))
+}
+
 // A circle is written from its lowest-priority promise.
 fn Books.best_circle(self) -> List<Int>? {
-  @chains_where((payee, payer) => payee == payer).first_where(chain => chain[0] == chain.max())
+  @chains_where((payee, payer) => payee == payer).first_where(chain => {
+    chain[0] == chain.max() and BillKind.all.any(bill => @carries(chain, bill))
+  })
 }
 
 fn Books.set_off_circles(edit self) -> List<Circle> {
@@ -103,6 +115,7 @@ fn Books.set_off_circles(edit self) -> List<Circle> {
 
 fn Books.usable_chains(self) -> List<List<Int>> {
   @chains_where((payee, payer) => @needs[payee] > 0 and @spare[payer] > 0)
+    .filter(chain => @carries(chain, @bill))
 }
 
 fn Books.spend(edit self, company: Int, cents: Int) {
@@ -246,6 +259,7 @@ pub fn divide(case: Case) -> Outcome {
   damages_costs = replace(edit books.costs, faults.map(_ => 0))
   paid_for_damages = books.paid_so_far()
 
+  books.bill = :defense_costs
   weights = case.companies.map(company => defense_weight(case, company))
   defense_shares = apportion(defense, weights)
   to_counsel = books.collect(defense, defense_shares, only(case, weights, it => is_joint(case, it)))
@@ -276,7 +290,8 @@ pub fn divide(case: Case) -> Outcome {
   indemnities = List.filled_by(promises.size, at => IndemnityResult {
     terms: promises[at].terms,
     is_circular: chains_from(promises[at].indemnitor, uncapped)
-      .any(chain => books.payer(chain) == promises[at].covered),
+      .filter(chain => books.payer(chain) == promises[at].covered)
+      .any(chain => BillKind.all.any(bill => books.carries([at] + chain, bill))),
     paid: Money.units(paid[at]),
     paid_despite_set_off: Money.units(books.promises[promises.size + at].paid),
     paid_for_damages: Money.units(paid_for_damages[at]),

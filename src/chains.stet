@@ -8,6 +8,13 @@ pub data Link { covered: Size, indemnitor: Size, cap: Money, paid: Money = 0 }
 
 pub fn Link.room(self) -> Money { @cap - @paid }
 
+// The links that aren't chosen keep their positions, and get a cap of zero.
+pub fn only(links: [Link], is_chosen: [Bool]) -> List<Link> {
+  proved require links.size == is_chosen.size
+
+  List.filled_by(links.size, i => if is_chosen[i] { links[i] } else { Link { ..links[i], cap: 0 } })
+}
+
 pub spec fn are_among(links: [Link], company_count: Int) -> Bool {
   every link in links {
     link.covered < company_count and link.indemnitor < company_count

@@ -51,12 +51,11 @@ pub fn set_off(edit links: List<Link>, company_count: Size) -> List<SetOff> {
   set_offs
 }
 
-// The part of each link that was set off, as a link of its own. An unlimited promise that outlasts
-// a circle has lost nothing.
-pub fn parts_set_off(entered: [Link], standing: [Link]) -> List<Link> {
-  proved require only_lowers_caps(entered, standing)
+// The rest of each link, once a part of it is taken away.
+pub fn less(links: [Link], parts: [Link]) -> List<Link> {
+  proved require only_lowers_caps(links, parts)
 
-  List.filled_by(entered.size, i => Link { ..entered[i], cap: entered[i].cap - standing[i].cap })
+  List.filled_by(links.size, i => Link { ..links[i], cap: links[i].cap - parts[i].cap })
 }
 
 // Each link's indemnitor is covered by the next, and the last one's by the first.
@@ -127,19 +126,20 @@ fn cap_after(cap: Money, set_off: Money) -> Money {
   if cap == money.unlimited and set_off < cap { cap } else { cap - set_off }
 }
 
-// Says whether each link is on any circle. That includes a circle that needs no set-off, because
-// one of its caps is zero or was used up by another circle.
-pub fn on_circle(links: [Link], company_count: Size) -> List<Bool> {
+// Says whether each link would be on a circle with those that are passable. That includes a circle
+// that needs no set-off, because one of its caps is zero or was used up by another circle.
+pub fn on_circle(links: [Link], passable: [Link], company_count: Size) -> List<Bool> {
   proved require chains.are_among(links, company_count)
+    and chains.are_among(passable, company_count)
   claim never panics
   claim result.size == links.size
-  claim every i, link in links { result[i] == leads(links, link.indemnitor, link.covered) }
+  claim every i, link in links { result[i] == leads(passable, link.indemnitor, link.covered) }
 
   // lib/graph could search too, but building its Graph isn't proved never to panic.
-  indemnitors = indemnitors_of_each(links, company_count)
+  indemnitors = indemnitors_of_each(passable, company_count)
   links.map(link => {
     is_reached = reached_from(link.indemnitor, indemnitors)
-    proof search_is_exact(is_reached, indemnitors, links, link.indemnitor)
+    proof search_is_exact(is_reached, indemnitors, passable, link.indemnitor)
     is_reached[link.covered]
   })
 }

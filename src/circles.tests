@@ -11,7 +11,7 @@ fn caps_left(take links: List<Link>) -> List<Money> {
 
 test "a circle loses its smallest cap all the way around" {
   var links: List<Link> = [link(0, 1, 30), link(1, 2, 20), link(2, 0, 50), link(2, 3, 5)]
-  expect on_circle(links, 4) == [true, true, true, false]
+  expect on_circle(links, links, 4) == [true, true, true, false]
   expect set_off(edit links, 4) == [SetOff { steps: [2, 0, 1], amount: 20 }]
   expect links.map(link => link.cap) == [10, 0, 30, 5]
 }
@@ -23,13 +23,14 @@ test "unlimited promises cancel each other, and outlast limited ones" {
 }
 
 test "a company that covers itself is a circle" {
-  expect caps_left([link(0, 0, 5)]) == [0] and on_circle([link(0, 0, 5)], 4) == [true]
+  links: List<Link> = [link(0, 0, 5)]
+  expect caps_left(links) == [0] and on_circle(links, links, 4) == [true]
 }
 
 test "circles that share a link are set off in priority order, and all are reported" {
   links: List<Link> = [link(0, 1, 10), link(1, 0, 10), link(1, 2, 10), link(2, 0, 10)]
   expect caps_left(links) == [0, 0, 10, 10]
-  expect on_circle(links, 4) == [true, true, true, true]
+  expect on_circle(links, links, 4) == [true, true, true, true]
 }
 
 type Company = Int where 0 <= it < 4
@@ -40,5 +41,6 @@ test "no circle is left" (promises: List<(Company, Company, u8?)>) {
   })
 
   _ = set_off(edit links, 4)
-  expect not on_circle(links.filter(link => link.cap > 0), 4).has(true)
+  left = links.filter(link => link.cap > 0)
+  expect not on_circle(left, left, 4).has(true)
 }

@@ -17,23 +17,24 @@ pub data Division {
   left: Funds,
 }
 
-// Collects the bill, and then has the indemnitors repay what it cost. Each bill has a ledger of its
-// own, so a cost never turns into a cost of the other.
-pub fn Funds.divide(self, bill: Bill) -> Division {
-  var ledger = Ledger(@purses, @standing, @set_off)
+// Collects the bill, and then has the indemnitors repay what it cost. `applies` says which of the
+// indemnities apply to it. Each bill has a ledger of its own, so a cost never turns into a cost of
+// the other.
+pub fn Funds.divide(self, bill: Bill, applies: [Bool]) -> Division {
+  var ledger = Ledger(@purses, chains.only(@standing, applies), chains.only(@set_off, applies))
   collection = bill.collect(edit ledger)
   ledger.repay()
 
   count = @standing.size
   left = Funds {
     purses: ledger.purses.map(purse => Purse { limit: purse.spare(), cost: 0 }),
-    standing: links_left(ledger.links[..count]),
-    set_off: links_left(ledger.links[count..]),
+    standing: links_left(@standing, ledger.links[..count]),
+    set_off: links_left(@set_off, ledger.links[count..]),
   }
 
   Division { collection, ledger, left }
 }
 
-fn links_left(used: [Link]) -> List<Link> {
-  used.map(link => Link { ..link, cap: link.room(), paid: 0 })
+fn links_left(links: [Link], used: [Link]) -> List<Link> {
+  List.filled_by(links.size, i => Link { ..links[i], cap: links[i].cap - used[i].paid })
 }

@@ -1,6 +1,6 @@
 // What `joint_bill.divide` guarantees, in terms of the case and the outcome alone. These are only
 // for claims, and call none of the code that works the outcome out.
-import ../cases { Case, Company, Indemnity, Liability, Name, all_fault }
+import ../cases { BillKind, Case, Company, Indemnity, Liability, Name, all_fault }
 import ./circles { SetOff }
 import ../joint_bill { Account, Circle, IndemnityResult, Outcome, Payee, Payment }
 import ../money { Money, is_in_proportion }
@@ -172,11 +172,24 @@ pub spec fn passes(indemnities: [Indemnity], from: Name, to: Name) -> Bool {
   any steps: Size { passes_within(indemnities, from, to, steps) }
 }
 
-// An indemnity is marked as circular exactly when its indemnitor's bill could pass back to the
-// company that it covers, whatever the caps are.
+pub spec fn applies(terms: Indemnity, bill: BillKind) -> Bool {
+  terms.applies_to != if bill == :damages { :defense_costs } else { :damages }
+}
+
+// This bill could pass through the indemnity and on back to the company that it covers, whatever
+// the caps and retentions are.
+pub spec fn goes_around(bill: BillKind, terms: Indemnity, indemnities: [Indemnity]) -> Bool {
+  applies(terms, bill)
+    and passes(indemnities.filter(it => applies(it, bill)), terms.indemnitor, terms.covers)
+}
+
+pub spec fn is_circular(terms: Indemnity, indemnities: [Indemnity]) -> Bool {
+  goes_around(:damages, terms, indemnities) or goes_around(:defense_costs, terms, indemnities)
+}
+
 pub spec fn marks_circular_indemnities(case: Case, outcome: Outcome) -> Bool {
   every each in outcome.indemnities {
-    each.is_circular == passes(case.indemnities, each.terms.indemnitor, each.terms.covers)
+    each.is_circular == is_circular(each.terms, case.indemnities)
   }
 }
 
@@ -221,36 +234,56 @@ pub spec fn lists_every_circle(outcome: Outcome, set_offs: [SetOff]) -> Bool {
       each.paid - each.paid_despite_set_off <= cap
         and each.paid_despite_set_off <= (each.terms.cap else money.unlimited) - cap
     })
-    and every terms in left { not passes(left, terms.indemnitor, terms.covers) }
+    and every terms in left { not is_circular(terms, left) }
 }
 
-// The indemnities that could pay more before they reach the caps that were entered.
-pub spec fn with_room(indemnities: [IndemnityResult]) -> [Indemnity] {
-  indemnities
-    .filter(each => if each.terms.cap is some(cap) { each.paid < cap } else { true })
+// The indemnities that could have paid more of this bill before they reached the caps that were
+// entered.
+pub spec fn with_room(outcome: Outcome, bill: BillKind) -> [Indemnity] {
+  outcome.indemnities
+    .filter(each => {
+      paid_by_then = if bill == :damages { each.paid_for_damages } else { each.paid }
+      applies(each.terms, bill) and if each.terms.cap is some(cap) { paid_by_then < cap }
+    })
     .map(each => each.terms)
 }
 
-// The indemnities that could pay more before they reach what the set-offs leave of their caps.
-pub spec fn with_room_to_repay(indemnities: [IndemnityResult], set_offs: [SetOff]) -> [Indemnity] {
-  range_list(0, indemnities.size)
+// The same, before they reach what the set-offs leave of their caps.
+pub spec fn with_room_to_repay(
+  outcome: Outcome,
+  bill: BillKind,
+  set_offs: [SetOff],
+) -> [Indemnity] {
+  range_list(0, outcome.indemnities.size)
     .filter(i => {
-      cap = cap_left(indemnities[i].terms, i, set_offs)
-      cap == money.unlimited or indemnities[i].paid - indemnities[i].paid_despite_set_off < cap
+      each = outcome.indemnities[i]
+      cap = cap_left(each.terms, i, set_offs)
+      applies(each.terms, bill)
+        and (cap == money.unlimited or each.paid - each.paid_despite_set_off < cap)
     })
-    .map(i => indemnities[i].terms)
+    .map(i => outcome.indemnities[i].terms)
 }
 
-pub spec fn has_money_left(company: Company, payments: [Payment]) -> Bool {
+// The company had money left at this bill's end.
+pub spec fn has_money_left(company: Company, account: Account, bill: BillKind) -> Bool {
   means = company.means else return true
-  net_paid(payments, company.name) < means
+  cost_by_then = if bill == :damages { account.damages_cost } else { account.total_cost }
+  cost_by_then - (company.settlement else 0) < means
 }
 
-// The company has money left, or a chain of the usable indemnities leads to one that has.
-pub spec fn could_pay_more(name: Name, case: Case, outcome: Outcome, usable: [Indemnity]) -> Bool {
+// The company had money left, or a chain of the usable indemnities leads to one that had.
+pub spec fn could_pay_more(
+  name: Name,
+  bill: BillKind,
+  case: Case,
+  outcome: Outcome,
+  usable: [Indemnity],
+) -> Bool {
   opaque
-  any payer in case.companies {
-    has_money_left(payer, outcome.payments) and passes(usable, name, payer.name)
+  any i, payer in case.companies {
+    outcome.accounts.get(i) is some(account)
+      and has_money_left(payer, account, bill)
+      and passes(usable, name, payer.name)
   }
 }
 
@@ -269,12 +302,13 @@ pub spec fn cents_after_credits(share: Money, unreleased: Money, owed: Money) ->
 // A company that could pay more has paid its own share of the damages. If it's jointly liable for
 // them, none are uncollected.
 pub spec fn collects_all_damages(case: Case, outcome: Outcome) -> Bool {
-  usable = with_room(outcome.indemnities)
+  usable = with_room(outcome, :damages)
   owed = case.damages - outcome.accounts.sum(account => account.settlement_credit)
   unreleased = unreleased_total(outcome.accounts)
   outcome.accounts.size == case.companies.size and every i, company in case.companies {
     account = outcome.accounts[i]
-    if company.settlement is none and could_pay_more(company.name, case, outcome, usable) {
+    if company.settlement is none
+        and could_pay_more(company.name, :damages, case, outcome, usable) {
       account.to_claimant.units >= cents_after_credits(account.damages_share, unreleased, owed)
         and if company.fault > 0 and not is_severally_liable(company, case.rules.liability) {
           outcome.uncollected_damages == 0
@@ -285,10 +319,10 @@ pub spec fn collects_all_damages(case: Case, outcome: Outcome) -> Bool {
 
 // The same goes for the defense costs.
 pub spec fn collects_all_defense_costs(case: Case, outcome: Outcome) -> Bool {
-  usable = with_room(outcome.indemnities)
+  usable = with_room(outcome, :defense_costs)
   outcome.accounts.size == case.companies.size and every i, company in case.companies {
     is_sharing = company.defense_weight(case.rules.defense_split) > 0
-    if could_pay_more(company.name, case, outcome, usable) {
+    if could_pay_more(company.name, :defense_costs, case, outcome, usable) {
       outcome.accounts[i].to_counsel >= outcome.accounts[i].defense_share
         and if is_sharing and not is_severally_liable(company, case.rules.liability) {
           outcome.uncollected_defense_costs == 0
@@ -297,25 +331,38 @@ pub spec fn collects_all_defense_costs(case: Case, outcome: Outcome) -> Bool {
   }
 }
 
-// Nobody is left out of pocket while their indemnity has room and their indemnitor could pay more.
-pub spec fn uses_every_indemnity(case: Case, outcome: Outcome, set_offs: [SetOff]) -> Bool {
+pub spec fn cost_of(bill: BillKind, account: Account) -> Money {
+  if bill == :damages { account.damages_cost } else { account.defense_cost }
+}
+
+// Nobody is left out of pocket for this bill while their indemnity for it has room and their
+// indemnitor could pay more.
+pub spec fn uses_every_indemnity(
+  bill: BillKind,
+  case: Case,
+  outcome: Outcome,
+  set_offs: [SetOff],
+) -> Bool {
   opaque
-  usable = with_room_to_repay(outcome.indemnities, set_offs)
+  usable = with_room_to_repay(outcome, bill, set_offs)
   every terms in usable, account in outcome.accounts {
-    if account.name == terms.covers and could_pay_more(terms.indemnitor, case, outcome, usable) {
-      account.total_cost == 0
+    if account.name == terms.covers
+        and could_pay_more(terms.indemnitor, bill, case, outcome, usable) {
+      cost_of(bill, account) == 0
     }
   }
 }
 
-// What was set off is only paid to a company that has spent all of its own means, has had none of
-// them back, and can get no more under what the set-offs leave.
+// What was set off is only paid to a company that, by the end of one of the bills, has spent all of
+// its own means, has had none of them back, and can get no more under what the set-offs leave.
 pub spec fn keeps_set_offs_for_last(case: Case, outcome: Outcome, set_offs: [SetOff]) -> Bool {
   opaque
-  usable = with_room_to_repay(outcome.indemnities, set_offs)
   every each in outcome.indemnities {
     if each.paid_despite_set_off > 0 {
-      not could_pay_more(each.terms.covers, case, outcome, usable)
+      any bill: BillKind {
+        usable = with_room_to_repay(outcome, bill, set_offs)
+        not could_pay_more(each.terms.covers, bill, case, outcome, usable)
+      }
     }
   }
 }

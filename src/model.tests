@@ -74,6 +74,14 @@ test "what was set off moves money as it would a cent at a time" (seed: u64) {
   }
 }
 
+test "policies move money as they would a cent at a time" (seed: u64) {
+  var rng = random.new(seed)
+  for _ in 0..15 {
+    case = samples.insured_case(edit rng, 40)
+    expect joint_bill.divide(case) == by_the_cent.divide(case)
+  }
+}
+
 // With no circles to cancel them, these cases have longer chains that compete for the same means.
 test "indemnities move money as they would a cent at a time" (seed: u64) {
   var rng = random.new(seed)

@@ -1,14 +1,19 @@
 // Tries the rules in NOTES.md on random cases, going by the payments that a user is shown.
 import random
-import ../cases { Case, Company, Indemnity, Name }
-import ../joint_bill { Circle, Outcome, Payment }
+import ../cases { BillKind, Case, Company, Indemnity, Name }
+import ../joint_bill { Account, Circle, Outcome, Payment }
 import ../money { Money }
-import ./samples
+import ./samples { backers }
 
 fn for_many_cases(seed: u64, try_rule: fn(Case, Outcome)) {
   var rng = random.new(seed)
   for i in 0..60 {
     case = if i < 40 { samples.case(edit rng) } else { samples.ringed_case(edit rng, 1_000) }
+    try_rule(case, joint_bill.divide(case))
+  }
+
+  for i in 0..20 {
+    case = samples.insured_case(edit rng, if i < 15 { 1_000 } else { 1_000_000_000_000_000 })
     try_rule(case, joint_bill.divide(case))
   }
 }
@@ -22,9 +27,15 @@ fn net_paid(outcome: Outcome, company: Company) -> Money {
     - total_of(outcome, payment => payment.to == :company(company.name))
 }
 
-fn has_money_left(outcome: Outcome, company: Company) -> Bool {
+fn account_of(outcome: Outcome, name: Name) -> Account {
+  outcome.accounts.first_where(it => it.name == name) else panic("each company has an account")
+}
+
+// The company had money left at this bill's end.
+fn has_money_left(outcome: Outcome, company: Company, bill: BillKind) -> Bool {
   means = company.means else return true
-  net_paid(outcome, company) < means
+  spent_later = if bill == :damages { account_of(outcome, company.name).defense_cost } else { 0 }
+  net_paid(outcome, company) - spent_later < means
 }
 
 // Each indemnitor on the circle, with the company that it covers.
@@ -51,35 +62,37 @@ fn paid_along(outcome: Outcome, leg: (Name, Name)) -> Money {
     - promises.sum(each => each.paid_despite_set_off)
 }
 
-// This goes by the caps that were entered, whatever was set off.
-fn with_room(outcome: Outcome) -> List<Indemnity> {
-  outcome.indemnities
-    .filter(each => if each.terms.cap is some(cap) { each.paid < cap } else { true })
-    .map(each => each.terms)
+fn applies(terms: Indemnity, bill: BillKind) -> Bool {
+  ["both", bill.name].has(terms.applies_to.name)
 }
 
-fn with_room_to_repay(case: Case, outcome: Outcome) -> List<Indemnity> {
-  case.indemnities.filter(terms => {
+// This goes by the caps that were entered, whatever was set off.
+fn with_room(outcome: Outcome, bill: BillKind) -> List<Indemnity> {
+  outcome.indemnities
+    .filter(each => {
+      cap = each.terms.cap else return true
+      each.paid_for_damages + (if bill == :damages { 0 } else { each.paid_for_defense }) < cap
+    })
+    .map(each => each.terms)
+    .filter(terms => applies(terms, bill))
+}
+
+fn with_room_to_repay(case: Case, outcome: Outcome, bill: BillKind) -> List<Indemnity> {
+  with_room(outcome, bill).filter(terms => {
     limit = promised(case, outcome, leg_of(terms)) else return true
     paid_along(outcome, leg_of(terms)) < limit
   })
 }
 
-// The company, its indemnitors, their indemnitors and so on.
-fn backers(name: Name, indemnities: [Indemnity]) -> Set<Name> {
-  var reached = Set.of([name])
-  for _ in indemnities {
-    for terms in indemnities {
-      if reached.has(terms.covers) { reached.add(terms.indemnitor) }
-    }
-  }
-
-  reached
-}
-
-fn could_pay_more(case: Case, outcome: Outcome, name: Name, usable: [Indemnity]) -> Bool {
+fn could_pay_more(
+  case: Case,
+  outcome: Outcome,
+  bill: BillKind,
+  name: Name,
+  usable: [Indemnity],
+) -> Bool {
   reached = backers(name, usable)
-  case.companies.any(company => reached.has(company.name) and has_money_left(outcome, company))
+  case.companies.any(it => reached.has(it.name) and has_money_left(outcome, it, bill))
 }
 
 fn is_joint(case: Case, company: Company) -> Bool {
@@ -129,11 +142,12 @@ test "nobody pays more than it promised, or beyond a set-off without saying so" 
 test "the claimant goes short only when the liable and their indemnitors can't pay" (seed: u64) {
   for_many_cases(seed, (case, outcome) => {
     if outcome.uncollected_damages == 0 { return }
-    usable = with_room(outcome)
+    usable = with_room(outcome, :damages)
     owed = case.damages - outcome.accounts.sum(account => account.settlement_credit)
     unreleased = outcome.accounts.filter(it => it.settlement is none).sum(it => it.damages_share)
     for i, company in case.companies {
-      if company.has_settled() or not could_pay_more(case, outcome, company.name, usable) {
+      if company.has_settled()
+          or not could_pay_more(case, outcome, :damages, company.name, usable) {
         continue
       }
 
@@ -158,7 +172,8 @@ test "counsel goes short only when the liable and their indemnitors can't pay" (
     for i, company in case.companies {
       account = outcome.accounts[i]
       if not is_joint(case, company) { expect account.to_counsel <= account.defense_share }
-      if not could_pay_more(case, outcome, company.name, with_room(outcome)) { continue }
+      usable = with_room(outcome, :defense_costs)
+      if not could_pay_more(case, outcome, :defense_costs, company.name, usable) { continue }
       expect account.to_counsel >= account.defense_share
       if is_joint(case, company) and (account.defense_share > 0 or case.defense_weights()[i] > 0) {
         expect outcome.uncollected_defense_costs == 0
@@ -168,10 +183,13 @@ test "counsel goes short only when the liable and their indemnitors can't pay" (
 }
 
 fn leaves_no_indemnity_unused(case: Case, outcome: Outcome) -> Bool {
-  usable = with_room_to_repay(case, outcome)
-  usable.all(terms => {
-    not could_pay_more(case, outcome, terms.indemnitor, usable)
-      or outcome.accounts[case.position_of(terms.covers)].total_cost == 0
+  BillKind.all.all(bill => {
+    usable = with_room_to_repay(case, outcome, bill)
+    usable.all(terms => {
+      account = account_of(outcome, terms.covers)
+      cost = if bill == :damages { account.damages_cost } else { account.defense_cost }
+      cost == 0 or not could_pay_more(case, outcome, bill, terms.indemnitor, usable)
+    })
   })
 }
 
@@ -188,10 +206,12 @@ test "many tiers of indemnitors are settled in full, and in good time" (seed: u6
 
 test "a set-off is only paid to a company that has spent all that it has or could get" (seed: u64) {
   for_many_cases(seed, (case, outcome) => {
-    usable = with_room_to_repay(case, outcome)
     for each in outcome.indemnities {
       if each.paid_despite_set_off == 0 { continue }
-      expect each.is_circular and not could_pay_more(case, outcome, each.terms.covers, usable)
+      expect each.is_circular and BillKind.all.any(bill => {
+        usable = with_room_to_repay(case, outcome, bill)
+        not could_pay_more(case, outcome, bill, each.terms.covers, usable)
+      })
     }
   })
 }
@@ -224,8 +244,7 @@ test "indemnities never lower what the claimant recovers" (seed: u64) {
 test "a circle is reported exactly when an indemnitor's bill could come back to it" (seed: u64) {
   for_many_cases(seed, (case, outcome) => {
     for indemnity in outcome.indemnities {
-      terms = indemnity.terms
-      expect indemnity.is_circular == backers(terms.indemnitor, case.indemnities).has(terms.covers)
+      expect indemnity.is_circular == samples.is_circular(indemnity.terms, case.indemnities)
     }
   })
 }
@@ -254,8 +273,20 @@ test "the listed set-offs leave no circle" (seed: u64) {
       left > 0
     })
 
-    for terms in standing {
-      expect not backers(terms.indemnitor, standing).has(terms.covers)
-    }
+    for terms in standing { expect not samples.is_circular(terms, standing) }
   })
+}
+
+test "a case is refused for the first restricted indemnity that's on a circle" (seed: u64) {
+  var rng = random.new(seed)
+  plain = samples.case_below(edit rng, 100)
+  case = samples.with_any_policies(edit rng, plain, 100)
+  refused = case.indemnities.filter(terms => samples.is_refused(terms, case.indemnities))
+  _ = joint_bill.divide(case) catch e {
+    expect refused.min_by(terms => terms.priority) is some(first)
+      and e == :restricted_on_circle(first.indemnitor, first.covers)
+    return
+  }
+
+  expect refused.is_empty()
 }

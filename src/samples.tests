@@ -1,6 +1,6 @@
 // Random valid cases. Amounts are often a few cents or dollars, so that caps and means bind.
 import random { Rng }
-import ../cases { Case, Company, Fault, Indemnity, Liability, Name, Percentage, Rules }
+import ../cases { AppliesTo, Case, Company, Fault, Indemnity, Liability, Name, Percentage, Rules }
 import ../money { Amount, Money }
 
 pub fn name_of(position: Int) -> Name { "C{position}" }
@@ -111,6 +111,67 @@ pub fn ringed_case(edit rng: Rng, scale: Int) -> Case {
   }
 
   sample
+}
+
+// The company, its indemnitors, their indemnitors and so on.
+pub fn backers(name: Name, indemnities: [Indemnity]) -> Set<Name> {
+  var reached = Set.of([name])
+  for _ in indemnities {
+    for terms in indemnities {
+      if reached.has(terms.covers) { reached.add(terms.indemnitor) }
+    }
+  }
+
+  reached
+}
+
+pub fn is_circular(terms: Indemnity, indemnities: [Indemnity]) -> Bool {
+  [AppliesTo.damages, :defense_costs].any(other_bill => {
+    passable = indemnities.filter(it => it.applies_to != other_bill)
+    terms.applies_to != other_bill and backers(terms.indemnitor, passable).has(terms.covers)
+  })
+}
+
+// Adds an insurer and its policies, and restricts some of the indemnities. Those may be on a
+// circle, so the case may not be valid.
+pub fn with_any_policies(edit rng: Rng, take sample: Case, scale: Int) -> Case {
+  count = sample.companies.size
+  var insurer = Company { name: name_of(count), fault: 0 }
+  if rng.below(3) == 0 { insurer.means = cents_below(edit rng, scale) }
+  sample.companies.push(insurer)
+  for _ in 0..rng.below(4) {
+    sample.indemnities.push(Indemnity {
+      indemnitor: name_of(count),
+      covers: name_of(rng.below(count)),
+      priority: rng.below(5) - 1,
+      cap: if rng.below(2) == 0 { none } else { cents_below(edit rng, scale / 2) },
+    })
+  }
+
+  for edit terms in sample.indemnities {
+    if rng.below(3) == 0 { terms.applies_to = AppliesTo.all[rng.below(2)] }
+  }
+
+  sample
+}
+
+// The same, made valid. Lifting one indemnity's restrictions can put another on a circle.
+pub fn with_policies(edit rng: Rng, plain: Case, scale: Int) -> Case {
+  var sample = with_any_policies(edit rng, plain, scale)
+  while sample.indemnities.find_where(it => is_refused(it, sample.indemnities)) is some(at) {
+    sample.indemnities[at].applies_to = :both
+  }
+
+  sample
+}
+
+pub fn is_refused(terms: Indemnity, indemnities: [Indemnity]) -> Bool {
+  terms.applies_to != :both and is_circular(terms, indemnities)
+}
+
+pub fn insured_case(edit rng: Rng, scale: Int) -> Case {
+  plain = if rng.below(3) == 0 { ringed_case(edit rng, scale) } else { case_below(edit rng, scale) }
+  with_policies(edit rng, plain, scale)
 }
 
 // Up to 50 companies in tiers, each covered by some in the next. Their means rise or fall steeply

@@ -38,6 +38,20 @@ test "a mistake in the case exits with 1, and says what it is" with scenarios {
   })
 }
 
+test "a circular indemnity for one bill exits with 1, and so does an unknown bill" with scenarios {
+  with_tool(() => {
+    input = example.replace(`"priority": 4`, `"priority": 4, "applies_to": "defense_costs"`)
+    expect run_command("-", input: input) == CommandResult {
+      exit_code: 1,
+      stderr: "joint-bill: Ember's indemnity to Acme is on a circle, "
+        + "so it can't have a retention or apply to one bill only\n",
+    }
+
+    unknown = run_command("-", input: input.replace(`: "defense_costs"`, `: "costs"`))
+    expect unknown.exit_code == 1 and unknown.stderr.contains("indemnities[3].applies_to")
+  })
+}
+
 test "a missing file exits with 2" with scenarios {
   with_tool(() => {
     expect run_command("x")

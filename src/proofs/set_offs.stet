@@ -1,14 +1,20 @@
 // Why what was set off is a last resort, and only ever pays the claimant or counsel.
 part of joint_bill
 
-proof fn set_offs_come_last(outcome: Outcome, case: Case, ledger: Ledger, set_offs: [SetOff]) {
+proof fn set_offs_come_last(
+  bill: BillKind,
+  outcome: Outcome,
+  case: Case,
+  ledger: Ledger,
+  set_offs: [SetOff],
+) {
   require outcome.shows(case, ledger) and outcome.shows_caps(ledger.links, set_offs)
   require guarantees.keeps_to_means(case, outcome) and ledger.is_within(money.max_amount)
   require ledger.is_sound()
   claim guarantees.keeps_set_offs_for_last(case, outcome, set_offs)
 
-  usable = guarantees.with_room_to_repay(outcome.indemnities, set_offs)
-  exhausted_companies_cannot_pay(outcome, case, ledger, :to_be_repaid, usable)
+  usable = guarantees.with_room_to_repay(outcome, bill, set_offs)
+  exhausted_companies_cannot_pay(bill, outcome, case, ledger, :to_be_repaid, usable)
   prove ledger.keeps_set_offs_for_last()
 }
 

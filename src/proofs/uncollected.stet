@@ -2,6 +2,7 @@
 part of joint_bill
 
 proof fn exhausted_companies_cannot_pay(
+  bill: BillKind,
   outcome: Outcome,
   case: Case,
   ledger: Ledger,
@@ -11,7 +12,9 @@ proof fn exhausted_companies_cannot_pay(
   require outcome.shows(case, ledger) and have_room(usable, case, ledger, purpose)
   require guarantees.keeps_to_means(case, outcome) and ledger.is_within(money.max_amount)
   claim every i, company in case.companies {
-    if ledger.is_exhausted(i, purpose) { not could_pay_more(company.name, case, outcome, usable) }
+    if ledger.is_exhausted(i, purpose) {
+      not could_pay_more(company.name, bill, case, outcome, usable)
+    }
   }
 
   prove every i, company in case.companies {
@@ -89,6 +92,7 @@ proof fn bills_stay_in_the_group(
 }
 
 proof fn entered_caps_are_no_more_use(
+  bill: BillKind,
   outcome: Outcome,
   case: Case,
   ledger: Ledger,
@@ -97,19 +101,20 @@ proof fn entered_caps_are_no_more_use(
   require outcome.shows(case, ledger) and outcome.shows_caps(ledger.links, set_offs)
   require guarantees.keeps_to_means(case, outcome) and ledger.is_within(money.max_amount)
 
-  spec usable = guarantees.with_room(outcome.indemnities)
+  spec usable = guarantees.with_room(outcome, bill)
 
   claim every i, company in case.companies {
     if ledger.is_exhausted(i, :to_pay_a_bill) {
-      not could_pay_more(company.name, case, outcome, usable)
+      not could_pay_more(company.name, bill, case, outcome, usable)
     }
   }
 
   no_indemnity_exceeds(money.max_amount, outcome, case, ledger)
-  exhausted_companies_cannot_pay(outcome, case, ledger, :to_pay_a_bill, usable)
+  exhausted_companies_cannot_pay(bill, outcome, case, ledger, :to_pay_a_bill, usable)
 }
 
 proof fn no_indemnity_is_left_unused(
+  bill: BillKind,
   outcome: Outcome,
   case: Case,
   ledger: Ledger,
@@ -118,8 +123,8 @@ proof fn no_indemnity_is_left_unused(
   require outcome.shows(case, ledger) and outcome.shows_caps(ledger.links, set_offs)
   require guarantees.keeps_to_means(case, outcome) and ledger.is_within(money.max_amount)
   require ledger.has_no_more_for(ledger.purses.map(purse => purse.cost), :to_be_repaid)
-  claim guarantees.uses_every_indemnity(case, outcome, set_offs)
+  claim guarantees.uses_every_indemnity(bill, case, outcome, set_offs)
 
-  usable = guarantees.with_room_to_repay(outcome.indemnities, set_offs)
-  exhausted_companies_cannot_pay(outcome, case, ledger, :to_be_repaid, usable)
+  usable = guarantees.with_room_to_repay(outcome, bill, set_offs)
+  exhausted_companies_cannot_pay(bill, outcome, case, ledger, :to_be_repaid, usable)
 }
