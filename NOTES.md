@@ -45,6 +45,8 @@
 - Priorities don't give way so that the claimant collects more. Say A and B are severally liable and
   have no money. X covers A and then B, but can only afford one, and Y covers A last. X pays for A,
   and B's share is uncollected, though Y could have paid for A and X for B.
+- An indemnity's turn ends early if its payment reaches a retention, and a higher priority can then
+  pay without it. What a company pays during a turn can only be repaid in a later one.
 - A very long chain bends the order of repayments slightly. Once an indemnity has set off 1,000
   further turns, it and those above it are settled in whole passes, each in priority order. A cost
   that arises in one pass then waits for the next, and a lower priority may take an indemnitor's

@@ -67,10 +67,11 @@ pub data Indemnity {
   priority: Int,  // a lower number goes first, and ties go in the order that they're listed
   cap: Amount? = none,
   applies_to: AppliesTo = :both,
+  retention: Amount = 0,  // it only covers the company's outlay above this
 }
 
 // Only promises that cover the same costs can be set off against each other.
-pub fn Indemnity.may_be_circular(self) -> Bool { @applies_to == :both }
+pub fn Indemnity.may_be_circular(self) -> Bool { @applies_to == :both and @retention == 0 }
 
 pub data Case {
   damages: Amount,
@@ -154,7 +155,9 @@ pub spec fn Case.is_valid(self) -> Bool {
   @has_distinct_name_keys() and @has_consistent_amounts() and every indemnity in @indemnities {
     @has_company(indemnity.indemnitor)
       and @has_company(indemnity.covers)
-      and if is_circular(indemnity, @indemnities) { indemnity.applies_to == :both }
+      and if is_circular(indemnity, @indemnities) {
+        indemnity.applies_to == :both and indemnity.retention == 0
+      }
   }
 }
 

@@ -53,3 +53,14 @@ test "defense costs need someone to share them" {
   case.companies[0].shares_defense_costs = true
   case.validate()
 }
+
+test "a negative retention or an unknown bill is refused" {
+  (field, value) = each(("retention", "-1"), ("applies_to", `"costs"`))
+  terms = "\{\"indemnitor\": \"A\", \"covers\": \"B\", \"priority\": 1, \"{field}\": {value}}"
+  _ = from_json("\{\"indemnities\": [{terms}]}") catch e {
+    expect e.path == "indemnities[0].{field}"
+    return
+  }
+
+  expect false
+}

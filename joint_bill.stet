@@ -42,6 +42,7 @@ pub data IndemnityResult {
   paid_despite_set_off: Money = 0,  // how much of `paid` came from the part that was set off
   paid_for_damages: Money = 0,
   paid_for_defense: Money = 0,
+  retention_unmet: Money = 0,  // how far the covered company's outlay falls short of it
 }
 
 // Indemnities that were set off against each other.
@@ -74,6 +75,8 @@ pub fn divide(case: Case) -> Outcome fails cases.Refusal {
   claim if succeeds { guarantees.indemnities_match_payments(result) }
   claim if succeeds { guarantees.keeps_to_means(case, result) }
   claim if succeeds { guarantees.keeps_to_caps(case, result) }
+  claim if succeeds { guarantees.keeps_bills_apart(result) }
+  claim if succeeds { guarantees.keeps_to_bills_and_retentions(result) }
   claim if succeeds { guarantees.creates_no_money(case, result) }
   claim if succeeds { guarantees.shares_follow_fault(case, result.accounts) }
   claim if succeeds { guarantees.credits_follow_settlements(case, result.accounts) }
@@ -178,6 +181,7 @@ fn link_for(case: Case, indemnity: Indemnity) -> Link {
     covered: case.position_of(indemnity.covers),
     indemnitor: case.position_of(indemnity.indemnitor),
     cap: indemnity.cap else money.unlimited,
+    retention: indemnity.retention,
   }
 }
 
@@ -234,6 +238,7 @@ fn results_for(
       paid_despite_set_off: damages.ledger.links[set_off].paid + defense.ledger.links[set_off].paid,
       paid_for_damages,
       paid_for_defense,
+      retention_unmet: defense.left.standing[i].retention,
     }
   })
 }

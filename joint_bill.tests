@@ -25,9 +25,10 @@ fn Case.promise(
   covers: Name,
   cap: Amount? = none,
   applies_to: AppliesTo = :both,
+  retention: Amount = 0,
 ) {
   priority = @indemnities.size + 1
-  @indemnities.push(Indemnity { indemnitor, covers, priority, cap, applies_to })
+  @indemnities.push(Indemnity { indemnitor, covers, priority, cap, applies_to, retention })
 }
 
 fn Outcome.indemnities_paid(self) -> List<Money> { @indemnities.map(indemnity => indemnity.paid) }
@@ -497,6 +498,107 @@ test "promises for different bills make no circle" {
 
   case.indemnities[0].applies_to = :both
   expect divide(case) fails :restricted_on_circle("Shop", "Maker")
+}
+
+test "a policy pays damages above its retention, and defense costs outside its limit" {
+  var case = with_defense(300, [company("Maker", 100), company("Insurer", 0)])
+  case.promise("Insurer", covers: "Maker", cap: 800, applies_to: :damages, retention: 250)
+  case.promise("Insurer", covers: "Maker", applies_to: :defense_costs)
+  expect divide(case).paid_by_bill() == [(750, 0), (0, 300)]
+  expect divide(case).costs_by_bill() == [(250, 0), (750, 300)]
+
+  case.damages = 2_000
+  expect divide(case).paid_by_bill() == [(800, 0), (0, 300)]
+  expect divide(case).costs_by_bill() == [(1_200, 0), (800, 300)]
+}
+
+test "an excess layer doesn't drop down when the primary can't pay" {
+  var case = with_defense(0, [
+    company("Maker", 100),
+    company("Primary", 0, means: 200),
+    company("Excess", 0),
+  ])
+  case.promise("Primary", covers: "Maker", cap: 500, retention: 100)
+  case.promise("Excess", covers: "Maker", retention: 600)
+  expect divide(case).indemnities_paid() == [200, 400] and divide(case).costs() == [400, 200, 400]
+}
+
+test "a settlement and defense costs count toward the same retention" {
+  shop = Company { ..settler("Shop", 20, 150), shares_defense_costs: true }
+  var case = with_defense(500, [shop, company("Maker", 80), company("Insurer", 0)])
+  case.promise("Insurer", covers: "Shop", retention: 180)
+  outcome = divide(case)
+  expect outcome.to_counsel() == [100, 400, 0] and outcome.paid_by_bill() == [(0, 70)]
+  expect outcome.costs_by_bill() == [(150, 30), (850, 400), (0, 70)]
+  expect outcome.indemnities[0].retention_unmet == 0
+}
+
+test "a retention has to be paid, and the higher priority takes over once it is" {
+  var case = with_defense(0, [company("Sub", 100, means: 40), company("Insurer", 0)])
+  case.promise("Insurer", covers: "Sub", retention: 100)
+  outcome = divide(case)
+  expect outcome.to_claimant() == [40, 0] and outcome.uncollected_damages == 960
+  expect outcome.indemnities[0].retention_unmet == 60
+
+  case.companies.push(company("Parent", 0))
+  case.promise("Parent", covers: "Sub")
+  expect divide(case).uncollected_damages == 0 and divide(case).costs() == [0, 900, 100]
+
+  case.promise("Sub", covers: "Parent")
+  expect divide(case).costs() == [40, 900, 60] and divide(case).despite() == [0, 60, 0]
+}
+
+test "a repayment that passes through a company reaches its retention too" {
+  middle = company("X", 0, each<Amount?>(none, 0, 0.01, 100))
+  var case = case_of([company("A", 100), middle, company("Insurer", 0), company("Parent", 0)])
+  case.damages = 1_000_000_000_000
+  case.promise("X", covers: "A")
+  case.promise("Insurer", covers: "X", retention: 100)
+  case.promise("Parent", covers: "X")
+  case.indemnities[0].priority = each(1, 4)
+  expect divide(case).costs() == [0, 0, case.damages - 100, 100]
+}
+
+test "a company that has paid just its retention passes the rest on, and isn't repaid" {
+  var case =
+    with_defense(0, [company("A", 100), company("X", 0, means: 100), company("Insurer", 0)])
+  case.promise("X", covers: "A")
+  case.promise("Insurer", covers: "X", retention: 100)
+  case.indemnities[0].priority = each(1, 3)
+  expect divide(case).costs() == [0, 100, 900]
+}
+
+test "each retention is measured against the whole outlay, whoever has repaid it" {
+  var case = with_defense(0, [company("A", 100), company("X", 0), company("Y", 0)])
+  case.promise("X", covers: "A", retention: 600)
+  case.promise("Y", covers: "A", retention: 600)
+  expect divide(case).costs() == [200, 400, 400]
+}
+
+test "a circular indemnity can't have a retention, and the first by priority is named" {
+  var case = with_parent([company("Sub", 100)], cap: 0)
+  for edit terms in case.indemnities { terms.retention = 0.01 }
+  expect divide(case) fails :restricted_on_circle("Parent", "Sub")
+
+  case.indemnities[0].priority = 3
+  expect divide(case) fails :restricted_on_circle("Sub", "Parent")
+}
+
+test "a cost that comes back around a circle is outlay again" {
+  var case = case_of([
+    company("Shop", 100, means: 0),
+    company("Sub", 0, means: 0),
+    company("Parent", 0),
+    company("Insurer", 0),
+  ])
+
+  case.damages = each(100, money.max_amount)
+  case.promise("Sub", covers: "Shop")
+  case.promise("Parent", covers: "Sub", cap: case.damages)
+  case.promise("Shop", covers: "Parent")
+  case.promise("Insurer", covers: "Sub", retention: case.damages)
+  expect divide(case).costs() == [0, 0, 0, case.damages]
+  expect divide(case).indemnities[0].paid == 2 * case.damages
 }
 
 test "the README's example of the library" {

@@ -24,7 +24,10 @@ data Promise {
   cents_left: Int?,         // none if there's no limit
   cents_set_off: Int? = 0,  // none if a promise with no limit was canceled
   paid: Int = 0,
+  outlay: Int = 0,  // the covered company's, in the bills that the promise applies to
 }
+
+fn Promise.above_retention(self) -> Int { @outlay - @terms.retention.units }
 
 fn promises_by_priority(case: Case) -> List<Promise> {
   names = case.companies.map(company => company.name)
@@ -113,9 +116,15 @@ fn Books.set_off_circles(edit self) -> List<Circle> {
   circles
 }
 
-fn Books.usable_chains(self) -> List<List<Int>> {
+// The chains that could pay a cent, if all their retentions had been reached. `claims` is how much
+// each promise may pay as the first of a chain.
+fn Books.ready_chains(self, claims: [Int]) -> List<List<Int>> {
   @chains_where((payee, payer) => @needs[payee] > 0 and @spare[payer] > 0)
-    .filter(chain => @carries(chain, @bill))
+    .filter(chain => @carries(chain, @bill) and claims[chain[0]] > 0)
+}
+
+fn Books.is_open(self, chain: [Int]) -> Bool {
+  chain.all(at => @promises[at].above_retention() >= 0)
 }
 
 fn Books.spend(edit self, company: Int, cents: Int) {
@@ -123,26 +132,50 @@ fn Books.spend(edit self, company: Int, cents: Int) {
   @spare[company] -= cents
 }
 
-// The best chain's lowest-priority promise has the turn, and keeps it until it can pay no more.
-fn Books.follow_promises(edit self, is_repaying: Bool) {
-  while @usable_chains().first() is some(best) {
-    turn = best.max()
-    while @usable_chains().first_where(chain => chain.max() == turn) is some(chain) {
-      payer = @payer(chain)
-      payee = @promises[chain[0]].covered
-      for at in chain {
-        edit promise = @promises[at]
-        promise.cents_left = promise.cents_left.map(left => left - 1)
-        promise.paid += 1
-      }
+// Counts a company's payment toward the retentions of the promises that cover it.
+fn Books.lay_out(edit self, company: Int, cents: Int) {
+  for at in 0..@promises.size {
+    if @promises[at].covered == company and @carries([at], @bill) { @promises[at].outlay += cents }
+  }
+}
 
-      @spend(payer, 1)
-      @needs[payee] -= 1
-      if is_repaying {
-        @spend(payee, -1)
-        @needs[payer] += 1
-      }
+// The best chain's lowest-priority promise has the turn. It keeps it until it can pay no more, or a
+// higher priority that was only waiting for a retention can. Outlay is only repaid in a later turn.
+fn Books.follow_promises(edit self, is_repaying: Bool) {
+  loop {
+    var claims =
+      @promises.map(it => if is_repaying { it.above_retention() - it.paid } else { 1 << 62 })
+    ready = @ready_chains(claims)
+    best = ready.first_where(chain => @is_open(chain)) else return
+    turn = best.max() else panic("a chain has a promise")
+    waiting = ready.filter(chain => chain.all(at => at < turn))
+    while @ready_chains(claims)
+          .first_where(it => @is_open(it) and (it.max() == turn or waiting.has(it)))
+        is some(chain) {
+      if waiting.has(chain) { break }
+      claims[chain[0]] -= 1
+      @move_a_cent(chain, is_repaying)
     }
+  }
+}
+
+fn Books.move_a_cent(edit self, chain: [Int], is_repaying: Bool) {
+  payer = @payer(chain)
+  payee = @promises[chain[0]].covered
+  for at in chain {
+    @lay_out(@promises[at].indemnitor, 1)
+    edit promise = @promises[at]
+    promise.cents_left = promise.cents_left.map(left => left - 1)
+    promise.paid += 1
+  }
+
+  @spend(payer, 1)
+  @needs[payee] -= 1
+  if is_repaying {
+    @spend(payee, -1)
+    @needs[payer] += 1
+  } else {
+    @lay_out(payee, 1)
   }
 }
 
@@ -160,6 +193,7 @@ fn Books.collect(
     for i, cents in asked {
       own = min(cents, @spare[i])
       @spend(i, own)
+      @lay_out(i, own)
       @needs[i] = cents - own
     }
 
@@ -232,6 +266,8 @@ pub fn divide(case: Case) -> Outcome {
     costs: settled,
   }
 
+  for company, cents in settled { books.lay_out(company, cents) }
+
   circles = books.set_off_circles()
 
   // For the two bills, the parts that were set off are further promises, below all the others.
@@ -296,6 +332,7 @@ pub fn divide(case: Case) -> Outcome {
     paid_despite_set_off: Money.units(books.promises[promises.size + at].paid),
     paid_for_damages: Money.units(paid_for_damages[at]),
     paid_for_defense: Money.units(paid[at] - paid_for_damages[at]),
+    retention_unmet: Money.units(max(0, -books.promises[at].above_retention())),
   })
 
   Outcome {

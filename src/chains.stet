@@ -1,10 +1,16 @@
 // Finds chains of indemnities, in which each link's indemnitor is covered by the next link.
 part proofs/search
 
-import ../money { Money }
+import ../money { Amount, Money }
 
 // An indemnity between two companies, which are known by their position in the case.
-pub data Link { covered: Size, indemnitor: Size, cap: Money, paid: Money = 0 }
+pub data Link {
+  covered: Size,
+  indemnitor: Size,
+  cap: Money,
+  retention: Amount = 0,
+  paid: Money = 0,
+}
 
 pub fn Link.room(self) -> Money { @cap - @paid }
 

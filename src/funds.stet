@@ -2,9 +2,10 @@
 import ./bills { Bill, Collection }
 import ./chains { Link }
 import ./ledger { Ledger, Purse }
+import ../money { Money }
 
-// The means and the caps that there are to pay a bill with. Both lists of links have an entry for
-// each indemnity, in priority order.
+// The means, caps and retentions that there are to pay a bill with. Both lists of links have an
+// entry for each indemnity, in priority order.
 pub data Funds {
   purses: List<Purse>,
   standing: List<Link>,  // what the set-offs left
@@ -26,15 +27,19 @@ pub fn Funds.divide(self, bill: Bill, applies: [Bool]) -> Division {
   ledger.repay()
 
   count = @standing.size
+  above = ledger.above_retentions()
   left = Funds {
     purses: ledger.purses.map(purse => Purse { limit: purse.spare(), cost: 0 }),
-    standing: links_left(@standing, ledger.links[..count]),
-    set_off: links_left(@set_off, ledger.links[count..]),
+    standing: links_left(@standing, applies, ledger.links[..count], above[..count]),
+    set_off: links_left(@set_off, applies, ledger.links[count..], above[count..]),
   }
 
   Division { collection, ledger, left }
 }
 
-fn links_left(links: [Link], used: [Link]) -> List<Link> {
-  List.filled_by(links.size, i => Link { ..links[i], cap: links[i].cap - used[i].paid })
+fn links_left(links: [Link], applies: [Bool], used: [Link], above: [Money]) -> List<Link> {
+  List.filled_by(links.size, i => {
+    if not applies[i] { return links[i] }
+    Link { ..links[i], cap: used[i].room(), retention: max(-above[i], 0) }
+  })
 }

@@ -92,14 +92,103 @@ pub spec fn keeps_to_caps(case: Case, outcome: Outcome) -> Bool {
     }
 }
 
+pub spec fn has_retentions(outcome: Outcome) -> Bool {
+  any each in outcome.indemnities { each.terms.retention > 0 }
+}
+
+// A cost that was paid despite a set-off can be repaid back around the circle, to a retention that
+// has been reached since.
+pub spec fn may_come_back(outcome: Outcome) -> Bool {
+  has_retentions(outcome) and any each in outcome.indemnities { each.paid_despite_set_off > 0 }
+}
+
 // Between them, the companies are out of pocket by just what the claimant and counsel have had. No
-// indemnity pays more than that, as one would if money went around and around.
+// indemnity pays more than that, as one would if money went around and around. If a cost may come
+// back, it does so only once.
 pub spec fn creates_no_money(case: Case, outcome: Outcome) -> Bool {
   paid_out = case.settlements_total()
     + received(outcome.payments, :claimant)
     + received(outcome.payments, :defense_counsel)
+  most = if may_come_back(outcome) { 2 * paid_out } else { paid_out }
   outcome.accounts.sum(account => account.total_cost) == paid_out
-    and every each in outcome.indemnities { each.paid <= paid_out }
+    and every each in outcome.indemnities { each.paid <= most }
+}
+
+pub spec fn cost_of(bill: BillKind, account: Account) -> Money {
+  if bill == :damages { account.damages_cost } else { account.defense_cost }
+}
+
+pub spec fn paid_for(bill: BillKind, each: IndemnityResult) -> Money {
+  if bill == :damages { each.paid_for_damages } else { each.paid_for_defense }
+}
+
+// What the company paid of this bill, to anyone but the other companies.
+pub spec fn paid_out_for(bill: BillKind, account: Account) -> Money {
+  if bill == :damages {
+    (account.settlement else 0) + account.to_claimant
+  } else {
+    account.to_counsel
+  }
+}
+
+// All that a company paid of this bill, whoever funded or repaid it.
+pub spec fn outlay(bill: BillKind, name: Name, outcome: Outcome) -> Money {
+  opaque
+  outcome.accounts.sum(it => if it.name == name { paid_out_for(bill, it) } else { Money(0) })
+    + outcome.indemnities.sum(it => if it.terms.indemnitor == name {
+      paid_for(bill, it)
+    } else {
+      Money(0)
+    })
+}
+
+pub spec fn receipts(bill: BillKind, name: Name, outcome: Outcome) -> Money {
+  opaque
+  outcome.indemnities.sum(it => if it.terms.covers == name { paid_for(bill, it) } else { Money(0) })
+}
+
+// What a bill costs a company is its outlay for that bill, less what it received for that bill. So
+// no cost changes bills on the way. The two bills make up each total.
+pub spec fn keeps_bills_apart(outcome: Outcome) -> Bool {
+  opaque
+  (every account in outcome.accounts, bill: BillKind {
+    0
+        <= cost_of(bill, account)
+        == outlay(bill, account.name, outcome) - receipts(bill, account.name, outcome)
+      and account.total_cost == account.damages_cost + account.defense_cost
+  })
+    and every each in outcome.indemnities {
+      0 <= each.paid_for_damages <= each.paid == each.paid_for_damages + each.paid_for_defense
+    }
+}
+
+pub spec fn paid_by_the_end(bill: BillKind, each: IndemnityResult) -> Money {
+  if bill == :damages { each.paid_for_damages } else { each.paid }
+}
+
+// How far the covered company's outlay was above the retention at this bill's end, in the bills
+// that the indemnity applies to. It's negative if the retention hadn't been reached.
+pub spec fn above_retention(bill: BillKind, terms: Indemnity, outcome: Outcome) -> Money {
+  for_damages = if applies(terms, :damages) {
+    outlay(:damages, terms.covers, outcome)
+  } else {
+    Money(0)
+  }
+
+  counts_defense = bill == :defense_costs and applies(terms, bill)
+  for_defense = if counts_defense { outlay(bill, terms.covers, outcome) } else { Money(0) }
+  for_damages + for_defense - terms.retention
+}
+
+// No indemnity pays for a bill that it doesn't apply to, or has paid more than the outlay above its
+// retention by either bill's end. Any retention that's unmet is shown.
+pub spec fn keeps_to_bills_and_retentions(outcome: Outcome) -> Bool {
+  opaque
+  every each in outcome.indemnities, bill: BillKind {
+    (applies(each.terms, bill) or paid_for(bill, each) == 0)
+      and paid_by_the_end(bill, each) <= max(above_retention(bill, each.terms, outcome), 0)
+      and each.retention_unmet == max(-above_retention(:defense_costs, each.terms, outcome), 0)
+  }
 }
 
 // Each company's own share of a bill is its exact proportion, rounded up or down to a cent, and the
@@ -237,13 +326,18 @@ pub spec fn lists_every_circle(outcome: Outcome, set_offs: [SetOff]) -> Bool {
     and every terms in left { not is_circular(terms, left) }
 }
 
+// The indemnity applies to this bill, and its retention had been reached by the bill's end.
+pub spec fn is_in_force(bill: BillKind, terms: Indemnity, outcome: Outcome) -> Bool {
+  applies(terms, bill) and above_retention(bill, terms, outcome) >= 0
+}
+
 // The indemnities that could have paid more of this bill before they reached the caps that were
 // entered.
 pub spec fn with_room(outcome: Outcome, bill: BillKind) -> [Indemnity] {
   outcome.indemnities
     .filter(each => {
-      paid_by_then = if bill == :damages { each.paid_for_damages } else { each.paid }
-      applies(each.terms, bill) and if each.terms.cap is some(cap) { paid_by_then < cap }
+      is_in_force(bill, each.terms, outcome)
+        and if each.terms.cap is some(cap) { paid_by_the_end(bill, each) < cap }
     })
     .map(each => each.terms)
 }
@@ -257,11 +351,14 @@ pub spec fn with_room_to_repay(
   range_list(0, outcome.indemnities.size)
     .filter(i => {
       each = outcome.indemnities[i]
-      cap = cap_left(each.terms, i, set_offs)
-      applies(each.terms, bill)
-        and (cap == money.unlimited or each.paid - each.paid_despite_set_off < cap)
+      is_in_force(bill, each.terms, outcome) and has_room_to_repay(each, i, set_offs)
     })
     .map(i => outcome.indemnities[i].terms)
+}
+
+pub spec fn has_room_to_repay(each: IndemnityResult, position: Int, set_offs: [SetOff]) -> Bool {
+  cap = cap_left(each.terms, position, set_offs)
+  cap == money.unlimited or each.paid - each.paid_despite_set_off < cap
 }
 
 // The company had money left at this bill's end.
@@ -331,12 +428,8 @@ pub spec fn collects_all_defense_costs(case: Case, outcome: Outcome) -> Bool {
   }
 }
 
-pub spec fn cost_of(bill: BillKind, account: Account) -> Money {
-  if bill == :damages { account.damages_cost } else { account.defense_cost }
-}
-
-// Nobody is left out of pocket for this bill while their indemnity for it has room and their
-// indemnitor could pay more.
+// Nobody is left out of pocket for this bill while their indemnity for it has room, hasn't paid all
+// of their outlay above its retention, and has an indemnitor that could pay more.
 pub spec fn uses_every_indemnity(
   bill: BillKind,
   case: Case,
@@ -345,9 +438,12 @@ pub spec fn uses_every_indemnity(
 ) -> Bool {
   opaque
   usable = with_room_to_repay(outcome, bill, set_offs)
-  every terms in usable, account in outcome.accounts {
-    if account.name == terms.covers
-        and could_pay_more(terms.indemnitor, bill, case, outcome, usable) {
+  every i, each in outcome.indemnities, account in outcome.accounts {
+    if account.name == each.terms.covers
+        and applies(each.terms, bill)
+        and has_room_to_repay(each, i, set_offs)
+        and paid_by_the_end(bill, each) < above_retention(bill, each.terms, outcome)
+        and could_pay_more(each.terms.indemnitor, bill, case, outcome, usable) {
       cost_of(bill, account) == 0
     }
   }
@@ -355,10 +451,11 @@ pub spec fn uses_every_indemnity(
 
 // What was set off is only paid to a company that, by the end of one of the bills, has spent all of
 // its own means, has had none of them back, and can get no more under what the set-offs leave.
+// With retentions that's only so at the time, since the payment may be what reaches one.
 pub spec fn keeps_set_offs_for_last(case: Case, outcome: Outcome, set_offs: [SetOff]) -> Bool {
   opaque
   every each in outcome.indemnities {
-    if each.paid_despite_set_off > 0 {
+    if each.paid_despite_set_off > 0 and not has_retentions(outcome) {
       any bill: BillKind {
         usable = with_room_to_repay(outcome, bill, set_offs)
         not could_pay_more(each.terms.covers, bill, case, outcome, usable)

@@ -5,6 +5,7 @@ part proofs/bounds, proofs/exhaustion, proofs/soundness
 import ./chains { Chain, Link }
 import ./circles { Ranking }
 import ../money { Money }
+import ./retentions { Limits, Route }
 
 pub data Purse {
   limit: Money,  // the most that the company can be out of pocket
@@ -173,6 +174,25 @@ pub fn Ledger.indemnity_received_by(self, company: Int) -> Money {
   @links.sum(link => if link.covered == company { link.paid } else { Money(0) })
 }
 
+// How far the outlay of each link's covered company is above the retention, up to the cap. It's
+// negative until the retention is reached.
+pub fn Ledger.above_retentions(self) -> List<Money> {
+  // Whatever a company has paid is either still a cost to it, or came from an indemnitor.
+  var outlays = @purses.map(purse => i128(purse.cost.units))
+  for link in @links { outlays[link.covered] += link.paid.units }
+
+  @links.map(link => {
+    Money.units(Int(min(outlays[link.covered] - link.retention.units, link.cap.units)))
+  })
+}
+
+// This is none if there are no retentions, which saves each turn several passes over the links.
+fn Ledger.limits_for(self, purpose: Purpose) -> Limits? {
+  if @links.all(link => link.retention == 0) { return none }
+  above = @above_retentions()
+  Limits { above, repayable: if purpose == :to_be_repaid { above } else { none } }
+}
+
 // Has each company pay as much as it can of what's due from it, first from its own means and then
 // from its indemnitors', with what was set off as a last resort. Returns what's left unpaid.
 pub fn Ledger.pay(edit self, due: [Money]) -> List<Money> {
@@ -262,6 +282,9 @@ pub fn Ledger.open_for(self, purpose: Purpose) -> Size {
 // chains with those above it. If it's among the first `together`, the rest of those follow it, in
 // priority order. Takes what's paid off `wanted`. Returns how many indemnities from the top were
 // open to the turn, or none if nothing was paid.
+//
+// Once a payment reaches the retention of an indemnity above it, that one takes over, either within
+// the turn's chains or by ending the turn.
 fn Ledger.take_turn(
   edit self,
   edit wanted: List<Money>,
@@ -289,6 +312,7 @@ fn Ledger.take_turn(
   // Money that's repaid isn't spent again until the next turn. If it were, a company with one cent
   // to spare would pass a large bill along a cent at a time.
   var spare = @purses.map(purse => purse.spare())
+  var limits = @limits_for(purpose)
   var open = @open_for(purpose), has_paid = false
   loop {
     decreases cents_of_room(@links)
@@ -311,7 +335,7 @@ fn Ledger.take_turn(
 
     is_wanting = wanted.map(amount => amount > 0)
     can_pay = spare.map(amount => amount > 0)
-    chain = chains.find(@links[..open], is_wanting, can_pay) else {
+    route = retentions.find_route(@links[..open], limits, is_wanting, can_pay) else {
       proof if not has_paid {
         dead_end_is_drained(self, wanted, purpose, is_wanting, can_pay)
       }
@@ -319,12 +343,17 @@ fn Ledger.take_turn(
       return if has_paid { open } else { none }
     }
 
+    chain = route.chain
     proof found_chain_may_be_used(self, chain, purpose, open, is_wanting, can_pay)
-    open = max(together, 1 + (chain.steps.max() else panic("a chain has a link")))
-    amount = min(min(wanted[chain.start], spare[chain.end]), chain.room(@links))
+    needed = max(together, 1 + (chain.steps.max() else panic("a chain has a link")))
+    if has_paid and needed < open { return open }
+    open = needed
+
+    amount = min(min(wanted[chain.start], spare[chain.end]), route.room)
     wanted[chain.start] -= amount
     spare[chain.end] -= amount
     @transfer(chain, amount, purpose)
+    if edit limits is some(it) { it.above = @above_retentions() }
     has_paid = true
   }
 }

@@ -82,6 +82,14 @@ test "policies move money as they would a cent at a time" (seed: u64) {
   }
 }
 
+test "a retention is reached at the cent that it would be a cent at a time" (seed: u64) {
+  var rng = random.new(seed)
+  for _ in 0..10 {
+    case = samples.layered_case(edit rng)
+    expect joint_bill.divide(case) == by_the_cent.divide(case)
+  }
+}
+
 // With no circles to cancel them, these cases have longer chains that compete for the same means.
 test "indemnities move money as they would a cent at a time" (seed: u64) {
   var rng = random.new(seed)

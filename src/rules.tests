@@ -1,7 +1,7 @@
 // Tries the rules in NOTES.md on random cases, going by the payments that a user is shown.
 import random
 import ../cases { BillKind, Case, Company, Indemnity, Name }
-import ../joint_bill { Account, Circle, Outcome, Payment }
+import ../joint_bill { Account, Circle, IndemnityResult, Outcome, Payment }
 import ../money { Money }
 import ./samples { backers }
 
@@ -66,15 +66,37 @@ fn applies(terms: Indemnity, bill: BillKind) -> Bool {
   ["both", bill.name].has(terms.applies_to.name)
 }
 
+// What the covered company had paid by this bill's end, in the bills that the indemnity applies to.
+fn outlay(outcome: Outcome, terms: Indemnity, bill: BillKind) -> Money {
+  account = account_of(outcome, terms.covers)
+  given = outcome.indemnities.filter(each => each.terms.indemnitor == terms.covers)
+  var total = Money(0)
+  if applies(terms, :damages) {
+    total += (account.settlement else 0)
+      + account.to_claimant
+      + given.sum(it => it.paid_for_damages)
+  }
+
+  if bill == :defense_costs and applies(terms, bill) {
+    total += account.to_counsel + given.sum(it => it.paid_for_defense)
+  }
+
+  total
+}
+
+fn paid_by_the_end(each: IndemnityResult, bill: BillKind) -> Money {
+  if bill == :damages { each.paid_for_damages } else { each.paid }
+}
+
 // This goes by the caps that were entered, whatever was set off.
 fn with_room(outcome: Outcome, bill: BillKind) -> List<Indemnity> {
   outcome.indemnities
     .filter(each => {
       cap = each.terms.cap else return true
-      each.paid_for_damages + (if bill == :damages { 0 } else { each.paid_for_defense }) < cap
+      paid_by_the_end(each, bill) < cap
     })
     .map(each => each.terms)
-    .filter(terms => applies(terms, bill))
+    .filter(terms => applies(terms, bill) and outlay(outcome, terms, bill) >= terms.retention)
 }
 
 fn with_room_to_repay(case: Case, outcome: Outcome, bill: BillKind) -> List<Indemnity> {
@@ -185,7 +207,12 @@ test "counsel goes short only when the liable and their indemnitors can't pay" (
 fn leaves_no_indemnity_unused(case: Case, outcome: Outcome) -> Bool {
   BillKind.all.all(bill => {
     usable = with_room_to_repay(case, outcome, bill)
-    usable.all(terms => {
+    outcome.indemnities.filter(each => usable.has(each.terms)).all(each => {
+      terms = each.terms
+      if paid_by_the_end(each, bill) == outlay(outcome, terms, bill) - terms.retention {
+        return true
+      }
+
       account = account_of(outcome, terms.covers)
       cost = if bill == :damages { account.damages_cost } else { account.defense_cost }
       cost == 0 or not could_pay_more(case, outcome, bill, terms.indemnitor, usable)
@@ -204,11 +231,32 @@ test "many tiers of indemnitors are settled in full, and in good time" (seed: u6
   expect leaves_no_indemnity_unused(case, joint_bill.divide(case))
 }
 
+test "so are many tiers with retentions" (seed: u64) {
+  var rng = random.new(seed)
+  tiers = samples.tiered_case(edit rng)
+  case = samples.with_policies(edit rng, tiers, 100)
+  expect leaves_no_indemnity_unused(case, joint_bill.divide(case))
+}
+
+fn has_reached_a_retention(each: IndemnityResult) -> Bool {
+  each.terms.retention > 0 and each.retention_unmet == 0
+}
+
 test "a set-off is only paid to a company that has spent all that it has or could get" (seed: u64) {
   for_many_cases(seed, (case, outcome) => {
     for each in outcome.indemnities {
       if each.paid_despite_set_off == 0 { continue }
-      expect each.is_circular and BillKind.all.any(bill => {
+      expect each.is_circular
+
+      // That payment may be what reached a retention, and so opened another way to pay.
+      reached = backers(each.terms.covers, case.indemnities)
+      if outcome.indemnities.any(
+        it => reached.has(it.terms.covers) and has_reached_a_retention(it)
+      ) {
+        continue
+      }
+
+      expect BillKind.all.any(bill => {
         usable = with_room_to_repay(case, outcome, bill)
         not could_pay_more(case, outcome, bill, each.terms.covers, usable)
       })
@@ -220,7 +268,28 @@ test "no indemnity pays more than the companies paid out in all" (seed: u64) {
   for_many_cases(seed, (case, outcome) => {
     paid_out = case.companies.sum(company => company.paid_to_settle())
       + total_of(outcome, payment => payment.to is not :company(_))
-    expect outcome.indemnities.all(each => each.paid <= paid_out)
+
+    // A cost can come back around a circle, once, to a retention that it helped to reach.
+    may_come_back = outcome.indemnities.any(has_reached_a_retention)
+      and outcome.indemnities.any(each => each.paid_despite_set_off > 0)
+    expect outcome.indemnities.all(
+      each => each.paid <= if may_come_back { 2 * paid_out } else { paid_out }
+    )
+  })
+}
+
+test "an indemnity only pays for its own bills, and for outlay above its retention" (seed: u64) {
+  for_many_cases(seed, (_, outcome) => {
+    for each in outcome.indemnities {
+      terms = each.terms
+      expect applies(terms, :damages) or each.paid_for_damages == 0
+      expect applies(terms, :defense_costs) or each.paid_for_defense == 0
+      expect each.retention_unmet
+        == max(terms.retention - outlay(outcome, terms, :defense_costs), 0)
+      for bill in BillKind.all {
+        expect paid_by_the_end(each, bill) <= max(outlay(outcome, terms, bill) - terms.retention, 0)
+      }
+    }
   })
 }
 

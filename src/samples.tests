@@ -150,6 +150,7 @@ pub fn with_any_policies(edit rng: Rng, take sample: Case, scale: Int) -> Case {
 
   for edit terms in sample.indemnities {
     if rng.below(3) == 0 { terms.applies_to = AppliesTo.all[rng.below(2)] }
+    if rng.below(2) == 0 { terms.retention = cents_below(edit rng, scale / 4) }
   }
 
   sample
@@ -160,18 +161,40 @@ pub fn with_policies(edit rng: Rng, plain: Case, scale: Int) -> Case {
   var sample = with_any_policies(edit rng, plain, scale)
   while sample.indemnities.find_where(it => is_refused(it, sample.indemnities)) is some(at) {
     sample.indemnities[at].applies_to = :both
+    sample.indemnities[at].retention = 0
   }
 
   sample
 }
 
 pub fn is_refused(terms: Indemnity, indemnities: [Indemnity]) -> Bool {
-  terms.applies_to != :both and is_circular(terms, indemnities)
+  (terms.applies_to != :both or terms.retention > 0) and is_circular(terms, indemnities)
 }
 
 pub fn insured_case(edit rng: Rng, scale: Int) -> Case {
   plain = if rng.below(3) == 0 { ringed_case(edit rng, scale) } else { case_below(edit rng, scale) }
   with_policies(edit rng, plain, scale)
+}
+
+// Long chains with no circles, through companies with a few cents each. So retentions are often
+// reached by money that's passing through.
+pub fn layered_case(edit rng: Rng) -> Case {
+  var sample = case_below(edit rng, 60)
+  count = sample.companies.size
+  sample.indemnities.clear()
+  for i in 1..count {
+    sample.companies[i].means = cents_below(edit rng, if i == count - 1 { 60 } else { 10 })
+    for _ in 0..1 + rng.below(2) {
+      sample.indemnities.push(Indemnity {
+        indemnitor: name_of(i),
+        covers: name_of(rng.below(i)),
+        priority: rng.below(5),
+        cap: if rng.below(2) == 0 { none } else { cents_below(edit rng, 40) },
+      })
+    }
+  }
+
+  with_policies(edit rng, sample, 60)
 }
 
 // Up to 50 companies in tiers, each covered by some in the next. Their means rise or fall steeply
