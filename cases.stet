@@ -70,8 +70,8 @@ pub data Indemnity {
   retention: Amount = 0,  // it only covers the company's outlay above this
 }
 
-// Only promises that cover the same costs can be set off against each other.
-pub fn Indemnity.may_be_circular(self) -> Bool { @applies_to == :both and @retention == 0 }
+// Such a promise covers other costs than one in return would, so it can't be set off on a circle.
+pub fn Indemnity.is_restricted(self) -> Bool { @applies_to != :both or @retention > 0 }
 
 pub data Case {
   damages: Amount,

@@ -128,7 +128,7 @@ fn find_circular(case: Case, indemnities: [Indemnity], entered: [Link]) -> List<
   for_defense = on_circle_for(:defense_costs, case, indemnities, entered)
   is_circular = List.filled_by(indemnities.size, i => for_damages[i] or for_defense[i])
   for i, terms in indemnities {
-    if is_circular[i] and not terms.may_be_circular() {
+    if is_circular[i] and terms.is_restricted() {
       fail cases.Refusal.restricted_on_circle(terms.indemnitor, terms.covers)
     }
   }

@@ -3,7 +3,7 @@ pub module
 
 import json
 import unicode { Align }
-import ./cases
+import ./cases { AppliesTo }
 import ./joint_bill { Outcome, Payee }
 import ./money { figure }
 
@@ -13,6 +13,7 @@ pub fn as_text(outcome: Outcome) -> Text {
   sections = [
     payments(outcome),
     costs(outcome),
+    costs_by_bill(outcome),
     settlements(outcome),
     indemnities(outcome),
     circles(outcome),
@@ -64,6 +65,21 @@ fn costs(outcome: Outcome) -> Text {
   section("What each company really pays", rows, 1)
 }
 
+// The two bills are only shown apart if some indemnity treats them differently.
+fn shows_each_bill(outcome: Outcome) -> Bool {
+  outcome.indemnities.any(indemnity => indemnity.terms.is_restricted())
+}
+
+fn costs_by_bill(outcome: Outcome) -> Text {
+  if not shows_each_bill(outcome) { return "" }
+  var rows: List<List<Text>> = [["Company", "Damages", "Defense costs"]]
+  for account in outcome.accounts {
+    rows.push([account.name, figure(account.damages_cost), figure(account.defense_cost)])
+  }
+
+  section("What each bill costs them", rows, 1)
+}
+
 fn settlements(outcome: Outcome) -> Text {
   var rows: List<List<Text>> = [["Company", "Already paid", "Credit"]]
   for account in outcome.accounts {
@@ -84,22 +100,45 @@ fn settlements(outcome: Outcome) -> Text {
 
 fn indemnities(outcome: Outcome) -> Text {
   if outcome.indemnities.is_empty() { return "" }
-  var rows: List<List<Text>> = [["Indemnitor", "Covers", "Circular", "Priority", "Cap", "Pays"]]
+  is_by_bill = shows_each_bill(outcome)
+  var headings: List<Text> = ["Indemnitor", "Covers", "Circular", "Priority", "Cap"]
+  if is_by_bill {
+    headings += ["Applies to", "Retention", "For damages", "For defense"]
+  }
+
+  var rows: List<List<Text>> = [headings + ["Pays"]]
   for indemnity in outcome.indemnities {
     terms = indemnity.terms
     cap = if terms.cap is some(amount) { figure(amount) } else { "none" }
     circular: Text = if indemnity.is_circular { "yes" } else { "no" }
-    rows.push([
-      terms.indemnitor,
-      terms.covers,
-      circular,
-      "{terms.priority}",
-      cap,
-      figure(indemnity.paid),
-    ])
+    var row: List<Text> = [terms.indemnitor, terms.covers, circular, "{terms.priority}", cap]
+    if is_by_bill {
+      row += [
+        bills_text(terms.applies_to),
+        figure(terms.retention),
+        figure(indemnity.paid_for_damages),
+        figure(indemnity.paid_for_defense),
+      ]
+    }
+
+    rows.push(row + [figure(indemnity.paid)])
   }
 
-  section("Indemnities", rows, 3)
+  var text = section("Indemnities", rows, 3)
+  for indemnity in outcome.indemnities {
+    if indemnity.retention_unmet == 0 { continue }
+    terms = indemnity.terms
+    text.add("  {terms.indemnitor} pays {terms.covers} nothing under priority {terms.priority}: ")
+    text.add("{figure(indemnity.retention_unmet)} of the retention hasn't been paid.\n")
+  }
+
+  text
+}
+
+table bills_text(applies_to: AppliesTo) -> Str {
+  :damages       => "damages"
+  :defense_costs => "defense costs"
+  :both          => "both"
 }
 
 fn circles(outcome: Outcome) -> Text {

@@ -94,8 +94,9 @@ fn amount_in(cell: Str) -> Money {
 
 fn for_many_reports(seed: u64, try_report: fn(Outcome, Str)) {
   var rng = random.new(seed)
-  for _ in 0..5 {
-    outcome = joint_bill.divide(samples.case(edit rng))
+  for i in 0..8 {
+    case = if i < 5 { samples.case(edit rng) } else { samples.insured_case(edit rng, 1_000_000) }
+    outcome = joint_bill.divide(case)
     try_report(outcome, as_text(outcome))
   }
 }
@@ -154,17 +155,70 @@ test "each indemnity reads back with its terms, its mark and what it pays" (seed
   for_many_reports(seed, (outcome, report) => {
     if outcome.indemnities.is_empty() { return }
     shown = outcome.indemnities.map(each => (each.terms, each.is_circular, each.paid))
-    expect shown == rows_under(report, "Indemnities")[1..].map(row => {
-      terms = Indemnity {
+    rows = rows_under(report, "Indemnities")
+    expect shown == rows[1..1 + shown.size].map(row => {
+      var terms = Indemnity {
         indemnitor: row[0],
         covers: row[1],
         priority: row[3].to_int() else panic("{row[3]} isn't a priority"),
         cap: if row[4] == "none" { none } else { amount_in(row[4]) },
       }
 
-      (terms, row[2] == "yes", amount_in(row[5]))
+      if rows[0][5] == "Applies to" {
+        terms.applies_to =
+          AppliesTo.from_name(row[5].replace(" ", "_")) else panic("{row[5]} isn't a bill")
+        terms.retention = amount_in(row[6])
+      }
+
+      (terms, row[2] == "yes", amount_in(row[row.size - 1]))
     })
   })
+}
+
+test "the indemnities are followed by each unmet retention, in priority order" (seed: u64) {
+  for_many_reports(seed, (outcome, report) => {
+    if outcome.indemnities.is_empty() { return }
+    lines = rows_under(report, "Indemnities")[1 + outcome.indemnities.size..]
+    unmet = outcome.indemnities.filter(each => each.retention_unmet > 0)
+    expect lines.size == unmet.size
+    for i, each in unmet {
+      words = lines[i][0].words().list()
+      expect words[0] == each.terms.indemnitor and words[2] == each.terms.covers
+      expect words[6] == "{each.terms.priority}:" and amount_in(words[7]) == each.retention_unmet
+    }
+  })
+}
+
+test "a retention or an indemnity for one bill adds a table and columns, and nothing else does" {
+  var case = Case {
+    damages: 1_000,
+    rules: Rules { liability: :joint_and_several, settlement_credit: :dollar_for_dollar },
+    companies: [
+      Company { name: "Sub", fault: 100, means: 40 },
+      Company { name: "Insurer", fault: 0 },
+    ],
+    indemnities: [Indemnity { indemnitor: "Insurer", covers: "Sub", priority: 1, retention: 100 }],
+  }
+
+  expect indemnities(joint_bill.divide(case)).lines() == [
+    "Indemnities",
+    "  Indemnitor  Covers  Circular  Priority   Cap  Applies to  Retention  For damages  For defense  Pays",
+    "  Insurer     Sub     no               1  none        both     100.00         0.00         0.00  0.00",
+    "  Insurer pays Sub nothing under priority 1: 60.00 of the retention hasn't been paid.",
+  ]
+
+  case.defense_costs = 30
+  case.indemnities[0].retention = 0
+  case.indemnities[0].applies_to = :damages
+  expect rows_under(as_text(joint_bill.divide(case)), "What each bill costs them") == [
+    ["Company", "Damages", "Defense costs"],
+    ["Sub", "0.00", "30.00"],
+    ["Insurer", "1,000.00", "0.00"],
+  ]
+
+  case.indemnities[0].applies_to = :both
+  plain = as_text(joint_bill.divide(case))
+  expect not ["What each bill costs them", "Applies to"].any(words => plain.contains(words))
 }
 
 test "the circles are followed by each payment despite a set-off, in priority order" (seed: u64) {
@@ -198,6 +252,17 @@ test "an outcome that was saved without paid_despite_set_off still reads" {
     }], "uncollected_damages": 0, "uncollected_defense_costs": 0}
     """
   expect json.decode<Outcome>(saved).indemnities[0].paid_despite_set_off == 0
+}
+
+test "an outcome that was saved before the bills were shown apart still reads" {
+  saved = """
+    \{"total": 5, "payments": [], "circles": [], "indemnities": [], "accounts": [\{
+      "name": "A", "fault": 100, "damages_share": 5, "defense_share": 0, "settlement_credit": 0,
+      "to_claimant": 5, "to_counsel": 0, "indemnity_paid": 0, "indemnity_received": 0,
+      "total_cost": 5
+    }], "uncollected_damages": 0, "uncollected_defense_costs": 0}
+    """
+  expect json.decode<Outcome>(saved).accounts[0].total_cost == 5
 }
 
 test "the JSON says what each indemnity paid despite a set-off, even if it's 0" (seed: u64) {

@@ -5,9 +5,11 @@ set -eu
 examples=$PWD/examples
 . test/support/command.sh
 
-cp "$examples/warehouse-fire.json" case.json
-"$PROGRAM" case.json > report.txt
-diff "$examples/warehouse-fire.txt" report.txt
+for name in insured-maker warehouse-fire; do
+  cp "$examples/$name.json" case.json
+  "$PROGRAM" case.json > report.txt
+  diff "$examples/$name.txt" report.txt
+done
 
 code=0
 "$PROGRAM" missing.json 2> err || code=$?
