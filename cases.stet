@@ -152,12 +152,14 @@ pub fn percent_text(percentage: Percentage) -> Text {
 pub fn from_json(source: [u8]) -> Case fails json.Error { json.decode_strict<Case>(source) }
 
 pub spec fn Case.is_valid(self) -> Bool {
-  @has_distinct_name_keys() and @has_consistent_amounts() and every indemnity in @indemnities {
-    @has_company(indemnity.indemnitor)
-      and @has_company(indemnity.covers)
-      and if is_circular(indemnity, @indemnities) {
-        indemnity.applies_to == :both and indemnity.retention == 0
-      }
+  @has_distinct_name_keys() and @has_consistent_amounts() and @has_valid_indemnities()
+}
+
+pub spec fn Case.has_valid_indemnities(self) -> Bool {
+  every terms in @indemnities {
+    @has_company(terms.indemnitor)
+      and @has_company(terms.covers)
+      and if is_circular(terms, @indemnities) { terms.applies_to == :both and terms.retention == 0 }
   }
 }
 

@@ -1,16 +1,23 @@
 // The library's entry point: `divide` takes a case, and works out who pays whom.
 pub module
 
-part src/proofs/payments, src/proofs/reported_circles, src/proofs/set_offs, src/proofs/uncollected
+part src/proofs/books, src/proofs/payments, src/proofs/reported_circles
+part src/proofs/set_offs, src/proofs/uncollected
 
 import json { Json }
 import ./src/bills { Bill }
-import ./cases { BillKind, Case, Company, Fault, Indemnity, Name, includes }
+import ./cases { BillKind, Case, Company, Fault, Indemnity, Name }
 import ./src/chains { Link }
-import ./src/circles { Ranking, SetOff, leads, leads_within }
-import ./src/funds { Division, Funds }
-import ./src/guarantees { could_pay_more, paid, paid_to, passes, passes_within, received }
-import ./src/ledger { Ledger, Purpose, Purse, nothing_exceeds_the_total, paid_by, received_by }
+import ./src/circles { Ranking, SetOff }
+import ./src/cover { Cover, apply_to, for_bill, is_link_for }
+import ./src/funds { Division, division_is_within_limits }
+import ./src/guarantees {
+  applies, cost_of, could_pay_more, paid, paid_for, paid_out_for, paid_to, passes, passes_within,
+  received,
+}
+import ./src/ledger {
+  Ledger, Purpose, net_indemnity_is_the_difference, nothing_exceeds_the_total, paid_by, received_by,
+}
 import ./money { Money }
 import ./src/shares { Judgment }
 
@@ -97,92 +104,51 @@ pub fn divide(case: Case) -> Outcome fails cases.Refusal {
   }
 
   case.validate()
-  indemnities = case.indemnities.sorted_by(indemnity => indemnity.priority)
-  entered = indemnities.map(indemnity => link_for(case, indemnity))
-  is_circular = find_circular(case, indemnities, entered)
-  (funds, set_offs) = funds_for(case.companies, entered, is_circular)
+  cover = Cover.of(case)
   judgment = shares.judgment(case)
   defense_bill = shares.defense(case)
 
   // The damages are collected and repaid before the defense costs can take any means or caps.
-  damages = funds.divide(judgment.bill, apply_to(:damages, indemnities))
-  defense = damages.left.divide(defense_bill, apply_to(:defense_costs, indemnities))
+  damages = cover.funds.divide(judgment.bill, apply_to(:damages, cover.indemnities))
+  defense = damages.left.divide(defense_bill, apply_to(:defense_costs, cover.indemnities))
+  proof both_bills_are_within_limits(case, cover, damages, defense)
 
   accounts = accounts_for(case, judgment, defense_bill, damages, defense)
-  results = results_for(indemnities, is_circular, damages, defense)
-  Outcome {
+  results = results_for(cover.indemnities, cover.is_circular, damages, defense)
+  prove results.map(each => each.terms) == cover.indemnities
+
+  outcome = Outcome {
     total: case.damages + case.defense_costs,
     payments: payments(accounts, results),
     accounts,
     indemnities: results,
-    circles: set_offs.map(set_off => circle_for(set_off, indemnities)),
+    circles: cover.set_offs.map(set_off => circle_for(set_off, cover.indemnities)),
     uncollected_damages: damages.collection.uncollected,
     uncollected_defense_costs: defense.collection.uncollected,
   }
-}
 
-// Says whether one bill could pass all the way around each indemnity. Fails with a Refusal for the
-// first that's circular and may not be.
-fn find_circular(case: Case, indemnities: [Indemnity], entered: [Link]) -> List<Bool> {
-  for_damages = on_circle_for(:damages, case, indemnities, entered)
-  for_defense = on_circle_for(:defense_costs, case, indemnities, entered)
-  is_circular = List.filled_by(indemnities.size, i => for_damages[i] or for_defense[i])
-  for i, terms in indemnities {
-    if is_circular[i] and terms.is_restricted() {
-      fail cases.Refusal.restricted_on_circle(terms.indemnitor, terms.covers)
-    }
-  }
-
-  is_circular
-}
-
-fn on_circle_for(
-  bill: BillKind,
-  case: Case,
-  indemnities: [Indemnity],
-  entered: [Link],
-) -> List<Bool> {
-  applies = apply_to(bill, indemnities)
-  var passable = List<Link>()
-  for i, link in entered {
-    if applies[i] { passable.push(link) }
-  }
-
-  comes_back = circles.on_circle(entered, passable, case.companies.size)
-  List.filled_by(entered.size, i => applies[i] and comes_back[i])
-}
-
-fn apply_to(bill: BillKind, indemnities: [Indemnity]) -> List<Bool> {
-  indemnities.map(terms => includes(terms.applies_to, bill))
-}
-
-// What there is to pay the first bill with, once the circles have been set off.
-fn funds_for(companies: [Company], entered: [Link], is_circular: [Bool]) -> (Funds, List<SetOff>) {
-  circular = chains.only(entered, is_circular)
-  var left = copy circular
-  set_offs = circles.set_off(edit left, companies.size)
-  set_off = circles.less(circular, left)
-  funds = Funds {
-    purses: companies.map(purse_for),
-    standing: circles.less(entered, set_off),
-    set_off,
-  }
-
-  (funds, set_offs)
-}
-
-fn purse_for(company: Company) -> Purse {
-  settlement = company.paid_to_settle()
-  Purse { limit: settlement + (company.means else money.unlimited), cost: settlement }
-}
-
-fn link_for(case: Case, indemnity: Indemnity) -> Link {
-  Link {
-    covered: case.position_of(indemnity.covers),
-    indemnitor: case.position_of(indemnity.indemnitor),
-    cap: indemnity.cap else money.unlimited,
-    retention: indemnity.retention,
-  }
+  spec books = Books { damages: damages.ledger, defense: defense.ledger }
+  spec set_offs = cover.set_offs
+  prove outcome.shows_bill(:damages, case, books.damages)
+  prove outcome.shows_bill(:defense_costs, case, books.defense)
+  prove outcome.shows(case, books)
+  prove outcome.shows_terms(books, set_offs)
+  proof creditors_get_what_accounts_show(outcome)
+  proof payments_agree(outcome, case, books)
+  proof bills_stay_apart(outcome, case, books)
+  proof no_indemnity_pays_within_its_retention(outcome, case, books, set_offs)
+  proof no_money_is_created(outcome, case, books, set_offs)
+  proof every_circle_is_listed(outcome, case, books, cover)
+  proof entered_caps_are_no_more_use(:damages, outcome, case, books, set_offs)
+  proof entered_caps_are_no_more_use(:defense_costs, outcome, case, books, set_offs)
+  proof no_indemnity_is_left_unused(:damages, outcome, case, books, set_offs)
+  proof no_indemnity_is_left_unused(:defense_costs, outcome, case, books, set_offs)
+  proof set_offs_come_last(outcome, case, books, set_offs)
+  proof set_offs_reach_the_creditors(outcome, case, damages, defense)
+  prove guarantees.unreleased_total(outcome.accounts) == judgment.unreleased_total(case)
+  prove guarantees.collects_all_damages(case, outcome)
+  prove guarantees.collects_all_defense_costs(case, outcome)
+  outcome
 }
 
 fn accounts_for(
@@ -192,6 +158,16 @@ fn accounts_for(
   damages: Division,
   defense: Division,
 ) -> List<Account> {
+  spec count = case.companies.size
+
+  proved require judgment.fault_shares.size
+    == judgment.credits.size
+    == defense_bill.shares.size
+    == count
+  proved require damages.collection.paid.size == damages.ledger.purses.size == count
+  proved require defense.collection.paid.size == defense.ledger.purses.size == count
+  proved require damages.ledger.is_within(money.max_amount)
+    and defense.ledger.is_within(money.max_amount)
   claim never panics
 
   List.filled_by(case.companies.size, i => {
@@ -223,6 +199,10 @@ fn results_for(
   damages: Division,
   defense: Division,
 ) -> List<IndemnityResult> {
+  proved require indemnities.size == is_circular.size == defense.left.standing.size
+  proved require damages.ledger.links.size == defense.ledger.links.size == 2 * indemnities.size
+  proved require damages.ledger.is_within(money.max_amount)
+    and defense.ledger.is_within(money.max_amount)
   claim never panics
 
   List.filled_by(indemnities.size, i => {

@@ -9,7 +9,7 @@ pub const max_amount: Money = 1_000_000_000_000_000
 pub type Amount = Money where 0 <= it <= max_amount
 
 // Stands for no limit at all. It's more than any case can ask anyone to pay.
-internal const unlimited: Money = 3 * max_amount
+internal const unlimited: Money = 5 * max_amount
 
 pub fn figure(amount: Money) -> Text { amount.text().with_commas() }
 

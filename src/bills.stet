@@ -12,20 +12,32 @@ pub data Bill {
 
 pub data Collection { paid: List<Money>, uncollected: Money }
 
+pub spec fn Bill.is_for(self, company_count: Int) -> Bool {
+  @shares.size == @shortfall_weights.size == company_count
+    and @shares.all(share => share >= 0)
+    and @shares.sum() <= @amount
+    and @shortfall_weights.all(weight => weight >= 0)
+}
+
+// Nobody has paid more than they're liable for, or less unless they're exhausted.
+pub spec fn Bill.is_collected(self, collection: Collection, ledger: Ledger) -> Bool {
+  collection.paid.size == @shares.size == @shortfall_weights.size
+    and collection.paid.sum() + collection.uncollected == @amount
+    and collection.uncollected >= 0
+    and (every i, paid in collection.paid { @shortfall_weights[i] > 0 or paid <= @shares[i] })
+    and every i, paid in collection.paid {
+      if paid < @shares[i] or (collection.uncollected > 0 and @shortfall_weights[i] > 0) {
+        ledger.is_exhausted(i, :to_pay_a_bill)
+      }
+    }
+}
+
 pub fn Bill.collect(self, edit ledger: Ledger) -> Collection {
-  require @shares.size == @shortfall_weights.size == ledger.purses.size
-  require @shares.all(share => share >= 0) and @shares.sum() <= @amount
-  proved require @shortfall_weights.all(weight => weight >= 0)
+  proved require @is_for(ledger.purses.size)
   claim terminates
   claim never panics
-  claim result.paid.sum() + result.uncollected == @amount and result.uncollected >= 0
+  claim @is_collected(result, ledger)
   claim is_recorded(result.paid, old ledger, ledger)
-  claim every i, paid in result.paid { @shortfall_weights[i] > 0 or paid <= @shares[i] }
-  claim every i, paid in result.paid {
-    if paid < @shares[i] or (result.uncollected > 0 and @shortfall_weights[i] > 0) {
-      ledger.is_exhausted(i, :to_pay_a_bill)
-    }
-  }
 
   unpaid_shares = ledger.pay(@shares)
   var paid = money.minus(@shares, unpaid_shares)
@@ -50,6 +62,8 @@ pub fn Bill.collect(self, edit ledger: Ledger) -> Collection {
     prove if unpaid.all(amount => amount == 0) { unpaid.sum() == 0 }
     prove every i, amount in unpaid { amount == 0 or (amount > 0 and weights[i] > 0) }
     paid = money.plus(paid, money.minus(due, unpaid))
+    prove paid.sum() == @amount - unpaid.sum()
+    prove paid.sum() == @amount or any i in 0..weights.size { unpaid[i] > 0 and weights[i] > 0 }
     weights = without_defaulters(weights, unpaid)
   }
 

@@ -18,7 +18,7 @@ pub fn set_off(edit links: List<Link>, company_count: Size) -> List<SetOff> {
   claim terminates
   claim never panics
   claim only_lowers_caps(old links, links)
-  claim every each in result { each.goes_around(old links) }
+  claim every each in result { each.goes_around(old links) and each.has_caps(old links) }
   claim every i, link in links { link.cap == cap_left((old links)[i].cap, i, result) }
   claim has_no_circle(links, company_count)
 
@@ -26,7 +26,7 @@ pub fn set_off(edit links: List<Link>, company_count: Size) -> List<SetOff> {
   proof no_links_have_no_circle(links[..0], company_count)
   for newest in 0..links.size {
     invariant only_lowers_caps(old links, links)
-    invariant every each in set_offs { each.goes_around(old links) }
+    invariant every each in set_offs { each.goes_around(old links) and each.has_caps(old links) }
     invariant every i, link in links { link.cap == cap_left((old links)[i].cap, i, set_offs) }
     invariant has_no_circle(links[..newest], company_count)
 
@@ -36,7 +36,7 @@ pub fn set_off(edit links: List<Link>, company_count: Size) -> List<SetOff> {
     while chains.find(links[..newest + 1], is_covered, is_covered) is some(circle) {
       decreases links.sum(link => link.cap.units)
       invariant only_lowers_caps(before, links)
-      invariant every each in set_offs { each.goes_around(old links) }
+      invariant every each in set_offs { each.goes_around(old links) and each.has_caps(old links) }
       invariant every i, link in links { link.cap == cap_left((old links)[i].cap, i, set_offs) }
 
       amount = circle.room(links)
@@ -65,6 +65,10 @@ pub spec fn SetOff.goes_around(self, links: [Link]) -> Bool {
     and (every step in @steps { step < links.size })
     and (every i in 1..@steps.size { links[@steps[i]].covered == links[@steps[i - 1]].indemnitor })
     and links[@steps[0]].covered == links[@steps[@steps.size - 1]].indemnitor
+}
+
+pub spec fn SetOff.has_caps(self, links: [Link]) -> Bool {
+  every step in @steps { step < links.size and links[step].cap > 0 }
 }
 
 // What the set-offs leave of the cap of the link at this position.
@@ -134,14 +138,59 @@ pub fn on_circle(links: [Link], passable: [Link], company_count: Size) -> List<B
   claim never panics
   claim result.size == links.size
   claim every i, link in links { result[i] == leads(passable, link.indemnitor, link.covered) }
+  claim every i, link in links { result[i] or never_returns(link, passable, company_count) }
 
   // lib/graph could search too, but building its Graph isn't proved never to panic.
   indemnitors = indemnitors_of_each(passable, company_count)
   links.map(link => {
     is_reached = reached_from(link.indemnitor, indemnitors)
     proof search_is_exact(is_reached, indemnitors, passable, link.indemnitor)
+    proof search_is_closed(is_reached, indemnitors, passable, link)
     is_reached[link.covered]
   })
+}
+
+// No passable link leads out of the group, which has this link's indemnitor and not the company
+// that it covers.
+spec fn keeps_away(group: [Bool], link: Link, passable: [Link], company_count: Int) -> Bool {
+  group.size == company_count
+    and group.get(link.indemnitor) == true
+    and group.get(link.covered) == false
+    and every other in passable {
+      if group.get(other.covered) == true { group.get(other.indemnitor) == true }
+    }
+}
+
+pub spec fn never_returns(link: Link, passable: [Link], company_count: Int) -> Bool {
+  opaque
+  any group: List<Bool> { keeps_away(group, link, passable, company_count) }
+}
+
+// Among the links that apply to a bill, only those that are marked can be on a circle.
+pub spec fn marks_every_circle(
+  is_marked: [Bool],
+  links: [Link],
+  applies: [Bool],
+  company_count: Int,
+) -> Bool {
+  opaque
+  any passable: List<Link> {
+    marks_circles_of(passable, is_marked, links, applies, company_count)
+  }
+}
+
+pub spec fn marks_circles_of(
+  passable: [Link],
+  is_marked: [Bool],
+  links: [Link],
+  applies: [Bool],
+  company_count: Int,
+) -> Bool {
+  links.size == is_marked.size == applies.size and every i, link in links {
+    if applies[i] {
+      passable.has(link) and (is_marked[i] or never_returns(link, passable, company_count))
+    }
+  }
 }
 
 fn indemnitors_of_each(links: [Link], company_count: Size) -> List<List<Int>> {

@@ -106,6 +106,7 @@ pub spec fn may_come_back(outcome: Outcome) -> Bool {
 // indemnity pays more than that, as one would if money went around and around. If a cost may come
 // back, it does so only once.
 pub spec fn creates_no_money(case: Case, outcome: Outcome) -> Bool {
+  opaque
   paid_out = case.settlements_total()
     + received(outcome.payments, :claimant)
     + received(outcome.payments, :defense_counsel)
@@ -180,15 +181,17 @@ pub spec fn above_retention(bill: BillKind, terms: Indemnity, outcome: Outcome) 
   for_damages + for_defense - terms.retention
 }
 
-// No indemnity pays for a bill that it doesn't apply to, or has paid more than the outlay above its
-// retention by either bill's end. Any retention that's unmet is shown.
+// The indemnity pays nothing for this bill unless it applies to it, and by the bill's end has paid
+// no more than the outlay above its retention. If that's still unmet after both bills, it's shown.
+pub spec fn keeps_to_retention(bill: BillKind, each: IndemnityResult, outcome: Outcome) -> Bool {
+  (applies(each.terms, bill) or paid_for(bill, each) == 0)
+    and paid_by_the_end(bill, each) <= max(above_retention(bill, each.terms, outcome), 0)
+    and each.retention_unmet == max(-above_retention(:defense_costs, each.terms, outcome), 0)
+}
+
 pub spec fn keeps_to_bills_and_retentions(outcome: Outcome) -> Bool {
   opaque
-  every each in outcome.indemnities, bill: BillKind {
-    (applies(each.terms, bill) or paid_for(bill, each) == 0)
-      and paid_by_the_end(bill, each) <= max(above_retention(bill, each.terms, outcome), 0)
-      and each.retention_unmet == max(-above_retention(:defense_costs, each.terms, outcome), 0)
-  }
+  every each in outcome.indemnities, bill: BillKind { keeps_to_retention(bill, each, outcome) }
 }
 
 // Each company's own share of a bill is its exact proportion, rounded up or down to a cent, and the
@@ -291,6 +294,7 @@ pub spec fn is_made_of(circle: Circle, set_off: SetOff, indemnities: [IndemnityR
     and circle.companies.size == steps.size > 0
     and every i, step in steps {
       step < indemnities.size
+        and indemnities[step].is_circular
         and indemnities[step].terms.indemnitor == circle.companies[last - i]
         and indemnities[step].terms.covers
           == circle.companies[if i == 0 { 0 } else { last - i + 1 }]
@@ -335,11 +339,12 @@ pub spec fn is_in_force(bill: BillKind, terms: Indemnity, outcome: Outcome) -> B
 // entered.
 pub spec fn with_room(outcome: Outcome, bill: BillKind) -> [Indemnity] {
   outcome.indemnities
-    .filter(each => {
-      is_in_force(bill, each.terms, outcome)
-        and if each.terms.cap is some(cap) { paid_by_the_end(bill, each) < cap }
-    })
+    .filter(each => is_in_force(bill, each.terms, outcome) and has_room(bill, each))
     .map(each => each.terms)
+}
+
+pub spec fn has_room(bill: BillKind, each: IndemnityResult) -> Bool {
+  if each.terms.cap is some(cap) { paid_by_the_end(bill, each) < cap }
 }
 
 // The same, before they reach what the set-offs leave of their caps.
@@ -428,8 +433,21 @@ pub spec fn collects_all_defense_costs(case: Case, outcome: Outcome) -> Bool {
   }
 }
 
-// Nobody is left out of pocket for this bill while their indemnity for it has room, hasn't paid all
-// of their outlay above its retention, and has an indemnitor that could pay more.
+// The indemnity applies to this bill, has room, and hasn't paid all of the outlay above its
+// retention.
+pub spec fn owes_more(
+  bill: BillKind,
+  each: IndemnityResult,
+  position: Int,
+  outcome: Outcome,
+  set_offs: [SetOff],
+) -> Bool {
+  applies(each.terms, bill)
+    and has_room_to_repay(each, position, set_offs)
+    and paid_by_the_end(bill, each) < above_retention(bill, each.terms, outcome)
+}
+
+// Nobody is left out of pocket for this bill while their indemnitor owes more and could pay more.
 pub spec fn uses_every_indemnity(
   bill: BillKind,
   case: Case,
@@ -440,9 +458,7 @@ pub spec fn uses_every_indemnity(
   usable = with_room_to_repay(outcome, bill, set_offs)
   every i, each in outcome.indemnities, account in outcome.accounts {
     if account.name == each.terms.covers
-        and applies(each.terms, bill)
-        and has_room_to_repay(each, i, set_offs)
-        and paid_by_the_end(bill, each) < above_retention(bill, each.terms, outcome)
+        and owes_more(bill, each, i, outcome, set_offs)
         and could_pay_more(each.terms.indemnitor, bill, case, outcome, usable) {
       cost_of(bill, account) == 0
     }

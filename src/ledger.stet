@@ -12,7 +12,7 @@ pub data Purse {
   cost: Money,   // what it's out of pocket so far
 }
 
-pub fn Purse.spare(self) -> Money { @limit - @cost }
+fn Purse.spare(self) -> Money { @limit - @cost }
 
 pub type Ledger {
   pub readonly purses: List<Purse>,
@@ -54,9 +54,38 @@ pub spec fn received_by(links: [Link], company: Int) -> Money {
   links.sum(link => if link.covered == company { link.paid } else { Money(0) })
 }
 
+// All that a company has paid is either still a cost to it, or came from an indemnitor.
+pub spec fn Ledger.outlay(self, company: Int) -> Money {
+  purse = @purses.get(company) else return 0
+  purse.cost + received_by(@links, company)
+}
+
+// The link has room, and its retention has been reached.
+pub spec fn Ledger.is_live(self, link: Link) -> Bool {
+  link.paid < link.cap and link.retention <= @outlay(link.covered)
+}
+
+pub spec fn Ledger.has_retentions(self) -> Bool {
+  any link in @links { link.retention > 0 }
+}
+
+pub spec fn Ledger.keeps_to_retentions(self) -> Bool {
+  opaque
+  every link in @links {
+    link.paid == 0 or link.paid + link.retention <= @outlay(link.covered)
+  }
+}
+
+// A cost that was paid despite a set-off can be repaid back around the circle, to a retention that
+// has been reached since.
+pub spec fn Ledger.may_come_back(self) -> Bool {
+  @has_retentions() and any i, link in @links { i >= @standing and link.paid > 0 }
+}
+
 pub spec fn Ledger.is_within(self, total: Money) -> Bool {
-  (every link in @links { link.paid <= total }) and every i, purse in @purses {
-    purse.cost <= total and received_by(@links, i) <= total and paid_by(@links, i) <= 2 * total
+  most = if @may_come_back() { 2 * total } else { total }
+  total >= 0 and (every link in @links { link.paid <= most }) and every i, purse in @purses {
+    purse.cost <= total and received_by(@links, i) <= most and paid_by(@links, i) <= 3 * total
   }
 }
 
@@ -72,6 +101,7 @@ spec fn have_same_terms(links: [Link], others: [Link]) -> Bool {
     link.covered == others[i].covered
       and link.indemnitor == others[i].indemnitor
       and link.cap == others[i].cap
+      and link.retention == others[i].retention
   }
 }
 
@@ -88,8 +118,8 @@ pub spec fn Ledger.only_uses_links_for(self, purpose: Purpose, before: Ledger) -
   }
 }
 
-// Nobody in the group has any money left, or an indemnity from anyone outside it that has room and
-// is open for this purpose.
+// Nobody in the group has any money left, or an indemnity from anyone outside it that's live and is
+// open for this purpose.
 pub spec fn Ledger.is_drained(self, group: [Bool], purpose: Purpose) -> Bool {
   opaque
   group.size == @purses.size
@@ -97,7 +127,7 @@ pub spec fn Ledger.is_drained(self, group: [Bool], purpose: Purpose) -> Bool {
       if group[i] { purse.cost == purse.limit }
     })
     and every i, link in @links {
-      if i < @open_for(purpose) and group[link.covered] and link.paid < link.cap {
+      if i < @open_for(purpose) and group[link.covered] and @is_live(link) {
         group[link.indemnitor]
       }
     }
@@ -119,13 +149,21 @@ pub spec fn Ledger.stays_exhausted(self, before: Ledger, purpose: Purpose) -> Bo
 pub spec fn Ledger.has_no_more_for(self, wanted: [Money], purpose: Purpose) -> Bool {
   wanted.size == @purses.size
     and (every i, purse in @purses {
-      if wanted[i] > 0 and purse.cost == purse.limit { @is_exhausted(i, purpose) }
+      if purpose == :to_pay_a_bill and wanted[i] > 0 and purse.cost == purse.limit {
+        @is_exhausted(i, purpose)
+      }
     })
     and every i, link in @links {
-      if i < @open_for(purpose) and wanted[link.covered] > 0 and link.paid < link.cap {
+      is_owing = link.paid < min(link.cap, @outlay(link.covered) - link.retention)
+      if i < @open_for(purpose) and wanted[link.covered] > 0 and is_owing {
         @is_exhausted(link.indemnitor, purpose)
       }
     }
+}
+
+pub spec fn Ledger.has_repaid_all_it_can(self) -> Bool {
+  opaque
+  @has_no_more_for(@purses.map(purse => purse.cost), :to_be_repaid)
 }
 
 // What was set off has only been paid to companies that had no other way to pay.
@@ -139,8 +177,10 @@ pub spec fn Ledger.keeps_set_offs_for_last(self) -> Bool {
 // Every method keeps this true. It's why no money goes around a circle.
 pub spec fn Ledger.is_sound(self) -> Bool {
   opaque
-  @keeps_set_offs_for_last() and every ranking: Ranking {
-    if @is_ranked_by(ranking) { @backs_every_receipt(ranking.ranks) }
+  (@has_retentions() or @keeps_set_offs_for_last()) and every ranking: Ranking {
+    if @is_ranked_by(ranking) {
+      @backs_every_receipt(ranking.ranks) and @keeps_to_retentions()
+    }
   }
 }
 
@@ -161,33 +201,75 @@ pub fn Ledger.new(take purses: List<Purse>, standing: [Link], set_off: [Link] = 
 }
 
 pub fn Ledger.indemnity_paid_by(self, company: Int) -> Money {
-  proved require paid_by(@links, company) <= 2 * money.max_amount
+  proved require paid_by(@links, company) <= 3 * money.max_amount
   claim never panics
 
   @links.sum(link => if link.indemnitor == company { link.paid } else { Money(0) })
 }
 
 pub fn Ledger.indemnity_received_by(self, company: Int) -> Money {
-  proved require received_by(@links, company) <= money.max_amount
+  proved require received_by(@links, company) <= 2 * money.max_amount
   claim never panics
 
   @links.sum(link => if link.covered == company { link.paid } else { Money(0) })
 }
 
+// The purses that the next bill starts with.
+pub fn Ledger.purses_left(self) -> List<Purse> {
+  claim never panics
+
+  @purses.map(purse => Purse { limit: purse.spare(), cost: 0 })
+}
+
 // How far the outlay of each link's covered company is above the retention, up to the cap. It's
 // negative until the retention is reached.
 pub fn Ledger.above_retentions(self) -> List<Money> {
-  // Whatever a company has paid is either still a cost to it, or came from an indemnitor.
+  claim never panics
+  claim @is_above_retentions_by(result)
+
   var outlays = @purses.map(purse => i128(purse.cost.units))
-  for link in @links { outlays[link.covered] += link.paid.units }
+  for at, link in @links {
+    invariant outlays.size == @purses.size
+    invariant every i, cents in outlays {
+      cents == (@purses[i].cost + received_by(@links[..at], i)).units
+        and 0 <= cents <= (at + 1) * (1 << 63)
+    }
+
+    outlays[link.covered] += link.paid.units
+  }
 
   @links.map(link => {
     Money.units(Int(min(outlays[link.covered] - link.retention.units, link.cap.units)))
   })
 }
 
+pub spec fn Ledger.is_above_retentions_by(self, amounts: [Money]) -> Bool {
+  amounts.size == @links.size and every i, link in @links {
+    -link.retention <= amounts[i] == min(@outlay(link.covered) - link.retention, link.cap)
+  }
+}
+
+spec fn Ledger.is_limited_by(self, limits: Limits?, purpose: Purpose) -> Bool {
+  it = limits else return not @has_retentions()
+  @has_retentions() and @is_above_retentions_by(it.above) and match it.repayable {
+    none => purpose == :to_pay_a_bill
+    some(repayable) => {
+      purpose == :to_be_repaid
+        and repayable.size == it.above.size
+        and every i, amount in repayable { amount <= it.above[i] }
+    }
+  }
+}
+
+// Nothing has been paid since the turn began.
+spec fn are_fresh(limits: Limits?) -> Bool {
+  if limits is some(it) and it.repayable is some(repayable) { repayable == it.above }
+}
+
 // This is none if there are no retentions, which saves each turn several passes over the links.
 fn Ledger.limits_for(self, purpose: Purpose) -> Limits? {
+  claim @is_limited_by(result, purpose) and are_fresh(result)
+
   if @links.all(link => link.retention == 0) { return none }
   above = @above_retentions()
   Limits { above, repayable: if purpose == :to_be_repaid { above } else { none } }
@@ -244,12 +326,13 @@ pub fn Ledger.pay(edit self, due: [Money]) -> List<Money> {
 // their turns together, which settles them in a number of turns that's at most quadratic.
 pub fn Ledger.repay(edit self, single_turns: Size = 1_000) {
   claim terminates
+  claim never panics
   claim @has_terms_of(old self)
   claim every i in 0..@purses.size { @paid_out(i) == (old self).paid_out(i) }
   claim @stays_exhausted(old self, :to_pay_a_bill)
   claim if (old self).is_sound() { @is_sound() }
   claim @only_uses_links_for(:to_be_repaid, old self)
-  claim @has_no_more_for(@purses.map(purse => purse.cost), :to_be_repaid)
+  claim @has_repaid_all_it_can()
 
   var reached: Size = 0, turns_left = single_turns
   loop {
@@ -300,6 +383,7 @@ fn Ledger.take_turn(
   }
 
   claim terminates
+  claim never panics
   claim @follows(old self, wanted, old wanted, purpose)
   claim if result is some(count) {
     count <= @open_for(purpose) and cents_of_room(@links) < cents_of_room(old @links)
@@ -324,12 +408,13 @@ fn Ledger.take_turn(
       }
     }
 
-    invariant open <= @open_for(purpose)
+    invariant open <= @open_for(purpose) and @is_limited_by(limits, purpose)
     invariant cents_of_room(@links) <= cents_of_room(old @links) - if has_paid { 1 } else { 0 }
     invariant if not has_paid {
       self == old self
         and wanted == old wanted
         and open == @open_for(purpose)
+        and are_fresh(limits)
         and every i, purse in @purses { spare[i] == purse.limit - purse.cost }
     }
 
@@ -337,19 +422,20 @@ fn Ledger.take_turn(
     can_pay = spare.map(amount => amount > 0)
     route = retentions.find_route(@links[..open], limits, is_wanting, can_pay) else {
       proof if not has_paid {
-        dead_end_is_drained(self, wanted, purpose, is_wanting, can_pay)
+        dead_end_is_drained(self, wanted, purpose, limits, is_wanting, can_pay)
       }
 
       return if has_paid { open } else { none }
     }
 
     chain = route.chain
-    proof found_chain_may_be_used(self, chain, purpose, open, is_wanting, can_pay)
+    proof found_chain_may_be_used(self, chain, purpose, open, limits, is_wanting, can_pay)
     needed = max(together, 1 + (chain.steps.max() else panic("a chain has a link")))
     if has_paid and needed < open { return open }
     open = needed
 
     amount = min(min(wanted[chain.start], spare[chain.end]), route.room)
+    proof first_link_may_pay(self, route, amount, purpose, open, limits)
     wanted[chain.start] -= amount
     spare[chain.end] -= amount
     @transfer(chain, amount, purpose)
@@ -380,15 +466,29 @@ spec fn Ledger.follows(
     }
 }
 
-// The chain's links are open for this purpose. It only goes on to one that was set off if nobody on
-// it so far has any other way to pay.
+// The chain's links are live, and open for this purpose. If there are no retentions, it only goes
+// on to one that was set off if nobody on it so far has any other way to pay.
 spec fn Ledger.may_use(self, chain: Chain, purpose: Purpose) -> Bool {
   opaque
-  chain.covers_nobody_twice(@links)
-    and (every step in chain.steps { step < @open_for(purpose) })
+  (purpose == :to_be_repaid or chain.covers_nobody_twice(@links))
+    and @is_open(chain, purpose)
     and every j in 0..chain.steps.size, i in 0..j + 1 {
-      if chain.steps[j] >= @standing { @is_exhausted(chain.company_at(@links, i), :to_be_repaid) }
+      if chain.steps[j] >= @standing and not @has_retentions() {
+        @is_exhausted(chain.company_at(@links, i), :to_be_repaid)
+      }
     }
+}
+
+spec fn Ledger.is_open(self, chain: Chain, purpose: Purpose) -> Bool {
+  every step in chain.steps { step < @open_for(purpose) and @is_live(@links[step]) }
+}
+
+// The chain's start has laid out this much above its first link's retention, and not had it from
+// that link yet.
+spec fn Ledger.may_repay(self, chain: Chain, amount: Money) -> Bool {
+  chain.steps.first() is some(step)
+    and @links.get(step) is some(link)
+    and link.paid + amount + link.retention <= @outlay(link.covered)
 }
 
 // The companies in the middle of the chain pass on just what they receive.
@@ -399,10 +499,12 @@ fn Ledger.transfer(edit self, chain: Chain, amount: Money, purpose: Purpose) {
   proved require amount <= @purses[chain.end].limit - @purses[chain.end].cost
   proved require purpose == :to_pay_a_bill or amount <= @purses[chain.start].cost
   proved require @may_use(chain, purpose)
+    and (purpose == :to_pay_a_bill or @may_repay(chain, amount))
   claim @has_terms_of(old self) and cents_of_room(@links) < cents_of_room(old @links)
   claim @stays_exhausted(old self, :to_pay_a_bill)
   claim if (old self).is_sound() { @is_sound() }
   claim @only_uses_links_for(purpose, old self)
+  claim every i in 0..@purses.size { @outlay(i) >= (old self).outlay(i) }
   claim moves_cost(old @purses, @purses, chain, amount, purpose)
   claim every i in 0..@purses.size {
     net_indemnity(@links, i)
@@ -423,7 +525,7 @@ fn Ledger.transfer(edit self, chain: Chain, amount: Money, purpose: Purpose) {
           - only_for(chain.start, i, amount)
     }
 
-    // Each company so far has received the amount once, since the chain covers nobody twice.
+    // Each company so far has received the amount, and only once if the chain covers nobody twice.
     invariant is_passed_along(old @links, @links, chain, at, amount)
 
     spec before = @links

@@ -1,4 +1,6 @@
 // Finds the chains that the retentions allow, and says how much may pass along one.
+part proofs/stand_in
+
 import ./chains { Chain, Link }
 import ../money { Money }
 
@@ -12,10 +14,77 @@ pub data Limits {
   repayable: List<Money>?,
 }
 
+pub spec fn Limits.are_for(self, links: [Link]) -> Bool {
+  links.size <= @above.size
+    and (every amount in @above { amount >= -money.max_amount })
+    and (if @repayable is some(repayable) { links.size <= repayable.size })
+    and every link in links { 0 <= link.paid <= link.cap }
+}
+
+pub spec fn is_reached(limits: Limits?, position: Int) -> Bool {
+  if limits is some(it) { (it.above.get(position) else 0) >= 0 }
+}
+
+pub spec fn may_pay_first(limits: Limits?, link: Link, position: Int, amount: Money) -> Bool {
+  if limits is some(it) and it.repayable is some(repayable) {
+    link.paid + amount <= (repayable.get(position) else 0)
+  }
+}
+
+// No link that may be used leads from a start or the group to anyone outside it, or to an end.
+pub spec fn is_closed(
+  group: [Bool],
+  links: [Link],
+  limits: Limits?,
+  is_start: [Bool],
+  is_end: [Bool],
+) -> Bool {
+  group.size >= is_start.size == is_end.size
+    and chains.are_among(links, is_start.size)
+    and every i, link in links {
+      may_start = is_start[link.covered] and may_pay_first(limits, link, i, 0.01)
+      if (group[link.covered] or may_start) and link.paid < link.cap and is_reached(limits, i) {
+        group[link.indemnitor] and not is_end[link.indemnitor]
+      }
+    }
+}
+
+// The chain leads from a start to an end, and the limits let at least a cent pass along it.
+pub spec fn is_allowed(
+  chain: Chain,
+  links: [Link],
+  limits: Limits?,
+  is_start: [Bool],
+  is_end: [Bool],
+) -> Bool {
+  chain.runs_along(links)
+    and chain.steps.size > 0
+    and is_start.get(chain.start) == true
+    and is_end.get(chain.end) == true
+    and (every step in chain.steps { is_reached(limits, step) })
+    and may_pay_first(limits, links[chain.steps[0]], chain.steps[0], 0.01)
+    and (chain.covers_nobody_twice(links) or (limits is some(it) and it.repayable is not none))
+}
+
 pub data Route { chain: Chain, room: Money }
 
 // Finds a chain as `chains.find` does, among those that any limits allow.
 pub fn find_route(links: [Link], limits: Limits?, is_start: [Bool], is_end: [Bool]) -> Route? {
+  proved require is_start.size == is_end.size and chains.are_among(links, is_start.size)
+  proved require if limits is some(it) { it.are_for(links) }
+  proved require every link in links { 0 <= link.paid <= link.cap }
+  claim terminates
+  claim never panics
+  claim if result is some(Route { chain, room }) {
+    is_allowed(chain, links, limits, is_start, is_end)
+      and may_carry(chain, room, links, limits)
+      and (limits is not none or chain.keeps_to_priority(links, is_start, is_end))
+  }
+
+  claim if result is none {
+    any group: List<Bool> { is_closed(group, links, limits, is_start, is_end) }
+  }
+
   match limits {
     none => {
       chain = try chains.find(links, is_start, is_end)
@@ -28,11 +97,27 @@ pub fn find_route(links: [Link], limits: Limits?, is_start: [Bool], is_end: [Boo
   }
 }
 
+pub spec fn may_carry(chain: Chain, amount: Money, links: [Link], limits: Limits?) -> Bool {
+  amount > 0
+    and chain.steps.size > 0
+    and (every step in chain.steps {
+      step < links.size and amount <= links[step].cap - links[step].paid
+    })
+    and may_pay_first(limits, links[chain.steps[0]], chain.steps[0], amount)
+}
+
 // This stops at the cent that reaches another retention, since a better chain may then take over.
 fn Limits.room(self, chain: Chain, links: [Link]) -> Money {
+  proved require @are_for(links) and may_carry(chain, 0.01, links, self)
+  claim never panics
+  claim may_carry(chain, result, links, self)
+
+  var room = chain.room(links)
   first = chain.steps[0]
-  var room = min(chain.room(links), @room_as_first(links[first], first))
+  if @repayable is some(repayable) { room = min(room, repayable[first] - links[first].paid) }
   for i, link in links {
+    invariant may_carry(chain, room, links, self)
+
     if @above[i] < 0 and link.room() > 0 and @adds_to_outlay(chain, links, link.covered) {
       room = min(room, -@above[i])
     }
@@ -41,32 +126,42 @@ fn Limits.room(self, chain: Chain, links: [Link]) -> Money {
   room
 }
 
-fn Limits.room_as_first(self, link: Link, position: Size) -> Money {
-  repayable = @repayable else return link.room()
-  repayable[position] - link.paid
-}
-
 // The company passes on what it gets from the chain.
 fn Limits.adds_to_outlay(self, chain: Chain, links: [Link], company: Size) -> Bool {
   if company == chain.start { return @repayable is none }
   chain.steps.any(step => links[step].covered == company)
 }
 
+fn Limits.may_come_first(self, link: Link, position: Size) -> Bool {
+  repayable = @repayable else return true
+  link.paid < repayable[position]
+}
+
 fn Limits.find_chain(self, links: [Link], is_start: [Bool], is_end: [Bool]) -> Chain? {
+  proved require is_start.size == is_end.size and chains.are_among(links, is_start.size)
+  proved require @are_for(links)
+  claim terminates
+  claim if result is some(chain) { is_allowed(chain, links, self, is_start, is_end) }
+  claim if result is none {
+    any group: List<Bool> { is_closed(group, links, self, is_start, is_end) }
+  }
+
   // A link that can't come first can still come later, since what passes through its covered
   // company is new outlay. So the search has to arrive at that company like any other, and a
   // stand-in starts the rest of its links.
   stand_in = is_start.size
   var starts = is_start + [true]
   for i, link in links {
-    if @above[i] >= 0 and link.room() > 0 and @room_as_first(link, i) <= 0 {
+    invariant @keeps_starts(starts, is_start) and @lets_start(starts, links, i)
+
+    if @above[i] >= 0 and link.room() > 0 and not @may_come_first(link, i) {
       starts[link.covered] = false
     }
   }
 
   searched = List.filled_by(links.size, i => {
     link = links[i]
-    is_moved = is_start[link.covered] and not starts[link.covered] and @room_as_first(link, i) > 0
+    is_moved = is_start[link.covered] and not starts[link.covered] and @may_come_first(link, i)
     Link {
       ..link,
       covered: if is_moved { stand_in } else { link.covered },
@@ -74,6 +169,12 @@ fn Limits.find_chain(self, links: [Link], is_start: [Bool], is_end: [Bool]) -> C
     }
   })
 
-  chain = try chains.find(searched, starts, is_end + [false])
-  Chain { ..chain, start: links[chain.steps[0]].covered }
+  ends = is_end + [false]
+  found = chains.find(searched, starts, ends) else {
+    proof dead_end_is_closed(self, links, is_start, is_end, searched, starts, ends)
+    return none
+  }
+
+  proof found_chain_is_allowed(self, links, is_start, is_end, searched, starts, ends, found)
+  Chain { ..found, start: links[found.steps[0]].covered }
 }

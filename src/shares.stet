@@ -31,7 +31,7 @@ pub fn judgment(case: Case) -> Judgment {
   claim never panics
   claim result.credits.size == result.fault_shares.size == case.companies.size
   claim result.credits.sum() + result.bill.amount == case.damages == result.fault_shares.sum()
-  claim result.bill.amount <= case.damages
+  claim result.bill.amount <= case.damages and result.bill.is_for(case.companies.size)
   claim every i, company in case.companies {
     share = result.fault_shares[i]
     is_in_proportion(share, case.damages, company.fault.units, all_fault.units)
@@ -128,7 +128,7 @@ pub fn defense(case: Case) -> Bill {
 
   proved require case.has_consistent_amounts()
   claim never panics
-  claim result.shares.size == result.shortfall_weights.size == case.companies.size
+  claim result.is_for(case.companies.size)
   claim result.shares.sum() == result.amount == case.defense_costs
   claim every i, company in case.companies {
     weight = company.defense_weight(split)

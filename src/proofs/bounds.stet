@@ -1,11 +1,12 @@
-// Why no company and no indemnity pays more than the companies have paid out between them. So
-// money.unlimited, which is above that, is never reached.
+// Why no indemnity pays more than the companies have paid out between them, or twice that if costs
+// may come back. So money.unlimited, which is above that, is never reached.
 part of ledger
 
 pub proof fn nothing_exceeds_the_total(ledger: Ledger, total: Money) {
   require circles.has_no_circle(ledger.links[..ledger.standing], ledger.purses.size)
   require ledger.is_sound() and ledger.has_paid_out(total)
   claim ledger.is_within(total) and ledger.purses.sum(purse => purse.cost) == total
+  claim ledger.keeps_to_retentions()
 
   costs_total_what_was_paid_out(ledger, total)
   prove every ranking: Ranking {
@@ -21,11 +22,14 @@ proof fn ranked_ledger_is_within(ledger: Ledger, ranking: Ranking, total: Money)
 
   ranks = ranking.ranks
   costs_total_what_was_paid_out(ledger, total)
-  prove every i in 0..ledger.purses.size { received_by(ledger.links, i) <= total } by {
+  most = if ledger.may_come_back() { 2 * total } else { total }
+  prove every i in 0..ledger.purses.size { received_by(ledger.links, i) <= most } by {
+    prove ledger.backs_receipts_of(i, ranks)
+    unfold cents_above(ledger.purses, ranks, -1)
     unfold cents_above(ledger.purses, ranks, ledger.backed_above(i, ranks))
   }
 
-  prove every i in 0..ledger.purses.size { paid_by(ledger.links, i) <= 2 * total }
+  prove every i in 0..ledger.purses.size { paid_by(ledger.links, i) <= 3 * total }
 
   prove every link in ledger.links { link.paid <= received_by(ledger.links, link.covered) }
 }
@@ -53,6 +57,11 @@ proof fn indemnities_net_to_nothing(links: [Link], company_count: Size) {
     _ => 0,
     i => net_indemnity(links, i),
   )
+}
+
+pub proof fn net_indemnity_is_the_difference(links: [Link], company: Int) {
+  claim net_indemnity(links, company)
+    == (paid_by(links, company) - received_by(links, company)).units
 }
 
 spec fn net_along(link: Link, company: Int) -> Int {

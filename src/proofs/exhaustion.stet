@@ -11,7 +11,7 @@ proof fn no_chain_leaves(
   to: Int,
 ) {
   require ledger.is_drained(group, purpose) and chain.runs_along(ledger.links)
-  require every step in chain.steps { step < ledger.open_for(purpose) }
+  require ledger.is_open(chain, purpose)
   require 0 <= from <= to <= chain.steps.size
   require group.get(chain.company_at(ledger.links, from)) == true
   claim group.get(chain.company_at(ledger.links, to)) == true
@@ -21,7 +21,7 @@ proof fn no_chain_leaves(
 
 proof fn exhausted_company_is_on_no_chain(ledger: Ledger, purpose: Purpose, chain: Chain, at: Int) {
   require chain.runs_along(ledger.links) and 0 <= at <= chain.steps.size
-  require every step in chain.steps { step < ledger.open_for(purpose) }
+  require ledger.is_open(chain, purpose)
   require ledger.purses.get(chain.end) is some(purse) and purse.cost < purse.limit
   claim not ledger.is_exhausted(chain.company_at(ledger.links, at), purpose)
 
@@ -34,16 +34,29 @@ proof fn exhausted_company_is_on_no_chain(ledger: Ledger, purpose: Purpose, chai
   }
 }
 
+pub proof fn outlay_covers_receipts(ledger: Ledger) {
+  claim every link in ledger.links {
+    ledger.purses[link.covered].cost + link.paid <= ledger.outlay(link.covered)
+  }
+}
+
 proof fn exhaustion_lasts(before: Ledger, after: Ledger, purpose: Purpose) {
   require after.has_terms_of(before)
   require every i, link in after.links { link.paid >= before.links[i].paid }
   require every i, purse in after.purses {
-    purse.cost >= before.purses[i].cost or not before.is_exhausted(i, purpose)
+    if before.is_exhausted(i, purpose) {
+      purse.cost >= before.purses[i].cost
+        and (received_by(after.links, i) == received_by(before.links, i)
+          or not before.has_retentions())
+    }
   }
 
   claim after.stays_exhausted(before, purpose)
 
-  // Everyone in a drained group is exhausted, so none of them is repaid, and it stays drained.
+  outlay_covers_receipts(before)
+
+  // Everyone in a drained group is exhausted, so none of them is repaid or reaches a retention, and
+  // it stays drained.
   prove every group: List<Bool> {
     if before.is_drained(group, purpose) { after.is_drained(group, purpose) }
   } by {
@@ -55,6 +68,7 @@ proof fn dead_end_is_drained(
   ledger: Ledger,
   wanted: [Money],
   purpose: Purpose,
+  limits: Limits?,
   is_wanting: [Bool],
   can_pay: [Bool],
 ) {
@@ -65,16 +79,20 @@ proof fn dead_end_is_drained(
     is_wanting[i] == (wanted[i] > 0) and can_pay[i] == (purse.cost < purse.limit)
   }
 
-  require any group: List<Bool> { chains.is_dead_end(group, links, is_wanting, can_pay) }
+  require ledger.is_limited_by(limits, purpose) and are_fresh(limits)
+  require any group: List<Bool> {
+    retentions.is_closed(group, links, limits, is_wanting, can_pay)
+  }
 
   claim ledger.has_no_more_for(wanted, purpose)
 
   prove every group: List<Bool> {
-    if chains.is_dead_end(group, links, is_wanting, can_pay) {
+    if retentions.is_closed(group, links, limits, is_wanting, can_pay) {
       ledger.has_no_more_for(wanted, purpose)
     }
   } by {
-    drained = range_list(0, group.size).map(i => group[i] and not can_pay[i])
+    drained = range_list(0, can_pay.size)
+      .map(i => (group[i] or (purpose == :to_pay_a_bill and is_wanting[i])) and not can_pay[i])
     prove every i in 0..links.size { ledger.links[i] == links[i] }
     drained_group_is_exhausted(ledger, drained, purpose)
   }
@@ -92,6 +110,7 @@ proof fn found_chain_may_be_used(
   chain: Chain,
   purpose: Purpose,
   open: Size,
+  limits: Limits?,
   is_wanting: [Bool],
   can_pay: [Bool],
 ) {
@@ -99,16 +118,19 @@ proof fn found_chain_may_be_used(
 
   spec links = ledger.links[..open]
 
-  require chain.runs_along(links) and chain.covers_nobody_twice(links)
-  require chain.keeps_to_priority(links, is_wanting, can_pay)
+  require ledger.is_limited_by(limits, purpose)
+  require retentions.is_allowed(chain, links, limits, is_wanting, can_pay)
+  require limits is not none or chain.keeps_to_priority(links, is_wanting, can_pay)
   require purpose == :to_be_repaid or every i, purse in ledger.purses {
     can_pay[i] == (purse.cost < purse.limit) and not (is_wanting[i] and can_pay[i])
   }
 
   claim ledger.may_use(chain, purpose)
 
+  outlay_covers_receipts(ledger)
+  prove ledger.is_open(chain, purpose)
   prove every j in 0..chain.steps.size, i in 0..j + 1 {
-    if chain.steps[j] >= ledger.standing {
+    if chain.steps[j] >= ledger.standing and not ledger.has_retentions() {
       ledger.is_exhausted(chain.company_at(ledger.links, i), :to_be_repaid)
     }
   } by {
@@ -121,6 +143,24 @@ proof fn found_chain_may_be_used(
       can_pay,
     )
   }
+}
+
+proof fn first_link_may_pay(
+  ledger: Ledger,
+  route: Route,
+  amount: Money,
+  purpose: Purpose,
+  open: Size,
+  limits: Limits?,
+) {
+  require open <= ledger.links.size and ledger.is_limited_by(limits, purpose)
+  require route.chain.runs_along(ledger.links[..open]) and route.chain.start < ledger.purses.size
+  require retentions.may_carry(route.chain, route.room, ledger.links[..open], limits)
+    and amount <= route.room
+  require purpose == :to_pay_a_bill or amount <= ledger.purses[route.chain.start].cost
+  claim purpose == :to_pay_a_bill or ledger.may_repay(route.chain, amount)
+
+  outlay_covers_receipts(ledger)
 }
 
 proof fn cut_off_company_is_exhausted(

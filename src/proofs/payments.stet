@@ -1,54 +1,6 @@
 // Why the accounts, the indemnities and the list of who pays whom agree.
 part of joint_bill
 
-spec fn is_link_for(link: Link, case: Case, terms: Indemnity) -> Bool {
-  link.covered < case.companies.size
-    and link.indemnitor < case.companies.size
-    and case.companies[link.covered].name == terms.covers
-    and case.companies[link.indemnitor].name == terms.indemnitor
-}
-
-spec fn are_links_for(links: [Link], case: Case, indemnities: [Indemnity]) -> Bool {
-  links.size == indemnities.size
-    and every i, link in links { is_link_for(link, case, indemnities[i]) }
-}
-
-spec fn show_links(results: [IndemnityResult], case: Case, links: [Link]) -> Bool {
-  links.size == 2 * results.size and every i, each in results {
-    set_off = links[results.size + i]
-    is_link_for(links[i], case, each.terms)
-      and is_link_for(set_off, case, each.terms)
-      and each.paid == links[i].paid + set_off.paid
-      and each.paid_despite_set_off == set_off.paid
-  }
-}
-
-spec fn Outcome.shows(self, case: Case, ledger: Ledger) -> Bool {
-  case.has_distinct_names()
-    and show_links(@indemnities, case, ledger.links)
-    and ledger.standing == @indemnities.size
-    and @accounts.size == case.companies.size == ledger.purses.size
-    and every i, company in case.companies {
-      account = @accounts[i]
-      settlement = company.settlement else Money(0)
-      account.name == company.name
-        and account.fault == company.fault
-        and account.settlement == company.settlement
-        and account.to_claimant >= 0
-        and account.to_counsel >= 0
-        and account.indemnity_paid == paid_by(ledger.links, i)
-        and account.indemnity_received == received_by(ledger.links, i)
-        and account.total_cost == ledger.purses[i].cost
-        and account.total_cost
-          == settlement
-            + account.to_claimant
-            + account.to_counsel
-            + account.indemnity_paid
-            - account.indemnity_received
-        and ledger.purses[i].limit == settlement + (company.means else money.unlimited)
-    }
-}
-
 spec fn lists(listed: [Payment], accounts: [Account], indemnities: [IndemnityResult]) -> Bool {
   opaque
   lines = accounts.map(account => account.claimant_line())
@@ -133,42 +85,65 @@ proof fn total_of_parts(
 }
 
 proof fn indemnities_of_company(
+  bill: BillKind,
   results: [IndemnityResult],
   case: Case,
   links: [Link],
   at: Int,
   name: Name,
 ) {
-  require case.has_distinct_names() and show_links(results, case, links)
+  require case.has_distinct_names() and show_links(bill, results, case, links)
   require 0 <= at < case.companies.size and name == case.companies[at].name
   claim paid_by(links, at)
-    == results.sum(it => if it.terms.indemnitor == name { it.paid } else { Money(0) })
+    == results.sum(it => if it.terms.indemnitor == name { paid_for(bill, it) } else { Money(0) })
   claim received_by(links, at)
-    == results.sum(it => if it.terms.covers == name { it.paid } else { Money(0) })
+    == results.sum(it => if it.terms.covers == name { paid_for(bill, it) } else { Money(0) })
 
   total_of_parts(
     results,
     links,
-    it => if it.terms.indemnitor == name { it.paid } else { Money(0) },
+    it => if it.terms.indemnitor == name { paid_for(bill, it) } else { Money(0) },
     link => if link.indemnitor == at { link.paid } else { Money(0) },
   )
   total_of_parts(
     results,
     links,
-    it => if it.terms.covers == name { it.paid } else { Money(0) },
+    it => if it.terms.covers == name { paid_for(bill, it) } else { Money(0) },
     link => if link.covered == at { link.paid } else { Money(0) },
   )
 }
 
-proof fn lines_of_company(outcome: Outcome, case: Case, ledger: Ledger, at: Int) {
-  require outcome.shows(case, ledger) and 0 <= at < outcome.accounts.size
+proof fn totals_of_company(
+  results: [IndemnityResult],
+  case: Case,
+  books: Books,
+  at: Int,
+  name: Name,
+) {
+  require case.has_distinct_names()
+    and 0 <= at < case.companies.size
+    and name == case.companies[at].name
+  require show_links(:damages, results, case, books.damages.links)
+  require show_links(:defense_costs, results, case, books.defense.links)
+  require every each in results { each.paid == each.paid_for_damages + each.paid_for_defense }
+  claim paid_by(books.damages.links, at) + paid_by(books.defense.links, at)
+    == results.sum(it => if it.terms.indemnitor == name { it.paid } else { Money(0) })
+  claim received_by(books.damages.links, at) + received_by(books.defense.links, at)
+    == results.sum(it => if it.terms.covers == name { it.paid } else { Money(0) })
+
+  indemnities_of_company(:damages, results, case, books.damages.links, at, name)
+  indemnities_of_company(:defense_costs, results, case, books.defense.links, at, name)
+}
+
+proof fn lines_of_company(outcome: Outcome, case: Case, books: Books, at: Int) {
+  require outcome.shows(case, books) and 0 <= at < outcome.accounts.size
   require lists(outcome.payments, outcome.accounts, outcome.indemnities)
   claim guarantees.totals_its_lines(outcome.accounts[at], outcome.payments)
 
   account = outcome.accounts[at]
   name = account.name
   prove every i, company in case.companies { (company.name == name) == (i == at) }
-  indemnities_of_company(outcome.indemnities, case, ledger.links, at, name)
+  totals_of_company(outcome.indemnities, case, books, at, name)
   one_account_has_the_name(outcome.accounts, at, it => it.to_claimant)
   one_account_has_the_name(outcome.accounts, at, it => it.to_counsel)
   prove account.to_claimant == paid_to(outcome.payments, name, :claimant) by {
@@ -189,8 +164,8 @@ proof fn lines_of_company(outcome: Outcome, case: Case, ledger: Ledger, at: Int)
   }
 }
 
-proof fn payments_agree(outcome: Outcome, case: Case, ledger: Ledger) {
-  require outcome.shows(case, ledger)
+proof fn payments_agree(outcome: Outcome, case: Case, books: Books) {
+  require outcome.shows(case, books)
   require lists(outcome.payments, outcome.accounts, outcome.indemnities)
   claim guarantees.accounts_match_payments(case, outcome)
   claim guarantees.indemnities_match_payments(outcome)
@@ -198,8 +173,12 @@ proof fn payments_agree(outcome: Outcome, case: Case, ledger: Ledger) {
 
   prove every i, account in outcome.accounts {
     guarantees.totals_its_lines(account, outcome.payments)
+      and account.total_cost
+        == (account.settlement else 0) + guarantees.net_paid(outcome.payments, account.name)
   } by {
-    lines_of_company(outcome, case, ledger, i)
+    lines_of_company(outcome, case, books, i)
+    outlay_of_company(:damages, outcome, case, books.damages, i)
+    outlay_of_company(:defense_costs, outcome, case, books.defense, i)
   }
 
   prove every from: Name, to: Name {
@@ -209,11 +188,11 @@ proof fn payments_agree(outcome: Outcome, case: Case, ledger: Ledger) {
     lines_between(outcome, from, to)
   }
 
-  only_companies_pay(outcome, case, ledger)
+  only_companies_pay(outcome, case, books)
 }
 
-proof fn only_companies_pay(outcome: Outcome, case: Case, ledger: Ledger) {
-  require outcome.shows(case, ledger)
+proof fn only_companies_pay(outcome: Outcome, case: Case, books: Books) {
+  require outcome.shows(case, books)
   require lists(outcome.payments, outcome.accounts, outcome.indemnities)
   claim every payment in outcome.payments { payment.amount > 0 and case.has_company(payment.from) }
 
@@ -221,33 +200,4 @@ proof fn only_companies_pay(outcome: Outcome, case: Case, ledger: Ledger) {
   prove every it in outcome.accounts {
     case.has_company(it.name) and it.to_claimant >= 0 and it.to_counsel >= 0
   }
-}
-
-proof fn ledger_is_within_the_case(
-  ledger: Ledger,
-  case: Case,
-  to_claimant: [Money],
-  to_counsel: [Money],
-) {
-  require circles.has_no_circle(ledger.links[..ledger.standing], ledger.purses.size)
-  require ledger.is_sound()
-  require ledger.purses.size == case.companies.size == to_claimant.size == to_counsel.size
-  require every i, company in case.companies {
-    to_claimant[i] >= 0
-      and to_counsel[i] >= 0
-      and ledger.paid_out(i)
-        == ((company.settlement else Money(0)) + to_claimant[i] + to_counsel[i]).units
-  }
-
-  spec total = case.settlements_total() + to_claimant.sum() + to_counsel.sum()
-  claim ledger.is_within(total) and ledger.purses.sum(purse => purse.cost) == total
-  claim if total <= money.max_amount { ledger.is_within(money.max_amount) }
-
-  nothing_exceeds_the_total(ledger, total)
-}
-
-// Both parts of an indemnity go to the same company, whose receipts are within the total.
-proof fn no_indemnity_exceeds(total: Money, outcome: Outcome, case: Case, ledger: Ledger) {
-  require outcome.shows(case, ledger) and ledger.is_within(total)
-  claim every each in outcome.indemnities { each.paid <= total }
 }

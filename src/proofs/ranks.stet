@@ -58,3 +58,86 @@ proof fn raise_the_backers(
     .map(i => ranking.ranks[i] + if group[i] and not is_covered[i] { rise } else { 0 })
   prove Ranking { ranks }.rises_along(links[..newest + 1], is_covered.size)
 }
+
+// The links that a bill may use are some of those that were entered, and the marked ones among them
+// are what the set-offs left.
+pub spec fn are_used_of(
+  links: [Link],
+  entered: [Link],
+  left: [Link],
+  is_marked: [Bool],
+  applies: [Bool],
+) -> Bool {
+  links.size == entered.size == left.size == is_marked.size == applies.size
+    and every i, link in links {
+      link.covered == entered[i].covered == left[i].covered
+        and link.indemnitor == entered[i].indemnitor == left[i].indemnitor
+        and if link.cap > 0 { applies[i] and (left[i].cap > 0 or not is_marked[i]) }
+    }
+}
+
+// The links that were on no circle make none with what the set-offs left.
+pub proof fn other_links_make_no_circle(
+  links: [Link],
+  entered: [Link],
+  left: [Link],
+  is_marked: [Bool],
+  applies: [Bool],
+  company_count: Int,
+) {
+  require are_used_of(links, entered, left, is_marked, applies)
+  require has_no_circle(left, company_count)
+    and marks_every_circle(is_marked, entered, applies, company_count)
+  claim has_no_circle(links, company_count)
+
+  prove every passable: List<Link>, ranking: Ranking {
+    if marks_circles_of(passable, is_marked, entered, applies, company_count)
+        and ranking.rises_along(left, company_count) {
+      has_no_circle(links, company_count)
+    }
+  } by {
+    rank_the_rest(links, entered, passable, ranking, 0)
+  }
+}
+
+// The ranks already rise along the first `done` links, and along any other that could be on a
+// circle. For each of the rest, all those that its indemnitor's bill could reach are moved up.
+proof fn rank_the_rest(
+  links: [Link],
+  entered: [Link],
+  passable: [Link],
+  ranking: Ranking,
+  done: Int,
+) {
+  spec ranks = ranking.ranks
+
+  require 0 <= done <= links.size == entered.size and chains.are_among(links, ranks.size)
+  require every rank in ranks { rank >= 0 }
+  require every i, link in links {
+    link.covered == entered[i].covered
+      and link.indemnitor == entered[i].indemnitor
+      and if link.cap > 0 {
+        passable.has(entered[i])
+          and (ranks[link.covered] < ranks[link.indemnitor]
+            or (i >= done and never_returns(entered[i], passable, ranks.size)))
+      }
+  }
+
+  decreases links.size - done
+
+  claim has_no_circle(links, ranks.size)
+
+  if done == links.size {
+    prove ranking.rises_along(links, ranks.size)
+  } else if never_returns(entered[done], passable, ranks.size) {
+    prove every group: List<Bool> {
+      if keeps_away(group, entered[done], passable, ranks.size) { has_no_circle(links, ranks.size) }
+    } by {
+      rise = ranks[links[done].covered] + 1
+      raised = range_list(0, ranks.size).map(i => ranks[i] + if group[i] { rise } else { 0 })
+      rank_the_rest(links, entered, passable, Ranking { ranks: raised }, done + 1)
+    }
+  } else {
+    rank_the_rest(links, entered, passable, ranking, done + 1)
+  }
+}

@@ -53,6 +53,22 @@ proof fn search_is_exact(is_reached: [Bool], indemnitors: [List<Int>], links: [L
   }
 }
 
+proof fn search_is_closed(
+  is_reached: List<Bool>,
+  indemnitors: [List<Int>],
+  links: [Link],
+  link: Link,
+) {
+  require are_indemnitors_in(indemnitors, links) and link.covered < is_reached.size
+  require any found: List<Int> {
+    is_search(found, found.size, is_reached, indemnitors, link.indemnitor)
+  }
+
+  claim is_reached[link.covered] or never_returns(link, links, indemnitors.size)
+
+  prove is_reached[link.covered] or keeps_away(is_reached, link, links, indemnitors.size)
+}
+
 proof fn nothing_is_missed(links: [Link], found: [Int], from: Int, to: Int, steps: Int) {
   require found.has(from) and leads_within(links, from, to, steps)
   require every link in links {

@@ -1,40 +1,5 @@
-// Why the circles that are found among the links are those among the case's indemnities.
+// Why the circles that are listed are real, and leave no other.
 part of joint_bill
-
-proof fn links_lead_where_bills_pass(links: [Link], case: Case, indemnities: [Indemnity]) {
-  require case.has_distinct_names() and are_links_for(links, case, indemnities)
-  require is_permutation(indemnities, case.indemnities)
-  claim every i, link in links {
-    leads(links, link.indemnitor, link.covered)
-      == passes(case.indemnities, indemnities[i].indemnitor, indemnities[i].covers)
-  }
-
-  prove every i, link in links {
-    every steps: Size {
-      leads_within(links, link.indemnitor, link.covered, steps)
-        == passes_within(case.indemnities, indemnities[i].indemnitor, indemnities[i].covers, steps)
-    }
-  } by {
-    same_reach_within(links, case, indemnities, link.indemnitor, steps)
-  }
-}
-
-proof fn same_reach_within(
-  links: [Link],
-  case: Case,
-  indemnities: [Indemnity],
-  from: Int,
-  steps: Int,
-) {
-  require case.has_distinct_names() and are_links_for(links, case, indemnities)
-  require is_permutation(indemnities, case.indemnities) and 0 <= from < case.companies.size
-  claim every to, company in case.companies {
-    leads_within(links, from, to, steps)
-      == passes_within(case.indemnities, case.companies[from].name, company.name, steps)
-  }
-
-  if steps > 0 { same_reach_within(links, case, indemnities, from, steps - 1) }
-}
 
 spec fn Circle.shows(self, set_off: SetOff, indemnities: [Indemnity]) -> Bool {
   set_off.amount == (@set_off else money.unlimited)
@@ -45,32 +10,54 @@ spec fn Circle.shows(self, set_off: SetOff, indemnities: [Indemnity]) -> Bool {
     }
 }
 
-spec fn Outcome.shows_caps(self, links: [Link], set_offs: [SetOff]) -> Bool {
-  links.size == 2 * @indemnities.size and every i, each in @indemnities {
-    links[i].cap == guarantees.cap_left(each.terms, i, set_offs)
-      and links[i].cap + links[@indemnities.size + i].cap == (each.terms.cap else money.unlimited)
-  }
-}
+proof fn every_circle_is_listed(outcome: Outcome, case: Case, books: Books, cover: Cover) {
+  spec set_offs = cover.set_offs
 
-proof fn every_circle_is_listed(outcome: Outcome, case: Case, ledger: Ledger, set_offs: [SetOff]) {
-  require outcome.shows(case, ledger) and outcome.shows_caps(ledger.links, set_offs)
-  require circles.has_no_circle(ledger.links[..ledger.standing], case.companies.size)
+  require outcome.shows(case, books) and outcome.shows_terms(books, set_offs)
+  require cover.has_funds_of(case) and cover.sets_off_every_circle()
+  require outcome.indemnities.map(each => each.terms) == cover.indemnities
+  require outcome.indemnities.map(each => each.is_circular) == cover.is_circular
   require outcome.circles.size == set_offs.size
-  require every i, circle in outcome.circles {
-    set_offs[i].goes_around(ledger.links)
-      and circle.shows(set_offs[i], outcome.indemnities.map(each => each.terms))
-  }
+  require every i, circle in outcome.circles { circle.shows(set_offs[i], cover.indemnities) }
 
   claim guarantees.lists_every_circle(outcome, set_offs)
 
-  left = guarantees.standing(outcome.indemnities, set_offs)
-  prove every i, each in outcome.indemnities {
-    link = ledger.links[..ledger.standing][i]
-    link.cap == guarantees.cap_left(each.terms, i, set_offs) and is_link_for(link, case, each.terms)
+  unfold cover.sets_off_every_circle()
+  prove every i, circle in outcome.circles {
+    guarantees.is_made_of(circle, set_offs[i], outcome.indemnities)
   }
 
-  prove every terms in left { not passes(left, terms.indemnitor, terms.covers) } by {
-    no_bill_comes_back(left, case, ledger.links[..ledger.standing], terms)
+  left = guarantees.standing(outcome.indemnities, set_offs)
+  prove every terms in left { not guarantees.is_circular(terms, left) } by {
+    nothing_left_goes_around(:damages, outcome.indemnities, case, cover, terms)
+    nothing_left_goes_around(:defense_costs, outcome.indemnities, case, cover, terms)
+  }
+}
+
+proof fn nothing_left_goes_around(
+  bill: BillKind,
+  results: [IndemnityResult],
+  case: Case,
+  cover: Cover,
+  terms: Indemnity,
+) {
+  spec left = guarantees.standing(results, cover.set_offs)
+
+  require case.has_distinct_names() and cover.has_funds_of(case) and cover.sets_off_every_circle()
+  require results.map(each => each.terms) == cover.indemnities and left.has(terms)
+
+  claim not guarantees.goes_around(bill, terms, left)
+
+  links = for_bill(bill, cover.funds.standing, cover.indemnities)
+  prove every i, each in results {
+    if applies(each.terms, bill) {
+      links[i].cap == guarantees.cap_left(each.terms, i, cover.set_offs)
+        and is_link_for(links[i], case, each.terms)
+    }
+  }
+
+  if applies(terms, bill) {
+    no_bill_comes_back(left.filter(it => applies(it, bill)), case, links, terms)
   }
 }
 

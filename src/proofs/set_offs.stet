@@ -1,45 +1,80 @@
 // Why what was set off is a last resort, and only ever pays the claimant or counsel.
 part of joint_bill
 
-proof fn set_offs_come_last(
+proof fn set_offs_come_last(outcome: Outcome, case: Case, books: Books, set_offs: [SetOff]) {
+  require outcome.shows(case, books)
+    and outcome.shows_terms(books, set_offs)
+    and books.are_within_limits()
+  require books.damages.is_sound() and books.defense.is_sound()
+  claim guarantees.keeps_set_offs_for_last(case, outcome, set_offs)
+
+  if not guarantees.has_retentions(outcome) {
+    set_offs_come_last_for(:damages, outcome, case, books, set_offs)
+    set_offs_come_last_for(:defense_costs, outcome, case, books, set_offs)
+  }
+}
+
+proof fn set_offs_come_last_for(
   bill: BillKind,
   outcome: Outcome,
   case: Case,
-  ledger: Ledger,
+  books: Books,
   set_offs: [SetOff],
 ) {
-  require outcome.shows(case, ledger) and outcome.shows_caps(ledger.links, set_offs)
-  require guarantees.keeps_to_means(case, outcome) and ledger.is_within(money.max_amount)
-  require ledger.is_sound()
-  claim guarantees.keeps_set_offs_for_last(case, outcome, set_offs)
+  spec ledger = books.ledger(bill)
+  spec usable = guarantees.with_room_to_repay(outcome, bill, set_offs)
 
-  usable = guarantees.with_room_to_repay(outcome, bill, set_offs)
-  exhausted_companies_cannot_pay(bill, outcome, case, ledger, :to_be_repaid, usable)
+  require outcome.shows(case, books)
+    and outcome.shows_terms(books, set_offs)
+    and books.are_within_limits()
+  require ledger.is_sound() and not guarantees.has_retentions(outcome)
+
+  claim every i, each in outcome.indemnities {
+    if ledger.links[outcome.indemnities.size + i].paid > 0 {
+      not could_pay_more(each.terms.covers, bill, case, outcome, usable)
+    }
+  }
+
+  ledger_only_has_what_is_shown(bill, outcome, case, books, set_offs)
+  standing_caps_are_no_more_use(bill, outcome, case, books, set_offs)
   prove ledger.keeps_set_offs_for_last()
 }
 
-// `billed` is the ledger before any repayments, when all that the links had paid was for bills.
+// Before any repayments, all that the links had paid was for a bill.
 proof fn set_offs_reach_the_creditors(
   outcome: Outcome,
   case: Case,
-  billed: Ledger,
-  ledger: Ledger,
+  damages: Division,
+  defense: Division,
 ) {
-  require outcome.shows(case, ledger)
-  require ledger.has_terms_of(billed) and ledger.only_uses_links_for(:to_be_repaid, billed)
+  require outcome.shows(case, Books { damages: damages.ledger, defense: defense.ledger })
+  require damages.only_repays_under_what_stands() and defense.only_repays_under_what_stands()
   require every i, account in outcome.accounts {
-    billed.paid_out(i) <= (billed.purses[i].cost + account.to_claimant + account.to_counsel).units
+    damages.collection.paid.get(i) == account.to_claimant
+      and defense.collection.paid.get(i) == account.to_counsel
   }
 
   claim guarantees.set_offs_only_pay_bills(outcome)
 
-  for_bills = range_list(0, outcome.indemnities.size).map(i => {
-    each = outcome.indemnities[i]
-    IndemnityResult { ..each, paid: billed.links[i].paid + each.paid_despite_set_off }
+  unfold damages.only_repays_under_what_stands()
+  unfold defense.only_repays_under_what_stands()
+  count = outcome.indemnities.size
+  billed = Books { damages: damages.billed, defense: defense.billed }
+  for_bills = range_list(0, count).map(i => {
+    paid_for_damages = billed.damages.links[i].paid + billed.damages.links[count + i].paid
+    paid_for_defense = billed.defense.links[i].paid + billed.defense.links[count + i].paid
+    IndemnityResult {
+      ..outcome.indemnities[i],
+      paid: paid_for_damages + paid_for_defense,
+      paid_for_damages,
+      paid_for_defense,
+    }
   })
 
   prove every i, account in outcome.accounts { guarantees.passes_on(account, for_bills) } by {
-    indemnities_of_company(for_bills, case, billed.links, i, account.name)
+    totals_of_company(for_bills, case, billed, i, account.name)
+    net_indemnity_is_the_difference(billed.damages.links, i)
+    net_indemnity_is_the_difference(billed.defense.links, i)
   }
 
   one_tracing_is_enough(for_bills, outcome)

@@ -1,16 +1,23 @@
 // Why a company that's exhausted in the ledger couldn't pay more, going by the outcome alone.
 part of joint_bill
 
+spec fn Books.are_within_limits(self) -> Bool {
+  @damages.is_within(money.max_amount) and @defense.is_within(money.max_amount)
+}
+
 proof fn exhausted_companies_cannot_pay(
   bill: BillKind,
   outcome: Outcome,
   case: Case,
-  ledger: Ledger,
+  books: Books,
   purpose: Purpose,
   usable: [Indemnity],
 ) {
-  require outcome.shows(case, ledger) and have_room(usable, case, ledger, purpose)
-  require guarantees.keeps_to_means(case, outcome) and ledger.is_within(money.max_amount)
+  spec ledger = books.ledger(bill)
+
+  require outcome.shows(case, books) and books.are_within_limits()
+  require have_room(usable, case, ledger, purpose)
+
   claim every i, company in case.companies {
     if ledger.is_exhausted(i, purpose) {
       not could_pay_more(company.name, bill, case, outcome, usable)
@@ -26,12 +33,14 @@ proof fn exhausted_companies_cannot_pay(
   }
 }
 
-spec fn have_room(indemnities: [Indemnity], case: Case, ledger: Ledger, purpose: Purpose) -> Bool {
-  every terms in indemnities {
-    any i, link in ledger.links {
-      i < ledger.open_for(purpose) and link.paid < link.cap and is_link_for(link, case, terms)
-    }
+spec fn has_live_link(terms: Indemnity, case: Case, ledger: Ledger, purpose: Purpose) -> Bool {
+  any i, link in ledger.links {
+    i < ledger.open_for(purpose) and ledger.is_live(link) and is_link_for(link, case, terms)
   }
+}
+
+spec fn have_room(indemnities: [Indemnity], case: Case, ledger: Ledger, purpose: Purpose) -> Bool {
+  every terms in indemnities { has_live_link(terms, case, ledger, purpose) }
 }
 
 spec fn only_reaches_empty_purses(
@@ -91,16 +100,54 @@ proof fn bills_stay_in_the_group(
   }
 }
 
+// If an indemnity is shown as able to pay more, then so is one of its parts.
+proof fn a_part_is_live(
+  bill: BillKind,
+  outcome: Outcome,
+  case: Case,
+  books: Books,
+  set_offs: [SetOff],
+  at: Int,
+) {
+  require outcome.shows(case, books)
+    and outcome.shows_terms(books, set_offs)
+    and books.are_within_limits()
+  require 0 <= at < outcome.indemnities.size
+
+  spec ledger = books.ledger(bill)
+  spec each = outcome.indemnities[at]
+
+  claim if guarantees.is_in_force(bill, each.terms, outcome) {
+    (if guarantees.has_room(bill, each) { has_live_link(each.terms, case, ledger, :to_pay_a_bill) })
+      and if guarantees.has_room_to_repay(each, at, set_offs) {
+        has_live_link(each.terms, case, ledger, :to_be_repaid) and ledger.is_live(ledger.links[at])
+      }
+  }
+
+  outlay_under_indemnity(:damages, outcome, case, books.damages, at)
+  outlay_under_indemnity(:defense_costs, outcome, case, books.defense, at)
+  prove each.paid < money.unlimited
+  standing = ledger.links[at]
+  set_off = ledger.links[outcome.indemnities.size + at]
+  prove is_link_for(standing, case, each.terms) and is_link_for(set_off, case, each.terms)
+  if guarantees.is_in_force(bill, each.terms, outcome) {
+    prove if guarantees.has_room(bill, each) { ledger.is_live(standing) or ledger.is_live(set_off) }
+    prove if guarantees.has_room_to_repay(each, at, set_offs) { ledger.is_live(standing) }
+  }
+}
+
 proof fn entered_caps_are_no_more_use(
   bill: BillKind,
   outcome: Outcome,
   case: Case,
-  ledger: Ledger,
+  books: Books,
   set_offs: [SetOff],
 ) {
-  require outcome.shows(case, ledger) and outcome.shows_caps(ledger.links, set_offs)
-  require guarantees.keeps_to_means(case, outcome) and ledger.is_within(money.max_amount)
+  require outcome.shows(case, books)
+    and outcome.shows_terms(books, set_offs)
+    and books.are_within_limits()
 
+  spec ledger = books.ledger(bill)
   spec usable = guarantees.with_room(outcome, bill)
 
   claim every i, company in case.companies {
@@ -109,22 +156,81 @@ proof fn entered_caps_are_no_more_use(
     }
   }
 
-  no_indemnity_exceeds(money.max_amount, outcome, case, ledger)
-  exhausted_companies_cannot_pay(bill, outcome, case, ledger, :to_pay_a_bill, usable)
+  prove every i, each in outcome.indemnities {
+    if guarantees.is_in_force(bill, each.terms, outcome) and guarantees.has_room(bill, each) {
+      has_live_link(each.terms, case, ledger, :to_pay_a_bill)
+    }
+  } by {
+    a_part_is_live(bill, outcome, case, books, set_offs, i)
+  }
+
+  exhausted_companies_cannot_pay(bill, outcome, case, books, :to_pay_a_bill, usable)
+}
+
+proof fn standing_caps_are_no_more_use(
+  bill: BillKind,
+  outcome: Outcome,
+  case: Case,
+  books: Books,
+  set_offs: [SetOff],
+) {
+  require outcome.shows(case, books)
+    and outcome.shows_terms(books, set_offs)
+    and books.are_within_limits()
+
+  spec ledger = books.ledger(bill)
+  spec usable = guarantees.with_room_to_repay(outcome, bill, set_offs)
+
+  claim every i, company in case.companies {
+    if ledger.is_exhausted(i, :to_be_repaid) {
+      not could_pay_more(company.name, bill, case, outcome, usable)
+    }
+  }
+
+  prove every i, each in outcome.indemnities {
+    if guarantees.is_in_force(bill, each.terms, outcome)
+        and guarantees.has_room_to_repay(each, i, set_offs) {
+      has_live_link(each.terms, case, ledger, :to_be_repaid)
+    }
+  } by {
+    a_part_is_live(bill, outcome, case, books, set_offs, i)
+  }
+
+  exhausted_companies_cannot_pay(bill, outcome, case, books, :to_be_repaid, usable)
 }
 
 proof fn no_indemnity_is_left_unused(
   bill: BillKind,
   outcome: Outcome,
   case: Case,
-  ledger: Ledger,
+  books: Books,
   set_offs: [SetOff],
 ) {
-  require outcome.shows(case, ledger) and outcome.shows_caps(ledger.links, set_offs)
-  require guarantees.keeps_to_means(case, outcome) and ledger.is_within(money.max_amount)
-  require ledger.has_no_more_for(ledger.purses.map(purse => purse.cost), :to_be_repaid)
+  spec ledger = books.ledger(bill)
+
+  require outcome.shows(case, books)
+    and outcome.shows_terms(books, set_offs)
+    and books.are_within_limits()
+  require ledger.has_repaid_all_it_can()
+
   claim guarantees.uses_every_indemnity(bill, case, outcome, set_offs)
 
+  standing_caps_are_no_more_use(bill, outcome, case, books, set_offs)
+  unfold ledger.has_repaid_all_it_can()
   usable = guarantees.with_room_to_repay(outcome, bill, set_offs)
-  exhausted_companies_cannot_pay(bill, outcome, case, ledger, :to_be_repaid, usable)
+  prove every i, each in outcome.indemnities, j, account in outcome.accounts {
+    if account.name == each.terms.covers
+        and cost_of(bill, account) != 0
+        and guarantees.owes_more(bill, each, i, outcome, set_offs) {
+      not could_pay_more(each.terms.indemnitor, bill, case, outcome, usable)
+    }
+  } by {
+    link = ledger.links[i]
+    outlay_under_indemnity(:damages, outcome, case, books.damages, i)
+    outlay_under_indemnity(:defense_costs, outcome, case, books.defense, i)
+    a_part_is_live(bill, outcome, case, books, set_offs, i)
+    prove link.covered == j
+    prove link.paid < min(link.cap, ledger.outlay(link.covered) - link.retention)
+    prove ledger.is_exhausted(link.indemnitor, :to_be_repaid)
+  }
 }

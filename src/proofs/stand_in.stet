@@ -1,0 +1,92 @@
+// Why a search with a stand-in finds a chain just when the retentions allow one.
+part of retentions
+
+// The stand-in is the last start. The others are real ones, and are all there for a bill.
+spec fn Limits.keeps_starts(self, starts: [Bool], is_start: [Bool]) -> Bool {
+  starts.size == is_start.size + 1 and starts[is_start.size] and every i, starts_here in is_start {
+    starts[i] == starts_here or (starts_here and @repayable is not none)
+  }
+}
+
+// Of the first `count` links, any that can be used from one of these starts may come first.
+spec fn Limits.lets_start(self, starts: [Bool], links: [Link], count: Int) -> Bool {
+  every i, link in links {
+    if i < count
+        and starts.get(link.covered) == true
+        and link.paid < link.cap
+        and is_reached(self, i) {
+      may_pay_first(self, link, i, 0.01)
+    }
+  }
+}
+
+spec fn Limits.searches(
+  self,
+  links: [Link],
+  is_start: [Bool],
+  searched: [Link],
+  starts: [Bool],
+) -> Bool {
+  @keeps_starts(starts, is_start)
+    and @lets_start(starts, links, links.size)
+    and chains.are_among(links, is_start.size)
+    and searched.size == links.size
+    and every i, link in links {
+      is_moved =
+        is_start[link.covered] and not starts[link.covered] and may_pay_first(self, link, i, 0.01)
+      searched[i].covered == (if is_moved { is_start.size } else { link.covered })
+        and searched[i].indemnitor == link.indemnitor
+        and (searched[i].paid < searched[i].cap) == (link.paid < link.cap and is_reached(self, i))
+    }
+}
+
+proof fn dead_end_is_closed(
+  limits: Limits,
+  links: [Link],
+  is_start: [Bool],
+  is_end: [Bool],
+  searched: [Link],
+  starts: [Bool],
+  ends: [Bool],
+) {
+  require limits.searches(links, is_start, searched, starts) and ends == is_end + [false]
+  require any group: List<Bool> { chains.is_dead_end(group, searched, starts, ends) }
+  claim any group: List<Bool> { is_closed(group, links, limits, is_start, is_end) }
+
+  prove every group: List<Bool> {
+    if chains.is_dead_end(group, searched, starts, ends) {
+      is_closed(group, links, limits, is_start, is_end)
+    }
+  }
+}
+
+proof fn found_chain_is_allowed(
+  limits: Limits,
+  links: [Link],
+  is_start: [Bool],
+  is_end: [Bool],
+  searched: [Link],
+  starts: [Bool],
+  ends: [Bool],
+  found: Chain,
+) {
+  require limits.searches(links, is_start, searched, starts) and ends == is_end + [false]
+  require found.runs_along(searched)
+    and found.steps.size > 0
+    and found.covers_nobody_twice(searched)
+  require starts.get(found.start) == true and ends.get(found.end) == true
+
+  spec chain = Chain { ..found, start: links[found.steps[0]].covered }
+
+  claim is_allowed(chain, links, limits, is_start, is_end)
+
+  prove every i in 1..chain.steps.size + 1 {
+    chain.company_at(links, i) == found.company_at(searched, i) < is_start.size
+  }
+
+  prove found.start == searched[found.steps[0]].covered
+  prove chain.runs_along(links)
+  prove if limits.repayable is none { chain.start == found.start }
+  unfold found.covers_nobody_twice(searched)
+  prove if limits.repayable is none { chain.covers_nobody_twice(links) }
+}
