@@ -2,7 +2,7 @@
 pub module
 
 part src/proofs/books, src/proofs/payments, src/proofs/reported_circles
-part src/proofs/set_offs, src/proofs/uncollected
+part src/proofs/damages, src/proofs/set_offs, src/proofs/uncollected
 
 import json { Json }
 import ./src/bills { Bill }
@@ -18,7 +18,7 @@ import ./src/guarantees {
 import ./src/ledger {
   Ledger, Purpose, net_indemnity_is_the_difference, nothing_exceeds_the_total, paid_by, received_by,
 }
-import ./money { Money }
+import ./money { Amount, Money }
 import ./src/shares { Judgment }
 
 // What the case means for one company.
@@ -93,6 +93,11 @@ pub fn divide(case: Case) -> Outcome fails cases.Refusal {
   claim if succeeds { guarantees.set_offs_only_pay_bills(result) }
   claim if succeeds { guarantees.marks_circular_indemnities(case, result) }
 
+  // The damages depend on nothing but these, which damages_ignore_defense_costs relies on.
+  claim if succeeds {
+    result.shows_damages(divide_damages(Cover.of(case), shares.judgment(case).bill))
+  }
+
   // These are one claim so that they all go by the same caps, which are what the circles leave.
   claim if succeeds {
     any set_offs: List<SetOff> {
@@ -109,7 +114,7 @@ pub fn divide(case: Case) -> Outcome fails cases.Refusal {
   defense_bill = shares.defense(case)
 
   // The damages are collected and repaid before the defense costs can take any means or caps.
-  damages = cover.funds.divide(judgment.bill, apply_to(:damages, cover.indemnities))
+  damages = divide_damages(cover, judgment.bill)
   defense = damages.left.divide(defense_bill, apply_to(:defense_costs, cover.indemnities))
   proof both_bills_are_within_limits(case, cover, damages, defense)
 
@@ -149,6 +154,26 @@ pub fn divide(case: Case) -> Outcome fails cases.Refusal {
   prove guarantees.collects_all_damages(case, outcome)
   prove guarantees.collects_all_defense_costs(case, outcome)
   outcome
+}
+
+// The amount of the defense costs never changes who bears the damages.
+pub proof fn damages_ignore_defense_costs(case: Case, defense_costs: Amount) {
+  claim if divide(case) returns outcome and divide(Case { ..case, defense_costs }) returns other {
+    guarantees.have_same_damages(outcome, other)
+  }
+
+  changed = Case { ..case, defense_costs }
+  if case.is_valid() and changed.is_valid() {
+    cover_ignores_defense_costs(case, changed)
+    judgment_ignores_defense_costs(case, changed)
+  }
+}
+
+fn divide_damages(cover: Cover, bill: Bill) -> Division {
+  proved require cover.funds.are_unused() and cover.indemnities.size == cover.funds.standing.size
+  proved require bill.is_for(cover.funds.purses.size)
+
+  cover.funds.divide(bill, apply_to(:damages, cover.indemnities))
 }
 
 fn accounts_for(

@@ -503,3 +503,12 @@ pub spec fn set_offs_only_pay_bills(outcome: Outcome) -> Bool {
   opaque
   any for_bills: List<IndemnityResult> { is_all_passed_on(for_bills, outcome) }
 }
+
+// The same companies and indemnities pay the same amounts of the damages, and bear the same costs.
+pub spec fn have_same_damages(outcome: Outcome, other: Outcome) -> Bool {
+  outcome.uncollected_damages == other.uncollected_damages
+    and outcome.accounts.map(it => it.to_claimant) == other.accounts.map(it => it.to_claimant)
+    and outcome.accounts.map(it => it.damages_cost) == other.accounts.map(it => it.damages_cost)
+    and outcome.indemnities.map(it => it.paid_for_damages)
+      == other.indemnities.map(it => it.paid_for_damages)
+}

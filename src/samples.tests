@@ -116,7 +116,9 @@ pub fn ringed_case(edit rng: Rng, scale: Int) -> Case {
 // The company, its indemnitors, their indemnitors and so on.
 pub fn backers(name: Name, indemnities: [Indemnity]) -> Set<Name> {
   var reached = Set.of([name])
-  for _ in indemnities {
+  var done = 0
+  while done < reached.size {
+    done = reached.size
     for terms in indemnities {
       if reached.has(terms.covers) { reached.add(terms.indemnitor) }
     }
