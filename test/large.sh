@@ -29,3 +29,15 @@ grep -q 'cancel out entirely' circle.txt
 grep -q '^  C200 .*%.* 999,999,999,999,998.01$' circle.txt
 [ "$(grep -c ' still pays ' circle.txt)" = 199 ]
 grep -q '^  C200 still pays C199 994,999,999,999,998.01 of what was set off' circle.txt
+
+# With a retention of one cent on every promise, each company bears its cent and passes on the rest.
+line_of_companies '' | sed 's/"priority"/"retention": 0.01, &/' |
+  timeout 60 "$PROGRAM" - > retained.txt
+grep -q '^  C200 .*%.* 999,999,999,999,998.01$' retained.txt
+[ "$(grep -c '^  C.*%.* 0.01$' retained.txt)" = 199 ]
+
+# Nobody can reach the largest retention, so C200 makes up the shortfall itself.
+line_of_companies '' | sed 's/"priority"/"retention": 1000000000000000, &/' |
+  timeout 60 "$PROGRAM" - > unmet.txt
+grep -q '^  C200 .*%.* 999,999,999,999,998.01$' unmet.txt
+[ "$(grep -c ': 999,999,999,999,999.99 of the retention' unmet.txt)" = 199 ]
