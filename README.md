@@ -43,6 +43,44 @@ Maker pays 200,000, Insurer 300,000 and Shop 540,000, and Carrier's settlement i
 | `shares_defense_costs` | `true` or `false`. By default, a company shares them if it's at fault and hasn't settled. |
 | `priority` | A lower number goes first, and ties go in the order that they're listed. |
 | `cap` | The most that the indemnity pays. Leave it out if there's no limit. |
+| `applies_to` | The bill that the indemnity covers: `"damages"`, `"defense_costs"` or `"both"`, which is the default. A settlement counts as damages. |
+| `retention` | The indemnity only covers the company's outlay above this, and the cap limits what's then paid. It's 0 by default. |
+
+## Insurance
+This policy pays 1,000,000 of damages above a retention of 250,000, with defense costs outside its
+limit. The excess layer starts where that limit ends. examples/insured-maker.json is the whole case.
+```json
+"indemnities": [
+  {"indemnitor": "Primary", "covers": "Maker", "priority": 1, "applies_to": "damages",
+   "retention": 250000, "cap": 1000000},
+  {"indemnitor": "Primary", "covers": "Maker", "priority": 2, "applies_to": "defense_costs"},
+  {"indemnitor": "Excess", "covers": "Maker", "priority": 3, "applies_to": "damages",
+   "retention": 1250000, "cap": 5000000}
+]
+```
+Of 2,000,000 in damages, Maker bears 250,000, Primary 1,000,000 and Excess 750,000. Primary pays all
+300,000 of the defense costs too.
+
+A company's *outlay* is its settlement and all that it pays the claimant, counsel and the companies
+that it covers, in the bills that the indemnity applies to. It counts whoever funded or repaid it.
+An indemnity has one retention and one cap for both bills, and the damages use them first. A cost
+stays damages or defense costs along a whole chain, and only passes through indemnities for it.
+
+There are three limits:
+- **A retention must really be paid,** by the company or by someone else who covers it. Until then
+  the indemnity pays nothing, even for a company with no means, though some courts excuse an
+  insolvent company.
+- **Repaying damages can leave counsel short.** An indemnitor may spend its last means or its cap on
+  repaying a company's damages, and have nothing left for the defense costs, even its own share.
+- **An indemnity on a circle can't have a retention or apply to one bill only.** The case is refused,
+  naming the first such in priority order. Indemnities are only circular if one bill could pass all
+  the way around, whatever the caps and retentions.
+
+In the outcome and the JSON, each account splits `total_cost` into `damages_cost` and
+`defense_cost`, and each indemnity splits `paid` into `paid_for_damages` and `paid_for_defense`. Its
+`retention_unmet` is how far the final outlay falls short of the retention, or 0. The text report
+only shows these if some indemnity applies to one bill or has a retention above 0, as in
+examples/insured-maker.txt.
 
 ## How the bill is divided
 1. Circular indemnities are reported, and set off against each other up to the smallest cap.
@@ -51,10 +89,13 @@ Maker pays 200,000, Insurer 300,000 and Shop 540,000, and Carrier's settlement i
    promises that were set off are a last resort: they count as further indemnities, below all that
    the set-offs leave, and in priority order among themselves. What's still unpaid is split by fault
    among the jointly liable, who pay in the same way, until it's paid or they have nothing left.
-4. The defense costs are collected in the same way, in the proportions of their own split.
-5. Indemnitors repay the companies that they cover, under what the set-offs leave. The
-   highest-priority indemnity that can pay anything pays all that it can, and then the list is read
-   again from the top. NOTES.md has one exception, for very long chains.
+4. Indemnitors repay the damages of the companies that they cover, under what the set-offs leave.
+   The highest-priority indemnity that can pay anything pays all that it can, and then the list is
+   read again from the top. NOTES.md has an exception for very long chains.
+5. The defense costs are collected and repaid in the same way, in the proportions of their own
+   split, from the means and caps that are left.
+
+Once a lower priority's payment reaches a retention, the higher priority takes over from that cent.
 
 **A promise that was set off never repays a company, even if it's from a solvent company on the same
 circle.** Say B covers A, C covers B and A covers C, with no caps. A owes 1,000 and has nothing, and
@@ -97,41 +138,52 @@ These are proved of every outcome. src/guarantees.stet has the exact statements.
   just what its indemnities to that company are shown as paying.
 - **Means and caps.** Going by that list, what a company pays less what it receives is within its
   means, and it never gets back more than it paid, counting its settlement. No indemnity's two parts
-  together pay beyond its cap, or more than the companies paid out in all, and each part keeps to
-  its own part of the cap. Between them, the companies are out of pocket by just what the claimant
-  and counsel have had.
+  together pay beyond its cap, and each part keeps to its own part of the cap. Between them, the
+  companies are out of pocket by just what the claimant and counsel have had. No indemnity pays more
+  than that, or than twice that in a case with both a retention and a payment despite a set-off
+  (question 2 in NOTES.md).
+- **The two bills.** What each bill costs a company is its outlay for that bill, less what it
+  received for that bill, and the two make up its total. Changing the amount of the defense costs
+  changes nothing that any company or indemnity pays or bears of the damages.
+- **Retentions.** No indemnity pays for a bill that it doesn't apply to, or has paid more by either
+  bill's end than the outlay above its retention. `retention_unmet` is what the outlay falls short by.
 - **Shares and credits.** A company's own share of the damages is its percentage of fault, and of
   the defense costs its part of their split, each to within a cent. Only settlers are credited, by
   the case's rule.
 - **Liability.** A company that settled, or has no fault, pays the claimant nothing more, and one
   that doesn't share the defense costs pays counsel nothing. One that's only severally liable pays
   neither of them more than its own share. Any of these may still pay under an indemnity.
-- **What's uncollected.** A company *could pay more* if it has money left, or a chain of indemnities
-  with room under their caps as they were entered leads to a company that has. Such a company has
-  paid its own share of each bill that it's liable for, after any gain from high settlements and
-  rounded down. If it's jointly liable, none of that bill is uncollected. This goes by the payments
-  as they stand: using the indemnities in another order can sometimes collect more (NOTES.md).
-- **Repayments.** Going only by what the set-offs leave of the caps, nobody is left out of pocket
-  while an indemnity that covers them has room and its indemnitor could pay more.
+- **What's uncollected.** A company *could pay more* of a bill if it had money left at that bill's
+  end, or a chain of indemnities led to a company that had. Each has to apply to the bill, and by
+  then have had its retention reached and still have room under its cap as it was entered. Such a
+  company has paid its own share of the bill if it's liable for it, after any gain from high
+  settlements and rounded down. If it's jointly liable, none of that bill is uncollected. This goes
+  by the payments as they stand: using the indemnities in another order can sometimes collect more
+  (NOTES.md).
+- **Repayments.** Going only by the room that's finally left of what the set-offs leave of the caps,
+  nobody is left out of pocket for a bill while an indemnity that covers them for it has room, has
+  paid less than their outlay above its retention, and has an indemnitor that could pay more.
 - **What was set off.** All that's paid despite a set-off can be traced to the claimant or counsel.
-  It's only paid to a company that ends with none of its means left, and that could get no more
-  under what the set-offs leave.
-- **Circles.** An indemnity is marked as circular exactly when it's on a circle. Each listed circle
-  is made of the case's indemnities, the set-offs stay within their caps, and they leave no circle.
+  In a case with no retentions, it's only paid to a company that, at the end of one of the bills,
+  had none of its means left and could get no more under what the set-offs leave.
+- **Circles.** An indemnity is marked as circular exactly when one bill could pass all the way
+  around through it. Each listed circle is made of the case's circular indemnities, the set-offs
+  stay within their caps, and they leave no circle for either bill.
 
 Only tested, by examples, random cases and two slow models. One model has unrounded shares. The
 other moves a cent at a time, so its amounts are small, and it has to match the whole outcome.
 - how much more than its own share each jointly liable company pays, and who gets an odd cent
 - that nobody is asked for more than their lowered share after high settlements, if all can pay or
   if they're only severally liable
-- who goes first when money is short: the claimant before counsel, and indemnities by priority,
-  including the parts that were set off among themselves
+- who goes first within a bill when money is short: indemnities by priority, including the parts
+  that were set off among themselves, and the cent at which one with a retention takes over
+- that what was set off is a last resort, in a case with retentions
 - which of two circles that share an indemnity is set off first
-- which reason a refusal gives
+- which reason a refusal gives, and which indemnity it names
 - reading a case, and writing the report or the JSON. The proofs stop at the library's `Outcome`
 - speed: 100 companies with 1,000 indemnities take about a tenth of a second. The slowest shape
   that's known is one long line of indemnities, set off or not, which takes up to a second for 400
-  companies and 6 seconds for 800
+  companies and 6 seconds for 800. With a retention in the case, that's about 2 and 15 seconds
 
 Checked at run time, as a case is read or built: that each amount and percentage is in range, and
 that no name is blank or has control characters.
