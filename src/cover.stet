@@ -103,16 +103,14 @@ pub fn Cover.of(case: Case) -> Cover fails cases.Refusal {
     }
   }
 
+  // Only the circular ones are set off, since promises for different bills can make a ring too. An
+  // unlimited promise that outlasts a circle has lost nothing.
   circular = chains.only(entered, is_circular)
   var left = copy circular
   set_offs = circles.set_off(edit left, case.companies.size)
   set_off = circles.less(circular, left)
   standing = circles.less(entered, set_off)
-  prove every i, link in standing { link.cap == circles.cap_left(entered[i].cap, i, set_offs) } by {
-    if not is_circular[i] {
-      cap_off_every_circle_is_whole(entered[i].cap, i, set_offs, circular)
-    }
-  }
+  prove every i, link in standing { link.cap == circles.cap_left(entered[i].cap, i, set_offs) }
 
   proof bill_has_no_circle(:damages, case, indemnities, standing, entered, left, for_damages)
   proof bill_has_no_circle(:defense_costs, case, indemnities, standing, entered, left, for_defense)
@@ -146,16 +144,12 @@ fn on_circle_for(
   applies = apply_to(bill, indemnities)
   var passable = List<Link>()
   for at, link in entered {
-    invariant are_the_first_chosen(passable, entered, applies, at)
-
     if applies[at] { passable.push(link) }
   }
 
   comes_back = circles.on_circle(entered, passable, case.companies.size)
   proof links_lead_where_bills_pass(bill, passable, entered, applies, case, indemnities)
-  is_on_circle = List.filled_by(entered.size, i => applies[i] and comes_back[i])
-  prove circles.marks_circles_of(passable, is_on_circle, entered, applies, case.companies.size)
-  is_on_circle
+  List.filled_by(entered.size, i => applies[i] and comes_back[i])
 }
 
 fn purse_for(company: Company) -> Purse {

@@ -136,6 +136,5 @@ pub proof fn division_is_within_limits(
   claim circles.has_no_circle(ledger.links[..ledger.standing], ledger.purses.size)
   claim ledger.is_within(money.max_amount) and ledger.keeps_to_retentions()
 
-  circles.lower_caps_make_no_circle(links, ledger.links[..ledger.standing], ledger.purses.size)
   nothing_exceeds_the_total(ledger, total)
 }

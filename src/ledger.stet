@@ -229,7 +229,6 @@ pub fn Ledger.above_retentions(self) -> List<Money> {
 
   var outlays = @purses.map(purse => i128(purse.cost.units))
   for at, link in @links {
-    invariant outlays.size == @purses.size
     invariant every i, cents in outlays {
       cents == (@purses[i].cost + received_by(@links[..at], i)).units
         and 0 <= cents <= (at + 1) * (1 << 63)
@@ -514,10 +513,6 @@ fn Ledger.transfer(edit self, chain: Chain, amount: Money, purpose: Purpose) {
   }
 
   for at, step in chain.steps {
-    invariant every j in at..chain.steps.size {
-      @links[chain.steps[j]] == (old @links)[chain.steps[j]]
-    }
-
     invariant every i in 0..@purses.size {
       net_indemnity(@links, i)
         == net_indemnity(old @links, i)

@@ -116,8 +116,6 @@ fn Limits.room(self, chain: Chain, links: [Link]) -> Money {
   first = chain.steps[0]
   if @repayable is some(repayable) { room = min(room, repayable[first] - links[first].paid) }
   for i, link in links {
-    invariant may_carry(chain, room, links, self)
-
     if @above[i] < 0 and link.room() > 0 and @adds_to_outlay(chain, links, link.covered) {
       room = min(room, -@above[i])
     }

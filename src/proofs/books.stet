@@ -28,9 +28,7 @@ proof fn both_bills_are_within_limits(
   claim defense.ledger.is_within(money.max_amount) and defense.ledger.keeps_to_retentions()
 
   links = cover.funds.standing
-  unfold cover.sets_off_every_circle()
   prove cover.funds.purses.sum(purse => purse.cost) == case.settlements_total()
-  prove damages.left.purses.sum(purse => purse.cost) == 0
   division_is_within_limits(
     damages,
     cover.funds,
@@ -149,10 +147,7 @@ proof fn outlay_of_company(bill: BillKind, outcome: Outcome, case: Case, ledger:
   claim guarantees.receipts(bill, account.name, outcome) == received_by(ledger.links, at) >= 0
   claim ledger.outlay(at) == paid_out_for(bill, account) + paid_by(ledger.links, at)
 
-  prove every i, company in case.companies { (company.name == account.name) == (i == at) }
   indemnities_of_company(bill, outcome.indemnities, case, ledger.links, at, account.name)
-  one_account_has_the_name(outcome.accounts, at, it => paid_out_for(bill, it))
-  prove ledger.outlay(at) == paid_out_for(bill, account) + paid_by(ledger.links, at)
 }
 
 // Both parts of an indemnity go to the same company.
@@ -199,8 +194,6 @@ proof fn no_indemnity_pays_within_its_retention(
   require books.damages.keeps_to_retentions() and books.defense.keeps_to_retentions()
   claim guarantees.keeps_to_bills_and_retentions(outcome)
 
-  unfold books.damages.keeps_to_retentions()
-  unfold books.defense.keeps_to_retentions()
   prove every i, each in outcome.indemnities {
     guarantees.keeps_to_retention(:damages, each, outcome)
       and guarantees.keeps_to_retention(:defense_costs, each, outcome)
@@ -257,18 +250,4 @@ proof fn ledger_only_has_what_is_shown(
 
   claim if ledger.has_retentions() { guarantees.has_retentions(outcome) }
   claim if ledger.may_come_back() { guarantees.may_come_back(outcome) }
-
-  count = outcome.indemnities.size
-  prove every i, link in ledger.links {
-    each = outcome.indemnities[if i < count { i } else { i - count }]
-    link.retention <= each.terms.retention and (i < count or link.paid <= each.paid_despite_set_off)
-  } by {
-    outlay_under_indemnity(
-      :damages,
-      outcome,
-      case,
-      books.damages,
-      if i < count { i } else { i - count },
-    )
-  }
 }

@@ -39,11 +39,7 @@ proof fn links_lead_where_bills_pass(
   }
 
   usable = case.indemnities.filter(it => guarantees.applies(it, bill))
-  prove every i, terms in indemnities {
-    if applies[i] { usable.has(terms) }
-  }
 
-  prove every terms in usable { indemnities.has(terms) and guarantees.applies(terms, bill) }
   prove stand_for(passable, case, usable)
   prove every i, link in links {
     every steps: Size {
@@ -70,17 +66,6 @@ proof fn same_reach_within(
   }
 
   if steps > 0 { same_reach_within(links, case, indemnities, from, steps - 1) }
-}
-
-proof fn cap_off_every_circle_is_whole(
-  cap: Money,
-  position: Int,
-  set_offs: [SetOff],
-  circular: [Link],
-) {
-  require 0 <= position < circular.size and circular[position].cap == 0
-  require every each in set_offs { each.has_caps(circular) }
-  claim circles.cap_left(cap, position, set_offs) == cap
 }
 
 spec fn marks_every_circle_of(

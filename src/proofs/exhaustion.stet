@@ -34,12 +34,6 @@ proof fn exhausted_company_is_on_no_chain(ledger: Ledger, purpose: Purpose, chai
   }
 }
 
-pub proof fn outlay_covers_receipts(ledger: Ledger) {
-  claim every link in ledger.links {
-    ledger.purses[link.covered].cost + link.paid <= ledger.outlay(link.covered)
-  }
-}
-
 proof fn exhaustion_lasts(before: Ledger, after: Ledger, purpose: Purpose) {
   require after.has_terms_of(before)
   require every i, link in after.links { link.paid >= before.links[i].paid }
@@ -53,14 +47,10 @@ proof fn exhaustion_lasts(before: Ledger, after: Ledger, purpose: Purpose) {
 
   claim after.stays_exhausted(before, purpose)
 
-  outlay_covers_receipts(before)
-
   // Everyone in a drained group is exhausted, so none of them is repaid or reaches a retention, and
   // it stays drained.
   prove every group: List<Bool> {
     if before.is_drained(group, purpose) { after.is_drained(group, purpose) }
-  } by {
-    drained_group_is_exhausted(before, group, purpose)
   }
 }
 
@@ -127,8 +117,6 @@ proof fn found_chain_may_be_used(
 
   claim ledger.may_use(chain, purpose)
 
-  outlay_covers_receipts(ledger)
-  prove ledger.is_open(chain, purpose)
   prove every j in 0..chain.steps.size, i in 0..j + 1 {
     if chain.steps[j] >= ledger.standing and not ledger.has_retentions() {
       ledger.is_exhausted(chain.company_at(ledger.links, i), :to_be_repaid)
@@ -159,8 +147,6 @@ proof fn first_link_may_pay(
     and amount <= route.room
   require purpose == :to_pay_a_bill or amount <= ledger.purses[route.chain.start].cost
   claim purpose == :to_pay_a_bill or ledger.may_repay(route.chain, amount)
-
-  outlay_covers_receipts(ledger)
 }
 
 proof fn cut_off_company_is_exhausted(

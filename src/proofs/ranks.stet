@@ -127,9 +127,7 @@ proof fn rank_the_rest(
 
   claim has_no_circle(links, ranks.size)
 
-  if done == links.size {
-    prove ranking.rises_along(links, ranks.size)
-  } else if never_returns(entered[done], passable, ranks.size) {
+  if done < links.size and never_returns(entered[done], passable, ranks.size) {
     prove every group: List<Bool> {
       if keeps_away(group, entered[done], passable, ranks.size) { has_no_circle(links, ranks.size) }
     } by {
@@ -137,7 +135,7 @@ proof fn rank_the_rest(
       raised = range_list(0, ranks.size).map(i => ranks[i] + if group[i] { rise } else { 0 })
       rank_the_rest(links, entered, passable, Ranking { ranks: raised }, done + 1)
     }
-  } else {
+  } else if done < links.size {
     rank_the_rest(links, entered, passable, ranking, done + 1)
   }
 }

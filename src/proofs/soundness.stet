@@ -48,9 +48,7 @@ proof fn spending_keeps_it_sound(before: Ledger, after: Ledger) {
   claim after.stays_exhausted(before, :to_pay_a_bill)
   claim if before.is_sound() { after.is_sound() }
 
-  exhaustion_lasts(before, after, :to_pay_a_bill)
   exhaustion_lasts(before, after, :to_be_repaid)
-  prove if before.keeps_to_retentions() { after.keeps_to_retentions() }
   prove every ranking: Ranking {
     if before.is_ranked_by(ranking) and before.backs_every_receipt(ranking.ranks) {
       after.backs_every_receipt(ranking.ranks)
@@ -58,7 +56,6 @@ proof fn spending_keeps_it_sound(before: Ledger, after: Ledger) {
   } by {
     ranks = ranking.ranks
     prove every i in 0..after.purses.size { after.backs_receipts_of(i, ranks) } by {
-      prove before.backs_receipts_of(i, ranks)
       more_is_above(before.purses, after.purses, ranks, -1, -1)
       more_is_above(
         before.purses,
@@ -167,9 +164,7 @@ proof fn transfer_keeps_it_sound(
   claim every i in 0..after.purses.size { after.outlay(i) >= before.outlay(i) }
   claim if before.is_sound() { after.is_sound() }
 
-  unfold is_passed_along(before.links, after.links, chain, chain.steps.size, amount)
   transfer_helps_no_exhausted_company(before, after, chain, amount, purpose)
-  prove after.has_retentions() == before.has_retentions()
   prove if before.keeps_set_offs_for_last() and not before.has_retentions() {
     after.keeps_set_offs_for_last()
   }
@@ -201,17 +196,16 @@ proof fn transfer_helps_no_exhausted_company(
   claim before.has_retentions() or after.stays_exhausted(before, :to_be_repaid)
 
   unfold is_passed_along(before.links, after.links, chain, chain.steps.size, amount)
-  prove before.is_open(chain, purpose)
+
+  // No money passes through an exhausted company, so it reaches no more of its retentions.
   prove every at in 0..chain.steps.size {
     not before.is_exhausted(chain.company_at(before.links, at), :to_pay_a_bill)
   } by {
     exhausted_company_is_on_no_chain(before, :to_pay_a_bill, chain, at)
   }
 
-  exhausted_company_is_on_no_chain(before, :to_pay_a_bill, chain, 0)
   exhausted_company_is_on_no_chain(before, purpose, chain, 0)
   exhaustion_lasts(before, after, :to_pay_a_bill)
-  if not before.has_retentions() { exhaustion_lasts(before, after, :to_be_repaid) }
 }
 
 proof fn usable_chain_covers_nobody_twice(
@@ -226,7 +220,6 @@ proof fn usable_chain_covers_nobody_twice(
   claim chain.covers_nobody_twice(ledger.links)
 
   if purpose == :to_be_repaid {
-    prove ledger.is_open(chain, purpose)
     prove every j in 0..chain.steps.size, i in 0..j {
       chain.company_at(ledger.links, i) != chain.company_at(ledger.links, j)
     } by {
@@ -246,20 +239,11 @@ proof fn retentions_are_kept(
   require chain.covers_nobody_twice(before.links) and before.keeps_to_retentions()
   claim after.keeps_to_retentions()
 
-  unfold is_passed_along(before.links, after.links, chain, chain.steps.size, amount)
-  unfold before.keeps_to_retentions()
-  prove before.is_open(chain, purpose)
-  prove is_among_the_first(chain.start, before.links, chain, chain.steps.size) by {
-    prove chain.company_at(before.links, 0) == chain.start
-  }
-
-  prove every i in 0..after.purses.size { after.outlay(i) >= before.outlay(i) }
   prove every at, step in chain.steps {
     link = before.links[step]
     link.paid + amount + link.retention <= after.outlay(link.covered)
   } by {
     prove at == 0 or chain.company_at(before.links, at) != chain.company_at(before.links, 0)
-    prove is_among_the_first(before.links[step].covered, before.links, chain, chain.steps.size)
   }
 }
 
@@ -283,8 +267,6 @@ proof fn receipts_stay_backed(
   length = chain.steps.size
   unfold is_passed_along(before.links, after.links, chain, length, amount)
   prove before.is_open(chain, purpose)
-  prove after.has_retentions() == before.has_retentions()
-  prove if before.may_come_back() { after.may_come_back() }
   prove every step in chain.steps { after.links[step].paid > 0 }
   cost_moves_between_ranks(before.purses, after.purses, chain, amount, purpose, ranks, rank)
   cost_moves_between_ranks(before.purses, after.purses, chain, amount, purpose, ranks, -1)

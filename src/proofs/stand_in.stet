@@ -52,12 +52,6 @@ proof fn dead_end_is_closed(
   require limits.searches(links, is_start, searched, starts) and ends == is_end + [false]
   require any group: List<Bool> { chains.is_dead_end(group, searched, starts, ends) }
   claim any group: List<Bool> { is_closed(group, links, limits, is_start, is_end) }
-
-  prove every group: List<Bool> {
-    if chains.is_dead_end(group, searched, starts, ends) {
-      is_closed(group, links, limits, is_start, is_end)
-    }
-  }
 }
 
 proof fn found_chain_is_allowed(
@@ -79,14 +73,4 @@ proof fn found_chain_is_allowed(
   spec chain = Chain { ..found, start: links[found.steps[0]].covered }
 
   claim is_allowed(chain, links, limits, is_start, is_end)
-
-  prove every i in 1..chain.steps.size + 1 {
-    chain.company_at(links, i) == found.company_at(searched, i) < is_start.size
-  }
-
-  prove found.start == searched[found.steps[0]].covered
-  prove chain.runs_along(links)
-  prove if limits.repayable is none { chain.start == found.start }
-  unfold found.covers_nobody_twice(searched)
-  prove if limits.repayable is none { chain.covers_nobody_twice(links) }
 }

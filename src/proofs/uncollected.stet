@@ -127,13 +127,6 @@ proof fn a_part_is_live(
   outlay_under_indemnity(:damages, outcome, case, books.damages, at)
   outlay_under_indemnity(:defense_costs, outcome, case, books.defense, at)
   prove each.paid < money.unlimited
-  standing = ledger.links[at]
-  set_off = ledger.links[outcome.indemnities.size + at]
-  prove is_link_for(standing, case, each.terms) and is_link_for(set_off, case, each.terms)
-  if guarantees.is_in_force(bill, each.terms, outcome) {
-    prove if guarantees.has_room(bill, each) { ledger.is_live(standing) or ledger.is_live(set_off) }
-    prove if guarantees.has_room_to_repay(each, at, set_offs) { ledger.is_live(standing) }
-  }
 }
 
 proof fn entered_caps_are_no_more_use(
@@ -228,9 +221,7 @@ proof fn no_indemnity_is_left_unused(
     link = ledger.links[i]
     outlay_under_indemnity(:damages, outcome, case, books.damages, i)
     outlay_under_indemnity(:defense_costs, outcome, case, books.defense, i)
-    a_part_is_live(bill, outcome, case, books, set_offs, i)
     prove link.covered == j
-    prove link.paid < min(link.cap, ledger.outlay(link.covered) - link.retention)
     prove ledger.is_exhausted(link.indemnitor, :to_be_repaid)
   }
 }
