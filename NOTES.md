@@ -7,8 +7,8 @@
 2. **Should a cost that comes back around a circle count as outlay again?** It does, since outlay is
    all that a company pays those that it covers. Sub owes 100 and has nothing. Parent pays that
    despite a set-off, and what's left of Sub's promise in return then repays Parent. Sub's outlay is
-   now 200, so its insurer funds that repayment, though its retention is 100. On a longer circle, one
-   indemnity can carry the cost both times, and so pay more than the companies paid out in all.
+   now 200, so its insurer funds that repayment, though its retention is 100. On a longer circle,
+   one indemnity can carry the cost both times, and so pay more than the companies paid out in all.
 
 ## Rules that must always hold
 1. Payments, settlement credits and the uncollected remainder equal the total, to the cent. That

@@ -72,9 +72,9 @@ There are three limits:
   insolvent company.
 - **Repaying damages can leave counsel short.** An indemnitor may spend its last means or its cap on
   repaying a company's damages, and have nothing left for the defense costs, even its own share.
-- **An indemnity on a circle can't have a retention or apply to one bill only.** The case is refused,
-  naming the first such in priority order. Indemnities are only circular if one bill could pass all
-  the way around, whatever the caps and retentions.
+- **An indemnity on a circle can't have a retention or apply to one bill only.** The case is
+  refused, naming the first such in priority order. Indemnities are only circular if one bill could
+  pass all the way around, whatever the caps and retentions.
 
 In the outcome and the JSON, each account splits `total_cost` into `damages_cost` and
 `defense_cost`, and each indemnity splits `paid` into `paid_for_damages` and `paid_for_defense`. Its
@@ -146,7 +146,8 @@ These are proved of every outcome. src/guarantees.stet has the exact statements.
   received for that bill, and the two make up its total. Changing the amount of the defense costs
   changes nothing that any company or indemnity pays or bears of the damages.
 - **Retentions.** No indemnity pays for a bill that it doesn't apply to, or has paid more by either
-  bill's end than the outlay above its retention. `retention_unmet` is what the outlay falls short by.
+  bill's end than the outlay above its retention. `retention_unmet` is how far the final outlay
+  falls short.
 - **Shares and credits.** A company's own share of the damages is its percentage of fault, and of
   the defense costs its part of their split, each to within a cent. Only settlers are credited, by
   the case's rule.
