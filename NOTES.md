@@ -1,21 +1,22 @@
 # Notes
 
 ## Open questions
-1. **Should two indemnities together pay part of a retention that both have?** Outlay counts whoever
-   repaid it, so each is measured by itself. Two insurers that each cover an outlay of 1,000 above
-   600 pay 400 each, and the company bears 200.
-2. **Should a cost that comes back around a circle count as outlay again?** It does, since outlay is
-   all that a company pays those that it covers. Sub owes 100 and has nothing. Parent pays that
-   despite a set-off, and what's left of Sub's promise in return then repays Parent. Sub's outlay is
-   now 200, so its insurer funds that repayment, though its retention is 100. On a longer circle,
-   one indemnity can carry the cost both times, and so pay more than the companies paid out in all.
+1. **Who pays the defense costs if the claimant has all the fault?** No company then shares them by
+   fault, so the case is refused, like any whose defense costs nobody shares. It's accepted if
+   they're split `"equally"`, and some company has `shares_defense_costs`.
+2. **Should a company that's off the circle be held back too?** It is, since "the repaid company" is
+   read as the one whose cost falls, at the start of the chain. Parent has spent its last 100 on Sub
+   despite a set-off, and also covers Shop. Sub's insurer repays Shop through Sub and Parent, but
+   leaves Shop with 100. If Parent had a cent more, it could repay Shop itself and be repaid in
+   turn, again and again, and Shop would bear nothing.
 
 ## Rules that must always hold
 1. Payments, settlement credits and the uncollected remainder equal the total, to the cent. That
-   holds for the damages and for the defense costs separately.
+   holds separately for the defense costs, and for the damages less the claimant's own share.
 2. Nobody pays beyond their means.
 3. No indemnity pays beyond its cap, counting both what the set-offs leave and what they set off.
-4. Indemnities never create money: nobody gets back more than they paid.
+4. Indemnities never create money: nobody gets back more than they paid, and no indemnity pays more
+   than the companies paid out in all.
 5. Circular indemnities are reported, and the calculation always ends.
 6. A company that settled pays the claimant nothing more, and one that's only severally liable pays
    the claimant no more than its fault share.
@@ -27,12 +28,13 @@
 9. No indemnity pays for a bill that it doesn't apply to, or more than the covered company's outlay
    above its retention.
 10. The amount of the defense costs never changes who bears the damages.
+11. The claimant's own share is its percentage of the damages, whatever anyone else can pay. It's
+    never called uncollected.
+12. No repayment is held back in a case with no retention.
 
 ## Other rules
 - Liability is joint and several, several, or joint only from a threshold of fault. A settlement is
   credited dollar for dollar, or as the settler's fault share.
-- The claimant's own fault isn't modeled. The damages are what the companies owe together, and their
-  percentages have to total 100.
 - An indemnity covers a share that the covered company can't pay, so a share is only uncollectible
   once its indemnitors have paid what they can. A promise that only repays what was really paid
   can't be entered.
@@ -51,8 +53,11 @@
   further turns, it and those above it are settled in whole passes, each in priority order. A cost
   that arises in one pass then waits for the next, and a lower priority may take an indemnitor's
   last means first. It takes a chain of about a dozen companies, or a thousand indemnities.
-- Odd cents go to the shares that rounding cut the most, and then to the company listed first. Each
-  round of redistribution rounds again.
+- Money that's paid despite a set-off reaches each company that it then passes through on its way to
+  the claimant or counsel. It counts once for each, however many set-offs it passed. A repayment
+  that passes through several circular indemnities stops at the highest of their givers' totals.
+- Odd cents go to the shares that rounding cut the most, and then to the company listed first, with
+  the claimant last. Each round of redistribution rounds again.
 - The damages, defense costs and settlements may total at most 1,000,000,000,000,000, so that the
   arithmetic is exact. No other amount may be above that either.
 - A case is refused if it has an unknown field, a fraction of a cent, two names that differ only in
@@ -67,16 +72,15 @@
   them.
 - Dollar for dollar, settlements above the settlers' shares lower everyone else's share in
   proportion. Settlements below them leave a shortfall, which only the jointly liable make up.
-- Settlements that total more than the damages are credited in proportion, up to the damages.
-  Nothing is refunded.
+- Settlements that total more than the damages less the claimant's own share are credited in
+  proportion, up to that amount. Nothing is refunded.
 - By fault share, the gap between a settlement and its credit is the claimant's own gain or loss. It
   shows under Settlements, and isn't counted in what the claimant can't recover.
 - A company with no fault takes no part of a shortfall in the damages.
 - In the bills that it applies to, an indemnity covers a company's settlement, its own share, its
   part of any shortfall, and what it pays under its own indemnities.
 - A company's indemnity to itself is a circle, so it can't have a retention or apply to one bill.
-- An outcome's JSON that was saved before the two bills were shown apart still reads, with 0 for
-  each figure that it lacks.
+- An outcome's JSON that an earlier version saved still reads, with 0 for each figure that it lacks.
 - A company that settled is still bound by the indemnities that it gave.
 - An indemnitor pays its own share of a bill before anyone else's.
 - A cost that passes along a chain of indemnities waits for the chain's lowest priority.
