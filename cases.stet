@@ -76,6 +76,7 @@ pub fn Indemnity.is_restricted(self) -> Bool { @applies_to != :both or @retentio
 pub data Case {
   damages: Amount,
   defense_costs: Amount = 0,
+  claimant_fault: Fault = 0,
   rules: Rules,
   companies: List<Company>,
   indemnities: List<Indemnity> = [],
@@ -178,7 +179,7 @@ pub spec fn Case.settlements_total(self) -> Money {
 }
 
 pub spec fn Case.has_consistent_amounts(self) -> Bool {
-  @companies.sum(company => company.fault.units) == all_fault.units
+  @companies.sum(company => company.fault.units) + @claimant_fault.units == all_fault.units
     and @damages + @defense_costs + @settlements_total() <= money.max_amount
     and if @defense_costs > 0 {
       any company in @companies { company.defense_weight(@rules.defense_split) > 0 }
@@ -204,7 +205,7 @@ pub fn Case.validate(self) fails Refusal {
     if not names.add(unicode.name_key(company.name)) { fail Refusal.repeated_name(company.name) }
   }
 
-  total_fault = @companies.sum(company => Percentage(company.fault))
+  total_fault = @companies.sum(company => Percentage(company.fault)) + @claimant_fault
   if total_fault != 100 { fail Refusal.faults_total(total_fault) }
 
   if @defense_costs > 0 and @defense_weights().all(weight => weight == 0) {

@@ -35,6 +35,11 @@ test "fault has to total 100%" {
   expect with_companies("").validate() fails :faults_total(0)
 }
 
+test "the claimant's fault is refused if it isn't a percentage" {
+  fault = each("-1", "100.0001", "0.00001")
+  expect from_json("\{\"claimant_fault\": {fault}}") fails json.Error { path: "claimant_fault", .. }
+}
+
 test "names that differ only in case are the same name" {
   case = with_companies(`{"name": "Acme", "fault": 50}, {"name": "ACME", "fault": 50}`)
   expect case.validate() fails :repeated_name("ACME")

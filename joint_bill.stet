@@ -59,8 +59,9 @@ pub data Circle {
 }
 
 pub data Outcome {
-  total: Money,             // the damages and the defense costs
-  accounts: List<Account>,  // in the order of the case's companies
+  total: Money,               // the damages and the defense costs, less the claimant's share
+  claimant_share: Money = 0,  // the part of the damages that the claimant bears for its own fault
+  accounts: List<Account>,    // in the order of the case's companies
   payments: List<Payment>,
   indemnities: List<IndemnityResult>,  // in priority order
   circles: List<Circle>,
@@ -85,8 +86,8 @@ pub fn divide(case: Case) -> Outcome fails cases.Refusal {
   claim if succeeds { guarantees.keeps_bills_apart(result) }
   claim if succeeds { guarantees.keeps_to_bills_and_retentions(result) }
   claim if succeeds { guarantees.creates_no_money(case, result) }
-  claim if succeeds { guarantees.shares_follow_fault(case, result.accounts) }
-  claim if succeeds { guarantees.credits_follow_settlements(case, result.accounts) }
+  claim if succeeds { guarantees.shares_follow_fault(case, result) }
+  claim if succeeds { guarantees.credits_follow_settlements(case, result) }
   claim if succeeds { guarantees.keeps_to_liability(case, result.accounts) }
   claim if succeeds { guarantees.collects_all_damages(case, result) }
   claim if succeeds { guarantees.collects_all_defense_costs(case, result) }
@@ -123,7 +124,8 @@ pub fn divide(case: Case) -> Outcome fails cases.Refusal {
   prove results.map(each => each.terms) == cover.indemnities
 
   outcome = Outcome {
-    total: case.damages + case.defense_costs,
+    total: case.damages - judgment.claimant_share + case.defense_costs,
+    claimant_share: judgment.claimant_share,
     payments: payments(accounts, results),
     accounts,
     indemnities: results,

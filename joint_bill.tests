@@ -601,6 +601,79 @@ test "a cost that comes back around a circle is outlay again" {
   expect divide(case).indemnities[0].paid == 2 * case.damages
 }
 
+// A case with damages of 1,000.
+fn with_claimant(claimant_fault: Fault, companies: List<Company>) -> Case {
+  Case { ..case_of(companies), damages: 1_000, claimant_fault }
+}
+
+test "the claimant bears its share of the damages, and none of the defense costs" {
+  var case = with_claimant(20, [company("Maker", 50), company("Shop", 30)])
+  case.defense_costs = 400
+  outcome = divide(case)
+  expect outcome.claimant_share == 200 and outcome.total == 1_200
+  expect outcome.to_claimant() == [500, 300] and outcome.to_counsel() == [250, 150]
+  expect outcome.uncollected_damages == 0 and outcome.uncollected_defense_costs == 0
+}
+
+test "the claimant's share takes no part of a shortfall" {
+  var case = with_claimant(20, [company("Maker", 50, means: 100), company("Shop", 30)])
+  joint = divide(case)
+  expect joint.to_claimant() == [100, 700] and joint.uncollected_damages == 0
+
+  case.rules.liability = :several
+  several = divide(case)
+  expect several.to_claimant() == [100, 300] and several.uncollected_damages == 400
+  expect joint.total == several.total == 800
+}
+
+test "the threshold for joint liability goes by the percentages as entered" {
+  var case = with_claimant(20, [company("Maker", 45), company("Shop", 35, means: 0)])
+  case.rules.liability = :joint_from_fault(50)
+  expect divide(case).to_claimant() == [450, 0] and divide(case).uncollected_damages == 350
+}
+
+test "a settlement is credited against what the claimant's share leaves" {
+  var case = with_claimant(20, [company("Maker", 50), settler("Shop", 30, 100)])
+  expect divide(case).credits() == [0, 100] and divide(case).to_claimant() == [700, 0]
+
+  case.rules.settlement_credit = :fault_share
+  expect divide(case).credits() == [0, 300] and divide(case).to_claimant() == [500, 0]
+}
+
+test "credits stop at what the claimant's share leaves" {
+  outcome = divide(with_claimant(20, [company("Maker", 50), settler("Shop", 30, 900)]))
+  expect outcome.credits() == [0, 800] and outcome.costs() == [0, 900]
+  expect outcome.claimant_share == 200 and outcome.total == 800
+}
+
+test "for an odd cent, the claimant counts as listed last" {
+  tied = divide(Case { ..with_claimant(50, [company("Maker", 50)]), damages: 1_000.01 })
+  expect tied.claimant_share == 500 and tied.to_claimant() == [500.01]
+
+  ahead = divide(Case { ..with_claimant(60, [company("Maker", 40)]), damages: 1_000.01 })
+  expect ahead.claimant_share == 600.01 and ahead.to_claimant() == [400]
+}
+
+test "the claimant's fault counts toward the 100%" {
+  expect divide(with_claimant(10, [company("Maker", 100)])) fails :faults_total(110)
+}
+
+test "no level of fault bars the claim" {
+  expect divide(with_claimant(99.999, [company("Maker", 0.001)])).to_claimant() == [0.01]
+}
+
+test "if the claimant has all the fault, defense costs still need someone to share them" {
+  var case = with_claimant(100, [company("Maker", 0)])
+  expect divide(case).claimant_share == 1_000 and divide(case).total == 0
+
+  case.defense_costs = 400
+  case.companies[0].shares_defense_costs = true
+  expect divide(case) fails :nobody_shares_defense_costs
+
+  case.rules.defense_split = :equally
+  expect divide(case).costs() == [400]
+}
+
 test "the README's example of the library" {
   case = Case {
     damages: 100,

@@ -255,7 +255,6 @@ fn who_pays_whom(accounts: [Account], indemnities: [IndemnityResult]) -> List<Pa
 
 // The case has to be valid.
 pub fn divide(case: Case) -> Outcome {
-  damages = case.damages.units
   defense = case.defense_costs.units
   faults = case.companies.map(company => company.fault.units)
   settled = case.companies.map(company => company.settlement.map(paid => paid.units) else 0)
@@ -273,7 +272,10 @@ pub fn divide(case: Case) -> Outcome {
   // For the two bills, the parts that were set off are further promises, below all the others.
   books.promises += books.promises.map(it => Promise { ..it, cents_left: it.cents_set_off })
 
-  fault_shares = apportion(damages, faults)
+  all_shares = apportion(case.damages.units, faults + [case.claimant_fault.units])
+  fault_shares = all_shares[..faults.size]
+  claimant_share = all_shares[faults.size]
+  damages = case.damages.units - claimant_share
   credits = match case.rules.settlement_credit {
     :dollar_for_dollar => if settled.sum() > damages {
       apportion(damages, settled)
@@ -337,6 +339,7 @@ pub fn divide(case: Case) -> Outcome {
 
   Outcome {
     total: Money.units(damages + defense),
+    claimant_share: Money.units(claimant_share),
     payments: who_pays_whom(accounts, indemnities),
     accounts,
     indemnities,

@@ -23,15 +23,21 @@ pub spec fn net_paid(payments: [Payment], name: Name) -> Money {
   paid(payments, name) - received(payments, :company(name))
 }
 
+// What the companies owe of the damages, before any credits.
+pub spec fn recoverable(case: Case, outcome: Outcome) -> Money {
+  case.damages - outcome.claimant_share
+}
+
 // Payments, settlement credits and the uncollected remainder equal each of the two bills.
 pub spec fn each_bill_adds_up(case: Case, outcome: Outcome) -> Bool {
   credits = outcome.accounts.sum(account => account.settlement_credit)
-  received(outcome.payments, :claimant) + credits + outcome.uncollected_damages == case.damages
+  received(outcome.payments, :claimant) + credits + outcome.uncollected_damages
+      == recoverable(case, outcome)
     and received(outcome.payments, :defense_counsel) + outcome.uncollected_defense_costs
       == case.defense_costs
     and outcome.uncollected_damages >= 0
     and outcome.uncollected_defense_costs >= 0
-    and outcome.total == case.damages + case.defense_costs
+    and outcome.total == recoverable(case, outcome) + case.defense_costs
 }
 
 // Each company has an account, which totals its lines in who pays whom. Nobody else pays.
@@ -194,13 +200,17 @@ pub spec fn keeps_to_bills_and_retentions(outcome: Outcome) -> Bool {
   every each in outcome.indemnities, bill: BillKind { keeps_to_retention(bill, each, outcome) }
 }
 
-// Each company's own share of a bill is its exact proportion, rounded up or down to a cent, and the
-// shares total the bill.
-pub spec fn shares_follow_fault(case: Case, accounts: [Account]) -> Bool {
+// Each share of a bill is its exact proportion, rounded up or down to a cent, and the shares total
+// the bill. The claimant only has a share of the damages.
+pub spec fn shares_follow_fault(case: Case, outcome: Outcome) -> Bool {
+  accounts = outcome.accounts
   split = case.rules.defense_split
   all_weights = case.companies.sum(company => company.defense_weight(split))
   accounts.size == case.companies.size
-    and accounts.sum(account => account.damages_share) == case.damages
+    and accounts.sum(account => account.damages_share) + outcome.claimant_share == case.damages
+    and is_in_proportion(
+      outcome.claimant_share, case.damages, case.claimant_fault.units, all_fault.units,
+    )
     and accounts.sum(account => account.defense_share) == case.defense_costs
     and every i, company in case.companies {
       weight = company.defense_weight(split)
@@ -213,22 +223,29 @@ pub spec fn shares_follow_fault(case: Case, accounts: [Account]) -> Bool {
     }
 }
 
-// Only a settler is credited, with its share or with what it paid. If the settlements are above the
-// damages, they're credited in proportion.
-pub spec fn is_credit_for(credit: Money, settlement: Money?, share: Money, case: Case) -> Bool {
+// Only a settler is credited, with its share or with what it paid. If the settlements are above
+// what the companies owe together, they're credited in proportion.
+pub spec fn is_credit_for(
+  credit: Money,
+  settlement: Money?,
+  share: Money,
+  owed: Money,
+  case: Case,
+) -> Bool {
   amount = settlement else return credit == 0
   settled = case.settlements_total()
   match case.rules.settlement_credit {
     :fault_share => credit == share
     :dollar_for_dollar => {
-      is_in_proportion(credit, min(settled, case.damages), amount.units, settled.units)
+      is_in_proportion(credit, min(settled, owed), amount.units, settled.units)
     }
   }
 }
 
-pub spec fn credits_follow_settlements(case: Case, accounts: [Account]) -> Bool {
-  every account in accounts {
-    is_credit_for(account.settlement_credit, account.settlement, account.damages_share, case)
+pub spec fn credits_follow_settlements(case: Case, outcome: Outcome) -> Bool {
+  owed = recoverable(case, outcome)
+  every account in outcome.accounts {
+    is_credit_for(account.settlement_credit, account.settlement, account.damages_share, owed, case)
   }
 }
 
@@ -405,7 +422,7 @@ pub spec fn cents_after_credits(share: Money, unreleased: Money, owed: Money) ->
 // them, none are uncollected.
 pub spec fn collects_all_damages(case: Case, outcome: Outcome) -> Bool {
   usable = with_room(outcome, :damages)
-  owed = case.damages - outcome.accounts.sum(account => account.settlement_credit)
+  owed = recoverable(case, outcome) - outcome.accounts.sum(account => account.settlement_credit)
   unreleased = unreleased_total(outcome.accounts)
   outcome.accounts.size == case.companies.size and every i, company in case.companies {
     account = outcome.accounts[i]

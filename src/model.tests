@@ -10,7 +10,7 @@ import ./samples
 // who's jointly liable pays the same amount for each point of fault, or else all that it has.
 fn exact_payments(case: Case) -> List<F64> {
   damages = F64(case.damages)
-  var owed = damages
+  var owed = damages * F64(100 - case.claimant_fault) / 100.0
   for company in case.companies {
     if company.settlement is some(paid) {
       is_by_dollar = case.rules.settlement_credit == :dollar_for_dollar

@@ -130,8 +130,19 @@ test "each bill adds up to the cent" (seed: u64) {
     credits = outcome.accounts.sum(account => account.settlement_credit)
     to_claimant = total_of(outcome, payment => payment.to == :claimant)
     to_counsel = total_of(outcome, payment => payment.to == :defense_counsel)
-    expect to_claimant + credits + outcome.uncollected_damages == case.damages
+    expect to_claimant + credits + outcome.uncollected_damages
+      == case.damages - outcome.claimant_share
     expect to_counsel + outcome.uncollected_defense_costs == case.defense_costs
+  })
+}
+
+test "the claimant's share is its percentage of the damages, whoever can't pay" (seed: u64) {
+  for_many_cases(seed, (case, outcome) => {
+    expect [Round.down, :up].any(rounding => {
+      case.damages.mul_div(case.claimant_fault.units, 1_000_000, rounding) == outcome.claimant_share
+    })
+
+    expect outcome.total + outcome.claimant_share == case.damages + case.defense_costs
   })
 }
 
@@ -165,7 +176,9 @@ test "the claimant goes short only when the liable and their indemnitors can't p
   for_many_cases(seed, (case, outcome) => {
     if outcome.uncollected_damages == 0 { return }
     usable = with_room(outcome, :damages)
-    owed = case.damages - outcome.accounts.sum(account => account.settlement_credit)
+    owed = case.damages
+      - outcome.claimant_share
+      - outcome.accounts.sum(account => account.settlement_credit)
     unreleased = outcome.accounts.filter(it => it.settlement is none).sum(it => it.damages_share)
     for i, company in case.companies {
       if company.has_settled()

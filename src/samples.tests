@@ -68,9 +68,11 @@ pub fn case(edit rng: Rng) -> Case {
 // Every amount is under `scale` cents. Any two companies may be linked, so circles are common.
 pub fn case_below(edit rng: Rng, scale: Int) -> Case {
   count = 1 + rng.below(6)
-  percentages = faults(edit rng, count)
+  is_claimant_at_fault = rng.below(3) == 0
+  percentages = faults(edit rng, if is_claimant_at_fault { count + 1 } else { count })
   var sample = Case {
     damages: cents_below(edit rng, scale),
+    claimant_fault: if is_claimant_at_fault { percentages[count] } else { 0 },
     rules: Rules {
       liability: liability(edit rng, percentages),
       settlement_credit: if rng.below(2) == 0 { :dollar_for_dollar } else { :fault_share },

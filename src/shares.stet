@@ -14,9 +14,10 @@ fn is_jointly_liable(company: Company, liability: Liability) -> Bool {
 }
 
 pub data Judgment {
+  claimant_share: Money,
   fault_shares: List<Money>,
   credits: List<Money>,
-  bill: Bill,  // the damages that are left after the credits
+  bill: Bill,  // the damages that are left after the claimant's share and the credits
 }
 
 pub spec fn Judgment.unreleased_total(self, case: Case) -> Money {
@@ -30,7 +31,11 @@ pub fn judgment(case: Case) -> Judgment {
   proved require case.has_consistent_amounts()
   claim never panics
   claim result.credits.size == result.fault_shares.size == case.companies.size
-  claim result.credits.sum() + result.bill.amount == case.damages == result.fault_shares.sum()
+  claim result.credits.sum() + result.bill.amount == result.fault_shares.sum()
+  claim 0 <= result.claimant_share == case.damages - result.fault_shares.sum()
+  claim is_in_proportion(
+    result.claimant_share, case.damages, case.claimant_fault.units, all_fault.units,
+  )
   claim result.bill.amount <= case.damages and result.bill.is_for(case.companies.size)
   claim every i, company in case.companies {
     share = result.fault_shares[i]
@@ -64,9 +69,11 @@ pub fn judgment(case: Case) -> Judgment {
   }
 
   companies = case.companies
-  fault_shares = money.split(case.damages, companies.map(company => company.fault.units))
+  faults = companies.map(company => company.fault.units) + [case.claimant_fault.units]
+  var fault_shares = money.split(case.damages, faults)
+  claimant_share = fault_shares.pop() else panic("the claimant is listed last")
   credits = settlement_credits(case, fault_shares)
-  owed = case.damages - credits.sum()
+  owed = fault_shares.sum() - credits.sum()
   unreleased = List.filled_by(companies.size, i => {
     if companies[i].has_settled() { Money(0) } else { fault_shares[i] }
   })
@@ -90,7 +97,7 @@ pub fn judgment(case: Case) -> Judgment {
     scaling_down_only_rounds(share, unreleased[i], unreleased.sum(), owed)
   }
 
-  Judgment { fault_shares, credits, bill }
+  Judgment { claimant_share, fault_shares, credits, bill }
 }
 
 proof fn scaling_down_only_rounds(part: Money, share: Money, unreleased: Money, owed: Money) {
@@ -101,20 +108,26 @@ proof fn scaling_down_only_rounds(part: Money, share: Money, unreleased: Money, 
 
 spec fn are_credits_for(credits: [Money], case: Case, fault_shares: [Money]) -> Bool {
   credits.size == fault_shares.size == case.companies.size and every i, company in case.companies {
-    guarantees.is_credit_for(credits[i], company.settlement, fault_shares[i], case)
+    guarantees.is_credit_for(
+      credits[i],
+      company.settlement,
+      fault_shares[i],
+      fault_shares.sum(),
+      case,
+    )
   }
 }
 
 fn settlement_credits(case: Case, fault_shares: [Money]) -> List<Money> {
   proved require case.has_consistent_amounts() and fault_shares.size == case.companies.size
-  proved require fault_shares.all(share => share >= 0) and fault_shares.sum() == case.damages
+  proved require fault_shares.all(share => share >= 0) and fault_shares.sum() <= case.damages
   claim never panics
-  claim result.all(credit => credit >= 0) and result.sum() <= case.damages
+  claim result.all(credit => credit >= 0) and result.sum() <= fault_shares.sum()
   claim are_credits_for(result, case, fault_shares)
 
   match case.rules.settlement_credit {
     :dollar_for_dollar => {
-      money.scale_down(case.companies.map(company => company.paid_to_settle()), case.damages)
+      money.scale_down(case.companies.map(company => company.paid_to_settle()), fault_shares.sum())
     }
     :fault_share => List.filled_by(case.companies.size, i => {
       if case.companies[i].has_settled() { fault_shares[i] } else { Money(0) }
