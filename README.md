@@ -34,10 +34,11 @@ Maker pays 200,000, Insurer 300,000 and Shop 540,000, and Carrier's settlement i
 | Field | Meaning |
 |-|-|
 | `damages`, `defense_costs` | The two bills. Defense costs are optional. |
+| `claimant_fault` | The claimant's own percentage of the fault, which is 0 by default. |
 | `liability` | Who makes up what others don't pay: `"joint_and_several"` (everyone), `"several"` (nobody) or `{"joint_from_fault": 50}` (those with at least 50% of the fault; write 50.0001 for "more than 50%"). |
 | `settlement_credit` | What a settlement takes off the damages: `"dollar_for_dollar"` or the settler's `"fault_share"`. |
 | `defense_split` | An optional rule: `"by_fault"`, which is the default, or `"equally"`. |
-| `fault` | A percentage, with up to four decimal places. They have to total 100. Enter an insurer or a parent as a company with 0. |
+| `fault` | A percentage, with up to four decimal places. They and the claimant's have to total 100. Enter an insurer or a parent as a company with 0. |
 | `means` | The most that the company can still pay, apart from its settlement. Leave it out if there's no limit. |
 | `settlement` | What it has already paid the claimant for a release. Leave it out if it hasn't settled: 0 releases it for nothing, and the text report warns of that. |
 | `shares_defense_costs` | `true` or `false`. By default, a company shares them if it's at fault and hasn't settled. |
@@ -45,6 +46,22 @@ Maker pays 200,000, Insurer 300,000 and Shop 540,000, and Carrier's settlement i
 | `cap` | The most that the indemnity pays. Leave it out if there's no limit. |
 | `applies_to` | The bill that the indemnity covers: `"damages"`, `"defense_costs"` or `"both"`, which is the default. A settlement counts as damages. |
 | `retention` | The indemnity only covers the company's outlay above this, and the cap limits what's then paid. It's 0 by default. |
+
+## The claimant's own fault
+Enter the verdict as the jury gave it: the whole damages, and every percentage. The claimant bears
+its own share of the damages, which isn't called uncollected. It takes no part of a shortfall or of
+the defense costs. `joint_from_fault` goes by the percentages as they were entered.
+
+With damages of 1,000, `"claimant_fault": 20`, Maker at 50 and Shop at 30, Maker pays the claimant
+500 and Shop 300, and the text report begins:
+
+    The claimant's own fault of 20% takes 200.00 off the damages of 1,000.00.
+
+The outcome and the JSON give that 200 as `claimant_share`. Their `total`, and the report's, leave
+it out.
+
+**No level of fault bars the claim.** A claimant with 99% of the fault is still owed 1% of the
+damages, though many jurisdictions would give it nothing.
 
 ## Insurance
 This policy pays 1,000,000 of damages above a retention of 250,000, with defense costs outside its
@@ -84,7 +101,7 @@ examples/insured-maker.txt.
 
 ## How the bill is divided
 1. Circular indemnities are reported, and set off against each other up to the smallest cap.
-2. The damages are split by fault, and settlements are credited.
+2. The damages are split by fault, including the claimant's, and settlements are credited.
 3. Each company pays its share from its own means, and then from its indemnitors'. The parts of
    promises that were set off are a last resort: they count as further indemnities, below all that
    the set-offs leave, and in priority order among themselves. What's still unpaid is split by fault

@@ -3,7 +3,7 @@ pub module
 
 import json
 import unicode { Align }
-import ./cases { AppliesTo }
+import ./cases { AppliesTo, Percentage }
 import ./joint_bill { Outcome, Payee }
 import ./money { figure }
 
@@ -11,6 +11,7 @@ pub fn as_json(outcome: Outcome) -> Text { "{json.pretty(json.encode(outcome))}\
 
 pub fn as_text(outcome: Outcome) -> Text {
   sections = [
+    claimant_fault(outcome),
     payments(outcome),
     costs(outcome),
     costs_by_bill(outcome),
@@ -20,6 +21,15 @@ pub fn as_text(outcome: Outcome) -> Text {
     totals(outcome),
   ]
   sections.filter(section => not section.is_empty()).join("\n")
+}
+
+// The claimant has whatever fault the companies don't.
+fn claimant_fault(outcome: Outcome) -> Text {
+  fault = cases.all_fault - outcome.accounts.sum(account => Percentage(account.fault))
+  if fault == 0 { return "" }
+  damages = outcome.claimant_share + outcome.accounts.sum(account => account.damages_share)
+  "The claimant's own fault of {cases.percent_text(fault)} takes {figure(outcome.claimant_share)} "
+    + "off the damages of {figure(damages)}.\n"
 }
 
 fn payments(outcome: Outcome) -> Text {

@@ -4,20 +4,47 @@ import ./joint_bill { Circle }
 import ./money { Money }
 import ./src/samples
 
-const nothing_owed = Outcome {
-  total: 0,
-  accounts: [],
-  payments: [],
-  indemnities: [],
-  circles: [],
-  uncollected_damages: 0,
-  uncollected_defense_costs: 0,
+const no_damages = Case {
+  damages: 0,
+  rules: Rules { liability: :joint_and_several, settlement_credit: :dollar_for_dollar },
+  companies: [Company { name: "A", fault: 100 }],
 }
+
+const nothing_owed = joint_bill.divide(no_damages)
 
 test "a report says when nobody pays, and leaves out its empty sections" {
   text = as_text(nothing_owed)
   expect text.starts_with("Who pays whom\n  Nobody pays anything.\n\n")
   expect not ["Settlements\n", "Indemnities\n", "Circular"].any(title => text.contains(title))
+}
+
+test "a report begins with the claimant's fault, and leaves its share out of the total" {
+  text = as_text(joint_bill.divide(Case {
+    ..no_damages,
+    damages: 1_000,
+    defense_costs: 400,
+    claimant_fault: 20,
+    companies: [Company { name: "Maker", fault: 50 }, Company { name: "Shop", fault: 30 }],
+  }))
+
+  expect text.lines()[..3] == [
+    "The claimant's own fault of 20% takes 200.00 off the damages of 1,000.00.",
+    "",
+    "Who pays whom",
+  ]
+  expect rows_under(text, "Where the total goes").last() == some(["Total", "1,200.00"])
+}
+
+test "the claimant's fault is reported even if it takes nothing, or everything" {
+  var case = Case { ..no_damages, damages: 1, claimant_fault: 0.0001 }
+  case.companies[0].fault = 99.9999
+  expect as_text(joint_bill.divide(case)).lines()[0]
+    == "The claimant's own fault of 0.0001% takes 0.00 off the damages of 1.00."
+
+  case.claimant_fault = 100
+  case.companies.clear()
+  expect as_text(joint_bill.divide(case)).lines()[0]
+    == "The claimant's own fault of 100% takes 1.00 off the damages of 1.00."
 }
 
 test "a circle is spelled out, back to where it starts" {
@@ -263,6 +290,11 @@ test "an outcome that was saved before the bills were shown apart still reads" {
     }], "uncollected_damages": 0, "uncollected_defense_costs": 0}
     """
   expect json.decode<Outcome>(saved).accounts[0].total_cost == 5
+  expect json.decode<Outcome>(saved).claimant_share == 0
+}
+
+test "the JSON has the claimant's share, even if it's 0" {
+  expect as_json(nothing_owed).contains(`"claimant_share": 0`)
 }
 
 test "the JSON says what each indemnity paid despite a set-off, even if it's 0" (seed: u64) {

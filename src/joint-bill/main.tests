@@ -38,6 +38,26 @@ test "a mistake in the case exits with 1, and says what it is" with scenarios {
   })
 }
 
+fn with_claimant_fault(fault: Int) -> Text {
+  example.replace(`"rules":`, "\"claimant_fault\": {fault}, \"rules\":")
+}
+
+test "a claimant's fault that doesn't fit exits with 1, and 0 changes nothing" with scenarios {
+  with_tool(() => {
+    expect run_command("-", input: with_claimant_fault(10)) == CommandResult {
+      exit_code: 1,
+      stderr: "joint-bill: the fault percentages total 110%, not 100%\n",
+    }
+
+    expect run_command("-", input: with_claimant_fault(-1)) == CommandResult {
+      exit_code: 1,
+      stderr: "joint-bill: \"claimant_fault\": must be 0 to 100\n",
+    }
+
+    expect run_command("-", input: with_claimant_fault(0)) == CommandResult { stdout: report_text }
+  })
+}
+
 test "a circular indemnity for one bill exits with 1, and so does an unknown bill" with scenarios {
   with_tool(() => {
     input = example.replace(`"priority": 4`, `"priority": 4, "applies_to": "defense_costs"`)
