@@ -584,7 +584,65 @@ test "a circular indemnity can't have a retention, and the first by priority is 
   expect divide(case) fails :restricted_on_circle("Sub", "Parent")
 }
 
-test "a cost that comes back around a circle is outlay again" {
+// Parent pays 100 despite a set-off, which meets the retention of Sub's insurer.
+fn with_insured_sub(companies: List<Company>) -> Case {
+  var case = with_defense(0, companies + [company("Insurer", 0)])
+  case.promise("Insurer", covers: "Sub", retention: 100)
+  case.promise("Parent", covers: "Sub", cap: 100)
+  case.promise("Sub", covers: "Parent")
+  case
+}
+
+test "what was paid despite a set-off doesn't come back to an insurer" {
+  var case = with_insured_sub([company("Sub", 100, means: 0), company("Parent", 0)])
+  expect divide(case).indemnities_paid() == [900, 100, 0] and divide(case).costs() == [0, 100, 900]
+
+  case.damages = 100
+  expect divide(case).indemnities_paid() == [0, 100, 0]
+}
+
+test "a company is repaid around a circle, down to what was paid despite the set-off" {
+  outcome = divide(with_insured_sub([company("Sub", 50, means: 0), company("Parent", 50)]))
+  expect outcome.indemnities_paid() == [900, 100, 500] and outcome.costs() == [0, 100, 900]
+}
+
+test "money that was paid despite a set-off counts along the rest of its chain" {
+  var case = with_defense(0, [
+    company("A", 100, means: 0),
+    company("B", 0, means: 0),
+    company("C", 0),
+    company("Insurer", 0),
+  ])
+
+  case.promise("Insurer", covers: "A", retention: 300)
+  case.promise("B", covers: "A")
+  case.promise("C", covers: "B", cap: 300)
+  case.promise("A", covers: "C")
+  expect divide(case).indemnities_paid() == [700, 300, 300, 0]
+  expect divide(case).costs() == [0, 0, 300, 700]
+}
+
+test "damages that were paid despite a set-off hold back no defense costs" {
+  var case = with_insured_sub([company("Sub", 50, means: 0), company("Parent", 50)])
+  case.defense_costs = 80
+  expect divide(case).costs_by_bill() == [(0, 0), (100, 0), (900, 80)]
+}
+
+test "a repayment is only held back if it passes through a circular indemnity" {
+  var case = with_insured_sub([
+    company("Sub", 70, means: 0),
+    company("Parent", 0, means: 100),
+    company("Shop", 30),
+  ])
+
+  case.promise("Parent", covers: "Shop")
+  expect divide(case).costs() == [0, 100, 100, 800]
+
+  case.promise("Sub", covers: "Shop")
+  expect divide(case).costs() == [0, 100, 0, 900]
+}
+
+test "no indemnity carries a cost twice" {
   var case = case_of([
     company("Shop", 100, means: 0),
     company("Sub", 0, means: 0),
@@ -597,8 +655,8 @@ test "a cost that comes back around a circle is outlay again" {
   case.promise("Parent", covers: "Sub", cap: case.damages)
   case.promise("Shop", covers: "Parent")
   case.promise("Insurer", covers: "Sub", retention: case.damages)
-  expect divide(case).costs() == [0, 0, 0, case.damages]
-  expect divide(case).indemnities[0].paid == 2 * case.damages
+  expect divide(case).costs() == [0, 0, case.damages, 0]
+  expect divide(case).indemnities[0].paid == case.damages
 }
 
 // A case with damages of 1,000.

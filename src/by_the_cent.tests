@@ -23,6 +23,7 @@ data Promise {
   indemnitor: Int,
   cents_left: Int?,         // none if there's no limit
   cents_set_off: Int? = 0,  // none if a promise with no limit was canceled
+  is_circular: Bool = false,
   paid: Int = 0,
   outlay: Int = 0,  // the covered company's, in the bills that the promise applies to
 }
@@ -65,7 +66,8 @@ data Books {
   bill: BillKind = :damages,  // the one that's being collected or repaid
   needs: List<Int> = [],
   spare: List<Int>,
-  costs: List<Int>,  // of that bill alone
+  costs: List<Int>,                // of that bill alone
+  reached_by_set_offs: List<Int>,  // likewise
 }
 
 // The chains whose payee and payer will do. The best comes first: it's the one whose lowest
@@ -90,6 +92,16 @@ fn Books.best_circle(self) -> List<Int>? {
   @chains_where((payee, payer) => payee == payer).first_where(chain => {
     chain[0] == chain.max() and BillKind.all.any(bill => @carries(chain, bill))
   })
+}
+
+// A promise is circular whatever the caps are.
+fn Books.mark_circles(edit self) {
+  uncapped = @promises.map(promise => Promise { ..promise, cents_left: none })
+  for at, promise in uncapped {
+    @promises[at].is_circular = chains_from(promise.indemnitor, uncapped)
+      .filter(chain => @payer(chain) == promise.covered)
+      .any(chain => BillKind.all.any(bill => @carries([at] + chain, bill)))
+  }
 }
 
 fn Books.set_off_circles(edit self) -> List<Circle> {
@@ -118,9 +130,17 @@ fn Books.set_off_circles(edit self) -> List<Circle> {
 
 // The chains that could pay a cent, if all their retentions had been reached. `claims` is how much
 // each promise may pay as the first of a chain.
-fn Books.ready_chains(self, claims: [Int]) -> List<List<Int>> {
+fn Books.ready_chains(self, claims: [Int], is_repaying: Bool) -> List<List<Int>> {
   @chains_where((payee, payer) => @needs[payee] > 0 and @spare[payer] > 0)
     .filter(chain => @carries(chain, @bill) and claims[chain[0]] > 0)
+    .filter(chain => not (is_repaying and @has_to_stop(chain)))
+}
+
+fn Books.has_to_stop(self, repayment: [Int]) -> Bool {
+  cost = @costs[@promises[repayment[0]].covered]
+  repayment.any(at => {
+    @promises[at].is_circular and cost <= @reached_by_set_offs[@promises[at].indemnitor]
+  })
 }
 
 fn Books.is_open(self, chain: [Int]) -> Bool {
@@ -145,11 +165,11 @@ fn Books.follow_promises(edit self, is_repaying: Bool) {
   loop {
     var claims =
       @promises.map(it => if is_repaying { it.above_retention() - it.paid } else { 1 << 62 })
-    ready = @ready_chains(claims)
+    ready = @ready_chains(claims, is_repaying)
     best = ready.first_where(chain => @is_open(chain)) else return
     turn = best.max() else panic("a chain has a promise")
     waiting = ready.filter(chain => chain.all(at => at < turn))
-    while @ready_chains(claims)
+    while @ready_chains(claims, is_repaying)
           .first_where(it => @is_open(it) and (it.max() == turn or waiting.has(it)))
         is some(chain) {
       if waiting.has(chain) { break }
@@ -176,6 +196,16 @@ fn Books.move_a_cent(edit self, chain: [Int], is_repaying: Bool) {
     @needs[payer] += 1
   } else {
     @lay_out(payee, 1)
+    @follow_the_cent(chain)
+  }
+}
+
+// The cent goes from the payer to the payee. The second half of the promises were set off.
+fn Books.follow_the_cent(edit self, chain: [Int]) {
+  var is_despite_a_set_off = false
+  for at in reverse chain {
+    if at >= @promises.size / 2 { is_despite_a_set_off = true }
+    if is_despite_a_set_off { @reached_by_set_offs[@promises[at].covered] += 1 }
   }
 }
 
@@ -263,10 +293,12 @@ pub fn divide(case: Case) -> Outcome {
     promises,
     spare: case.companies.map(company => company.means.map(means => means.units) else (1 << 62)),
     costs: settled,
+    reached_by_set_offs: faults.map(_ => 0),
   }
 
   for company, cents in settled { books.lay_out(company, cents) }
 
+  books.mark_circles()
   circles = books.set_off_circles()
 
   // For the two bills, the parts that were set off are further promises, below all the others.
@@ -298,6 +330,7 @@ pub fn divide(case: Case) -> Outcome {
   paid_for_damages = books.paid_so_far()
 
   books.bill = :defense_costs
+  books.reached_by_set_offs = faults.map(_ => 0)
   weights = case.companies.map(company => defense_weight(case, company))
   defense_shares = apportion(defense, weights)
   to_counsel = books.collect(defense, defense_shares, only(case, weights, it => is_joint(case, it)))
@@ -323,13 +356,9 @@ pub fn divide(case: Case) -> Outcome {
     defense_cost: Money.units(books.costs[i]),
   })
 
-  // A promise is circular whatever the caps are.
-  uncapped = promises.map(promise => Promise { ..promise, cents_left: none })
   indemnities = List.filled_by(promises.size, at => IndemnityResult {
     terms: promises[at].terms,
-    is_circular: chains_from(promises[at].indemnitor, uncapped)
-      .filter(chain => books.payer(chain) == promises[at].covered)
-      .any(chain => BillKind.all.any(bill => books.carries([at] + chain, bill))),
+    is_circular: books.promises[at].is_circular,
     paid: Money.units(paid[at]),
     paid_despite_set_off: Money.units(books.promises[promises.size + at].paid),
     paid_for_damages: Money.units(paid_for_damages[at]),

@@ -9,7 +9,10 @@ pub data Link {
   indemnitor: Size,
   cap: Money,
   retention: Amount = 0,
+  is_circular: Bool = false,
   paid: Money = 0,
+  // How much of `paid` was paid despite a set-off, by this link or a later one on the same chain.
+  set_off_money: Money = 0,
 }
 
 pub fn Link.room(self) -> Money { @cap - @paid }
@@ -32,6 +35,8 @@ pub data Chain {
   end: Size,          // the last link's indemnitor
   steps: List<Size>,  // the positions of its links
 }
+
+pub data Route { chain: Chain, room: Money }
 
 // Each of the chain's links has room, takes over from the one before it, and is used only once.
 pub spec fn Chain.runs_along(self, links: [Link]) -> Bool {

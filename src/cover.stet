@@ -109,7 +109,8 @@ pub fn Cover.of(case: Case) -> Cover fails cases.Refusal {
   var left = copy circular
   set_offs = circles.set_off(edit left, case.companies.size)
   set_off = circles.less(circular, left)
-  standing = circles.less(entered, set_off)
+  var standing = circles.less(entered, set_off)
+  for i in 0..standing.size { standing[i].is_circular = is_circular[i] }
   prove every i, link in standing { link.cap == circles.cap_left(entered[i].cap, i, set_offs) }
 
   proof bill_has_no_circle(:damages, case, indemnities, standing, entered, left, for_damages)

@@ -2,10 +2,11 @@
 // the case.
 part proofs/bounds, proofs/exhaustion, proofs/soundness
 
-import ./chains { Chain, Link }
+import ./chains { Chain, Link, Route }
 import ./circles { Ranking }
+import ./floors { Floors }
 import ../money { Money }
-import ./retentions { Limits, Route }
+import ./retentions { Limits }
 
 pub data Purse {
   limit: Money,  // the most that the company can be out of pocket
@@ -265,13 +266,31 @@ spec fn are_fresh(limits: Limits?) -> Bool {
   if limits is some(it) and it.repayable is some(repayable) { repayable == it.above }
 }
 
-// This is none if there are no retentions, which saves each turn several passes over the links.
-fn Ledger.limits_for(self, purpose: Purpose) -> Limits? {
+// This is none if there are no retentions, which saves each turn several passes over the links. No
+// floors are needed then, since a company that was paid despite a set-off never comes by more
+// money.
+fn Ledger.limits_for(self, purpose: Purpose, wanted: [Money]) -> Limits? {
   claim @is_limited_by(result, purpose) and are_fresh(result)
 
   if @links.all(link => link.retention == 0) { return none }
   above = @above_retentions()
-  Limits { above, repayable: if purpose == :to_be_repaid { above } else { none } }
+  Limits {
+    above,
+    repayable: if purpose == :to_be_repaid { above } else { none },
+    floors: @floors_for(purpose, wanted),
+  }
+}
+
+// A circular link's floor is all the money paid despite a set-off that has reached its indemnitor.
+fn Ledger.floors_for(self, purpose: Purpose, wanted: [Money]) -> Floors? {
+  if purpose == :to_pay_a_bill or @links[@standing..].all(link => link.paid == 0) { return none }
+  var reached = List.filled(@purses.size, i128(0))
+  for link in @links { reached[link.covered] += link.set_off_money.units }
+
+  Floors {
+    of_links: @links.map(link => if link.is_circular { reached[link.indemnitor] } else { 0 }),
+    wanted,
+  }
 }
 
 // Has each company pay as much as it can of what's due from it, first from its own means and then
@@ -395,7 +414,7 @@ fn Ledger.take_turn(
   // Money that's repaid isn't spent again until the next turn. If it were, a company with one cent
   // to spare would pass a large bill along a cent at a time.
   var spare = @purses.map(purse => purse.spare())
-  var limits = @limits_for(purpose)
+  var limits = @limits_for(purpose, wanted)
   var open = @open_for(purpose), has_paid = false
   loop {
     decreases cents_of_room(@links)
@@ -438,7 +457,11 @@ fn Ledger.take_turn(
     wanted[chain.start] -= amount
     spare[chain.end] -= amount
     @transfer(chain, amount, purpose)
-    if edit limits is some(it) { it.above = @above_retentions() }
+    if edit limits is some(it) {
+      it.above = @above_retentions()
+      it.floors = @floors_for(purpose, wanted)
+    }
+
     has_paid = true
   }
 }
@@ -512,6 +535,7 @@ fn Ledger.transfer(edit self, chain: Chain, amount: Money, purpose: Purpose) {
         - only_for(chain.start, i, amount)
   }
 
+  last_set_off = chain.steps.find_last_where(step => step >= @standing)
   for at, step in chain.steps {
     invariant every i in 0..@purses.size {
       net_indemnity(@links, i)
@@ -525,6 +549,7 @@ fn Ledger.transfer(edit self, chain: Chain, amount: Money, purpose: Purpose) {
 
     spec before = @links
     @links[step].paid += amount
+    if last_set_off is some(last) and at <= last { @links[step].set_off_money += amount }
     proof one_more_link_pays(old @links, before, @links, chain, at, amount)
   }
 

@@ -90,6 +90,14 @@ test "a retention is reached at the cent that it would be a cent at a time" (see
   }
 }
 
+test "repayments around a circle stop where they would a cent at a time" (seed: u64) {
+  var rng = random.new(seed)
+  for _ in 0..20 {
+    case = samples.insured_ring(edit rng, 40)
+    expect joint_bill.divide(case) == by_the_cent.divide(case)
+  }
+}
+
 // With no circles to cancel them, these cases have longer chains that compete for the same means.
 test "indemnities move money as they would a cent at a time" (seed: u64) {
   var rng = random.new(seed)

@@ -1,7 +1,8 @@
 // Finds the chains that the retentions allow, and says how much may pass along one.
 part proofs/stand_in
 
-import ./chains { Chain, Link }
+import ./chains { Chain, Link, Route }
+import ./floors { Floors }
 import ../money { Money }
 
 // The lists have an entry for each link.
@@ -12,6 +13,7 @@ pub data Limits {
   // The same as the turn began, if it's a turn to repay. That's the most that a chain's first link
   // may have paid, since being repaid adds nothing to a company's outlay.
   repayable: List<Money>?,
+  floors: Floors?,  // if it's a turn to repay, and something was paid despite a set-off
 }
 
 pub spec fn Limits.are_for(self, links: [Link]) -> Bool {
@@ -66,8 +68,6 @@ pub spec fn is_allowed(
     and (chain.covers_nobody_twice(links) or (limits is some(it) and it.repayable is not none))
 }
 
-pub data Route { chain: Chain, room: Money }
-
 // Finds a chain as `chains.find` does, among those that any limits allow.
 pub fn find_route(links: [Link], limits: Limits?, is_start: [Bool], is_end: [Bool]) -> Route? {
   proved require is_start.size == is_end.size and chains.are_among(links, is_start.size)
@@ -91,6 +91,7 @@ pub fn find_route(links: [Link], limits: Limits?, is_start: [Bool], is_end: [Boo
       Route { room: chain.room(links), chain }
     }
     some(it) => {
+      if it.floors is some(floors) { return it.find_route_above(floors, links, is_end) }
       chain = try it.find_chain(links, is_start, is_end)
       Route { room: it.room(chain, links), chain }
     }
@@ -133,6 +134,13 @@ fn Limits.adds_to_outlay(self, chain: Chain, links: [Link], company: Size) -> Bo
 fn Limits.may_come_first(self, link: Link, position: Size) -> Bool {
   repayable = @repayable else return true
   link.paid < repayable[position]
+}
+
+fn Limits.find_route_above(self, floors: Floors, links: [Link], is_end: [Bool]) -> Route? {
+  is_usable = List.filled_by(links.size, i => @above[i] >= 0 and links[i].room() > 0)
+  may_come_first = List.filled_by(links.size, i => @may_come_first(links[i], i))
+  Route { chain, room } = try floors.find_route(links, is_usable, may_come_first, is_end)
+  Route { room: min(room, @room(chain, links)), chain }
 }
 
 fn Limits.find_chain(self, links: [Link], is_start: [Bool], is_end: [Bool]) -> Chain? {

@@ -16,6 +16,11 @@ fn for_many_cases(seed: u64, try_rule: fn(Case, Outcome)) {
     case = samples.insured_case(edit rng, if i < 15 { 1_000 } else { 1_000_000_000_000_000 })
     try_rule(case, joint_bill.divide(case))
   }
+
+  for _ in 0..10 {
+    case = samples.insured_ring(edit rng, 1_000)
+    try_rule(case, joint_bill.divide(case))
+  }
 }
 
 fn total_of(outcome: Outcome, is_counted: fn(Payment) -> Bool) -> Money {
@@ -82,6 +87,10 @@ fn outlay(outcome: Outcome, terms: Indemnity, bill: BillKind) -> Money {
   }
 
   total
+}
+
+fn paid_for(each: IndemnityResult, bill: BillKind) -> Money {
+  if bill == :damages { each.paid_for_damages } else { each.paid_for_defense }
 }
 
 fn paid_by_the_end(each: IndemnityResult, bill: BillKind) -> Money {
@@ -217,6 +226,26 @@ test "counsel goes short only when the liable and their indemnitors can't pay" (
   })
 }
 
+// An outcome doesn't show which way the money paid despite a set-off went. This is the most of it
+// that could have reached the company, for this bill.
+fn most_set_off_money(outcome: Outcome, name: Name, bill: BillKind) -> Money {
+  used = outcome.indemnities.filter(each => paid_for(each, bill) > 0)
+  sources = backers(name, used.map(each => each.terms))
+  min(
+    used.filter(each => sources.has(each.terms.covers)).sum(each => each.paid_despite_set_off),
+    used.filter(each => each.terms.covers == name).sum(each => paid_for(each, bill)),
+  )
+}
+
+// The indemnities that may have stopped the repayment of a cost of this size.
+fn may_hold_back(outcome: Outcome, cost: Money, bill: BillKind) -> List<Indemnity> {
+  if not outcome.indemnities.any(has_reached_a_retention) { return [] }
+  if outcome.indemnities.all(each => each.paid_despite_set_off == 0) { return [] }
+  outcome.indemnities
+    .filter(it => it.is_circular and cost <= most_set_off_money(outcome, it.terms.indemnitor, bill))
+    .map(each => each.terms)
+}
+
 fn leaves_no_indemnity_unused(case: Case, outcome: Outcome) -> Bool {
   BillKind.all.all(bill => {
     usable = with_room_to_repay(case, outcome, bill)
@@ -228,7 +257,10 @@ fn leaves_no_indemnity_unused(case: Case, outcome: Outcome) -> Bool {
 
       account = account_of(outcome, terms.covers)
       cost = if bill == :damages { account.damages_cost } else { account.defense_cost }
-      cost == 0 or not could_pay_more(case, outcome, bill, terms.indemnitor, usable)
+      if cost == 0 { return true }
+      stopped = may_hold_back(outcome, cost, bill)
+      open = usable.filter(it => not stopped.has(it))
+      stopped.has(terms) or not could_pay_more(case, outcome, bill, terms.indemnitor, open)
     })
   })
 }
@@ -281,13 +313,7 @@ test "no indemnity pays more than the companies paid out in all" (seed: u64) {
   for_many_cases(seed, (case, outcome) => {
     paid_out = case.companies.sum(company => company.paid_to_settle())
       + total_of(outcome, payment => payment.to is not :company(_))
-
-    // A cost can come back around a circle, once, to a retention that it helped to reach.
-    may_come_back = outcome.indemnities.any(has_reached_a_retention)
-      and outcome.indemnities.any(each => each.paid_despite_set_off > 0)
-    expect outcome.indemnities.all(
-      each => each.paid <= if may_come_back { 2 * paid_out } else { paid_out }
-    )
+    expect outcome.indemnities.all(each => each.paid <= paid_out)
   })
 }
 

@@ -180,6 +180,40 @@ pub fn insured_case(edit rng: Rng, scale: Int) -> Case {
   with_policies(edit rng, plain, scale)
 }
 
+// A ring whose promises mostly outlast the set-off, among companies that often have no money. Each
+// policy has a retention, so payments despite the set-off often reach one, and could come back.
+pub fn insured_ring(edit rng: Rng, scale: Int) -> Case {
+  var sample = case_below(edit rng, scale)
+  count = sample.companies.size
+  sample.indemnities.truncate(rng.below(4))
+  sample.companies.push(Company { name: name_of(count), fault: 0 })
+  if rng.below(3) == 0 { sample.companies[count].means = cents_below(edit rng, scale) }
+
+  // Any companies beyond the ring are covered by those on it.
+  ring_size = max(1, count - rng.below(3))
+  for i in 0..count {
+    is_poor = rng.below(2) == 0
+    sample.companies[i].means = if is_poor { 0 } else { cents_below(edit rng, scale) }
+    sample.indemnities.push(Indemnity {
+      indemnitor: name_of((i + 1) % ring_size),
+      covers: name_of(i),
+      priority: rng.below(5),
+      cap: if i == 0 or rng.below(4) == 0 { cents_below(edit rng, scale / 2) } else { none },
+    })
+
+    if is_poor {
+      sample.indemnities.push(Indemnity {
+        indemnitor: name_of(count),
+        covers: name_of(i),
+        priority: rng.below(5),
+        retention: sample.companies[i].paid_to_settle() + 0.01 + cents_below(edit rng, scale / 10),
+      })
+    }
+  }
+
+  sample
+}
+
 // Long chains with no circles, through companies with a few cents each. So retentions are often
 // reached by money that's passing through.
 pub fn layered_case(edit rng: Rng) -> Case {
