@@ -642,6 +642,23 @@ test "a repayment is only held back if it passes through a circular indemnity" {
   expect divide(case).costs() == [0, 100, 0, 900]
 }
 
+// Parent can repay Shop a cent, and then be repaid it, again and again.
+test "a company with a cent above what's held back passes a large cost on, in good time" {
+  held: Amount = each(1, 1_000_000_000_000)
+  var case = with_insured_sub([
+    company("Sub", 50, means: 0),
+    company("Parent", 0, means: held + 0.01),
+    company("Shop", 50),
+  ])
+
+  case.damages = 2 * held
+  case.indemnities[0].retention = held
+  case.indemnities[1].cap = held
+  case.promise("Parent", covers: "Shop")
+  case.indemnities[3].priority = each(0, 4)
+  expect divide(case).costs() == [0, held, 0, held]
+}
+
 test "no indemnity carries a cost twice" {
   var case = case_of([
     company("Shop", 100, means: 0),

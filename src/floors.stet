@@ -7,6 +7,9 @@ import ../money { Money }
 pub data Floors {
   of_links: List<i128>,  // in cents
   wanted: List<Money>,   // how much of each company's cost is still to be repaid
+  // A company on the way may be able to pay a cent itself and be repaid it, again and again. A
+  // chain does all of that at once, for the floors that are below the company's entry here.
+  relays: List<Money>,
 }
 
 // A chain that hasn't come to a payer yet.
@@ -14,7 +17,7 @@ data Trail {
   chain: Chain,
   room: Money,               // the most that its floors let it repay
   lowest_first: List<Size>,  // its steps, from the lowest priority to the highest
-  clearance: i128,           // the highest floor that it could pass
+  relay: Money,              // the highest relay of the companies that it has come to
 }
 
 fn is_better(trail: Trail, other: Trail) -> Bool { trail.lowest_first < other.lowest_first }
@@ -33,18 +36,19 @@ pub fn Floors.find_route(
   for company, room in @wanted {
     if room <= 0 { continue }
     chain = Chain { start: company, end: company, steps: [] }
-    trails.push(Trail { chain, room, lowest_first: [], clearance: @clearance(room) }, is_better)
+    trails.push(Trail { chain, room, lowest_first: [], relay: 0 }, is_better)
   }
 
-  // A worse trail only goes on from a company if it clears more than those before it did.
-  var cleared = List.filled(is_end.size, i128(-1))
+  // A worse trail only goes on from a company if it clears more floors than those before it.
+  var cleared = List.filled(is_end.size, -1)
   while trails.pop(is_better) is some(trail) {
     company = trail.chain.end
     is_at_start = trail.chain.steps.is_empty()
     if not is_at_start {
       if is_end[company] { return Route { chain: trail.chain, room: trail.room } }
-      if trail.clearance <= cleared[company] { continue }
-      cleared[company] = trail.clearance
+      clearance = @clearance(trail)
+      if clearance <= cleared[company] { continue }
+      cleared[company] = clearance
     }
 
     for step, link in links {
@@ -57,26 +61,26 @@ pub fn Floors.find_route(
   none
 }
 
-fn Floors.clearance(self, cost: Money) -> i128 {
-  var highest = i128(0)
-  for floor in @of_links {
-    if highest < floor < cost.units { highest = floor }
-  }
-
-  highest
+// How many of the links' floors the trail could pass.
+fn Floors.clearance(self, trail: Trail) -> Int {
+  cents = max(@wanted[trail.chain.start], trail.relay).units
+  @of_links.count(floor => floor < cents)
 }
 
 // This is none if the link's floor stops the trail.
 fn Floors.extend(self, trail: Trail, step: Size, link: Link) -> Trail? {
   chain = trail.chain
-  cents = min(trail.room.units, @wanted[chain.start].units - @of_links[step])
+  floor = @of_links[step]
+  var cents = i128(trail.room.units)
+  if floor >= trail.relay.units { cents = min(cents, @wanted[chain.start].units - floor) }
   if cents <= 0 or chain.steps.has(step) { return none }
+  relay = max(trail.relay, @relays[link.indemnitor])
   var lowest_first = copy trail.lowest_first
   lowest_first.insert(lowest_first.count(other => other > step), step)
   Trail {
     chain: Chain { start: chain.start, end: link.indemnitor, steps: chain.steps + [step] },
     room: Money.units(Int(cents)),
     lowest_first,
-    clearance: trail.clearance,
+    relay,
   }
 }

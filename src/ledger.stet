@@ -15,6 +15,11 @@ pub data Purse {
 
 fn Purse.spare(self) -> Money { @limit - @cost }
 
+// The company can pay a cent and be repaid one, in either order, through any floor below this.
+fn Purse.relay(self) -> Money {
+  if @cost < @limit { @cost + 0.01 } else { @cost }
+}
+
 pub type Ledger {
   pub readonly purses: List<Purse>,
   pub readonly links: List<Link>,  // in priority order
@@ -269,7 +274,7 @@ spec fn are_fresh(limits: Limits?) -> Bool {
 // This is none if there are no retentions, which saves each turn several passes over the links. No
 // floors are needed then, since a company that was paid despite a set-off never comes by more
 // money.
-fn Ledger.limits_for(self, purpose: Purpose, wanted: [Money]) -> Limits? {
+fn Ledger.limits_for(self, purpose: Purpose, wanted: [Money], may_relay: Bool) -> Limits? {
   claim @is_limited_by(result, purpose) and are_fresh(result)
 
   if @links.all(link => link.retention == 0) { return none }
@@ -277,12 +282,12 @@ fn Ledger.limits_for(self, purpose: Purpose, wanted: [Money]) -> Limits? {
   Limits {
     above,
     repayable: if purpose == :to_be_repaid { above } else { none },
-    floors: @floors_for(purpose, wanted),
+    floors: @floors_for(purpose, wanted, may_relay),
   }
 }
 
 // A circular link's floor is all the money paid despite a set-off that has reached its indemnitor.
-fn Ledger.floors_for(self, purpose: Purpose, wanted: [Money]) -> Floors? {
+fn Ledger.floors_for(self, purpose: Purpose, wanted: [Money], may_relay: Bool) -> Floors? {
   if purpose == :to_pay_a_bill or @links[@standing..].all(link => link.paid == 0) { return none }
   var reached = List.filled(@purses.size, i128(0))
   for link in @links { reached[link.covered] += link.set_off_money.units }
@@ -290,6 +295,7 @@ fn Ledger.floors_for(self, purpose: Purpose, wanted: [Money]) -> Floors? {
   Floors {
     of_links: @links.map(link => if link.is_circular { reached[link.indemnitor] } else { 0 }),
     wanted,
+    relays: @purses.map(purse => if may_relay { purse.relay() } else { Money(0) }),
   }
 }
 
@@ -341,7 +347,8 @@ pub fn Ledger.pay(edit self, due: [Money]) -> List<Money> {
 //
 // One turn can set off so many among the higher priorities that their number doubles with each
 // company in a line. So after `single_turns` of those, the indemnities that have been reached take
-// their turns together, which settles them in a number of turns that's at most quadratic.
+// their turns together, which settles them in a number of turns that's at most quadratic. Only
+// then do companies relay costs past a floor, which would otherwise take two turns for each cent.
 pub fn Ledger.repay(edit self, single_turns: Size = 1_000) {
   claim terminates
   claim never panics
@@ -414,7 +421,8 @@ fn Ledger.take_turn(
   // Money that's repaid isn't spent again until the next turn. If it were, a company with one cent
   // to spare would pass a large bill along a cent at a time.
   var spare = @purses.map(purse => purse.spare())
-  var limits = @limits_for(purpose, wanted)
+  may_relay = together > 0
+  var limits = @limits_for(purpose, wanted, may_relay)
   var open = @open_for(purpose), has_paid = false
   loop {
     decreases cents_of_room(@links)
@@ -459,7 +467,7 @@ fn Ledger.take_turn(
     @transfer(chain, amount, purpose)
     if edit limits is some(it) {
       it.above = @above_retentions()
-      it.floors = @floors_for(purpose, wanted)
+      it.floors = @floors_for(purpose, wanted, may_relay)
     }
 
     has_paid = true

@@ -283,6 +283,29 @@ test "so are many tiers with retentions" (seed: u64) {
   expect leaves_no_indemnity_unused(case, joint_bill.divide(case))
 }
 
+// Each cent becomes a large amount, and means get a cent more. So a company often has just a cent
+// above what's held back.
+test "so are circles that hold back large amounts" (seed: u64) {
+  var rng = random.new(seed)
+  factor = 1_000_000_000_000
+  for _ in 0..40 {
+    var case = samples.insured_ring(edit rng, 10)
+    case.damages *= factor
+    case.defense_costs *= factor
+    for edit company in case.companies {
+      company.settlement = company.settlement.map(amount => amount * factor)
+      if company.means is some(means) and means > 0 { company.means = means * factor + 0.01 }
+    }
+
+    for edit terms in case.indemnities {
+      terms.cap = terms.cap.map(cap => cap * factor)
+      terms.retention *= factor
+    }
+
+    expect leaves_no_indemnity_unused(case, joint_bill.divide(case))
+  }
+}
+
 fn has_reached_a_retention(each: IndemnityResult) -> Bool {
   each.terms.retention > 0 and each.retention_unmet == 0
 }
