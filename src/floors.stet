@@ -32,6 +32,11 @@ pub fn Floors.find_route(
   may_come_first: [Bool],
   is_end: [Bool],
 ) -> Route? {
+  var steps_from = List.filled(is_end.size, List<Size>())
+  for step, link in links {
+    if is_usable[step] { steps_from[link.covered].push(step) }
+  }
+
   var trails = Heap<Trail>()
   for company, room in @wanted {
     if room <= 0 { continue }
@@ -40,31 +45,26 @@ pub fn Floors.find_route(
   }
 
   // A worse trail only goes on from a company if it clears more floors than those before it.
+  heights = Set.of(@of_links).keys()
   var cleared = List.filled(is_end.size, -1)
   while trails.pop(is_better) is some(trail) {
     company = trail.chain.end
     is_at_start = trail.chain.steps.is_empty()
     if not is_at_start {
       if is_end[company] { return Route { chain: trail.chain, room: trail.room } }
-      clearance = @clearance(trail)
+      cents = max(@wanted[trail.chain.start], trail.relay).units
+      clearance = heights.count(floor => floor < cents)
       if clearance <= cleared[company] { continue }
       cleared[company] = clearance
     }
 
-    for step, link in links {
-      if link.covered != company or not is_usable[step] { continue }
+    for step in steps_from[company] {
       if is_at_start and not may_come_first[step] { continue }
-      if @extend(trail, step, link) is some(longer) { trails.push(longer, is_better) }
+      if @extend(trail, step, links[step]) is some(longer) { trails.push(longer, is_better) }
     }
   }
 
   none
-}
-
-// How many of the links' floors the trail could pass.
-fn Floors.clearance(self, trail: Trail) -> Int {
-  cents = max(@wanted[trail.chain.start], trail.relay).units
-  @of_links.count(floor => floor < cents)
 }
 
 // This is none if the link's floor stops the trail.

@@ -41,3 +41,22 @@ line_of_companies '' | sed 's/"priority"/"retention": 1000000000000000, &/' |
   timeout 60 "$PROGRAM" - > unmet.txt
 grep -q '^  C200 .*%.* 999,999,999,999,998.01$' unmet.txt
 [ "$(grep -c ': 999,999,999,999,999.99 of the retention' unmet.txt)" = 199 ]
+
+# C1's promise in return outlasts the set-off. The first half of the damages is paid despite that,
+# and reaches the retention of C199's insurer. C200 is repaid its own share, but none of that half.
+# The others' own cents are held back too.
+line_of_companies ', {"indemnitor": "C1", "covers": "C200", "priority": 0},
+  {"indemnitor": "Insurer", "covers": "C199", "priority": 0, "retention": 450000000000000.01}' |
+  sed -e 's/"priority": -199/"cap": 450000000000000, &/' \
+    -e 's/"companies": \[/&{"name": "Insurer", "fault": 0},/' |
+  timeout 60 "$PROGRAM" - > held.txt
+grep -q '^  C200 .*%.* 450,000,000,000,000.00$' held.txt
+grep -q '^  Insurer .*%.* 549,999,999,999,998.01$' held.txt
+[ "$(grep -c '^  C.*%.* 0.01$' held.txt)" = 199 ]
+
+# The claimant takes over C200's fault, and C200 still pays for everyone else.
+line_of_companies '' |
+  sed -e 's/"C200", "fault": 0.5/"C200", "fault": 0/' -e 's/"rules"/"claimant_fault": 0.5, &/' |
+  timeout 60 "$PROGRAM" - > claimant.txt
+grep -q "^The claimant's own fault of 0.5% takes 4,500,000,000,000.00 off" claimant.txt
+grep -q '^  C200 .*%.* 995,500,000,000,000.00$' claimant.txt
