@@ -17,6 +17,8 @@ pub data Link {
 
 pub fn Link.room(self) -> Money { @cap - @paid }
 
+pub spec fn Link.is_unused(self) -> Bool { 0 == @paid <= @cap and @set_off_money == 0 }
+
 // The links that aren't chosen keep their positions, and get a cap of zero.
 pub fn only(links: [Link], is_chosen: [Bool]) -> List<Link> {
   proved require links.size == is_chosen.size
@@ -107,6 +109,10 @@ pub spec fn Chain.covers_nobody_twice(self, links: [Link]) -> Bool {
   every j in 0..@steps.size, i in 0..j { @company_at(links, i) != @company_at(links, j) }
 }
 
+pub spec fn Chain.passes_no_end(self, links: [Link], is_end: [Bool]) -> Bool {
+  every i in 1..@steps.size { is_end.get(@company_at(links, i)) == false }
+}
+
 // Finds a chain of one or more links with room, from any start to any end. The links are in
 // priority order, and the search always takes the first one that leads somewhere new. So no other
 // chain's lowest priority is higher than this one's.
@@ -120,6 +126,7 @@ pub fn find(links: [Link], is_start: [Bool], is_end: [Bool]) -> Chain? {
       and is_end.get(chain.end) == true
       and chain.keeps_to_priority(links, is_start, is_end)
       and chain.covers_nobody_twice(links)
+      and chain.passes_no_end(links, is_end)
   }
 
   claim if result is none {

@@ -193,6 +193,30 @@ pub spec fn marks_circles_of(
   }
 }
 
+// The group has the company, and no link that applies leads out of it. Of the first `count`, only
+// circular ones lead from it back to the company.
+pub spec fn has_backers_of(
+  company: Int,
+  group: [Bool],
+  links: [Link],
+  applies: [Bool],
+  count: Int,
+) -> Bool {
+  group.get(company) == true and every i, link in links {
+    if applies.get(i) == true and group.get(link.covered) == true {
+      group.get(link.indemnitor) == true
+        and (link.is_circular or link.indemnitor != company or i >= count)
+    }
+  }
+}
+
+pub spec fn only_returns_along_circles(links: [Link], applies: [Bool], company_count: Int) -> Bool {
+  opaque
+  every company in 0..company_count {
+    any group: List<Bool> { has_backers_of(company, group, links, applies, links.size) }
+  }
+}
+
 fn indemnitors_of_each(links: [Link], company_count: Size) -> List<List<Int>> {
   proved require chains.are_among(links, company_count)
   claim never panics

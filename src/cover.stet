@@ -76,8 +76,21 @@ pub spec fn Cover.sets_off_every_circle(self) -> Bool {
       and every step in each.steps { @is_circular.get(step) == true }
   })
     and every bill: BillKind {
-      circles.has_no_circle(for_bill(bill, @funds.standing, @indemnities), @funds.purses.size)
+      has_only_marked_circles(bill, @funds.standing, @indemnities, @funds.purses.size)
     }
+}
+
+// The caps leave this bill no circle, and whatever the caps, any circle's links are marked.
+spec fn has_only_marked_circles(
+  bill: BillKind,
+  standing: [Link],
+  indemnities: [Indemnity],
+  company_count: Int,
+) -> Bool {
+  links = for_bill(bill, standing, indemnities)
+  applies = indemnities.map(terms => guarantees.applies(terms, bill))
+  circles.has_no_circle(links, company_count)
+    and circles.only_returns_along_circles(links, applies, company_count)
 }
 
 // Fails with a cases.Refusal if an indemnity names no company, or is restricted and on a circle.

@@ -12,12 +12,55 @@ pub data Floors {
   relays: List<Money>,
 }
 
+pub spec fn Floors.are_for(self, links: [Link], company_count: Int) -> Bool {
+  links.size <= @of_links.size
+    and @wanted.size == @relays.size == company_count
+    and every floor in @of_links { floor >= 0 }
+}
+
+// One of the companies that the chain comes to in its first steps relays past this floor.
+pub spec fn Floors.is_relayed(
+  self,
+  floor: Int,
+  chain: Chain,
+  links: [Link],
+  steps_taken: Int,
+) -> Bool {
+  any i in 0..steps_taken {
+    floor < (@relays.get(chain.company_at(links, i + 1)) else 0).units
+  }
+}
+
+pub spec fn Floors.allow(self, chain: Chain, amount: Money, links: [Link]) -> Bool {
+  left = (@wanted.get(chain.start) else 0) - amount
+  every at, step in chain.steps {
+    @of_links.get(step) is some(floor)
+      and (floor <= left.units or @is_relayed(floor, chain, links, at))
+  }
+}
+
 // A chain that hasn't come to a payer yet.
 data Trail {
   chain: Chain,
   room: Money,               // the most that its floors let it repay
   lowest_first: List<Size>,  // its steps, from the lowest priority to the highest
   relay: Money,              // the highest relay of the companies that it has come to
+}
+
+spec fn Trail.is_within(self, floors: Floors, links: [Link]) -> Bool {
+  opaque
+  @chain.runs_along(links)
+    and @chain.start < floors.wanted.size
+    and @chain.end < floors.wanted.size
+    and 0 < @room <= floors.wanted[@chain.start]
+    and floors.allow(@chain, @room, links)
+    and (@relay == 0 or floors.is_relayed(@relay.units - 1, @chain, links, @chain.steps.size))
+}
+
+pub spec fn only_takes(steps: [Size], is_usable: [Bool], may_come_first: [Bool]) -> Bool {
+  every at, step in steps {
+    is_usable.get(step) == true and (at > 0 or may_come_first.get(step) == true)
+  }
 }
 
 fn is_better(trail: Trail, other: Trail) -> Bool { trail.lowest_first < other.lowest_first }
@@ -32,13 +75,38 @@ pub fn Floors.find_route(
   may_come_first: [Bool],
   is_end: [Bool],
 ) -> Route? {
+  proved require @are_for(links, is_end.size) and chains.are_among(links, is_end.size)
+  proved require is_usable.size == may_come_first.size == links.size
+  proved require every i, link in links {
+    if is_usable[i] { link.paid < link.cap }
+  }
+
+  claim terminates
+  claim never panics
+  claim if result is some(Route { chain, room }) {
+    chain.runs_along(links)
+      and chain.steps.size > 0
+      and only_takes(chain.steps, is_usable, may_come_first)
+      and is_end.get(chain.end) == true
+      and 0 < room <= (@wanted.get(chain.start) else 0)
+      and @allow(chain, room, links)
+  }
+
   var steps_from = List.filled(is_end.size, List<Size>())
   for step, link in links {
+    invariant steps_from.size == is_end.size and every company, steps in steps_from, i in steps {
+      i < links.size and is_usable[i] and links[i].covered == company
+    }
+
     if is_usable[step] { steps_from[link.covered].push(step) }
   }
 
   var trails = Heap<Trail>()
   for company, room in @wanted {
+    invariant every it in trails.items() {
+      it.is_within(self, links) and only_takes(it.chain.steps, is_usable, may_come_first)
+    }
+
     if room <= 0 { continue }
     chain = Chain { start: company, end: company, steps: [] }
     trails.push(Trail { chain, room, lowest_first: [], relay: 0 }, is_better)
@@ -48,6 +116,16 @@ pub fn Floors.find_route(
   heights = Set.of(@of_links).keys()
   var cleared = List.filled(is_end.size, -1)
   while trails.pop(is_better) is some(trail) {
+    decreases (
+      cleared.sum(count => heights.size - count)
+        + trails.items().count(it => it.chain.steps.size == 0),
+      trails.size,
+    )
+    invariant cleared.size == is_end.size and every count in cleared { count <= heights.size }
+    invariant every it in trails.items() {
+      it.is_within(self, links) and only_takes(it.chain.steps, is_usable, may_come_first)
+    }
+
     company = trail.chain.end
     is_at_start = trail.chain.steps.is_empty()
     if not is_at_start {
@@ -58,9 +136,15 @@ pub fn Floors.find_route(
       cleared[company] = clearance
     }
 
+    spec starts_left = trails.items().count(it => it.chain.steps.size == 0)
     for step in steps_from[company] {
+      invariant trails.items().count(it => it.chain.steps.size == 0) == starts_left
+      invariant every it in trails.items() {
+        it.is_within(self, links) and only_takes(it.chain.steps, is_usable, may_come_first)
+      }
+
       if is_at_start and not may_come_first[step] { continue }
-      if @extend(trail, step, links[step]) is some(longer) { trails.push(longer, is_better) }
+      if @extend(trail, step, links) is some(longer) { trails.push(longer, is_better) }
     }
   }
 
@@ -68,7 +152,16 @@ pub fn Floors.find_route(
 }
 
 // This is none if the link's floor stops the trail.
-fn Floors.extend(self, trail: Trail, step: Size, link: Link) -> Trail? {
+fn Floors.extend(self, trail: Trail, step: Size, links: [Link]) -> Trail? {
+  proved require @are_for(links, @wanted.size) and chains.are_among(links, @wanted.size)
+  proved require trail.is_within(self, links) and step < links.size
+  proved require links[step].covered == trail.chain.end and links[step].paid < links[step].cap
+  claim never panics
+  claim if result is some(longer) {
+    longer.is_within(self, links) and longer.chain.steps == trail.chain.steps + [step]
+  }
+
+  link = links[step]
   chain = trail.chain
   floor = @of_links[step]
   var cents = i128(trail.room.units)

@@ -2,7 +2,7 @@
 import ./bills { Bill, Collection }
 import ./chains { Link }
 import ./circles
-import ./ledger { Ledger, Purse, nothing_exceeds_the_total }
+import ./ledger { Ledger, Purse, backers_can_be_ranked, nothing_exceeds_the_total }
 import ../money { Money }
 
 // The means, caps and retentions that there are to pay a bill with. Both lists of links have an
@@ -18,8 +18,8 @@ pub spec fn Funds.are_unused(self) -> Bool {
     and chains.are_among(@standing, @purses.size)
     and chains.are_among(@set_off, @purses.size)
     and (every purse in @purses { 0 <= purse.cost <= purse.limit })
-    and (every link in @standing { 0 == link.paid <= link.cap })
-    and every link in @set_off { 0 == link.paid <= link.cap }
+    and (every link in @standing { link.is_unused() })
+    and every link in @set_off { link.is_unused() }
 }
 
 pub data Division {
@@ -58,6 +58,8 @@ spec fn is_drawn_on(link: Link, applies: Bool, used: Link, left: Link, ledger: L
   used.covered == left.covered == link.covered
     and used.indemnitor == left.indemnitor == link.indemnitor
     and used.cap == (if applies { link.cap } else { Money(0) })
+    and used.is_circular == link.is_circular
+    and left.is_circular == link.is_circular
     and used.retention == link.retention
     and left.cap == link.cap - used.paid
     and left.retention == max(link.retention - outlay, 0)
@@ -127,14 +129,20 @@ pub proof fn division_is_within_limits(
   require funds.are_unused() and division.draws_on(funds, applies)
   require ledger.is_sound() and total <= money.max_amount
   require circles.has_no_circle(links, funds.purses.size) and links.size == applies.size
+  require circles.only_returns_along_circles(links, applies, funds.purses.size)
   require every i, link in funds.standing {
     link.covered == links[i].covered
       and link.indemnitor == links[i].indemnitor
+      and link.is_circular == links[i].is_circular
+      and link.covered == funds.set_off[i].covered
+      and link.indemnitor == funds.set_off[i].indemnitor
       and links[i].cap >= if applies[i] { link.cap } else { Money(0) }
   }
 
-  claim circles.has_no_circle(ledger.links[..ledger.standing], ledger.purses.size)
+  claim ledger.can_be_ranked()
   claim ledger.is_within(money.max_amount) and ledger.keeps_to_retentions()
 
+  prove circles.has_no_circle(ledger.links[..ledger.standing], ledger.purses.size)
+  backers_can_be_ranked(ledger, links, applies)
   nothing_exceeds_the_total(ledger, total)
 }

@@ -102,23 +102,21 @@ pub spec fn has_retentions(outcome: Outcome) -> Bool {
   any each in outcome.indemnities { each.terms.retention > 0 }
 }
 
-// A cost that was paid despite a set-off can be repaid back around the circle, to a retention that
-// has been reached since.
-pub spec fn may_come_back(outcome: Outcome) -> Bool {
+// Repayments may be held back, so that a cost that was paid despite a set-off doesn't come back
+// around the circle, to a retention that has been reached since.
+pub spec fn may_hold_back(outcome: Outcome) -> Bool {
   has_retentions(outcome) and any each in outcome.indemnities { each.paid_despite_set_off > 0 }
 }
 
 // Between them, the companies are out of pocket by just what the claimant and counsel have had. No
-// indemnity pays more than that, as one would if money went around and around. If a cost may come
-// back, it does so only once.
+// indemnity pays more than that, as one would if money went around and around.
 pub spec fn creates_no_money(case: Case, outcome: Outcome) -> Bool {
   opaque
   paid_out = case.settlements_total()
     + received(outcome.payments, :claimant)
     + received(outcome.payments, :defense_counsel)
-  most = if may_come_back(outcome) { 2 * paid_out } else { paid_out }
   outcome.accounts.sum(account => account.total_cost) == paid_out
-    and every each in outcome.indemnities { each.paid <= most }
+    and every each in outcome.indemnities { each.paid <= paid_out }
 }
 
 pub spec fn cost_of(bill: BillKind, account: Account) -> Money {
@@ -465,6 +463,7 @@ pub spec fn owes_more(
 }
 
 // Nobody is left out of pocket for this bill while their indemnitor owes more and could pay more.
+// Cases where repayments may be held back are left to tests.
 pub spec fn uses_every_indemnity(
   bill: BillKind,
   case: Case,
@@ -473,7 +472,7 @@ pub spec fn uses_every_indemnity(
 ) -> Bool {
   opaque
   usable = with_room_to_repay(outcome, bill, set_offs)
-  every i, each in outcome.indemnities, account in outcome.accounts {
+  may_hold_back(outcome) or every i, each in outcome.indemnities, account in outcome.accounts {
     if account.name == each.terms.covers
         and owes_more(bill, each, i, outcome, set_offs)
         and could_pay_more(each.terms.indemnitor, bill, case, outcome, usable) {

@@ -1,6 +1,6 @@
 // Tracks what each company and each indemnity has paid. Companies are known by their position in
 // the case.
-part proofs/bounds, proofs/exhaustion, proofs/soundness
+part proofs/backing, proofs/bounds, proofs/exhaustion, proofs/soundness
 
 import ./chains { Chain, Link, Route }
 import ./circles { Ranking }
@@ -29,7 +29,10 @@ pub type Ledger {
 }
   claim @standing <= @links.size
   claim every purse in @purses { 0 <= purse.cost <= purse.limit }
-  claim every link in @links { 0 <= link.paid <= link.cap }
+  claim every link in @links { 0 <= link.set_off_money <= link.paid <= link.cap }
+  claim if any link in @links { link.set_off_money > 0 } {
+    any i, link in @links { i >= @standing and link.paid > 0 }
+  }
   claim chains.are_among(@links, @purses.size)
 
 // The cents that a company has paid under indemnities, less those that it has received.
@@ -60,6 +63,10 @@ pub spec fn received_by(links: [Link], company: Int) -> Money {
   links.sum(link => if link.covered == company { link.paid } else { Money(0) })
 }
 
+spec fn set_off_money_of(links: [Link], company: Int) -> Money {
+  links.sum(link => if link.covered == company { link.set_off_money } else { Money(0) })
+}
+
 // All that a company has paid is either still a cost to it, or came from an indemnitor.
 pub spec fn Ledger.outlay(self, company: Int) -> Money {
   purse = @purses.get(company) else return 0
@@ -82,16 +89,15 @@ pub spec fn Ledger.keeps_to_retentions(self) -> Bool {
   }
 }
 
-// A cost that was paid despite a set-off can be repaid back around the circle, to a retention that
-// has been reached since.
-pub spec fn Ledger.may_come_back(self) -> Bool {
-  @has_retentions() and any i, link in @links { i >= @standing and link.paid > 0 }
+// Without floors, a cost that was paid despite a set-off could be repaid back around the circle, to
+// a retention that has been reached since.
+pub spec fn Ledger.needs_floors(self) -> Bool {
+  @has_retentions() and any link in @links { link.set_off_money > 0 }
 }
 
 pub spec fn Ledger.is_within(self, total: Money) -> Bool {
-  most = if @may_come_back() { 2 * total } else { total }
-  total >= 0 and (every link in @links { link.paid <= most }) and every i, purse in @purses {
-    purse.cost <= total and received_by(@links, i) <= most and paid_by(@links, i) <= 3 * total
+  total >= 0 and (every link in @links { link.paid <= total }) and every i, purse in @purses {
+    purse.cost <= total and received_by(@links, i) <= total and paid_by(@links, i) <= total
   }
 }
 
@@ -108,6 +114,7 @@ spec fn have_same_terms(links: [Link], others: [Link]) -> Bool {
       and link.indemnitor == others[i].indemnitor
       and link.cap == others[i].cap
       and link.retention == others[i].retention
+      and link.is_circular == others[i].is_circular
   }
 }
 
@@ -169,14 +176,16 @@ pub spec fn Ledger.has_no_more_for(self, wanted: [Money], purpose: Purpose) -> B
 
 pub spec fn Ledger.has_repaid_all_it_can(self) -> Bool {
   opaque
-  @has_no_more_for(@purses.map(purse => purse.cost), :to_be_repaid)
+  @needs_floors() or @has_no_more_for(@purses.map(purse => purse.cost), :to_be_repaid)
 }
 
 // What was set off has only been paid to companies that had no other way to pay.
 pub spec fn Ledger.keeps_set_offs_for_last(self) -> Bool {
   opaque
   every i, link in @links {
-    if i >= @standing and link.paid > 0 { @is_exhausted(link.covered, :to_be_repaid) }
+    if (i >= @standing and link.paid > 0) or link.set_off_money > 0 {
+      @is_exhausted(link.covered, :to_be_repaid)
+    }
   }
 }
 
@@ -184,9 +193,7 @@ pub spec fn Ledger.keeps_set_offs_for_last(self) -> Bool {
 pub spec fn Ledger.is_sound(self) -> Bool {
   opaque
   (@has_retentions() or @keeps_set_offs_for_last()) and every ranking: Ranking {
-    if @is_ranked_by(ranking) {
-      @backs_every_receipt(ranking.ranks) and @keeps_to_retentions()
-    }
+    if @is_ranked_by(ranking) { @backs_every_outlay() and @keeps_to_retentions() }
   }
 }
 
@@ -197,7 +204,7 @@ pub fn Ledger.new(take purses: List<Purse>, standing: [Link], set_off: [Link] = 
   spec links = standing + set_off
 
   proved require every purse in purses { 0 <= purse.cost <= purse.limit }
-  proved require every link in links { 0 == link.paid <= link.cap }
+  proved require every link in links { link.is_unused() }
   proved require chains.are_among(links, purses.size)
   claim result.purses == old purses and result.links == links and result.standing == standing.size
   claim every i, purse in result.purses { result.paid_out(i) == purse.cost.units }
@@ -207,14 +214,14 @@ pub fn Ledger.new(take purses: List<Purse>, standing: [Link], set_off: [Link] = 
 }
 
 pub fn Ledger.indemnity_paid_by(self, company: Int) -> Money {
-  proved require paid_by(@links, company) <= 3 * money.max_amount
+  proved require paid_by(@links, company) <= money.max_amount
   claim never panics
 
   @links.sum(link => if link.indemnitor == company { link.paid } else { Money(0) })
 }
 
 pub fn Ledger.indemnity_received_by(self, company: Int) -> Money {
-  proved require received_by(@links, company) <= 2 * money.max_amount
+  proved require received_by(@links, company) <= money.max_amount
   claim never panics
 
   @links.sum(link => if link.covered == company { link.paid } else { Money(0) })
@@ -266,6 +273,23 @@ spec fn Ledger.is_limited_by(self, limits: Limits?, purpose: Purpose) -> Bool {
   }
 }
 
+spec fn Ledger.has_floors(self, floors: Floors?, purpose: Purpose, wanted: [Money]) -> Bool {
+  opaque
+  it = floors
+    else return purpose == :to_pay_a_bill or every link in @links { link.set_off_money == 0 }
+  purpose == :to_be_repaid
+    and (any link in @links { link.set_off_money > 0 })
+    and it.wanted == wanted
+    and it.relays.size == @purses.size
+    and it.of_links.size == @links.size
+    and (every i, purse in @purses { it.relays[i] <= purse.cost + 0.01 })
+    and every i, link in @links {
+      0
+        <= it.of_links[i]
+        == if link.is_circular { set_off_money_of(@links, link.indemnitor).units } else { 0 }
+    }
+}
+
 // Nothing has been paid since the turn began.
 spec fn are_fresh(limits: Limits?) -> Bool {
   if limits is some(it) and it.repayable is some(repayable) { repayable == it.above }
@@ -276,6 +300,7 @@ spec fn are_fresh(limits: Limits?) -> Bool {
 // money.
 fn Ledger.limits_for(self, purpose: Purpose, wanted: [Money], may_relay: Bool) -> Limits? {
   claim @is_limited_by(result, purpose) and are_fresh(result)
+  claim if result is some(it) { @has_floors(it.floors, purpose, wanted) }
 
   if @links.all(link => link.retention == 0) { return none }
   above = @above_retentions()
@@ -288,9 +313,18 @@ fn Ledger.limits_for(self, purpose: Purpose, wanted: [Money], may_relay: Bool) -
 
 // A circular link's floor is all the money paid despite a set-off that has reached its indemnitor.
 fn Ledger.floors_for(self, purpose: Purpose, wanted: [Money], may_relay: Bool) -> Floors? {
-  if purpose == :to_pay_a_bill or @links[@standing..].all(link => link.paid == 0) { return none }
+  claim never panics
+  claim @has_floors(result, purpose, wanted)
+
+  if purpose == :to_pay_a_bill or @links.all(link => link.set_off_money == 0) { return none }
   var reached = List.filled(@purses.size, i128(0))
-  for link in @links { reached[link.covered] += link.set_off_money.units }
+  for at, link in @links {
+    invariant every i, cents in reached {
+      cents == set_off_money_of(@links[..at], i).units and 0 <= cents <= at * (1 << 63)
+    }
+
+    reached[link.covered] += link.set_off_money.units
+  }
 
   Floors {
     of_links: @links.map(link => if link.is_circular { reached[link.indemnitor] } else { 0 }),
@@ -415,7 +449,9 @@ fn Ledger.take_turn(
   }
 
   claim if result is none {
-    self == old self and wanted == old wanted and @has_no_more_for(wanted, purpose)
+    self == old self
+      and wanted == old wanted
+      and (@has_no_more_for(wanted, purpose) or (purpose == :to_be_repaid and @needs_floors()))
   }
 
   // Money that's repaid isn't spent again until the next turn. If it were, a company with one cent
@@ -435,6 +471,7 @@ fn Ledger.take_turn(
     }
 
     invariant open <= @open_for(purpose) and @is_limited_by(limits, purpose)
+    invariant if limits is some(it) { @has_floors(it.floors, purpose, wanted) }
     invariant cents_of_room(@links) <= cents_of_room(old @links) - if has_paid { 1 } else { 0 }
     invariant if not has_paid {
       self == old self
@@ -447,7 +484,7 @@ fn Ledger.take_turn(
     is_wanting = wanted.map(amount => amount > 0)
     can_pay = spare.map(amount => amount > 0)
     route = retentions.find_route(@links[..open], limits, is_wanting, can_pay) else {
-      proof if not has_paid {
+      proof if not has_paid and not retentions.has_floors(limits) {
         dead_end_is_drained(self, wanted, purpose, limits, is_wanting, can_pay)
       }
 
@@ -462,6 +499,7 @@ fn Ledger.take_turn(
 
     amount = min(min(wanted[chain.start], spare[chain.end]), route.room)
     proof first_link_may_pay(self, route, amount, purpose, open, limits)
+    proof route_keeps_to_the_floors(self, route, amount, purpose, open, limits, wanted)
     wanted[chain.start] -= amount
     spare[chain.end] -= amount
     @transfer(chain, amount, purpose)
@@ -500,7 +538,9 @@ spec fn Ledger.follows(
 // on to one that was set off if nobody on it so far has any other way to pay.
 spec fn Ledger.may_use(self, chain: Chain, purpose: Purpose) -> Bool {
   opaque
-  (purpose == :to_be_repaid or chain.covers_nobody_twice(@links))
+  (purpose == :to_be_repaid
+      or (chain.covers_nobody_twice(@links)
+        and not is_among_the_first(chain.end, @links, chain, chain.steps.size)))
     and @is_open(chain, purpose)
     and every j in 0..chain.steps.size, i in 0..j + 1 {
       if chain.steps[j] >= @standing and not @has_retentions() {
@@ -521,6 +561,24 @@ spec fn Ledger.may_repay(self, chain: Chain, amount: Money) -> Bool {
     and link.paid + amount + link.retention <= @outlay(link.covered)
 }
 
+// After the repayment, some company ahead of each circular link on the chain still bears as much as
+// has reached that link's indemnitor despite a set-off.
+spec fn Ledger.holds_enough_back(self, chain: Chain, amount: Money) -> Bool {
+  opaque
+  every at, step in chain.steps {
+    if @needs_floors() and @links.get(step) is some(link) and link.is_circular {
+      any i in 0..at + 1 {
+        set_off_money_of(@links, link.indemnitor) <= @cost_left(chain, amount, i)
+      }
+    }
+  }
+}
+
+spec fn Ledger.cost_left(self, chain: Chain, repaid: Money, steps_taken: Int) -> Money {
+  purse = @purses.get(chain.company_at(@links, steps_taken)) else return 0
+  if steps_taken == 0 { purse.cost - repaid } else { purse.cost }
+}
+
 // The companies in the middle of the chain pass on just what they receive.
 fn Ledger.transfer(edit self, chain: Chain, amount: Money, purpose: Purpose) {
   proved require chain.runs_along(@links) and chain.steps.size > 0 and amount > 0
@@ -529,7 +587,8 @@ fn Ledger.transfer(edit self, chain: Chain, amount: Money, purpose: Purpose) {
   proved require amount <= @purses[chain.end].limit - @purses[chain.end].cost
   proved require purpose == :to_pay_a_bill or amount <= @purses[chain.start].cost
   proved require @may_use(chain, purpose)
-    and (purpose == :to_pay_a_bill or @may_repay(chain, amount))
+    and (purpose == :to_pay_a_bill
+      or (@may_repay(chain, amount) and @holds_enough_back(chain, amount)))
   claim @has_terms_of(old self) and cents_of_room(@links) < cents_of_room(old @links)
   claim @stays_exhausted(old self, :to_pay_a_bill)
   claim if (old self).is_sound() { @is_sound() }
@@ -554,11 +613,13 @@ fn Ledger.transfer(edit self, chain: Chain, amount: Money, purpose: Purpose) {
 
     // Each company so far has received the amount, and only once if the chain covers nobody twice.
     invariant is_passed_along(old @links, @links, chain, at, amount)
+    invariant is_traced_along(old @links, @links, chain, at, amount, @standing)
 
     spec before = @links
     @links[step].paid += amount
     if last_set_off is some(last) and at <= last { @links[step].set_off_money += amount }
     proof one_more_link_pays(old @links, before, @links, chain, at, amount)
+    proof one_more_link_is_traced(old @links, before, @links, chain, at, amount, @standing)
   }
 
   @purses[chain.end].cost += amount

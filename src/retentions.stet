@@ -33,6 +33,24 @@ pub spec fn may_pay_first(limits: Limits?, link: Link, position: Int, amount: Mo
   }
 }
 
+pub spec fn has_floors(limits: Limits?) -> Bool { limits is some(it) and it.floors is not none }
+
+pub spec fn keeps_to_floors(route: Route, links: [Link], limits: Limits?) -> Bool {
+  opaque
+  if limits is some(it) and it.floors is some(floors) {
+    floors.allow(route.chain, route.room, links)
+  }
+}
+
+// The floors are for a turn to repay these starts.
+pub spec fn Limits.have_floors_for(self, links: [Link], is_start: [Bool]) -> Bool {
+  if @floors is some(floors) {
+    @repayable is not none
+      and floors.are_for(links, is_start.size)
+      and every i, starts in is_start { starts == (floors.wanted[i] > 0) }
+  }
+}
+
 // No link that may be used leads from a start or the group to anyone outside it, or to an end.
 pub spec fn is_closed(
   group: [Bool],
@@ -65,13 +83,14 @@ pub spec fn is_allowed(
     and is_end.get(chain.end) == true
     and (every step in chain.steps { is_reached(limits, step) })
     and may_pay_first(limits, links[chain.steps[0]], chain.steps[0], 0.01)
-    and (chain.covers_nobody_twice(links) or (limits is some(it) and it.repayable is not none))
+    and ((chain.covers_nobody_twice(links) and chain.passes_no_end(links, is_end))
+      or (limits is some(it) and it.repayable is not none))
 }
 
 // Finds a chain as `chains.find` does, among those that any limits allow.
 pub fn find_route(links: [Link], limits: Limits?, is_start: [Bool], is_end: [Bool]) -> Route? {
   proved require is_start.size == is_end.size and chains.are_among(links, is_start.size)
-  proved require if limits is some(it) { it.are_for(links) }
+  proved require if limits is some(it) { it.are_for(links) and it.have_floors_for(links, is_start) }
   proved require every link in links { 0 <= link.paid <= link.cap }
   claim terminates
   claim never panics
@@ -81,7 +100,8 @@ pub fn find_route(links: [Link], limits: Limits?, is_start: [Bool], is_end: [Boo
       and (limits is not none or chain.keeps_to_priority(links, is_start, is_end))
   }
 
-  claim if result is none {
+  claim if result is some(route) { keeps_to_floors(route, links, limits) }
+  claim if result is none and not has_floors(limits) {
     any group: List<Bool> { is_closed(group, links, limits, is_start, is_end) }
   }
 
@@ -137,6 +157,9 @@ fn Limits.may_come_first(self, link: Link, position: Size) -> Bool {
 }
 
 fn Limits.find_route_above(self, floors: Floors, links: [Link], is_end: [Bool]) -> Route? {
+  proved require @are_for(links) and floors.are_for(links, is_end.size)
+  proved require chains.are_among(links, is_end.size)
+
   is_usable = List.filled_by(links.size, i => @above[i] >= 0 and links[i].room() > 0)
   may_come_first = List.filled_by(links.size, i => @may_come_first(links[i], i))
   Route { chain, room } = try floors.find_route(links, is_usable, may_come_first, is_end)

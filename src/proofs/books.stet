@@ -23,7 +23,7 @@ proof fn both_bills_are_within_limits(
   require case.settlements_total() + damages.collection.paid.sum() <= money.max_amount
   require defense.collection.paid.sum() <= money.max_amount
 
-  claim has_no_standing_circle(damages.ledger) and has_no_standing_circle(defense.ledger)
+  claim damages.ledger.can_be_ranked() and defense.ledger.can_be_ranked()
   claim damages.ledger.is_within(money.max_amount) and damages.ledger.keeps_to_retentions()
   claim defense.ledger.is_within(money.max_amount) and defense.ledger.keeps_to_retentions()
 
@@ -41,10 +41,6 @@ proof fn both_bills_are_within_limits(
     for_defense,
     for_bill(:defense_costs, links, cover.indemnities),
   )
-}
-
-spec fn has_no_standing_circle(ledger: Ledger) -> Bool {
-  circles.has_no_circle(ledger.links[..ledger.standing], ledger.purses.size)
 }
 
 spec fn show_links(bill: BillKind, results: [IndemnityResult], case: Case, links: [Link]) -> Bool {
@@ -129,7 +125,7 @@ spec fn Outcome.paid_out(self, bill: BillKind) -> Money {
 
 proof fn ledger_is_within_the_bill(bill: BillKind, outcome: Outcome, case: Case, ledger: Ledger) {
   require outcome.shows_bill(bill, case, ledger) and ledger.is_sound()
-  require circles.has_no_circle(ledger.links[..ledger.standing], ledger.purses.size)
+  require ledger.can_be_ranked()
 
   spec total = outcome.paid_out(bill)
 
@@ -209,8 +205,8 @@ proof fn no_money_is_created(outcome: Outcome, case: Case, books: Books, set_off
 
   require outcome.shows(case, books) and outcome.shows_terms(books, set_offs)
   require lists(outcome.payments, outcome.accounts, outcome.indemnities)
-  require books.damages.is_sound() and has_no_standing_circle(books.damages)
-  require books.defense.is_sound() and has_no_standing_circle(books.defense)
+  require books.damages.is_sound() and books.damages.can_be_ranked()
+  require books.defense.is_sound() and books.defense.can_be_ranked()
 
   claim guarantees.creates_no_money(case, outcome)
 
@@ -221,17 +217,8 @@ proof fn no_money_is_created(outcome: Outcome, case: Case, books: Books, set_off
   prove for_damages == case.settlements_total() + received(outcome.payments, :claimant)
   prove for_defense == received(outcome.payments, :defense_counsel)
   prove outcome.accounts.sum(it => it.total_cost) == for_damages + for_defense
-  prove if books.damages.may_come_back() or books.defense.may_come_back() {
-    guarantees.may_come_back(outcome)
-  } by {
-    ledger_only_has_what_is_shown(:damages, outcome, case, books, set_offs)
-    ledger_only_has_what_is_shown(:defense_costs, outcome, case, books, set_offs)
-  }
-
   total = for_damages + for_defense
-  prove every i, each in outcome.indemnities {
-    each.paid <= if guarantees.may_come_back(outcome) { 2 * total } else { total }
-  } by {
+  prove every i, each in outcome.indemnities { each.paid <= total } by {
     outlay_under_indemnity(:damages, outcome, case, books.damages, i)
     outlay_under_indemnity(:defense_costs, outcome, case, books.defense, i)
   }
@@ -249,5 +236,5 @@ proof fn ledger_only_has_what_is_shown(
   require outcome.shows(case, books) and outcome.shows_terms(books, set_offs)
 
   claim if ledger.has_retentions() { guarantees.has_retentions(outcome) }
-  claim if ledger.may_come_back() { guarantees.may_come_back(outcome) }
+  claim if ledger.needs_floors() { guarantees.may_hold_back(outcome) }
 }

@@ -1,36 +1,64 @@
-// Why no indemnity pays more than the companies have paid out between them, or twice that if costs
-// may come back. So money.unlimited, which is above that, is never reached.
+// Why no indemnity pays more than the companies have paid out between them. So money.unlimited,
+// which is above that, is never reached.
 part of ledger
 
+// The set-offs left no circle, and every link that could bring a cost back is marked as circular.
+pub spec fn Ledger.can_be_ranked(self) -> Bool {
+  opaque
+  circles.has_no_circle(@links[..@standing], @purses.size) and every i in 0..@purses.size {
+    any backers: Ranking { @ranks_backers_of(i, backers.ranks) }
+  }
+}
+
+// Each of the links is in the ledger as two parts, which have no caps unless it applies.
+pub spec fn Ledger.has_parts_of(self, links: [Link], applies: [Bool]) -> Bool {
+  @standing == links.size == applies.size
+    and @links.size == 2 * links.size
+    and every i, part in @links {
+      at = if i < @standing { i } else { i - @standing }
+      part.covered == links[at].covered
+        and part.indemnitor == links[at].indemnitor
+        and (part.is_circular == links[at].is_circular or i >= @standing)
+        and (applies[at] or part.cap == 0)
+    }
+}
+
+pub proof fn backers_can_be_ranked(ledger: Ledger, links: [Link], applies: [Bool]) {
+  spec count = ledger.purses.size
+
+  require circles.has_no_circle(ledger.links[..ledger.standing], count)
+  require ledger.has_parts_of(links, applies)
+    and circles.only_returns_along_circles(links, applies, count)
+
+  claim ledger.can_be_ranked()
+
+  prove every company in 0..count, ranking: Ranking, group: List<Bool> {
+    if ledger.is_ranked_by(ranking)
+        and circles.has_backers_of(company, group, links, applies, links.size) {
+      any backers: Ranking { ledger.ranks_backers_of(company, backers.ranks) }
+    }
+  } by {
+    ranks = range_list(0, count).map(i => if group.get(i) == true { ranking.ranks[i] } else { -1 })
+    prove ledger.ranks_backers_of(company, Ranking { ranks }.ranks)
+  }
+}
+
 pub proof fn nothing_exceeds_the_total(ledger: Ledger, total: Money) {
-  require circles.has_no_circle(ledger.links[..ledger.standing], ledger.purses.size)
-  require ledger.is_sound() and ledger.has_paid_out(total)
+  require ledger.can_be_ranked() and ledger.is_sound() and ledger.has_paid_out(total)
   claim ledger.is_within(total) and ledger.purses.sum(purse => purse.cost) == total
   claim ledger.keeps_to_retentions()
 
   costs_total_what_was_paid_out(ledger, total)
-  prove every ranking: Ranking {
-    if ledger.is_ranked_by(ranking) { ledger.is_within(total) }
+  prove ledger.backs_every_outlay()
+  prove every i in 0..ledger.purses.size, backers: Ranking {
+    if ledger.ranks_backers_of(i, backers.ranks) { ledger.outlay(i) <= total }
   } by {
-    ranked_ledger_is_within(ledger, ranking, total)
-  }
-}
-
-proof fn ranked_ledger_is_within(ledger: Ledger, ranking: Ranking, total: Money) {
-  require ledger.backs_every_receipt(ranking.ranks) and ledger.has_paid_out(total)
-  claim ledger.is_within(total)
-
-  ranks = ranking.ranks
-  costs_total_what_was_paid_out(ledger, total)
-  most = if ledger.may_come_back() { 2 * total } else { total }
-  prove every i in 0..ledger.purses.size { received_by(ledger.links, i) <= most } by {
-    prove ledger.backs_receipts_of(i, ranks)
-    unfold cents_above(ledger.purses, ranks, -1)
-    unfold cents_above(ledger.purses, ranks, ledger.backed_above(i, ranks))
+    prove ledger.backs_outlay_of(i, backers.ranks)
+    unfold cents_above(ledger.purses, backers.ranks, -1)
   }
 
-  prove every i in 0..ledger.purses.size { paid_by(ledger.links, i) <= 3 * total }
-
+  prove every i in 0..ledger.purses.size { ledger.outlay(i) <= total }
+  prove every i in 0..ledger.purses.size { paid_by(ledger.links, i) <= total }
   prove every link in ledger.links { link.paid <= received_by(ledger.links, link.covered) }
 }
 

@@ -96,12 +96,13 @@ proof fn bill_has_no_circle(
   require every i, link in standing {
     link.covered == entered[i].covered == left[i].covered
       and link.indemnitor == entered[i].indemnitor == left[i].indemnitor
-      and if is_marked[i] { link.cap == left[i].cap }
+      and if is_marked[i] { link.cap == left[i].cap and link.is_circular }
   }
 
-  claim circles.has_no_circle(for_bill(bill, standing, indemnities), count)
+  claim has_only_marked_circles(bill, standing, indemnities, count)
 
   applies = indemnities.map(terms => guarantees.applies(terms, bill))
   links = for_bill(bill, standing, indemnities)
   circles.other_links_make_no_circle(links, entered, left, is_marked, applies, count)
+  circles.unmarked_links_return_nothing(links, entered, is_marked, applies, count)
 }

@@ -139,3 +139,65 @@ proof fn rank_the_rest(
     rank_the_rest(links, entered, passable, ranking, done + 1)
   }
 }
+
+pub spec fn carry_marks(links: [Link], entered: [Link], is_marked: [Bool]) -> Bool {
+  links.size == entered.size == is_marked.size and every i, link in links {
+    link.covered == entered[i].covered
+      and link.indemnitor == entered[i].indemnitor
+      and (link.is_circular or not is_marked[i])
+  }
+}
+
+pub proof fn unmarked_links_return_nothing(
+  links: [Link],
+  entered: [Link],
+  is_marked: [Bool],
+  applies: [Bool],
+  company_count: Size,
+) {
+  require carry_marks(links, entered, is_marked) and chains.are_among(links, company_count)
+  require marks_every_circle(is_marked, entered, applies, company_count)
+  require company_count <= Size.max_items()
+  claim only_returns_along_circles(links, applies, company_count)
+
+  everyone = range_list(0, company_count).map(_ => true)
+  prove every company in 0..company_count, passable: List<Link> {
+    if marks_circles_of(passable, is_marked, entered, applies, company_count) {
+      any group: List<Bool> { has_backers_of(company, group, links, applies, links.size) }
+    }
+  } by {
+    narrow_the_backers(company, everyone, links, entered, passable, is_marked, applies, 0)
+  }
+}
+
+// Each unmarked link that the company gives keeps some companies away. Those leave the group.
+proof fn narrow_the_backers(
+  company: Int,
+  group: [Bool],
+  links: [Link],
+  entered: [Link],
+  passable: [Link],
+  is_marked: [Bool],
+  applies: [Bool],
+  done: Int,
+) {
+  require carry_marks(links, entered, is_marked) and 0 <= done <= links.size
+  require marks_circles_of(passable, is_marked, entered, applies, group.size)
+  require has_backers_of(company, group, links, applies, done) and group.size <= Size.max_items()
+  decreases links.size - done
+  claim any backers: List<Bool> { has_backers_of(company, backers, links, applies, links.size) }
+
+  if done == links.size { return }
+  if applies[done] and not is_marked[done] and links[done].indemnitor == company {
+    prove every kept: List<Bool> {
+      if keeps_away(kept, entered[done], passable, group.size) {
+        any backers: List<Bool> { has_backers_of(company, backers, links, applies, links.size) }
+      }
+    } by {
+      both = range_list(0, group.size).map(i => group[i] and kept[i])
+      narrow_the_backers(company, both, links, entered, passable, is_marked, applies, done + 1)
+    }
+  } else {
+    narrow_the_backers(company, group, links, entered, passable, is_marked, applies, done + 1)
+  }
+}

@@ -65,9 +65,11 @@ proof fn found_chain_is_allowed(
   found: Chain,
 ) {
   require limits.searches(links, is_start, searched, starts) and ends == is_end + [false]
+  require is_start.size == is_end.size
   require found.runs_along(searched)
     and found.steps.size > 0
     and found.covers_nobody_twice(searched)
+    and found.passes_no_end(searched, ends)
   require starts.get(found.start) == true and ends.get(found.end) == true
 
   spec chain = Chain { ..found, start: links[found.steps[0]].covered }
