@@ -83,10 +83,12 @@ that it covers, in the bills that the indemnity applies to. It counts whoever fu
 An indemnity has one retention and one cap for both bills, and the damages use them first. A cost
 stays damages or defense costs along a whole chain, and only passes through indemnities for it.
 
-There are three limits:
+There are four limits:
 - **A retention must really be paid,** by the company or by someone else who covers it. Until then
   the indemnity pays nothing, even for a company with no means, though some courts excuse an
   insolvent company.
+- **One policy's payments may meet another's retention.** Two insurers that each cover an outlay of
+  1,000 above 600 pay 400 each, and the company bears only 200.
 - **Repaying damages can leave counsel short.** An indemnitor may spend its last means or its cap on
   repaying a company's damages, and have nothing left for the defense costs, even its own share.
 - **An indemnity on a circle can't have a retention or apply to one bill only.** The case is
@@ -119,6 +121,16 @@ circle.** Say B covers A, C covers B and A covers C, with no caps. A owes 1,000 
 B has 300. B pays its 300 and C the other 700, and C doesn't repay B, however rich it is. Cover that
 the set-offs leave, such as an insurer's, would repay B as it does any other cost.
 
+**A cost doesn't come back around a circle.** Within each bill, the money paid despite a set-off
+that reached a company is totaled, whether it came directly or along a chain. Repayments that pass
+through a circular indemnity given by that company stop when the repaid company's cost for that bill
+falls to that total. Say Sub owes 1,000 and has nothing. Parent pays 100 despite a set-off, which
+meets the retention of Sub's insurer, and the insurer pays the other 900. Sub's promise in return
+doesn't pass Parent's 100 to the insurer too.
+
+**This may hold back some of the repaid company's own costs too,** since the rule doesn't ask whose
+money it was. It only ever changes a case with a retention.
+
 An indemnity's two parts are shown as one payment. In the outcome and the JSON, each indemnity's
 `paid_despite_set_off` is how much of its `paid` came from the part that was set off, or 0. The text
 report ends "Circular indemnities" with a line for each where that's above 0, in priority order.
@@ -150,15 +162,15 @@ crashes or runs forever, whatever circles there are, though the proof doesn't li
 
 These are proved of every outcome. src/guarantees.stet has the exact statements.
 - **Totals.** Payments to the claimant, settlement credits and what the claimant can't recover equal
-  the damages, to the cent. Payments to counsel and what's left unpaid equal the defense costs.
+  the damages less the claimant's share, to the cent. Payments to counsel and what's left unpaid
+  equal the defense costs.
 - **Who pays whom.** Each company's account totals its lines in that list. One company pays another
   just what its indemnities to that company are shown as paying.
 - **Means and caps.** Going by that list, what a company pays less what it receives is within its
   means, and it never gets back more than it paid, counting its settlement. No indemnity's two parts
   together pay beyond its cap, and each part keeps to its own part of the cap. Between them, the
   companies are out of pocket by just what the claimant and counsel have had. No indemnity pays more
-  than that, or than twice that in a case with both a retention and a payment despite a set-off
-  (question 2 in NOTES.md).
+  than that.
 - **The two bills.** What each bill costs a company is its outlay for that bill, less what it
   received for that bill, and the two make up its total. Changing the amount of the defense costs
   changes nothing that any company or indemnity pays or bears of the damages.
@@ -166,8 +178,9 @@ These are proved of every outcome. src/guarantees.stet has the exact statements.
   bill's end than the outlay above its retention. `retention_unmet` is how far the final outlay
   falls short.
 - **Shares and credits.** A company's own share of the damages is its percentage of fault, and of
-  the defense costs its part of their split, each to within a cent. Only settlers are credited, by
-  the case's rule.
+  the defense costs its part of their split, each to within a cent. The claimant's share of the
+  damages is its own percentage, also to within a cent. Only settlers are credited, by the case's
+  rule.
 - **Liability.** A company that settled, or has no fault, pays the claimant nothing more, and one
   that doesn't share the defense costs pays counsel nothing. One that's only severally liable pays
   neither of them more than its own share. Any of these may still pay under an indemnity.
@@ -180,7 +193,8 @@ These are proved of every outcome. src/guarantees.stet has the exact statements.
   (NOTES.md).
 - **Repayments.** Going only by the room that's finally left of what the set-offs leave of the caps,
   nobody is left out of pocket for a bill while an indemnity that covers them for it has room, has
-  paid less than their outlay above its retention, and has an indemnitor that could pay more.
+  paid less than their outlay above its retention, and has an indemnitor that could pay more. This
+  leaves out cases with both a retention and a payment despite a set-off.
 - **What was set off.** All that's paid despite a set-off can be traced to the claimant or counsel.
   In a case with no retentions, it's only paid to a company that, at the end of one of the bills,
   had none of its means left and could get no more under what the set-offs leave.
@@ -196,12 +210,15 @@ other moves a cent at a time, so its amounts are small, and it has to match the 
 - who goes first within a bill when money is short: indemnities by priority, including the parts
   that were set off among themselves, and the cent at which one with a retention takes over
 - that what was set off is a last resort, in a case with retentions
-- which of two circles that share an indemnity is set off first
+- repayments in a case with both a retention and a payment despite a set-off: that they stop where
+  the rule for circles says, and no sooner
+ that share an indemnity is set off first
 - which reason a refusal gives, and which indemnity it names
 - reading a case, and writing the report or the JSON. The proofs stop at the library's `Outcome`
 - speed: 100 companies with 1,000 indemnities take about a tenth of a second. The slowest shape
   that's known is one long line of indemnities, set off or not, which takes up to a second for 400
-  companies and 6 seconds for 800. With a retention in the case, that's about 2 and 15 seconds
+  companies and 6 seconds for 800. With a retention in the case, that's about 2 and 15 seconds.
+  If something is also paid despite a set-off, it can take three times that
 
 Checked at run time, as a case is read or built: that each amount and percentage is in range, and
 that no name is blank or has control characters.
