@@ -103,10 +103,6 @@ pub fn Floors.find_route(
 
   var trails = Heap<Trail>()
   for company, room in @wanted {
-    invariant every it in trails.items() {
-      it.is_within(self, links) and only_takes(it.chain.steps, is_usable, may_come_first)
-    }
-
     if room <= 0 { continue }
     chain = Chain { start: company, end: company, steps: [] }
     trails.push(Trail { chain, room, lowest_first: [], relay: 0 }, is_better)

@@ -142,7 +142,6 @@ pub proof fn division_is_within_limits(
   claim ledger.can_be_ranked()
   claim ledger.is_within(money.max_amount) and ledger.keeps_to_retentions()
 
-  prove circles.has_no_circle(ledger.links[..ledger.standing], ledger.purses.size)
   backers_can_be_ranked(ledger, links, applies)
   nothing_exceeds_the_total(ledger, total)
 }

@@ -93,7 +93,6 @@ proof fn spending_is_backed(before: Ledger, after: Ledger) {
   prove every i in 0..after.purses.size, backers: Ranking {
     if after.ranks_backers_of(i, backers.ranks) { after.backs_outlay_of(i, backers.ranks) }
   } by {
-    prove before.backs_outlay_of(i, backers.ranks)
     more_is_above(before.purses, after.purses, backers.ranks, -1, i)
     more_is_above(before.purses, after.purses, backers.ranks, backers.ranks[i] - 1, i)
   }
@@ -115,7 +114,6 @@ proof fn transfer_is_backed(
   prove every i in 0..after.purses.size, backers: Ranking {
     if after.ranks_backers_of(i, backers.ranks) { after.backs_outlay_of(i, backers.ranks) }
   } by {
-    prove before.ranks_backers_of(i, backers.ranks)
     match purpose {
       :to_pay_a_bill => payment_is_backed(before, after, chain, amount, i, backers.ranks)
       :to_be_repaid => repayment_is_backed(before, after, chain, amount, i, backers.ranks)
@@ -173,8 +171,6 @@ proof fn payment_is_backed(
   claim after.backs_outlay_of(company, ranks)
 
   length = chain.steps.size
-  unfold is_passed_along(before.links, after.links, chain, length, amount)
-  unfold before.may_use(chain, :to_pay_a_bill)
   cost_moves_between_ranks(before.purses, after.purses, chain, amount, :to_pay_a_bill, ranks, -1)
   cost_moves_between_ranks(
     before.purses,
@@ -215,7 +211,6 @@ proof fn repayment_is_backed(
   length = chain.steps.size
   below = ranks[company] - 1
   reached = set_off_money_of(before.links, company)
-  unfold is_passed_along(before.links, after.links, chain, length, amount)
   prove before.is_open(chain, :to_be_repaid)
   cost_moves_between_ranks(before.purses, after.purses, chain, amount, :to_be_repaid, ranks, -1)
   cost_moves_between_ranks(before.purses, after.purses, chain, amount, :to_be_repaid, ranks, below)
@@ -275,12 +270,8 @@ proof fn enough_stays_below(
 
   if before.needs_floors() {
     chain_stays_among_backers(before, company, ranks, chain, 0, at - 1)
-    prove before.links[chain.steps[at - 1]].is_circular
-    unfold before.holds_enough_back(chain, amount)
   } else {
     exhausted_company_is_on_no_chain(before, :to_be_repaid, chain, at)
-    prove every link in before.links { link.covered != company or link.set_off_money == 0 }
-    prove before.cost_left(chain, amount, 0).units <= cents_below and 0 <= cents_below
   }
 }
 

@@ -216,7 +216,6 @@ proof fn no_money_is_created(outcome: Outcome, case: Case, books: Books, set_off
   prove outcome.accounts.sum(it => it.settlement else 0) == case.settlements_total()
   prove for_damages == case.settlements_total() + received(outcome.payments, :claimant)
   prove for_defense == received(outcome.payments, :defense_counsel)
-  prove outcome.accounts.sum(it => it.total_cost) == for_damages + for_defense
   total = for_damages + for_defense
   prove every i, each in outcome.indemnities { each.paid <= total } by {
     outlay_under_indemnity(:damages, outcome, case, books.damages, i)

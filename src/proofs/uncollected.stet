@@ -211,7 +211,6 @@ proof fn no_indemnity_is_left_unused(
   if guarantees.may_hold_back(outcome) { return }
   ledger_only_has_what_is_shown(bill, outcome, case, books, set_offs)
   standing_caps_are_no_more_use(bill, outcome, case, books, set_offs)
-  unfold ledger.has_repaid_all_it_can()
   usable = guarantees.with_room_to_repay(outcome, bill, set_offs)
   prove every i, each in outcome.indemnities, j, account in outcome.accounts {
     if account.name == each.terms.covers
