@@ -212,7 +212,7 @@ other moves a cent at a time, so its amounts are small, and it has to match the 
 - that what was set off is a last resort, in a case with retentions
 - repayments in a case with both a retention and a payment despite a set-off: that they stop where
   the rule for circles says, and no sooner
- that share an indemnity is set off first
+- which of two circles that share an indemnity is set off first
 - which reason a refusal gives, and which indemnity it names
 - reading a case, and writing the report or the JSON. The proofs stop at the library's `Outcome`
 - speed: 100 companies with 1,000 indemnities take about a tenth of a second. The slowest shape
