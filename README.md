@@ -164,19 +164,20 @@ These are proved of every outcome. src/guarantees.stet has the exact statements.
 - **Totals.** Payments to the claimant, settlement credits and what the claimant can't recover equal
   the damages less the claimant's share, to the cent. Payments to counsel and what's left unpaid
   equal the defense costs.
-- **Who pays whom.** Each company's account totals its lines in that list. One company pays another
-  just what its indemnities to that company are shown as paying.
-- **Means and caps.** Going by that list, what a company pays less what it receives is within its
-  means, and it never gets back more than it paid, counting its settlement. No indemnity's two parts
-  together pay beyond its cap, and each part keeps to its own part of the cap. Between them, the
-  companies are out of pocket by just what the claimant and counsel have had. No indemnity pays more
-  than that.
+- **Who pays whom.** Each company's account agrees with the list of payments. One company pays
+  another just what its indemnities to that company are shown as paying.
+- **Means and caps.** What a company pays less what it receives is within its means. No indemnity
+  pays beyond its cap. If a set-off splits the cap in two, neither part is exceeded.
+- **No money is created.** No company gets back more than it paid, counting its settlement. Between
+  them, the companies are out of pocket by just what the claimant and counsel have had, and no
+  indemnity pays more than that.
 - **The two bills.** What each bill costs a company is its outlay for that bill, less what it
   received for that bill, and the two make up its total. Changing the amount of the defense costs
   changes nothing that any company or indemnity pays or bears of the damages.
-- **Retentions.** No indemnity pays for a bill that it doesn't apply to, or has paid more by either
-  bill's end than the outlay above its retention. `retention_unmet` is how far the final outlay
-  falls short.
+- **Retentions.** No indemnity pays for a bill that it doesn't apply to. At each bill's end, it has
+  paid no more than the covered company's outlay above its retention. `retention_unmet` is how far
+  the final outlay falls short. A cost that came back around a circle would count as outlay too, so
+  this doesn't prove that none comes back.
 - **Shares and credits.** A company's own share of the damages is its percentage of fault, and of
   the defense costs its part of their split, each to within a cent. The claimant's share of the
   damages is its own percentage, also to within a cent. Only settlers are credited, by the case's
@@ -184,41 +185,45 @@ These are proved of every outcome. src/guarantees.stet has the exact statements.
 - **Liability.** A company that settled, or has no fault, pays the claimant nothing more, and one
   that doesn't share the defense costs pays counsel nothing. One that's only severally liable pays
   neither of them more than its own share. Any of these may still pay under an indemnity.
-- **What's uncollected.** A company *could pay more* of a bill if it had money left at that bill's
-  end, or a chain of indemnities led to a company that had. Each has to apply to the bill, and by
-  then have had its retention reached and still have room under its cap as it was entered. Such a
-  company has paid its own share of the bill if it's liable for it, after any gain from high
-  settlements and rounded down. If it's jointly liable, none of that bill is uncollected. This goes
-  by the payments as they stand: using the indemnities in another order can sometimes collect more
-  (NOTES.md).
-- **Repayments.** Going only by the room that's finally left of what the set-offs leave of the caps,
-  nobody is left out of pocket for a bill while an indemnity that covers them for it has room, has
-  paid less than their outlay above its retention, and has an indemnitor that could pay more. This
-  leaves out cases with both a retention and a payment despite a set-off.
+- **What's uncollected.** A liable company that could pay more of a bill has paid its own share,
+  less any gain from others' high settlements. If it's jointly liable, none of that bill is
+  uncollected. This goes by the payments as they stand: using the indemnities in another order can
+  sometimes collect more (NOTES.md).
+- **Repayments.** Nobody is left out of pocket for a bill while their indemnitor owes them more for
+  it and could pay more. Here, an indemnity's room is what's left of its cap after the set-offs and
+  both bills. This isn't proved of a case with both a retention and a payment despite a set-off.
 - **What was set off.** All that's paid despite a set-off can be traced to the claimant or counsel.
-  In a case with no retentions, it's only paid to a company that, at the end of one of the bills,
-  had none of its means left and could get no more under what the set-offs leave.
+  In a case with no retentions, it's a last resort: by the end of one of the bills, the company that
+  gets it has no means left, and can get no more from promises that weren't set off.
 - **Circles.** An indemnity is marked as circular exactly when one bill could pass all the way
   around through it. Each listed circle is made of the case's circular indemnities, the set-offs
   stay within their caps, and they leave no circle for either bill.
 
-Only tested, by examples, random cases and two slow models. One model has unrounded shares. The
-other moves a cent at a time, so its amounts are small, and it has to match the whole outcome.
+A company *could pay more* of a bill if it had money left at that bill's end, or a chain of
+indemnities led to a company that had. Each indemnity on the chain has to apply to the bill, have
+had its retention reached by then, and still have room under its cap as it was entered.
+
+The rest is only tested, by examples, random cases and two slow models. One model has unrounded
+shares. The other has to match the whole outcome, but it moves a cent at a time, so it only tries
+small amounts.
 - how much more than its own share each jointly liable company pays, and who gets an odd cent
 - that nobody is asked for more than their lowered share after high settlements, if all can pay or
   if they're only severally liable
 - who goes first within a bill when money is short: indemnities by priority, including the parts
   that were set off among themselves, and the cent at which one with a retention takes over
 - that what was set off is a last resort, in a case with retentions
-- repayments in a case with both a retention and a payment despite a set-off: that they stop where
-  the rule for circles says, and no sooner
+- repayments in a case with both a retention and a payment despite a set-off: that they stop just
+  where the rule for circles says, so that no cost comes back. **This has a known bug:** if one
+  company passes a large cost on with little to spare, another may be repaid what should be held
+  back (REVIEWS.md, bug 1)
 - which of two circles that share an indemnity is set off first
 - which reason a refusal gives, and which indemnity it names
 - reading a case, and writing the report or the JSON. The proofs stop at the library's `Outcome`
-- speed: 100 companies with 1,000 indemnities take about a tenth of a second. The slowest shape
-  that's known is one long line of indemnities, set off or not, which takes up to a second for 400
-  companies and 6 seconds for 800. With a retention in the case, that's about 2 and 15 seconds.
-  If something is also paid despite a set-off, it can take three times that
+- speed: 100 companies with 1,000 indemnities usually take about a tenth of a second, but can take
+  about 40 seconds if a company with little to spare passes on held-back costs (REVIEWS.md, bug 2).
+  One long line of indemnities takes a few seconds for 400 companies, and 6 seconds or more for 800.
+  A retention can make that two or three times as long. If something is also paid despite a
+  set-off, it can take three times as long again
 
 Checked at run time, as a case is read or built: that each amount and percentage is in range, and
 that no name is blank or has control characters.
