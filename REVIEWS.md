@@ -61,19 +61,21 @@ they're given.
    and it covers Parent. Parent pays 500 despite the set-offs, and gets 400 back through the first
    subsidiary. So Parent bears 100, and Insurer 4,900 and not 4,500. The rule totals that money for
    each subsidiary alone. Should it total all that the repaid company paid despite set-offs?
-2. **A promise with a cap of 0 can move a cost.** Take the ticket's case 7, with Sub and Shop at 50%
-   each, and have Sub cover Shop. Shop bears nothing. Add that Shop covers Sub with a cap of 0: Sub's
-   promise is now circular, and Shop bears 100. "Circular indemnities" doesn't list that circle.
+2. **A promise with a cap of 0 can move a cost.** Take the ticket's case 7, give half of Sub's fault
+   to a Shop, and have Sub cover Shop. Shop bears nothing. Add that Shop covers Sub with a cap of 0:
+   Sub's promise is now circular, and Shop bears 100. "Circular indemnities" doesn't list that
+   circle.
 3. **The report never says that a repayment was held back,** so a lawyer sees an uncapped indemnity
    stop for no visible reason. One cent can decide it (NOTES.md, question 2). In bug 1's case,
    Carrier bears 100,000 if Agent's means are 100,000, and nothing if they're 100,000.01.
 4. **A claimant with all the fault** (NOTES.md, question 1). With defense costs, the refusal says to
    "set shares_defense_costs on a company that's at fault". There's no such company, and the message
    doesn't mention `"equally"`, which is the way out.
-5. **The limits that were already settled still apply.** A company that's a cent short of a retention
-   of 100 leaves 900.01 uncollected. Two policies above 500 leave the company bearing nothing. The
-   order of priorities, or a promise in return, can leave 500 uncollected that another order would
-   collect. Repaying damages can leave counsel short, and a settlement of 0 is a release.
+5. **The limits that were already settled still apply.** A company that's a cent short of a
+   retention of 100 leaves 900.01 uncollected. Two policies above 500 leave the company bearing
+   nothing. The order of priorities, or a promise in return, can leave 500 uncollected that another
+   order would collect. Repaying damages can leave counsel short, and a settlement of 0 is a
+   release.
 
 ### What else was tried, with no bug found
 - 200,000 random cases with circles and retentions, and billions mixed with single cents: none
@@ -82,7 +84,8 @@ they're given.
 - 100,000 more, compared with variants. Indemnities never lowered the claimant's recovery, and none
   paid more than the bills that could reach it, less its retention. With the retentions taken out,
   an unrelated retention changed nothing, and reversing the companies moved no cost by over 1.00.
-- About 60 odd inputs: exponents, nulls, repeated and misspelled fields, huge numbers, odd names, and
-  a case cut short or given twice. Also a folder, empty input, a full disk, and its own JSON as input.
+- About 60 odd inputs: exponents, nulls, repeated and misspelled fields, huge numbers, odd names,
+  and a case cut short or given twice. Also a folder, empty input, a full disk, and its own JSON as
+  input.
 - The claimant's fault at 0.0001%, 99.9999% and 100%, with odd cents, no damages, the largest
   damages and a settlement above what's owed. Lines of up to 400 ever richer indemnitors.
