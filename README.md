@@ -185,16 +185,16 @@ These are proved of every outcome. src/guarantees.stet has the exact statements.
 - **Liability.** A company that settled, or has no fault, pays the claimant nothing more, and one
   that doesn't share the defense costs pays counsel nothing. One that's only severally liable pays
   neither of them more than its own share. Any of these may still pay under an indemnity.
-- **What's uncollected.** A liable company that could pay more of a bill has paid its own share,
-  less any gain from others' high settlements. If it's jointly liable, none of that bill is
-  uncollected. This goes by the payments as they stand: using the indemnities in another order can
-  sometimes collect more (NOTES.md).
+- **What's uncollected.** A liable company that could pay more of a bill (see below) has paid its
+  own share, less any gain from others' high settlements, rounded down. If it's jointly liable, none
+  of that bill is uncollected. This goes by the payments as they stand: using the indemnities in
+  another order can sometimes collect more (NOTES.md).
 - **Repayments.** Nobody is left out of pocket for a bill while their indemnitor owes them more for
-  it and could pay more. Here, an indemnity's room is what's left of its cap after the set-offs and
+  it and could pay more. Here, each cap only counts for what's left of it after the set-offs and
   both bills. This isn't proved of a case with both a retention and a payment despite a set-off.
 - **What was set off.** All that's paid despite a set-off can be traced to the claimant or counsel.
   In a case with no retentions, it's a last resort: by the end of one of the bills, the company that
-  gets it has no means left, and can get no more from promises that weren't set off.
+  gets it has no means left, and can get no more from the cover that wasn't set off.
 - **Circles.** An indemnity is marked as circular exactly when one bill could pass all the way
   around through it. Each listed circle is made of the case's circular indemnities, the set-offs
   stay within their caps, and they leave no circle for either bill.
