@@ -659,6 +659,81 @@ test "a company with a cent above what's held back passes a large cost on, in go
   expect divide(case).costs() == [0, held, 0, held]
 }
 
+// Parent pays 100,000 despite a set-off, which meets the retention of Sub's insurer.
+fn with_three_promises(damages: Amount, companies: List<Company>) -> Case {
+  var case = Case { ..case_of(companies + [company("Insurer", 0)]), damages }
+  case.promise("Insurer", covers: "Sub", retention: 100_000)
+  case.promise("Parent", covers: "Sub", cap: 100_000)
+  case.promise("Sub", covers: "Parent")
+  case
+}
+
+test "a repayment is held back, however little a company on another chain has to spare" {
+  (means, carrier_bears): (Amount, Money) =
+    each((100_100, 0), (100_000.01, 0), (100_300, 0), (100_000, 100_000))
+  var case = with_three_promises(2_500_000, [
+    company("Sub", 78, means: 0),
+    company("Parent", 0, means: 100_000),
+    company("Maker", 8, means: 200_000),
+    company("Shop", 4),
+    company("Agent", 4, means: means),
+    company("Carrier", 6),
+  ])
+
+  case.promise("Parent", covers: "Maker", retention: 200_000)
+  case.promise("Maker", covers: "Shop")
+  case.promise("Parent", covers: "Agent")
+  case.promise("Agent", covers: "Carrier")
+  outcome = divide(case)
+  expect outcome.costs()
+    == [0, 100_000, 200_000, 100_000, 100_000, carrier_bears, 2_000_000 - carrier_bears]
+  expect outcome.indemnities_paid()[3..5] == [0, 0]
+}
+
+test "a guarantor pays all that a company with little to spare can't pass on in that turn" {
+  spare: Amount = each(100, 0.01, 201)
+  var case = case_of([
+    company("Sub", 60, means: 0),
+    company("Parent", 0, means: 100_000),
+    company("Holding", 20, means: 100_000 + spare),
+    company("Insurer", 0),
+    company("Guarantor", 0),
+    company("Shop", 20),
+  ])
+
+  case.damages = 1_000_000
+  case.promise("Insurer", covers: "Sub", retention: 100_000)
+  case.promise("Parent", covers: "Sub", cap: 100_000)
+  case.promise("Holding", covers: "Parent")
+  case.promise("Sub", covers: "Holding")
+  case.promise("Guarantor", covers: "Parent")
+  case.promise("Parent", covers: "Shop")
+  outcome = divide(case)
+  expect outcome.costs() == [0, 0, 100_000, 800_000 + spare, 100_000 - spare, 0]
+}
+
+test "a cost that's passed on little by little keeps to priority order" {
+  (means, parent_bears): (Amount, Money) = each(
+    (100_050, 100_000),
+    (100_000.01, 100_000),
+    (100_100, 100_000),
+    (100_030, 99_990),
+    (107_000, 94_000),
+  )
+
+  var case = with_three_promises(1_000_000, [
+    company("Sub", 90, means: 0),
+    company("Shop", 10),
+    company("Parent", 0, means: means),
+    company("Excess", 0),
+  ])
+
+  case.promise("Excess", covers: "Parent", retention: 150_000)
+  case.promise("Parent", covers: "Shop")
+  outcome = divide(case)
+  expect outcome.costs() == [0, 0, parent_bears, 50_000, 950_000 - parent_bears]
+}
+
 test "no indemnity carries a cost twice" {
   var case = case_of([
     company("Shop", 100, means: 0),
