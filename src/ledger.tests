@@ -1,3 +1,9 @@
+import random
+import ../cases { Case }
+import ./cover { Cover }
+import ./samples
+import ./shares
+
 // Company 1 repays 100 to company 0, and passes that on. Company 3 has only 30, which should go
 // first through company 2, and only then straight to company 1.
 const fork: List<Link> = [
@@ -56,4 +62,31 @@ test "turns that are taken together never let a lower priority in early" (
   all.repay(single_turns: 0)
   first_half.repay(single_turns: 0)
   for i, link in first_half.links { expect all.links[i].paid >= link.paid }
+}
+
+// The ledger once the damages have been collected. The indemnities have to apply to them.
+fn before_repayments(case: Case) -> Ledger {
+  funds = Cover.of(case).funds
+  var ledger = Ledger(funds.purses, funds.standing, funds.set_off)
+  _ = shares.judgment(case).bill.collect(edit ledger)
+  ledger
+}
+
+// This is priority order itself, however long it takes. model.tests checks the turns.
+fn repaid_turn_by_turn(take ledger: Ledger) -> Ledger {
+  loop {
+    var costs = ledger.purses.map(purse => purse.cost)
+    if ledger.take_turn(edit costs, :to_be_repaid) is none { return ledger }
+  }
+}
+
+// The amounts are large enough that a cost often takes thousands of turns to pass on.
+test "however little a company has to spare, repayments keep to priority order" (seed: u64) {
+  var rng = random.new(seed)
+  for _ in 0..10 {
+    var ledger = before_repayments(samples.case_with_little_to_spare(edit rng, 6))
+    expected = repaid_turn_by_turn(ledger)
+    ledger.repay()
+    expect ledger == expected
+  }
 }

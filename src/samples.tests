@@ -214,6 +214,63 @@ pub fn insured_ring(edit rng: Rng, scale: Int) -> Case {
   sample
 }
 
+// A multiple of the unit, or a cent or two more.
+fn near_multiple(edit rng: Rng, unit: Amount, least: Int, most: Int) -> Amount {
+  unit * (least + rng.below(most - least + 1)) + Money.units(rng.below(3))
+}
+
+fn promise(edit rng: Rng, indemnitor: Int, covered: Int) -> Indemnity {
+  Indemnity { indemnitor: name_of(indemnitor), covers: name_of(covered), priority: rng.below(10) }
+}
+
+// One or two subsidiaries have no money. A parent pays each a few units despite a set-off, which
+// meets an insurer's retention. The other companies want settlements of a few units repaid, and
+// most can spend just a few cents above what's held back. So costs pass through them in rounds.
+pub fn case_with_little_to_spare(edit rng: Rng, unit: Amount) -> Case {
+  others = 3 + rng.below(3)
+  subs = 1 + rng.below(2)
+  insurer = others + subs
+  var sample = Case {
+    damages: 4 * unit * subs,
+    rules: Rules { liability: :several, settlement_credit: :fault_share },
+    companies: List.filled_by(insurer + 2, i => Company { name: name_of(i), fault: 0 }),
+  }
+
+  for i in 0..others {
+    sample.companies[i].settlement = near_multiple(edit rng, unit, 2, 2 + rng.below(3))
+    sample.companies[i].means = Money.units(rng.below(3))
+  }
+
+  for sub in others..insurer {
+    parent = 1 + rng.below(others - 1)
+    held = near_multiple(edit rng, unit, 2, 2 + rng.below(2))
+    sample.companies[sub] = Company { name: name_of(sub), fault: Fault(100 / subs), means: 0 }
+    sample.companies[parent].settlement = none
+    sample.companies[parent].means = held + Money.units(rng.below(3))
+    sample.indemnities += [
+      Indemnity { ..promise(edit rng, insurer, sub), retention: held },
+      Indemnity { ..promise(edit rng, parent, sub), cap: held },
+      promise(edit rng, sub, parent),
+    ]
+  }
+
+  for _ in 0..others + rng.below(others) {
+    covered = rng.below(others)
+    last = if covered + 1 < others and rng.below(4) > 0 { others - 1 } else { insurer + 1 }
+    var terms = promise(edit rng, covered + 1 + rng.below(last - covered), covered)
+    if rng.below(5) == 0 { terms.cap = near_multiple(edit rng, unit, 0, 2) }
+    if last > insurer or rng.below(4) == 0 { terms.retention = near_multiple(edit rng, unit, 2, 4) }
+
+    sample.indemnities.push(terms)
+  }
+
+  for i in 0..sample.indemnities.size {
+    if is_refused(sample.indemnities[i], sample.indemnities) { sample.indemnities[i].retention = 0 }
+  }
+
+  sample
+}
+
 // Long chains with no circles, through companies with a few cents each. So retentions are often
 // reached by money that's passing through.
 pub fn layered_case(edit rng: Rng) -> Case {
