@@ -298,7 +298,7 @@ spec fn are_fresh(limits: Limits?) -> Bool {
 // This is none if there are no retentions, which saves each turn several passes over the links. No
 // floors are needed then, since a company that was paid despite a set-off never comes by more
 // money.
-fn Ledger.limits_for(self, purpose: Purpose, wanted: [Money], may_relay: Bool) -> Limits? {
+fn Ledger.limits_for(self, purpose: Purpose, wanted: [Money]) -> Limits? {
   claim @is_limited_by(result, purpose) and are_fresh(result)
   claim if result is some(it) { @has_floors(it.floors, purpose, wanted) }
 
@@ -307,7 +307,7 @@ fn Ledger.limits_for(self, purpose: Purpose, wanted: [Money], may_relay: Bool) -
   Limits {
     above,
     repayable: if purpose == :to_be_repaid { above } else { none },
-    floors: @floors_for(purpose, wanted, may_relay),
+    floors: @floors_for(purpose, wanted, may_relay: false),
   }
 }
 
@@ -422,8 +422,8 @@ pub fn Ledger.open_for(self, purpose: Purpose) -> Size {
 
 // Has the highest-priority indemnity that can pay any of what's wanted pay all that it can, in
 // chains with those above it. If it's among the first `together`, the rest of those follow it, in
-// priority order. Takes what's paid off `wanted`. Returns how many indemnities from the top were
-// open to the turn, or none if nothing was paid.
+// priority order, and only then may companies relay. Takes what's paid off `wanted`. Returns how
+// many indemnities from the top were open to the turn, or none if nothing was paid.
 //
 // Once a payment reaches the retention of an indemnity above it, that one takes over, either within
 // the turn's chains or by ending the turn.
@@ -457,8 +457,7 @@ fn Ledger.take_turn(
   // Money that's repaid isn't spent again until the next turn. If it were, a company with one cent
   // to spare would pass a large bill along a cent at a time.
   var spare = @purses.map(purse => purse.spare())
-  may_relay = together > 0
-  var limits = @limits_for(purpose, wanted, may_relay)
+  var limits = @limits_for(purpose, wanted)
   var open = @open_for(purpose), has_paid = false
   loop {
     decreases cents_of_room(@links)
@@ -505,7 +504,7 @@ fn Ledger.take_turn(
     @transfer(chain, amount, purpose)
     if edit limits is some(it) {
       it.above = @above_retentions()
-      it.floors = @floors_for(purpose, wanted, may_relay)
+      it.floors = @floors_for(purpose, wanted, may_relay: open <= together)
     }
 
     has_paid = true
