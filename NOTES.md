@@ -52,9 +52,9 @@
 - A very long chain bends the order of repayments slightly. Once an indemnity has set off 1,000
   further turns, it and those above it are settled in whole passes, each in priority order. A cost
   that arises in one pass then waits for the next, and a lower priority may take an indemnitor's
-  last means first. It takes a chain of about a dozen companies, or a thousand indemnities. It also
-  happens if a company with little to spare passes on a held-back cost, by paying and being repaid
-  500 times. The rest of that cost then passes through it at once.
+  last means first. It takes a chain of about a dozen companies, or a thousand indemnities. It can
+  also happen if a company with little to spare passes on a held-back cost, by paying and being
+  repaid in rounds that don't just repeat. The rest of that cost then passes through it at once.
 - Money that's paid despite a set-off reaches each company that it then passes through on its way to
   the claimant or counsel. It counts once for each, however many set-offs it passed. A repayment
   that passes through several circular indemnities stops at the highest of their givers' totals.

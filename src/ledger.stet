@@ -1,6 +1,6 @@
 // Tracks what each company and each indemnity has paid. Companies are known by their position in
 // the case.
-part proofs/backing, proofs/bounds, proofs/exhaustion, proofs/soundness
+part rounds, proofs/backing, proofs/bounds, proofs/exhaustion, proofs/soundness
 
 import ./chains { Chain, Link, Route }
 import ./circles { Ranking }
@@ -381,8 +381,8 @@ pub fn Ledger.pay(edit self, due: [Money]) -> List<Money> {
 //
 // One turn can set off so many among the higher priorities that their number doubles with each
 // company in a line. So after `single_turns` of those, the indemnities that have been reached take
-// their turns together, which settles them in a number of turns that's at most quadratic. Only
-// then do companies relay costs past a floor, which would otherwise take two turns for each cent.
+// their turns together, which settles them in a number of turns that's at most quadratic. Companies
+// then relay costs past the floors too. Rounds that are skipped take no turns.
 pub fn Ledger.repay(edit self, single_turns: Size = 1_000) {
   claim terminates
   claim never panics
@@ -393,9 +393,12 @@ pub fn Ledger.repay(edit self, single_turns: Size = 1_000) {
   claim @only_uses_links_for(:to_be_repaid, old self)
   claim @has_repaid_all_it_can()
 
-  var reached: Size = 0, turns_left = single_turns
+  // Costs only pass on in rounds if there are floors.
+  has_rounds = @links.any(link => link.retention > 0) and @links.any(link => link.set_off_money > 0)
+  var reached: Size = 0, turns_left = single_turns, marks = List<Mark>()
   loop {
     decreases cents_of_room(@links)
+    invariant @only_repays_since(old self) and @has_passed(marks, reached)
 
     var costs = @purses.map(purse => purse.cost)
     together = if turns_left == 0 { reached } else { 0 }
@@ -403,10 +406,21 @@ pub fn Ledger.repay(edit self, single_turns: Size = 1_000) {
     if open > reached {
       reached = open
       turns_left = single_turns
+      marks.clear()
     } else if turns_left > 0 {
       turns_left -= 1
+      if has_rounds { @skip_rounds(edit marks, open, reached) }
     }
   }
+}
+
+spec fn Ledger.only_repays_since(self, before: Ledger) -> Bool {
+  @has_terms_of(before)
+    and (every i in 0..@purses.size { @paid_out(i) == before.paid_out(i) })
+    and @stays_exhausted(before, :to_pay_a_bill)
+    and (if before.is_sound() { @is_sound() })
+    and @only_uses_links_for(:to_be_repaid, before)
+    and cents_of_room(@links) <= cents_of_room(before.links)
 }
 
 // Money to pay a bill goes straight on to the creditor, so it leaves the company no better off.
@@ -578,16 +592,24 @@ spec fn Ledger.cost_left(self, chain: Chain, repaid: Money, steps_taken: Int) ->
   if steps_taken == 0 { purse.cost - repaid } else { purse.cost }
 }
 
+spec fn Ledger.may_transfer(self, chain: Chain, amount: Money, purpose: Purpose) -> Bool {
+  chain.runs_along(@links)
+    and chain.steps.size > 0
+    and chain.start < @purses.size
+    and chain.end < @purses.size
+    and 0 < amount <= @purses[chain.end].limit - @purses[chain.end].cost
+    and (every step in chain.steps { amount <= @links[step].cap - @links[step].paid })
+    and @may_use(chain, purpose)
+    and if purpose == :to_be_repaid {
+      amount <= @purses[chain.start].cost
+        and @may_repay(chain, amount)
+        and @holds_enough_back(chain, amount)
+    }
+}
+
 // The companies in the middle of the chain pass on just what they receive.
 fn Ledger.transfer(edit self, chain: Chain, amount: Money, purpose: Purpose) {
-  proved require chain.runs_along(@links) and chain.steps.size > 0 and amount > 0
-  proved require chain.start < @purses.size and chain.end < @purses.size
-  proved require every step in chain.steps { amount <= @links[step].cap - @links[step].paid }
-  proved require amount <= @purses[chain.end].limit - @purses[chain.end].cost
-  proved require purpose == :to_pay_a_bill or amount <= @purses[chain.start].cost
-  proved require @may_use(chain, purpose)
-    and (purpose == :to_pay_a_bill
-      or (@may_repay(chain, amount) and @holds_enough_back(chain, amount)))
+  proved require @may_transfer(chain, amount, purpose)
   claim @has_terms_of(old self) and cents_of_room(@links) < cents_of_room(old @links)
   claim @stays_exhausted(old self, :to_pay_a_bill)
   claim if (old self).is_sound() { @is_sound() }
