@@ -734,6 +734,23 @@ test "a cost that's passed on little by little keeps to priority order" {
   expect outcome.costs() == [0, 0, parent_bears, 50_000, 950_000 - parent_bears]
 }
 
+// Under priority 6, half of each of Holding's and Shop's costs goes ahead of the floor. That meets
+// Guarantor's retention, and the same turn sends it both of the other halves.
+test "a company's own cost doesn't wait because another's has passed through it" {
+  var case = with_three_promises(1_000_000, [
+    company("Sub", 60, means: 0),
+    company("Parent", 0, means: 150_000),
+    company("Holding", 20, means: 200_000),
+    company("Shop", 20),
+    company("Guarantor", 0),
+  ])
+
+  case.promise("Holding", covers: "Shop")
+  case.promise("Guarantor", covers: "Parent", retention: 300_000)
+  case.promise("Parent", covers: "Holding")
+  expect divide(case).costs() == [0, 100_000, 0, 0, 200_000, 700_000]
+}
+
 test "no indemnity carries a cost twice" {
   var case = case_of([
     company("Shop", 100, means: 0),
