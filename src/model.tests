@@ -98,6 +98,14 @@ test "repayments around a circle stop where they would a cent at a time" (seed: 
   }
 }
 
+test "costs that share a turn move as they would a cent at a time" (seed: u64) {
+  var rng = random.new(seed)
+  for _ in 0..10 {
+    case = samples.line_into_a_circle(edit rng)
+    expect joint_bill.divide(case) == by_the_cent.divide(case)
+  }
+}
+
 // With no circles to cancel them, these cases have longer chains that compete for the same means.
 test "indemnities move money as they would a cent at a time" (seed: u64) {
   var rng = random.new(seed)

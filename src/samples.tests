@@ -271,6 +271,35 @@ pub fn case_with_little_to_spare(edit rng: Rng, unit: Amount) -> Case {
   sample
 }
 
+// A line of companies leads to a parent, which has paid its subsidiary despite a set-off. So one
+// turn carries several costs, first as far as the floor lets it, and then to a guarantor.
+pub fn line_into_a_circle(edit rng: Rng) -> Case {
+  parent = 2 + rng.below(2)
+  (sub, insurer, guarantor) = (parent + 1, parent + 2, parent + 3)
+  held = Money.units(1 + rng.below(4))
+  var sample = Case {
+    damages: held,
+    rules: Rules { liability: :several, settlement_credit: :fault_share },
+    companies: List.filled_by(guarantor + 1, i => Company { name: name_of(i), fault: 0 }),
+    indemnities: [
+      Indemnity { ..promise(edit rng, insurer, sub), retention: held },
+      Indemnity { ..promise(edit rng, parent, sub), cap: held },
+      promise(edit rng, sub, parent),
+      Indemnity { ..promise(edit rng, guarantor, parent), retention: Money.units(rng.below(16)) },
+    ],
+  }
+
+  sample.companies[sub] = Company { name: name_of(sub), fault: 100, means: 0 }
+  sample.companies[parent].means = held + Money.units(rng.below(3))
+  for i in 0..parent {
+    sample.companies[i].settlement = Money.units(rng.below(10))
+    sample.companies[i].means = Money.units(rng.below(2))
+    sample.indemnities.push(Indemnity { ..promise(edit rng, i + 1, i), priority: rng.below(15) })
+  }
+
+  sample
+}
+
 // Long chains with no circles, through companies with a few cents each. So retentions are often
 // reached by money that's passing through.
 pub fn layered_case(edit rng: Rng) -> Case {
