@@ -518,6 +518,7 @@ fn Ledger.take_turn(
     @transfer(chain, amount, purpose)
     if edit limits is some(it) {
       it.above = @above_retentions()
+      it.pass_through(chain, amount)
       it.floors = @floors_for(purpose, wanted, may_relay: open <= together)
     }
 

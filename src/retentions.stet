@@ -10,8 +10,9 @@ pub data Limits {
   // How far its covered company's outlay is above the retention. It's negative until that's
   // reached.
   above: List<Money>,
-  // The same as the turn began, if it's a turn to repay. That's the most that a chain's first link
-  // may have paid, since being repaid adds nothing to a company's outlay.
+  // If it's a turn to repay, the same as the turn began, plus what has since passed through the
+  // link. That's the most that a chain's first link may have paid, since being repaid adds nothing
+  // to a company's outlay.
   repayable: List<Money>?,
   floors: Floors?,  // if it's a turn to repay, and something was paid despite a set-off
 }
@@ -125,6 +126,26 @@ pub spec fn may_carry(chain: Chain, amount: Money, links: [Link], limits: Limits
       step < links.size and amount <= links[step].cap - links[step].paid
     })
     and may_pay_first(limits, links[chain.steps[0]], chain.steps[0], amount)
+}
+
+// The amount has been paid along the chain, and `above` is up to date. Only the first link repaid
+// its covered company, so the others may repay theirs as much as before.
+pub fn Limits.pass_through(edit self, chain: Chain, amount: Money) {
+  proved require if @repayable is some(repayable) { repayable.size == @above.size }
+  proved require amount > 0 and every step in chain.steps { (@above.get(step) else -1) >= 0 }
+  claim never panics
+  claim @above == old @above and @floors == old @floors
+  claim (@repayable is none) == (old @repayable is none)
+  claim if @repayable is some(now) and old @repayable is some(before) {
+    now.size == before.size and every i, most in now { most <= max(before[i], @above[i]) }
+  }
+
+  edit repayable = @repayable else return
+  for at, step in chain.steps {
+    if at > 0 {
+      repayable[step] = min(repayable[step], @above[step] - amount) + amount
+    }
+  }
 }
 
 // This stops at the cent that reaches another retention, since a better chain may then take over.
