@@ -106,6 +106,12 @@ test "costs that share a turn move as they would a cent at a time" (seed: u64) {
   }
 }
 
+test "rounds that are skipped move money as they would a cent at a time" (seed: u64) {
+  var rng = random.new(seed)
+  case = samples.case_with_little_to_spare(edit rng, 0.1)
+  expect joint_bill.divide(case) == by_the_cent.divide(case)
+}
+
 // With no circles to cancel them, these cases have longer chains that compete for the same means.
 test "indemnities move money as they would a cent at a time" (seed: u64) {
   var rng = random.new(seed)
