@@ -31,6 +31,8 @@
 11. The claimant's own share is its percentage of the damages, whatever anyone else can pay. It's
     never called uncollected.
 12. No repayment is held back in a case with no retention.
+13. However little a company has to spare, repayments follow priority order and the rule for
+    circles, to the cent, or the outcome says that it's approximate. The other rules hold even then.
 
 ## Other rules
 - Liability is joint and several, several, or joint only from a threshold of fault. A settlement is
@@ -49,12 +51,11 @@
   and B's share is uncollected, though Y could have paid for A and X for B.
 - An indemnity's turn ends early if its payment reaches a retention, and a higher priority can then
   pay without it. What a company pays during a turn can only be repaid in a later one.
-- A very long chain bends the order of repayments slightly. Once an indemnity has set off 1,000
-  further turns, it and those above it are settled in whole passes, each in priority order. A cost
-  that arises in one pass then waits for the next, and a lower priority may take an indemnitor's
-  last means first. It takes a chain of about a dozen companies, or a thousand indemnities. It can
-  also happen if a company with little to spare passes on a held-back cost, by paying and being
-  repaid in rounds that don't just repeat. The rest of that cost then passes through it at once.
+- The order of repayments bends where it would take too many turns, and the outcome is then
+  approximate. Once an indemnity has set off 1,000 further turns, it and those above it are settled
+  in whole passes, each in priority order. A cost that arises in one pass then waits for the next,
+  and a lower priority may take an indemnitor's last means first. A held-back cost passes at once
+  through any company that bears more than is held back. Rounds that only repeat take no turns.
 - Money that's paid despite a set-off reaches each company that it then passes through on its way to
   the claimant or counsel. It counts once for each, however many set-offs it passed. A repayment
   that passes through several circular indemnities stops at the highest of their givers' totals.

@@ -67,6 +67,7 @@ pub data Outcome {
   circles: List<Circle>,
   uncollected_damages: Money,
   uncollected_defense_costs: Money,
+  is_approximate: Bool = false,  // some repayments may be out of priority order
 }
 
 Outcome is Json
@@ -132,6 +133,7 @@ pub fn divide(case: Case) -> Outcome fails cases.Refusal {
     circles: cover.set_offs.map(set_off => circle_for(set_off, cover.indemnities)),
     uncollected_damages: damages.collection.uncollected,
     uncollected_defense_costs: defense.collection.uncollected,
+    is_approximate: damages.order == :approximate or defense.order == :approximate,
   }
 
   spec books = Books { damages: damages.ledger, defense: defense.ledger }

@@ -222,18 +222,31 @@ test "a bill that's passed on doesn't jump ahead of a higher priority" {
   expect divide(case).indemnities_paid() == [10, 10, 20, 0, 30]
 }
 
-test "a long line of ever richer indemnitors is settled" {
+fn ever_richer_line(length: Int) -> Case {
   var case = case_of([company("C0", 100)])
   case.damages = 1_000_000_000_000
-  for i in 1..40 {
+  for i in 1..length {
     case.companies.push(company("C{i}", 0, means: Amount(2.pow(i - 1))))
     case.promise("C{i}", covers: "C{i - 1}")
   }
+
+  case
+}
+
+test "a long line of ever richer indemnitors is settled" {
+  case = ever_richer_line(40)
 
   // Between them they can't cover the whole bill, so each pays all that it has.
   costs = divide(case).costs()
   expect costs[1..] == case.companies[1..].filter_map(company => company.means)
   expect costs[0] == case.damages - costs[1..].sum()
+}
+
+test "a line of a dozen ever richer indemnitors is approximate, in either bill" {
+  length = each(11, 12)
+  var case = ever_richer_line(length)
+  if each(false, true) { swap(edit case.damages, edit case.defense_costs) }
+  expect divide(case).is_approximate == (length == 12)
 }
 
 test "nobody is repaid with money that the claimant is owed" {
@@ -687,7 +700,7 @@ test "a repayment is held back, however little a company on another chain has to
   outcome = divide(case)
   expect outcome.costs()
     == [0, 100_000, 200_000, 100_000, 100_000, carrier_bears, 2_000_000 - carrier_bears]
-  expect outcome.indemnities_paid()[3..5] == [0, 0]
+  expect outcome.indemnities_paid()[3..5] == [0, 0] and not outcome.is_approximate
 }
 
 test "a guarantor pays all that a company with little to spare can't pass on in that turn" {
@@ -710,6 +723,7 @@ test "a guarantor pays all that a company with little to spare can't pass on in 
   case.promise("Parent", covers: "Shop")
   outcome = divide(case)
   expect outcome.costs() == [0, 0, 100_000, 800_000 + spare, 100_000 - spare, 0]
+  expect not outcome.is_approximate
 }
 
 test "a cost that's passed on little by little keeps to priority order" {
@@ -732,6 +746,7 @@ test "a cost that's passed on little by little keeps to priority order" {
   case.promise("Parent", covers: "Shop")
   outcome = divide(case)
   expect outcome.costs() == [0, 0, parent_bears, 50_000, 950_000 - parent_bears]
+  expect not outcome.is_approximate
 }
 
 // Under priority 6, half of each of Holding's and Shop's costs goes ahead of the floor. That meets

@@ -19,6 +19,7 @@ pub fn as_text(outcome: Outcome) -> Text {
     indemnities(outcome),
     circles(outcome),
     totals(outcome),
+    caveat(outcome),
   ]
   sections.filter(section => not section.is_empty()).join("\n")
 }
@@ -189,6 +190,11 @@ fn totals(outcome: Outcome) -> Text {
   ]
 
   section("Where the total goes", rows, 1)
+}
+
+fn caveat(outcome: Outcome) -> Text {
+  if not outcome.is_approximate { return "" }
+  "Some repayments may be out of priority order, so who bears what is approximate.\n"
 }
 
 // The first `word_columns` are aligned left, and the rest hold figures.

@@ -291,10 +291,20 @@ test "an outcome that was saved before the bills were shown apart still reads" {
     """
   expect json.decode<Outcome>(saved).accounts[0].total_cost == 5
   expect json.decode<Outcome>(saved).claimant_share == 0
+  expect not json.decode<Outcome>(saved).is_approximate
 }
 
 test "the JSON has the claimant's share, even if it's 0" {
   expect as_json(nothing_owed).contains(`"claimant_share": 0`)
+}
+
+test "an approximate outcome says so, in its JSON and at the end of its report" {
+  approximate = Outcome { ..nothing_owed, is_approximate: true }
+  expect as_json(approximate).contains(`"is_approximate": true`)
+  expect as_json(nothing_owed).contains(`"is_approximate": false`)
+  expect as_text(approximate)
+    == as_text(nothing_owed)
+      + "\nSome repayments may be out of priority order, so who bears what is approximate.\n"
 }
 
 test "the JSON says what each indemnity paid despite a set-off, even if it's 0" (seed: u64) {

@@ -2,7 +2,7 @@
 import ./bills { Bill, Collection }
 import ./chains { Link }
 import ./circles
-import ./ledger { Ledger, Purse, backers_can_be_ranked, nothing_exceeds_the_total }
+import ./ledger { Ledger, Order, Purse, backers_can_be_ranked, nothing_exceeds_the_total }
 import ../money { Money }
 
 // The means, caps and retentions that there are to pay a bill with. Both lists of links have an
@@ -26,6 +26,7 @@ pub data Division {
   collection: Collection,
   billed: ProofOnly<Ledger>,  // the ledger before any repayments
   ledger: Ledger,             // what each company and each link paid of this bill alone
+  order: Order,
   left: Funds,
 }
 
@@ -89,7 +90,7 @@ pub fn Funds.divide(self, bill: Bill, applies: [Bool]) -> Division {
   var ledger = Ledger(@purses, chains.only(@standing, applies), chains.only(@set_off, applies))
   collection = bill.collect(edit ledger)
   spec billed = ledger
-  ledger.repay()
+  order = ledger.repay()
 
   count = @standing.size
   above = ledger.above_retentions()
@@ -99,7 +100,7 @@ pub fn Funds.divide(self, bill: Bill, applies: [Bool]) -> Division {
     set_off: links_left(@set_off, applies, ledger.links[count..], above[count..]),
   }
 
-  Division { collection, billed: proof_only(billed), ledger, left }
+  Division { collection, billed: proof_only(billed), ledger, order, left }
 }
 
 fn links_left(links: [Link], applies: [Bool], used: [Link], above: [Money]) -> List<Link> {

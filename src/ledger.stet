@@ -383,7 +383,7 @@ pub fn Ledger.pay(edit self, due: [Money]) -> List<Money> {
 // company in a line. So after `single_turns` of those, the indemnities that have been reached take
 // their turns together, which settles them in a number of turns that's at most quadratic. Companies
 // then relay costs past the floors too. Rounds that are skipped take no turns.
-pub fn Ledger.repay(edit self, single_turns: Size = 1_000) {
+pub fn Ledger.repay(edit self, single_turns: Size = 1_000) -> Order {
   claim terminates
   claim never panics
   claim @has_terms_of(old self)
@@ -395,14 +395,14 @@ pub fn Ledger.repay(edit self, single_turns: Size = 1_000) {
 
   // Costs only pass on in rounds if there are floors.
   has_rounds = @links.any(link => link.retention > 0) and @links.any(link => link.set_off_money > 0)
-  var reached: Size = 0, turns_left = single_turns, marks = List<Mark>()
+  var reached: Size = 0, turns_left = single_turns, marks = List<Mark>(), order = Order.exact
   loop {
     decreases cents_of_room(@links)
     invariant @only_repays_since(old self) and @has_passed(marks, reached)
 
     var costs = @purses.map(purse => purse.cost)
     together = if turns_left == 0 { reached } else { 0 }
-    open = @take_turn(edit costs, :to_be_repaid, together) else return
+    open = @take_turn(edit costs, :to_be_repaid, together) else return order
     if open > reached {
       reached = open
       turns_left = single_turns
@@ -410,9 +410,14 @@ pub fn Ledger.repay(edit self, single_turns: Size = 1_000) {
     } else if turns_left > 0 {
       turns_left -= 1
       if has_rounds { @skip_rounds(edit marks, open, reached) }
+    } else {
+      order = :approximate
     }
   }
 }
+
+// The order of repayments is approximate if any turns were taken together.
+pub type Order = exact | approximate
 
 spec fn Ledger.only_repays_since(self, before: Ledger) -> Bool {
   @has_terms_of(before)

@@ -19,7 +19,7 @@ fn one_cent_links(count: Size) -> List<Link> {
 }
 
 // What the fork's links pay, when these come ahead of them.
-fn repaid_at_the_fork(ahead: List<Link>) -> List<Money> {
+fn repaid_at_the_fork(ahead: List<Link>) -> (List<Money>, Order) {
   purses: List<Purse> = [
     Purse { limit: 200, cost: 200 },
     Purse { limit: 200, cost: 0 },
@@ -29,18 +29,21 @@ fn repaid_at_the_fork(ahead: List<Link>) -> List<Money> {
   ]
 
   var ledger = Ledger(purses, ahead + fork)
-  ledger.repay()
-  ledger.links[ahead.size..].map(link => link.paid)
+  order = ledger.repay()
+  (ledger.links[ahead.size..].map(link => link.paid), order)
 }
 
 test "only after 1,000 turns does a new cost wait for the end of the pass" {
-  expect repaid_at_the_fork(one_cent_links(999)) == [20, 20, 10, 100]
-  expect repaid_at_the_fork(one_cent_links(1_000)) == [0, 20, 30, 100]
+  expect repaid_at_the_fork(one_cent_links(997)) == ([20, 20, 10, 100], :exact)
+
+  // The fork takes three turns. Here the last two are passes, which turn out to change nothing.
+  expect repaid_at_the_fork(one_cent_links(999)) == ([20, 20, 10, 100], :approximate)
+  expect repaid_at_the_fork(one_cent_links(1_000)) == ([0, 20, 30, 100], :approximate)
 }
 
 test "the turns that one indemnity sets off don't count against the next" {
   ahead = one_cent_links(1_000) + [Link { covered: 0, indemnitor: 1, cap: 10 }]
-  expect repaid_at_the_fork(ahead) == [20, 20, 10, 100]
+  expect repaid_at_the_fork(ahead) == ([20, 20, 10, 100], :exact)
 }
 
 type Company = Int where 0 <= it < 6
@@ -59,8 +62,8 @@ test "turns that are taken together never let a lower priority in early" (
   })
 
   var all = Ledger(purses, links), first_half = Ledger(purses, links[..links.size / 2])
-  all.repay(single_turns: 0)
-  first_half.repay(single_turns: 0)
+  _ = all.repay(single_turns: 0)
+  _ = first_half.repay(single_turns: 0)
   for i, link in first_half.links { expect all.links[i].paid >= link.paid }
 }
 
@@ -86,7 +89,26 @@ test "however little a company has to spare, repayments keep to priority order" 
   for _ in 0..10 {
     var ledger = before_repayments(samples.case_with_little_to_spare(edit rng, 6))
     expected = repaid_turn_by_turn(ledger)
-    ledger.repay()
-    expect ledger == expected
+    expect ledger.repay() == :exact and ledger == expected
+  }
+}
+
+test "however soon turns are taken together, an order that's called exact is" (seed: u64) {
+  var rng = random.new(seed)
+  for _ in 0..20 {
+    var ledger = before_repayments(samples.case_with_little_to_spare(edit rng, 0.05))
+    expected = repaid_turn_by_turn(ledger)
+    order = ledger.repay(single_turns: rng.below(6))
+    expect ledger == expected or order == :approximate
+  }
+}
+
+// No round is skipped here, so this would never end if companies didn't relay.
+test "turns that are taken together pass large held-back costs on, in good time" (seed: u64) {
+  var rng = random.new(seed)
+  for _ in 0..10 {
+    var ledger = before_repayments(samples.case_with_little_to_spare(edit rng, 1_000_000_000_000))
+    _ = ledger.repay(single_turns: 0)
+    expect repaid_turn_by_turn(ledger) == ledger
   }
 }

@@ -26,4 +26,5 @@ for means in 100010 100000.01 110000; do
   grep -q '^  Parent .*%.* 100,000.00$' shops.txt
   grep -q '^  Insurer .*%.* 19,900,000.00$' shops.txt
   [ "$(grep -c '^  S.*%.* 0.00$' shops.txt)" = 101 ]
+  [ "$(grep -c approximate shops.txt)" = 0 ]
 done
