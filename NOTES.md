@@ -52,10 +52,13 @@
 - An indemnity's turn ends early if its payment reaches a retention, and a higher priority can then
   pay without it. What a company pays during a turn can only be repaid in a later one.
 - The order of repayments bends where it would take too many turns, and the outcome is then
-  approximate. Once an indemnity has set off 1,000 further turns, it and those above it are settled
-  in whole passes, each in priority order. A cost that arises in one pass then waits for the next,
-  and a lower priority may take an indemnitor's last means first. A held-back cost passes at once
-  through any company that bears more than is held back. Rounds that only repeat take no turns.
+  approximate. Each indemnity may set off 1,000 further turns, not counting rounds that only repeat.
+  Each bill has one extra turn for each indemnity, and about a second's worth more if it may hold
+  repayments back. The limits are counts, so they're the same on every machine.
+- Once those turns are used, the indemnity and those above it are settled in whole passes, each in
+  priority order. A cost that arises in one pass then waits for the next, and a lower priority may
+  take an indemnitor's last means first. A cost that should be held back may be repaid, if it passes
+  through a company that bears more than is held back.
 - Money that's paid despite a set-off reaches each company that it then passes through on its way to
   the claimant or counsel. It counts once for each, however many set-offs it passed. A repayment
   that passes through several circular indemnities stops at the highest of their givers' totals.

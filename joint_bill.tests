@@ -242,6 +242,14 @@ test "a long line of ever richer indemnitors is settled" {
   expect costs[0] == case.damages - costs[1..].sum()
 }
 
+test "a long list of indemnities alone doesn't bend the order" {
+  var case = case_of([company("A", 100), company("X", 0), company("Y", 0)])
+  for _ in 0..1_100 { case.promise("Y", covers: "X", cap: 0.01) }
+  case.promise("X", covers: "A")
+  outcome = divide(case)
+  expect outcome.costs() == [0, 89, 11] and not outcome.is_approximate
+}
+
 test "a line of a dozen ever richer indemnitors is approximate, in either bill" {
   length = each(11, 12)
   var case = ever_richer_line(length)

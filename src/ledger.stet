@@ -380,10 +380,11 @@ pub fn Ledger.pay(edit self, due: [Money]) -> List<Money> {
 // own cost in the next, so it may be repaid too.
 //
 // One turn can set off so many among the higher priorities that their number doubles with each
-// company in a line. So after `single_turns` of those, the indemnities that have been reached take
-// their turns together, which settles them in a number of turns that's at most quadratic. Companies
-// then relay costs past the floors too. Rounds that are skipped take no turns.
-pub fn Ledger.repay(edit self, single_turns: Size = 1_000) -> Order {
+// company in a line. So after `single_turns` of those, and whatever is left of the `extra_turns`,
+// the indemnities that have been reached take their turns together. That settles them in a number
+// of turns that's at most quadratic, since companies then relay costs past the floors too. Rounds
+// that are skipped take no turns.
+pub fn Ledger.repay(edit self, single_turns: Size = 1_000, extra_turns: Size = 0) -> Order {
   claim terminates
   claim never panics
   claim @has_terms_of(old self)
@@ -393,27 +394,35 @@ pub fn Ledger.repay(edit self, single_turns: Size = 1_000) -> Order {
   claim @only_uses_links_for(:to_be_repaid, old self)
   claim @has_repaid_all_it_can()
 
-  // Costs only pass on in rounds if there are floors.
-  has_rounds = @links.any(link => link.retention > 0) and @links.any(link => link.set_off_money > 0)
-  var reached: Size = 0, turns_left = single_turns, marks = List<Mark>(), order = Order.exact
+  may_have_rounds = @may_have_rounds()
+  var reached: Size = 0, turns_left = single_turns, extra_left = extra_turns
+  var marks = List<Mark>(), order = Order.exact
   loop {
     decreases cents_of_room(@links)
     invariant @only_repays_since(old self) and @has_passed(marks, reached)
 
     var costs = @purses.map(purse => purse.cost)
-    together = if turns_left == 0 { reached } else { 0 }
+    together = if turns_left == 0 and extra_left == 0 { reached } else { 0 }
     open = @take_turn(edit costs, :to_be_repaid, together) else return order
     if open > reached {
       reached = open
       turns_left = single_turns
       marks.clear()
-    } else if turns_left > 0 {
-      turns_left -= 1
-      if has_rounds { @skip_rounds(edit marks, open, reached) }
+    } else if turns_left > 0 or extra_left > 0 {
+      if turns_left > 0 { turns_left -= 1 } else { extra_left -= 1 }
+      if may_have_rounds { @skip_rounds(edit marks, open, reached) }
     } else {
       order = :approximate
     }
   }
+}
+
+// There's one for each indemnity, so that a long list alone doesn't bend the order. Rounds that
+// differ can't be skipped, so they get about a second's worth, going by what a turn has to read.
+pub fn Ledger.extra_turns(self) -> Size {
+  claim never panics
+
+  @standing + if @may_have_rounds() { 10_000_000 / (@purses.size + @links.size) } else { 0 }
 }
 
 // The order of repayments is approximate if any turns were taken together.

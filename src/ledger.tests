@@ -89,7 +89,7 @@ test "however little a company has to spare, repayments keep to priority order" 
   for _ in 0..10 {
     var ledger = before_repayments(samples.case_with_little_to_spare(edit rng, 6))
     expected = repaid_turn_by_turn(ledger)
-    expect ledger.repay() == :exact and ledger == expected
+    expect ledger.repay(extra_turns: ledger.extra_turns()) == :exact and ledger == expected
   }
 }
 
@@ -98,7 +98,7 @@ test "however soon turns are taken together, an order that's called exact is" (s
   for _ in 0..20 {
     var ledger = before_repayments(samples.case_with_little_to_spare(edit rng, 0.05))
     expected = repaid_turn_by_turn(ledger)
-    order = ledger.repay(single_turns: rng.below(6))
+    order = ledger.repay(single_turns: rng.below(4), extra_turns: rng.below(4))
     expect ledger == expected or order == :approximate
   }
 }

@@ -112,6 +112,14 @@ test "rounds that are skipped move money as they would a cent at a time" (seed: 
   expect joint_bill.divide(case) == by_the_cent.divide(case)
 }
 
+// What's repaid around the first circle lets the other parent repay a cent more in each round.
+const growing_rounds: Str = embed "../test/support/growing-rounds.json"
+
+test "hundreds of rounds that differ move money as they would a cent at a time" {
+  case = cases.from_json(growing_rounds)
+  expect joint_bill.divide(case) == by_the_cent.divide(case)
+}
+
 // With no circles to cancel them, these cases have longer chains that compete for the same means.
 test "indemnities move money as they would a cent at a time" (seed: u64) {
   var rng = random.new(seed)

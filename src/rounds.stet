@@ -7,6 +7,11 @@
 // round found it, or too wide for the round to close.
 part of ledger
 
+// Without floors, a company that could be repaid a cost would pass it on in the same turn.
+fn Ledger.may_have_rounds(self) -> Bool {
+  @links.any(link => link.retention > 0) and @links.any(link => link.set_off_money > 0)
+}
+
 // The ledger at the end of a turn. The repayments since then are a round.
 data Mark {
   open: Size,         // how many links were open to the turn

@@ -2,6 +2,8 @@
 # Runs the largest amounts through 200 companies, with a cent each, that indemnify each other in a
 # line. If money moved along it a cent at a time, this would never finish.
 set -eu
+
+support=$PWD/test/support
 . test/support/command.sh
 
 # Prints the case. $1 is put after its last indemnity.
@@ -60,3 +62,10 @@ line_of_companies '' |
   timeout 60 "$PROGRAM" - > claimant.txt
 grep -q "^The claimant's own fault of 0.5% takes 4,500,000,000,000.00 off" claimant.txt
 grep -q '^  C200 .*%.* 995,500,000,000,000.00$' claimant.txt
+
+# Each round passes on a cent more than the last, so there are too many, and none can be skipped.
+sed -e 's/1500/&00000000000/' -e 's/300/&00000000000/' "$support/growing-rounds.json" |
+  timeout 60 "$PROGRAM" - > growing.txt
+tail -n 1 growing.txt | grep -q 'so who bears what is approximate.$'
+grep -q '^  Shop .*%.* 0.00$' growing.txt
+grep -q '^  Paid to the claimant  *150,000,000,000,000.00$' growing.txt
