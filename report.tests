@@ -216,6 +216,47 @@ test "the indemnities are followed by each unmet retention, in priority order" (
   })
 }
 
+const policy = Indemnity { indemnitor: "Primary", covers: "Maker", priority: 1 }
+
+const insured_maker = Case {
+  ..no_damages,
+  companies: [Company { name: "Maker", fault: 100 }, Company { name: "Primary", fault: 0 }],
+}
+
+test "an unmet retention is told from a tied indemnity for the other bill" {
+  outcome = joint_bill.divide(Case {
+    ..insured_maker,
+    damages: 100,
+    defense_costs: 300,
+    indemnities: [
+      Indemnity { ..policy, applies_to: :damages, retention: 250 },
+      Indemnity { ..policy, applies_to: :defense_costs },
+    ],
+  })
+
+  expect outcome.accounts.map(account => account.total_cost) == [100, 300]
+  expect not outcome.is_approximate
+    and indemnities(outcome).lines()[4..] == [
+      "  Primary pays Maker nothing under the priority 1 indemnity for damages above 250.00: "
+        + "150.00 of the retention hasn't been paid.",
+    ]
+}
+
+test "an unmet retention is told from a tied indemnity for the same bills" {
+  outcome = joint_bill.divide(Case {
+    ..insured_maker,
+    damages: 1_000,
+    indemnities: [Indemnity { ..policy, cap: 500 }, Indemnity { ..policy, retention: 2_000 }],
+  })
+
+  expect outcome.accounts.map(account => account.total_cost) == [500, 500]
+  expect not outcome.is_approximate
+    and indemnities(outcome).lines()[4..] == [
+      "  Primary pays Maker nothing under the priority 1 indemnity for both bills above 2,000.00: "
+        + "1,000.00 of the retention hasn't been paid.",
+    ]
+}
+
 test "a retention or an indemnity for one bill adds a table and columns, and nothing else does" {
   var case = Case {
     damages: 1_000,
