@@ -216,6 +216,32 @@ test "the indemnities are followed by each unmet retention, in priority order" (
   })
 }
 
+// A reader can only tell rows apart by what the line names.
+fn fits_row(line: Str, row: [Text]) -> Bool {
+  [indemnitor, covers, _, priority, _, bills, retention, ..] = row else return false
+  words = line.replace(":", "").words().map(word => Text(word))
+  after = List.filled_by(words.size - 1, i => (words[i], words[i + 1]))
+  words[0] == indemnitor and words[2] == covers and after.all(((label, named)) => match label {
+    "priority" => named == priority
+    "for" => bills.starts_with(named)
+    "above" => named == retention
+    else => true
+  })
+}
+
+test "a line that says that nothing is paid fits no row that pays" (seed: u64) {
+  var rng = random.new(seed)
+  for _ in 0..8 {
+    var case = samples.insured_case(edit rng, 1_000)
+    for edit terms in case.indemnities { terms.priority = rng.below(2) }
+    rows = rows_under(as_text(joint_bill.divide(case)), "Indemnities")
+    for line in rows.filter(row => row.size == 1) {
+      fitting = rows.filter(row => fits_row(line[0], row))
+      expect not fitting.is_empty() and fitting.all(row => row.last() == "0.00")
+    }
+  }
+}
+
 const policy = Indemnity { indemnitor: "Primary", covers: "Maker", priority: 1 }
 
 const insured_maker = Case {
