@@ -139,7 +139,11 @@ fn indemnities(outcome: Outcome) -> Text {
   for indemnity in outcome.indemnities {
     if indemnity.retention_unmet == 0 { continue }
     terms = indemnity.terms
-    text.add("  {terms.indemnitor} pays {terms.covers} nothing under priority {terms.priority}: ")
+    bills = if terms.applies_to == :both { "both bills" } else { bills_text(terms.applies_to) }
+    text.add("  {terms.indemnitor} pays {terms.covers} nothing under ")
+    text.add(
+      "the priority {terms.priority} indemnity for {bills} above {figure(terms.retention)}: "
+    )
     text.add("{figure(indemnity.retention_unmet)} of the retention hasn't been paid.\n")
   }
 

@@ -211,7 +211,15 @@ test "the indemnities are followed by each unmet retention, in priority order" (
     for i, each in unmet {
       words = lines[i][0].words().list()
       expect words[0] == each.terms.indemnitor and words[2] == each.terms.covers
-      expect words[6] == "{each.terms.priority}:" and amount_in(words[7]) == each.retention_unmet
+      expect words[7] == "{each.terms.priority}"
+      [.., retention, unmet_part, _, _, _, _, _, _] = words else panic("the line is too short")
+      expect amount_in(retention.trim_suffix(":")) == each.terms.retention
+      expect amount_in(unmet_part) == each.retention_unmet
+      expect words[10..words.size - 9].join(" ") == match each.terms.applies_to {
+        :damages => "damages"
+        :defense_costs => "defense costs"
+        :both => "both bills"
+      }
     }
   })
 }
@@ -298,7 +306,8 @@ test "a retention or an indemnity for one bill adds a table and columns, and not
     "Indemnities",
     "  Indemnitor  Covers  Circular  Priority   Cap  Applies to  Retention  For damages  For defense  Pays",
     "  Insurer     Sub     no               1  none        both     100.00         0.00         0.00  0.00",
-    "  Insurer pays Sub nothing under priority 1: 60.00 of the retention hasn't been paid.",
+    "  Insurer pays Sub nothing under the priority 1 indemnity for both bills above 100.00: "
+      + "60.00 of the retention hasn't been paid.",
   ]
 
   case.defense_costs = 30
