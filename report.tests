@@ -47,6 +47,44 @@ test "the claimant's fault is reported even if it takes nothing, or everything" 
     == "The claimant's own fault of 100% takes 1.00 off the damages of 1.00."
 }
 
+test "a claimant with all the fault can be entered, if the defense costs are split equally" {
+  var case = Case {
+    ..no_damages,
+    damages: 1_000,
+    defense_costs: 300,
+    claimant_fault: 100,
+    companies: [
+      Company { name: "Maker", fault: 0, shares_defense_costs: true },
+      Company { name: "Shop", fault: 0, shares_defense_costs: true },
+    ],
+  }
+
+  expect joint_bill.divide(case) fails :nobody_shares_defense_costs
+
+  case.rules.defense_split = :equally
+  expect as_text(joint_bill.divide(case)).lines() == [
+    "The claimant's own fault of 100% takes 1,000.00 off the damages of 1,000.00.",
+    "",
+    "Who pays whom",
+    "  From   To               Amount",
+    "  Maker  defense counsel  150.00",
+    "  Shop   defense counsel  150.00",
+    "",
+    "What each company really pays",
+    "  Company  Fault  Own share  Settlement  Judgment  Defense  Indemnities  Pays in all",
+    "  Maker       0%     150.00        0.00      0.00   150.00         0.00       150.00",
+    "  Shop        0%     150.00        0.00      0.00   150.00         0.00       150.00",
+    "",
+    "Where the total goes",
+    "  Paid to the claimant          0.00",
+    "  Paid to defense counsel     300.00",
+    "  Settlement credits            0.00",
+    "  The claimant can't recover    0.00",
+    "  Defense costs left unpaid     0.00",
+    "  Total                       300.00",
+  ]
+}
+
 test "a circle is spelled out, back to where it starts" {
   outcome = Outcome {
     ..nothing_owed,
