@@ -91,13 +91,14 @@ fn Ledger.repeats_of(self, round: [Money]) -> Int {
 
   flows = @flows(round)
   floors = @floors_for(:to_be_repaid, [], may_relay: false) else return 0
-  heights = Set.of(floors.of_links[..round.size]).keys()
+  heights = Set.of(floors.of_links[..round.size] + [0]).keys()
   var count = Int.max_value()
   for i, purse in @purses {
     Flow { pays, receives } = flows[i]
     if pays == receives { continue }
-    for level in heights + [0, purse.limit.units] {
-      count = repeats_within(purse.cost.units - level, pays, receives, count)
+    count = repeats_within(purse.spare().units, receives, pays, count)
+    for height in heights {
+      count = repeats_within(purse.cost.units - height, pays, receives, count)
     }
 
     if count == 0 { return 0 }
