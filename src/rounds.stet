@@ -179,10 +179,16 @@ fn Ledger.route_within(self, amounts: [Money]) -> Route? {
   Route { chain, room } = try floors.find_route(links, is_usable, may_come_first, is_end)
 
   first = chain.steps[0]
-  var amount = min(min(room, above[first] - links[first].paid), @purses[chain.end].spare())
-  for step in chain.steps { amount = min(amount, min(amounts[step], links[step].room())) }
-  cents = min(amount.units, min(gains[chain.start], -gains[chain.end]))
-  Route { chain, room: Money.units(Int(cents)) }
+  along = chain.steps.map(step => amounts[step]).min() else panic("a chain has a link")
+  at_start = min(room, above[first] - links[first].paid)
+  most = min(min(at_start, @purses[chain.end].spare()), min(along, chain.room(links)))
+  amount = Money.units(Int(min(most.units, min(gains[chain.start], -gains[chain.end]))))
+  prove chain.runs_along(@links)
+  prove 0 < amount <= most
+  prove @may_use(chain, :to_be_repaid)
+  prove @may_repay(chain, amount)
+  proof floors_hold_enough_back(self, floors, Route { chain, room }, amount, amounts.size, wanted)
+  Route { chain, room: amount }
 }
 
 // A gap of 10 that narrows by 3 a round is still open after three more.

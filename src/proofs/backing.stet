@@ -295,3 +295,21 @@ proof fn route_keeps_to_the_floors(
 
   claim purpose == :to_pay_a_bill or ledger.holds_enough_back(route.chain, amount)
 }
+
+proof fn floors_hold_enough_back(
+  ledger: Ledger,
+  floors: Floors,
+  route: Route,
+  amount: Money,
+  open: Size,
+  wanted: [Money],
+) {
+  spec start = route.chain.start
+
+  require open <= ledger.links.size and route.chain.runs_along(ledger.links[..open])
+  require ledger.has_floors(floors, :to_be_repaid, wanted)
+  require floors.allow(route.chain, route.room, ledger.links[..open]) and amount <= route.room
+  require start < wanted.size == ledger.purses.size and wanted[start] <= ledger.purses[start].cost
+
+  claim ledger.holds_enough_back(route.chain, amount)
+}
