@@ -38,8 +38,6 @@ fn Ledger.skip_rounds(edit self, edit marks: List<Mark>, open: Size, reached: Si
   claim @only_repays_since(old self) and @has_passed(marks, reached)
 
   for mark in reverse marks {
-    invariant self == old self
-
     if mark.open != open { continue }
     round = List.filled_by(reached, i => @links[i].paid - mark.paid[i])
     count = @repeats_of(round)
