@@ -22,6 +22,9 @@ pub fn set_off(edit links: List<Link>, company_count: Size) -> List<SetOff> {
   claim every i, link in links { link.cap == cap_left((old links)[i].cap, i, result) }
   claim has_no_circle(links, company_count)
 
+  // Listing the companies first shows the prover that there are few enough to rank, even with no
+  // links. Without that, it can call the last claim false for a count that no list could have.
+  companies = List.filled_by(company_count, company => company)
   var set_offs = List<SetOff>()
   proof no_links_have_no_circle(links[..0], company_count)
   for newest in 0..links.size {
@@ -31,7 +34,7 @@ pub fn set_off(edit links: List<Link>, company_count: Size) -> List<SetOff> {
     invariant has_no_circle(links[..newest], company_count)
 
     // The earlier links have no circle left, so any circle passes through this company.
-    is_covered = List.filled_by(company_count, company => company == links[newest].covered)
+    is_covered = companies.map(company => company == links[newest].covered)
     spec before = links
     while chains.find(links[..newest + 1], is_covered, is_covered) is some(circle) {
       decreases links.sum(link => link.cap.units)
