@@ -10,8 +10,8 @@ parent_and_shops() {
   echo '"rules": {"liability": "joint_and_several", "settlement_credit": "dollar_for_dollar"},'
   echo '"companies": [{"name": "Sub", "fault": 50, "means": 0},'
   for i in $(seq 100); do echo "{\"name\": \"Shop$i\", \"fault\": 0.5},"; done
-  echo "{\"name\": \"Parent\", \"fault\": 0, \"means\": $1}, {\"name\": \"Insurer\", \"fault\": 0}],"
-  echo '"indemnities": ['
+  echo "{\"name\": \"Parent\", \"fault\": 0, \"means\": $1},"
+  echo '{"name": "Insurer", "fault": 0}], "indemnities": ['
   for i in $(seq 0 999); do
     echo "{\"indemnitor\": \"Parent\", \"covers\": \"Shop$((i / 10 + 1))\","
     echo "\"priority\": $((i + 4)), \"cap\": 10000},"
