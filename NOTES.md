@@ -1,14 +1,7 @@
 # Notes
 
 ## Open questions
-1. **Who pays the defense costs if the claimant has all the fault?** No company then shares them by
-   fault, so the case is refused, like any whose defense costs nobody shares. It's accepted if
-   they're split `"equally"`, and some company has `shares_defense_costs`.
-2. **Should a company that's off the circle be held back too?** It is, since "the repaid company" is
-   read as the one whose cost falls, at the start of the chain. Parent has spent its last 100 on Sub
-   despite a set-off, and also covers Shop. Sub's insurer repays Shop through Sub and Parent, but
-   leaves Shop with 100. If Parent had a cent more, it could repay Shop itself and be repaid in
-   turn, again and again, and Shop would bear nothing.
+None.
 
 ## Rules that must always hold
 1. Payments, settlement credits and the uncollected remainder equal the total, to the cent. That
@@ -50,7 +43,8 @@
   have no money. X covers A and then B, but can only afford one, and Y covers A last. X pays for A,
   and B's share is uncollected, though Y could have paid for A and X for B.
 - An indemnity's turn ends early if its payment reaches a retention, and a higher priority can then
-  pay without it. What a company pays during a turn can only be repaid in a later one.
+  pay without it. What a company pays during a turn can only be repaid in a later one, but what it
+  paid earlier doesn't wait for that.
 - The order of repayments bends where it would take too many turns, and the outcome is then
   approximate. Each indemnity may set off 1,000 further turns, not counting rounds that only repeat.
   Each bill has one extra turn for each indemnity, and about a second's worth more if it may hold

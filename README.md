@@ -63,6 +63,11 @@ it out.
 **No level of fault bars the claim.** A claimant with 99% of the fault is still owed 1% of the
 damages, though many jurisdictions would give it nothing.
 
+**If the claimant has all the fault, defense costs that are split by fault are refused,** since no
+company has any. To enter such a case, set `"defense_split": "equally"` in the rules, and
+`"shares_defense_costs": true` on each company that shares them. Two such companies each pay
+counsel 150 of 300.
+
 ## Insurance
 This policy pays 1,000,000 of damages above a retention of 250,000, with defense costs outside its
 limit. The excess layer starts where that limit ends. examples/insured-maker.json is the whole case.
@@ -83,7 +88,7 @@ that it covers, in the bills that the indemnity applies to. It counts whoever fu
 An indemnity has one retention and one cap for both bills, and the damages use them first. A cost
 stays damages or defense costs along a whole chain, and only passes through indemnities for it.
 
-There are four limits:
+There are six limits:
 - **A retention must really be paid,** by the company or by someone else who covers it. Until then
   the indemnity pays nothing, even for a company with no means, though some courts excuse an
   insolvent company.
@@ -94,12 +99,18 @@ There are four limits:
 - **An indemnity on a circle can't have a retention or apply to one bill only.** The case is
   refused, naming the first such in priority order. Indemnities are only circular if one bill could
   pass all the way around, whatever the caps and retentions.
+- **An indemnity that's entered twice counts twice,** with no warning. A policy of 500 whose line is
+  repeated can pay 1,000, which may include the company's retention.
+- **An insurer's own settlement doesn't use up its cap.** If it has paid its limit straight to the
+  claimant, it may pay the company that much again, so lower the cap that you enter. By fault share,
+  a settlement by a company with no fault is credited nothing, with no warning.
 
 In the outcome and the JSON, each account splits `total_cost` into `damages_cost` and
 `defense_cost`, and each indemnity splits `paid` into `paid_for_damages` and `paid_for_defense`. Its
 `retention_unmet` is how far the final outlay falls short of the retention, or 0. The text report
 only shows these if some indemnity applies to one bill or has a retention above 0, as in
-examples/insured-maker.txt.
+examples/insured-maker.txt. A line under its table of indemnities names each one whose retention is
+unmet, by its priority, its bill and its retention.
 
 ## How the bill is divided
 1. Circular indemnities are reported, and set off against each other up to the smallest cap.
@@ -110,7 +121,7 @@ examples/insured-maker.txt.
    among the jointly liable, who pay in the same way, until it's paid or they have nothing left.
 4. Indemnitors repay the damages of the companies that they cover, under what the set-offs leave.
    The highest-priority indemnity that can pay anything pays all that it can, and then the list is
-   read again from the top. NOTES.md has an exception for very long chains.
+   read again from the top. The one exception is under "Approximate outcomes", below.
 5. The defense costs are collected and repaid in the same way, in the proportions of their own
    split, from the means and caps that are left.
 
@@ -128,8 +139,23 @@ falls to that total. Say Sub owes 1,000 and has nothing. Parent pays 100 despite
 meets the retention of Sub's insurer, and the insurer pays the other 900. Sub's promise in return
 doesn't pass Parent's 100 to the insurer too.
 
-**This may hold back some of the repaid company's own costs too,** since the rule doesn't ask whose
-money it was. It only ever changes a case with a retention.
+That rule only ever changes a case with a retention. The rules for circles have these limits:
+- **Some of the repaid company's own costs may be held back too,** since the rule doesn't ask whose
+  money it was.
+- **A company that's off the circle can be held back too.** Say Parent has spent its last 100 on Sub
+  despite a set-off, and also covers Shop. Sub's insurer repays Shop through Sub and Parent, but
+  leaves Shop with 100. If Parent had a cent more, it could repay Shop itself and be repaid in turn,
+  again and again, and Shop would bear nothing.
+- **The report never says that a repayment was held back,** so an indemnity with no cap can stop for
+  no visible reason.
+- **A group may bear one retention, however many of its companies have one.** A parent that pays 100
+  despite a set-off for each of five subsidiaries gets 400 back through one of them, since that
+  money is totaled for each subsidiary alone.
+- **A promise with a cap of 0 can move a cost.** It can make another promise circular, so that
+  repayments through that one are held back, though "Circular indemnities" doesn't list the circle.
+- **A cap that's never reached can move the whole bill.** Two mutual promises with no caps cancel
+  out, but if one has any cap, the other outlasts it and loses nothing. The report still says that
+  the cap's amount "of each promise cancels out".
 
 An indemnity's two parts are shown as one payment. In the outcome and the JSON, each indemnity's
 `paid_despite_set_off` is how much of its `paid` came from the part that was set off, or 0. The text
@@ -137,6 +163,26 @@ report ends "Circular indemnities" with a line for each where that's above 0, in
 
 An indemnitor's money is shown as going through the company that it covers. So a company's payments
 can exceed its means, but only by what it receives.
+
+## Approximate outcomes
+Repayments follow priority order and the rule for circles to the cent, unless the outcome and the
+JSON have `"is_approximate": true`. The text report then ends:
+
+    Some repayments may be out of priority order, so who bears what is approximate.
+
+That only happens if one indemnity sets off over 1,000 further turns among those above it, and the
+bill's extra turns run out too (NOTES.md). The rest are then settled in whole passes. There are two
+known ways to get there:
+- **A very long chain.** It takes about a dozen companies with limited means, each covering the one
+  before it.
+- **A held-back cost that's passed on in rounds that keep changing.** A company with little to spare
+  may pay that little and be repaid it, round after round. Rounds that repeat are worked out
+  exactly, however many there are, with rare exceptions where two circles hold back nearly the same
+  amount. Rounds that grow by a cent each are exact until the cost is in the millions, or less in a
+  case with many indemnities.
+
+An approximate figure may be right, or far out. It may include a repayment that the rule for circles
+would have held back. What the claimant gets is exact, and all that's proved below still holds.
 
 ## As a library
 In your project, run `stet add DIR law/joint_bill`, where DIR is this folder and `law` is any scope
@@ -213,17 +259,16 @@ small amounts.
   that were set off among themselves, and the cent at which one with a retention takes over
 - that what was set off is a last resort, in a case with retentions
 - repayments in a case with both a retention and a payment despite a set-off: that they stop just
-  where the rule for circles says, so that no cost comes back. **This has a known bug:** if one
-  company passes a large cost on with little to spare, another may be repaid what should be held
-  back (REVIEWS.md, bug 1)
+  where the rule for circles says, so that no cost comes back
+- that an outcome is in priority order unless it's called approximate, including when rounds that
+  repeat are made at once. For thousands of rounds, that's compared with taking each turn singly
 - which of two circles that share an indemnity is set off first
 - which reason a refusal gives, and which indemnity it names
 - reading a case, and writing the report or the JSON. The proofs stop at the library's `Outcome`
-- speed: 100 companies with 1,000 indemnities usually take about a tenth of a second, but can take
-  about 40 seconds if a company with little to spare passes on held-back costs (REVIEWS.md, bug 2).
-  One long line of indemnities takes a few seconds for 400 companies, and 6 seconds or more for 800.
-  A retention can make that two or three times as long. If something is also paid despite a
-  set-off, it can take three times as long again
+- speed: 100 companies with 1,000 indemnities usually take about a tenth of a second, or about a
+  second if a company with little to spare passes on held-back costs. One long line of indemnities
+  takes a few seconds for 400 companies, and 6 seconds or more for 800. A retention can make that
+  two or three times as long. If something is also paid despite a set-off, 300 can take 10 seconds
 
 Checked at run time, as a case is read or built: that each amount and percentage is in range, and
 that no name is blank or has control characters.
