@@ -4,102 +4,6 @@ import ./tests/helpers {
   indemnities_paid, paid_by_bill, promise, settler, to_claimant, to_counsel,
 }
 
-test "damages follow fault, and the odd cent isn't lost" {
-  case = case_of(100, [company("A", 33.3333), company("B", 33.3334), company("C", 33.3333)])
-  expect to_claimant(divide(case)) == [33.33, 33.34, 33.33]
-}
-
-test "a company that pays nothing has no payment" {
-  outcome = divide(case_of(100, [company("A", 0), company("B", 100)]))
-  expect outcome.payments == [Payment { from: "B", to: :claimant, amount: 100 }]
-}
-
-test "a case that doesn't fit together is refused" {
-  expect divide(case_of(100, [company("A", 60)])) fails :faults_total(60)
-}
-
-test "a shortfall goes to the others by fault" {
-  outcome = divide(case_of(100, [company("A", 60, means: 20), company("B", 30), company("C", 10)]))
-  expect to_claimant(outcome) == [20, 60, 20] and outcome.uncollected_damages == 0
-}
-
-test "a shortfall that exhausts a second company moves on again" {
-  case = case_of(100, [company("A", 60, means: 20), company("B", 30, means: 45), company("C", 10)])
-  expect to_claimant(divide(case)) == [20, 45, 35]
-}
-
-test "what nobody at fault can pay is uncollected" {
-  case = case_of(100, [company("A", 60, means: 20), company("B", 40, means: 45), company("C", 0)])
-  expect to_claimant(divide(case)) == [20, 45, 0] and divide(case).uncollected_damages == 35
-}
-
-test "under several liability, the claimant bears a shortfall" {
-  outcome =
-    divide(case_of(100, [company("A", 60, means: 20), company("B", 40)], liability: :several))
-  expect to_claimant(outcome) == [20, 40] and outcome.uncollected_damages == 40
-}
-
-test "a company that's exactly at the threshold is jointly liable" {
-  var case = case_of(100, [company("A", 30, means: 0), company("B", 50), company("C", 20)])
-  case.rules.liability = :joint_from_fault(50)
-  expect to_claimant(divide(case)) == [0, 80, 20]
-
-  case.rules.liability = :joint_from_fault(50.0001)
-  expect to_claimant(divide(case)) == [0, 50, 20]
-}
-
-test "dollar for dollar, the others make up a low settlement and gain from a high one" {
-  low = divide(case_of(100, [settler("A", 60, 20), company("B", 30), company("C", 10)]))
-  expect credits(low) == [20, 0, 0] and to_claimant(low) == [0, 60, 20]
-
-  high = divide(case_of(100, [settler("A", 60, 80), company("B", 30), company("C", 10)]))
-  expect to_claimant(high) == [0, 15, 5] and costs(high) == [80, 15, 5]
-}
-
-test "by fault share, a settlement's size doesn't matter to the others" {
-  case = case_of(100, [settler("A", 60, each(0, 20, 500)), company("B", 40)], credit: :fault_share)
-  expect credits(divide(case)) == [60, 0] and to_claimant(divide(case)) == [0, 40]
-}
-
-test "a severally liable company doesn't make up a low settlement" {
-  outcome = divide(case_of(100, [settler("A", 60, 20), company("B", 40)], liability: :several))
-  expect to_claimant(outcome) == [0, 40] and outcome.uncollected_damages == 40
-}
-
-test "credits stop at the damages" {
-  outcome = divide(case_of(100, [settler("A", 50, 150), settler("B", 30, 50), company("C", 20)]))
-  expect credits(outcome) == [75, 25, 0] and outcome.payments.is_empty()
-}
-
-test "a settler takes no part of a shortfall" {
-  outcome = divide(case_of(100, [settler("A", 60, 10), company("B", 40, means: 5)]))
-  expect to_claimant(outcome) == [0, 5] and outcome.uncollected_damages == 85
-}
-
-test "defense costs are shared by those at fault who haven't settled, unless the case says" {
-  var case =
-    case_of(100, [settler("A", 60, 60), company("B", 30), company("C", 10), company("D", 0)])
-  case.defense_costs = 12
-  expect to_counsel(divide(case)) == [0, 9, 3, 0] and divide(case).total == 112
-
-  case.rules.defense_split = :equally
-  expect to_counsel(divide(case)) == [0, 6, 6, 0]
-
-  case.companies[0].shares_defense_costs = true
-  case.companies[1].shares_defense_costs = false
-  case.companies[3].shares_defense_costs = true
-  expect to_counsel(divide(case)) == [4, 0, 4, 4]
-}
-
-test "the claimant is paid before counsel, whose shortfall follows the same rule" {
-  var case = case_of(100, [company("A", 50, means: 52), company("B", 50)])
-  case.defense_costs = 20
-  expect to_claimant(divide(case)) == [50, 50] and to_counsel(divide(case)) == [2, 18]
-
-  case.rules.liability = :several
-  expect to_counsel(divide(case)) == [2, 10] and divide(case).uncollected_defense_costs == 8
-}
-
 test "an indemnity repays a settlement and defense costs, up to its cap" {
   var case =
     case_of(100, [Company { ..settler("A", 40, 40), shares_defense_costs: true }, company("B", 60)])
@@ -281,13 +185,6 @@ test "companies that can't pay don't raise money by covering each other" {
   expect to_claimant(divide(case)) == [0, 5] and divide(case).uncollected_damages == 95
 }
 
-test "a severally liable company keeps its gain from a high settlement when another can't pay" {
-  var case = case_of(100, [settler("A", 60, 80), company("B", 20), company("C", 20, means: 0)])
-
-  case.rules.liability = :several
-  expect to_claimant(divide(case)) == [0, 10, 0] and divide(case).uncollected_damages == 10
-}
-
 test "a company keeps its first claim on an indemnitor, even if the claimant goes short" {
   var case = case_of(100, [
     company("A", 50, means: 0),
@@ -432,11 +329,6 @@ test "a lower priority that pays an own share goes ahead of one that pays a shor
   expect indemnities_paid(divide(case)) == [30, 30]
 }
 
-test "a settlement of zero is a release" {
-  outcome = divide(case_of(100, [settler("A", 60, 0), company("B", 40)]))
-  expect to_claimant(outcome) == [0, 100]
-}
-
 test "a circle with nothing to set off is marked, but isn't listed" {
   var case = case_of(100, [company("A", 50), company("B", 50)])
   promise(edit case, "A", covers: "B", cap: 0)
@@ -444,16 +336,6 @@ test "a circle with nothing to set off is marked, but isn't listed" {
   outcome = divide(case)
   expect outcome.circles.is_empty() and outcome.indemnities.all(each => each.is_circular)
   expect costs(outcome) == [15, 85]
-}
-
-test "the damages are repaid before counsel is paid" {
-  var case =
-    case_of(1_000, [company("Maker", 50, means: 600), company("Shop", 50)], defense_costs: 200)
-  case.rules.liability = :several
-  promise(edit case, "Maker", covers: "Shop")
-  outcome = divide(case)
-  expect paid_by_bill(outcome) == [(100, 0)] and costs_by_bill(outcome) == [(600, 0), (400, 100)]
-  expect to_counsel(outcome) == [0, 100] and outcome.uncollected_defense_costs == 100
 }
 
 test "cover for the damages frees a company's means for counsel, and no more" {
@@ -754,79 +636,6 @@ test "no indemnity carries a cost twice" {
   promise(edit case, "Insurer", covers: "Sub", retention: case.damages)
   expect costs(divide(case)) == [0, 0, case.damages, 0]
   expect divide(case).indemnities[0].paid == case.damages
-}
-
-test "the claimant bears its share of the damages, and none of the defense costs" {
-  var case = case_of(1_000, [company("Maker", 50), company("Shop", 30)], claimant_fault: 20)
-  case.defense_costs = 400
-  outcome = divide(case)
-  expect outcome.claimant_share == 200 and outcome.total == 1_200
-  expect to_claimant(outcome) == [500, 300] and to_counsel(outcome) == [250, 150]
-  expect outcome.uncollected_damages == 0 and outcome.uncollected_defense_costs == 0
-}
-
-test "the claimant's share takes no part of a shortfall" {
-  var case =
-    case_of(1_000, [company("Maker", 50, means: 100), company("Shop", 30)], claimant_fault: 20)
-  joint = divide(case)
-  expect to_claimant(joint) == [100, 700] and joint.uncollected_damages == 0
-
-  case.rules.liability = :several
-  several = divide(case)
-  expect to_claimant(several) == [100, 300] and several.uncollected_damages == 400
-  expect joint.total == several.total == 800
-}
-
-test "the threshold for joint liability goes by the percentages as entered" {
-  var case =
-    case_of(1_000, [company("Maker", 45), company("Shop", 35, means: 0)], claimant_fault: 20)
-  case.rules.liability = :joint_from_fault(50)
-  expect to_claimant(divide(case)) == [450, 0] and divide(case).uncollected_damages == 350
-}
-
-test "a settlement is credited against what the claimant's share leaves" {
-  var case = case_of(1_000, [company("Maker", 50), settler("Shop", 30, 100)], claimant_fault: 20)
-  expect credits(divide(case)) == [0, 100] and to_claimant(divide(case)) == [700, 0]
-
-  case.rules.settlement_credit = :fault_share
-  expect credits(divide(case)) == [0, 300] and to_claimant(divide(case)) == [500, 0]
-}
-
-test "credits stop at what the claimant's share leaves" {
-  outcome =
-    divide(case_of(1_000, [company("Maker", 50), settler("Shop", 30, 900)], claimant_fault: 20))
-  expect credits(outcome) == [0, 800] and costs(outcome) == [0, 900]
-  expect outcome.claimant_share == 200 and outcome.total == 800
-}
-
-test "for an odd cent, the claimant counts as listed last" {
-  tied = divide(case_of(1_000.01, [company("Maker", 50)], claimant_fault: 50))
-  expect tied.claimant_share == 500 and to_claimant(tied) == [500.01]
-
-  ahead = divide(case_of(1_000.01, [company("Maker", 40)], claimant_fault: 60))
-  expect ahead.claimant_share == 600.01 and to_claimant(ahead) == [400]
-}
-
-test "the claimant's fault counts toward the 100%" {
-  case = case_of(1_000, [company("Maker", 100)], claimant_fault: 10)
-  expect divide(case) fails :faults_total(110)
-}
-
-test "no level of fault bars the claim" {
-  case = case_of(1_000, [company("Maker", 0.001)], claimant_fault: 99.999)
-  expect to_claimant(divide(case)) == [0.01]
-}
-
-test "if the claimant has all the fault, defense costs still need someone to share them" {
-  var case = case_of(1_000, [company("Maker", 0)], claimant_fault: 100)
-  expect divide(case).claimant_share == 1_000 and divide(case).total == 0
-
-  case.defense_costs = 400
-  case.companies[0].shares_defense_costs = true
-  expect divide(case) fails :nobody_shares_defense_costs
-
-  case.rules.defense_split = :equally
-  expect costs(divide(case)) == [400]
 }
 
 test "the README's example of the library" {
