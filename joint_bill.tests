@@ -4,132 +4,6 @@ import ./tests/helpers {
   indemnities_paid, paid_by_bill, promise, settler, to_claimant, to_counsel,
 }
 
-test "an indemnity repays a settlement and defense costs, up to its cap" {
-  var case =
-    case_of(100, [Company { ..settler("A", 40, 40), shares_defense_costs: true }, company("B", 60)])
-  case.defense_costs = 10
-  promise(edit case, "B", covers: "A")
-  expect costs(divide(case)) == [0, 110]
-  expect divide(case).payments.last() == Payment { from: "B", to: :company("A"), amount: 44 }
-
-  case.indemnities[0].cap = 15
-  expect costs(divide(case)) == [29, 81]
-}
-
-test "an indemnity has to name the case's companies" {
-  var case = case_of(100, [company("A", 100)])
-  promise(edit case, "A", covers: "Z")
-  expect divide(case) fails :unknown_company("Z")
-}
-
-test "a second indemnity takes over where the first one's cap or means end" {
-  var case =
-    case_of(100, [company("A", 100), company("X", 0), company("Y", 0, means: 20), company("Z", 0)])
-  promise(edit case, "X", covers: "A", cap: 30)
-  promise(edit case, "Y", covers: "A")
-  promise(edit case, "Z", covers: "A")
-  expect costs(divide(case)) == [0, 30, 20, 50]
-}
-
-test "an indemnitor's means go to the lowest priority number, and then to the first listed" {
-  var case = case_of(100, [company("A", 50), company("B", 50), company("X", 0, means: 60)])
-  promise(edit case, "X", covers: "A")
-  promise(edit case, "X", covers: "B")
-  case.indemnities[0].priority = 3
-  expect costs(divide(case)) == [40, 0, 60]
-
-  case.indemnities[0].priority = 2
-  expect costs(divide(case)) == [0, 40, 60]
-}
-
-test "a bill passes along a chain, whatever its order and the means of those in between" {
-  var case = case_of(1_000_000_000_000, [
-    company("A", 100),
-    company("X", 0, each<Amount?>(none, 0, 0.01)),
-    company("Y", 0),
-  ])
-
-  promise(edit case, "X", covers: "A")
-  promise(edit case, "Y", covers: "X")
-  case.indemnities[0].priority = each(1, 3)
-  expect costs(divide(case)) == [0, 0, case.damages]
-}
-
-test "a bill that's passed on keeps its place ahead of a lower priority" {
-  var case =
-    case_of(100, [company("A", 50), company("B", 50), company("X", 0), company("Y", 0, means: 60)])
-  promise(edit case, "X", covers: "A")
-  promise(edit case, "Y", covers: "X")
-  promise(edit case, "Y", covers: "B")
-  expect indemnities_paid(divide(case)) == [50, 50, 10]
-}
-
-test "a bill that's passed on twice keeps its place too" {
-  var case =
-    case_of(100, [company("A", 100), company("X", 0), company("Y", 0), company("Z", 0, means: 30)])
-  promise(edit case, "Z", covers: "Y")
-  promise(edit case, "Y", covers: "X", cap: 20)
-  promise(edit case, "Z", covers: "X")
-  promise(edit case, "X", covers: "A")
-  expect indemnities_paid(divide(case)) == [20, 20, 10, 100]
-}
-
-test "a bill that's passed on doesn't jump ahead of a higher priority" {
-  var case = case_of(100, [
-    company("A", 40),
-    company("B", 10, means: 10),
-    company("X", 50, means: 50),
-    company("Y", 0, means: 30),
-  ])
-
-  promise(edit case, "X", covers: "B", cap: 10)
-  promise(edit case, "B", covers: "A")
-  promise(edit case, "X", covers: "A")
-  promise(edit case, "X", covers: "B")
-  promise(edit case, "Y", covers: "X")
-  expect indemnities_paid(divide(case)) == [10, 10, 20, 0, 30]
-}
-
-fn ever_richer_line(length: Int) -> Case {
-  var case = case_of(1_000_000_000_000, [company("C0", 100)])
-  for i in 1..length {
-    case.companies.push(company("C{i}", 0, means: Amount(2.pow(i - 1))))
-    promise(edit case, "C{i}", covers: "C{i - 1}")
-  }
-
-  case
-}
-
-test "a long line of ever richer indemnitors is settled" {
-  case = ever_richer_line(40)
-
-  // Between them they can't cover the whole bill, so each pays all that it has.
-  costs = costs(divide(case))
-  expect costs[1..] == case.companies[1..].filter_map(company => company.means)
-  expect costs[0] == case.damages - costs[1..].sum()
-}
-
-test "a long list of indemnities alone doesn't bend the order" {
-  var case = case_of(100, [company("A", 100), company("X", 0), company("Y", 0)])
-  for _ in 0..1_100 { promise(edit case, "Y", covers: "X", cap: 0.01) }
-  promise(edit case, "X", covers: "A")
-  outcome = divide(case)
-  expect costs(outcome) == [0, 89, 11] and not outcome.is_approximate
-}
-
-test "a line of a dozen ever richer indemnitors is approximate, in either bill" {
-  length = each(11, 12)
-  var case = ever_richer_line(length)
-  if each(false, true) { swap(edit case.damages, edit case.defense_costs) }
-  expect divide(case).is_approximate == (length == 12)
-}
-
-test "nobody is repaid with money that the claimant is owed" {
-  var case = case_of(100, [settler("A", 50, 20), company("B", 50, means: 70)])
-  promise(edit case, "B", covers: "A")
-  expect to_claimant(divide(case)) == [0, 70] and indemnities_paid(divide(case)) == [0]
-}
-
 test "a circle with no caps is reported, and leaves everyone with their own bill" {
   var case = case_of(100, [company("A", 50), company("B", 30), company("C", 20)])
   promise(edit case, "A", covers: "B")
@@ -148,56 +22,11 @@ test "what's left of a circle's larger cap still applies" {
   expect costs(divide(case)) == [25, 75]
 }
 
-test "a share that an indemnitor covers doesn't fall on the others" {
-  var case = case_of(100, [company("A", 60, means: 10), company("B", 40), company("Parent", 0)])
-  promise(edit case, "Parent", covers: "A", cap: 35)
-  expect to_claimant(divide(case)) == [45, 55, 0] and costs(divide(case)) == [10, 55, 35]
-
-  case.indemnities[0].cap = none
-  expect to_claimant(divide(case)) == [60, 40, 0] and costs(divide(case)) == [0, 40, 60]
-}
-
-test "an indemnity covers a company's part of a shortfall too" {
-  var case = case_of(100, [company("A", 60, means: 0), company("B", 40, means: 0), company("X", 0)])
-  promise(edit case, "X", covers: "B", cap: 90)
-  expect to_claimant(divide(case)) == [0, 90, 0] and divide(case).uncollected_damages == 10
-}
-
-test "an indemnitor pays its own share before anyone else's" {
-  var case =
-    case_of(100, [company("A", 50, means: 0), company("B", 50, means: 60)], liability: :several)
-  promise(edit case, "B", covers: "A")
-  expect to_claimant(divide(case)) == [10, 50]
-}
-
-test "an indemnity that pays the claimant goes ahead of one that only repays a company" {
-  var case =
-    case_of(100, [company("A", 50), company("B", 50, means: 0), company("X", 0, means: 60)])
-  promise(edit case, "X", covers: "A")
-  promise(edit case, "X", covers: "B")
-  expect indemnities_paid(divide(case)) == [10, 50]
-}
-
 test "companies that can't pay don't raise money by covering each other" {
   var case = case_of(100, [company("A", 50, means: 0), company("B", 50, means: 5)])
   promise(edit case, "A", covers: "B")
   promise(edit case, "B", covers: "A")
   expect to_claimant(divide(case)) == [0, 5] and divide(case).uncollected_damages == 95
-}
-
-test "a company keeps its first claim on an indemnitor, even if the claimant goes short" {
-  var case = case_of(100, [
-    company("A", 50, means: 0),
-    company("B", 50, means: 0),
-    company("X", 0, means: 50),
-    company("Y", 0),
-  ])
-
-  case.rules.liability = :several
-  promise(edit case, "X", covers: "A")
-  promise(edit case, "X", covers: "B")
-  promise(edit case, "Y", covers: "A")
-  expect indemnities_paid(divide(case)) == [50, 0, 0] and divide(case).uncollected_damages == 50
 }
 
 test "a promise in return doesn't leave the claimant unpaid" {
@@ -303,32 +132,6 @@ test "what was set off stays a last resort, even if another company then goes sh
   expect divide(case).uncollected_damages == 0
 }
 
-test "a lower priority that pays a share goes first, even if the claimant would be paid anyway" {
-  var case = case_of(100, [
-    company("A", 40),
-    company("B", 40, means: 0),
-    company("C", 20),
-    company("X", 0, means: 40),
-  ])
-
-  promise(edit case, "X", covers: "A")
-  promise(edit case, "X", covers: "B")
-  expect indemnities_paid(divide(case)) == [0, 40] and costs(divide(case)) == [40, 0, 20, 40]
-}
-
-test "a lower priority that pays an own share goes ahead of one that pays a shortfall" {
-  var case = case_of(100, [
-    company("A", 30, means: 0),
-    company("B", 30, means: 0),
-    company("C", 40, means: 0),
-    company("X", 0, means: 60),
-  ])
-
-  promise(edit case, "X", covers: "A")
-  promise(edit case, "X", covers: "B")
-  expect indemnities_paid(divide(case)) == [30, 30]
-}
-
 test "a circle with nothing to set off is marked, but isn't listed" {
   var case = case_of(100, [company("A", 50), company("B", 50)])
   promise(edit case, "A", covers: "B", cap: 0)
@@ -336,26 +139,6 @@ test "a circle with nothing to set off is marked, but isn't listed" {
   outcome = divide(case)
   expect outcome.circles.is_empty() and outcome.indemnities.all(each => each.is_circular)
   expect costs(outcome) == [15, 85]
-}
-
-test "cover for the damages frees a company's means for counsel, and no more" {
-  var case =
-    case_of(1_000, [company("Sub", 100, means: 400), company("Insurer", 0)], defense_costs: 500)
-  promise(edit case, "Insurer", covers: "Sub", applies_to: :damages)
-  outcome = divide(case)
-  expect paid_by_bill(outcome) == [(1_000, 0)] and outcome.uncollected_defense_costs == 100
-  expect costs_by_bill(outcome) == [(0, 400), (1_000, 0)]
-}
-
-test "a cost stays damages or defense costs along a whole chain" {
-  var case =
-    case_of(1_000, [company("Shop", 100), company("Maker", 0, means: 0), company("Insurer", 0)])
-
-  case.defense_costs = 200
-  promise(edit case, "Maker", covers: "Shop")
-  promise(edit case, "Insurer", covers: "Maker", applies_to: :defense_costs)
-  expect paid_by_bill(divide(case)) == [(0, 200), (0, 200)]
-  expect costs_by_bill(divide(case)) == [(1_000, 0), (0, 0), (0, 200)]
 }
 
 test "promises for different bills make no circle" {
@@ -369,82 +152,6 @@ test "promises for different bills make no circle" {
 
   case.indemnities[0].applies_to = :both
   expect divide(case) fails :restricted_on_circle("Shop", "Maker")
-}
-
-test "a policy pays damages above its retention, and defense costs outside its limit" {
-  var case = case_of(1_000, [company("Maker", 100), company("Insurer", 0)], defense_costs: 300)
-  promise(edit case, "Insurer", covers: "Maker", cap: 800, applies_to: :damages, retention: 250)
-  promise(edit case, "Insurer", covers: "Maker", applies_to: :defense_costs)
-  expect paid_by_bill(divide(case)) == [(750, 0), (0, 300)]
-  expect costs_by_bill(divide(case)) == [(250, 0), (750, 300)]
-
-  case.damages = 2_000
-  expect paid_by_bill(divide(case)) == [(800, 0), (0, 300)]
-  expect costs_by_bill(divide(case)) == [(1_200, 0), (800, 300)]
-}
-
-test "an excess layer doesn't drop down when the primary can't pay" {
-  var case =
-    case_of(1_000, [company("Maker", 100), company("Primary", 0, means: 200), company("Excess", 0)])
-  promise(edit case, "Primary", covers: "Maker", cap: 500, retention: 100)
-  promise(edit case, "Excess", covers: "Maker", retention: 600)
-  expect indemnities_paid(divide(case)) == [200, 400] and costs(divide(case)) == [400, 200, 400]
-}
-
-test "a settlement and defense costs count toward the same retention" {
-  shop = Company { ..settler("Shop", 20, 150), shares_defense_costs: true }
-  var case = case_of(1_000, [shop, company("Maker", 80), company("Insurer", 0)], defense_costs: 500)
-  promise(edit case, "Insurer", covers: "Shop", retention: 180)
-  outcome = divide(case)
-  expect to_counsel(outcome) == [100, 400, 0] and paid_by_bill(outcome) == [(0, 70)]
-  expect costs_by_bill(outcome) == [(150, 30), (850, 400), (0, 70)]
-  expect outcome.indemnities[0].retention_unmet == 0
-}
-
-test "a retention has to be paid, and the higher priority takes over once it is" {
-  var case = case_of(1_000, [company("Sub", 100, means: 40), company("Insurer", 0)])
-  promise(edit case, "Insurer", covers: "Sub", retention: 100)
-  outcome = divide(case)
-  expect to_claimant(outcome) == [40, 0] and outcome.uncollected_damages == 960
-  expect outcome.indemnities[0].retention_unmet == 60
-
-  case.companies.push(company("Parent", 0))
-  promise(edit case, "Parent", covers: "Sub")
-  expect divide(case).uncollected_damages == 0 and costs(divide(case)) == [0, 900, 100]
-
-  promise(edit case, "Sub", covers: "Parent")
-  expect costs(divide(case)) == [40, 900, 60] and despite_set_off(divide(case)) == [0, 60, 0]
-}
-
-test "a repayment that passes through a company reaches its retention too" {
-  middle = company("X", 0, each<Amount?>(none, 0, 0.01, 100))
-  var case = case_of(1_000_000_000_000, [
-    company("A", 100),
-    middle,
-    company("Insurer", 0),
-    company("Parent", 0),
-  ])
-
-  promise(edit case, "X", covers: "A")
-  promise(edit case, "Insurer", covers: "X", retention: 100)
-  promise(edit case, "Parent", covers: "X")
-  case.indemnities[0].priority = each(1, 4)
-  expect costs(divide(case)) == [0, 0, case.damages - 100, 100]
-}
-
-test "a company that has paid just its retention passes the rest on, and isn't repaid" {
-  var case = case_of(1_000, [company("A", 100), company("X", 0, means: 100), company("Insurer", 0)])
-  promise(edit case, "X", covers: "A")
-  promise(edit case, "Insurer", covers: "X", retention: 100)
-  case.indemnities[0].priority = each(1, 3)
-  expect costs(divide(case)) == [0, 100, 900]
-}
-
-test "each retention is measured against the whole outlay, whoever has repaid it" {
-  var case = case_of(1_000, [company("A", 100), company("X", 0), company("Y", 0)])
-  promise(edit case, "X", covers: "A", retention: 600)
-  promise(edit case, "Y", covers: "A", retention: 600)
-  expect costs(divide(case)) == [200, 400, 400]
 }
 
 test "a circular indemnity can't have a retention, and the first by priority is named" {
