@@ -1,16 +1,11 @@
 import random
-import ./cases { Case, Company, Indemnity, Rules }
+import ./cases { Indemnity }
+import ./tests/helpers { add_circle, case_of, company, promise, settler }
 import ./joint_bill { Circle }
 import ./money { Money }
 import ./src/samples
 
-const no_damages = Case {
-  damages: 0,
-  rules: Rules { liability: :joint_and_several, settlement_credit: :dollar_for_dollar },
-  companies: [Company { name: "A", fault: 100 }],
-}
-
-const nothing_owed = joint_bill.divide(no_damages)
+const nothing_owed = joint_bill.divide(case_of(0, [company("A", 100)]))
 
 test "a report says when nobody pays, and leaves out its empty sections" {
   text = as_text(nothing_owed)
@@ -19,14 +14,9 @@ test "a report says when nobody pays, and leaves out its empty sections" {
 }
 
 test "a report begins with the claimant's fault, and leaves its share out of the total" {
-  text = as_text(joint_bill.divide(Case {
-    ..no_damages,
-    damages: 1_000,
-    defense_costs: 400,
-    claimant_fault: 20,
-    companies: [Company { name: "Maker", fault: 50 }, Company { name: "Shop", fault: 30 }],
-  }))
-
+  var case = case_of(1_000, [company("Maker", 50), company("Shop", 30)], claimant_fault: 20)
+  case.defense_costs = 400
+  text = as_text(joint_bill.divide(case))
   expect text.lines()[..3] == [
     "The claimant's own fault of 20% takes 200.00 off the damages of 1,000.00.",
     "",
@@ -36,8 +26,7 @@ test "a report begins with the claimant's fault, and leaves its share out of the
 }
 
 test "the claimant's fault is reported even if it takes nothing, or everything" {
-  var case = Case { ..no_damages, damages: 1, claimant_fault: 0.0001 }
-  case.companies[0].fault = 99.9999
+  var case = case_of(1, [company("A", 99.9999)], claimant_fault: 0.0001)
   expect as_text(joint_bill.divide(case)).lines()[0]
     == "The claimant's own fault of 0.0001% takes 0.00 off the damages of 1.00."
 
@@ -48,17 +37,9 @@ test "the claimant's fault is reported even if it takes nothing, or everything" 
 }
 
 test "a claimant with all the fault can be entered, if the defense costs are split equally" {
-  var case = Case {
-    ..no_damages,
-    damages: 1_000,
-    defense_costs: 300,
-    claimant_fault: 100,
-    companies: [
-      Company { name: "Maker", fault: 0, shares_defense_costs: true },
-      Company { name: "Shop", fault: 0, shares_defense_costs: true },
-    ],
-  }
-
+  var case = case_of(1_000, [company("Maker", 0), company("Shop", 0)], claimant_fault: 100)
+  case.defense_costs = 300
+  for edit sharer in case.companies { sharer.shares_defense_costs = true }
   expect joint_bill.divide(case) fails :nobody_shares_defense_costs
 
   case.rules.defense_split = :equally
@@ -102,19 +83,8 @@ test "a circle is spelled out, back to where it starts" {
 }
 
 test "what's still paid of a set-off is spelled out after its circle" {
-  case = Case {
-    damages: 1_000,
-    rules: Rules { liability: :joint_and_several, settlement_credit: :dollar_for_dollar },
-    companies: [
-      Company { name: "Sub", fault: 100, means: 0 },
-      Company { name: "Parent", fault: 0 },
-    ],
-    indemnities: [
-      Indemnity { indemnitor: "Parent", covers: "Sub", priority: 1 },
-      Indemnity { indemnitor: "Sub", covers: "Parent", priority: 2 },
-    ],
-  }
-
+  var case = case_of(1_000, [company("Sub", 100, means: 0), company("Parent", 0)])
+  add_circle(edit case, "Sub")
   expect circles(joint_bill.divide(case)).lines() == [
     "Circular indemnities",
     "  Parent covers Sub, which covers Parent: the promises have no caps, and cancel out entirely.",
@@ -123,17 +93,9 @@ test "what's still paid of a set-off is spelled out after its circle" {
 }
 
 test "a settlement of 0 is a release, and gets a warning" {
-  var case = Case {
-    damages: 1_000,
-    rules: Rules { liability: :joint_and_several, settlement_credit: :fault_share },
-    companies: [
-      Company { name: "Acme", fault: 35, settlement: 0 },
-      Company { name: "Shop", fault: 65 },
-    ],
-  }
-
+  var case = case_of(1_000, [settler("Acme", 35, 0), company("Shop", 65)], credit: :fault_share)
   outcome = joint_bill.divide(case)
-  expect outcome.accounts.map(account => account.total_cost) == [0, 650]
+  expect helpers.costs(outcome) == [0, 650]
   expect settlements(outcome).lines() == [
     "Settlements",
     "  Company  Already paid  Credit",
@@ -288,25 +250,13 @@ test "a line that says that nothing is paid fits no row that pays" (seed: u64) {
   }
 }
 
-const policy = Indemnity { indemnitor: "Primary", covers: "Maker", priority: 1 }
-
-const insured_maker = Case {
-  ..no_damages,
-  companies: [Company { name: "Maker", fault: 100 }, Company { name: "Primary", fault: 0 }],
-}
-
 test "an unmet retention is told from a tied indemnity for the other bill" {
-  outcome = joint_bill.divide(Case {
-    ..insured_maker,
-    damages: 100,
-    defense_costs: 300,
-    indemnities: [
-      Indemnity { ..policy, applies_to: :damages, retention: 250 },
-      Indemnity { ..policy, applies_to: :defense_costs },
-    ],
-  })
-
-  expect outcome.accounts.map(account => account.total_cost) == [100, 300]
+  var case = case_of(100, [company("Maker", 100), company("Primary", 0)], defense_costs: 300)
+  promise(edit case, "Primary", covers: "Maker", applies_to: :damages, retention: 250)
+  promise(edit case, "Primary", covers: "Maker", applies_to: :defense_costs)
+  case.indemnities[1].priority = 1
+  outcome = joint_bill.divide(case)
+  expect helpers.costs(outcome) == [100, 300]
   expect not outcome.is_approximate
     and indemnities(outcome).lines()[4..] == [
       "  Primary pays Maker nothing under the priority 1 indemnity for damages above 250.00: "
@@ -315,13 +265,12 @@ test "an unmet retention is told from a tied indemnity for the other bill" {
 }
 
 test "an unmet retention is told from a tied indemnity for the same bills" {
-  outcome = joint_bill.divide(Case {
-    ..insured_maker,
-    damages: 1_000,
-    indemnities: [Indemnity { ..policy, cap: 500 }, Indemnity { ..policy, retention: 2_000 }],
-  })
-
-  expect outcome.accounts.map(account => account.total_cost) == [500, 500]
+  var case = case_of(1_000, [company("Maker", 100), company("Primary", 0)])
+  promise(edit case, "Primary", covers: "Maker", cap: 500)
+  promise(edit case, "Primary", covers: "Maker", retention: 2_000)
+  case.indemnities[1].priority = 1
+  outcome = joint_bill.divide(case)
+  expect helpers.costs(outcome) == [500, 500]
   expect not outcome.is_approximate
     and indemnities(outcome).lines()[4..] == [
       "  Primary pays Maker nothing under the priority 1 indemnity for both bills above 2,000.00: "
@@ -330,16 +279,8 @@ test "an unmet retention is told from a tied indemnity for the same bills" {
 }
 
 test "a retention or an indemnity for one bill adds a table and columns, and nothing else does" {
-  var case = Case {
-    damages: 1_000,
-    rules: Rules { liability: :joint_and_several, settlement_credit: :dollar_for_dollar },
-    companies: [
-      Company { name: "Sub", fault: 100, means: 40 },
-      Company { name: "Insurer", fault: 0 },
-    ],
-    indemnities: [Indemnity { indemnitor: "Insurer", covers: "Sub", priority: 1, retention: 100 }],
-  }
-
+  var case = case_of(1_000, [company("Sub", 100, means: 40), company("Insurer", 0)])
+  promise(edit case, "Insurer", covers: "Sub", retention: 100)
   expect indemnities(joint_bill.divide(case)).lines() == [
     "Indemnities",
     "  Indemnitor  Covers  Circular  Priority   Cap  Applies to  Retention  For damages  For defense  Pays",
