@@ -82,6 +82,15 @@ test "a circle is spelled out, back to where it starts" {
   ]
 }
 
+test "a cap is said to cancel out of each promise, even one that has no cap" {
+  var case = case_of(1_000, [company("Sub", 100), company("Parent", 0)])
+  add_circle(edit case, "Sub", cap_in_return: 1_000_000)
+  expect circles(joint_bill.divide(case)).lines() == [
+    "Circular indemnities",
+    "  Parent covers Sub, which covers Parent: 1,000,000.00 of each promise cancels out.",
+  ]
+}
+
 test "what's still paid of a set-off is spelled out after its circle" {
   var case = case_of(1_000, [company("Sub", 100, means: 0), company("Parent", 0)])
   add_circle(edit case, "Sub")

@@ -23,6 +23,28 @@ test "what's left of a circle's larger cap still applies" {
   expect costs(divide(case)) == [25, 75]
 }
 
+test "a promise with no cap outlasts one whose cap is never reached, and loses nothing" {
+  var case = case_of(1_000, [company("Sub", 100), company("Parent", 0)])
+  add_circle(edit case, "Sub")
+  expect costs(divide(case)) == [1_000, 0] and not divide(case).is_approximate
+
+  case.indemnities[1].cap = 1_000_000
+  outcome = divide(case)
+  expect despite_set_off(outcome) == [0, 0]
+  expect costs(outcome) == [0, 1_000] and not outcome.is_approximate
+}
+
+test "a company's indemnity to itself is a circle" {
+  var case = case_of(1_000, [company("Maker", 100)])
+  promise(edit case, "Maker", covers: "Maker")
+  outcome = divide(case)
+  expect outcome.indemnities[0].is_circular and indemnities_paid(outcome) == [0]
+  expect costs(outcome) == [1_000] and not outcome.is_approximate
+
+  case.indemnities[0].retention = 100
+  expect divide(case) fails :restricted_on_circle("Maker", "Maker")
+}
+
 test "a circle with nothing to set off is marked, but isn't listed" {
   var case = case_of(100, [company("A", 50), company("B", 50)])
   promise(edit case, "A", covers: "B", cap: 0)

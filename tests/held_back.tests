@@ -1,8 +1,9 @@
 // Repayments that are held back, so that a cost doesn't come back around a circle.
-import ../joint_bill { divide }
+import ../joint_bill { Circle, divide }
 import ../money { Amount, Money }
 import ./helpers {
-  add_insured_circle, case_of, company, costs, costs_by_bill, indemnities_paid, promise,
+  add_insured_circle, case_of, company, costs, costs_by_bill, despite_set_off, indemnities_paid,
+  promise,
 }
 
 test "what was paid despite a set-off doesn't come back to an insurer" {
@@ -61,6 +62,41 @@ test "a repayment is only held back if it passes through a circular indemnity" {
 
   promise(edit case, "Sub", covers: "Shop")
   expect costs(divide(case)) == [0, 100, 0, 900]
+}
+
+test "a promise with a cap of 0 can make another one circular, and so hold a repayment back" {
+  var case = case_of(1_000, [
+    company("Sub", 50, means: 0),
+    company("Shop", 50),
+    company("Parent", 0),
+    company("Insurer", 0),
+  ])
+
+  add_insured_circle(edit case, "Sub", retention: 100)
+  promise(edit case, "Sub", covers: "Shop")
+  expect costs(divide(case)) == [0, 0, 100, 900] and not divide(case).is_approximate
+
+  promise(edit case, "Shop", covers: "Sub", cap: 0)
+  outcome = divide(case)
+  expect costs(outcome) == [0, 100, 100, 800] and not outcome.is_approximate
+  expect outcome.indemnities.map(it => it.is_circular) == [false, true, true, true, true]
+  expect outcome.circles == [Circle { companies: ["Parent", "Sub"], set_off: 100 }]
+}
+
+test "a group bears one retention, however many of its companies have one" {
+  var case = case_of(2_000, [
+    company("East", 50, means: 0),
+    company("West", 50, means: 0),
+    company("Parent", 0),
+    company("Insurer", 0),
+  ])
+
+  add_insured_circle(edit case, "East", retention: 100)
+  add_insured_circle(edit case, "West", retention: 100)
+  outcome = divide(case)
+  expect despite_set_off(outcome) == [0, 100, 0, 0, 100, 0]
+  expect indemnities_paid(outcome) == [1_000, 100, 100, 900, 100, 0]
+  expect costs(outcome) == [0, 0, 100, 1_900] and not outcome.is_approximate
 }
 
 test "no indemnity carries a cost twice" {

@@ -102,3 +102,14 @@ test "each retention is measured against the whole outlay, whoever has repaid it
   promise(edit case, "Y", covers: "A", retention: 600)
   expect costs(divide(case)) == [200, 400, 400]
 }
+
+test "an indemnity that's entered twice counts twice, and can pay the retention" {
+  var case = case_of(1_000, [company("Maker", 100), company("Insurer", 0)])
+  promise(edit case, "Insurer", covers: "Maker", cap: 500, retention: 250)
+  expect costs(divide(case)) == [500, 500] and not divide(case).is_approximate
+
+  case.indemnities.push(case.indemnities[0])
+  outcome = divide(case)
+  expect indemnities_paid(outcome) == [500, 500]
+  expect costs(outcome) == [0, 1_000] and not outcome.is_approximate
+}

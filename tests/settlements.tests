@@ -1,6 +1,8 @@
 // What a settlement is credited, and what that leaves the others to pay.
 import ../joint_bill { divide }
-import ./helpers { case_of, company, costs, credits, settler, to_claimant }
+import ./helpers {
+  case_of, company, costs, credits, indemnities_paid, promise, settler, to_claimant,
+}
 
 test "dollar for dollar, the others make up a low settlement and gain from a high one" {
   low = divide(case_of(100, [settler("A", 60, 20), company("B", 30), company("C", 10)]))
@@ -40,4 +42,26 @@ test "a settler takes no part of a shortfall" {
 test "a settlement of zero is a release" {
   outcome = divide(case_of(100, [settler("A", 60, 0), company("B", 40)]))
   expect to_claimant(outcome) == [0, 100]
+}
+
+test "a company that settled is still bound by the indemnities that it gave" {
+  var case = case_of(1_000, [settler("Maker", 60, 400), company("Shop", 40)])
+  case.companies[0].means = 250
+  promise(edit case, "Maker", covers: "Shop")
+  outcome = divide(case)
+  expect to_claimant(outcome) == [0, 600] and indemnities_paid(outcome) == [250]
+  expect costs(outcome) == [650, 350] and not outcome.is_approximate
+}
+
+test "an insurer's own settlement doesn't use up its cap" {
+  var case = case_of(1_000, [company("Maker", 100), settler("Insurer", 0, 500)])
+  promise(edit case, "Insurer", covers: "Maker", cap: 500)
+  by_dollar = divide(case)
+  expect credits(by_dollar) == [0, 500] and indemnities_paid(by_dollar) == [500]
+  expect costs(by_dollar) == [0, 1_000] and not by_dollar.is_approximate
+
+  case.rules.settlement_credit = :fault_share
+  by_fault = divide(case)
+  expect credits(by_fault) == [0, 0]
+  expect costs(by_fault) == [500, 1_000] and not by_fault.is_approximate
 }

@@ -21,6 +21,18 @@ test "a shortfall goes to the others by fault" {
   expect to_claimant(outcome) == [20, 60, 20] and outcome.uncollected_damages == 0
 }
 
+test "a shortfall is rounded again, so the same company can get a second odd cent" {
+  outcome = divide(case_of(100.02, [
+    company("A", 25, means: 0),
+    company("B", 25),
+    company("C", 25),
+    company("D", 25),
+  ]))
+
+  expect outcome.accounts.map(it => it.damages_share) == [25.01, 25.01, 25, 25]
+  expect to_claimant(outcome) == [0, 33.35, 33.34, 33.33] and not outcome.is_approximate
+}
+
 test "a shortfall that exhausts a second company moves on again" {
   case = case_of(100, [company("A", 60, means: 20), company("B", 30, means: 45), company("C", 10)])
   expect to_claimant(divide(case)) == [20, 45, 35]

@@ -1,6 +1,7 @@
 // These tests run the real main on a simulated machine.
 import json
 import server/scenarios { CommandResult, run_command }
+import ../../tests/helpers { case_of, company, promise }
 
 const example: Str = embed "../../examples/warehouse-fire.json"
 const report_text: Str = embed "../../examples/warehouse-fire.txt"
@@ -69,6 +70,18 @@ test "a circular indemnity for one bill exits with 1, and so does an unknown bil
 
     unknown = run_command("-", input: input.replace(`: "defense_costs"`, `: "costs"`))
     expect unknown.exit_code == 1 and unknown.stderr.contains("indemnities[3].applies_to")
+  })
+}
+
+test "a company's indemnity to itself exits with 1 if it has a retention" with scenarios {
+  var case = case_of(1_000, [company("Maker", 100)])
+  promise(edit case, "Maker", covers: "Maker", retention: 100)
+  with_tool(() => {
+    expect run_command("-", input: json.encode(case)) == CommandResult {
+      exit_code: 1,
+      stderr: "joint-bill: Maker's indemnity to Maker is on a circle, "
+        + "so it can't have a retention or apply to one bill only\n",
+    }
   })
 }
 
