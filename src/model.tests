@@ -1,9 +1,8 @@
 // Compares the library with two slow models, which share none of its code.
-import random
+import random { Rng }
 import ./by_the_cent
-import ../cases { Case, Company, Fault, Indemnity, Rules }
+import ../cases { Case }
 import ../joint_bill
-import ../money { Money }
 import ./samples
 
 // What each company pays the claimant when there are no indemnities, in unrounded dollars. Everyone
@@ -57,59 +56,47 @@ test "shares are within rounding of the exact ones" (seed: u64) {
   }
 }
 
-test "the whole outcome is the one that moving a cent at a time gives" (seed: u64) {
+fn expect_same_by_the_cent(seed: u64, count: Size, draw: fn(edit Rng) -> Case) {
   var rng = random.new(seed)
-  for _ in 0..40 {
-    scale = [10, 40, 200][rng.below(3)]
-    case = samples.case_below(edit rng, scale)
+  for _ in 0..count {
+    case = draw(edit rng)
     expect joint_bill.divide(case) == by_the_cent.divide(case)
   }
+}
+
+test "the whole outcome is the one that moving a cent at a time gives" (seed: u64) {
+  expect_same_by_the_cent(seed, 40, (edit rng) => {
+    scale = [10, 40, 200][rng.below(3)]
+    samples.case_below(edit rng, scale)
+  })
+}
+
+test "indemnities move money as they would a cent at a time" (seed: u64) {
+  expect_same_by_the_cent(seed, 10, samples.competing_chains)
 }
 
 test "what was set off moves money as it would a cent at a time" (seed: u64) {
-  var rng = random.new(seed)
-  for _ in 0..10 {
-    case = samples.ringed_case(edit rng, 40)
-    expect joint_bill.divide(case) == by_the_cent.divide(case)
-  }
+  expect_same_by_the_cent(seed, 10, (edit rng) => samples.ringed_case(edit rng, 40))
 }
 
 test "policies move money as they would a cent at a time" (seed: u64) {
-  var rng = random.new(seed)
-  for _ in 0..15 {
-    case = samples.insured_case(edit rng, 40)
-    expect joint_bill.divide(case) == by_the_cent.divide(case)
-  }
+  expect_same_by_the_cent(seed, 15, (edit rng) => samples.insured_case(edit rng, 40))
 }
 
 test "a retention is reached at the cent that it would be a cent at a time" (seed: u64) {
-  var rng = random.new(seed)
-  for _ in 0..10 {
-    case = samples.layered_case(edit rng)
-    expect joint_bill.divide(case) == by_the_cent.divide(case)
-  }
+  expect_same_by_the_cent(seed, 10, samples.layered_case)
 }
 
 test "repayments around a circle stop where they would a cent at a time" (seed: u64) {
-  var rng = random.new(seed)
-  for _ in 0..20 {
-    case = samples.insured_ring(edit rng, 40)
-    expect joint_bill.divide(case) == by_the_cent.divide(case)
-  }
+  expect_same_by_the_cent(seed, 20, (edit rng) => samples.insured_ring(edit rng, 40))
 }
 
 test "costs that share a turn move as they would a cent at a time" (seed: u64) {
-  var rng = random.new(seed)
-  for _ in 0..10 {
-    case = samples.line_into_a_circle(edit rng)
-    expect joint_bill.divide(case) == by_the_cent.divide(case)
-  }
+  expect_same_by_the_cent(seed, 10, samples.line_into_a_circle)
 }
 
 test "rounds that are skipped move money as they would a cent at a time" (seed: u64) {
-  var rng = random.new(seed)
-  case = samples.case_with_little_to_spare(edit rng, 0.1)
-  expect joint_bill.divide(case) == by_the_cent.divide(case)
+  expect_same_by_the_cent(seed, 1, (edit rng) => samples.case_with_little_to_spare(edit rng, 0.1))
 }
 
 // What's repaid around the first circle lets the other parent repay a cent more in each round.
@@ -118,32 +105,4 @@ const growing_rounds: Str = embed "../test/support/growing-rounds.json"
 test "hundreds of rounds that differ move money as they would a cent at a time" {
   case = cases.from_json(growing_rounds)
   expect joint_bill.divide(case) == by_the_cent.divide(case)
-}
-
-// With no circles to cancel them, these cases have longer chains that compete for the same means.
-test "indemnities move money as they would a cent at a time" (seed: u64) {
-  var rng = random.new(seed)
-  for _ in 0..10 {
-    count = 2 + rng.below(5)
-    faults = samples.parts_of(edit rng, 100, count)
-    case = Case {
-      damages: 1,
-      rules: Rules { liability: :several, settlement_credit: :fault_share },
-      companies: List.filled_by(count, i => {
-        means = Money.units(rng.below(80) * rng.below(3))
-        Company { name: samples.name_of(i), fault: Fault(faults[i]), means }
-      }),
-      indemnities: List.filled_by(rng.below(8), priority => {
-        indemnitor = 1 + rng.below(count - 1)
-        Indemnity {
-          indemnitor: samples.name_of(indemnitor),
-          covers: samples.name_of(rng.below(indemnitor)),
-          priority,
-          cap: Money.units(rng.below(60)),
-        }
-      }),
-    }
-
-    expect joint_bill.divide(case) == by_the_cent.divide(case)
-  }
 }

@@ -3,7 +3,7 @@ import random { Rng }
 import ../cases { AppliesTo, Case, Company, Fault, Indemnity, Liability, Name, Percentage, Rules }
 import ../money { Amount, Money }
 
-pub fn name_of(position: Int) -> Name { "C{position}" }
+fn name_of(position: Int) -> Name { "C{position}" }
 
 // One amount in eight is a few cents whatever the limit, so that tiny and huge ones meet.
 fn cents_below(edit rng: Rng, limit: Int) -> Amount {
@@ -12,7 +12,7 @@ fn cents_below(edit rng: Rng, limit: Int) -> Amount {
 }
 
 // Numbers that add up to the whole, of which some may be zero.
-pub fn parts_of(edit rng: Rng, whole: Int, count: Size) -> List<Int> {
+fn parts_of(edit rng: Rng, whole: Int, count: Size) -> List<Int> {
   var parts = List.filled(count, 0), left = whole
   while left > 0 {
     part = min(left, 1 + rng.below(whole * 2 / 5))
@@ -223,6 +223,21 @@ fn promise(edit rng: Rng, indemnitor: Int, covered: Int) -> Indemnity {
   Indemnity { indemnitor: name_of(indemnitor), covers: name_of(covered), priority: rng.below(10) }
 }
 
+// If the subsidiary has no money, its parent pays it just the retention, despite the set-off.
+fn insured_circle(
+  edit rng: Rng,
+  sub: Int,
+  parent: Int,
+  insurer: Int,
+  retention: Amount,
+) -> List<Indemnity> {
+  [
+    Indemnity { ..promise(edit rng, insurer, sub), retention },
+    Indemnity { ..promise(edit rng, parent, sub), cap: retention },
+    promise(edit rng, sub, parent),
+  ]
+}
+
 // One or two subsidiaries have no money. A parent pays each a few units despite a set-off, which
 // meets an insurer's retention. The other companies want settlements of a few units repaid, and
 // most can spend just a few cents above what's held back. So costs pass through them in rounds.
@@ -247,11 +262,7 @@ pub fn case_with_little_to_spare(edit rng: Rng, unit: Amount) -> Case {
     sample.companies[sub] = Company { name: name_of(sub), fault: Fault(100 / subs), means: 0 }
     sample.companies[parent].settlement = none
     sample.companies[parent].means = held + Money.units(rng.below(3))
-    sample.indemnities += [
-      Indemnity { ..promise(edit rng, insurer, sub), retention: held },
-      Indemnity { ..promise(edit rng, parent, sub), cap: held },
-      promise(edit rng, sub, parent),
-    ]
+    sample.indemnities += insured_circle(edit rng, sub, parent, insurer, held)
   }
 
   for _ in 0..others + rng.below(others) {
@@ -281,10 +292,7 @@ pub fn line_into_a_circle(edit rng: Rng) -> Case {
     damages: held,
     rules: Rules { liability: :several, settlement_credit: :fault_share },
     companies: List.filled_by(guarantor + 1, i => Company { name: name_of(i), fault: 0 }),
-    indemnities: [
-      Indemnity { ..promise(edit rng, insurer, sub), retention: held },
-      Indemnity { ..promise(edit rng, parent, sub), cap: held },
-      promise(edit rng, sub, parent),
+    indemnities: insured_circle(edit rng, sub, parent, insurer, held) + [
       Indemnity { ..promise(edit rng, guarantor, parent), retention: Money.units(rng.below(16)) },
     ],
   }
@@ -298,6 +306,29 @@ pub fn line_into_a_circle(edit rng: Rng) -> Case {
   }
 
   sample
+}
+
+// With no circles to cancel them, these cases have longer chains that compete for the same means.
+pub fn competing_chains(edit rng: Rng) -> Case {
+  count = 2 + rng.below(5)
+  percentages = parts_of(edit rng, 100, count)
+  Case {
+    damages: 1,
+    rules: Rules { liability: :several, settlement_credit: :fault_share },
+    companies: List.filled_by(count, i => {
+      means = Money.units(rng.below(80) * rng.below(3))
+      Company { name: name_of(i), fault: Fault(percentages[i]), means }
+    }),
+    indemnities: List.filled_by(rng.below(8), priority => {
+      indemnitor = 1 + rng.below(count - 1)
+      Indemnity {
+        indemnitor: name_of(indemnitor),
+        covers: name_of(rng.below(indemnitor)),
+        priority,
+        cap: Money.units(rng.below(60)),
+      }
+    }),
+  }
 }
 
 // Long chains with no circles, through companies with a few cents each. So retentions are often
