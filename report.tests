@@ -131,7 +131,12 @@ fn amount_in(cell: Str) -> Money {
 fn for_many_reports(seed: u64, try_report: fn(Outcome, Str)) {
   var rng = random.new(seed)
   for i in 0..8 {
-    case = if i < 5 { samples.case(edit rng) } else { samples.insured_case(edit rng, 1_000_000) }
+    case = if i < 5 {
+      samples.case(edit rng)
+    } else {
+      samples.case_with_policies(edit rng, 1_000_000)
+    }
+
     outcome = joint_bill.divide(case)
     try_report(outcome, as_text(outcome))
   }
@@ -249,7 +254,7 @@ fn fits_row(line: Str, row: [Text]) -> Bool {
 test "a line that says that nothing is paid fits no row that pays" (seed: u64) {
   var rng = random.new(seed)
   for _ in 0..8 {
-    var case = samples.insured_case(edit rng, 1_000)
+    var case = samples.case_with_policies(edit rng, 1_000)
     for edit terms in case.indemnities { terms.priority = rng.below(2) }
     rows = rows_under(as_text(joint_bill.divide(case)), "Indemnities")
     for line in rows.filter(row => row.size == 1) {

@@ -76,23 +76,23 @@ test "indemnities move money as they would a cent at a time" (seed: u64) {
 }
 
 test "what was set off moves money as it would a cent at a time" (seed: u64) {
-  expect_same_by_the_cent(seed, 10, (edit rng) => samples.ringed_case(edit rng, 40))
+  expect_same_by_the_cent(seed, 10, (edit rng) => samples.circle_through_everyone(edit rng, 40))
 }
 
 test "policies move money as they would a cent at a time" (seed: u64) {
-  expect_same_by_the_cent(seed, 15, (edit rng) => samples.insured_case(edit rng, 40))
+  expect_same_by_the_cent(seed, 15, (edit rng) => samples.case_with_policies(edit rng, 40))
 }
 
 test "a retention is reached at the cent that it would be a cent at a time" (seed: u64) {
-  expect_same_by_the_cent(seed, 10, samples.layered_case)
+  expect_same_by_the_cent(seed, 10, samples.chains_with_retentions)
 }
 
 test "repayments around a circle stop where they would a cent at a time" (seed: u64) {
-  expect_same_by_the_cent(seed, 20, (edit rng) => samples.insured_ring(edit rng, 40))
+  expect_same_by_the_cent(seed, 20, (edit rng) => samples.circle_that_holds_back(edit rng, 40))
 }
 
 test "costs that share a turn move as they would a cent at a time" (seed: u64) {
-  expect_same_by_the_cent(seed, 10, samples.line_into_a_circle)
+  expect_same_by_the_cent(seed, 10, samples.costs_that_share_a_turn)
 }
 
 test "rounds that are skipped move money as they would a cent at a time" (seed: u64) {

@@ -1,4 +1,4 @@
-// Tries the rules in NOTES.md on random cases, going by the payments that a user is shown.
+// Tries the rules in README.md and NOTES.md on random cases, going by what a user is shown.
 import random
 import ../cases { BillKind, Case, Company, Indemnity, Name }
 import ../joint_bill { Account, Circle, IndemnityResult, Outcome, Payment }
@@ -8,17 +8,22 @@ import ./samples { backers }
 fn for_many_cases(seed: u64, try_rule: fn(Case, Outcome)) {
   var rng = random.new(seed)
   for i in 0..60 {
-    case = if i < 40 { samples.case(edit rng) } else { samples.ringed_case(edit rng, 1_000) }
+    case = if i < 40 {
+      samples.case(edit rng)
+    } else {
+      samples.circle_through_everyone(edit rng, 1_000)
+    }
+
     try_rule(case, joint_bill.divide(case))
   }
 
   for i in 0..20 {
-    case = samples.insured_case(edit rng, if i < 15 { 1_000 } else { 1_000_000_000_000_000 })
+    case = samples.case_with_policies(edit rng, if i < 15 { 1_000 } else { 1_000_000_000_000_000 })
     try_rule(case, joint_bill.divide(case))
   }
 
   for _ in 0..10 {
-    case = samples.insured_ring(edit rng, 1_000)
+    case = samples.circle_that_holds_back(edit rng, 1_000)
     try_rule(case, joint_bill.divide(case))
   }
 }
@@ -272,24 +277,24 @@ test "an indemnity isn't left unused while it's needed and could pay" (seed: u64
 // The proof that `divide` ends counts cents, so only this test's time limit says that it ends soon.
 test "many tiers of indemnitors are settled in full, and in good time" (seed: u64) {
   var rng = random.new(seed)
-  case = samples.tiered_case(edit rng)
+  case = samples.chains_with_many_turns(edit rng)
   expect leaves_no_indemnity_unused(case, joint_bill.divide(case))
 }
 
-test "so are many tiers with retentions" (seed: u64) {
+test "many tiers of indemnitors with retentions are settled in full, and in good time" (seed: u64) {
   var rng = random.new(seed)
-  tiers = samples.tiered_case(edit rng)
+  tiers = samples.chains_with_many_turns(edit rng)
   case = samples.with_policies(edit rng, tiers, 100)
   expect leaves_no_indemnity_unused(case, joint_bill.divide(case))
 }
 
 // Each cent becomes a large amount, and means get a cent more. So a company often has just a cent
 // above what's held back.
-test "so are circles that hold back large amounts" (seed: u64) {
+test "circles that hold back large amounts are settled in full, and in good time" (seed: u64) {
   var rng = random.new(seed)
   factor = 1_000_000_000_000
   for _ in 0..40 {
-    var case = samples.insured_ring(edit rng, 10)
+    var case = samples.circle_that_holds_back(edit rng, 10)
     case.damages *= factor
     case.defense_costs *= factor
     for edit company in case.companies {

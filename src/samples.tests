@@ -1,4 +1,15 @@
 // Random valid cases. Amounts are often a few cents or dollars, so that caps and means bind.
+//
+// To try                                              use
+// any rule but retentions and cover for one bill      case, or case_below for small amounts
+// those two as well                                   case_with_policies
+// who gets an indemnitor's last means                 competing_chains
+// a retention that's reached along a chain            chains_with_retentions
+// the limit on turns                                  chains_with_many_turns
+// payments despite a set-off                          circle_through_everyone
+// repayments that are held back                       circle_that_holds_back
+// several costs that meet a floor in one turn         costs_that_share_a_turn
+// rounds of repayments                                case_with_little_to_spare
 import random { Rng }
 import ../cases { AppliesTo, Case, Company, Fault, Indemnity, Liability, Name, Percentage, Rules }
 import ../money { Amount, Money }
@@ -94,9 +105,9 @@ pub fn case_below(edit rng: Rng, scale: Int) -> Case {
   sample
 }
 
-// The same, with less money, and a ring of promises through all the companies. So bills often have
+// A circle of promises goes through all the companies, which have little money. So bills often have
 // to pass along what was set off.
-pub fn ringed_case(edit rng: Rng, scale: Int) -> Case {
+pub fn circle_through_everyone(edit rng: Rng, scale: Int) -> Case {
   var sample = case_below(edit rng, scale)
   count = sample.companies.size
   for i in 0..count {
@@ -160,7 +171,8 @@ pub fn with_any_policies(edit rng: Rng, take sample: Case, scale: Int) -> Case {
   sample
 }
 
-// The same, made valid. Lifting one indemnity's restrictions can put another on a circle.
+// Adds policies as `with_any_policies` does, and then makes the case valid. Lifting one indemnity's
+// restrictions can put another on a circle.
 pub fn with_policies(edit rng: Rng, plain: Case, scale: Int) -> Case {
   var sample = with_any_policies(edit rng, plain, scale)
   while sample.indemnities.find_where(it => is_refused(it, sample.indemnities)) is some(at) {
@@ -175,27 +187,32 @@ pub fn is_refused(terms: Indemnity, indemnities: [Indemnity]) -> Bool {
   (terms.applies_to != :both or terms.retention > 0) and is_circular(terms, indemnities)
 }
 
-pub fn insured_case(edit rng: Rng, scale: Int) -> Case {
-  plain = if rng.below(3) == 0 { ringed_case(edit rng, scale) } else { case_below(edit rng, scale) }
+pub fn case_with_policies(edit rng: Rng, scale: Int) -> Case {
+  plain = if rng.below(3) == 0 {
+    circle_through_everyone(edit rng, scale)
+  } else {
+    case_below(edit rng, scale)
+  }
+
   with_policies(edit rng, plain, scale)
 }
 
-// A ring whose promises mostly outlast the set-off, among companies that often have no money. Each
+// A circle whose promises mostly outlast the set-off, among companies that often have nothing. Each
 // policy has a retention, so payments despite the set-off often reach one, and could come back.
-pub fn insured_ring(edit rng: Rng, scale: Int) -> Case {
+pub fn circle_that_holds_back(edit rng: Rng, scale: Int) -> Case {
   var sample = case_below(edit rng, scale)
   count = sample.companies.size
   sample.indemnities.truncate(rng.below(4))
   sample.companies.push(Company { name: name_of(count), fault: 0 })
   if rng.below(3) == 0 { sample.companies[count].means = cents_below(edit rng, scale) }
 
-  // Any companies beyond the ring are covered by those on it.
-  ring_size = max(1, count - rng.below(3))
+  // Any companies beyond the circle are covered by those on it.
+  circle_size = max(1, count - rng.below(3))
   for i in 0..count {
     is_poor = rng.below(2) == 0
     sample.companies[i].means = if is_poor { 0 } else { cents_below(edit rng, scale) }
     sample.indemnities.push(Indemnity {
-      indemnitor: name_of((i + 1) % ring_size),
+      indemnitor: name_of((i + 1) % circle_size),
       covers: name_of(i),
       priority: rng.below(5),
       cap: if i == 0 or rng.below(4) == 0 { cents_below(edit rng, scale / 2) } else { none },
@@ -284,7 +301,7 @@ pub fn case_with_little_to_spare(edit rng: Rng, unit: Amount) -> Case {
 
 // A line of companies leads to a parent, which has paid its subsidiary despite a set-off. So one
 // turn carries several costs, first as far as the floor lets it, and then to a guarantor.
-pub fn line_into_a_circle(edit rng: Rng) -> Case {
+pub fn costs_that_share_a_turn(edit rng: Rng) -> Case {
   parent = 2 + rng.below(2)
   (sub, insurer, guarantor) = (parent + 1, parent + 2, parent + 3)
   held = Money.units(1 + rng.below(4))
@@ -333,7 +350,7 @@ pub fn competing_chains(edit rng: Rng) -> Case {
 
 // Long chains with no circles, through companies with a few cents each. So retentions are often
 // reached by money that's passing through.
-pub fn layered_case(edit rng: Rng) -> Case {
+pub fn chains_with_retentions(edit rng: Rng) -> Case {
   var sample = case_below(edit rng, 60)
   count = sample.companies.size
   sample.indemnities.clear()
@@ -354,7 +371,7 @@ pub fn layered_case(edit rng: Rng) -> Case {
 
 // Up to 50 companies in tiers, each covered by some in the next. Their means rise or fall steeply
 // from tier to tier, so money that's repaid can be passed on again and again.
-pub fn tiered_case(edit rng: Rng) -> Case {
+pub fn chains_with_many_turns(edit rng: Rng) -> Case {
   count = 30 + rng.below(21)
   width = 1 + rng.below(2)
   is_rising = rng.below(3) > 0
