@@ -4,7 +4,7 @@ pub module
 import json
 import unicode { Align }
 import ./cases { AppliesTo, Percentage }
-import ./joint_bill { Outcome, Payee }
+import ./joint_bill { Account, Circle, IndemnityResult, Outcome, Payee }
 import ./money { figure }
 
 pub fn as_json(outcome: Outcome) -> Text { "{json.pretty(json.encode(outcome))}\n" }
@@ -17,7 +17,7 @@ pub fn as_text(outcome: Outcome) -> Text {
     costs_by_bill(outcome),
     settlements(outcome),
     indemnities(outcome),
-    circles(outcome),
+    circular_indemnities(outcome),
     totals(outcome),
     caveat(outcome),
   ]
@@ -99,88 +99,98 @@ fn settlements(outcome: Outcome) -> Text {
   }
 
   if rows.size == 1 { return "" }
-  var text = section("Settlements", rows, 1)
-  for account in outcome.accounts {
-    if account.settlement != 0 { continue }
-    text.add("  {account.name} is released for nothing. ")
-    text.add("If it hasn't settled, leave out its settlement.\n")
-  }
+  released = outcome.accounts.filter(account => account.settlement == 0)
+  section("Settlements", rows, 1) + indented(released.map(release_line))
+}
 
-  text
+fn release_line(account: Account) -> Text {
+  "{account.name} is released for nothing. If it hasn't settled, leave out its settlement."
 }
 
 fn indemnities(outcome: Outcome) -> Text {
   if outcome.indemnities.is_empty() { return "" }
-  is_by_bill = shows_each_bill(outcome)
-  var headings: List<Text> = ["Indemnitor", "Covers", "Circular", "Priority", "Cap"]
-  if is_by_bill {
-    headings += ["Applies to", "Retention", "For damages", "For defense"]
-  }
-
-  var rows: List<List<Text>> = [headings + ["Pays"]]
-  for indemnity in outcome.indemnities {
-    terms = indemnity.terms
-    cap = if terms.cap is some(amount) { figure(amount) } else { "none" }
-    circular: Text = if indemnity.is_circular { "yes" } else { "no" }
-    var row: List<Text> = [terms.indemnitor, terms.covers, circular, "{terms.priority}", cap]
-    if is_by_bill {
-      row += [
-        bills_text(terms.applies_to),
-        figure(terms.retention),
-        figure(indemnity.paid_for_damages),
-        figure(indemnity.paid_for_defense),
-      ]
-    }
-
-    rows.push(row + [figure(indemnity.paid)])
-  }
-
-  var text = section("Indemnities", rows, 3)
-  for indemnity in outcome.indemnities {
-    if indemnity.retention_unmet == 0 { continue }
-    terms = indemnity.terms
-    bills = if terms.applies_to == :both { "both bills" } else { bills_text(terms.applies_to) }
-    text.add("  {terms.indemnitor} pays {terms.covers} nothing under ")
-    text.add(
-      "the priority {terms.priority} indemnity for {bills} above {figure(terms.retention)}: "
-    )
-    text.add("{figure(indemnity.retention_unmet)} of the retention hasn't been paid.\n")
-  }
-
-  text
+  unmet = outcome.indemnities.filter(indemnity => indemnity.retention_unmet != 0)
+  indemnity_table(outcome) + indented(unmet.map(unmet_retention_line))
 }
 
-table bills_text(applies_to: AppliesTo) -> Str {
+table IndemnityColumn | heading: Str  | is_by_bill: Bool {
+  indemnitor          | "Indemnitor"  | false
+  covers              | "Covers"      | false
+  circular            | "Circular"    | false
+  priority            | "Priority"    | false
+  cap                 | "Cap"         | false
+  applies_to          | "Applies to"  | true
+  retention           | "Retention"   | true
+  for_damages         | "For damages" | true
+  for_defense         | "For defense" | true
+  pays                | "Pays"        | false
+}
+
+fn indemnity_table(outcome: Outcome) -> Text {
+  columns = IndemnityColumn.all.filter(column => not column.is_by_bill or shows_each_bill(outcome))
+  var rows: List<List<Text>> = [columns.map(column => Text(column.heading))]
+  for indemnity in outcome.indemnities { rows.push(columns.map(column => cell(indemnity, column))) }
+  section("Indemnities", rows, 3)
+}
+
+fn cell(indemnity: IndemnityResult, column: IndemnityColumn) -> Text {
+  terms = indemnity.terms
+  match column {
+    :indemnitor => terms.indemnitor
+    :covers => terms.covers
+    :circular => if indemnity.is_circular { "yes" } else { "no" }
+    :priority => "{terms.priority}"
+    :cap => if terms.cap is some(amount) { figure(amount) } else { "none" }
+    :applies_to => bills_in_a_cell(terms.applies_to)
+    :retention => figure(terms.retention)
+    :for_damages => figure(indemnity.paid_for_damages)
+    :for_defense => figure(indemnity.paid_for_defense)
+    :pays => figure(indemnity.paid)
+  }
+}
+
+table bills_in_a_cell(applies_to: AppliesTo) -> Str {
   :damages       => "damages"
   :defense_costs => "defense costs"
   :both          => "both"
 }
 
-fn circles(outcome: Outcome) -> Text {
+table bills_in_a_sentence(applies_to: AppliesTo) -> Str {
+  :damages       => "damages"
+  :defense_costs => "defense costs"
+  :both          => "both bills"
+}
+
+fn unmet_retention_line(indemnity: IndemnityResult) -> Text {
+  terms = indemnity.terms
+  "{terms.indemnitor} pays {terms.covers} nothing under the priority {terms.priority} indemnity "
+    + "for {bills_in_a_sentence(terms.applies_to)} above {figure(terms.retention)}: "
+    + "{figure(indemnity.retention_unmet)} of the retention hasn't been paid."
+}
+
+fn circular_indemnities(outcome: Outcome) -> Text {
   if outcome.circles.is_empty() { return "" }
-  var text = "Circular indemnities\n"
-  for circle in outcome.circles {
-    first = circle.companies[0]
-    covered =
-      (circle.companies[1..].map(name => Text(name)) + [Text(first)]).join(", which covers ")
-    effect: Text = if circle.set_off is some(amount) {
-      "{figure(amount)} of each promise cancels out"
-    } else {
-      "the promises have no caps, and cancel out entirely"
-    }
+  still_paying = outcome.indemnities.filter(indemnity => indemnity.paid_despite_set_off != 0)
+  lines = outcome.circles.map(circle_line) + still_paying.map(despite_set_off_line)
+  "Circular indemnities\n{indented(lines)}"
+}
 
-    text.add("  {first} covers {covered}: {effect}.\n")
+fn circle_line(circle: Circle) -> Text {
+  first = circle.companies[0]
+  covered = (circle.companies[1..].map(name => Text(name)) + [Text(first)]).join(", which covers ")
+  effect: Text = if circle.set_off is some(amount) {
+    "{figure(amount)} of each promise cancels out"
+  } else {
+    "the promises have no caps, and cancel out entirely"
   }
 
-  for indemnity in outcome.indemnities {
-    if indemnity.paid_despite_set_off == 0 { continue }
-    terms = indemnity.terms
-    amount = figure(indemnity.paid_despite_set_off)
-    text.add("  {terms.indemnitor} still pays {terms.covers} {amount} of what was set off, ")
-    text.add("for a bill that would otherwise go unpaid.\n")
-  }
+  "{first} covers {covered}: {effect}."
+}
 
-  text
+fn despite_set_off_line(indemnity: IndemnityResult) -> Text {
+  terms = indemnity.terms
+  "{terms.indemnitor} still pays {terms.covers} {figure(indemnity.paid_despite_set_off)} "
+    + "of what was set off, for a bill that would otherwise go unpaid."
 }
 
 fn totals(outcome: Outcome) -> Text {
@@ -208,3 +218,5 @@ fn section(title: Str, rows: [List<Text>], word_columns: Size) -> Text {
   for line in unicode.format_table(rows, alignments).lines() { text.add("  {line}\n") }
   text
 }
+
+fn indented(lines: [Text]) -> Text { lines.map(line => "  {line}\n").join("") }

@@ -75,7 +75,7 @@ test "a circle is spelled out, back to where it starts" {
     ],
   }
 
-  expect circles(outcome).lines() == [
+  expect circular_indemnities(outcome).lines() == [
     "Circular indemnities",
     "  A covers A: the promises have no caps, and cancel out entirely.",
     "  A covers B, which covers C, which covers A: 1,500.00 of each promise cancels out.",
@@ -85,7 +85,7 @@ test "a circle is spelled out, back to where it starts" {
 test "a cap is said to cancel out of each promise, even one that has no cap" {
   var case = case_of(1_000, [company("Sub", 100), company("Parent", 0)])
   add_circle(edit case, "Sub", cap_in_return: 1_000_000)
-  expect circles(joint_bill.divide(case)).lines() == [
+  expect circular_indemnities(joint_bill.divide(case)).lines() == [
     "Circular indemnities",
     "  Parent covers Sub, which covers Parent: 1,000,000.00 of each promise cancels out.",
   ]
@@ -94,7 +94,7 @@ test "a cap is said to cancel out of each promise, even one that has no cap" {
 test "what's still paid of a set-off is spelled out after its circle" {
   var case = case_of(1_000, [company("Sub", 100, means: 0), company("Parent", 0)])
   add_circle(edit case, "Sub")
-  expect circles(joint_bill.divide(case)).lines() == [
+  expect circular_indemnities(joint_bill.divide(case)).lines() == [
     "Circular indemnities",
     "  Parent covers Sub, which covers Parent: the promises have no caps, and cancel out entirely.",
     "  Parent still pays Sub 1,000.00 of what was set off, for a bill that would otherwise go unpaid.",
