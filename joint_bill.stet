@@ -9,7 +9,7 @@ import ./src/bills { Bill }
 import ./cases { BillKind, Case, Company, Fault, Indemnity, Name }
 import ./src/chains { Link }
 import ./src/circles { Ranking, SetOff }
-import ./src/cover { Cover, apply_to, for_bill, is_link_for }
+import ./src/cover { Cover, which_apply_to, for_bill, is_link_for }
 import ./src/funds { Division, division_is_within_limits }
 import ./src/guarantees {
   applies, cost_of, could_pay_more, paid, paid_for, paid_out_for, paid_to, passes, passes_within,
@@ -117,7 +117,7 @@ pub fn divide(case: Case) -> Outcome fails cases.Refusal {
 
   // The damages are collected and repaid before the defense costs can take any means or caps.
   damages = divide_damages(cover, judgment.bill)
-  defense = damages.left.divide(defense_bill, apply_to(:defense_costs, cover.indemnities))
+  defense = damages.left.divide(defense_bill, which_apply_to(:defense_costs, cover.indemnities))
   proof both_bills_are_within_limits(case, cover, damages, defense)
 
   accounts = accounts_for(case, judgment, defense_bill, damages, defense)
@@ -177,7 +177,7 @@ fn divide_damages(cover: Cover, bill: Bill) -> Division {
   proved require cover.funds.are_unused() and cover.indemnities.size == cover.funds.standing.size
   proved require bill.is_for(cover.funds.purses.size)
 
-  cover.funds.divide(bill, apply_to(:damages, cover.indemnities))
+  cover.funds.divide(bill, which_apply_to(:damages, cover.indemnities))
 }
 
 fn accounts_for(

@@ -132,7 +132,7 @@ pub fn Cover.of(case: Case) -> Cover fails cases.Refusal {
   Cover { indemnities, is_circular, set_offs, funds }
 }
 
-pub fn apply_to(bill: BillKind, indemnities: [Indemnity]) -> List<Bool> {
+pub fn which_apply_to(bill: BillKind, indemnities: [Indemnity]) -> List<Bool> {
   claim never panics
   claim result == indemnities.map(terms => guarantees.applies(terms, bill))
 
@@ -155,7 +155,7 @@ fn on_circle_for(
 
   claim marks_every_circle_of(bill, result, entered, indemnities, case.companies.size)
 
-  applies = apply_to(bill, indemnities)
+  applies = which_apply_to(bill, indemnities)
   var passable = List<Link>()
   for at, link in entered {
     if applies[at] { passable.push(link) }

@@ -4,6 +4,12 @@
 import ./chains { Chain, Link, Route }
 import ../money { Money }
 
+// Floors are only needed where something was paid despite a set-off, and there's a retention. With
+// no retentions, a company that was paid despite a set-off never comes by more money.
+pub fn may_hold_back(links: [Link]) -> Bool {
+  links.any(link => link.set_off_money > 0) and links.any(link => link.retention > 0)
+}
+
 pub data Floors {
   of_links: List<i128>,  // in cents
   wanted: List<Money>,   // how much of each company's cost is still to be repaid

@@ -4,7 +4,7 @@ part rounds, proofs/backing, proofs/bounds, proofs/exhaustion, proofs/soundness
 
 import ./chains { Chain, Link, Route }
 import ./circles { Ranking }
-import ./floors { Floors }
+import ./floors { Floors, may_hold_back }
 import ../money { Money }
 import ./retentions { Limits }
 
@@ -91,7 +91,7 @@ pub spec fn Ledger.keeps_to_retentions(self) -> Bool {
 
 // Without floors, a cost that was paid despite a set-off could be repaid back around the circle, to
 // a retention that has been reached since.
-pub spec fn Ledger.needs_floors(self) -> Bool {
+pub spec fn Ledger.may_hold_back(self) -> Bool {
   @has_retentions() and any link in @links { link.set_off_money > 0 }
 }
 
@@ -176,7 +176,7 @@ pub spec fn Ledger.has_no_more_for(self, wanted: [Money], purpose: Purpose) -> B
 
 pub spec fn Ledger.has_repaid_all_it_can(self) -> Bool {
   opaque
-  @needs_floors() or @has_no_more_for(@purses.map(purse => purse.cost), :to_be_repaid)
+  @may_hold_back() or @has_no_more_for(@purses.map(purse => purse.cost), :to_be_repaid)
 }
 
 // What was set off has only been paid to companies that had no other way to pay.
@@ -273,7 +273,7 @@ spec fn Ledger.is_limited_by(self, limits: Limits?, purpose: Purpose) -> Bool {
   }
 }
 
-spec fn Ledger.has_floors(self, floors: Floors?, purpose: Purpose, wanted: [Money]) -> Bool {
+spec fn Ledger.matches_floors(self, floors: Floors?, purpose: Purpose, wanted: [Money]) -> Bool {
   opaque
   it = floors
     else return purpose == :to_pay_a_bill or every link in @links { link.set_off_money == 0 }
@@ -300,7 +300,7 @@ spec fn are_fresh(limits: Limits?) -> Bool {
 // money.
 fn Ledger.limits_for(self, purpose: Purpose, wanted: [Money]) -> Limits? {
   claim @is_limited_by(result, purpose) and are_fresh(result)
-  claim if result is some(it) { @has_floors(it.floors, purpose, wanted) }
+  claim if result is some(it) { @matches_floors(it.floors, purpose, wanted) }
 
   if @links.all(link => link.retention == 0) { return none }
   above = @above_retentions()
@@ -314,20 +314,20 @@ fn Ledger.limits_for(self, purpose: Purpose, wanted: [Money]) -> Limits? {
 // A circular link's floor is all the money paid despite a set-off that has reached its indemnitor.
 fn Ledger.floors_for(self, purpose: Purpose, wanted: [Money], may_relay: Bool) -> Floors? {
   claim never panics
-  claim @has_floors(result, purpose, wanted)
+  claim @matches_floors(result, purpose, wanted)
 
   if purpose == :to_pay_a_bill or @links.all(link => link.set_off_money == 0) { return none }
-  var reached = List.filled(@purses.size, i128(0))
+  var set_off_money = List.filled(@purses.size, i128(0))
   for at, link in @links {
-    invariant every i, cents in reached {
+    invariant every i, cents in set_off_money {
       cents == set_off_money_of(@links[..at], i).units and 0 <= cents <= at * (1 << 63)
     }
 
-    reached[link.covered] += link.set_off_money.units
+    set_off_money[link.covered] += link.set_off_money.units
   }
 
   Floors {
-    of_links: @links.map(link => if link.is_circular { reached[link.indemnitor] } else { 0 }),
+    of_links: @links.map(link => if link.is_circular { set_off_money[link.indemnitor] } else { 0 }),
     wanted,
     relays: @purses.map(purse => if may_relay { purse.relay() } else { Money(0) }),
   }
@@ -381,7 +381,7 @@ pub fn Ledger.pay(edit self, due: [Money]) -> List<Money> {
 //
 // One turn can set off so many among the higher priorities that their number doubles with each
 // company in a line. So after `single_turns` of those, and whatever is left of the `extra_turns`,
-// the indemnities that have been reached take their turns together. That settles them in a number
+// the indemnities that have been opened take their turns together. That settles them in a number
 // of turns that's at most quadratic, since companies then relay costs past the floors too. Rounds
 // that are skipped take no turns.
 pub fn Ledger.repay(edit self, single_turns: Size = 1_000, extra_turns: Size = 0) -> Order {
@@ -394,23 +394,24 @@ pub fn Ledger.repay(edit self, single_turns: Size = 1_000, extra_turns: Size = 0
   claim @only_uses_links_for(:to_be_repaid, old self)
   claim @has_repaid_all_it_can()
 
-  may_have_rounds = @may_have_rounds()
-  var reached: Size = 0, turns_left = single_turns, extra_left = extra_turns
+  // Unless a cost is held back, a company that could be repaid it passes it on in the same turn.
+  looks_for_rounds = may_hold_back(@links)
+  var opened: Size = 0, turns_left = single_turns, extra_left = extra_turns
   var marks = List<Mark>(), order = Order.exact
   loop {
     decreases cents_of_room(@links)
-    invariant @only_repays_since(old self) and @has_passed(marks, reached)
+    invariant @only_repays_since(old self) and @has_passed(marks, opened)
 
     var costs = @purses.map(purse => purse.cost)
-    together = if turns_left == 0 and extra_left == 0 { reached } else { 0 }
+    together = if turns_left == 0 and extra_left == 0 { opened } else { 0 }
     open = @take_turn(edit costs, :to_be_repaid, together) else return order
-    if open > reached {
-      reached = open
+    if open > opened {
+      opened = open
       turns_left = single_turns
       marks.clear()
     } else if turns_left > 0 or extra_left > 0 {
       if turns_left > 0 { turns_left -= 1 } else { extra_left -= 1 }
-      if may_have_rounds { @skip_rounds(edit marks, open, reached) }
+      if looks_for_rounds { @skip_rounds(edit marks, open, opened) }
     } else {
       order = :approximate
     }
@@ -422,7 +423,7 @@ pub fn Ledger.repay(edit self, single_turns: Size = 1_000, extra_turns: Size = 0
 pub fn Ledger.extra_turns(self) -> Size {
   claim never panics
 
-  @standing + if @may_have_rounds() { 10_000_000 / (@purses.size + @links.size) } else { 0 }
+  @standing + if may_hold_back(@links) { 10_000_000 / (@purses.size + @links.size) } else { 0 }
 }
 
 // The order of repayments is approximate if any turns were taken together.
@@ -479,7 +480,7 @@ fn Ledger.take_turn(
   claim if result is none {
     self == old self
       and wanted == old wanted
-      and (@has_no_more_for(wanted, purpose) or (purpose == :to_be_repaid and @needs_floors()))
+      and (@has_no_more_for(wanted, purpose) or (purpose == :to_be_repaid and @may_hold_back()))
   }
 
   // Money that's repaid isn't spent again until the next turn. If it were, a company with one cent
@@ -498,7 +499,7 @@ fn Ledger.take_turn(
     }
 
     invariant open <= @open_for(purpose) and @is_limited_by(limits, purpose)
-    invariant if limits is some(it) { @has_floors(it.floors, purpose, wanted) }
+    invariant if limits is some(it) { @matches_floors(it.floors, purpose, wanted) }
     invariant cents_of_room(@links) <= cents_of_room(old @links) - if has_paid { 1 } else { 0 }
     invariant if not has_paid {
       self == old self
@@ -594,7 +595,7 @@ spec fn Ledger.may_repay(self, chain: Chain, amount: Money) -> Bool {
 spec fn Ledger.holds_enough_back(self, chain: Chain, amount: Money) -> Bool {
   opaque
   every at, step in chain.steps {
-    if @needs_floors() and @links.get(step) is some(link) and link.is_circular {
+    if @may_hold_back() and @links.get(step) is some(link) and link.is_circular {
       any i in 0..at + 1 {
         set_off_money_of(@links, link.indemnitor) <= @cost_left(chain, amount, i)
       }

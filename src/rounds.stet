@@ -7,39 +7,34 @@
 // round found it, or too wide for the round to close.
 part of ledger
 
-// Without floors, a company that could be repaid a cost would pass it on in the same turn.
-fn Ledger.may_have_rounds(self) -> Bool {
-  @links.any(link => link.retention > 0) and @links.any(link => link.set_off_money > 0)
-}
-
 // The ledger at the end of a turn. The repayments since then are a round.
 data Mark {
   open: Size,         // how many links were open to the turn
-  paid: List<Money>,  // by each of the links that have been reached
+  paid: List<Money>,  // by each of the links that have been opened
 }
 
 // A round may give the same link several turns.
 const marks_per_link = 3
 
-// The marks are of this ledger's past, and of its first `reached` links.
-spec fn Ledger.has_passed(self, marks: [Mark], reached: Int) -> Bool {
-  reached <= @standing and every mark in marks {
-    mark.paid.size == reached and every i, amount in mark.paid { 0 <= amount <= @links[i].paid }
+// The marks are of this ledger's past, and of its first `opened` links.
+spec fn Ledger.has_passed(self, marks: [Mark], opened: Int) -> Bool {
+  opened <= @standing and every mark in marks {
+    mark.paid.size == opened and every i, amount in mark.paid { 0 <= amount <= @links[i].paid }
   }
 }
 
 // A turn has just ended, to which `open` links were open. If a round has ended with it, this makes
 // all the repayments of the rounds that would repeat it. Every turn since the marks were made has
-// to have been a single one, among the first `reached` links.
-fn Ledger.skip_rounds(edit self, edit marks: List<Mark>, open: Size, reached: Size) {
-  proved require @has_passed(marks, reached)
+// to have been a single one, among the first `opened` links.
+fn Ledger.skip_rounds(edit self, edit marks: List<Mark>, open: Size, opened: Size) {
+  proved require @has_passed(marks, opened)
   claim terminates
   claim never panics
-  claim @only_repays_since(old self) and @has_passed(marks, reached)
+  claim @only_repays_since(old self) and @has_passed(marks, opened)
 
   for mark in reverse marks {
     if mark.open != open { continue }
-    round = List.filled_by(reached, i => @links[i].paid - mark.paid[i])
+    round = List.filled_by(opened, i => @links[i].paid - mark.paid[i])
     count = @repeats_of(round)
     if count > 0 and @after_repaying(round.map(amount => amount * count)) is some(later) {
       self = later
@@ -52,7 +47,7 @@ fn Ledger.skip_rounds(edit self, edit marks: List<Mark>, open: Size, reached: Si
     _ = marks.remove(oldest)
   }
 
-  marks.push(Mark { open, paid: @links[..reached].map(link => link.paid) })
+  marks.push(Mark { open, paid: @links[..opened].map(link => link.paid) })
 }
 
 // The cents that a company pays and receives under indemnities.

@@ -210,7 +210,7 @@ proof fn repayment_is_backed(
 
   length = chain.steps.size
   below = ranks[company] - 1
-  reached = set_off_money_of(before.links, company)
+  set_off_money = set_off_money_of(before.links, company)
   prove before.is_open(chain, :to_be_repaid)
   cost_moves_between_ranks(before.purses, after.purses, chain, amount, :to_be_repaid, ranks, -1)
   cost_moves_between_ranks(before.purses, after.purses, chain, amount, :to_be_repaid, ranks, below)
@@ -222,7 +222,7 @@ proof fn repayment_is_backed(
     if chain.company_at(before.links, at) == company {
       ranks[chain.start] < ranks[company] <= ranks[chain.end] - (length - at)
         and if ranks[chain.start] >= 0 {
-          cents_above(after.purses, ranks, below) + reached.units
+          cents_above(after.purses, ranks, below) + set_off_money.units
             <= cents_above(after.purses, ranks, -1)
         }
     }
@@ -268,7 +268,7 @@ proof fn enough_stays_below(
     )
   }
 
-  if before.needs_floors() {
+  if before.may_hold_back() {
     chain_stays_among_backers(before, company, ranks, chain, 0, at - 1)
   } else {
     exhausted_company_is_on_no_chain(before, :to_be_repaid, chain, at)
@@ -288,7 +288,7 @@ proof fn route_keeps_to_the_floors(
 
   require open <= ledger.links.size and route.chain.runs_along(ledger.links[..open])
   require ledger.is_limited_by(limits, purpose)
-  require if limits is some(it) { ledger.has_floors(it.floors, purpose, wanted) }
+  require if limits is some(it) { ledger.matches_floors(it.floors, purpose, wanted) }
   require retentions.keeps_to_floors(route, ledger.links[..open], limits) and amount <= route.room
   require start < wanted.size == ledger.purses.size
   require purpose == :to_pay_a_bill or wanted[start] <= ledger.purses[start].cost
@@ -307,7 +307,7 @@ proof fn floors_hold_enough_back(
   spec start = route.chain.start
 
   require open <= ledger.links.size and route.chain.runs_along(ledger.links[..open])
-  require ledger.has_floors(floors, :to_be_repaid, wanted)
+  require ledger.matches_floors(floors, :to_be_repaid, wanted)
   require floors.allow(route.chain, route.room, ledger.links[..open]) and amount <= route.room
   require start < wanted.size == ledger.purses.size and wanted[start] <= ledger.purses[start].cost
 

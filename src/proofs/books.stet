@@ -235,5 +235,5 @@ proof fn ledger_only_has_what_is_shown(
   require outcome.shows(case, books) and outcome.shows_terms(books, set_offs)
 
   claim if ledger.has_retentions() { guarantees.has_retentions(outcome) }
-  claim if ledger.needs_floors() { guarantees.may_hold_back(outcome) }
+  claim if ledger.may_hold_back() { guarantees.may_hold_back(outcome) }
 }
