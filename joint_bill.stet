@@ -229,24 +229,22 @@ fn results_for(
   defense: Division,
 ) -> List<IndemnityResult> {
   proved require indemnities.size == is_circular.size == defense.left.standing.size
-  proved require damages.ledger.links.size == defense.ledger.links.size == 2 * indemnities.size
+  proved require damages.ledger.standing_count == defense.ledger.standing_count == indemnities.size
+  proved require damages.ledger.has_both_parts() and defense.ledger.has_both_parts()
   proved require damages.ledger.is_within(money.max_amount)
     and defense.ledger.is_within(money.max_amount)
   claim never panics
 
   List.filled_by(indemnities.size, i => {
-    // A ledger's links are what's left of each indemnity, and then the part of each that was set
-    // off.
-    set_off = indemnities.size + i
-    paid_for_damages = damages.ledger.links[i].paid + damages.ledger.links[set_off].paid
-    paid_for_defense = defense.ledger.links[i].paid + defense.ledger.links[set_off].paid
+    for_damages = damages.ledger.paid_under(i)
+    for_defense = defense.ledger.paid_under(i)
     IndemnityResult {
       terms: indemnities[i],
       is_circular: is_circular[i],
-      paid: paid_for_damages + paid_for_defense,
-      paid_despite_set_off: damages.ledger.links[set_off].paid + defense.ledger.links[set_off].paid,
-      paid_for_damages,
-      paid_for_defense,
+      paid: for_damages.total() + for_defense.total(),
+      paid_despite_set_off: for_damages.set_off + for_defense.set_off,
+      paid_for_damages: for_damages.total(),
+      paid_for_defense: for_defense.total(),
       retention_unmet: defense.left.standing[i].retention,
     }
   })

@@ -33,7 +33,7 @@ pub data Division {
 // The ledger started with these funds, and what it didn't use is left.
 pub spec fn Division.draws_on(self, funds: Funds, applies: [Bool]) -> Bool {
   count = applies.size
-  @ledger.standing == funds.standing.size == funds.set_off.size == count
+  @ledger.standing_count == funds.standing.size == funds.set_off.size == count
     and @left.standing.size == @left.set_off.size == count
     and @ledger.links.size == 2 * count
     and @ledger.purses.size == funds.purses.size == @left.purses.size == @collection.paid.size
@@ -92,29 +92,22 @@ pub fn Funds.divide(self, bill: Bill, applies: [Bool]) -> Division {
   spec billed = ledger
   order = ledger.repay(extra_turns: ledger.extra_turns())
 
-  count = @standing.size
-  above = ledger.above_retentions()
+  (standing, set_off) = ledger.links_left()
   left = Funds {
     purses: ledger.purses_left(),
-    standing: links_left(@standing, applies, ledger.links[..count], above[..count]),
-    set_off: links_left(@set_off, applies, ledger.links[count..], above[count..]),
+    standing: replace_where(applies, @standing, standing),
+    set_off: replace_where(applies, @set_off, set_off),
   }
 
   Division { collection, billed: proof_only(billed), ledger, order, left }
 }
 
-fn links_left(links: [Link], applies: [Bool], used: [Link], above: [Money]) -> List<Link> {
-  proved require links.size == applies.size == used.size == above.size
-  proved require every i, link in used {
-    0 <= link.paid <= link.cap and -link.retention <= above[i]
-  }
-
+// A bill uses up neither the cap nor the retention of an indemnity that doesn't apply to it.
+fn replace_where(applies: [Bool], links: [Link], left: [Link]) -> List<Link> {
+  proved require applies.size == links.size == left.size
   claim never panics
 
-  List.filled_by(links.size, i => {
-    if not applies[i] { return links[i] }
-    Link { ..links[i], cap: used[i].room(), retention: max(-above[i], 0) }
-  })
+  List.filled_by(links.size, i => if applies[i] { left[i] } else { links[i] })
 }
 
 // `links` have no circle, and at least the caps that the ledger started with.

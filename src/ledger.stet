@@ -25,13 +25,13 @@ pub type Ledger {
   pub readonly links: List<Link>,  // in priority order
   // How many of the links, from the top, are what the set-offs left. The rest are the parts that
   // were set off, which only pay bills.
-  pub readonly standing: Size,
+  pub readonly standing_count: Size,
 }
-  claim @standing <= @links.size
+  claim @standing_count <= @links.size
   claim every purse in @purses { 0 <= purse.cost <= purse.limit }
   claim every link in @links { 0 <= link.set_off_money <= link.paid <= link.cap }
   claim if any link in @links { link.set_off_money > 0 } {
-    any i, link in @links { i >= @standing and link.paid > 0 }
+    any i, link in @links { i >= @standing_count and link.paid > 0 }
   }
   claim chains.are_among(@links, @purses.size)
 
@@ -103,7 +103,7 @@ pub spec fn Ledger.is_within(self, total: Money) -> Bool {
 
 pub spec fn Ledger.has_terms_of(self, other: Ledger) -> Bool {
   @purses.size == other.purses.size
-    and @standing == other.standing
+    and @standing_count == other.standing_count
     and (every i, purse in @purses { purse.limit == other.purses[i].limit })
     and have_same_terms(@links, other.links)
 }
@@ -183,7 +183,7 @@ pub spec fn Ledger.has_repaid_all_it_can(self) -> Bool {
 pub spec fn Ledger.keeps_set_offs_for_last(self) -> Bool {
   opaque
   every i, link in @links {
-    if (i >= @standing and link.paid > 0) or link.set_off_money > 0 {
+    if (i >= @standing_count and link.paid > 0) or link.set_off_money > 0 {
       @is_exhausted(link.covered, :to_be_repaid)
     }
   }
@@ -206,12 +206,30 @@ pub fn Ledger.new(take purses: List<Purse>, standing: [Link], set_off: [Link] = 
   proved require every purse in purses { 0 <= purse.cost <= purse.limit }
   proved require every link in links { link.is_unused() }
   proved require chains.are_among(links, purses.size)
-  claim result.purses == old purses and result.links == links and result.standing == standing.size
+  claim result.purses == old purses
+    and result.links == links
+    and result.standing_count == standing.size
   claim every i, purse in result.purses { result.paid_out(i) == purse.cost.units }
   claim result.is_sound()
 
-  Ledger { purses, links: standing + set_off, standing: standing.size }
+  Ledger { purses, links: standing + set_off, standing_count: standing.size }
 }
+
+// What an indemnity has paid from what the set-offs left of it, and from what they set off.
+pub data Paid { standing: Money, set_off: Money }
+
+pub fn Paid.total(self) -> Money { @standing + @set_off }
+
+// The indemnity is known by its position in priority order.
+pub fn Ledger.paid_under(self, indemnity: Size) -> Paid {
+  proved require indemnity < @standing_count and @has_both_parts()
+  claim never panics
+
+  Paid { standing: @links[indemnity].paid, set_off: @links[@standing_count + indemnity].paid }
+}
+
+// Each indemnity has a link for what was set off, even if that's nothing.
+pub spec fn Ledger.has_both_parts(self) -> Bool { @links.size == 2 * @standing_count }
 
 pub fn Ledger.indemnity_paid_by(self, company: Int) -> Money {
   proved require paid_by(@links, company) <= money.max_amount
@@ -234,9 +252,22 @@ pub fn Ledger.purses_left(self) -> List<Purse> {
   @purses.map(purse => Purse { limit: purse.spare(), cost: 0 })
 }
 
+// The links that the next bill starts with: those that are standing, and those that were set off.
+pub fn Ledger.links_left(self) -> (List<Link>, List<Link>) {
+  claim never panics
+
+  above = @above_retentions()
+  left = List.filled_by(@links.size, i => {
+    link = @links[i]
+    Link { ..link, cap: link.room(), retention: max(-above[i], 0), paid: 0, set_off_money: 0 }
+  })
+
+  (left[..@standing_count], left[@standing_count..])
+}
+
 // How far the outlay of each link's covered company is above the retention, up to the cap. It's
 // negative until the retention is reached.
-pub fn Ledger.above_retentions(self) -> List<Money> {
+fn Ledger.above_retentions(self) -> List<Money> {
   claim never panics
   claim @is_above_retentions_by(result)
 
@@ -255,7 +286,7 @@ pub fn Ledger.above_retentions(self) -> List<Money> {
   })
 }
 
-pub spec fn Ledger.is_above_retentions_by(self, amounts: [Money]) -> Bool {
+spec fn Ledger.is_above_retentions_by(self, amounts: [Money]) -> Bool {
   amounts.size == @links.size and every i, link in @links {
     -link.retention <= amounts[i] == min(@outlay(link.covered) - link.retention, link.cap)
   }
@@ -423,7 +454,8 @@ pub fn Ledger.repay(edit self, single_turns: Size = 1_000, extra_turns: Size = 0
 pub fn Ledger.extra_turns(self) -> Size {
   claim never panics
 
-  @standing + if may_hold_back(@links) { 10_000_000 / (@purses.size + @links.size) } else { 0 }
+  @standing_count
+    + if may_hold_back(@links) { 10_000_000 / (@purses.size + @links.size) } else { 0 }
 }
 
 // The order of repayments is approximate if any turns were taken together.
@@ -445,7 +477,7 @@ pub type Purpose = to_pay_a_bill | to_be_repaid
 pub fn Ledger.open_for(self, purpose: Purpose) -> Size {
   match purpose {
     :to_pay_a_bill => @links.size
-    :to_be_repaid => @standing
+    :to_be_repaid => @standing_count
   }
 }
 
@@ -572,7 +604,7 @@ spec fn Ledger.may_use(self, chain: Chain, purpose: Purpose) -> Bool {
         and not is_among_the_first(chain.end, @links, chain, chain.steps.size)))
     and @is_open(chain, purpose)
     and every j in 0..chain.steps.size, i in 0..j + 1 {
-      if chain.steps[j] >= @standing and not @has_retentions() {
+      if chain.steps[j] >= @standing_count and not @has_retentions() {
         @is_exhausted(chain.company_at(@links, i), :to_be_repaid)
       }
     }
@@ -639,7 +671,7 @@ fn Ledger.transfer(edit self, chain: Chain, amount: Money, purpose: Purpose) {
         - only_for(chain.start, i, amount)
   }
 
-  last_set_off = chain.steps.find_last_where(step => step >= @standing)
+  last_set_off = chain.steps.find_last_where(step => step >= @standing_count)
   for at, step in chain.steps {
     invariant every i in 0..@purses.size {
       net_indemnity(@links, i)
@@ -650,13 +682,13 @@ fn Ledger.transfer(edit self, chain: Chain, amount: Money, purpose: Purpose) {
 
     // Each company so far has received the amount, and only once if the chain covers nobody twice.
     invariant is_passed_along(old @links, @links, chain, at, amount)
-    invariant is_traced_along(old @links, @links, chain, at, amount, @standing)
+    invariant is_traced_along(old @links, @links, chain, at, amount, @standing_count)
 
     spec before = @links
     @links[step].paid += amount
     if last_set_off is some(last) and at <= last { @links[step].set_off_money += amount }
     proof one_more_link_pays(old @links, before, @links, chain, at, amount)
-    proof one_more_link_is_traced(old @links, before, @links, chain, at, amount, @standing)
+    proof one_more_link_is_traced(old @links, before, @links, chain, at, amount, @standing_count)
   }
 
   @purses[chain.end].cost += amount

@@ -18,7 +18,7 @@ const marks_per_link = 3
 
 // The marks are of this ledger's past, and of its first `opened` links.
 spec fn Ledger.has_passed(self, marks: [Mark], opened: Int) -> Bool {
-  opened <= @standing and every mark in marks {
+  opened <= @standing_count and every mark in marks {
     mark.paid.size == opened and every i, amount in mark.paid { 0 <= amount <= @links[i].paid }
   }
 }
@@ -131,7 +131,7 @@ fn repeats_within(gap: i128, rise: i128, fall: i128, most: Int) -> Int {
 // through the companies that would pay and be repaid, so they're proved to keep it sound as any
 // repayment is. This is none if the floors allow no such chains at this point in the round.
 fn Ledger.after_repaying(self, take amounts: List<Money>) -> Ledger? {
-  proved require amounts.size <= @standing and every amount in amounts { amount >= 0 }
+  proved require amounts.size <= @standing_count and every amount in amounts { amount >= 0 }
   claim terminates
   claim never panics
   claim if result is some(later) { later.only_repays_since(self) }
@@ -140,7 +140,7 @@ fn Ledger.after_repaying(self, take amounts: List<Money>) -> Ledger? {
   while amounts.any(amount => amount > 0) {
     decreases cents_of_room(later.links)
     invariant later.only_repays_since(self)
-    invariant amounts.size <= @standing and every amount in amounts { amount >= 0 }
+    invariant amounts.size <= @standing_count and every amount in amounts { amount >= 0 }
 
     Route { chain, room } = try later.route_within(amounts)
     later.transfer(chain, room, :to_be_repaid)
@@ -152,7 +152,7 @@ fn Ledger.after_repaying(self, take amounts: List<Money>) -> Ledger? {
 
 // Finds a part of the amounts that goes from a company that they repay to one that they cost.
 fn Ledger.route_within(self, amounts: [Money]) -> Route? {
-  proved require amounts.size <= @standing and every amount in amounts { amount >= 0 }
+  proved require amounts.size <= @standing_count and every amount in amounts { amount >= 0 }
   claim terminates
   claim never panics
   claim if result is some(Route { chain, room }) {

@@ -8,7 +8,7 @@ spec fn Ledger.ranks_backers_of(self, company: Int, ranks: [Int]) -> Bool {
   0 <= company < ranks.size == @purses.size and ranks[company] >= 0 and every i, link in @links {
     if link.cap > 0 and ranks[link.covered] >= 0 {
       ranks[link.indemnitor] >= 0
-        and if i < @standing {
+        and if i < @standing_count {
           ranks[link.covered] < ranks[link.indemnitor]
             and (link.is_circular or link.indemnitor != company)
         }
@@ -137,7 +137,12 @@ proof fn chain_stays_among_backers(
   require 0 <= from <= to <= chain.steps.size
 
   claim if first >= 0 {
-    last >= if comes_from_a_set_off(chain, from, ledger.standing) { 0 } else { first + to - from }
+    last
+      >= if comes_from_a_set_off(chain, from, ledger.standing_count) {
+        0
+      } else {
+        first + to - from
+      }
   }
 
   if to > from {

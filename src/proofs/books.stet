@@ -56,7 +56,7 @@ spec fn show_links(bill: BillKind, results: [IndemnityResult], case: Case, links
 spec fn Outcome.shows_bill(self, bill: BillKind, case: Case, ledger: Ledger) -> Bool {
   case.has_distinct_names()
     and show_links(bill, @indemnities, case, ledger.links)
-    and ledger.standing == @indemnities.size
+    and ledger.standing_count == @indemnities.size
     and @accounts.size == case.companies.size == ledger.purses.size
     and every i, account in @accounts {
       account.name == case.companies[i].name
@@ -110,7 +110,7 @@ spec fn Books.has_terms(self, position: Int, each: IndemnityResult, set_offs: [S
   last = @defense.links.get(position) else return false
   outlay = if applies(terms, :defense_costs) { @defense.outlay(last.covered) } else { Money(0) }
   @has_part(position, terms, standing)
-    and @has_part(@damages.standing + position, terms, set_off)
+    and @has_part(@damages.standing_count + position, terms, set_off)
     and (terms.retention == 0 or set_off == 0)
     and each.retention_unmet == max(last.retention - outlay, 0)
 }

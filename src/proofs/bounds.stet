@@ -5,20 +5,20 @@ part of ledger
 // The set-offs left no circle, and every link that could bring a cost back is marked as circular.
 pub spec fn Ledger.can_be_ranked(self) -> Bool {
   opaque
-  circles.has_no_circle(@links[..@standing], @purses.size) and every i in 0..@purses.size {
+  circles.has_no_circle(@links[..@standing_count], @purses.size) and every i in 0..@purses.size {
     any backers: Ranking { @ranks_backers_of(i, backers.ranks) }
   }
 }
 
 // Each of the links is in the ledger as two parts, which have no caps unless it applies.
 pub spec fn Ledger.has_parts_of(self, links: [Link], applies: [Bool]) -> Bool {
-  @standing == links.size == applies.size
+  @standing_count == links.size == applies.size
     and @links.size == 2 * links.size
     and every i, part in @links {
-      at = if i < @standing { i } else { i - @standing }
+      at = if i < @standing_count { i } else { i - @standing_count }
       part.covered == links[at].covered
         and part.indemnitor == links[at].indemnitor
-        and (part.is_circular == links[at].is_circular or i >= @standing)
+        and (part.is_circular == links[at].is_circular or i >= @standing_count)
         and (applies[at] or part.cap == 0)
     }
 }
@@ -26,7 +26,7 @@ pub spec fn Ledger.has_parts_of(self, links: [Link], applies: [Bool]) -> Bool {
 pub proof fn backers_can_be_ranked(ledger: Ledger, links: [Link], applies: [Bool]) {
   spec count = ledger.purses.size
 
-  require circles.has_no_circle(ledger.links[..ledger.standing], count)
+  require circles.has_no_circle(ledger.links[..ledger.standing_count], count)
   require ledger.has_parts_of(links, applies)
     and circles.only_returns_along_circles(links, applies, count)
 

@@ -118,7 +118,7 @@ proof fn found_chain_may_be_used(
   claim ledger.may_use(chain, purpose)
 
   prove every j in 0..chain.steps.size, i in 0..j + 1 {
-    if chain.steps[j] >= ledger.standing and not ledger.has_retentions() {
+    if chain.steps[j] >= ledger.standing_count and not ledger.has_retentions() {
       ledger.is_exhausted(chain.company_at(ledger.links, i), :to_be_repaid)
     }
   } by {
@@ -157,7 +157,7 @@ proof fn cut_off_company_is_exhausted(
   is_wanting: [Bool],
   can_pay: [Bool],
 ) {
-  require ledger.standing <= count <= open <= ledger.links.size
+  require ledger.standing_count <= count <= open <= ledger.links.size
   require is_wanting.size == can_pay.size == ledger.purses.size
   require every i, purse in ledger.purses {
     can_pay[i] == (purse.cost < purse.limit) and not (is_wanting[i] and can_pay[i])

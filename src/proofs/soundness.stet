@@ -5,7 +5,7 @@ part of ledger
 
 // The ranks rise along the links that the set-offs left.
 spec fn Ledger.is_ranked_by(self, ranking: Ranking) -> Bool {
-  ranking.rises_along(@links[..@standing], @purses.size)
+  ranking.rises_along(@links[..@standing_count], @purses.size)
 }
 
 proof fn spending_keeps_it_sound(before: Ledger, after: Ledger) {
@@ -67,8 +67,8 @@ proof fn one_more_link_pays(
   claim is_passed_along(first, after, chain, at + 1, amount)
 }
 
-spec fn comes_from_a_set_off(chain: Chain, at: Int, standing: Int) -> Bool {
-  any j, step in chain.steps { j >= at and step >= standing }
+spec fn comes_from_a_set_off(chain: Chain, at: Int, standing_count: Int) -> Bool {
+  any j, step in chain.steps { j >= at and step >= standing_count }
 }
 
 // Of the chain's first steps, those that carried money from a set-off have recorded it.
@@ -78,12 +78,12 @@ spec fn is_traced_along(
   chain: Chain,
   steps_taken: Int,
   amount: Money,
-  standing: Int,
+  standing_count: Int,
 ) -> Bool {
   opaque
   before.size == after.size and every i, link in after {
     is_traced = any j in 0..steps_taken {
-      chain.steps.get(j) == i and comes_from_a_set_off(chain, j, standing)
+      chain.steps.get(j) == i and comes_from_a_set_off(chain, j, standing_count)
     }
 
     link.set_off_money == before[i].set_off_money + if is_traced { amount } else { Money(0) }
@@ -97,20 +97,20 @@ proof fn one_more_link_is_traced(
   chain: Chain,
   at: Int,
   amount: Money,
-  standing: Int,
+  standing_count: Int,
 ) {
   require chain.runs_along(first)
     and 0 <= at < chain.steps.size
     and first.size == before.size == after.size
-  require is_traced_along(first, before, chain, at, amount, standing)
+  require is_traced_along(first, before, chain, at, amount, standing_count)
 
   spec step = chain.steps[at]
-  spec more = if comes_from_a_set_off(chain, at, standing) { amount } else { Money(0) }
+  spec more = if comes_from_a_set_off(chain, at, standing_count) { amount } else { Money(0) }
 
   require after == before.with_item_at(step, after[step])
   require after[step].set_off_money == before[step].set_off_money + more
 
-  claim is_traced_along(first, after, chain, at + 1, amount, standing)
+  claim is_traced_along(first, after, chain, at + 1, amount, standing_count)
 }
 
 spec fn is_transfer(
@@ -130,7 +130,9 @@ spec fn is_transfer(
     and 0 < amount <= before.purses[chain.end].limit - before.purses[chain.end].cost
     and after.has_terms_of(before)
     and is_passed_along(before.links, after.links, chain, chain.steps.size, amount)
-    and is_traced_along(before.links, after.links, chain, chain.steps.size, amount, before.standing)
+    and is_traced_along(
+      before.links, after.links, chain, chain.steps.size, amount, before.standing_count,
+    )
     and moves_cost(before.purses, after.purses, chain, amount, purpose)
 }
 
@@ -247,7 +249,7 @@ proof fn retentions_are_kept(
 proof fn ranks_rise(ledger: Ledger, ranking: Ranking, chain: Chain, from: Int, to: Int) {
   require ledger.is_ranked_by(ranking) and chain.runs_along(ledger.links)
   require 0 <= from <= to <= chain.steps.size
-    and every i in from..to { chain.steps[i] < ledger.standing }
+    and every i in from..to { chain.steps[i] < ledger.standing_count }
   claim (ranking.ranks.get(chain.company_at(ledger.links, from)) else 0) + to - from
     <= (ranking.ranks.get(chain.company_at(ledger.links, to)) else 0)
 
