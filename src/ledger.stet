@@ -1,6 +1,8 @@
 // Tracks what each company and each indemnity has paid. Companies are known by their position in
 // the case.
-part rounds, proofs/backing, proofs/bounds, proofs/exhaustion, proofs/soundness
+part ledger/rounds
+part specs/limits, specs/totals, specs/transfers, specs/turns
+part proofs/backing, proofs/bounds, proofs/exhaustion, proofs/soundness
 
 import ./chains { Chain, Link, Route }
 import ./circles { Ranking }
@@ -35,171 +37,6 @@ pub type Ledger {
   }
   claim chains.are_among(@links, @purses.size)
 
-// The cents that a company has paid under indemnities, less those that it has received.
-pub spec fn net_indemnity(links: [Link], company: Int) -> Int {
-  links.sum(link => {
-    (if link.indemnitor == company { link.paid.units } else { 0 })
-      - (if link.covered == company { link.paid.units } else { 0 })
-  })
-}
-
-// The cents that a company has paid to anyone but the other companies.
-pub spec fn Ledger.paid_out(self, company: Int) -> Int {
-  require 0 <= company < @purses.size
-
-  @purses[company].cost.units - net_indemnity(@links, company)
-}
-
-pub spec fn Ledger.has_paid_out(self, total: Money) -> Bool {
-  (every i in 0..@purses.size { @paid_out(i) >= 0 })
-    and range_list(0, @purses.size).sum(i => @paid_out(i)) == total.units
-}
-
-pub spec fn paid_by(links: [Link], company: Int) -> Money {
-  links.sum(link => if link.indemnitor == company { link.paid } else { Money(0) })
-}
-
-pub spec fn received_by(links: [Link], company: Int) -> Money {
-  links.sum(link => if link.covered == company { link.paid } else { Money(0) })
-}
-
-spec fn set_off_money_of(links: [Link], company: Int) -> Money {
-  links.sum(link => if link.covered == company { link.set_off_money } else { Money(0) })
-}
-
-// All that a company has paid is either still a cost to it, or came from an indemnitor.
-pub spec fn Ledger.outlay(self, company: Int) -> Money {
-  purse = @purses.get(company) else return 0
-  purse.cost + received_by(@links, company)
-}
-
-// The link has room, and its retention has been reached.
-pub spec fn Ledger.is_live(self, link: Link) -> Bool {
-  link.paid < link.cap and link.retention <= @outlay(link.covered)
-}
-
-pub spec fn Ledger.has_retentions(self) -> Bool {
-  any link in @links { link.retention > 0 }
-}
-
-pub spec fn Ledger.keeps_to_retentions(self) -> Bool {
-  opaque
-  every link in @links {
-    link.paid == 0 or link.paid + link.retention <= @outlay(link.covered)
-  }
-}
-
-// Without floors, a cost that was paid despite a set-off could be repaid back around the circle, to
-// a retention that has been reached since.
-pub spec fn Ledger.may_hold_back(self) -> Bool {
-  @has_retentions() and any link in @links { link.set_off_money > 0 }
-}
-
-pub spec fn Ledger.is_within(self, total: Money) -> Bool {
-  total >= 0 and (every link in @links { link.paid <= total }) and every i, purse in @purses {
-    purse.cost <= total and received_by(@links, i) <= total and paid_by(@links, i) <= total
-  }
-}
-
-pub spec fn Ledger.has_terms_of(self, other: Ledger) -> Bool {
-  @purses.size == other.purses.size
-    and @standing_count == other.standing_count
-    and (every i, purse in @purses { purse.limit == other.purses[i].limit })
-    and have_same_terms(@links, other.links)
-}
-
-spec fn have_same_terms(links: [Link], others: [Link]) -> Bool {
-  links.size == others.size and every i, link in links {
-    link.covered == others[i].covered
-      and link.indemnitor == others[i].indemnitor
-      and link.cap == others[i].cap
-      and link.retention == others[i].retention
-      and link.is_circular == others[i].is_circular
-  }
-}
-
-pub spec fn Ledger.repays_nobody_since(self, before: Ledger) -> Bool {
-  @purses.size == before.purses.size
-    and every i, purse in @purses { purse.cost >= before.purses[i].cost }
-}
-
-// No link takes a payment back, and only those that are open for this purpose pay more.
-pub spec fn Ledger.only_uses_links_for(self, purpose: Purpose, before: Ledger) -> Bool {
-  @links.size == before.links.size and every i, link in @links {
-    link.paid == before.links[i].paid
-      or (link.paid > before.links[i].paid and i < @open_for(purpose))
-  }
-}
-
-// Nobody in the group has any money left, or an indemnity from anyone outside it that's live and is
-// open for this purpose.
-pub spec fn Ledger.is_drained(self, group: [Bool], purpose: Purpose) -> Bool {
-  opaque
-  group.size == @purses.size
-    and (every i, purse in @purses {
-      if group[i] { purse.cost == purse.limit }
-    })
-    and every i, link in @links {
-      if i < @open_for(purpose) and group[link.covered] and @is_live(link) {
-        group[link.indemnitor]
-      }
-    }
-}
-
-// The company can't pay another cent, even through a chain of indemnitors.
-pub spec fn Ledger.is_exhausted(self, company: Int, purpose: Purpose) -> Bool {
-  opaque
-  any group: List<Bool> { @is_drained(group, purpose) and group.get(company) == true }
-}
-
-pub spec fn Ledger.stays_exhausted(self, before: Ledger, purpose: Purpose) -> Bool {
-  every i in 0..@purses.size {
-    if before.is_exhausted(i, purpose) { @is_exhausted(i, purpose) }
-  }
-}
-
-// Those who want money have had all that they can get from their indemnitors.
-pub spec fn Ledger.has_no_more_for(self, wanted: [Money], purpose: Purpose) -> Bool {
-  wanted.size == @purses.size
-    and (every i, purse in @purses {
-      if purpose == :to_pay_a_bill and wanted[i] > 0 and purse.cost == purse.limit {
-        @is_exhausted(i, purpose)
-      }
-    })
-    and every i, link in @links {
-      is_owing = link.paid < min(link.cap, @outlay(link.covered) - link.retention)
-      if i < @open_for(purpose) and wanted[link.covered] > 0 and is_owing {
-        @is_exhausted(link.indemnitor, purpose)
-      }
-    }
-}
-
-pub spec fn Ledger.has_repaid_all_it_can(self) -> Bool {
-  opaque
-  @may_hold_back() or @has_no_more_for(@purses.map(purse => purse.cost), :to_be_repaid)
-}
-
-// What was set off has only been paid to companies that had no other way to pay.
-pub spec fn Ledger.keeps_set_offs_for_last(self) -> Bool {
-  opaque
-  every i, link in @links {
-    if (i >= @standing_count and link.paid > 0) or link.set_off_money > 0 {
-      @is_exhausted(link.covered, :to_be_repaid)
-    }
-  }
-}
-
-// Every method keeps this true. It's why no money goes around a circle.
-pub spec fn Ledger.is_sound(self) -> Bool {
-  opaque
-  (@has_retentions() or @keeps_set_offs_for_last()) and every ranking: Ranking {
-    if @is_ranked_by(ranking) { @backs_every_outlay() and @keeps_to_retentions() }
-  }
-}
-
-// Every transfer lowers this, which is why the loops below end.
-spec fn cents_of_room(links: [Link]) -> Int { links.sum(link => link.cap.units - link.paid.units) }
-
 pub fn Ledger.new(take purses: List<Purse>, standing: [Link], set_off: [Link] = []) -> Ledger {
   spec links = standing + set_off
 
@@ -227,9 +64,6 @@ pub fn Ledger.paid_under(self, indemnity: Size) -> Paid {
 
   Paid { standing: @links[indemnity].paid, set_off: @links[@standing_count + indemnity].paid }
 }
-
-// Each indemnity has a link for what was set off, even if that's nothing.
-pub spec fn Ledger.has_both_parts(self) -> Bool { @links.size == 2 * @standing_count }
 
 pub fn Ledger.indemnity_paid_by(self, company: Int) -> Money {
   proved require paid_by(@links, company) <= money.max_amount
@@ -284,46 +118,6 @@ fn Ledger.above_retentions(self) -> List<Money> {
   @links.map(link => {
     Money.units(Int(min(outlays[link.covered] - link.retention.units, link.cap.units)))
   })
-}
-
-spec fn Ledger.is_above_retentions_by(self, amounts: [Money]) -> Bool {
-  amounts.size == @links.size and every i, link in @links {
-    -link.retention <= amounts[i] == min(@outlay(link.covered) - link.retention, link.cap)
-  }
-}
-
-spec fn Ledger.is_limited_by(self, limits: Limits?, purpose: Purpose) -> Bool {
-  it = limits else return not @has_retentions()
-  @has_retentions() and @is_above_retentions_by(it.above) and match it.repayable {
-    none => purpose == :to_pay_a_bill
-    some(repayable) => {
-      purpose == :to_be_repaid
-        and repayable.size == it.above.size
-        and every i, amount in repayable { amount <= it.above[i] }
-    }
-  }
-}
-
-spec fn Ledger.matches_floors(self, floors: Floors?, purpose: Purpose, wanted: [Money]) -> Bool {
-  opaque
-  it = floors
-    else return purpose == :to_pay_a_bill or every link in @links { link.set_off_money == 0 }
-  purpose == :to_be_repaid
-    and (any link in @links { link.set_off_money > 0 })
-    and it.wanted == wanted
-    and it.relays.size == @purses.size
-    and it.of_links.size == @links.size
-    and (every i, purse in @purses { it.relays[i] <= purse.cost + 0.01 })
-    and every i, link in @links {
-      0
-        <= it.of_links[i]
-        == if link.is_circular { set_off_money_of(@links, link.indemnitor).units } else { 0 }
-    }
-}
-
-// Nothing has been paid since the turn began.
-spec fn are_fresh(limits: Limits?) -> Bool {
-  if limits is some(it) and it.repayable is some(repayable) { repayable == it.above }
 }
 
 // This is none if there are no retentions, which saves each turn several passes over the links. No
@@ -461,15 +255,6 @@ pub fn Ledger.extra_turns(self) -> Size {
 // The order of repayments is approximate if any turns were taken together.
 pub type Order = exact | approximate
 
-spec fn Ledger.only_repays_since(self, before: Ledger) -> Bool {
-  @has_terms_of(before)
-    and (every i in 0..@purses.size { @paid_out(i) == before.paid_out(i) })
-    and @stays_exhausted(before, :to_pay_a_bill)
-    and (if before.is_sound() { @is_sound() })
-    and @only_uses_links_for(:to_be_repaid, before)
-    and cents_of_room(@links) <= cents_of_room(before.links)
-}
-
 // Money to pay a bill goes straight on to the creditor, so it leaves the company no better off.
 pub type Purpose = to_pay_a_bill | to_be_repaid
 
@@ -573,88 +358,6 @@ fn Ledger.take_turn(
   }
 }
 
-// What's no longer wanted went to a creditor if it was for a bill, and nothing else left the
-// companies.
-spec fn Ledger.follows(
-  self,
-  before: Ledger,
-  wanted: [Money],
-  wanted_before: [Money],
-  purpose: Purpose,
-) -> Bool {
-  @has_terms_of(before)
-    and @stays_exhausted(before, :to_pay_a_bill)
-    and (if before.is_sound() { @is_sound() })
-    and @only_uses_links_for(purpose, before)
-    and wanted.size == wanted_before.size == @purses.size
-    and every i, amount in wanted {
-      0 <= amount <= wanted_before[i]
-        and (purpose == :to_be_repaid or @purses[i].cost >= before.purses[i].cost)
-        and @paid_out(i) - before.paid_out(i)
-          == if purpose == :to_pay_a_bill { wanted_before[i].units - amount.units } else { 0 }
-    }
-}
-
-// The chain's links are live, and open for this purpose. If there are no retentions, it only goes
-// on to one that was set off if nobody on it so far has any other way to pay.
-spec fn Ledger.may_use(self, chain: Chain, purpose: Purpose) -> Bool {
-  opaque
-  (purpose == :to_be_repaid
-      or (chain.covers_nobody_twice(@links)
-        and not is_among_the_first(chain.end, @links, chain, chain.steps.size)))
-    and @is_open(chain, purpose)
-    and every j in 0..chain.steps.size, i in 0..j + 1 {
-      if chain.steps[j] >= @standing_count and not @has_retentions() {
-        @is_exhausted(chain.company_at(@links, i), :to_be_repaid)
-      }
-    }
-}
-
-spec fn Ledger.is_open(self, chain: Chain, purpose: Purpose) -> Bool {
-  every step in chain.steps { step < @open_for(purpose) and @is_live(@links[step]) }
-}
-
-// The chain's start has laid out this much above its first link's retention, and not had it from
-// that link yet.
-spec fn Ledger.may_repay(self, chain: Chain, amount: Money) -> Bool {
-  chain.steps.first() is some(step)
-    and @links.get(step) is some(link)
-    and link.paid + amount + link.retention <= @outlay(link.covered)
-}
-
-// After the repayment, some company ahead of each circular link on the chain still bears as much as
-// has reached that link's indemnitor despite a set-off.
-spec fn Ledger.holds_enough_back(self, chain: Chain, amount: Money) -> Bool {
-  opaque
-  every at, step in chain.steps {
-    if @may_hold_back() and @links.get(step) is some(link) and link.is_circular {
-      any i in 0..at + 1 {
-        set_off_money_of(@links, link.indemnitor) <= @cost_left(chain, amount, i)
-      }
-    }
-  }
-}
-
-spec fn Ledger.cost_left(self, chain: Chain, repaid: Money, steps_taken: Int) -> Money {
-  purse = @purses.get(chain.company_at(@links, steps_taken)) else return 0
-  if steps_taken == 0 { purse.cost - repaid } else { purse.cost }
-}
-
-spec fn Ledger.may_transfer(self, chain: Chain, amount: Money, purpose: Purpose) -> Bool {
-  chain.runs_along(@links)
-    and chain.steps.size > 0
-    and chain.start < @purses.size
-    and chain.end < @purses.size
-    and 0 < amount <= @purses[chain.end].limit - @purses[chain.end].cost
-    and (every step in chain.steps { amount <= @links[step].cap - @links[step].paid })
-    and @may_use(chain, purpose)
-    and if purpose == :to_be_repaid {
-      amount <= @purses[chain.start].cost
-        and @may_repay(chain, amount)
-        and @holds_enough_back(chain, amount)
-    }
-}
-
 // The companies in the middle of the chain pass on just what they receive.
 fn Ledger.transfer(edit self, chain: Chain, amount: Money, purpose: Purpose) {
   proved require @may_transfer(chain, amount, purpose)
@@ -694,10 +397,6 @@ fn Ledger.transfer(edit self, chain: Chain, amount: Money, purpose: Purpose) {
   @purses[chain.end].cost += amount
   if purpose == :to_be_repaid { @purses[chain.start].cost -= amount }
   proof transfer_keeps_it_sound(old self, self, chain, amount, purpose)
-}
-
-spec fn only_for(chosen: Int, company: Int, amount: Money) -> Int {
-  if company == chosen { amount.units } else { 0 }
 }
 
 test "a company pays until its means run out" {
