@@ -7,7 +7,7 @@ part src/proofs/damages, src/proofs/set_offs, src/proofs/uncollected
 import json { Json }
 import ./src/bills { Bill }
 import ./cases { BillKind, Case, Company, Fault, Indemnity, Name }
-import ./src/chains { Link }
+import ./src/chains { Link, Purpose }
 import ./src/circles { Ranking, SetOff }
 import ./src/cover { Cover, which_apply_to, for_bill, is_link_for }
 import ./src/funds { Division, division_is_within_limits }
@@ -16,7 +16,7 @@ import ./src/guarantees {
   received,
 }
 import ./src/ledger {
-  Ledger, Purpose, net_indemnity_is_the_difference, nothing_exceeds_the_total, paid_by, received_by,
+  Ledger, net_indemnity_is_the_difference, nothing_exceeds_the_total, paid_by, received_by,
 }
 import ./money { Amount, Money }
 import ./src/shares { Judgment }

@@ -40,6 +40,9 @@ pub data Chain {
 
 pub data Route { chain: Chain, room: Money }
 
+// Money to pay a bill goes straight on to the creditor, so it leaves the company no better off.
+pub type Purpose = to_pay_a_bill | to_be_repaid
+
 // Each of the chain's links has room, takes over from the one before it, and is used only once.
 pub spec fn Chain.runs_along(self, links: [Link]) -> Bool {
   (every step in @steps { step < links.size and links[step].paid < links[step].cap })

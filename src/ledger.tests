@@ -4,6 +4,13 @@ import ./cover { Cover }
 import ./samples
 import ./shares
 
+test "a company pays until its means run out" {
+  var ledger = Ledger([Purse { limit: 50, cost: 0 }, Purse { limit: 50, cost: 0 }], [])
+  expect ledger.pay([30, 10]) == [0, 0]
+  expect ledger.pay([30, 10]) == [10, 0]
+  expect ledger.purses.map(purse => purse.cost) == [50, 20]
+}
+
 // Company 1 repays 100 to company 0, and passes that on. Company 3 has only 30, which should go
 // first through company 2, and only then straight to company 1.
 const fork: List<Link> = [
