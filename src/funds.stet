@@ -90,7 +90,7 @@ pub fn Funds.divide(self, bill: Bill, applies: [Bool]) -> Division {
   var ledger = Ledger(@purses, chains.only(@standing, applies), chains.only(@set_off, applies))
   collection = bill.collect(edit ledger)
   spec billed = ledger
-  order = ledger.repay(extra_turns: ledger.extra_turns())
+  order = ledger.repay()
 
   (standing, set_off) = ledger.links_left()
   left = Funds {

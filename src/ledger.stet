@@ -1,6 +1,6 @@
 // Tracks what each company and each indemnity has paid. Companies are known by their position in
 // the case.
-part ledger/limits, ledger/repayments, ledger/rounds, ledger/turns
+part ledger/limits, ledger/repayments, ledger/rounds, ledger/turn_limit, ledger/turns
 part specs/limits, specs/totals, specs/transfers, specs/turns
 part proofs/backing, proofs/bounds, proofs/exhaustion, proofs/soundness
 
@@ -127,7 +127,7 @@ pub fn Ledger.pay(edit self, due: [Money]) -> List<Money> {
   }
 
   proof spending_keeps_it_sound(old self, self)
-  while @take_turn(edit unpaid, :to_pay_a_bill) is not none {
+  while @take_turn(edit unpaid, :to_pay_a_bill, :single_turn) is not none {
     decreases cents_of_room(@links)
 
     // Whoever still owes has no money of its own, so it's exhausted once its indemnitors are.

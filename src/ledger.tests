@@ -26,7 +26,7 @@ fn one_cent_links(count: Size) -> List<Link> {
 }
 
 // What the fork's links pay, when these come ahead of them.
-fn repaid_at_the_fork(ahead: List<Link>) -> (List<Money>, Order) {
+fn repaid_at_the_fork(ahead: List<Link>, has_extra_turns: Bool) -> (List<Money>, Order) {
   purses: List<Purse> = [
     Purse { limit: 200, cost: 200 },
     Purse { limit: 200, cost: 0 },
@@ -36,27 +36,40 @@ fn repaid_at_the_fork(ahead: List<Link>) -> (List<Money>, Order) {
   ]
 
   var ledger = Ledger(purses, ahead + fork)
-  order = ledger.repay()
+  order = if has_extra_turns {
+    ledger.repay()
+  } else {
+    ledger.repay_within(TurnLimit(per_link: turns_per_link, extra: 0))
+  }
+
   (ledger.links[ahead.size..].map(link => link.paid), order)
 }
 
-test "only after 1,000 turns does a new cost wait for the end of the pass" {
-  expect repaid_at_the_fork(one_cent_links(997)) == ([20, 20, 10, 100], :exact)
+test "with no extra turns, a new cost waits for the end of a pass only after 1,000 turns" {
+  expect repaid_at_the_fork(one_cent_links(997), has_extra_turns: false)
+    == ([20, 20, 10, 100], :exact)
 
   // The fork takes three turns. Here the last two are passes, which turn out to change nothing.
-  expect repaid_at_the_fork(one_cent_links(999)) == ([20, 20, 10, 100], :approximate)
-  expect repaid_at_the_fork(one_cent_links(1_000)) == ([0, 20, 30, 100], :approximate)
+  expect repaid_at_the_fork(one_cent_links(999), has_extra_turns: false)
+    == ([20, 20, 10, 100], :approximate)
+  expect repaid_at_the_fork(one_cent_links(1_000), has_extra_turns: false)
+    == ([0, 20, 30, 100], :approximate)
 }
 
-test "the turns that one indemnity sets off don't count against the next" {
+test "with a bill's extra turns, a new cost doesn't wait after 1,000 turns" {
+  expect repaid_at_the_fork(one_cent_links(1_000), has_extra_turns: true)
+    == ([20, 20, 10, 100], :exact)
+}
+
+test "the turns that one indemnity leads to don't count against the next" {
   ahead = one_cent_links(1_000) + [Link { covered: 0, indemnitor: 1, cap: 10 }]
-  expect repaid_at_the_fork(ahead) == ([20, 20, 10, 100], :exact)
+  expect repaid_at_the_fork(ahead, has_extra_turns: false) == ([20, 20, 10, 100], :exact)
 }
 
 type Company = Int where 0 <= it < 6
 
 // With no circles, since a link always leads to a later company.
-test "turns that are taken together never let a lower priority in early" (
+test "passes never let a lower priority in early" (
   amounts: [(u8, u8); 7],
   promises: List<(Company, Company, u8)>,
 ) {
@@ -69,8 +82,8 @@ test "turns that are taken together never let a lower priority in early" (
   })
 
   var all = Ledger(purses, links), first_half = Ledger(purses, links[..links.size / 2])
-  _ = all.repay(single_turns: 0)
-  _ = first_half.repay(single_turns: 0)
+  _ = all.repay_within(TurnLimit(per_link: 0, extra: 0))
+  _ = first_half.repay_within(TurnLimit(per_link: 0, extra: 0))
   for i, link in first_half.links { expect all.links[i].paid >= link.paid }
 }
 
@@ -86,7 +99,7 @@ fn before_repayments(case: Case) -> Ledger {
 fn repaid_turn_by_turn(take ledger: Ledger) -> Ledger {
   loop {
     var costs = ledger.purses.map(purse => purse.cost)
-    if ledger.take_turn(edit costs, :to_be_repaid) is none { return ledger }
+    if ledger.take_turn(edit costs, :to_be_repaid, :single_turn) is none { return ledger }
   }
 }
 
@@ -96,26 +109,26 @@ test "however little a company has to spare, repayments keep to priority order" 
   for _ in 0..10 {
     var ledger = before_repayments(samples.case_with_little_to_spare(edit rng, 6))
     expected = repaid_turn_by_turn(ledger)
-    expect ledger.repay(extra_turns: ledger.extra_turns()) == :exact and ledger == expected
+    expect ledger.repay() == :exact and ledger == expected
   }
 }
 
-test "however soon turns are taken together, an order that's called exact is" (seed: u64) {
+test "however soon the passes begin, an order that's called exact is" (seed: u64) {
   var rng = random.new(seed)
   for _ in 0..20 {
     var ledger = before_repayments(samples.case_with_little_to_spare(edit rng, 0.05))
     expected = repaid_turn_by_turn(ledger)
-    order = ledger.repay(single_turns: rng.below(4), extra_turns: rng.below(4))
+    order = ledger.repay_within(TurnLimit(per_link: rng.below(4), extra: rng.below(4)))
     expect ledger == expected or order == :approximate
   }
 }
 
 // No round is skipped here, so this would never end if companies didn't relay.
-test "turns that are taken together pass large held-back costs on, in good time" (seed: u64) {
+test "passes settle large held-back costs, in good time" (seed: u64) {
   var rng = random.new(seed)
   for _ in 0..10 {
     var ledger = before_repayments(samples.case_with_little_to_spare(edit rng, 1_000_000_000_000))
-    _ = ledger.repay(single_turns: 0)
+    _ = ledger.repay_within(TurnLimit(per_link: 0, extra: 0))
     expect repaid_turn_by_turn(ledger) == ledger
   }
 }

@@ -1,20 +1,29 @@
 // In a turn, the highest-priority indemnity that can pay anything pays all that it can.
 part of ledger
 
-// Has the highest-priority indemnity that can pay any of what's wanted pay all that it can, in
-// chains with those above it. If it's among the first `together`, the rest of those follow it, in
-// priority order, and only then may companies relay. Takes what's paid off `wanted`. Returns how
-// many indemnities from the top were open to the turn, or none if nothing was paid.
+type Pace =
+  | single_turn
+  | pass(Size)  // this many links, from the top, take their turns together, in priority order
+
+// How many links, from the top, are open to a turn whose best chain is this one. A link that's
+// below those of a pass gets a single turn.
+fn Pace.links_open_with(self, chain: Chain) -> Size {
+  needed = 1 + (chain.steps.max() else panic("a chain has a link"))
+  match self {
+    :single_turn => needed
+    :pass(count) => max(count, needed)
+  }
+}
+
+// Has the highest-priority link that can pay any of what's wanted pay all that it can, in chains
+// with those above it. Takes what's paid off `wanted`. Returns how many links from the top were
+// open to the turn, or none if nothing was paid.
 //
 // Once a payment reaches the retention of an indemnity above it, that one takes over, either within
 // the turn's chains or by ending the turn.
-fn Ledger.take_turn(
-  edit self,
-  edit wanted: List<Money>,
-  purpose: Purpose,
-  together: Size = 0,
-) -> Size? {
-  proved require wanted.size == @purses.size and together <= @open_for(purpose)
+fn Ledger.take_turn(edit self, edit wanted: List<Money>, purpose: Purpose, pace: Pace) -> Size? {
+  proved require wanted.size == @purses.size
+  proved require if pace is :pass(count) { count <= @open_for(purpose) }
   proved require every i, amount in wanted {
     0 <= amount and match purpose {
       :to_pay_a_bill => amount == 0 or @purses[i].cost == @purses[i].limit
@@ -73,7 +82,7 @@ fn Ledger.take_turn(
 
     chain = route.chain
     proof found_chain_may_be_used(self, chain, purpose, open, limits, is_wanting, can_pay)
-    needed = max(together, 1 + (chain.steps.max() else panic("a chain has a link")))
+    needed = pace.links_open_with(chain)
     if has_paid and needed < open { return open }
     open = needed
 
@@ -86,7 +95,7 @@ fn Ledger.take_turn(
     if edit limits is some(it) {
       it.above = @above_retentions()
       it.pass_through(chain, amount)
-      it.floors = @floors_for(purpose, wanted, may_relay: open <= together)
+      it.floors = @floors_for(purpose, wanted, may_relay: pace == :pass(open))
     }
 
     has_paid = true
