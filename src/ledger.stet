@@ -8,7 +8,11 @@ import ./chains { Chain, Link, Purpose, Route }
 import ./circles { Ranking }
 import ./floors { Floors, may_hold_back }
 import ../money { Money }
-import ./retentions { Limits }
+import ./retentions { Retentions, is_allowed, is_closed, may_carry }
+import ./routes { Limits }
+
+// No total over a list of links can be above this, so sums of a few such totals fit in an i128.
+const most_cents: i128 = 1 << 120
 
 pub data Purse {
   limit: Money,  // the most that the company can be out of pocket

@@ -21,14 +21,14 @@ pub fn Ledger.repay(edit self) -> Order {
 
 // A link is opened once it or one below it has had a turn. Whenever the limit is spent, the links
 // that have been opened are settled in passes, whose number is at most quadratic.
-fn Ledger.repay_within(edit self, take limit: TurnLimit) -> Order {
+fn Ledger.repay_within(edit self, turn_limit: TurnLimit) -> Order {
   claim terminates
   claim never panics
   claim @only_repays_since(old self) and @has_repaid_all_it_can()
 
   // Unless a cost is held back, a company that could be repaid it passes it on in the same turn.
   looks_for_rounds = may_hold_back(@links)
-  var opened: Size = 0, marks = List<Mark>(), order = Order.exact
+  var limit = turn_limit, opened: Size = 0, marks = List<Mark>(), order = Order.exact
   loop {
     decreases cents_of_room(@links)
     invariant @only_repays_since(old self) and @has_passed(marks, opened)

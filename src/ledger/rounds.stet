@@ -53,9 +53,7 @@ fn Ledger.skip_rounds(edit self, edit marks: List<Mark>, open: Size, opened: Siz
 // The cents that a company pays and receives under indemnities.
 data Flow { pays: i128 = 0, receives: i128 = 0 }
 
-const most_flow: i128 = 1 << 120
-
-spec fn Flow.is_in_range(self) -> Bool { 0 <= @pays <= most_flow and 0 <= @receives <= most_flow }
+spec fn Flow.is_in_range(self) -> Bool { 0 <= @pays <= most_cents and 0 <= @receives <= most_cents }
 
 // Each company's flow, if the links from the top pay these amounts.
 fn Ledger.flows(self, amounts: [Money]) -> List<Flow> {
@@ -83,8 +81,7 @@ fn Ledger.repeats_of(self, round: [Money]) -> Int {
   claim every i, amount in round { amount.units * result <= @links[i].room().units }
 
   flows = @flows(round)
-  floors = @floors_for(:to_be_repaid, [], may_relay: false) else return 0
-  heights = Set.of(floors.of_links[..round.size] + [0]).keys()
+  heights = Set.of(@link_floors()[..round.size] + [0]).keys()
   var count = Int.max_value()
   for i, purse in @purses {
     Flow { pays, receives } = flows[i]
@@ -114,8 +111,8 @@ fn Ledger.repeats_of(self, round: [Money]) -> Int {
 // A round has raised a signed gap and lowered it by these totals, in any order. Returns how many
 // more can do so, up to `most`, without the gap making a difference to them.
 fn repeats_within(gap: i128, rise: i128, fall: i128, most: Int) -> Int {
-  proved require 0 <= rise <= most_flow and 0 <= fall <= most_flow and most >= 0
-  proved require -2 * most_flow <= gap <= 2 * most_flow
+  proved require 0 <= rise <= most_cents and 0 <= fall <= most_cents and most >= 0
+  proved require -2 * most_cents <= gap <= 2 * most_cents
   claim never panics
   claim 0 <= result <= most
   claim if gap >= 0 and rise == 0 { result * fall <= gap }
@@ -162,9 +159,10 @@ fn Ledger.route_within(self, amounts: [Money]) -> Route? {
 
   gains = @flows(amounts).map(flow => flow.receives - flow.pays)
   wanted = List.filled_by(gains.size, i => if gains[i] > 0 { @purses[i].cost } else { Money(0) })
-  floors = try @floors_for(:to_be_repaid, wanted, may_relay: true)
+  limits = @limits_for(:to_be_repaid, wanted, may_relay: true)
+  :floors(retentions, floors) = limits else return none
   links = @links[..amounts.size]
-  above = @above_retentions()
+  above = retentions.above
   is_usable =
     List.filled_by(links.size, i => min(amounts[i], links[i].room()) > 0 and above[i] >= 0)
   may_come_first = List.filled_by(links.size, i => links[i].paid < above[i])
@@ -180,7 +178,7 @@ fn Ledger.route_within(self, amounts: [Money]) -> Route? {
   prove 0 < amount <= most
   prove @may_use(chain, :to_be_repaid)
   prove @may_repay(chain, amount)
-  proof floors_hold_enough_back(self, floors, Route { chain, room }, amount, amounts.size, wanted)
+  proof floors_hold_enough_back(self, limits, Route { chain, room }, amount, amounts.size, wanted)
   Route { chain, room: amount }
 }
 

@@ -47,7 +47,7 @@ fn Ledger.take_turn(edit self, edit wanted: List<Money>, purpose: Purpose, pace:
   // Money that's repaid isn't spent again until the next turn. If it were, a company with one cent
   // to spare would pass a large bill along a cent at a time.
   var spare = @purses.map(purse => purse.spare())
-  var limits = @limits_for(purpose, wanted)
+  var limits = @limits_for(purpose, wanted, may_relay: false)
   var open = @open_for(purpose), has_paid = false
   loop {
     decreases cents_of_room(@links)
@@ -60,7 +60,7 @@ fn Ledger.take_turn(edit self, edit wanted: List<Money>, purpose: Purpose, pace:
     }
 
     invariant open <= @open_for(purpose) and @is_limited_by(limits, purpose)
-    invariant if limits is some(it) { @matches_floors(it.floors, purpose, wanted) }
+    invariant @agrees_on_floors(limits, purpose, wanted)
     invariant cents_of_room(@links) <= cents_of_room(old @links) - if has_paid { 1 } else { 0 }
     invariant if not has_paid {
       self == old self
@@ -72,8 +72,8 @@ fn Ledger.take_turn(edit self, edit wanted: List<Money>, purpose: Purpose, pace:
 
     is_wanting = wanted.map(amount => amount > 0)
     can_pay = spare.map(amount => amount > 0)
-    route = retentions.find_route(@links[..open], limits, is_wanting, can_pay) else {
-      proof if not has_paid and not retentions.has_floors(limits) {
+    route = limits.find_route(@links[..open], is_wanting, can_pay) else {
+      proof if not has_paid and limits is not :floors(_, _) {
         dead_end_is_drained(self, wanted, purpose, limits, is_wanting, can_pay)
       }
 
@@ -92,12 +92,7 @@ fn Ledger.take_turn(edit self, edit wanted: List<Money>, purpose: Purpose, pace:
     wanted[chain.start] -= amount
     spare[chain.end] -= amount
     @transfer(chain, amount, purpose)
-    if edit limits is some(it) {
-      it.above = @above_retentions()
-      it.pass_through(chain, amount)
-      it.floors = @floors_for(purpose, wanted, may_relay: pace == :pass(open))
-    }
-
+    limits = @limits_after(limits, chain, amount, wanted, may_relay: pace == :pass(open))
     has_paid = true
   }
 }

@@ -286,15 +286,15 @@ proof fn route_keeps_to_the_floors(
   amount: Money,
   purpose: Purpose,
   open: Size,
-  limits: Limits?,
+  limits: Limits,
   wanted: [Money],
 ) {
   spec start = route.chain.start
 
   require open <= ledger.links.size and route.chain.runs_along(ledger.links[..open])
   require ledger.is_limited_by(limits, purpose)
-  require if limits is some(it) { ledger.matches_floors(it.floors, purpose, wanted) }
-  require retentions.keeps_to_floors(route, ledger.links[..open], limits) and amount <= route.room
+  require ledger.agrees_on_floors(limits, purpose, wanted)
+  require routes.keeps_to_floors(route, ledger.links[..open], limits) and amount <= route.room
   require start < wanted.size == ledger.purses.size
   require purpose == :to_pay_a_bill or wanted[start] <= ledger.purses[start].cost
 
@@ -303,7 +303,7 @@ proof fn route_keeps_to_the_floors(
 
 proof fn floors_hold_enough_back(
   ledger: Ledger,
-  floors: Floors,
+  limits: Limits,
   route: Route,
   amount: Money,
   open: Size,
@@ -312,8 +312,8 @@ proof fn floors_hold_enough_back(
   spec start = route.chain.start
 
   require open <= ledger.links.size and route.chain.runs_along(ledger.links[..open])
-  require ledger.matches_floors(floors, :to_be_repaid, wanted)
-  require floors.allow(route.chain, route.room, ledger.links[..open]) and amount <= route.room
+  require ledger.agrees_on_floors(limits, :to_be_repaid, wanted)
+  require routes.keeps_to_floors(route, ledger.links[..open], limits) and amount <= route.room
   require start < wanted.size == ledger.purses.size and wanted[start] <= ledger.purses[start].cost
 
   claim ledger.holds_enough_back(route.chain, amount)

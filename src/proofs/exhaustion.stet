@@ -58,7 +58,7 @@ proof fn dead_end_is_drained(
   ledger: Ledger,
   wanted: [Money],
   purpose: Purpose,
-  limits: Limits?,
+  limits: Limits,
   is_wanting: [Bool],
   can_pay: [Bool],
 ) {
@@ -71,13 +71,13 @@ proof fn dead_end_is_drained(
 
   require ledger.is_limited_by(limits, purpose) and are_fresh(limits)
   require any group: List<Bool> {
-    retentions.is_closed(group, links, limits, is_wanting, can_pay)
+    is_closed(group, links, limits.any_retentions(), is_wanting, can_pay)
   }
 
   claim ledger.has_no_more_for(wanted, purpose)
 
   prove every group: List<Bool> {
-    if retentions.is_closed(group, links, limits, is_wanting, can_pay) {
+    if is_closed(group, links, limits.any_retentions(), is_wanting, can_pay) {
       ledger.has_no_more_for(wanted, purpose)
     }
   } by {
@@ -100,7 +100,7 @@ proof fn found_chain_may_be_used(
   chain: Chain,
   purpose: Purpose,
   open: Size,
-  limits: Limits?,
+  limits: Limits,
   is_wanting: [Bool],
   can_pay: [Bool],
 ) {
@@ -109,8 +109,8 @@ proof fn found_chain_may_be_used(
   spec links = ledger.links[..open]
 
   require ledger.is_limited_by(limits, purpose)
-  require retentions.is_allowed(chain, links, limits, is_wanting, can_pay)
-  require limits is not none or chain.keeps_to_priority(links, is_wanting, can_pay)
+  require is_allowed(chain, links, limits.any_retentions(), is_wanting, can_pay)
+  require limits is not :caps or chain.keeps_to_priority(links, is_wanting, can_pay)
   require purpose == :to_be_repaid or every i, purse in ledger.purses {
     can_pay[i] == (purse.cost < purse.limit) and not (is_wanting[i] and can_pay[i])
   }
@@ -139,11 +139,11 @@ proof fn first_link_may_pay(
   amount: Money,
   purpose: Purpose,
   open: Size,
-  limits: Limits?,
+  limits: Limits,
 ) {
   require open <= ledger.links.size and ledger.is_limited_by(limits, purpose)
   require route.chain.runs_along(ledger.links[..open]) and route.chain.start < ledger.purses.size
-  require retentions.may_carry(route.chain, route.room, ledger.links[..open], limits)
+  require may_carry(route.chain, route.room, ledger.links[..open], limits.any_retentions())
     and amount <= route.room
   require purpose == :to_pay_a_bill or amount <= ledger.purses[route.chain.start].cost
   claim purpose == :to_pay_a_bill or ledger.may_repay(route.chain, amount)

@@ -2,14 +2,14 @@
 part of retentions
 
 // The stand-in is the last start. The others are real ones, and are all there for a bill.
-spec fn Limits.keeps_starts(self, starts: [Bool], is_start: [Bool]) -> Bool {
+spec fn Retentions.keeps_starts(self, starts: [Bool], is_start: [Bool]) -> Bool {
   starts.size == is_start.size + 1 and starts[is_start.size] and every i, starts_here in is_start {
-    starts[i] == starts_here or (starts_here and @repayable is not none)
+    starts[i] == starts_here or (starts_here and @purpose == :to_be_repaid)
   }
 }
 
 // Of the first `count` links, any that can be used from one of these starts may come first.
-spec fn Limits.lets_start(self, starts: [Bool], links: [Link], count: Int) -> Bool {
+spec fn Retentions.lets_start(self, starts: [Bool], links: [Link], count: Int) -> Bool {
   every i, link in links {
     if i < count
         and starts.get(link.covered) == true
@@ -20,7 +20,7 @@ spec fn Limits.lets_start(self, starts: [Bool], links: [Link], count: Int) -> Bo
   }
 }
 
-spec fn Limits.searches(
+spec fn Retentions.searches(
   self,
   links: [Link],
   is_start: [Bool],
@@ -41,7 +41,7 @@ spec fn Limits.searches(
 }
 
 proof fn dead_end_is_closed(
-  limits: Limits,
+  retentions: Retentions,
   links: [Link],
   is_start: [Bool],
   is_end: [Bool],
@@ -49,13 +49,13 @@ proof fn dead_end_is_closed(
   starts: [Bool],
   ends: [Bool],
 ) {
-  require limits.searches(links, is_start, searched, starts) and ends == is_end + [false]
+  require retentions.searches(links, is_start, searched, starts) and ends == is_end + [false]
   require any group: List<Bool> { chains.is_dead_end(group, searched, starts, ends) }
-  claim any group: List<Bool> { is_closed(group, links, limits, is_start, is_end) }
+  claim any group: List<Bool> { is_closed(group, links, retentions, is_start, is_end) }
 }
 
 proof fn found_chain_is_allowed(
-  limits: Limits,
+  retentions: Retentions,
   links: [Link],
   is_start: [Bool],
   is_end: [Bool],
@@ -64,7 +64,7 @@ proof fn found_chain_is_allowed(
   ends: [Bool],
   found: Chain,
 ) {
-  require limits.searches(links, is_start, searched, starts) and ends == is_end + [false]
+  require retentions.searches(links, is_start, searched, starts) and ends == is_end + [false]
   require is_start.size == is_end.size
   require found.runs_along(searched)
     and found.steps.size > 0
@@ -74,5 +74,5 @@ proof fn found_chain_is_allowed(
 
   spec chain = Chain { ..found, start: links[found.steps[0]].covered }
 
-  claim is_allowed(chain, links, limits, is_start, is_end)
+  claim is_allowed(chain, links, retentions, is_start, is_end)
 }
