@@ -17,6 +17,11 @@ pub data Link {
 
 pub fn Link.room(self) -> Money { @cap - @paid }
 
+// The link, with its cap lowered if it could pay more than this.
+pub fn Link.with_room_for(self, most: Money) -> Link {
+  Link { ..self, cap: @paid + min(@room(), most) }
+}
+
 pub spec fn Link.is_unused(self) -> Bool { 0 == @paid <= @cap and @set_off_money == 0 }
 
 // The links that aren't chosen keep their positions, and get a cap of zero.

@@ -14,7 +14,8 @@ pub data Floors {
   of_links: List<i128>,  // in cents
   wanted: List<Money>,   // how much of each company's cost is still to be repaid
   // A company on the way may be able to pay a cent itself and be repaid it, again and again. A
-  // chain does all of that at once, for the floors that are below the company's entry here.
+  // chain does all of that at once, for the floors that are below the company's entry here. It's
+  // only for making many turns at once, in a pass or in rounds that repeat, and is otherwise 0.
   relays: List<Money>,
 }
 

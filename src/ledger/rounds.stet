@@ -94,13 +94,12 @@ fn Ledger.repeats_of(self, round: [Money]) -> Int {
     if count == 0 { return 0 }
   }
 
-  so_far = @flows(@links.map(link => link.paid))
+  outlays = @outlays()
   for at, amount in round {
     invariant every i in 0..at { round[i].units * count <= @links[i].room().units }
 
     link = @links[at]
-    outlay = @purses[link.covered].cost.units + so_far[link.covered].receives
-    owing = outlay - link.retention.units - link.paid.units
+    owing = cents_above_retention(link, outlays) - link.paid.units
     count = repeats_within(owing, flows[link.covered].pays, amount.units, count)
     count = repeats_within(link.room().units, 0, amount.units, count)
   }
@@ -147,7 +146,8 @@ fn Ledger.after_repaying(self, take amounts: List<Money>) -> Ledger? {
   later
 }
 
-// Finds a part of the amounts that goes from a company that they repay to one that they cost.
+// Finds a part of the amounts that goes from a company that they repay to one that they cost. The
+// companies between those may relay it. That stays exact, since the amounts are already settled.
 fn Ledger.route_within(self, amounts: [Money]) -> Route? {
   proved require amounts.size <= @standing_count and every amount in amounts { amount >= 0 }
   claim terminates
@@ -159,26 +159,27 @@ fn Ledger.route_within(self, amounts: [Money]) -> Route? {
 
   gains = @flows(amounts).map(flow => flow.receives - flow.pays)
   wanted = List.filled_by(gains.size, i => if gains[i] > 0 { @purses[i].cost } else { Money(0) })
-  limits = @limits_for(:to_be_repaid, wanted, may_relay: true)
-  :floors(retentions, floors) = limits else return none
-  links = @links[..amounts.size]
-  above = retentions.above
-  is_usable =
-    List.filled_by(links.size, i => min(amounts[i], links[i].room()) > 0 and above[i] >= 0)
-  may_come_first = List.filled_by(links.size, i => links[i].paid < above[i])
+  is_wanting = wanted.map(amount => amount > 0)
   is_end = List.filled_by(gains.size, i => gains[i] < 0 and @purses[i].spare() > 0)
-  Route { chain, room } = try floors.find_route(links, is_usable, may_come_first, is_end)
+  links = List.filled_by(amounts.size, i => @links[i].with_room_for(amounts[i]))
+  limits = @limits_for(:to_be_repaid, wanted, may_relay: true)
+  Route { chain, room } = try limits.find_route(links, is_wanting, is_end)
 
-  first = chain.steps[0]
-  along = chain.steps.map(step => amounts[step]).min() else panic("a chain has a link")
-  at_start = min(room, above[first] - links[first].paid)
-  most = min(min(at_start, @purses[chain.end].spare()), min(along, chain.room(links)))
+  most = min(room, min(wanted[chain.start], @purses[chain.end].spare()))
   amount = Money.units(Int(min(most.units, min(gains[chain.start], -gains[chain.end]))))
   prove chain.runs_along(@links)
   prove 0 < amount <= most
   prove @may_use(chain, :to_be_repaid)
   prove @may_repay(chain, amount)
-  proof floors_hold_enough_back(self, limits, Route { chain, room }, amount, amounts.size, wanted)
+  proof route_keeps_to_the_floors(
+    self,
+    Route { chain, room },
+    amount,
+    :to_be_repaid,
+    links,
+    limits,
+    wanted,
+  )
   Route { chain, room: amount }
 }
 

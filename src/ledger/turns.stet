@@ -1,9 +1,9 @@
 // In a turn, the highest-priority indemnity that can pay anything pays all that it can.
 part of ledger
 
-type Pace =
-  | single_turn
-  | pass(Size)  // this many links, from the top, take their turns together, in priority order
+// In a pass, this many links from the top take their turns together, in priority order, and
+// companies relay costs past the floors. A cost that arises in one pass waits for the next.
+type Pace = single_turn | pass(Size)
 
 // How many links, from the top, are open to a turn whose best chain is this one. A link that's
 // below those of a pass gets a single turn.
@@ -88,7 +88,7 @@ fn Ledger.take_turn(edit self, edit wanted: List<Money>, purpose: Purpose, pace:
 
     amount = min(min(wanted[chain.start], spare[chain.end]), route.room)
     proof first_link_may_pay(self, route, amount, purpose, open, limits)
-    proof route_keeps_to_the_floors(self, route, amount, purpose, open, limits, wanted)
+    proof route_keeps_to_the_floors(self, route, amount, purpose, @links[..open], limits, wanted)
     wanted[chain.start] -= amount
     spare[chain.end] -= amount
     @transfer(chain, amount, purpose)

@@ -285,36 +285,18 @@ proof fn route_keeps_to_the_floors(
   route: Route,
   amount: Money,
   purpose: Purpose,
-  open: Size,
+  links: [Link],
   limits: Limits,
   wanted: [Money],
 ) {
   spec start = route.chain.start
 
-  require open <= ledger.links.size and route.chain.runs_along(ledger.links[..open])
-  require ledger.is_limited_by(limits, purpose)
+  require links.size <= ledger.links.size and route.chain.runs_along(links)
+  require every i, link in links { link.indemnitor == ledger.links[i].indemnitor }
   require ledger.agrees_on_floors(limits, purpose, wanted)
-  require routes.keeps_to_floors(route, ledger.links[..open], limits) and amount <= route.room
+  require routes.keeps_to_floors(route, links, limits) and amount <= route.room
   require start < wanted.size == ledger.purses.size
   require purpose == :to_pay_a_bill or wanted[start] <= ledger.purses[start].cost
 
   claim purpose == :to_pay_a_bill or ledger.holds_enough_back(route.chain, amount)
-}
-
-proof fn floors_hold_enough_back(
-  ledger: Ledger,
-  limits: Limits,
-  route: Route,
-  amount: Money,
-  open: Size,
-  wanted: [Money],
-) {
-  spec start = route.chain.start
-
-  require open <= ledger.links.size and route.chain.runs_along(ledger.links[..open])
-  require ledger.agrees_on_floors(limits, :to_be_repaid, wanted)
-  require routes.keeps_to_floors(route, ledger.links[..open], limits) and amount <= route.room
-  require start < wanted.size == ledger.purses.size and wanted[start] <= ledger.purses[start].cost
-
-  claim ledger.holds_enough_back(route.chain, amount)
 }
