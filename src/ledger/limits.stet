@@ -20,6 +20,18 @@ fn Ledger.limits_after(
   wanted: [Money],
   may_relay: Bool,
 ) -> Limits {
+  proved require if limits.any_retentions() is some(it) { it.repayable.size == @links.size }
+  proved require amount > 0 and every step in chain.steps {
+    @links.get(step) is some(link) and link.retention <= @outlay(link.covered)
+  }
+
+  claim never panics
+  claim every purpose: Purpose {
+    if @was_limited_by(old limits, purpose) {
+      @is_limited_by(result, purpose) and @agrees_on_floors(result, purpose, wanted)
+    }
+  }
+
   match take limits {
     :caps => :caps
     :retentions(before) | :floors(before, _) => {

@@ -7,7 +7,7 @@ type Pace = single_turn | pass(Size)
 
 // How many links, from the top, are open to a turn whose best chain is this one. A link that's
 // below those of a pass gets a single turn.
-fn Pace.links_open_with(self, chain: Chain) -> Size {
+inline fn Pace.links_open_with(self, chain: Chain) -> Size {
   needed = 1 + (chain.steps.max() else panic("a chain has a link"))
   match self {
     :single_turn => needed
@@ -81,6 +81,7 @@ fn Ledger.take_turn(edit self, edit wanted: List<Money>, purpose: Purpose, pace:
     }
 
     chain = route.chain
+    spec searched = @links[..open]
     proof found_chain_may_be_used(self, chain, purpose, open, limits, is_wanting, can_pay)
     needed = pace.links_open_with(chain)
     if has_paid and needed < open { return open }
@@ -88,7 +89,7 @@ fn Ledger.take_turn(edit self, edit wanted: List<Money>, purpose: Purpose, pace:
 
     amount = min(min(wanted[chain.start], spare[chain.end]), route.room)
     proof first_link_may_pay(self, route, amount, purpose, open, limits)
-    proof route_keeps_to_the_floors(self, route, amount, purpose, @links[..open], limits, wanted)
+    proof route_keeps_to_the_floors(self, route, amount, purpose, searched, limits, wanted)
     wanted[chain.start] -= amount
     spare[chain.end] -= amount
     @transfer(chain, amount, purpose)

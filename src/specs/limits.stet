@@ -16,6 +16,17 @@ spec fn Ledger.is_limited_by(self, limits: Limits, purpose: Purpose) -> Bool {
     and every i, amount in it.repayable { amount <= it.above[i] }
 }
 
+// The limits are from earlier in the turn, and outlays may have risen since.
+spec fn Ledger.was_limited_by(self, limits: Limits, purpose: Purpose) -> Bool {
+  it = limits.any_retentions() else return not @has_retentions()
+  @has_retentions()
+    and it.purpose == purpose
+    and it.repayable.size == @links.size
+    and every i, link in @links {
+      it.repayable[i] <= min(@outlay(link.covered) - link.retention, link.cap)
+    }
+}
+
 // Nothing has been paid since the turn began.
 spec fn are_fresh(limits: Limits) -> Bool {
   if limits.any_retentions() is some(it) { it.repayable == it.above }
