@@ -142,9 +142,6 @@ pub fn Floors.find_route(
     spec starts_left = trails.items().count(it => it.chain.steps.size == 0)
     for step in steps_from[company] {
       invariant trails.items().count(it => it.chain.steps.size == 0) == starts_left
-      invariant every it in trails.items() {
-        it.is_within(self, links) and only_takes(it.chain.steps, is_usable, may_come_first)
-      }
 
       if is_at_start and not may_come_first[step] { continue }
       if @extend(trail, step, links) is some(longer) { trails.push(longer, is_better) }

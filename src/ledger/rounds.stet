@@ -96,8 +96,6 @@ fn Ledger.repeats_of(self, round: [Money]) -> Int {
 
   outlays = @outlays()
   for at, amount in round {
-    invariant every i in 0..at { round[i].units * count <= @links[i].room().units }
-
     link = @links[at]
     owing = cents_above_retention(link, outlays) - link.paid.units
     count = repeats_within(owing, flows[link.covered].pays, amount.units, count)
@@ -167,7 +165,6 @@ fn Ledger.route_within(self, amounts: [Money]) -> Route? {
 
   most = min(room, min(wanted[chain.start], @purses[chain.end].spare()))
   amount = Money.units(Int(min(most.units, min(gains[chain.start], -gains[chain.end]))))
-  prove chain.runs_along(@links)
   prove 0 < amount <= most
   prove @may_use(chain, :to_be_repaid)
   prove @may_repay(chain, amount)

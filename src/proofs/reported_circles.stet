@@ -22,6 +22,7 @@ proof fn every_circle_is_listed(outcome: Outcome, case: Case, books: Books, cove
 
   claim guarantees.lists_every_circle(outcome, set_offs)
 
+  // This says that each set-off goes around a circle. Without it, the proof takes a long search.
   unfold cover.sets_off_every_circle()
   prove every i, circle in outcome.circles {
     guarantees.is_made_of(circle, set_offs[i], outcome.indemnities)

@@ -194,12 +194,11 @@ proof fn transfer_helps_no_exhausted_company(
   claim after.stays_exhausted(before, :to_pay_a_bill)
   claim before.has_retentions() or after.stays_exhausted(before, :to_be_repaid)
 
-  unfold is_passed_along(before.links, after.links, chain, chain.steps.size, amount)
-
   // No money passes through an exhausted company, so it reaches no more of its retentions.
   prove every at in 0..chain.steps.size {
     not before.is_exhausted(chain.company_at(before.links, at), :to_pay_a_bill)
   } by {
+    // The chain would lead it to a company with money.
     exhausted_company_is_on_no_chain(before, :to_pay_a_bill, chain, at)
   }
 
