@@ -127,7 +127,8 @@ table IndemnityColumn | heading: Str  | is_by_bill: Bool {
 }
 
 fn indemnity_table(outcome: Outcome) -> Text {
-  columns = IndemnityColumn.all.filter(column => not column.is_by_bill or shows_each_bill(outcome))
+  var columns = copy IndemnityColumn.all[..]
+  if not shows_each_bill(outcome) { columns.retain(column => not column.is_by_bill) }
   var rows: List<List<Text>> = [columns.map(column => Text(column.heading))]
   for indemnity in outcome.indemnities { rows.push(columns.map(column => cell(indemnity, column))) }
   section("Indemnities", rows, 3)

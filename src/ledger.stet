@@ -1,5 +1,5 @@
 // Tracks what each company and each indemnity has paid. Companies are known by their position in
-// the case.
+// the case. This file keeps the books, and the parts in ledger/ decide who pays whom next.
 part ledger/limits, ledger/repayments, ledger/rounds, ledger/turn_limit, ledger/turns
 part specs/limits, specs/totals, specs/transfers, specs/turns
 part proofs/backing, proofs/bounds, proofs/exhaustion, proofs/soundness

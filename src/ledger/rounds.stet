@@ -161,22 +161,15 @@ fn Ledger.route_within(self, amounts: [Money]) -> Route? {
   is_end = List.filled_by(gains.size, i => gains[i] < 0 and @purses[i].spare() > 0)
   links = List.filled_by(amounts.size, i => @links[i].with_room_for(amounts[i]))
   limits = @limits_for(:to_be_repaid, wanted, may_relay: true)
-  Route { chain, room } = try limits.find_route(links, is_wanting, is_end)
+  route = try limits.find_route(links, is_wanting, is_end)
 
-  most = min(room, min(wanted[chain.start], @purses[chain.end].spare()))
+  chain = route.chain
+  most = min(route.room, min(wanted[chain.start], @purses[chain.end].spare()))
   amount = Money.units(Int(min(most.units, min(gains[chain.start], -gains[chain.end]))))
   prove 0 < amount <= most
   prove @may_use(chain, :to_be_repaid)
   prove @may_repay(chain, amount)
-  proof route_keeps_to_the_floors(
-    self,
-    Route { chain, room },
-    amount,
-    :to_be_repaid,
-    links,
-    limits,
-    wanted,
-  )
+  proof route_keeps_to_the_floors(self, route, amount, :to_be_repaid, links, limits, wanted)
   Route { chain, room: amount }
 }
 

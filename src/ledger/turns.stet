@@ -83,6 +83,8 @@ fn Ledger.take_turn(edit self, edit wanted: List<Money>, purpose: Purpose, pace:
     chain = route.chain
     spec searched = @links[..open]
     proof found_chain_may_be_used(self, chain, purpose, open, limits, is_wanting, can_pay)
+
+    // The first chain says whose turn it is. It's over if those above can now pay without it.
     needed = pace.links_open_with(chain)
     if has_paid and needed < open { return open }
     open = needed
