@@ -70,7 +70,8 @@ pub fn Chain.room(self, links: [Link]) -> Money {
   claim every step in @steps { result <= links[step].cap - links[step].paid }
   claim any step in @steps { result == links[step].cap - links[step].paid }
 
-  @steps.map(step => links[step].room()).min() else panic("a chain has a link")
+  narrowest = @steps.min_by(step => links[step].room()) else panic("a chain has a link")
+  links[narrowest].room()
 }
 
 // The group has every start, and no link with room leads out of it, or from it to an end. So
